@@ -1,0 +1,192 @@
+// What every lot weighs and where it is, and which businesses have had which notices. Flour can
+// only be made, moved or mixed by the methods here, so their rules hold of the whole world.
+import ./lineage { Lineage, LotId, Origin }
+
+pub type BusinessId = Size
+pub type Grams = Size
+
+pub type Place =
+  | at(BusinessId)
+  | on_road(to: BusinessId)
+  | going_back
+  | returned
+  | sold
+  | thrown_out
+
+// `grams` is what's left in the lot. It falls as loads are split off, and to 0 at a blend.
+pub data Lot { grams: Grams, place: Place }
+
+pub type Ledger {
+  pub readonly lineage: Lineage,
+  pub readonly lots: List<Lot> = [],
+  pub readonly harvested: Int = 0,
+  notices: Set<(BusinessId, LotId)> = Set(),
+}
+  claim @lots.size == @lineage.origins.size
+  // Every gram that the farms have sent out is in some lot.
+  claim @lots.sum(lot => Int(lot.grams)) == @harvested
+  claim every method { keeps_held_lots(old self, self) }
+  claim every method { records_all_movement(old self, self) }
+  claim every method { forgets_nothing(old self, self) }
+
+// Nothing is taken from a flagged lot at a business that has had its notice. The lot can only stay,
+// go back or be thrown out.
+spec fn keeps_held_lots(before: Ledger, after: Ledger) -> Bool {
+  every id, lot in before.lots {
+    every root in before.lineage.flags[id] {
+      if lot.place is :at(business) and before.notices.has((business, root)) {
+        after.lots[id].grams == lot.grams
+          and (after.lots[id].place == lot.place
+            or after.lots[id].place is :going_back | :thrown_out)
+      }
+    }
+  }
+}
+
+// No lot ever gains flour, and a lot loses some just when a new lot names it as a source.
+spec fn records_all_movement(before: Ledger, after: Ledger) -> Bool {
+  origin = after.lineage.origins.get(before.lots.size) else :sack
+  before.lots.size <= after.lots.size <= before.lots.size + 1 and every id, lot in before.lots {
+    if origin.has_source(id) {
+      after.lots[id].grams < lot.grams
+    } else {
+      after.lots[id].grams == lot.grams
+    }
+  }
+}
+
+spec fn forgets_nothing(before: Ledger, after: Ledger) -> Bool {
+  (every notice in before.notices { after.notices.has(notice) })
+    and (every root in before.lineage.recalled { after.lineage.recalled.has(root) })
+    and (every id, origin in before.lineage.origins { after.lineage.origins.get(id) == origin })
+}
+
+pub fn Ledger.new() -> Ledger {
+  claim result.lots.is_empty() and result.notices.is_empty()
+
+  Ledger { lineage: Lineage() }
+}
+
+// ## Notices
+
+pub fn Ledger.recall(edit self, root: LotId) {
+  require root < @lots.size
+  claim every other: LotId {
+    @lineage.recalled.has(other) == (other == root or old @lineage.recalled.has(other))
+  }
+
+  @lineage.recall(root)
+}
+
+pub fn Ledger.notify(edit self, business: BusinessId, root: LotId) {
+  claim every notice: (BusinessId, LotId) {
+    @notices.has(notice) == (notice == (business, root) or old @notices.has(notice))
+  }
+
+  @notices.add((business, root))
+}
+
+pub fn Ledger.has_notice(self, business: BusinessId, root: LotId) -> Bool {
+  @notices.has((business, root))
+}
+
+// The recall that a lot is held under, if the business that has it knows that it's suspect.
+pub fn Ledger.held_under(self, id: LotId) -> LotId? {
+  :at(business) = @lots[id].place else return none
+  @lineage.flags[id].first_where(root => @notices.has((business, root)))
+}
+
+pub fn Ledger.is_held(self, id: LotId) -> Bool {
+  claim result
+    == (@lots[id].place is :at(business)
+      and any root in @lineage.flags[id] { @notices.has((business, root)) })
+
+  @held_under(id) is not none
+}
+
+// Whether a business has this lot and may use it.
+pub fn Ledger.is_free(self, id: LotId) -> Bool {
+  @lots[id].place is :at(_) and @lots[id].grams > 0 and not @is_held(id)
+}
+
+// ## Making lots
+
+pub fn Ledger.harvest(edit self, farm: BusinessId, grams: Grams) -> LotId {
+  claim result == old @lots.size and @lots == old @lots + [Lot { grams, place: :at(farm) }]
+  claim @lineage.origins[result] == :sack
+
+  @lineage.add(:sack)
+  @lots.push(Lot { grams, place: :at(farm) })
+  @harvested += grams
+  @lots.size - 1
+}
+
+// Where a load goes when it leaves a business.
+pub type Outlet = Place where it is :on_road(_) | :sold
+
+// Splits a load off a lot and sends it out. Returns none if the lot is held, or hasn't that much.
+pub fn Ledger.ship(edit self, source: LotId, grams: Grams, outlet: Outlet) -> LotId? {
+  require source < @lots.size
+  claim (result is not none) == old (@is_free(source) and 0 < grams <= @lots[source].grams)
+  claim if result is some(load) {
+    load == old @lots.size
+      and @lots[load] == Lot { grams, place: outlet }
+      and @lots[source].grams + grams == old @lots[source].grams
+      and @lineage.origins[load] == :split(source)
+  } else {
+    identical(self, old self)
+  }
+
+  if not @is_free(source) or not (0 < grams <= @lots[source].grams) { return none }
+  @lineage.add(:split(source))
+  @lots[source].grams -= grams
+  @lots.push(Lot { grams, place: outlet })
+  @lots.size - 1
+}
+
+// Pours two lots at one business into a new one. Returns none if either is held.
+pub fn Ledger.blend(edit self, first: LotId, second: LotId) -> LotId? {
+  require first < @lots.size and second < @lots.size and first != second
+  claim (result is not none)
+    == old (@is_free(first) and @is_free(second) and @lots[first].place == @lots[second].place)
+  claim if result is some(mix) {
+    mix == old @lots.size
+      and @lots[mix].grams == old (@lots[first].grams + @lots[second].grams)
+      and @lots[mix].place == old @lots[first].place
+      and @lots[first].grams == 0
+      and @lots[second].grams == 0
+      and @lineage.origins[mix] == :blend(first, second)
+  } else {
+    identical(self, old self)
+  }
+
+  place = @lots[first].place
+  if not (@is_free(first) and @is_free(second) and place == @lots[second].place) { return none }
+  grams = @lots[first].grams + @lots[second].grams
+  @lineage.add(:blend(first, second))
+  @lots[first].grams = 0
+  @lots[second].grams = 0
+  @lots.push(Lot { grams, place })
+  @lots.size - 1
+}
+
+// ## Moving whole lots
+
+// Ends a lot's journey, in either direction.
+pub fn Ledger.arrive(edit self, id: LotId) {
+  require id < @lots.size and @lots[id].place is :on_road(_) | :going_back
+
+  @lots[id].place = if @lots[id].place is :on_road(business) { :at(business) } else { :returned }
+}
+
+pub fn Ledger.send_back(edit self, id: LotId) {
+  require id < @lots.size and @is_held(id)
+
+  @lots[id].place = :going_back
+}
+
+pub fn Ledger.throw_out(edit self, id: LotId) {
+  require id < @lots.size and @lots[id].place is :at(_)
+
+  @lots[id].place = :thrown_out
+}
