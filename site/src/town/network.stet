@@ -1,0 +1,125 @@
+// The businesses and the roads between them, as the trainee has drawn them.
+import shading { Vec2, vec2 }
+import ../rules/ledger { BusinessId }
+import ./land
+
+pub table Kind | title: Str | ending: Str {
+  farm         | "Farm"     | "Farm"
+  mill         | "Mill"     | "Mill"
+  bakery       | "Bakery"   | "Bakery"
+  shop         | "Shop"     | "Stores"
+}
+
+// A mill may send flour to another for blending, or straight to a shop in bags.
+pub table can_supply(seller: Kind, buyer: Kind) -> Bool {
+  :farm   | :mill                     => true
+  :mill   | :mill or :bakery or :shop => true
+  :bakery | :shop                     => true
+  _       | _                         => false
+}
+
+// A business that closes stays in the list, since its records may still be needed for a recall.
+pub data Business { kind: Kind, name: Text, at: Vec2, is_open: Bool = true }
+
+pub data Road { from: BusinessId, to: BusinessId }
+
+pub type Refusal = no_room | too_many | no_trade | already_joined
+
+pub const most_open = 28
+const least_spacing: F32 = 15
+
+const place_names: List<Text> = [
+  "Alder", "Barley", "Crow", "Dove", "Elm", "Fen", "Gorse", "Heron", "Ivy", "Juniper", "Kiln",
+  "Lark", "Moss", "Nettle", "Otter", "Pike", "Quince", "Rook", "Sedge", "Teal", "Upton", "Vetch",
+  "Wren", "Yew", "Ash", "Birch", "Clover", "Drake", "Ember", "Finch",
+]
+
+pub type Network {
+  pub readonly businesses: List<Business> = [],
+  pub readonly roads: List<Road> = [],
+}
+
+pub fn Network.new() -> Network { Network {} }
+
+pub fn Network.build(edit self, kind: Kind, at: Vec2) -> BusinessId {
+  if @businesses.count(business => business.is_open) >= most_open { fail Refusal.too_many }
+  if not @has_room_at(at) { fail Refusal.no_room }
+
+  (round, place) = (@businesses.size / place_names.size, @businesses.size % place_names.size)
+  number = if round == 0 { "" } else { " {round + 1}" }
+  @businesses.push(Business { kind, name: "{place_names[place]} {kind.ending}{number}", at })
+  @businesses.size - 1
+}
+
+pub fn Network.has_room_at(self, at: Vec2, moving: BusinessId? = none) -> Bool {
+  for id, other in @businesses {
+    if other.is_open and id != moving and (other.at - at).length() < least_spacing { return false }
+  }
+
+  land.has_room_at(at)
+}
+
+// A business stays where it was if there's no room at the new place.
+pub fn Network.move(edit self, id: BusinessId, to: Vec2) {
+  if @has_room_at(to, moving: id) { @businesses[id].at = to }
+}
+
+pub fn Network.close(edit self, id: BusinessId) {
+  @businesses[id].is_open = false
+  @roads.retain(road => road.from != id and road.to != id)
+}
+
+// The road that would join two businesses. It runs whichever way they can trade.
+pub fn Network.road_between(self, first: BusinessId, second: BusinessId) -> Road {
+  (one, other) = (@businesses[first], @businesses[second])
+  if first == second or not (one.is_open and other.is_open) { fail Refusal.no_trade }
+  road = if can_supply(one.kind, other.kind) {
+    Road { from: first, to: second }
+  } else if can_supply(other.kind, one.kind) {
+    Road { from: second, to: first }
+  } else {
+    fail Refusal.no_trade
+  }
+
+  if @roads.has(road) { fail Refusal.already_joined }
+  road
+}
+
+pub fn Network.join(edit self, first: BusinessId, second: BusinessId) {
+  @roads.push(@road_between(first, second))
+}
+
+pub fn Network.remove_road(edit self, road: Road) { @roads.retain(other => other != road) }
+
+pub fn Network.customers(self, seller: BusinessId) -> List<BusinessId> {
+  @roads.filter(road => road.from == seller).map(road => road.to)
+}
+
+// A road's course depends only on its ends, so a van can finish its trip after the road has gone.
+pub fn Network.course(self, road: Road) -> Course {
+  Course { start: @businesses[road.from].at, end: @businesses[road.to].at }
+}
+
+// A curve that leaves one yard heading right, and enters the next from the left.
+pub data Course { start: Vec2, end: Vec2 }
+
+// `progress` runs from 0.0 at the start to 1.0 at the end.
+pub fn Course.at(self, progress: F32) -> Vec2 {
+  reach = vec2(max((@end - @start).length() * 0.42, 16), 0)
+  (leaving, entering) = (@start + reach, @end - reach)
+  middle = leaving.mix(entering, progress)
+  early = @start.mix(leaving, progress).mix(middle, progress)
+  late = middle.mix(entering.mix(@end, progress), progress)
+  early.mix(late, progress)
+}
+
+pub fn Course.points(self, pieces: Size) -> List<Vec2> {
+  List.filled_by(pieces + 1, k => @at(F32(k) / F32(pieces)))
+}
+
+pub fn Course.length(self) -> F32 {
+  points = @points(12)
+  var length: F32 = 0
+  for k in 1..points.size { length += (points[k] - points[k - 1]).length() }
+  length
+}
