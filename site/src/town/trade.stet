@@ -1,0 +1,134 @@
+// The ordinary day's work: harvesting, tipping, sweeping, shipping and selling.
+import ../rules/ledger { BusinessId, Grams, Outlet }
+import ./bin { habits }
+import ./goods { Delivery, DeliveryId, Goods, Sale, homes_per_shop }
+import ./network { Road }
+import ./world { World }
+
+const van_speed: F32 = 13
+const tipping_time = 8
+
+pub fn step(edit world: World) {
+  unload_vans(edit world)
+  for id in 0..world.bins.size {
+    if world.is_open(id) { work(edit world, id) }
+  }
+}
+
+fn unload_vans(edit world: World) {
+  for id in copy world.on_the_road {
+    delivery = world.deliveries[id]
+    if delivery.trip.due > world.now { continue }
+    world.ledger.arrive(delivery.goods.lot)
+    world.bins[delivery.trip.road.to].yard.push(id)
+    world.on_the_road.retain(other => other != id)
+  }
+}
+
+fn work(edit world: World, id: BusinessId) {
+  sweep_if_run_down(edit world, id)
+  tip_next_delivery(edit world, id)
+  if world.now < world.bins[id].next_load { return }
+
+  kind = world.network.businesses[id].kind
+  world.bins[id].next_load = world.now + vary(edit world, habits(kind).pace, percent: 25)
+  match kind {
+    :farm => send_sack(edit world, id)
+    :mill | :bakery => send_load(edit world, id)
+    :shop => sell(edit world, id)
+  }
+}
+
+fn vary(edit world: World, usual: Size, percent: Int = 8) -> Size {
+  usual * (100 - percent) / 100 + world.rng.below(usual * percent / 50 + 1)
+}
+
+// ## The bin
+
+fn sweep_if_run_down(edit world: World, id: BusinessId) {
+  heel = world.bins[id].contents() else return
+  most = habits(world.network.businesses[id].kind).heel
+  if world.bins[id].is_running_down() and heel.grams <= most {
+    world.ledger.throw_out(heel.lot)
+    world.bins[id].sweep(world.now)
+  }
+}
+
+fn tip_next_delivery(edit world: World, id: BusinessId) {
+  if world.now < world.bins[id].next_tip or world.bins[id].is_running_down() { return }
+  next = world.bins[id].yard.first() else return
+  var tipped = world.deliveries[next].goods
+  if world.bins[id].contents() is some(before) {
+    lot = world.ledger.blend(before.lot, tipped.lot) else return
+    grams = world.ledger.lots[lot].grams
+    tipped = Goods { lot, grams, rye: goods.rye_in_blend(before, tipped) }
+  }
+
+  world.deliveries[next].settled = world.now
+  edit bin = world.bins[id]
+  _ = bin.yard.remove(0)
+  bin.fill(tipped, world.now)
+  bin.tipped += 1
+  bin.next_tip = world.now + tipping_time
+}
+
+// Returns none if the bin is too low, or if the ledger is holding what's in it.
+fn take_load(edit world: World, id: BusinessId, outlet: Outlet) -> Goods? {
+  usual = habits(world.network.businesses[id].kind)
+  source = try world.bins[id].contents()
+  wanted = vary(edit world, usual.load)
+  grams = try world.bins[id].next_load_size(wanted, usual.heel)
+  lot = try world.ledger.ship(source.lot, grams, outlet)
+  world.bins[id].fill(Goods { ..source, grams: world.ledger.lots[source.lot].grams }, world.now)
+  Goods { lot, grams, rye: source.rye }
+}
+
+// ## Sending out
+
+fn send_sack(edit world: World, farm: BusinessId) {
+  mill = choose_customer(edit world, farm) else return
+  grams = vary(edit world, habits(:farm).load, percent: 2)
+  sack = world.ledger.harvest(farm, grams)
+  lot = world.ledger.ship(sack, grams, :on_road(mill)) else panic("a new sack can't be held")
+  dispatch(edit world, Goods { lot, grams }, Road { from: farm, to: mill })
+}
+
+fn send_load(edit world: World, seller: BusinessId) {
+  buyer = choose_customer(edit world, seller) else return
+  load = take_load(edit world, seller, :on_road(buyer)) else return
+  dispatch(edit world, load, Road { from: seller, to: buyer })
+}
+
+fn sell(edit world: World, shop: BusinessId) {
+  basket = take_load(edit world, shop, :sold) else return
+  world.sales.push(Sale {
+    goods: basket,
+    shop,
+    home: world.rng.below(homes_per_shop),
+    at: world.now,
+  })
+}
+
+fn dispatch(edit world: World, load: Goods, road: Road) {
+  world.on_the_road.push(world.deliveries.size)
+  world.deliveries.push(Delivery { goods: load, trip: world.trip(road, van_speed) })
+}
+
+// Any customer that has room may be chosen, and those with more room are likelier.
+fn choose_customer(edit world: World, seller: BusinessId) -> BusinessId? {
+  load = habits(world.network.businesses[seller].kind).load
+  customers = world.network.customers(seller).filter(buyer => room_at(world, buyer) >= load)
+  weights = customers.map(buyer => F64(room_at(world, buyer)))
+  customers[try world.rng.weighted(weights)]
+}
+
+fn room_at(world: World, buyer: BusinessId) -> Int {
+  coming = world.on_the_road.filter(id => world.deliveries[id].trip.road.to == buyer)
+  in_bin: Grams = world.bins[buyer].contents()?.grams else 0
+  stock = in_bin + weight_of(world, coming) + weight_of(world, world.bins[buyer].yard)
+  Int(habits(world.network.businesses[buyer].kind).stock) - stock
+}
+
+fn weight_of(world: World, deliveries: [DeliveryId]) -> Int {
+  deliveries.sum(id => Int(world.deliveries[id].goods.grams))
+}
