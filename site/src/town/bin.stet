@@ -40,6 +40,7 @@ pub data Bin {
   tipped: Int = 0,
   next_tip: Tick = 0,
   next_load: Tick = 0,
+  next_return: Tick = 0,
 }
 
 pub fn Bin.contents(self) -> Goods? { (try @levels.last()).goods }

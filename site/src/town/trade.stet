@@ -9,19 +9,16 @@ const van_speed: F32 = 13
 const tipping_time = 8
 
 pub fn step(edit world: World) {
-  unload_vans(edit world)
   for id in 0..world.bins.size {
     if world.is_open(id) { work(edit world, id) }
   }
 }
 
-fn unload_vans(edit world: World) {
-  for id in copy world.on_the_road {
-    delivery = world.deliveries[id]
-    if delivery.trip.due > world.now { continue }
+pub fn unload_vans(edit world: World) {
+  for id in world.deliveries.arrive(world.now) {
+    delivery = world.deliveries.all[id]
     world.ledger.arrive(delivery.goods.lot)
     world.bins[delivery.trip.road.to].yard.push(id)
-    world.on_the_road.retain(other => other != id)
   }
 }
 
@@ -57,16 +54,16 @@ fn sweep_if_run_down(edit world: World, id: BusinessId) {
 fn tip_next_delivery(edit world: World, id: BusinessId) {
   if world.now < world.bins[id].next_tip or world.bins[id].is_running_down() { return }
   next = world.bins[id].yard.first() else return
-  var tipped = world.deliveries[next].goods
+  var tipped = world.deliveries.all[next].goods
+  if world.ledger.is_held(tipped.lot) { return }
   if world.bins[id].contents() is some(before) {
     lot = world.ledger.blend(before.lot, tipped.lot) else return
     grams = world.ledger.lots[lot].grams
     tipped = Goods { lot, grams, rye: goods.rye_in_blend(before, tipped) }
   }
 
-  world.deliveries[next].settled = world.now
+  _ = world.take_from_yard(id, 0)
   edit bin = world.bins[id]
-  _ = bin.yard.remove(0)
   bin.fill(tipped, world.now)
   bin.tipped += 1
   bin.next_tip = world.now + tipping_time
@@ -110,8 +107,8 @@ fn sell(edit world: World, shop: BusinessId) {
 }
 
 fn dispatch(edit world: World, load: Goods, road: Road) {
-  world.on_the_road.push(world.deliveries.size)
-  world.deliveries.push(Delivery { goods: load, trip: world.trip(road, van_speed) })
+  trip = world.trip(road, van_speed)
+  world.deliveries.add(Delivery { goods: load, trip }, trip.due)
 }
 
 // Any customer that has room may be chosen, and those with more room are likelier.
@@ -123,12 +120,13 @@ fn choose_customer(edit world: World, seller: BusinessId) -> BusinessId? {
 }
 
 fn room_at(world: World, buyer: BusinessId) -> Int {
-  coming = world.on_the_road.filter(id => world.deliveries[id].trip.road.to == buyer)
+  coming =
+    world.deliveries.under_way_ids().filter(id => world.deliveries.all[id].trip.road.to == buyer)
   in_bin: Grams = world.bins[buyer].contents()?.grams else 0
   stock = in_bin + weight_of(world, coming) + weight_of(world, world.bins[buyer].yard)
   Int(habits(world.network.businesses[buyer].kind).stock) - stock
 }
 
 fn weight_of(world: World, deliveries: [DeliveryId]) -> Int {
-  deliveries.sum(id => Int(world.deliveries[id].goods.grams))
+  deliveries.sum(id => Int(world.deliveries.all[id].goods.grams))
 }

@@ -3,20 +3,25 @@ import random
 import ../rules/ledger { BusinessId, Ledger }
 import ./bin { Bin, Routine }
 import ./clock { Tick }
-import ./goods { Delivery, DeliveryId, Sale, Trip }
+import ./goods { Delivery, Goods, Sale, Trip }
+import ./journeys { Journeys }
 import ./network { Network, Road }
+import ./recalls { Notice, Post, Recall, Return }
 import ./trade
 
-// There's a bin for each business, though a farm's stays empty. The deliveries and sales are all
-// that there have been, oldest first.
+// There's a bin for each business, though a farm's stays empty. The lists hold all that there
+// has been, oldest first.
 pub data World {
   now: Tick = 0,
   network: Network,
   ledger: Ledger,
   bins: List<Bin>,
-  deliveries: List<Delivery> = [],
-  on_the_road: List<DeliveryId> = [],
+  deliveries: Journeys<Delivery> = Journeys(),
   sales: List<Sale> = [],
+  recalls: List<Recall> = [],
+  notices: Journeys<Notice> = Journeys(),
+  returns: Journeys<Return> = Journeys(),
+  post: Post = :courier,
   rng: random.Rng,
 }
 
@@ -27,6 +32,8 @@ pub fn World.new(network: Network, routine: Routine, seed: Int) -> World {
 
 pub fn World.step(edit self) {
   @now += 1
+  trade.unload_vans(edit self)
+  recalls.step(edit self)
   trade.step(edit self)
 }
 
@@ -35,8 +42,15 @@ pub fn World.run_for(edit self, time: Tick) {
 }
 
 // `speed` is in the map's units for each second.
-pub fn World.trip(self, road: Road, speed: F32) -> Trip {
-  Trip { road, sent: @now, due: @now + 1 + clock.ticks(@network.course(road).length() / speed) }
+pub fn World.trip(self, road: Road, speed: F32, delay: Tick = 0) -> Trip {
+  sent = @now + delay
+  Trip { road, sent, due: sent + 1 + clock.ticks(@network.course(road).length() / speed) }
+}
+
+pub fn World.take_from_yard(edit self, business: BusinessId, position: Size) -> Goods {
+  id = @bins[business].yard.remove(position)
+  @deliveries.all[id].settled = @now
+  @deliveries.all[id].goods
 }
 
 pub fn World.is_open(self, id: BusinessId) -> Bool { @network.businesses[id].is_open }

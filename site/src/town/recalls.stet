@@ -1,0 +1,145 @@
+// The chase: notices follow the recorded deliveries forward, and suspect goods come back.
+import ../rules/ledger { BusinessId }
+import ../rules/lineage { LotId }
+import ./clock { Tick }
+import ./goods { DeliveryId, Goods, Trip }
+import ./network { Road }
+import ./tally { Tally }
+import ./world { World }
+
+// `paperwork` is how long a business takes to look up whom it has supplied.
+pub table Post | title: Str | speed: F32 | paperwork: Tick {
+  letter       | "Letter"   | 10.0       | 50
+  courier      | "Courier"  | 19.0       | 24
+  phone        | "Phone"    | 90.0       | 4
+}
+
+const return_speed: F32 = 15
+const packing_time = 14
+
+// `told_by` has each business that has had the notice, and who sent it. The first has no sender.
+pub data Recall {
+  root: LotId,
+  delivery: DeliveryId,
+  began: Tick,
+  ended: Tick? = none,
+  told_by: Map<BusinessId, BusinessId?> = Map(),
+  tally: Tally,
+}
+
+pub type RecallId = Size
+
+pub data Notice { recall: RecallId, trip: Trip }
+
+// One leg of a journey back. The van drives its road from the end to the start.
+pub data Return { recall: RecallId, goods: Goods, trip: Trip }
+
+pub fn find(world: World, delivery: DeliveryId) -> RecallId? {
+  world.recalls.find_where(recall => recall.delivery == delivery)
+}
+
+// A recall starts with the business that sent the delivery. Asking twice gives the same one.
+pub fn begin(edit world: World, delivery: DeliveryId) -> RecallId {
+  if find(world, delivery) is some(earlier) { return earlier }
+
+  (root, sender) =
+    (world.deliveries.all[delivery].goods.lot, world.deliveries.all[delivery].trip.road.from)
+  world.ledger.recall(root)
+  id = world.recalls.size
+  world.recalls.push(Recall {
+    root,
+    delivery,
+    began: world.now,
+    tally: Tally.of(world.ledger, root),
+  })
+
+  hear(edit world, id, sender, told_by: none)
+  id
+}
+
+pub fn step(edit world: World) {
+  for arrived in world.notices.arrive(world.now) {
+    notice = world.notices.all[arrived]
+    hear(edit world, notice.recall, notice.trip.road.to, told_by: notice.trip.road.from)
+  }
+
+  for arrived in world.returns.arrive(world.now) {
+    leg = world.returns.all[arrived]
+    pass_back(edit world, leg.recall, leg.goods, leg.trip.road.from)
+  }
+
+  for id in 0..world.bins.size { send_back_one(edit world, id) }
+  for id in 0..world.recalls.size { count_up(edit world, id) }
+}
+
+// ## Notices
+
+fn hear(edit world: World, id: RecallId, business: BusinessId, told_by: BusinessId? = none) {
+  if world.recalls[id].told_by.has(business) { return }
+  world.recalls[id].told_by[business] = told_by
+  world.ledger.notify(business, world.recalls[id].root)
+  world.bins[business].next_return = world.now + packing_time
+
+  // From now on the ledger lets nothing suspect leave, so these are all that will ever need
+  // telling.
+  delay = if told_by is none { 0 } else { world.post.paperwork }
+  for road in suspect_roads(world, id).filter(road => road.from == business) {
+    trip = world.trip(road, world.post.speed, delay: delay)
+    world.notices.add(Notice { recall: id, trip }, trip.due)
+  }
+}
+
+// The roads that a recall's flagged deliveries have gone down, whether or not they're still there.
+pub fn suspect_roads(world: World, id: RecallId) -> List<Road> {
+  recall = world.recalls[id]
+  var roads = List<Road>()
+  for delivery in world.deliveries.all[recall.delivery..] {
+    is_flagged = world.ledger.lineage.is_flagged_by(delivery.goods.lot, recall.root)
+    if is_flagged and not roads.has(delivery.trip.road) { roads.push(delivery.trip.road) }
+  }
+
+  roads
+}
+
+// ## Goods coming back
+
+// A business packs one held lot at a time: first its bin, and then what's in its yard.
+fn send_back_one(edit world: World, business: BusinessId) {
+  if world.now < world.bins[business].next_return { return }
+  held = take_held_goods(edit world, business) else return
+  root = world.ledger.held_under(held.lot)
+  id = world.recalls.find_where(recall => recall.root == root) else panic("a hold has a recall")
+  world.ledger.send_back(held.lot)
+  world.bins[business].next_return = world.now + packing_time
+  pass_back(edit world, id, held, business)
+}
+
+fn take_held_goods(edit world: World, business: BusinessId) -> Goods? {
+  if world.bins[business].contents() is some(contents) and world.ledger.is_held(contents.lot) {
+    world.bins[business].sweep(world.now)
+    return contents
+  }
+
+  yard = world.bins[business].yard
+  position = try yard.find_where(id => world.ledger.is_held(world.deliveries.all[id].goods.lot))
+  world.take_from_yard(business, position)
+}
+
+// Goods go back to whoever sent the notice, and so on until they're where the recall began.
+fn pass_back(edit world: World, id: RecallId, goods: Goods, business: BusinessId) {
+  some(supplier) = world.recalls[id].told_by[business] else {
+    world.ledger.arrive(goods.lot)
+    return
+  }
+
+  trip = world.trip(Road { from: supplier, to: business }, return_speed)
+  world.returns.add(Return { recall: id, goods, trip }, trip.due)
+}
+
+fn count_up(edit world: World, id: RecallId) {
+  if world.recalls[id].ended is not none or world.now % 4 != 0 { return }
+  latest = Tally.of(world.ledger, world.recalls[id].root)
+  is_posted = not world.notices.under_way().any(notice => notice.recall == id)
+  if latest.is_settled() and is_posted { world.recalls[id].ended = world.now }
+  world.recalls[id].tally = latest
+}

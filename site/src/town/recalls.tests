@@ -1,0 +1,62 @@
+import ./bin { Routine }
+import ./clock { second }
+import ./layouts { Layout }
+
+// A world that has been running for a minute, and a sack that left a farm 20 seconds ago.
+fn world_and_sack(routine: Routine, layout: Layout = :market_towns) -> (World, DeliveryId) {
+  var valley = World(layout.network(), routine, 1)
+  valley.run_for(60 * second)
+  sack =
+    valley.deliveries.all.find_where(it => it.trip.sent > 40 * second and it.trip.road.from == 1)
+  (valley, sack else panic("the farm has been sending sacks"))
+}
+
+fn finished_recall(routine: Routine, post: Post, layout: Layout = :market_towns) -> Recall {
+  var (valley, sack) = world_and_sack(routine, layout)
+  valley.post = post
+  id = begin(edit valley, sack)
+  valley.run_for(60 * second)
+  expect valley.recalls[id].ended is not none
+  valley.recalls[id]
+}
+
+test "the less often bins are emptied, the more one sack takes with it" {
+  flagged =
+    [Routine.every_1, :every_3, :topped_up].map(it => finished_recall(it, :courier).tally.total())
+  expect 24_500 <= flagged[0] <= 25_500
+  expect flagged[1] > 4 * flagged[0] and flagged[2] > 2 * flagged[1]
+}
+
+test "the slower the notices, the more suspect bread is sold" {
+  sold = Post.all.map(post => finished_recall(:every_6, post).tally.at(:sold))
+  expect sold[0] > sold[1] > sold[2]
+}
+
+test "a recall stays in its own chain" {
+  told_by = finished_recall(:topped_up, :courier, :three_chains).told_by
+  expect told_by.map((business, sender) => (business, sender))
+    == [(1, none), (4, 1), (7, 4), (10, 7)]
+}
+
+test "goods keep moving ahead of the notices, but never leave after one has come" {
+  var (valley, sack) = world_and_sack(:topped_up)
+  (began, root) = (valley.now, valley.deliveries.all[sack].goods.lot)
+  _ = begin(edit valley, sack)
+  valley.run_for(60 * second)
+
+  var departures = valley.sales.map(sale => (sale.goods.lot, sale.shop, sale.at))
+  departures += valley.deliveries.all.map(it => (it.goods.lot, it.trip.road.from, it.trip.sent))
+  departures.retain(((lot, _, at)) => at > began and valley.ledger.lineage.is_flagged_by(lot, root))
+  expect departures.size > 20
+  for (_, business, at) in departures {
+    heard =
+      valley.notices.all.filter(it => it.trip.road.to == business).map(it => it.trip.due).min()
+    expect heard is some(time) and at < time
+  }
+}
+
+test "recalling a delivery twice is one recall" {
+  var (valley, sack) = world_and_sack(:every_4)
+  expect begin(edit valley, sack) == 0 and begin(edit valley, sack) == 0
+  expect valley.recalls.size == 1 and valley.notices.all.size == 1
+}
