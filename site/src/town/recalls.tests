@@ -5,6 +5,7 @@ import ./layouts { Layout }
 // A world that has been running for a minute, and a sack that left a farm 20 seconds ago.
 fn world_and_sack(routine: Routine, layout: Layout = :market_towns) -> (World, DeliveryId) {
   var valley = World(layout.network(), routine, 1)
+  valley.has_inspector = false
   valley.run_for(60 * second)
   sack =
     valley.deliveries.all.find_where(it => it.trip.sent > 40 * second and it.trip.road.from == 1)

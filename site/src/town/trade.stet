@@ -2,6 +2,7 @@
 import ../rules/ledger { BusinessId, Grams, Outlet }
 import ./bin { habits }
 import ./goods { Delivery, DeliveryId, Goods, Sale, homes_per_shop }
+import ./lab
 import ./network { Road }
 import ./world { World }
 
@@ -10,7 +11,7 @@ const tipping_time = 8
 
 pub fn step(edit world: World) {
   for id in 0..world.bins.size {
-    if world.is_open(id) { work(edit world, id) }
+    if world.is_open(id) { work(edit world, id) } else { clear_out(edit world, id) }
   }
 }
 
@@ -33,6 +34,19 @@ fn work(edit world: World, id: BusinessId) {
     :farm => send_sack(edit world, id)
     :mill | :bakery => send_load(edit world, id)
     :shop => sell(edit world, id)
+  }
+}
+
+// Whatever a closed business has, or is still sent, is thrown out.
+fn clear_out(edit world: World, id: BusinessId) {
+  if world.bins[id].contents() is some(contents) {
+    world.ledger.throw_out(contents.lot)
+    world.bins[id].sweep(world.now)
+  }
+
+  while not world.bins[id].yard.is_empty() {
+    unwanted = world.take_from_yard(id, 0)
+    world.ledger.throw_out(unwanted.lot)
   }
 }
 
@@ -87,7 +101,8 @@ fn send_sack(edit world: World, farm: BusinessId) {
   grams = vary(edit world, habits(:farm).load, percent: 2)
   sack = world.ledger.harvest(farm, grams)
   lot = world.ledger.ship(sack, grams, :on_road(mill)) else panic("a new sack can't be held")
-  dispatch(edit world, Goods { lot, grams }, Road { from: farm, to: mill })
+  rye = if lab.is_rye(edit world, world.deliveries.all.size) { 1.0 } else { 0.0 }
+  dispatch(edit world, Goods { lot, grams, rye }, Road { from: farm, to: mill })
 }
 
 fn send_load(edit world: World, seller: BusinessId) {

@@ -4,6 +4,7 @@ import ./layouts { Layout }
 
 fn world_after(seconds: Int, routine: Routine, layout: Layout = :market_towns) -> World {
   var valley = World(layout.network(), routine, 1)
+  valley.has_inspector = false
   valley.run_for(seconds * second)
   valley
 }

@@ -1,13 +1,18 @@
 // The whole valley. The ledger decides what may happen to flour, and the rest decides when.
 import random
+import shading { Vec2 }
 import ../rules/ledger { BusinessId, Ledger }
 import ./bin { Bin, Routine }
-import ./clock { Tick }
+import ./clock { Tick, second }
 import ./goods { Delivery, Goods, Sale, Trip }
 import ./journeys { Journeys }
-import ./network { Network, Road }
+import ./lab { Case }
+import ./network { Kind, Network, Road }
 import ./recalls { Notice, Post, Recall, Return }
 import ./trade
+
+// By this time the first flour has reached the shops.
+const first_rye = 36 * second
 
 // There's a bin for each business, though a farm's stays empty. The lists hold all that there
 // has been, oldest first.
@@ -22,6 +27,8 @@ pub data World {
   notices: Journeys<Notice> = Journeys(),
   returns: Journeys<Return> = Journeys(),
   post: Post = :courier,
+  case: Case = :quiet(first_rye),
+  has_inspector: Bool = true,
   rng: random.Rng,
 }
 
@@ -35,10 +42,17 @@ pub fn World.step(edit self) {
   trade.unload_vans(edit self)
   recalls.step(edit self)
   trade.step(edit self)
+  lab.step(edit self)
 }
 
 pub fn World.run_for(edit self, time: Tick) {
   for _ in 0..time { @step() }
+}
+
+pub fn World.build(edit self, kind: Kind, at: Vec2, routine: Routine) -> BusinessId {
+  id = @network.build(kind, at)
+  @bins.push(Bin { routine })
+  id
 }
 
 // `speed` is in the map's units for each second.

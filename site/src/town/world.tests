@@ -1,0 +1,103 @@
+// A trainee meddles at random, and the world is audited from its own bins, vans and sales.
+import shading { vec2 }
+import ../rules/ledger { Lot, Place }
+import ../rules/lineage { LotId }
+import ./layouts { Layout }
+
+type Meddling =
+  | wait(u8)
+  | recall(u8)
+  | build(Kind, u8, u8)
+  | join(u8, u8)
+  | cut(u8)
+  | move(u8, u8, u8)
+  | close(u8)
+  | set_routine(u8, Routine)
+  | set_post(Post)
+
+fn meddle(edit world: World, meddling: Meddling) {
+  count = world.bins.size
+  match meddling {
+    :wait(time) => world.run_for(Int(time) / 2)
+    :recall(back) => _ = recalls.begin(edit world, max(world.deliveries.all.size - 1 - back, 0))
+    :build(kind, x, y) => _ = world.build(kind, vec2(F32(x), F32(y) / 2), :every_2) catch _ { 0 }
+    :join(from, to) => world.network.join(Int(from) % count, Int(to) % count) catch _ {}
+    :cut(k) => if world.network.roads.get(Int(k) % 16) is some(road) {
+      world.network.remove_road(road)
+    }
+    :move(id, x, y) => world.network.move(Int(id) % count, vec2(F32(x), F32(y) / 2))
+    :close(id) => world.network.close(Int(id) % count)
+    :set_routine(id, routine) => world.bins[Int(id) % count].routine = routine
+    :set_post(post) => world.post = post
+  }
+}
+
+// All the flour that can be seen in the valley or has been sold, and where each lot seems to be.
+fn sightings(world: World) -> List<(Goods, Place)> {
+  var seen = world.sales.map(sale => (sale.goods, Place.sold))
+  seen += world.deliveries.under_way().map(it => (it.goods, Place.on_road(it.trip.road.to)))
+  seen += world.returns.under_way().map(it => (it.goods, Place.going_back))
+  for id, bin in world.bins {
+    if bin.contents() is some(contents) { seen.push((contents, :at(id))) }
+    seen += bin.yard.map(waiting => (world.deliveries.all[waiting].goods, Place.at(id)))
+  }
+
+  seen
+}
+
+fn audit(world: World) {
+  seen = sightings(world)
+  for (it, place) in seen {
+    expect world.ledger.lots[it.lot] == Lot { grams: it.grams, place }
+  }
+
+  sacks =
+    world.deliveries.all.filter(it => world.network.businesses[it.trip.road.from].kind == :farm)
+  gone = world.ledger.lots.filter(lot => lot.place is :returned | :thrown_out)
+  expect sacks.sum(sack => Int(sack.goods.grams))
+    == seen.sum(((it, _)) => Int(it.grams)) + gone.sum(lot => Int(lot.grams))
+}
+
+test "whatever the trainee does, no gram is lost and every recall ends" (
+  routine: Routine,
+  meddlings: List<Meddling>,
+) {
+  set_time_limit(120s)
+  var world = World(Layout.market_towns.network(), routine, 1)
+  world.has_inspector = false
+  world.network.join(3, 4)
+  world.network.join(4, 3)
+  world.run_for(15 * second)
+  for meddling in meddlings {
+    meddle(edit world, meddling)
+    world.step()
+  }
+
+  audit(world)
+  for _ in 0..120 {
+    if world.recalls.any(recall => recall.ended is none) { world.run_for(second) }
+  }
+
+  expect world.recalls.all(recall => recall.ended is not none)
+  audit(world)
+  for (it, place) in sightings(world) {
+    expect place == :sold or not world.ledger.lineage.is_suspect(it.lot)
+  }
+}
+
+// The share of rye travels with the goods and never touches the ledger, so it's a second opinion.
+test "the lots that are flagged are just those that really have some of the rye" (
+  layout: Layout,
+  routine: Routine,
+) {
+  var world = World(layout.network(), routine, 2)
+  for _ in 0..8 {
+    world.run_for(10 * second)
+    if world.recalls.size != 1 { continue }
+    for (it, _) in sightings(world) {
+      expect world.ledger.lineage.is_suspect(it.lot) == (it.rye > 0.0)
+    }
+  }
+
+  expect world.recalls.size == (if layout == :empty { 0 } else { 1 })
+}
