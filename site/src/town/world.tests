@@ -1,7 +1,6 @@
 // A trainee meddles at random, and the world is audited from its own bins, vans and sales.
 import shading { vec2 }
 import ../rules/ledger { Lot, Place }
-import ../rules/lineage { LotId }
 import ./layouts { Layout }
 
 type Meddling =

@@ -1,0 +1,58 @@
+// Helpers for the tests that look at the page. They open it paused, so that it shows the very
+// world that `opening_world` gives, and a test can work out from that where things should be.
+import shading { Vec2, vec2 }
+import test_tabs { BrowserTab, TestColor, css, open_blank_tab, wait }
+import ./draw/lens { Lens }
+import ./page/valley
+import ./town/world { World }
+
+pub fn opening_world() -> World { valley.opening(:market_towns) }
+
+pub fn open_paused(width: Int = 1100, height: Int = 720) -> BrowserTab {
+  tab = open_blank_tab()
+  tab.add_gpu()
+  tab.set_reduced_motion(true)
+  tab.resize(width, height)
+  tab.set_frame_rate(10)
+  tab.set_gpu_drawing(false)
+  tab.visit("/")
+  wait(200ms)
+  tab
+}
+
+// Drawing is slow in a test, so it's only on for the frame that's looked at.
+pub fn draw_frame(tab: BrowserTab) {
+  tab.set_gpu_drawing(true)
+  wait(110ms)
+}
+
+pub fn size_of(tab: BrowserTab, canvas: Str) -> Vec2 {
+  bounds = tab.bounding_box(css(canvas))
+  vec2(F32(bounds.width), F32(bounds.height))
+}
+
+pub fn map_pixel(tab: BrowserTab, at: Vec2) -> Vec2 {
+  Lens { window: size_of(tab, "#map") }.to_window(at)
+}
+
+pub type Hue = flour | amber | red | violet | teal | blue | green | gray | dark
+
+pub fn hue_at(tab: BrowserTab, canvas: Str, pixel: Vec2) -> Hue {
+  hue_of(tab.color_at(css(canvas), F64(pixel.x), F64(pixel.y)))
+}
+
+pub fn map_hue(tab: BrowserTab, at: Vec2) -> Hue { hue_at(tab, "#map", map_pixel(tab, at)) }
+
+fn hue_of(color: TestColor) -> Hue {
+  (r, g, b) = (color.r, color.g, color.b)
+  if r > 170 and r > b + 70 {
+    return if g > b + 25 { :amber } else { :red }
+  }
+
+  if b > 170 and r > g + 15 and b > g + 40 { return :violet }
+  if g > 170 and g > r + 50 { return :teal }
+  if min(r, min(g, b)) > 165 { return :flour }
+  if max(r, max(g, b)) < 50 { return :dark }
+  if b > r + 55 and b > g + 20 { return :blue }
+  if g > r + 25 and g > b - 10 { :green } else { :gray }
+}

@@ -1,0 +1,12 @@
+.map { position: relative; height: 100%; overflow: hidden; user-select: none; }
+.no-gpu { position: absolute; inset: 40% 1rem auto; text-align: center; }
+
+.name {
+  position: absolute;
+  translate: -50% 0;
+  font: 11px/1.2 var(--font-sans);
+  color: #d5e3ee;
+  text-shadow: 0 1px 2px var(--ink), 0 0 4px var(--ink);
+  white-space: nowrap;
+  pointer-events: none;
+}
