@@ -3,10 +3,14 @@
 import shading { Vec2, vec2 }
 import test_tabs { BrowserTab, TestColor, css, open_blank_tab, wait }
 import ./draw/lens { Lens }
+import ./draw/scene { Scene }
 import ./page/valley
+import ./town/clock
 import ./town/world { World }
 
 pub fn opening_world() -> World { valley.opening(:market_towns) }
+
+pub fn scene_of(world: World) -> Scene { Scene { world, time: clock.seconds(world.now) } }
 
 pub fn open_paused(width: Int = 1100, height: Int = 720) -> BrowserTab {
   tab = open_blank_tab()

@@ -2,22 +2,28 @@
 import browser
 import gpu
 import graphics as g
-import ../town/world { World }
+import ./bins
 import ./buildings
 import ./colors
 import ./ground
+import ./homes
 import ./lens { Lens }
 import ./pen { Pen }
+import ./scene { Scene }
 import ./shapes { Shape }
+import ./vans
 
-// `time` is the world's time in seconds, with the part of a tick that has passed since its last.
-pub fn figures(world: World, time: F32) -> List<Shape> {
+pub fn figures(scene: Scene) -> List<Shape> {
   var pen = Pen()
-  for id, business in world.network.businesses {
+  homes.draw(edit pen, scene)
+  for id, business in scene.world.network.businesses {
     if not business.is_open { continue }
     pen.place(business.at, scale: buildings.scale)
-    buildings.draw(edit pen, business.kind, time + F32(id) * 7)
+    buildings.draw(edit pen, business.kind, scene.time + F32(id) * 7)
+    if business.kind != :farm { bins.draw(edit pen, scene, id) }
   }
+
+  vans.draw_deliveries(edit pen, scene)
 
   pen.shapes
 }

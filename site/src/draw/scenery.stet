@@ -52,7 +52,7 @@ fn draw_woods(edit pen: Pen, road_points: [Vec2], yards: [Vec2]) {
       }
 
       is_clear = land.distance_to_river(at) > 1.5
-        and yards.all(yard => ((at - yard - vec2(5, 0)) / vec2(21, 12)).length() > 1)
+        and yards.all(yard => ((at - yard - vec2(7, 1)) / vec2(24, 13)).length() > 1)
         and road_points.all(point => (at - vec2(0, 1.5) - point).length_squared() > 22)
       if is_clear { draw_tree(edit pen, at, random(seed + 3)) }
     }

@@ -4,6 +4,7 @@ import gpu
 import shading { vec2 }
 import ../draw/lens { Lens }
 import ../draw/map
+import ../draw/scene { Scene }
 import ../draw/scenery
 import ./screen
 import ./valley
@@ -20,7 +21,8 @@ task paint {
   fixed = gpu.Buffer.of(scenery.shapes(@network))
   loop {
     @lens.window = screen.fit(canvas)
-    map.draw(canvas, @lens, fixed, map.figures(valley.world, valley.time()), valley.time())
+    scene = Scene { world: valley.world, time: valley.time() }
+    map.draw(canvas, @lens, fixed, map.figures(scene), scene.time)
     _ = await Window.next_frame()
   }
 }

@@ -5,8 +5,8 @@ import ../town/world { World }
 
 // A world opens with some history behind it, so that there are deliveries to recall.
 pub fn opening(layout: Layout) -> World {
-  var opened = World(layout.network(), :every_6, 1)
-  opened.run_for(50 * second)
+  var opened = World(layout.network(), :every_6, 7)
+  opened.run_for(54 * second)
   opened
 }
 

@@ -4,9 +4,9 @@ import ./goods { DeliveryId }
 import ./recalls
 import ./world { World }
 
-const testing_time = 13 * second
+const testing_time = 17 * second
 const inspector_patience = 7 * second
-const quiet_time = 32 * second
+const quiet_time = 36 * second
 
 pub type Case =
   | quiet(until: Tick)

@@ -19,7 +19,7 @@ test "with no inspector, the lab's report waits for the trainee" {
 
 test "left alone, the inspector recalls one rye sack after another" {
   var valley = World(Layout.market_towns.network(), :every_6, 1)
-  valley.run_for(240 * second)
+  valley.run_for(260 * second)
   expect valley.recalls.size == 4
   expect valley.recalls.all(recall => valley.deliveries.all[recall.delivery].goods.rye == 1.0)
 }

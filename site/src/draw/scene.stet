@@ -1,0 +1,23 @@
+// The world at the instant that's being drawn.
+import shading { Rgb, saturate }
+import ../town/clock { Tick }
+import ../town/goods { Goods, Trip }
+import ../town/world { World }
+import ./colors
+
+// `time` is in seconds, and includes the part of a tick that has passed since the world's last.
+pub data Scene { world: read World, time: F32, shows_rye: Bool = true }
+
+pub fn Scene.seconds_since(self, tick: Tick) -> F32 { @time - clock.seconds(tick) }
+
+pub fn Scene.progress(self, trip: Trip) -> F32 {
+  saturate(@seconds_since(trip.sent) / clock.seconds(trip.due - trip.sent))
+}
+
+pub fn Scene.is_suspect(self, goods: Goods) -> Bool { @world.ledger.lineage.is_suspect(goods.lot) }
+
+// Flagged goods are amber. Until then, rye shows as violet, which fades as it's blended.
+pub fn Scene.color_of(self, goods: Goods) -> Rgb {
+  if @is_suspect(goods) { return colors.suspect }
+  if @shows_rye { colors.flour.mix(colors.rye, F32(goods.rye).pow(0.2)) } else { colors.flour }
+}
