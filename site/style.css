@@ -15,3 +15,17 @@
 
 html, body, main { margin: 0; height: 100%; overflow: hidden; background: var(--ink); }
 canvas { position: absolute; inset: 0; width: 100%; height: 100%; touch-action: none; }
+
+main { display: grid; grid-template-rows: auto minmax(0, 1fr); }
+
+.bar {
+  display: flex;
+  align-items: center;
+  gap: 0.4rem 1.2rem;
+  padding: 0.35rem 0.9rem;
+  border-bottom: 1px solid #22354a;
+}
+
+.bar h1 { margin: 0; font: italic 600 1.3rem Georgia, "Liberation Serif", serif; color: var(--flour); }
+.transport { --gap: 0.2rem; margin-left: auto; flex-wrap: nowrap; }
+.transport span { margin-right: 0.4rem; }

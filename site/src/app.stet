@@ -1,9 +1,24 @@
 // The page. The rules are in rules/, the simulation in town/, the pictures in draw/, and the
 // state and controls in page/.
+import extra/panes { Pane, Panes }
+import widgets/tooltips
+import ./page/chart_view { ChartView }
 import ./page/map_view { MapView }
+import ./page/transport { Transport }
+
+const pictures = [
+  Pane { label: "Map", least: 160 },
+  Pane { label: "Records", size: 270, least: 140 },
+]
 
 view Page() {
   <main class="dark">
-    <MapView/>
+    <header class="bar"><h1>"Chasing the Wrong Label"</h1><Transport/></header>
+    <Panes panes={pictures} is_stacked={true}>
+      view pane(index) {
+        if index == 0 { <MapView/> } else { <ChartView/> }
+      }
+    </Panes>
+    <tooltips.Tooltips/>
   </main>
 }

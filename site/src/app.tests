@@ -1,9 +1,13 @@
 import shading { vec2 }
-import test_tabs { css, open_tab, wait }
+import test_tabs { css, open_tab, role, wait }
 import ./draw/bins
 import ./draw/buildings
+import ./draw/chase
+import ./draw/homes
 import ./draw/vans
-import ./looking { scene_of, draw_frame, map_hue, open_paused, opening_world }
+import ./looking {
+  chart_hue, sheet_of, play, scene_of, draw_frame, map_hue, open_paused, opening_world,
+}
 import ./town/land
 import ./town/network { Road }
 
@@ -56,4 +60,77 @@ test "vans and bins show white flour, and violet where there's plenty of rye" {
     + bins.base * buildings.scale
   expect map_hue(tab, floor - vec2(0, 2.4)) == :flour
   expect map_hue(tab, floor - vec2(-0.5, 7.2)) == :dark
+}
+
+test "notices fly down the stained roads, and amber vans bring the goods back" {
+  set_time_limit(120s)
+  tab = open_paused()
+  var world = opening_world()
+  play(tab, edit world, 13)
+  draw_frame(tab)
+  (farm, mill, bakery, clean_mill) = (1, 4, 7, 5)
+  expect world.notices.under_way().size == 3
+  for letter in world.notices.under_way() {
+    expect map_hue(tab, chase.place_of(scene_of(world), letter) + vec2(0, 0.7)) == :red
+  }
+
+  places = world.network.businesses.map(business => business.at)
+  expect map_hue(tab, places[mill] + chase.sign_offset + vec2(0, 1.1)) == :red
+  expect map_hue(tab, places[bakery] + chase.sign_offset + vec2(0, 1.1)) != :red
+  expect map_hue(tab, places[bakery] + bins.base * buildings.scale - vec2(0, 3)) == :amber
+  expect map_hue(tab, places[clean_mill] + bins.base * buildings.scale - vec2(0, 1)) == :flour
+  expect map_hue(tab, world.network.course(Road { from: farm, to: mill }).at(0.5)) == :amber
+  expect map_hue(tab, world.network.course(Road { from: 2, to: clean_mill }).at(0.5)) == :gray
+
+  play(tab, edit world, 7)
+  draw_frame(tab)
+  scene = scene_of(world)
+  going_back = world.returns.under_way().filter(leg => 0.25 < scene.progress(leg.trip) < 0.75)
+  expect going_back.size == 2
+  for leg in going_back {
+    at = world.network.course(leg.trip.road).at(1 - scene.progress(leg.trip))
+    expect map_hue(tab, at + vans.load_offset + vec2(0, 0.3)) == :amber
+  }
+
+  expect map_hue(tab, places[farm] + chase.pile_offset + vec2(-3.75, -1)) == :amber
+  expect map_hue(tab, homes.place_of(scene, 10, 0) + vec2(-0.7, -1.4)) == :amber
+  expect map_hue(tab, homes.place_of(scene, 14, 0) + vec2(-0.7, -1.4)) != :amber
+}
+
+test "the clock stands still while paused, and runs three times as fast on fast forward" {
+  tab = open_tab("/")
+  tab.set_frame_rate(10)
+  wait(2500ms)
+  tab.click("Pause")
+  wait(10s)
+  expect tab.texts(role(:timer)) == ["02:56"]
+  tab.click("Fast forward")
+  tab.click("Play")
+  wait(3100ms)
+  expect tab.texts(role(:timer)) == ["03:05"]
+}
+
+test "the chart shows a sack's family tree, its notices and the emptying of bins" {
+  set_time_limit(120s)
+  tab = open_paused()
+  var world = opening_world()
+  draw_frame(tab)
+  sack = world.case.reported_sack() else panic("the lab has reported nothing")
+  before = sheet_of(tab, world).thread_of(world, sack) else panic("the sack doesn't show")
+  expect chart_hue(tab, before.from) == :violet
+  expect tab.texts(css(".time")) == ["02:10", "02:20", "02:30", "02:40", "02:50"]
+  expect tab.texts(css(".lane"))[2..5] == ["Crow Farm", "Dove Mill", "Elm Mill"]
+
+  play(tab, edit world, 13)
+  draw_frame(tab)
+  page = sheet_of(tab, world)
+  thread = page.thread_of(world, sack) else panic("the sack doesn't show")
+  expect chart_hue(tab, thread.from) == :amber and chart_hue(tab, thread.at(0.3)) == :amber
+
+  // The mill's band is amber from when the sack is tipped until the notice has come.
+  expect chart_hue(tab, thread.to + vec2(20, 0)) == :amber
+  expect chart_hue(tab, thread.to - vec2(100, 0)) == :gray
+  expect chart_hue(tab, vec2(page.x(world.recalls[0].heard[4].at), thread.to.y)) == :red
+  swept = world.bins[5].levels.last_where(level => level.is_swept) else panic("it wasn't swept")
+  expect chart_hue(tab, vec2(page.x(swept.since) + 1.5, page.lanes[5])) == :teal
 }

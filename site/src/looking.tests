@@ -1,9 +1,10 @@
 // Helpers for the tests that look at the page. They open it paused, so that it shows the very
 // world that `opening_world` gives, and a test can work out from that where things should be.
 import shading { Vec2, vec2 }
-import test_tabs { BrowserTab, TestColor, css, open_blank_tab, wait }
+import test_tabs { BrowserTab, TestColor, css, open_blank_tab, role, wait }
 import ./draw/lens { Lens }
 import ./draw/scene { Scene }
+import ./draw/sheet { Sheet }
 import ./page/valley
 import ./town/clock
 import ./town/world { World }
@@ -30,6 +31,18 @@ pub fn draw_frame(tab: BrowserTab) {
   wait(110ms)
 }
 
+// Lets the page run for a while, and the test's copy of its world with it.
+pub fn play(tab: BrowserTab, edit world: World, seconds: Int) {
+  tab.set_gpu_drawing(false)
+  tab.click("Play")
+  wait(1s * seconds)
+  tab.click("Pause")
+  tick = (tab.attribute(role(:timer), "data-tick") else "").to_int() else panic("no tick shows")
+  expect (tick - world.now - seconds * clock.second).abs() <= 4
+  world.run_for(tick - world.now)
+  expect tab.texts(role(:timer)) == [clock.time_of_day(world.now)]
+}
+
 pub fn size_of(tab: BrowserTab, canvas: Str) -> Vec2 {
   bounds = tab.bounding_box(css(canvas))
   vec2(F32(bounds.width), F32(bounds.height))
@@ -38,6 +51,12 @@ pub fn size_of(tab: BrowserTab, canvas: Str) -> Vec2 {
 pub fn map_pixel(tab: BrowserTab, at: Vec2) -> Vec2 {
   Lens { window: size_of(tab, "#map") }.to_window(at)
 }
+
+pub fn sheet_of(tab: BrowserTab, world: World) -> Sheet {
+  Sheet.of(world, size_of(tab, "#chart"), clock.seconds(world.now))
+}
+
+pub fn chart_hue(tab: BrowserTab, pixel: Vec2) -> Hue { hue_at(tab, "#chart", pixel) }
 
 pub type Hue = flour | amber | red | violet | teal | blue | green | gray | dark
 

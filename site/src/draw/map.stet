@@ -4,6 +4,7 @@ import gpu
 import graphics as g
 import ./bins
 import ./buildings
+import ./chase
 import ./colors
 import ./ground
 import ./homes
@@ -15,6 +16,8 @@ import ./vans
 
 pub fn figures(scene: Scene) -> List<Shape> {
   var pen = Pen()
+  recalls = scene.shown_recalls()
+  for recall in recalls { chase.draw_stains(edit pen, scene, recall) }
   homes.draw(edit pen, scene)
   for id, business in scene.world.network.businesses {
     if not business.is_open { continue }
@@ -23,7 +26,14 @@ pub fn figures(scene: Scene) -> List<Shape> {
     if business.kind != :farm { bins.draw(edit pen, scene, id) }
   }
 
+  for recall in recalls {
+    chase.draw_signs(edit pen, scene, recall)
+    chase.draw_pile(edit pen, scene, recall)
+  }
+
   vans.draw_deliveries(edit pen, scene)
+  vans.draw_returns(edit pen, scene)
+  chase.draw_notices(edit pen, scene)
 
   pen.shapes
 }

@@ -2,11 +2,23 @@
 import shading { Rgb, saturate }
 import ../town/clock { Tick }
 import ../town/goods { Goods, Trip }
+import ../town/recalls { Recall, RecallId }
 import ../town/world { World }
 import ./colors
 
 // `time` is in seconds, and includes the part of a tick that has passed since the world's last.
-pub data Scene { world: read World, time: F32, shows_rye: Bool = true }
+// `focus` is the recall that the trainee is looking into.
+pub data Scene { world: read World, time: F32, focus: RecallId? = none, shows_rye: Bool = true }
+
+// The recall in focus, and any others that are still running.
+pub fn Scene.shown_recalls(self) -> List<Recall> {
+  var shown = List<Recall>()
+  for id, recall in @world.recalls {
+    if id == @focus or recall.ended is none { shown.push(recall) }
+  }
+
+  shown
+}
 
 pub fn Scene.seconds_since(self, tick: Tick) -> F32 { @time - clock.seconds(tick) }
 
@@ -15,6 +27,10 @@ pub fn Scene.progress(self, trip: Trip) -> F32 {
 }
 
 pub fn Scene.is_suspect(self, goods: Goods) -> Bool { @world.ledger.lineage.is_suspect(goods.lot) }
+
+pub fn Scene.is_in_focus(self, goods: Goods) -> Bool {
+  @focus is some(id) and @world.ledger.lineage.is_flagged_by(goods.lot, @world.recalls[id].root)
+}
 
 // Flagged goods are amber. Until then, rye shows as violet, which fades as it's blended.
 pub fn Scene.color_of(self, goods: Goods) -> Rgb {

@@ -4,7 +4,6 @@ import gpu
 import shading { vec2 }
 import ../draw/lens { Lens }
 import ../draw/map
-import ../draw/scene { Scene }
 import ../draw/scenery
 import ./screen
 import ./valley
@@ -12,16 +11,14 @@ import ./valley
 var surface: HTMLCanvasElement? = none
 var lens = Lens {}
 
-live network = valley.world.network
-
 task paint {
   run while screen.has_gpu == true and @surface is some(canvas)
-  restart on @network
+  restart on valley.network
 
-  fixed = gpu.Buffer.of(scenery.shapes(@network))
+  fixed = gpu.Buffer.of(scenery.shapes(valley.network))
   loop {
     @lens.window = screen.fit(canvas)
-    scene = Scene { world: valley.world, time: valley.time() }
+    scene = valley.scene_of(valley.world)
     map.draw(canvas, @lens, fixed, map.figures(scene), scene.time)
     _ = await Window.next_frame()
   }
@@ -43,7 +40,7 @@ pub view MapView() {
 }
 
 view Names() {
-  for id, business in @network.businesses key id {
+  for id, business in valley.network.businesses key id {
     if not business.is_open { continue }
     at = @lens.to_window(business.at + vec2(0, 3.4))
     <span class="name" style.left="{at.x}px" style.top="{at.y}px">{business.name}</span>

@@ -1,6 +1,8 @@
 // The one world that the page shows, and everything that changes it.
+import ../draw/scene { Scene }
 import ../town/clock { second }
 import ../town/layouts { Layout }
+import ../town/recalls { RecallId }
 import ../town/world { World }
 
 // A world opens with some history behind it, so that there are deliveries to recall.
@@ -12,7 +14,18 @@ pub fn opening(layout: Layout) -> World {
 
 pub var world = opening(:market_towns)
 
+pub live network = @world.network
+
 pub var is_paused = Window.matches_media("(prefers-reduced-motion: reduce)")
+
+pub var is_fast = false
+
+pub fn toggle_pause() { @is_paused = not @is_paused }
+
+pub fn toggle_speed() { @is_fast = not @is_fast }
+
+// The recall that's being looked into, which is the latest.
+pub live focus = RecallId.of(@world.recalls.size - 1)
 
 // How much of the next tick has passed.
 var part_tick = 0.0
@@ -20,15 +33,19 @@ var part_tick = 0.0
 // The world's time in seconds, which moves smoothly between ticks.
 pub fn time() -> F32 { clock.seconds(@world.now) + F32(@part_tick) / F32(second) }
 
+// A scene borrows its world, so the caller passes `valley.world`.
+pub fn scene_of(shown: World) -> Scene { Scene { world: shown, time: time(), focus: @focus } }
+
 task pass_time {
   run while not @is_paused
 
   var last_frame = await Window.next_frame()
   loop {
     now = await Window.next_frame()
+    speed = if @is_fast { 3.0 } else { 1.0 }
 
     // A hidden tab gets no frames, so the gap is limited.
-    @part_tick += min(now - last_frame, 250.0) / 1000.0 * F64(second)
+    @part_tick += min(now - last_frame, 250.0) / 1000.0 * F64(second) * speed
     last_frame = now
     while @part_tick >= 1.0 {
       @world.step()

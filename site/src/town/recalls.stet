@@ -17,13 +17,17 @@ pub table Post | title: Str | speed: F32 | paperwork: Tick {
 const return_speed: F32 = 15
 const packing_time = 14
 
-// `told_by` has each business that has had the notice, and who sent it. The first has no sender.
+// When a business first had a recall's notice, and who sent it. Nobody tells the first.
+pub data Hearing { at: Tick, told_by: BusinessId? }
+
+// `roads` and `tally` are brought up to date a few times a second, until the recall has ended.
 pub data Recall {
   root: LotId,
   delivery: DeliveryId,
   began: Tick,
   ended: Tick? = none,
-  told_by: Map<BusinessId, BusinessId?> = Map(),
+  heard: Map<BusinessId, Hearing> = Map(),
+  roads: Map<Road, Int> = Map(),
   tally: Tally,
 }
 
@@ -53,6 +57,7 @@ pub fn begin(edit world: World, delivery: DeliveryId) -> RecallId {
     tally: Tally.of(world.ledger, root),
   })
 
+  world.recalls[id].roads = suspect_roads(world, id)
   hear(edit world, id, sender, told_by: none)
   id
 }
@@ -75,27 +80,29 @@ pub fn step(edit world: World) {
 // ## Notices
 
 fn hear(edit world: World, id: RecallId, business: BusinessId, told_by: BusinessId? = none) {
-  if world.recalls[id].told_by.has(business) { return }
-  world.recalls[id].told_by[business] = told_by
+  if world.recalls[id].heard.has(business) { return }
+  world.recalls[id].heard[business] = Hearing { at: world.now, told_by }
   world.ledger.notify(business, world.recalls[id].root)
   world.bins[business].next_return = world.now + packing_time
 
   // From now on the ledger lets nothing suspect leave, so these are all that will ever need
   // telling.
   delay = if told_by is none { 0 } else { world.post.paperwork }
-  for road in suspect_roads(world, id).filter(road => road.from == business) {
+  for road, _ in suspect_roads(world, id) {
+    if road.from != business { continue }
     trip = world.trip(road, world.post.speed, delay: delay)
     world.notices.add(Notice { recall: id, trip }, trip.due)
   }
 }
 
-// The roads that a recall's flagged deliveries have gone down, whether or not they're still there.
-pub fn suspect_roads(world: World, id: RecallId) -> List<Road> {
+// How many flagged grams have gone down each road, whether or not it's still there.
+fn suspect_roads(world: World, id: RecallId) -> Map<Road, Int> {
   recall = world.recalls[id]
-  var roads = List<Road>()
+  var roads = Map<Road, Int>()
   for delivery in world.deliveries.all[recall.delivery..] {
-    is_flagged = world.ledger.lineage.is_flagged_by(delivery.goods.lot, recall.root)
-    if is_flagged and not roads.has(delivery.trip.road) { roads.push(delivery.trip.road) }
+    if world.ledger.lineage.is_flagged_by(delivery.goods.lot, recall.root) {
+      roads.get_or_insert(delivery.trip.road, 0) += delivery.goods.grams
+    }
   }
 
   roads
@@ -127,7 +134,7 @@ fn take_held_goods(edit world: World, business: BusinessId) -> Goods? {
 
 // Goods go back to whoever sent the notice, and so on until they're where the recall began.
 fn pass_back(edit world: World, id: RecallId, goods: Goods, business: BusinessId) {
-  some(supplier) = world.recalls[id].told_by[business] else {
+  some(supplier) = world.recalls[id].heard[business].told_by else {
     world.ledger.arrive(goods.lot)
     return
   }
@@ -142,4 +149,5 @@ fn count_up(edit world: World, id: RecallId) {
   is_posted = not world.notices.under_way().any(notice => notice.recall == id)
   if latest.is_settled() and is_posted { world.recalls[id].ended = world.now }
   world.recalls[id].tally = latest
+  world.recalls[id].roads = suspect_roads(world, id)
 }

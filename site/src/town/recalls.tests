@@ -34,8 +34,8 @@ test "the slower the notices, the more suspect bread is sold" {
 }
 
 test "a recall stays in its own chain" {
-  told_by = finished_recall(:topped_up, :courier, :three_chains).told_by
-  expect told_by.map((business, sender) => (business, sender))
+  heard = finished_recall(:topped_up, :courier, :three_chains).heard
+  expect heard.map((business, hearing) => (business, hearing.told_by))
     == [(1, none), (4, 1), (7, 4), (10, 7)]
 }
 

@@ -1,0 +1,30 @@
+// The clock, and the buttons that stop it or speed it up.
+import icons { Icon }
+import ../town/clock
+import ./valley
+
+pub view Transport() {
+  live time = clock.time_of_day(valley.world.now)
+  live label = if valley.is_paused { "Play" } else { "Pause" }
+
+  <div class="row transport">
+    <span class="number" role="timer" data-tick={valley.world.now}>{@time}</span>
+    <button
+      class="icon ghost"
+      aria-label={@label}
+      data-tip={@label}
+      on.click={valley.toggle_pause()}
+    >
+      <Icon name={if valley.is_paused { icons.play } else { icons.pause }}/>
+    </button>
+    <button
+      class="icon ghost"
+      aria-label="Fast forward"
+      data-tip="Fast forward"
+      aria-pressed={valley.is_fast}
+      on.click={valley.toggle_speed()}
+    >
+      <Icon name={icons.fast_forward}/>
+    </button>
+  </div>
+}
