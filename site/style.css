@@ -8,6 +8,7 @@
   --notice: #ff4a66;
   --rye: #a96bff;
   --clean: #6fe3d0;
+  --preview: #6cc4ff;
   --ink: #0b1622;
   --font-size: 14px;
   --spacing: 3.5px;

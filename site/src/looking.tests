@@ -58,6 +58,22 @@ pub fn sheet_of(tab: BrowserTab, world: World) -> Sheet {
 
 pub fn chart_hue(tab: BrowserTab, pixel: Vec2) -> Hue { hue_at(tab, "#chart", pixel) }
 
+pub fn point(tab: BrowserTab, canvas: Str, pixel: Vec2) {
+  tab.point_at(css(canvas), F64(pixel.x), F64(pixel.y))
+  wait(200ms)
+}
+
+pub fn tap(tab: BrowserTab, canvas: Str, pixel: Vec2) { drag(tab, canvas, pixel, pixel) }
+
+pub fn drag(tab: BrowserTab, canvas: Str, from: Vec2, to: Vec2) {
+  tab.set_gpu_drawing(false)
+  point(tab, canvas, from)
+  tab.pointer_down()
+  point(tab, canvas, to)
+  tab.pointer_up()
+  wait(200ms)
+}
+
 pub type Hue = flour | amber | red | violet | teal | blue | green | gray | dark
 
 pub fn hue_at(tab: BrowserTab, canvas: Str, pixel: Vec2) -> Hue {
@@ -73,7 +89,7 @@ fn hue_of(color: TestColor) -> Hue {
   }
 
   if b > 170 and r > g + 15 and b > g + 40 { return :violet }
-  if g > 170 and g > r + 50 { return :teal }
+  if g > 170 and g > r + 50 and g > b { return :teal }
   if min(r, min(g, b)) > 165 { return :flour }
   if max(r, max(g, b)) < 50 { return :dark }
   if b > r + 55 and b > g + 20 { return :blue }

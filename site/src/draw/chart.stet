@@ -46,6 +46,7 @@ fn special_color(scene: Scene, goods: Goods) -> Rgb? {
     return if scene.is_in_focus(goods) { suspect } else { suspect * 0.3 }
   }
 
+  if scene.is_previewed(goods) { return colors.preview }
   if scene.shows_rye and goods.rye > 0.0 { return plain_band.mix(rye, F32(goods.rye).pow(0.25)) }
   none
 }
@@ -144,11 +145,16 @@ fn draw_margins(edit pen: Pen, scene: Scene, page: Sheet) {
   pen.box(now, middle, 1, height, plain_band)
 }
 
-// A ring marks each recalled delivery, and a pulse marks the sack that the lab has reported.
+// A ring marks each recalled delivery and the one that's pointed at, and a pulse marks the sack
+// that the lab has reported.
 fn draw_roots(edit pen: Pen, scene: Scene, page: Sheet) {
   for recall in scene.shown_recalls() {
     root = page.thread_of(scene.world, recall.delivery) else continue
     if root.from.x > left_margin { pen.ring(root.from, 8, 2, suspect) }
+  }
+
+  if scene.preview is some(shown) and page.thread_of(scene.world, shown.delivery) is some(thread) {
+    pen.ring(thread.from, 8, 2, colors.preview)
   }
 
   sack = scene.world.case.reported_sack() else return

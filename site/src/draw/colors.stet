@@ -5,6 +5,7 @@ pub const flour = srgb(0xf1eee4)
 pub const suspect = srgb(0xffa318)
 pub const notice = srgb(0xff4a66)
 pub const rye = srgb(0xa96bff)
+pub const preview = srgb(0x6cc4ff)
 pub const clean = srgb(0x6fe3d0)
 
 pub const ink = srgb(0x0b1622)

@@ -2,13 +2,20 @@
 import shading { Rgb, saturate }
 import ../town/clock { Tick }
 import ../town/goods { Goods, Trip }
+import ../town/preview { Preview }
 import ../town/recalls { Recall, RecallId }
 import ../town/world { World }
 import ./colors
 
 // `time` is in seconds, and includes the part of a tick that has passed since the world's last.
 // `focus` is the recall that the trainee is looking into.
-pub data Scene { world: read World, time: F32, focus: RecallId? = none, shows_rye: Bool = true }
+pub data Scene {
+  world: read World,
+  time: F32,
+  focus: RecallId? = none,
+  preview: Preview? = none,
+  shows_rye: Bool = true,
+}
 
 // The recall in focus, and any others that are still running.
 pub fn Scene.shown_recalls(self) -> List<Recall> {
@@ -32,8 +39,13 @@ pub fn Scene.is_in_focus(self, goods: Goods) -> Bool {
   @focus is some(id) and @world.ledger.lineage.is_flagged_by(goods.lot, @world.recalls[id].root)
 }
 
+pub fn Scene.is_previewed(self, goods: Goods) -> Bool {
+  @preview is some(shown) and shown.lots.has(goods.lot)
+}
+
 // Flagged goods are amber. Until then, rye shows as violet, which fades as it's blended.
 pub fn Scene.color_of(self, goods: Goods) -> Rgb {
   if @is_suspect(goods) { return colors.suspect }
+  if @is_previewed(goods) { return colors.preview }
   if @shows_rye { colors.flour.mix(colors.rye, F32(goods.rye).pow(0.2)) } else { colors.flour }
 }

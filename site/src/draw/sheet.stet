@@ -5,11 +5,15 @@ import ../rules/ledger { BusinessId }
 import ../town/clock { Tick, second }
 import ../town/goods { Delivery, DeliveryId }
 import ../town/world { World }
+import ./geometry
 
 pub const left_margin: F32 = 98
 const right_margin: F32 = 26
 const top_margin: F32 = 22
 const gap_between_kinds: F32 = 1.1
+
+// How near a thread a tap has to be.
+const reach: F32 = 12
 
 // Something that set out this long before the sheet's left edge isn't looked for.
 const longest_journey = 60 * second
@@ -97,6 +101,17 @@ pub fn Sheet.thread_of(self, world: World, id: DeliveryId) -> Thread? {
   delivery = world.deliveries.all[id]
   road = delivery.trip.road
   @thread(road.from, delivery.trip.sent, road.to, end_of(delivery, world.now))
+}
+
+// The delivery that a tap here means. Sacks are favored, since their beads are what people aim at.
+pub fn Sheet.delivery_at(self, world: World, at: Vec2) -> DeliveryId? {
+  if at.x < left_margin { return none }
+  geometry.nearest(@deliveries(world), reach, id => {
+    thread = @thread_of(world, id) else return reach
+    is_sack = world.network.businesses[world.deliveries.all[id].trip.road.from].kind == :farm
+    to_thread = geometry.distance_to_path(at, List.filled_by(11, k => thread.at(F32(k) / 10)))
+    if is_sack { min(to_thread, (at - thread.from).length() - 9) } else { to_thread }
+  })
 }
 
 // `along` runs from 0.0 to 1.0.

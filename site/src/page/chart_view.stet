@@ -1,19 +1,56 @@
 // The chart of records, with its names and times.
 import browser
+import shading { Vec2 }
+import extra/gestures
 import ../draw/chart
 import ../draw/sheet { Sheet }
 import ../town/clock
+import ./pointed { PointedCard }
 import ./screen
 import ./valley
 
 var surface: HTMLCanvasElement? = none
 var page = Sheet {}
+var pointers = gestures.Pointers.new()
+var hover: Vec2? = none
+
+// The time at the chart's right end, once it has been dragged back. Otherwise it follows the clock.
+var held_at: F32? = none
+
+fn scroll(pixels: F64) {
+  until = max(@page.until + F32(pixels) / @page.pixels_per_second(), 20)
+  @held_at = if until < valley.time() { until } else { none }
+  @page.until = min(until, valley.time())
+}
+
+fn move(event: PointerEvent) {
+  if @pointers.move(event) is some(motion) {
+    scroll(-motion.dx)
+    leave()
+  } else if not event.touch {
+    @hover = screen.place_of(event)
+  }
+}
+
+fn lift(event: PointerEvent) {
+  if @pointers.lift(event) and @page.delivery_at(valley.world, screen.place_of(event)) is some(id) {
+    valley.recall(id)
+  }
+}
+
+fn leave() {
+  @hover = none
+  valley.point_at(none)
+}
 
 task paint {
   run while screen.has_gpu == true and @surface is some(canvas)
 
   loop {
-    @page = Sheet.of(valley.world, screen.fit(canvas), valley.time())
+    @page = Sheet.of(valley.world, screen.fit(canvas), @held_at else valley.time())
+
+    // The chart moves under a pointer that's still, so this is asked at each frame.
+    if @hover is some(at) { valley.point_at(@page.delivery_at(valley.world, at)) }
     chart.draw(canvas, @page, chart.figures(valley.scene_of(valley.world), @page))
     _ = await Window.next_frame()
   }
@@ -25,10 +62,21 @@ pub view ChartView() {
       id="chart"
       role="img"
       aria-label="A chart of past deliveries, with a lane for each business"
+      class.pointing={valley.preview is not none}
       on.mount={@surface = element}
+      on.pointerdown={@pointers.press(event)}
+      on.pointermove={move(event)}
+      on.pointerup={lift(event)}
+      on.pointercancel={@pointers.cancel(event)}
+      on.pointerleave={leave()}
+      on.wheel.prevent={scroll(event.dx + event.dy)}
     ></canvas>
     <Lanes/>
     <Times/>
+    if @hover is some(at) { <PointedCard at={at} window={@page.window}/> }
+    if @held_at is not none {
+      <button class="small to-now" on.click={@held_at = none}>"Back to now"</button>
+    }
   </div>
 }
 

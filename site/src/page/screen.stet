@@ -20,6 +20,8 @@ task find_gpu {
   }
 }
 
+pub fn place_of(event: PointerEvent) -> Vec2 { vec2(F32(event.x), F32(event.y)) }
+
 // Gives a canvas the right number of pixels, and returns its size in CSS pixels.
 pub fn fit(canvas: HTMLCanvasElement) -> Vec2 {
   graphics.resize_to_display(canvas)

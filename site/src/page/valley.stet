@@ -1,7 +1,9 @@
 // The one world that the page shows, and everything that changes it.
 import ../draw/scene { Scene }
 import ../town/clock { second }
+import ../town/goods { DeliveryId }
 import ../town/layouts { Layout }
+import ../town/preview { Preview }
 import ../town/recalls { RecallId }
 import ../town/world { World }
 
@@ -24,8 +26,22 @@ pub fn toggle_pause() { @is_paused = not @is_paused }
 
 pub fn toggle_speed() { @is_fast = not @is_fast }
 
-// The recall that's being looked into, which is the latest.
-pub live focus = RecallId.of(@world.recalls.size - 1)
+// The recall that's being looked into. Each new one takes the focus.
+pub var focus: RecallId? = none
+
+var pointed: DeliveryId? = none
+
+pub live preview = @pointed.map(id => Preview.of(@world, id))
+
+pub fn point_at(delivery: DeliveryId?) { @pointed = delivery }
+
+pub fn recall(delivery: DeliveryId) { @focus = recalls.begin(edit @world, delivery) }
+
+fn step() {
+  known = @world.recalls.size
+  @world.step()
+  if @world.recalls.size > known { @focus = known }
+}
 
 // How much of the next tick has passed.
 var part_tick = 0.0
@@ -34,7 +50,9 @@ var part_tick = 0.0
 pub fn time() -> F32 { clock.seconds(@world.now) + F32(@part_tick) / F32(second) }
 
 // A scene borrows its world, so the caller passes `valley.world`.
-pub fn scene_of(shown: World) -> Scene { Scene { world: shown, time: time(), focus: @focus } }
+pub fn scene_of(shown: World) -> Scene {
+  Scene { world: shown, time: time(), focus: @focus, preview: @preview }
+}
 
 task pass_time {
   run while not @is_paused
@@ -48,7 +66,7 @@ task pass_time {
     @part_tick += min(now - last_frame, 250.0) / 1000.0 * F64(second) * speed
     last_frame = now
     while @part_tick >= 1.0 {
-      @world.step()
+      step()
       @part_tick -= 1.0
     }
   }

@@ -1,0 +1,37 @@
+import shading { vec2 }
+import test_tabs { css }
+import ../looking { chart_hue, drag, draw_frame, open_paused, opening_world, point, sheet_of, tap }
+import ../town/recalls
+
+with test_tabs
+
+test "pointing at a past delivery previews its recall, and a tap recalls it" {
+  set_time_limit(120s)
+  (tab, world) = (open_paused(), opening_world())
+  sack = world.case.reported_sack() else panic("the lab has reported nothing")
+  thread = sheet_of(tab, world).thread_of(world, sack) else panic("the sack doesn't show")
+  point(tab, "#chart", thread.from + vec2(3, -3))
+  expect tab.texts(css(".pointed p")) == ["25 kg from Barley Farm to Elm Mill at 02:36"]
+  var recalled = copy world
+  id = recalls.begin(edit recalled, sack)
+  expect 181_500 <= recalled.recalls[id].tally.total() < 182_500
+  expect tab.texts(css(".pointed strong")) == ["Tap to recall it, and flag 182 kg"]
+  draw_frame(tab)
+  expect chart_hue(tab, thread.to + vec2(20, 0)) == :blue
+
+  tap(tab, "#chart", thread.from)
+  expect tab.texts(css(".pointed strong")) == ["Already recalled"]
+  draw_frame(tab)
+  expect chart_hue(tab, thread.to + vec2(20, 0)) == :amber
+}
+
+test "dragging the chart goes back in time" {
+  set_time_limit(120s)
+  tab = open_paused()
+  expect tab.texts(css(".time")).last() == "02:50" and not tab.is_visible("Back to now")
+  drag(tab, "#chart", vec2(300, 100), vec2(550, 100))
+  expect tab.texts(css(".time")).last() == "02:30"
+  tab.click("Back to now")
+  point(tab, "#chart", vec2(20, 20))
+  expect tab.texts(css(".time")).last() == "02:50"
+}

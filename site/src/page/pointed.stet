@@ -1,0 +1,28 @@
+// The card that describes the delivery under the pointer.
+import shading { Vec2 }
+import ../town/recalls
+import ./valley
+import ./words
+
+const card_width: F32 = 230
+
+// The card sits beside `at`, on whichever side has more room.
+pub view PointedCard(at: Vec2, window: Vec2) {
+  preview = valley.preview else return
+  left = if at.x > window.x / 2 { at.x - card_width - 18 } else { at.x + 18 }
+  top = max(min(at.y - 30, window.y - 84), 2)
+
+  <div
+    class="pointed"
+    style.left="{max(left, 2)}px"
+    style.top="{top}px"
+    style.width="{card_width}px"
+  >
+    <p>{words.describe(valley.world, preview.delivery)}</p>
+    if recalls.find(valley.world, preview.delivery) is none {
+      <strong>"Tap to recall it, and flag {words.kilograms(preview.grams)}"</strong>
+    } else {
+      <strong>"Already recalled"</strong>
+    }
+  </div>
+}

@@ -1,0 +1,18 @@
+// How the page writes weights and deliveries.
+import ../town/clock
+import ../town/goods { DeliveryId }
+import ../town/world { World }
+
+pub fn kilograms(grams: Int) -> Text {
+  if 0 < grams < 9_950 { return "{(F64(grams) / 1000.0).to_fixed(1)} kg" }
+  "{((grams + 500) / 1000).with_commas()} kg"
+}
+
+expect [0, 1_540, 24_499, 1_249_500].map(kilograms) == ["0 kg", "1.5 kg", "24 kg", "1,250 kg"]
+
+// Such as "25 kg from Alder Farm to Dove Mill at 02:37".
+pub fn describe(world: World, id: DeliveryId) -> Text {
+  (delivery, businesses) = (world.deliveries.all[id], world.network.businesses)
+  (from, to) = (businesses[delivery.trip.road.from].name, businesses[delivery.trip.road.to].name)
+  "{kilograms(delivery.goods.grams)} from {from} to {to} at {clock.time_of_day(delivery.trip.sent)}"
+}
