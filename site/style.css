@@ -17,9 +17,10 @@
 html, body, main { margin: 0; height: 100%; overflow: hidden; background: var(--ink); }
 canvas { position: absolute; inset: 0; width: 100%; height: 100%; touch-action: none; }
 
-main { display: grid; grid-template-rows: auto minmax(0, 1fr); }
+main { display: grid; grid-template: auto minmax(0, 1fr) / minmax(0, 1fr) 290px; }
 
 .bar {
+  grid-column: 1 / -1;
   display: flex;
   align-items: center;
   gap: 0.4rem 1.2rem;
@@ -30,3 +31,9 @@ main { display: grid; grid-template-rows: auto minmax(0, 1fr); }
 .bar h1 { margin: 0; font: italic 600 1.3rem Georgia, "Liberation Serif", serif; color: var(--flour); }
 .transport { --gap: 0.2rem; margin-left: auto; flex-wrap: nowrap; }
 .transport span { margin-right: 0.4rem; }
+
+aside { overflow-y: auto; border-left: 1px solid #22354a; font-size: 12.5px; line-height: 1.35; }
+aside section { display: flex; flex-direction: column; gap: 0.45rem; padding: 0.7rem 0.9rem; }
+aside section + section { border-top: 1px solid #22354a; }
+aside h2 { display: flex; align-items: center; gap: 0.45rem; margin: 0; font-size: 13.5px; color: var(--flour); }
+aside p { margin: 0; color: #b4c5d6; }

@@ -4,6 +4,7 @@ import extra/panes { Pane, Panes }
 import widgets/tooltips
 import ./page/chart_view { ChartView }
 import ./page/map_view { MapView }
+import ./page/reports { Balance, LabReport, RecallReport }
 import ./page/transport { Transport }
 
 const pictures = [
@@ -19,6 +20,11 @@ view Page() {
         if index == 0 { <MapView/> } else { <ChartView/> }
       }
     </Panes>
+    <aside>
+      <LabReport/>
+      <RecallReport/>
+      <Balance/>
+    </aside>
     <tooltips.Tooltips/>
   </main>
 }

@@ -13,7 +13,7 @@ pub fn opening_world() -> World { valley.opening(:market_towns) }
 
 pub fn scene_of(world: World) -> Scene { Scene { world, time: clock.seconds(world.now) } }
 
-pub fn open_paused(width: Int = 1100, height: Int = 720) -> BrowserTab {
+pub fn open_paused(width: Int = 1280, height: Int = 720) -> BrowserTab {
   tab = open_blank_tab()
   tab.add_gpu()
   tab.set_reduced_motion(true)

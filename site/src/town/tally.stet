@@ -1,5 +1,5 @@
-// Where the flour that a recall flags has got to.
-import ../rules/ledger { Ledger, Place }
+// Where flour has got to: either what one recall flags, or all of it.
+import ../rules/ledger { Ledger, Lot, Place }
 import ../rules/lineage { LotId }
 
 pub table Fate | title: Str {
@@ -20,15 +20,24 @@ table fate_of(place: Place) -> Fate {
 
 pub type Tally { grams: List<Int> = List.filled(Fate.all.size, 0) }
 
+pub fn Tally.new() -> Tally { Tally {} }
+
 pub fn Tally.of(ledger: Ledger, root: LotId) -> Tally {
-  var tally = Tally {}
+  var tally = Tally()
   for id in root..ledger.lots.size {
-    lot = ledger.lots[id]
-    if ledger.lineage.is_flagged_by(id, root) { tally.grams[Int(fate_of(lot.place))] += lot.grams }
+    if ledger.lineage.is_flagged_by(id, root) { tally.add(ledger.lots[id]) }
   }
 
   tally
 }
+
+pub fn Tally.of_everything(ledger: Ledger) -> Tally {
+  var tally = Tally()
+  for lot in ledger.lots { tally.add(lot) }
+  tally
+}
+
+fn Tally.add(edit self, lot: Lot) { @grams[Int(fate_of(lot.place))] += lot.grams }
 
 pub fn Tally.at(self, fate: Fate) -> Int { @grams[Int(fate)] }
 

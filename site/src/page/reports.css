@@ -1,0 +1,23 @@
+.lab { min-height: 8.9rem; box-sizing: border-box; }
+.lab.urgent { background: #2a1d4d; }
+.lab.urgent h2 { color: #d5b8ff; }
+.lab.urgent p { color: #e6dcf7; }
+.lab button { background: var(--rye); color: #14082b; border: 0; font-weight: 600; }
+
+.recall { min-height: 15rem; box-sizing: border-box; }
+.flagged strong { font-size: 1.6rem; line-height: 1; color: var(--suspect); }
+
+.stack-bar { display: flex; height: 9px; border-radius: 5px; overflow: hidden; background: #22354a; }
+.stack-bar span { transition: flex-grow 0.2s linear; }
+.fate-at_large { background: #ffdd9e; }
+.fate-going_back { background: var(--suspect); }
+.fate-returned { background: #b3660a; }
+.fate-sold { background: var(--notice); }
+.fate-thrown_out { background: var(--clean); }
+
+dl { display: block; margin: 0; font-size: 12.5px; line-height: 1.45; }
+dl div { display: flex; justify-content: space-between; }
+dt { color: #b4c5d6; font-weight: 400; }
+dd { margin: 0; font-variant-numeric: tabular-nums; }
+dt i { display: inline-block; width: 8px; height: 8px; margin-right: 7px; border-radius: 50%; }
+.balance dl div:last-child { margin-top: 2px; border-top: 1px solid #2f4a66; }

@@ -1,0 +1,100 @@
+// What the side panel reports: the lab's news, how a recall is going, and where all the flour is.
+import icons { Icon }
+import ../town/clock { second }
+import ../town/recalls { Recall }
+import ../town/tally { Fate, Tally }
+import ./valley
+import ./words { kilograms }
+
+pub view LabReport() {
+  live reported = valley.world.case.reported_sack()
+
+  <section class="lab" class.urgent={@reported is not none} aria-live="polite">
+    if @reported is some(sack) {
+      <h2><Icon name={icons.flask_conical}/>"Rye, labeled as wheat"</h2>
+      <p>"The lab has traced it to one sack: {words.describe(valley.world, sack)}."</p>
+      <button class="primary" on.click={valley.recall(sack)}>"Recall that sack"</button>
+    } else {
+      <h2><Icon name={icons.flask_conical}/>"No news from the lab"</h2>
+      <p>
+        "Tap any past delivery in the chart under the map to recall it. The pale beads are sacks leaving the farms."
+      </p>
+    }
+  </section>
+}
+
+pub view RecallReport() {
+  live recall = valley.focus.map(id => valley.world.recalls[id])
+
+  <section class="recall">
+    if @recall is some(shown) {
+      <h2><Icon name={icons.mail_warning}/>{heading(shown)}</h2>
+      <p class="delivery">{words.describe(valley.world, shown.delivery)}</p>
+      <p class="flagged">
+        <strong>{kilograms(shown.tally.total())}</strong>
+        " flagged, {times_its_weight(shown)} times its weight"
+      </p>
+      <Breakdown tally={shown.tally}/>
+    } else {
+      <h2><Icon name={icons.mail_warning}/>"No recall yet"</h2>
+      <p>
+        "A recall flags every lot that a delivery could have got into, and turns it amber. Red notices then chase those lots down the roads. Each business goes on shipping them until its own notice comes."
+      </p>
+    }
+  </section>
+}
+
+fn heading(recall: Recall) -> Text {
+  told = recall.heard.size.with_noun("business", "businesses")
+  if recall.ended is none { "Recalling: {told} told" } else { "Recall over: {told} told" }
+}
+
+fn times_its_weight(recall: Recall) -> Text {
+  weight = valley.world.deliveries.all[recall.delivery].goods.grams
+  (F64(recall.tally.total()) / F64(weight)).to_fixed(1)
+}
+
+view Breakdown(tally: Tally) {
+  <div class="stack-bar" aria-hidden="true">
+    for fate in Fate.all {
+      <span class="fate-{fate.name}" style.flex-grow={tally.at(fate)}></span>
+    }
+  </div>
+  <dl>
+    for fate in Fate.all {
+      <div>
+        <dt><i class="fate-{fate.name}"></i>{fate.title}</dt>
+        <dd>{kilograms(tally.at(fate))}</dd>
+      </div>
+    }
+  </dl>
+}
+
+// The ledger's own total, beside the sum of its lots. Adding up every lot is slow, so it's only
+// done once a second.
+pub view Balance() {
+  var harvested = 0
+  var whole = Tally()
+  live seconds = valley.world.now / second
+
+  task add_up {
+    restart on @seconds
+
+    (@harvested, @whole) = (valley.world.ledger.harvested, Tally.of_everything(valley.world.ledger))
+  }
+
+  <section class="balance">
+    <h2><Icon name={icons.scale}/>"Every gram accounted for"</h2>
+    <dl>
+      <Weight label="In bins and vans" grams={@whole.at(:at_large) + @whole.at(:going_back)}/>
+      for fate in [Fate.sold, :returned, :thrown_out] {
+        <Weight label={fate.title} grams={@whole.at(fate)}/>
+      }
+      <Weight label="Harvested" grams={@harvested}/>
+    </dl>
+  </section>
+}
+
+view Weight(label: Str, grams: Int) {
+  <div><dt>{label}</dt><dd>"{grams.with_commas()} g"</dd></div>
+}

@@ -1,0 +1,45 @@
+import test_tabs { BrowserTab, css, open_tab, wait }
+import ../looking { opening_world }
+import ../town/recalls
+
+with test_tabs
+
+fn figures(tab: BrowserTab, selector: Str) -> List<Int> {
+  tab.texts(css(selector))
+    .map(text => text.cut(' ').0.replace(",", "").to_int() else panic("no number"))
+}
+
+test "the lab's report can be acted on, and the recall is then followed to its end" {
+  tab = open_tab("/")
+  tab.set_frame_rate(4)
+  expect tab.texts(css("aside h2"))[..2] == ["Rye, labeled as wheat", "No recall yet"]
+  expect tab.has_text(css(".lab"), "25 kg from Barley Farm to Elm Mill at 02:36")
+
+  tab.click("Recall that sack")
+  expect tab.texts(css(".recall h2")) == ["Recalling: 1 business told"]
+  expect tab.texts(css(".flagged")) == ["182 kg flagged, 7.3 times its weight"]
+  expect tab.texts(css(".recall dl div"))[..3]
+    == ["Still out 182 kg", "On its way back 0 kg", "Returned 0 kg"]
+
+  var world = opening_world()
+  id = recalls.begin(edit world, world.case.reported_sack() else panic("there's no report"))
+  world.run_for(40 * second)
+  ended = world.recalls[id]
+  wait(40s)
+  expect tab.texts(css("aside h2"))[..2]
+    == ["No news from the lab", "Recall over: {ended.heard.size} businesses told"]
+  expect tab.texts(css(".recall dd")) == Fate.all.map(fate => kilograms(ended.tally.at(fate)))
+  expect ended.tally.at(:returned) > ended.tally.at(:sold) > 0
+}
+
+test "the balance that's shown adds up to the gram, before, during and after a recall" {
+  tab = open_tab("/")
+  tab.set_frame_rate(4)
+  for _ in 0..5 {
+    wait(9s)
+    grams = figures(tab, ".balance dd")
+    expect grams.size == 5 and grams[..4].sum() == grams[4] and grams[4] > 1_000_000
+  }
+
+  expect figures(tab, ".balance dd").all(grams => grams > 0)
+}
