@@ -1,5 +1,5 @@
 @import "stet/look";
-@palette { color: #3f9fb5 }
+@palette { color: #3f9fb5; gray: cool }
 
 /* These colors mean the same here as they do in the pictures. See src/draw/colors.stet. */
 :root {

@@ -5,6 +5,7 @@ import widgets/tooltips
 import ./page/chart_view { ChartView }
 import ./page/map_view { MapView }
 import ./page/reports { Balance, LabReport, RecallReport }
+import ./page/settings { Settings }
 import ./page/transport { Transport }
 
 const pictures = [
@@ -23,6 +24,7 @@ view Page() {
     <aside>
       <LabReport/>
       <RecallReport/>
+      <Settings/>
       <Balance/>
     </aside>
     <tooltips.Tooltips/>

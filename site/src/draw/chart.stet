@@ -141,7 +141,7 @@ fn draw_margins(edit pen: Pen, scene: Scene, page: Sheet) {
   (middle, height) = (page.window.y / 2, page.window.y + 2)
   now = page.right() + (scene.time - page.until) * page.pixels_per_second()
   pen.box(left_margin / 2 - 1, middle, left_margin, height, ink)
-  pen.box(now + 50, middle, 100, height, ink, alpha: 0.93)
+  pen.box(now + 50, middle, 100, height, ink, alpha: 0.975)
   pen.box(now, middle, 1, height, plain_band)
 }
 

@@ -6,10 +6,10 @@ import ./words
 
 const card_width: F32 = 230
 
-// The card sits beside `at`, on whichever side has more room.
+// The card sits beside `at`, on the left if it fits, since a family tree grows to the right.
 pub view PointedCard(at: Vec2, window: Vec2) {
   preview = valley.preview else return
-  left = if at.x > window.x / 2 { at.x - card_width - 18 } else { at.x + 18 }
+  left = if at.x > card_width + 20 { at.x - card_width - 18 } else { at.x + 18 }
   top = max(min(at.y - 30, window.y - 84), 2)
 
   <div

@@ -1,10 +1,10 @@
-.lab { min-height: 8.9rem; box-sizing: border-box; }
+.lab { min-height: 7.4rem; box-sizing: border-box; }
 .lab.urgent { background: #2a1d4d; }
 .lab.urgent h2 { color: #d5b8ff; }
 .lab.urgent p { color: #e6dcf7; }
 .lab button { background: var(--rye); color: #14082b; border: 0; font-weight: 600; }
 
-.recall { min-height: 15rem; box-sizing: border-box; }
+.recall { min-height: 13.2rem; box-sizing: border-box; }
 .flagged strong { font-size: 1.6rem; line-height: 1; color: var(--suspect); }
 
 .stack-bar { display: flex; height: 9px; border-radius: 5px; overflow: hidden; background: #22354a; }

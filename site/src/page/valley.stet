@@ -1,15 +1,19 @@
 // The one world that the page shows, and everything that changes it.
 import ../draw/scene { Scene }
+import ../rules/ledger { BusinessId }
+import ../town/bin { Routine }
 import ../town/clock { second }
 import ../town/goods { DeliveryId }
 import ../town/layouts { Layout }
 import ../town/preview { Preview }
-import ../town/recalls { RecallId }
+import ../town/recalls { Post, RecallId }
 import ../town/world { World }
+
+const first_routine = Routine.every_6
 
 // A world opens with some history behind it, so that there are deliveries to recall.
 pub fn opening(layout: Layout) -> World {
-  var opened = World(layout.network(), :every_6, 7)
+  var opened = World(layout.network(), first_routine, 7)
   opened.run_for(54 * second)
   opened
 }
@@ -37,6 +41,37 @@ pub fn point_at(delivery: DeliveryId?) { @pointed = delivery }
 
 pub fn recall(delivery: DeliveryId) { @focus = recalls.begin(edit @world, delivery) }
 
+// ## Settings
+
+pub var shows_rye = true
+
+// The business whose bin is being set, or none for all of them.
+pub var chosen: BusinessId? = none
+
+// What was last set for all bins, which is what a new one starts with.
+pub var usual_routine = first_routine
+
+pub live chosen_routine = if @chosen is some(id) { some(@world.bins[id].routine) } else { @world.shared_routine() }
+
+pub fn choose(business: BusinessId?) { @chosen = business }
+
+pub fn set_routine(routine: Routine) {
+  if @chosen is some(id) {
+    @world.bins[id].routine = routine
+  } else {
+    @usual_routine = routine
+    for edit store in @world.bins { store.routine = routine }
+  }
+}
+
+pub fn set_post(post: Post) { @world.post = post }
+
+pub fn set_inspector(is_on_duty: Bool) { @world.has_inspector = is_on_duty }
+
+pub fn show_rye(is_shown: Bool) { @shows_rye = is_shown }
+
+// ## Time
+
 fn step() {
   known = @world.recalls.size
   @world.step()
@@ -51,7 +86,7 @@ pub fn time() -> F32 { clock.seconds(@world.now) + F32(@part_tick) / F32(second)
 
 // A scene borrows its world, so the caller passes `valley.world`.
 pub fn scene_of(shown: World) -> Scene {
-  Scene { world: shown, time: time(), focus: @focus, preview: @preview }
+  Scene { world: shown, time: time(), focus: @focus, preview: @preview, shows_rye: @shows_rye }
 }
 
 task pass_time {

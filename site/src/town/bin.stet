@@ -6,7 +6,7 @@ import ./network { Kind }
 
 // How many deliveries go into a bin between one emptying and the next.
 pub table Routine | deliveries: Int? | title: Str {
-  every_1         | 1                | "after every delivery"
+  every_1         | 1                | "every delivery"
   every_2         | 2                | "every 2 deliveries"
   every_3         | 3                | "every 3 deliveries"
   every_4         | 4                | "every 4 deliveries"

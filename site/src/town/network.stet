@@ -21,6 +21,8 @@ pub table can_supply(seller: Kind, buyer: Kind) -> Bool {
 // A business that closes stays in the list, since its records may still be needed for a recall.
 pub data Business { kind: Kind, name: Text, at: Vec2, is_open: Bool = true }
 
+pub fn Business.has_bin(self) -> Bool { @is_open and @kind != :farm }
+
 pub data Road { from: BusinessId, to: BusinessId }
 
 pub type Refusal = no_room | too_many | no_trade | already_joined

@@ -67,4 +67,18 @@ pub fn World.take_from_yard(edit self, business: BusinessId, position: Size) -> 
   @deliveries.all[id].goods
 }
 
+// The routine that all the bins follow, unless they differ.
+pub fn World.shared_routine(self) -> Routine? {
+  var routines = Set<Routine>()
+  for id, business in @network.businesses {
+    if business.has_bin() { routines.add(@bins[id].routine) }
+  }
+
+  Routine.all.first_where(routine => routines.size == 1 and routines.has(routine))
+}
+
+pub fn World.sold_since(self, time: Tick) -> Int {
+  @sales[@sales.partition_point(sale => sale.at < time)..].sum(sale => Int(sale.goods.grams))
+}
+
 pub fn World.is_open(self, id: BusinessId) -> Bool { @network.businesses[id].is_open }
