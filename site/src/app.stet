@@ -1,11 +1,13 @@
 // The page. The rules are in rules/, the simulation in town/, the pictures in draw/, and the
 // state and controls in page/.
 import extra/panes { Pane, Panes }
+import widgets/toasts
 import widgets/tooltips
 import ./page/chart_view { ChartView }
 import ./page/map_view { MapView }
 import ./page/reports { Balance, LabReport, RecallReport }
 import ./page/settings { Settings }
+import ./page/tools { Toolbar }
 import ./page/transport { Transport }
 
 const pictures = [
@@ -15,7 +17,7 @@ const pictures = [
 
 view Page() {
   <main class="dark">
-    <header class="bar"><h1>"Chasing the Wrong Label"</h1><Transport/></header>
+    <header class="bar"><h1>"Chasing the Wrong Label"</h1><Toolbar/><Transport/></header>
     <Panes panes={pictures} is_stacked={true}>
       view pane(index) {
         if index == 0 { <MapView/> } else { <ChartView/> }
@@ -27,6 +29,7 @@ view Page() {
       <Settings/>
       <Balance/>
     </aside>
+    <toasts.ToastList/>
     <tooltips.Tooltips/>
   </main>
 }

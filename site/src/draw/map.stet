@@ -12,9 +12,10 @@ import ./lens { Lens }
 import ./pen { Pen }
 import ./scene { Scene }
 import ./shapes { Shape }
+import ./targets { Mark }
 import ./vans
 
-pub fn figures(scene: Scene) -> List<Shape> {
+pub fn figures(scene: Scene, marks: [Mark]) -> List<Shape> {
   var pen = Pen()
   recalls = scene.shown_recalls()
   for recall in recalls { chase.draw_stains(edit pen, scene, recall) }
@@ -35,6 +36,7 @@ pub fn figures(scene: Scene) -> List<Shape> {
   vans.draw_returns(edit pen, scene)
   chase.draw_notices(edit pen, scene)
 
+  for mark in marks { targets.draw(edit pen, scene, mark) }
   pen.shapes
 }
 

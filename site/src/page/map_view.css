@@ -10,3 +10,20 @@
   white-space: nowrap;
   pointer-events: none;
 }
+
+canvas { cursor: grab; }
+canvas.pointing { cursor: pointer; }
+
+.hint {
+  position: absolute;
+  left: 0;
+  bottom: 0;
+  max-width: calc(100% - 9rem);
+  margin: 0;
+  padding: 0.15rem 0.7rem;
+  border-top-right-radius: 6px;
+  background: #0b1622c0;
+  color: #b4c5d6;
+  font-size: 11.5px;
+  pointer-events: none;
+}

@@ -1,15 +1,25 @@
-// The map, with the businesses' names over it.
+// The map, with the businesses' names over it. It passes the pointer to the tools.
 import browser
 import gpu
-import shading { vec2 }
-import ../draw/lens { Lens }
+import shading { Vec2, clamp, vec2 }
+import extra/gestures
+import extra/zoomable/buttons
+import ../draw/lens { Lens, most_zoom }
 import ../draw/map
 import ../draw/scenery
+import ../draw/targets { Mark }
+import ./pointed { PointedCard }
 import ./screen
+import ./tools { Drag }
 import ./valley
 
 var surface: HTMLCanvasElement? = none
 var lens = Lens {}
+var pointers = gestures.Pointers.new()
+var drag: Drag? = none
+
+// Where the pointer is over the canvas, in CSS pixels.
+var hover: Vec2? = none
 
 task paint {
   run while screen.has_gpu == true and @surface is some(canvas)
@@ -18,10 +28,65 @@ task paint {
   fixed = gpu.Buffer.of(scenery.shapes(valley.network))
   loop {
     @lens.window = screen.fit(canvas)
+    if @hover is some(at) and tools.tool == :inspect {
+      valley.point_at(targets.van_at(valley.scene_of(valley.world), @lens.to_map(at)))
+    }
+
     scene = valley.scene_of(valley.world)
-    map.draw(canvas, @lens, fixed, map.figures(scene), scene.time)
+    map.draw(canvas, @lens, fixed, map.figures(scene, marks()), scene.time)
     _ = await Window.next_frame()
   }
+}
+
+fn marks() -> List<Mark> {
+  var shown = List<Mark>()
+  if valley.chosen is some(id) { shown.push(:chosen(id)) }
+  if @hover is some(at) and tools.mark_at(@lens.to_map(at), @drag) is some(mark) {
+    shown.push(mark)
+  }
+
+  shown
+}
+
+fn press(event: PointerEvent) {
+  if event.button != 0 { return }
+  @pointers.press(event)
+  at = @lens.to_map(screen.place_of(event))
+  @drag = if @pointers.count() == 1 { tools.drag_from(at) } else { none }
+}
+
+fn move(event: PointerEvent) {
+  @hover = screen.place_of(event)
+  motion = @pointers.move(event) else return
+  if @drag is some(held) {
+    tools.drag_to(held, @lens.to_map(screen.place_of(event)))
+  } else {
+    follow(motion)
+  }
+}
+
+fn lift(event: PointerEvent) {
+  (at, held) = (@lens.to_map(screen.place_of(event)), @drag.take())
+  if @pointers.lift(event) {
+    tools.tap(at)
+  } else if held is some(dropped) {
+    tools.drop(dropped, at)
+  }
+}
+
+fn cancel(event: PointerEvent) {
+  @pointers.cancel(event)
+  @drag = none
+}
+
+fn leave() {
+  @hover = none
+  valley.point_at(none)
+}
+
+fn follow(motion: gestures.Motion) {
+  @lens.pan(vec2(F32(motion.dx), F32(motion.dy)))
+  @lens.zoom_about(vec2(F32(motion.x), F32(motion.y)), F32(motion.scale))
 }
 
 pub view MapView() {
@@ -30,9 +95,23 @@ pub view MapView() {
       id="map"
       role="img"
       aria-label="A map of farms, mills, bakeries and shops, with vans on the roads between them"
+      class.pointing={tools.tool != :inspect or valley.preview is not none}
       on.mount={@surface = element}
+      on.pointerdown={press(event)}
+      on.pointermove={move(event)}
+      on.pointerup={lift(event)}
+      on.pointercancel={cancel(event)}
+      on.pointerleave={leave()}
+      on.wheel.prevent={follow(gestures.wheel(event, always_zooms: true))}
     ></canvas>
     <Names/>
+    <p class="hint">{tools.tool.hint}</p>
+    <buttons.Buttons
+      can_zoom_in={@lens.zoom < most_zoom}
+      can_zoom_out={@lens.zoom > 1}
+      on.zoom={@lens.zoom_about(@lens.window / 2, F32(value))}
+    />
+    if @hover is some(at) { <PointedCard at={at} window={@lens.window}/> }
     if screen.has_gpu == false {
       <p class="no-gpu">"This page needs a browser that has WebGPU."</p>
     }
@@ -40,9 +119,13 @@ pub view MapView() {
 }
 
 view Names() {
+  font_size = clamp(@lens.scale() * 2.6, 7, 14)
+
   for id, business in valley.network.businesses key id {
     if not business.is_open { continue }
     at = @lens.to_window(business.at + vec2(0, 3.4))
-    <span class="name" style.left="{at.x}px" style.top="{at.y}px">{business.name}</span>
+    <span class="name" style.left="{at.x}px" style.top="{at.y}px" style.font-size="{font_size}px">
+      {business.name}
+    </span>
   }
 }

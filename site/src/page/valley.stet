@@ -1,10 +1,12 @@
 // The one world that the page shows, and everything that changes it.
+import shading { Vec2 }
 import ../draw/scene { Scene }
 import ../rules/ledger { BusinessId }
 import ../town/bin { Routine }
 import ../town/clock { second }
 import ../town/goods { DeliveryId }
 import ../town/layouts { Layout }
+import ../town/network { Kind, Road }
 import ../town/preview { Preview }
 import ../town/recalls { Post, RecallId }
 import ../town/world { World }
@@ -51,7 +53,11 @@ pub var chosen: BusinessId? = none
 // What was last set for all bins, which is what a new one starts with.
 pub var usual_routine = first_routine
 
-pub live chosen_routine = if @chosen is some(id) { some(@world.bins[id].routine) } else { @world.shared_routine() }
+pub live chosen_routine = if @chosen is some(id) {
+  some(@world.bins[id].routine)
+} else {
+  @world.shared_routine()
+}
 
 pub fn choose(business: BusinessId?) { @chosen = business }
 
@@ -69,6 +75,21 @@ pub fn set_post(post: Post) { @world.post = post }
 pub fn set_inspector(is_on_duty: Bool) { @world.has_inspector = is_on_duty }
 
 pub fn show_rye(is_shown: Bool) { @shows_rye = is_shown }
+
+// ## Drawing the network
+
+pub fn build(kind: Kind, at: Vec2) { _ = @world.build(kind, at, @usual_routine) }
+
+pub fn move(business: BusinessId, to: Vec2) { @world.network.move(business, to) }
+
+pub fn join(one: BusinessId, other: BusinessId) { @world.network.join(one, other) }
+
+pub fn remove_road(road: Road) { @world.network.remove_road(road) }
+
+pub fn close(business: BusinessId) {
+  @world.network.close(business)
+  if @chosen == business { @chosen = none }
+}
 
 // ## Time
 

@@ -1,0 +1,111 @@
+// The tools for working on the map, and what each does with a tap or a drag.
+import icons { Icon }
+import shading { Vec2 }
+import widgets/toasts
+import ../draw/targets { Mark }
+import ../rules/ledger { BusinessId }
+import ../town/network { Kind, Refusal }
+import ./valley
+
+pub table Tool | title: Str | builds: Kind? | hint: Str {
+  inspect      | "Inspect"  | none          | "Tap a van to recall its load, or a business to set its bin. Drag a business to move it."
+  road         | "Road"     | none          | "Drag from one business to another."
+  farm         | "Farm"     | :farm         | "Tap open land to build a farm, then drag from it to a mill."
+  mill         | "Mill"     | :mill         | "Tap open land to build a mill, then drag from it to a farm and to a bakery."
+  bakery       | "Bakery"   | :bakery       | "Tap open land to build a bakery, then drag from it to a mill and to a shop."
+  shop         | "Shop"     | :shop         | "Tap open land to build a shop, then drag from it to a bakery."
+  remove       | "Remove"   | none          | "Tap a road or a business. Its records are kept."
+}
+
+table icon_of(tool: Tool) -> icons.Drawing {
+  :inspect => icons.mouse_pointer_2
+  :road    => icons.spline
+  :farm    => icons.wheat
+  :mill    => icons.fan
+  :bakery  => icons.croissant
+  :shop    => icons.store
+  :remove  => icons.eraser
+}
+
+table explain(refusal: Refusal) -> Str {
+  :no_room        => "There's no room to build there."
+  :too_many       => "The valley has as many businesses as it can hold."
+  :no_trade       => "Farms supply mills, mills supply anyone but farms, and bakeries supply shops."
+  :already_joined => "There's already a road between those two."
+}
+
+pub var tool = Tool.inspect
+
+// Here and below, places are in the map's units.
+pub fn tap(at: Vec2) {
+  business = targets.business_at(valley.network, at)
+  if @tool == :remove {
+    remove_at(at)
+  } else if business is some(id) {
+    valley.choose(if valley.network.businesses[id].has_bin() { id } else { none })
+  } else if @tool.builds is some(kind) {
+    valley.build(kind, at) catch refusal { toasts.show(explain(refusal), kind: :warning) }
+  } else if @tool == :inspect and targets.van_at(valley.scene_of(valley.world), at) is some(van) {
+    valley.recall(van)
+  } else {
+    valley.choose(none)
+  }
+}
+
+fn remove_at(at: Vec2) {
+  if targets.business_at(valley.network, at) is some(id) {
+    valley.close(id)
+  } else if targets.road_at(valley.network, at) is some(road) {
+    valley.remove_road(road)
+  }
+}
+
+// A drag that starts on a business moves it or draws a road. `grip` is from the pointer to its
+// door.
+pub type Drag = moving(BusinessId, grip: Vec2) | joining(BusinessId)
+
+pub fn drag_from(at: Vec2) -> Drag? {
+  id = try targets.business_at(valley.network, at)
+  match @tool {
+    :inspect => Drag.moving(id, valley.network.businesses[id].at - at)
+    :remove => none
+    else => Drag.joining(id)
+  }
+}
+
+pub fn drag_to(drag: Drag, at: Vec2) {
+  if drag is :moving(id, grip) { valley.move(id, at + grip) }
+}
+
+pub fn drop(drag: Drag, at: Vec2) {
+  if drag is :joining(from) and targets.business_at(valley.network, at) is some(to) and to != from {
+    valley.join(from, to) catch refusal { toasts.show(explain(refusal), kind: :warning) }
+  }
+}
+
+pub fn mark_at(at: Vec2, drag: Drag?) -> Mark? {
+  if drag is some(:joining(from)) { return Mark.draft(from, at) }
+  business = targets.business_at(valley.network, at)
+  if @tool == :remove {
+    if business is some(id) { return Mark.doomed_business(id) }
+    return Mark.doomed_road(try targets.road_at(valley.network, at))
+  }
+
+  if business is none { Mark.plan(try @tool.builds, at) } else { none }
+}
+
+pub view Toolbar() {
+  <div class="segmented tools" role="group" aria-label="Tools">
+    for offered in Tool.all {
+      <button
+        class="small"
+        aria-label={offered.title}
+        aria-pressed={@tool == offered}
+        on.click={@tool = offered}
+      >
+        <Icon name={icon_of(offered)}/>
+        <span>{offered.title}</span>
+      </button>
+    }
+  </div>
+}

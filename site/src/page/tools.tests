@@ -1,0 +1,72 @@
+import shading { vec2 }
+import test_tabs { BrowserTab, css }
+import ../draw/vans
+import ../looking { draw_frame, map_hue, map_pixel, open_paused, opening_world, point, scene_of }
+import ../town/network { Course, Road }
+
+with test_tabs
+
+fn tap_map(tab: BrowserTab, at: Vec2) { looking.tap(tab, "#map", map_pixel(tab, at)) }
+
+fn drag_map(tab: BrowserTab, from: Vec2, to: Vec2) {
+  looking.drag(tab, "#map", map_pixel(tab, from), map_pixel(tab, to))
+}
+
+test "a trainee can build a shop, draw a road to it, and remove them" {
+  set_time_limit(120s)
+  tab = open_paused()
+  (mill, site) = (opening_world().network.businesses[3].at, vec2(44, 42))
+  halfway = Course { start: mill, end: site }.at(0.5)
+  tab.click("Shop")
+  tap_map(tab, vec2(92, 42))
+  expect tab.is_visible("There's no room to build there.")
+  tap_map(tab, site)
+  expect tab.texts(css(".name")).last() == "Pike Stores"
+
+  drag_map(tab, site, vec2(14, 60))
+  expect tab.has_text(css(".toasts"), "Farms supply mills")
+  drag_map(tab, site, mill)
+  drag_map(tab, mill, site)
+  expect tab.is_visible("There's already a road between those two.")
+
+  tab.click("Remove")
+  point(tab, "#map", map_pixel(tab, halfway))
+  draw_frame(tab)
+  expect map_hue(tab, halfway) == :red and map_hue(tab, site + vec2(0.7, -2.1)) == :flour
+  tap_map(tab, site)
+  expect tab.texts(css(".name")).last() == "Otter Stores"
+  draw_frame(tab)
+  expect map_hue(tab, site + vec2(0.7, -2.1)) != :flour
+}
+
+test "a removed road is gone from the picture" {
+  set_time_limit(120s)
+  tab = open_paused()
+  middle = opening_world().network.course(Road { from: 2, to: 5 }).at(0.6)
+  tab.click("Remove")
+  tap_map(tab, middle)
+  draw_frame(tab)
+  expect map_hue(tab, middle) == :green
+}
+
+test "inspecting chooses a bin, recalls a van's load, and moves a business" {
+  set_time_limit(120s)
+  (tab, world) = (open_paused(), opening_world())
+  mill = world.network.businesses[4].at
+  tap_map(tab, mill)
+  expect tab.value("Which bins") == "4"
+
+  scene = scene_of(world)
+  van = world.deliveries.under_way().first_where(it => 0.4 < scene.progress(it.trip) < 0.6)
+    else panic("no van is halfway")
+  load = vans.place_of(scene, van) + vans.load_offset
+  tap_map(tab, load)
+  expect tab.has_text(css(".delivery"), "from {world.network.businesses[van.trip.road.from].name}")
+  draw_frame(tab)
+  expect map_hue(tab, load) == :amber
+
+  before = tab.bounding_box(css(".name", text: "Elm Mill"))
+  drag_map(tab, mill, mill + vec2(0, 15))
+  moved = tab.bounding_box(css(".name", text: "Elm Mill")).y - before.y
+  expect (F32(moved) - (map_pixel(tab, mill + vec2(0, 15)) - map_pixel(tab, mill)).y).abs() < 1
+}
