@@ -37,3 +37,5 @@ aside section { display: flex; flex-direction: column; gap: 0.45rem; padding: 0.
 aside section + section { border-top: 1px solid #22354a; }
 aside h2 { display: flex; align-items: center; gap: 0.45rem; margin: 0; font-size: 13.5px; color: var(--flour); }
 aside p { margin: 0; color: #b4c5d6; }
+
+dialog.history { width: min(52rem, 94vw); max-width: none; }

@@ -4,6 +4,7 @@ import extra/panes { Pane, Panes }
 import widgets/toasts
 import widgets/tooltips
 import ./page/chart_view { ChartView }
+import ./page/history { History }
 import ./page/map_view { MapView }
 import ./page/reports { Balance, LabReport, RecallReport }
 import ./page/settings { Settings }
@@ -17,7 +18,7 @@ const pictures = [
 
 view Page() {
   <main class="dark">
-    <header class="bar"><h1>"Chasing the Wrong Label"</h1><Toolbar/><Transport/></header>
+    <header class="bar"><h1>"Chasing the Wrong Label"</h1><Toolbar/><History/><Transport/></header>
     <Panes panes={pictures} is_stacked={true}>
       view pane(index) {
         if index == 0 { <MapView/> } else { <ChartView/> }

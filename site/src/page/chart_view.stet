@@ -14,12 +14,9 @@ var page = Sheet {}
 var pointers = gestures.Pointers.new()
 var hover: Vec2? = none
 
-// The time at the chart's right end, once it has been dragged back. Otherwise it follows the clock.
-var held_at: F32? = none
-
 fn scroll(pixels: F64) {
   until = max(@page.until + F32(pixels) / @page.pixels_per_second(), 20)
-  @held_at = if until < valley.time() { until } else { none }
+  valley.hold_chart(until)
   @page.until = min(until, valley.time())
 }
 
@@ -47,7 +44,7 @@ task paint {
   run while screen.has_gpu == true and @surface is some(canvas)
 
   loop {
-    @page = Sheet.of(valley.world, screen.fit(canvas), @held_at else valley.time())
+    @page = Sheet.of(valley.world, screen.fit(canvas), valley.held_at else valley.time())
 
     // The chart moves under a pointer that's still, so this is asked at each frame.
     if @hover is some(at) { valley.point_at(@page.delivery_at(valley.world, at)) }
@@ -74,8 +71,8 @@ pub view ChartView() {
     <Lanes/>
     <Times/>
     if @hover is some(at) { <PointedCard at={at} window={@page.window}/> }
-    if @held_at is not none {
-      <button class="small to-now" on.click={@held_at = none}>"Back to now"</button>
+    if valley.held_at is not none {
+      <button class="small to-now" on.click={valley.hold_chart(none)}>"Back to now"</button>
     }
   </div>
 }

@@ -47,7 +47,7 @@ pub view Settings() {
 
 view Emptying() {
   live routine = valley.chosen_routine
-  live title = @routine?.title else "at odd times"
+  live title = words.routine(@routine)
   live lately = words.kilograms(valley.world.sold_since(valley.world.now - 60 * second))
 
   <div class="line">

@@ -43,6 +43,20 @@ pub fn point_at(delivery: DeliveryId?) { @pointed = delivery }
 
 pub fn recall(delivery: DeliveryId) { @focus = recalls.begin(edit @world, delivery) }
 
+// The time at the chart's right end, once it has been taken back. Otherwise it follows the clock.
+pub var held_at: F32? = none
+
+pub fn hold_chart(until: F32?) {
+  @held_at = if until is some(then) and then < time() { then } else { none }
+}
+
+// Takes the chart back to an earlier recall, from its delivery on.
+pub fn look_back(id: RecallId) {
+  @focus = id
+  sent = @world.deliveries.all[@world.recalls[id].delivery].trip.sent
+  hold_chart(clock.seconds(sent) + 58)
+}
+
 // ## Settings
 
 pub var shows_rye = true

@@ -1,4 +1,5 @@
 // How the page writes weights and deliveries.
+import ../town/bin { Routine }
 import ../town/clock
 import ../town/goods { DeliveryId }
 import ../town/world { World }
@@ -9,6 +10,9 @@ pub fn kilograms(grams: Int) -> Text {
 }
 
 expect [0, 1_540, 24_499, 1_249_500].map(kilograms) == ["0 kg", "1.5 kg", "24 kg", "1,250 kg"]
+
+// A routine of none means that the bins differ.
+pub fn routine(shared: Routine?) -> Text { shared?.title else "at odd times" }
 
 // Such as "25 kg from Alder Farm to Dove Mill at 02:37".
 pub fn describe(world: World, id: DeliveryId) -> Text {

@@ -1,6 +1,7 @@
 // The chase: notices follow the recorded deliveries forward, and suspect goods come back.
 import ../rules/ledger { BusinessId }
 import ../rules/lineage { LotId }
+import ./bin { Routine }
 import ./clock { Tick }
 import ./goods { DeliveryId, Goods, Trip }
 import ./network { Road }
@@ -20,12 +21,15 @@ const packing_time = 14
 // When a business first had a recall's notice, and who sent it. Nobody tells the first.
 pub data Hearing { at: Tick, told_by: BusinessId? }
 
-// `roads` and `tally` are brought up to date a few times a second, until the recall has ended.
+// `routine` and `post` are the settings when it began. `roads` and `tally` are brought up to date a
+// few times a second, until it has ended.
 pub data Recall {
   root: LotId,
   delivery: DeliveryId,
   began: Tick,
   ended: Tick? = none,
+  routine: Routine?,
+  post: Post,
   heard: Map<BusinessId, Hearing> = Map(),
   roads: Map<Road, Int> = Map(),
   tally: Tally,
@@ -54,6 +58,8 @@ pub fn begin(edit world: World, delivery: DeliveryId) -> RecallId {
     root,
     delivery,
     began: world.now,
+    routine: world.shared_routine(),
+    post: world.post,
     tally: Tally.of(world.ledger, root),
   })
 

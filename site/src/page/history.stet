@@ -1,0 +1,89 @@
+// A table of the recalls so far, for comparing one way of working with another.
+import fields
+import icons { Icon }
+import extra/data_table { column }
+import widgets/dialog
+import ../town/clock
+import ../town/recalls { Recall, RecallId }
+import ./valley
+import ./words
+
+data Row {
+  id: Int,
+  began: Text,
+  emptied: Text,
+  post: Text,
+  told: Int,
+  flagged: Int,
+  returned: Int,
+  sold: Int,
+}
+
+Row is fields.Fields
+
+fn row_of(id: RecallId, recall: Recall) -> Row {
+  Row {
+    id,
+    began: clock.time_of_day(recall.began),
+    emptied: words.routine(recall.routine),
+    post: recall.post.title,
+    told: recall.heard.size,
+    flagged: recall.tally.total(),
+    returned: recall.tally.at(:returned),
+    sold: recall.tally.at(:sold),
+  }
+}
+
+pub view History() {
+  var is_open = false
+
+  <button class="small ghost" aria-label="Compare recalls" on.click={@is_open = true}>
+    <Icon name={icons.table_2}/><span>"Compare recalls"</span>
+  </button>
+  if @is_open {
+    <dialog.Dialog class="history" aria-label="Recalls so far" on.close={@is_open = false}>
+      <h2>"Recalls so far"</h2>
+      <p class="muted">
+        "Each has the settings that were in force when it began. Pick one to see its family tree again."
+      </p>
+      <Recalls
+        on.pick={
+          valley.look_back(value)
+          @is_open = false
+        }
+      />
+      <footer><button on.click={@is_open = false}>"Close"</button></footer>
+    </dialog.Dialog>
+  }
+}
+
+view Recalls(on.pick: RecallId) {
+  live rows = List.filled_by(valley.world.recalls.size, id => row_of(id, valley.world.recalls[id]))
+  live columns = [
+    column("began", "Began"),
+    column("emptied", "Bins emptied"),
+    column("post", "Notices by"),
+    column("told", "Businesses told", numeric: true),
+    column("flagged", "Flagged", numeric: true),
+    column("returned", "Returned", numeric: true),
+    column("sold", "Sold", numeric: true),
+  ]
+  live table = data_table.table(@rows, row => "{row.id}", @columns, is_paged: false)
+
+  <data_table.Table
+    table={@table}
+    label="Recalls"
+    empty="Nothing has been recalled yet."
+    style.max-height="55vh"
+  >
+    view cell(row, field) {
+      match field {
+        "began" => <button class="link" on.click={on.pick(row.id)}>{row.began}</button>
+        "flagged" => "{words.kilograms(row.flagged)}"
+        "returned" => "{words.kilograms(row.returned)}"
+        "sold" => "{words.kilograms(row.sold)}"
+        else => "{@table.cell_text(row, field)}"
+      }
+    }
+  </data_table.Table>
+}
