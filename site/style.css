@@ -39,3 +39,21 @@ aside h2 { display: flex; align-items: center; gap: 0.45rem; margin: 0; font-siz
 aside p { margin: 0; color: #b4c5d6; }
 
 dialog.history { width: min(52rem, 94vw); max-width: none; }
+
+.bar .tools { flex-wrap: nowrap; }
+.bar h1, .bar button { white-space: nowrap; }
+.bar > button { padding-inline: 0.4rem; }
+
+@media (max-width: 1250px) {
+  .bar button span { display: none; }
+}
+
+/* On a phone the panel goes under the pictures, and the page scrolls. */
+@media (max-width: 760px) {
+  main { grid-template: auto max(30rem, 66dvh) auto / minmax(0, 1fr); overflow-y: auto; }
+  .bar { flex-wrap: wrap; gap: 0.2rem 0.3rem; padding-inline: 0.6rem; }
+  .bar h1 { font-size: 1.1rem; }
+  .bar .tools, .bar > button { order: 1; }
+  .bar > button, .bar .tools button { padding-inline: 0.55rem; }
+  aside { overflow: visible; border-left: 0; }
+}

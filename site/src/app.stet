@@ -8,6 +8,7 @@ import ./page/history { History }
 import ./page/map_view { MapView }
 import ./page/reports { Balance, LabReport, RecallReport }
 import ./page/settings { Settings }
+import ./page/start_over { StartOver }
 import ./page/tools { Toolbar }
 import ./page/transport { Transport }
 
@@ -18,8 +19,10 @@ const pictures = [
 
 view Page() {
   <main class="dark">
-    <header class="bar"><h1>"Chasing the Wrong Label"</h1><Toolbar/><History/><Transport/></header>
-    <Panes panes={pictures} is_stacked={true}>
+    <header class="bar">
+      <h1>"Chasing the Wrong Label"</h1><Toolbar/><StartOver/><History/><Transport/>
+    </header>
+    <Panes class="pictures" panes={pictures} is_stacked={true}>
       view pane(index) {
         if index == 0 { <MapView/> } else { <ChartView/> }
       }

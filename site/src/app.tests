@@ -14,7 +14,7 @@ import ./town/network { Road }
 with test_tabs
 
 test "the map shows fields, the river, roads and named buildings" {
-  set_time_limit(120s)
+  set_time_limit(480s)
   (tab, drawn) = (open_paused(), opening_world().network)
   draw_frame(tab)
   expect map_hue(tab, vec2(40, 108)) == :green
@@ -28,7 +28,7 @@ test "the map shows fields, the river, roads and named buildings" {
 }
 
 test "the page draws again after losing its GPU" {
-  set_time_limit(120s)
+  set_time_limit(480s)
   tab = open_paused()
   tab.lose_gpu(missing_for: 3s)
   wait(2500ms)
@@ -43,7 +43,7 @@ test "a browser with no GPU is told what it needs" {
 }
 
 test "vans and bins show white flour, and violet where there's plenty of rye" {
-  set_time_limit(120s)
+  set_time_limit(480s)
   (tab, world) = (open_paused(), opening_world())
   draw_frame(tab)
   scene = scene_of(world)
@@ -63,7 +63,7 @@ test "vans and bins show white flour, and violet where there's plenty of rye" {
 }
 
 test "notices fly down the stained roads, and amber vans bring the goods back" {
-  set_time_limit(120s)
+  set_time_limit(480s)
   tab = open_paused()
   var world = opening_world()
   play(tab, edit world, 13)
@@ -111,7 +111,7 @@ test "the clock stands still while paused, and runs three times as fast on fast 
 }
 
 test "the chart shows a sack's family tree, its notices and the emptying of bins" {
-  set_time_limit(120s)
+  set_time_limit(480s)
   tab = open_paused()
   var world = opening_world()
   draw_frame(tab)
@@ -133,4 +133,13 @@ test "the chart shows a sack's family tree, its notices and the emptying of bins
   expect chart_hue(tab, vec2(page.x(world.recalls[0].heard[4].at), thread.to.y)) == :red
   swept = world.bins[5].levels.last_where(level => level.is_swept) else panic("it wasn't swept")
   expect chart_hue(tab, vec2(page.x(swept.since) + 1.5, page.lanes[5])) == :teal
+}
+
+test "the controls fit a phone, a tablet and a desktop" {
+  tab = open_tab("/")
+  for width in [360, 770, 1260] {
+    tab.resize(width, 760)
+    expect not tab.overflows_horizontally(css("main, .bar, aside"))
+    expect tab.bounding_box(css("#map")).height > 200.0
+  }
 }

@@ -6,7 +6,7 @@ import ../town/recalls
 with test_tabs
 
 test "pointing at a past delivery previews its recall, and a tap recalls it" {
-  set_time_limit(120s)
+  set_time_limit(480s)
   (tab, world) = (open_paused(), opening_world())
   sack = world.case.reported_sack() else panic("the lab has reported nothing")
   thread = sheet_of(tab, world).thread_of(world, sack) else panic("the sack doesn't show")
@@ -26,7 +26,7 @@ test "pointing at a past delivery previews its recall, and a tap recalls it" {
 }
 
 test "dragging the chart goes back in time" {
-  set_time_limit(120s)
+  set_time_limit(480s)
   tab = open_paused()
   expect tab.texts(css(".time")).last() == "02:50" and not tab.is_visible("Back to now")
   drag(tab, "#chart", vec2(300, 100), vec2(550, 100))

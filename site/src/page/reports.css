@@ -19,5 +19,12 @@ dl { display: block; margin: 0; font-size: 12.5px; line-height: 1.45; }
 dl div { display: flex; justify-content: space-between; }
 dt { color: #b4c5d6; font-weight: 400; }
 dd { margin: 0; font-variant-numeric: tabular-nums; }
-dt i { display: inline-block; width: 8px; height: 8px; margin-right: 7px; border-radius: 50%; }
+i { display: inline-block; flex: none; width: 8px; height: 8px; margin-right: 7px; border-radius: 50%; }
 .balance dl div:last-child { margin-top: 2px; border-top: 1px solid #2f4a66; }
+
+.key { display: grid; gap: 0.4rem; margin: 0; padding: 0; list-style: none; color: #b4c5d6; }
+.key li { display: flex; align-items: baseline; margin: 0; }
+.key .suspect { background: var(--suspect); }
+.key .notice { background: var(--notice); }
+.key .clean { background: var(--clean); }
+.key .rye { background: var(--rye); }

@@ -37,11 +37,23 @@ pub view RecallReport() {
       <Breakdown tally={shown.tally}/>
     } else {
       <h2><Icon name={icons.mail_warning}/>"No recall yet"</h2>
-      <p>
-        "A recall flags every lot that a delivery could have got into, and turns it amber. Red notices then chase those lots down the roads. Each business goes on shipping them until its own notice comes."
-      </p>
+      <Key/>
     }
   </section>
+}
+
+view Key() {
+  <ul class="key">
+    <li>
+      <i class="suspect"></i>"A recall turns amber every lot that the delivery could have got into."
+    </li>
+    <li>
+      <i class="notice"></i>
+      "Notices chase those lots. A business goes on shipping them until its own notice comes."
+    </li>
+    <li><i class="clean"></i>"Emptying a bin ends the trail."</li>
+    <li><i class="rye"></i>"The rye itself fades as it's blended, and no business can see it."</li>
+  </ul>
 }
 
 fn heading(recall: Recall) -> Text {
@@ -71,16 +83,16 @@ view Breakdown(tally: Tally) {
 }
 
 // The ledger's own total, beside the sum of its lots. Adding up every lot is slow, so it's only
-// done once a second.
+// done once a second, and at each harvest.
 pub view Balance() {
-  var harvested = 0
   var whole = Tally()
+  live harvested = valley.world.ledger.harvested
   live seconds = valley.world.now / second
 
   task add_up {
-    restart on @seconds
+    restart on @harvested, @seconds
 
-    (@harvested, @whole) = (valley.world.ledger.harvested, Tally.of_everything(valley.world.ledger))
+    @whole = Tally.of_everything(valley.world.ledger)
   }
 
   <section class="balance">

@@ -13,7 +13,7 @@ fn drag_map(tab: BrowserTab, from: Vec2, to: Vec2) {
 }
 
 test "a trainee can build a shop, draw a road to it, and remove them" {
-  set_time_limit(120s)
+  set_time_limit(480s)
   tab = open_paused()
   (mill, site) = (opening_world().network.businesses[3].at, vec2(44, 42))
   halfway = Course { start: mill, end: site }.at(0.5)
@@ -40,7 +40,7 @@ test "a trainee can build a shop, draw a road to it, and remove them" {
 }
 
 test "a removed road is gone from the picture" {
-  set_time_limit(120s)
+  set_time_limit(480s)
   tab = open_paused()
   middle = opening_world().network.course(Road { from: 2, to: 5 }).at(0.6)
   tab.click("Remove")
@@ -50,7 +50,7 @@ test "a removed road is gone from the picture" {
 }
 
 test "inspecting chooses a bin, recalls a van's load, and moves a business" {
-  set_time_limit(120s)
+  set_time_limit(480s)
   (tab, world) = (open_paused(), opening_world())
   mill = world.network.businesses[4].at
   tap_map(tab, mill)

@@ -1,5 +1,6 @@
 // The one world that the page shows, and everything that changes it.
 import shading { Vec2 }
+import widgets/toasts
 import ../draw/scene { Scene }
 import ../rules/ledger { BusinessId }
 import ../town/bin { Routine }
@@ -14,8 +15,8 @@ import ../town/world { World }
 const first_routine = Routine.every_6
 
 // A world opens with some history behind it, so that there are deliveries to recall.
-pub fn opening(layout: Layout) -> World {
-  var opened = World(layout.network(), first_routine, 7)
+pub fn opening(layout: Layout, routine: Routine = first_routine) -> World {
+  var opened = World(layout.network(), routine, 7)
   opened.run_for(54 * second)
   opened
 }
@@ -105,12 +106,30 @@ pub fn close(business: BusinessId) {
   if @chosen == business { @chosen = none }
 }
 
+pub fn start_over(layout: Layout) {
+  switch_to(World {
+    ..opening(layout, @usual_routine),
+    post: @world.post,
+    has_inspector: @world.has_inspector,
+  })
+}
+
+// Whatever pointed into the old world is forgotten with it.
+fn switch_to(take next: World) {
+  @world = next
+  (@focus, @pointed, @chosen, @held_at) = (none, none, none, none)
+}
+
 // ## Time
 
 fn step() {
   known = @world.recalls.size
   @world.step()
   if @world.recalls.size > known { @focus = known }
+  if @world.needs_new_book() {
+    switch_to(@world.with_new_book())
+    toasts.show("The record book is full, so a new season has begun.")
+  }
 }
 
 // How much of the next tick has passed.

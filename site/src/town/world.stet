@@ -45,6 +45,25 @@ pub fn World.step(edit self) {
   lab.step(edit self)
 }
 
+// Records are never dropped, so after some hours the world needs a fresh book. That waits until
+// there's no rye about and no recall running.
+pub fn World.needs_new_book(self, most_lots: Size = 100_000) -> Bool {
+  @ledger.lots.size >= most_lots and @case is :quiet(_) and @recalls.all(it => it.ended is not none)
+}
+
+// The same network and settings, with no flour and no history.
+pub fn World.with_new_book(self) -> World {
+  bins = @bins.map(store => Bin { routine: store.routine })
+  World {
+    network: @network,
+    ledger: Ledger(),
+    bins,
+    post: @post,
+    has_inspector: @has_inspector,
+    rng: @rng,
+  }
+}
+
 pub fn World.run_for(edit self, time: Tick) {
   for _ in 0..time { @step() }
 }

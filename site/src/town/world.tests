@@ -84,6 +84,25 @@ test "whatever the trainee does, no gram is lost and every recall ends" (
   }
 }
 
+test "a full book is only replaced between recalls, and the settings carry over" {
+  var world = World(Layout.market_towns.network(), :every_4, 1)
+  (world.post, world.bins[4].routine) = (:letter, :every_1)
+  world.run_for(30 * second)
+  expect world.needs_new_book(most_lots: 100) and not world.needs_new_book(most_lots: 10_000)
+  for _ in 0..2 {
+    world.run_for(20 * second)
+    expect not world.needs_new_book(most_lots: 100)
+  }
+
+  var fresh = world.with_new_book()
+  expect fresh.ledger.lots.is_empty()
+    and fresh.recalls.is_empty()
+    and fresh.network == world.network
+  expect fresh.post == :letter and fresh.bins[4].routine == :every_1
+  fresh.run_for(30 * second)
+  audit(fresh)
+}
+
 // The share of rye travels with the goods and never touches the ledger, so it's a second opinion.
 test "the lots that are flagged are just those that really have some of the rye" (
   layout: Layout,

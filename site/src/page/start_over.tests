@@ -1,0 +1,38 @@
+import shading { vec2 }
+import test_tabs { css, open_tab, wait }
+import ../looking { drag, map_pixel, open_paused, tap }
+
+with test_tabs
+
+test "starting over forgets the recall and the chosen bin, and keeps the settings" {
+  tab = open_tab("/")
+  tab.click("Recall that sack")
+  tab.type("Deliveries between emptyings", "1")
+  tab.type("Which bins", "Otter Stores")
+  tab.click("Start over")
+  tab.click("One blending mill")
+  expect tab.count(css(".name")) == 12 and tab.is_visible("No recall yet")
+  expect tab.value("Which bins") == "" and tab.texts(css("output")) == ["every 2 deliveries"]
+}
+
+test "a chain that's drawn on empty land sells bread" {
+  set_time_limit(480s)
+  tab = open_paused(900, 560)
+  tab.click("Start over")
+  tab.click("Empty land")
+  expect tab.count(css(".name")) == 0
+  sites = [vec2(110, 50), vec2(135, 50), vec2(160, 50), vec2(185, 50)].map(at => map_pixel(tab, at))
+  for k, tool in ["Farm", "Mill", "Bakery", "Shop"] {
+    tab.click(tool)
+    tap(tab, "#map", sites[k])
+    if k > 0 { drag(tab, "#map", sites[k], sites[k - 1]) }
+  }
+
+  expect tab.texts(css(".name")) == ["Alder Farm", "Barley Mill", "Crow Bakery", "Dove Stores"]
+  expect tab.texts(css(".balance dl div"))[1] == "Sold 0 g"
+  tab.set_frame_rate(4)
+  tab.click("Fast forward")
+  tab.click("Play")
+  wait(6s)
+  expect tab.texts(css(".balance dl div"))[1] != "Sold 0 g"
+}
