@@ -17,13 +17,24 @@
 html, body, main { margin: 0; height: 100%; overflow: hidden; background: var(--ink); }
 canvas { position: absolute; inset: 0; width: 100%; height: 100%; touch-action: none; }
 
+/* The look's gray surfaces are tinted to match the night. */
+main {
+  --background: #0b1622;
+  --card: #101e2e;
+  --popover: #132335;
+  --muted: #16283b;
+  --secondary: #1b3047;
+  --accent: #27425f;
+  --border: #22354a;
+}
+
 main { display: grid; grid-template: auto minmax(0, 1fr) / minmax(0, 1fr) 290px; }
 
 .bar {
   grid-column: 1 / -1;
   display: flex;
   align-items: center;
-  gap: 0.4rem 1.2rem;
+  gap: 0.4rem 0.8rem;
   padding: 0.35rem 0.9rem;
   border-bottom: 1px solid #22354a;
 }
@@ -44,7 +55,7 @@ dialog.history { width: min(52rem, 94vw); max-width: none; }
 .bar h1, .bar button { white-space: nowrap; }
 .bar > button { padding-inline: 0.4rem; }
 
-@media (max-width: 1250px) {
+@media (max-width: 1270px) {
   .bar button span { display: none; }
 }
 
@@ -54,6 +65,6 @@ dialog.history { width: min(52rem, 94vw); max-width: none; }
   .bar { flex-wrap: wrap; gap: 0.2rem 0.3rem; padding-inline: 0.6rem; }
   .bar h1 { font-size: 1.1rem; }
   .bar .tools, .bar > button { order: 1; }
-  .bar > button, .bar .tools button { padding-inline: 0.55rem; }
+  .bar > button, .bar .tools button { padding-inline: 0.45rem; }
   aside { overflow: visible; border-left: 0; }
 }

@@ -1,12 +1,14 @@
 // The page. The rules are in rules/, the simulation in town/, the pictures in draw/, and the
 // state and controls in page/.
+import icons { Icon }
 import extra/panes { Pane, Panes }
+import widgets/menus
 import widgets/toasts
 import widgets/tooltips
 import ./page/chart_view { ChartView }
 import ./page/history { History }
 import ./page/map_view { MapView }
-import ./page/reports { Balance, LabReport, RecallReport }
+import ./page/reports { Balance, Key, LabReport, RecallReport }
 import ./page/settings { Settings }
 import ./page/start_over { StartOver }
 import ./page/tools { Toolbar }
@@ -20,7 +22,7 @@ const pictures = [
 view Page() {
   <main class="dark">
     <header class="bar">
-      <h1>"Chasing the Wrong Label"</h1><Toolbar/><StartOver/><History/><Transport/>
+      <h1>"Chasing the Wrong Label"</h1><Toolbar/><StartOver/><History/><Help/><Transport/>
     </header>
     <Panes class="pictures" panes={pictures} is_stacked={true}>
       view pane(index) {
@@ -36,4 +38,11 @@ view Page() {
     <toasts.ToastList/>
     <tooltips.Tooltips/>
   </main>
+}
+
+view Help() {
+  <menus.Popover class="small ghost" aria-label="Colors" popup_label="What the colors mean">
+    view label() { <Icon name={icons.info}/><span>"Colors"</span> }
+    <Key/>
+  </menus.Popover>
 }

@@ -137,9 +137,17 @@ test "the chart shows a sack's family tree, its notices and the emptying of bins
 
 test "the controls fit a phone, a tablet and a desktop" {
   tab = open_tab("/")
-  for width in [360, 770, 1260] {
+  for width in [360, 770, 1275] {
     tab.resize(width, 760)
     expect not tab.overflows_horizontally(css("main, .bar, aside"))
     expect tab.bounding_box(css("#map")).height > 200.0
   }
+}
+
+test "the key to the colors can be read during a recall" {
+  tab = open_tab("/")
+  tab.click("Recall that sack")
+  expect not tab.is_visible(css(".key"))
+  tab.click("Colors")
+  expect tab.texts(css(".key li"))[2] == "Emptying a bin ends the trail."
 }

@@ -60,13 +60,13 @@ pub view History() {
 view Recalls(on.pick: RecallId) {
   live rows = List.filled_by(valley.world.recalls.size, id => row_of(id, valley.world.recalls[id]))
   live columns = [
-    column("began", "Began"),
-    column("emptied", "Bins emptied"),
-    column("post", "Notices by"),
-    column("told", "Businesses told", numeric: true),
-    column("flagged", "Flagged", numeric: true),
-    column("returned", "Returned", numeric: true),
-    column("sold", "Sold", numeric: true),
+    column("began", "Began", width: 84),
+    column("emptied", "Bins emptied", width: 160),
+    column("post", "Notices by", width: 110),
+    column("told", "Told", width: 80, numeric: true),
+    column("flagged", "Flagged", width: 104, numeric: true),
+    column("returned", "Returned", width: 104, numeric: true),
+    column("sold", "Sold", width: 104, numeric: true),
   ]
   live table = data_table.table(@rows, row => "{row.id}", @columns, is_paged: false)
 

@@ -8,7 +8,6 @@
 .flagged strong { font-size: 1.6rem; line-height: 1; color: var(--suspect); }
 
 .stack-bar { display: flex; height: 9px; border-radius: 5px; overflow: hidden; background: #22354a; }
-.stack-bar span { transition: flex-grow 0.2s linear; }
 .fate-at_large { background: #ffdd9e; }
 .fate-going_back { background: var(--suspect); }
 .fate-returned { background: #b3660a; }

@@ -17,7 +17,7 @@ pub view LabReport() {
     } else {
       <h2><Icon name={icons.flask_conical}/>"No news from the lab"</h2>
       <p>
-        "Tap any past delivery in the chart under the map to recall it. The pale beads are sacks leaving the farms."
+        "In the chart, each band is a bin, each thread is a delivery, and each bead is a sack leaving a farm. Tap any thread or bead to recall it."
       </p>
     }
   </section>
@@ -42,7 +42,7 @@ pub view RecallReport() {
   </section>
 }
 
-view Key() {
+pub view Key() {
   <ul class="key">
     <li>
       <i class="suspect"></i>"A recall turns amber every lot that the delivery could have got into."
