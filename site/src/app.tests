@@ -151,3 +151,10 @@ test "the key to the colors can be read during a recall" {
   tab.click("Colors")
   expect tab.texts(css(".key li"))[2] == "Emptying a bin ends the trail."
 }
+
+test "random presses never break the page" {
+  set_time_limit(480s)
+  tab = open_tab("/")
+  tab.set_frame_rate(4)
+  tab.run_random_steps(40)
+}

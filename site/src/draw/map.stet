@@ -20,13 +20,7 @@ pub fn figures(scene: Scene, marks: [Mark]) -> List<Shape> {
   recalls = scene.shown_recalls()
   for recall in recalls { chase.draw_stains(edit pen, scene, recall) }
   homes.draw(edit pen, scene)
-  for id, business in scene.world.network.businesses {
-    if not business.is_open { continue }
-    pen.place(business.at, scale: buildings.scale)
-    buildings.draw(edit pen, business.kind, scene.time + F32(id) * 7)
-    if business.kind != :farm { bins.draw(edit pen, scene, id) }
-  }
-
+  draw_businesses(edit pen, scene)
   for recall in recalls {
     chase.draw_signs(edit pen, scene, recall)
     chase.draw_pile(edit pen, scene, recall)
@@ -38,6 +32,16 @@ pub fn figures(scene: Scene, marks: [Mark]) -> List<Shape> {
 
   for mark in marks { targets.draw(edit pen, scene, mark) }
   pen.shapes
+}
+
+// They're drawn from the top of the map down, so that the nearer of two stands in front.
+fn draw_businesses(edit pen: Pen, scene: Scene) {
+  businesses = scene.world.network.businesses
+  for id in scene.world.network.open_ids().sorted_by(id => businesses[id].at.y.to_int_clamped()) {
+    pen.place(businesses[id].at, scale: buildings.scale)
+    buildings.draw(edit pen, businesses[id].kind, scene.time + F32(id) * 7)
+    if businesses[id].has_bin() { bins.draw(edit pen, scene, id) }
+  }
 }
 
 pub fn draw(

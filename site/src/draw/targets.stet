@@ -15,10 +15,7 @@ import ./vans
 const body = vec2(0, -3.5)
 
 pub fn business_at(network: Network, at: Vec2) -> BusinessId? {
-  ids = List
-    .filled_by(network.businesses.size, id => id)
-    .filter(id => network.businesses[id].is_open)
-  nearest(ids, 9.5, id => (network.businesses[id].at + body - at).length())
+  nearest(network.open_ids(), 9.5, id => (network.businesses[id].at + body - at).length())
 }
 
 pub fn road_at(network: Network, at: Vec2) -> Road? {

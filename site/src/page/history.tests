@@ -24,3 +24,15 @@ test "each recall is listed with its settings, and can be brought back into focu
   tab.click("03:00")
   expect tab.is_visible("Back to now") and tab.texts(css(".flagged strong")) == [flagged]
 }
+
+test "the inspector's next recall leaves the focus on one that's being looked back at" {
+  tab = open_tab("/")
+  tab.set_frame_rate(4)
+  wait(45s)
+  tab.click("Compare recalls")
+  tab.click("03:00")
+  wait(30s)
+  expect tab.texts(css(".delivery")) == ["25 kg from Barley Farm to Elm Mill at 02:36"]
+  tab.click("Compare recalls")
+  expect tab.count(css("tbody tr")) == 2
+}

@@ -33,7 +33,7 @@ pub fn toggle_pause() { @is_paused = not @is_paused }
 
 pub fn toggle_speed() { @is_fast = not @is_fast }
 
-// The recall that's being looked into. Each new one takes the focus.
+// The recall that's being looked into.
 pub var focus: RecallId? = none
 
 var pointed: DeliveryId? = none
@@ -122,10 +122,15 @@ fn switch_to(take next: World) {
 
 // ## Time
 
+// The inspector's recalls don't take the focus from one that's running, or being looked back at.
+fn is_studying() -> Bool {
+  @focus is some(id) and (@world.recalls[id].ended is none or @held_at is not none)
+}
+
 fn step() {
   known = @world.recalls.size
   @world.step()
-  if @world.recalls.size > known { @focus = known }
+  if @world.recalls.size > known and not is_studying() { @focus = known }
   if @world.needs_new_book() {
     switch_to(@world.with_new_book())
     toasts.show("The record book is full, so a new season has begun.")

@@ -43,8 +43,12 @@ pub type Network {
 
 pub fn Network.new() -> Network { Network {} }
 
+pub fn Network.open_ids(self) -> List<BusinessId> {
+  List.filled_by(@businesses.size, id => BusinessId(id)).filter(id => @businesses[id].is_open)
+}
+
 pub fn Network.build(edit self, kind: Kind, at: Vec2) -> BusinessId {
-  if @businesses.count(business => business.is_open) >= most_open { fail Refusal.too_many }
+  if @open_ids().size >= most_open { fail Refusal.too_many }
   if not @has_room_at(at) { fail Refusal.no_room }
 
   (round, place) = (@businesses.size / place_names.size, @businesses.size % place_names.size)

@@ -45,10 +45,12 @@ pub fn World.step(edit self) {
   lab.step(edit self)
 }
 
-// Records are never dropped, so after some hours the world needs a fresh book. That waits until
-// there's no rye about and no recall running.
+// Records are never dropped, so after some hours the world needs a fresh book. That waits
+// while the lab is testing a sack, or a recall is running.
 pub fn World.needs_new_book(self, most_lots: Size = 100_000) -> Bool {
-  @ledger.lots.size >= most_lots and @case is :quiet(_) and @recalls.all(it => it.ended is not none)
+  @ledger.lots.size >= most_lots
+    and @case is not :unnoticed(_, _)
+    and @recalls.all(it => it.ended is not none)
 }
 
 // The same network and settings, with no flour and no history.

@@ -103,6 +103,13 @@ test "a full book is only replaced between recalls, and the settings carry over"
   audit(fresh)
 }
 
+test "a report that nobody acts on doesn't keep a full book open" {
+  var world = World(Layout.market_towns.network(), :every_4, 1)
+  world.has_inspector = false
+  world.run_for(70 * second)
+  expect world.case is :reported(_, _) and world.needs_new_book(most_lots: 100)
+}
+
 // The share of rye travels with the goods and never touches the ledger, so it's a second opinion.
 test "the lots that are flagged are just those that really have some of the rye" (
   layout: Layout,
