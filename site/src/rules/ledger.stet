@@ -26,6 +26,7 @@ pub type Ledger {
   // Every gram that the farms have sent out is in some lot.
   claim @lots.sum(lot => Int(lot.grams)) == @harvested
   claim every method { keeps_held_lots(old self, self) }
+  claim every method { never_resells(old self, self) }
   claim every method { records_all_movement(old self, self) }
   claim every method { forgets_nothing(old self, self) }
 
@@ -43,6 +44,16 @@ spec fn keeps_held_lots(before: Ledger, after: Ledger) -> Bool {
   }
 }
 
+// Once a lot has been sent back or thrown out, it never reaches a business or a customer again.
+spec fn never_resells(before: Ledger, after: Ledger) -> Bool {
+  every id, lot in before.lots {
+    if lot.place is :going_back | :returned | :thrown_out {
+      after.lots[id].place is :going_back | :returned | :thrown_out
+        and after.lots[id].grams == lot.grams
+    }
+  }
+}
+
 // No lot ever gains flour, and a lot loses some just when a new lot names it as a source.
 spec fn records_all_movement(before: Ledger, after: Ledger) -> Bool {
   origin = after.lineage.origins.get(before.lots.size) else :sack
@@ -55,6 +66,7 @@ spec fn records_all_movement(before: Ledger, after: Ledger) -> Bool {
   }
 }
 
+// No notice, recall or record of a lot's origin is ever lost or rewritten.
 spec fn forgets_nothing(before: Ledger, after: Ledger) -> Bool {
   (every notice in before.notices { after.notices.has(notice) })
     and (every root in before.lineage.recalled { after.lineage.recalled.has(root) })

@@ -91,6 +91,7 @@ pub fn Lineage.recall(edit self, root: LotId) {
 
   if @recalled.has(root) { return }
   for lot, origin in @origins {
+    // The lots that are done have gained this flag where it's due, and nothing else has changed.
     invariant @flags.size == @origins.size
     invariant every later in lot..@origins.size { @flags[later] == (old @flags)[later] }
     invariant every done in 0..lot {
