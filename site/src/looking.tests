@@ -32,13 +32,13 @@ pub fn draw_frame(tab: BrowserTab) {
 }
 
 // Lets the page run for a while, and the test's copy of its world with it.
-pub fn play(tab: BrowserTab, edit world: World, seconds: Int) {
+pub fn play(tab: BrowserTab, edit world: World, seconds: Int, speed: Int = 1) {
   tab.set_gpu_drawing(false)
   tab.click("Play")
   wait(1s * seconds)
   tab.click("Pause")
   tick = (tab.attribute(role(:timer), "data-tick") else "").to_int() else panic("no tick shows")
-  expect (tick - world.now - seconds * clock.second).abs() <= 4
+  expect (tick - world.now - seconds * speed * clock.second).abs() <= 4 * speed
   world.run_for(tick - world.now)
   expect tab.texts(role(:timer)) == [clock.time_of_day(world.now)]
 }

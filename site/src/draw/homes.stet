@@ -59,12 +59,16 @@ fn draw_home(edit pen: Pen, variety: F32, has_suspect_bread: Bool) {
   if has_suspect_bread { pen.glow(vec2(-0.7, -1.4), 5, suspect, 0.45) }
 }
 
-fn draw_customer(edit pen: Pen, scene: Scene, sale: Sale) {
+pub fn customer_at(scene: Scene, sale: Sale) -> Vec2 {
   walk = walk_of(scene, sale)
   door = scene.world.network.businesses[sale.shop].at + vec2(4.5, 0.4)
-  at = door.mix(place_of(scene, sale.shop, sale.home) + vec2(1.2, 0.5), walk)
-  bob = abs(sin(walk * 22)) * 0.25
-  pen.place(at - vec2(0, bob), scale: smoothstep(0, 0.08, min(walk, 1 - walk)))
+  bob = vec2(0, abs(sin(walk * 22)) * 0.25)
+  door.mix(place_of(scene, sale.shop, sale.home) + vec2(1.2, 0.5), walk) - bob
+}
+
+fn draw_customer(edit pen: Pen, scene: Scene, sale: Sale) {
+  walk = walk_of(scene, sale)
+  pen.place(customer_at(scene, sale), scale: smoothstep(0, 0.08, min(walk, 1 - walk)))
   pen.box(0, -0.8, 0.95, 1.6, coats[sale.goods.lot % coats.size], round: 0.4)
   pen.dot(vec2(0, -2), 0.42, plaster)
   pen.oval(0.75, -1, 1.3, 0.85, scene.color_of(sale.goods))

@@ -1,6 +1,8 @@
 import shading { vec2 }
 import test_tabs { css }
-import ../looking { chart_hue, drag, draw_frame, open_paused, opening_world, point, sheet_of, tap }
+import ../looking {
+  chart_hue, drag, draw_frame, open_paused, opening_world, play, point, sheet_of, tap,
+}
 import ../town/recalls
 
 with test_tabs
@@ -34,4 +36,28 @@ test "dragging the chart goes back in time" {
   tab.click("Back to now")
   point(tab, "#chart", vec2(20, 20))
   expect tab.texts(css(".time")).last() == "02:50"
+}
+
+test "the chart shows suspect sales, and goods on their way back" {
+  set_time_limit(480s)
+  tab = open_paused()
+  var world = opening_world()
+  tab.click("Fast forward")
+  play(tab, edit world, 7, speed: 3)
+  draw_frame(tab)
+  shown = sheet_of(tab, world)
+  sale = world.sales.first_where(it => world.ledger.lineage.is_suspect(it.goods.lot))
+    else panic("none was sold")
+  expect chart_hue(tab, vec2(shown.x(sale.at), shown.lanes[sale.shop] + shown.lane_height * 0.48))
+    == :amber
+
+  // The line is dotted, so only some of its pixels are amber.
+  trip = world.returns.all[0].trip
+  back =
+    shown.thread(trip.road.to, trip.sent, trip.road.from, trip.due) else panic("it doesn't show")
+  expect 3
+    < List
+      .filled_by(30, k => back.at(0.35 + F32(k) / 100))
+      .count(at => chart_hue(tab, at) == :amber)
+    < 27
 }

@@ -56,6 +56,18 @@ test "goods keep moving ahead of the notices, but never leave after one has come
   }
 }
 
+test "a business that has had its notice tips nothing suspect into its bin" (routine: Routine) {
+  var (valley, sack) = world_and_sack(routine)
+  valley.post = :phone
+  id = begin(edit valley, sack)
+  valley.run_for(30 * second)
+  for business, hearing in valley.recalls[id].heard {
+    for level in valley.bins[business].levels.filter(level => level.since >= hearing.at) {
+      expect not (level.goods is some(heap) and valley.ledger.lineage.is_suspect(heap.lot))
+    }
+  }
+}
+
 test "recalling a delivery twice is one recall" {
   var (valley, sack) = world_and_sack(:every_4)
   expect begin(edit valley, sack) == 0 and begin(edit valley, sack) == 0

@@ -1,0 +1,71 @@
+// The map's smaller things, which are looked at in a large window.
+import test_tabs { BrowserTab, css }
+import ../draw/bins
+import ../draw/buildings
+import ../draw/homes
+import ../looking {
+  Hue, draw_frame, map_hue, map_pixel, open_paused, opening_world, point, scene_of,
+}
+import ../town/world { World }
+
+with test_tabs
+
+// `at` is in the building's own coordinates.
+fn hue_by(tab: BrowserTab, world: World, business: Int, at: Vec2) -> Hue {
+  map_hue(tab, world.network.businesses[business].at + at * buildings.scale)
+}
+
+test "customers, waiting deliveries, a bin's count and its broom all show" {
+  set_time_limit(480s)
+  (tab, world) = (open_paused(1800, 1100), opening_world())
+  draw_frame(tab)
+  scene = scene_of(world)
+  walking = world.sales.filter(sale => 0.9 < scene.seconds_since(sale.at) < 1.4)
+  expect not walking.is_empty()
+  for sale in walking {
+    expect map_hue(tab, homes.customer_at(scene, sale) + vec2(0.75, -1)) == :flour
+  }
+
+  (filling, waiting, swept) = (7, 5, 9)
+  expect world.bins[waiting].yard.size > 0 and world.bins[filling].yard.is_empty()
+  expect hue_by(tab, world, waiting, vec2(-9.6, -1.9)) == :flour
+  expect hue_by(tab, world, filling, vec2(-9.6, -1.9)) != :flour
+
+  marks =
+    List.filled_by(6, k => hue_by(tab, world, filling, bins.base - vec2(2.55, 0.55 + F32(k) * 1.1)))
+  expect 0 < world.bins[filling].tipped < 6
+  for k, mark in marks { expect (mark == :teal) == (k < world.bins[filling].tipped) }
+
+  expect world.bins[swept].contents() is none
+  across = List.filled_by(5, k => hue_by(tab, world, swept, bins.base + vec2(F32(k) / 2 - 1, -1.2)))
+  expect across.has(:teal)
+}
+
+test "the rye can be hidden, and a road shows while it's being drawn" {
+  set_time_limit(480s)
+  (tab, world) = (open_paused(), opening_world())
+  (mill, in_bin) = (4, bins.base - vec2(0, 2))
+  draw_frame(tab)
+  expect hue_by(tab, world, mill, in_bin) == :violet
+
+  tab.set_gpu_drawing(false)
+  tab.click("Show where the rye really is")
+  tab.click("Road")
+  point(tab, "#map", map_pixel(tab, world.network.businesses[mill].at))
+  tab.pointer_down()
+  point(tab, "#map", map_pixel(tab, vec2(40, 108)))
+  draw_frame(tab)
+  expect hue_by(tab, world, mill, in_bin) == :flour and map_hue(tab, vec2(40, 108)) == :flour
+}
+
+test "the buttons zoom the map, and its names follow" {
+  set_time_limit(480s)
+  tab = open_paused()
+  names = css(".name")
+  before = tab.bounding_boxes(names)
+  tab.click("Zoom in")
+  closer = tab.bounding_boxes(names)
+  expect ((closer[1].y - closer[0].y) - 2.0 * (before[1].y - before[0].y)).abs() < 1.0
+  tab.click("Show all")
+  expect tab.bounding_boxes(names) == before
+}
