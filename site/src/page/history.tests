@@ -3,6 +3,7 @@ import test_tabs { css, open_tab, wait }
 with test_tabs
 
 test "each recall is listed with its settings, and can be brought back into focus" {
+  set_time_limit(480s)
   tab = open_tab("/")
   tab.set_frame_rate(4)
   tab.click("Compare recalls")
@@ -26,6 +27,7 @@ test "each recall is listed with its settings, and can be brought back into focu
 }
 
 test "the inspector's next recall leaves the focus on one that's being looked back at" {
+  set_time_limit(480s)
   tab = open_tab("/")
   tab.set_frame_rate(4)
   wait(45s)

@@ -73,3 +73,16 @@ test "recalling a delivery twice is one recall" {
   expect begin(edit valley, sack) == 0 and begin(edit valley, sack) == 0
   expect valley.recalls.size == 1 and valley.notices.all.size == 1
 }
+
+// Nothing is blended in an empty bin, so the ledger wouldn't be asked.
+test "a sack that arrives just behind its notice isn't tipped, even into an empty bin" {
+  var valley = World(Layout.three_chains.network(), :every_4, 1)
+  valley.post = :phone
+  valley.step()
+  trip = valley.deliveries.all[0].trip
+  valley.run_for(trip.due - valley.now - 18)
+  id = begin(edit valley, 0)
+  valley.run_for(second)
+  expect trip.due - packing_time < valley.recalls[id].heard[trip.road.to].at < trip.due
+  expect valley.bins[trip.road.to].levels.is_empty() and valley.bins[trip.road.to].yard == [0]
+}
