@@ -1,10 +1,14 @@
 import test_tabs { BrowserTab, becomes_true, css, open_blank_tab, open_tab, wait }
 import ../looking
+import ../rules/lineage { LotId }
 import ../town/bin { Routine }
+import ../town/clock { second }
+import ../town/layouts { Layout }
+import ../town/meddling { Meddling, meddle }
+import ../town/recalls { Post }
+import ../town/world { World }
 
-with test_tabs
-
-test "each recall is listed with its settings, and can be brought back into focus" {
+test "each recall is listed with its settings, and can be brought back into focus" with test_tabs {
   set_time_limit(480s)
   tab = open_tab("/")
   tab.set_frame_rate(4)
@@ -28,7 +32,8 @@ test "each recall is listed with its settings, and can be brought back into focu
   expect tab.is_visible("Back to now") and tab.texts(css(".flagged strong")) == [flagged]
 }
 
-test "the inspector's next recall leaves the focus on one that's being looked back at" {
+test "the inspector's next recall leaves the focus on one that's being looked back at"
+    with test_tabs {
   set_time_limit(480s)
   tab = open_tab("/")
   tab.set_frame_rate(4)
@@ -84,19 +89,20 @@ fn recall_after_setting(which: Str, routine: Routine) -> List<Text> {
   [row[1], row[4]]
 }
 
-test "a new setting for all bins is only listed once flagged flour has been mixed under it" {
+test "a new setting for all bins is only listed once flagged flour has been mixed under it"
+    with test_tabs {
   set_time_limit(480s)
   expect recall_after_setting("all bins", :every_1) == ["every 6 deliveries", "182 kg"]
   expect recall_after_setting("all bins", :topped_up) == ["every 6 deliveries, never", "393 kg"]
 }
 
-test "one bin's setting is only listed if flagged flour went through that bin" {
+test "one bin's setting is only listed if flagged flour went through that bin" with test_tabs {
   set_time_limit(480s)
   expect recall_after_setting("Fen Mill", :topped_up) == ["every 6 deliveries", "307 kg"]
   expect recall_after_setting("Gorse Bakery", :topped_up) == ["every 6 deliveries, never", "335 kg"]
 }
 
-test "a sack that's still in the yard is listed as not tipped" {
+test "a sack that's still in the yard is listed as not tipped" with test_tabs {
   set_time_limit(480s)
   tab = open_fresh()
   set_bins(tab, "all bins", :every_1)
@@ -108,7 +114,7 @@ test "a sack that's still in the yard is listed as not tipped" {
   expect row[1] == "every delivery (not tipped)" and row[4] == "25 kg"
 }
 
-test "a row stays as it is once its recall is over" {
+test "a row stays as it is once its recall is over" with test_tabs {
   set_time_limit(480s)
   tab = looking.open_paused()
   tab.set_frame_rate(4)
@@ -127,4 +133,88 @@ test "a row stays as it is once its recall is over" {
   tab.click("Play")
   wait(20s)
   expect read_row(tab) == row
+}
+
+// ## Every row, against an onlooker's notes
+
+// The onlooker sees a tipping as a new lot in a bin. `at_start` has, for each recall, the setting
+// that its receiver had when it began.
+type Notes {
+  levels_seen: Map<Int, Int> = Map(),
+  tippings: List<(LotId, Routine)> = [],
+  at_start: List<Routine> = [],
+  final_rows: Map<Int, Row> = Map(),
+}
+
+// This has to be called before any setting changes.
+fn Notes.catch_up(edit self, world: World) {
+  for id, store in world.bins {
+    for k in (@levels_seen.get(id) else 0)..store.levels.size {
+      held = store.levels[k].goods else continue
+      if k == 0 or store.levels[k - 1].goods?.lot != held.lot {
+        @tippings.push((held.lot, store.routine))
+      }
+    }
+
+    @levels_seen[id] = store.levels.size
+  }
+
+  for recall in world.recalls[@at_start.size..] {
+    @at_start.push(world.bins[world.deliveries.all[recall.delivery].trip.road.to].routine)
+  }
+}
+
+fn Notes.emptied(self, world: World, id: RecallId) -> Text {
+  counted =
+    @tippings.filter(((lot, _)) => world.ledger.lineage.is_flagged_by(lot, world.recalls[id].root))
+  if counted.is_empty() { return "{@at_start[id].title} (not tipped)" }
+  Routine.all
+    .filter(routine => counted.any(((_, used)) => used == routine))
+    .sorted_by(routine => routine.deliveries else Int.max_value())
+    .map(routine => routine.title)
+    .join(", ")
+}
+
+fn Notes.check_rows(edit self, world: World) {
+  @catch_up(world)
+  for id, recall in world.recalls {
+    row = row_of(id, recall)
+    expect row.emptied == @emptied(world, id)
+    if row.emptied is "every delivery" | "every delivery (not tipped)" {
+      expect row.flagged <= world.deliveries.all[recall.delivery].goods.grams
+    }
+
+    if recall.ended is not none { expect @final_rows.get_or_insert(id, row) == row }
+  }
+}
+
+// Each turn may also set all the bins and begin a recall, so that settings often change under one.
+data Turn { all_bins: Routine?, meddling: Meddling, recall: u8?, ticks: u8 }
+
+test "whatever the trainee does, each row says what really happened, and stays once it's over" (
+  routine: Routine,
+  turns: List<Turn>,
+) {
+  set_time_limit(120s)
+  var world = World(Layout.market_towns.network(), routine, 1), notes = Notes {}
+  world.network.join(3, 4)
+  world.network.join(4, 3)
+  world.run_for(25 * second)
+  notes.check_rows(world)
+  for turn in turns {
+    if turn.all_bins is some(picked) {
+      for edit store in world.bins { store.routine = picked }
+    }
+
+    meddle(edit world, turn.meddling)
+    if turn.recall is some(back) { meddle(edit world, :recall(back)) }
+    notes.check_rows(world)
+    world.run_for(turn.ticks)
+    notes.check_rows(world)
+  }
+
+  for _ in 0..40 {
+    world.run_for(second + 1)
+    notes.check_rows(world)
+  }
 }

@@ -1,35 +1,7 @@
 // A trainee meddles at random, and the world is audited from its own bins, vans and sales.
-import shading { vec2 }
 import ../rules/ledger { Lot, Place }
 import ./layouts { Layout }
-
-type Meddling =
-  | wait(u8)
-  | recall(u8)
-  | build(Kind, u8, u8)
-  | join(u8, u8)
-  | cut(u8)
-  | move(u8, u8, u8)
-  | close(u8)
-  | set_routine(u8, Routine)
-  | set_post(Post)
-
-fn meddle(edit world: World, meddling: Meddling) {
-  count = world.bins.size
-  match meddling {
-    :wait(time) => world.run_for(Int(time) / 2)
-    :recall(back) => _ = recalls.begin(edit world, max(world.deliveries.all.size - 1 - back, 0))
-    :build(kind, x, y) => _ = world.build(kind, vec2(F32(x), F32(y) / 2), :every_2) catch _ { 0 }
-    :join(from, to) => world.network.join(Int(from) % count, Int(to) % count) catch _ {}
-    :cut(k) => if world.network.roads.get(Int(k) % 16) is some(road) {
-      world.network.remove_road(road)
-    }
-    :move(id, x, y) => world.network.move(Int(id) % count, vec2(F32(x), F32(y) / 2))
-    :close(id) => world.network.close(Int(id) % count)
-    :set_routine(id, routine) => world.bins[Int(id) % count].routine = routine
-    :set_post(post) => world.post = post
-  }
-}
+import ./meddling { Meddling, meddle }
 
 // All the flour that can be seen in the valley or has been sold, and where each lot seems to be.
 fn sightings(world: World) -> List<(Goods, Place)> {
@@ -67,8 +39,8 @@ test "whatever the trainee does, no gram is lost and every recall ends" (
   world.network.join(3, 4)
   world.network.join(4, 3)
   world.run_for(15 * second)
-  for meddling in meddlings {
-    meddle(edit world, meddling)
+  for move in meddlings {
+    meddle(edit world, move)
     world.step()
   }
 
