@@ -3,6 +3,7 @@ import fields
 import icons { Icon }
 import extra/data_table { column }
 import widgets/dialog
+import ../town/bin { Routine }
 import ../town/clock
 import ../town/recalls { Recall, RecallId }
 import ./valley
@@ -25,13 +26,21 @@ fn row_of(id: RecallId, recall: Recall) -> Row {
   Row {
     id,
     began: clock.time_of_day(recall.began),
-    emptied: words.routine(recall.routine),
+    emptied: bins_emptied(recall),
     post: recall.post.title,
     told: recall.heard.size,
     flagged: recall.tally.total(),
     returned: recall.tally.at(:returned),
     sold: recall.tally.at(:sold),
   }
+}
+
+fn bins_emptied(recall: Recall) -> Text {
+  if recall.mixed_under.is_empty() { return "{recall.receiver_routine.title} (not tipped)" }
+  Routine.all
+    .filter(routine => recall.mixed_under.has(routine))
+    .map(routine => routine.title)
+    .join(", ")
 }
 
 pub view History() {

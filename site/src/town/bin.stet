@@ -1,10 +1,11 @@
 // A business's one bin, into which all of its deliveries are tipped.
 import ../rules/ledger { Grams }
+import ../rules/lineage { LotId }
 import ./clock { Tick, second }
 import ./goods { DeliveryId, Goods }
 import ./network { Kind }
 
-// How many deliveries go into a bin between one emptying and the next.
+// How many deliveries go into a bin between one emptying and the next, from the fewest up.
 pub table Routine | deliveries: Int? | title: Str {
   every_1         | 1                | "every delivery"
   every_2         | 2                | "every 2 deliveries"
@@ -31,6 +32,9 @@ pub table habits(kind: Kind) -> Habits {
 
 // What a bin held from one time until its next level. `is_swept` marks the start of a sweeping.
 pub data Level { since: Tick, goods: Goods?, is_swept: Bool = false }
+
+// The lot that a bin held just after a delivery was tipped in, and the bin's routine at the time.
+pub data Tipping { lot: LotId, routine: Routine }
 
 // `yard` has the deliveries that are waiting to be tipped, oldest first.
 pub data Bin {

@@ -1,7 +1,7 @@
 // The chase: notices follow the recorded deliveries forward, and suspect goods come back.
 import ../rules/ledger { BusinessId }
 import ../rules/lineage { LotId }
-import ./bin { Routine }
+import ./bin { Routine, Tipping }
 import ./clock { Tick }
 import ./goods { DeliveryId, Goods, Trip }
 import ./network { Road }
@@ -21,14 +21,16 @@ const packing_time = 14
 // When a business first had a recall's notice, and who sent it. Nobody tells the first.
 pub data Hearing { at: Tick, told_by: BusinessId? }
 
-// `routine` and `post` are the settings when it began. `roads` and `tally` are brought up to date a
-// few times a second, until it has ended.
+// `mixed_under` has the routine of each tipping that left a flagged lot in a bin, before or since
+// the recall began. `receiver_routine` and `post` are the settings when it began. `roads` and `tally`
+// are brought up to date a few times a second, until it has ended.
 pub data Recall {
   root: LotId,
   delivery: DeliveryId,
   began: Tick,
   ended: Tick? = none,
-  routine: Routine?,
+  mixed_under: Set<Routine>,
+  receiver_routine: Routine,
   post: Post,
   heard: Map<BusinessId, Hearing> = Map(),
   roads: Map<Road, Int> = Map(),
@@ -50,22 +52,33 @@ pub fn find(world: World, delivery: DeliveryId) -> RecallId? {
 pub fn begin(edit world: World, delivery: DeliveryId) -> RecallId {
   if find(world, delivery) is some(earlier) { return earlier }
 
-  (root, sender) =
-    (world.deliveries.all[delivery].goods.lot, world.deliveries.all[delivery].trip.road.from)
+  (root, road) = (world.deliveries.all[delivery].goods.lot, world.deliveries.all[delivery].trip.road)
   world.ledger.recall(root)
+  flagged = world.tippings.filter(tipping => world.ledger.lineage.is_flagged_by(tipping.lot, root))
   id = world.recalls.size
   world.recalls.push(Recall {
     root,
     delivery,
     began: world.now,
-    routine: world.shared_routine(),
+    mixed_under: Set.of(flagged.map(tipping => tipping.routine)),
+    receiver_routine: world.bins[road.to].routine,
     post: world.post,
     tally: Tally.of(world.ledger, root),
   })
 
   world.recalls[id].roads = suspect_roads(world, id)
-  hear(edit world, id, sender, told_by: none)
+  hear(edit world, id, road.from, told_by: none)
   id
+}
+
+// A tipping counts for each recall that flags it now, and is kept for those that begin later.
+pub fn record_tipping(edit world: World, tipping: Tipping) {
+  world.tippings.push(tipping)
+  for edit recall in world.recalls {
+    if world.ledger.lineage.is_flagged_by(tipping.lot, recall.root) {
+      recall.mixed_under.add(tipping.routine)
+    }
+  }
 }
 
 pub fn step(edit world: World) {

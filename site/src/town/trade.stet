@@ -1,9 +1,10 @@
 // The ordinary day's work: harvesting, tipping, sweeping, shipping and selling.
 import ../rules/ledger { BusinessId, Grams, Outlet }
-import ./bin { habits }
+import ./bin { Tipping, habits }
 import ./goods { Delivery, DeliveryId, Goods, Sale, homes_per_shop }
 import ./lab
 import ./network { Road }
+import ./recalls
 import ./world { World }
 
 const van_speed: F32 = 13
@@ -77,6 +78,7 @@ fn tip_next_delivery(edit world: World, id: BusinessId) {
   }
 
   _ = world.take_from_yard(id, 0)
+  recalls.record_tipping(edit world, Tipping { lot: tipped.lot, routine: world.bins[id].routine })
   edit bin = world.bins[id]
   bin.fill(tipped, world.now)
   bin.tipped += 1

@@ -2,7 +2,7 @@
 import random
 import shading { Vec2 }
 import ../rules/ledger { BusinessId, Ledger }
-import ./bin { Bin, Routine }
+import ./bin { Bin, Routine, Tipping }
 import ./clock { Tick, second }
 import ./goods { Delivery, Goods, Sale, Trip }
 import ./journeys { Journeys }
@@ -22,6 +22,7 @@ pub data World {
   ledger: Ledger,
   bins: List<Bin>,
   deliveries: Journeys<Delivery> = Journeys(),
+  tippings: List<Tipping> = [],
   sales: List<Sale> = [],
   recalls: List<Recall> = [],
   notices: Journeys<Notice> = Journeys(),
