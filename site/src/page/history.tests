@@ -114,6 +114,25 @@ test "a sack that's still in the yard is listed as not tipped" with test_tabs {
   expect row[1] == "every delivery (not tipped)" and row[4] == "25 kg"
 }
 
+// Recalls the sack by letter, chooses again before playing, and returns Notices by and Sold.
+fn recall_by_letter_then(choice: Str) -> List<Text> {
+  tab = open_fresh()
+  tab.click("Letter")
+  tab.click("Recall that sack")
+  tab.click(choice)
+  expect read_row(tab)[2] == "Letter"
+  play_until_over(tab)
+  row = read_row(tab)
+  tab.close()
+  [row[2], row[6]]
+}
+
+test "a row lists each way that its notices went" with test_tabs {
+  set_time_limit(480s)
+  expect recall_by_letter_then("Letter") == ["Letter", "178 kg"]
+  expect recall_by_letter_then("Phone") == ["Letter, Phone", "5.7 kg"]
+}
+
 test "a row stays as it is once its recall is over" with test_tabs {
   set_time_limit(480s)
   tab = looking.open_paused()
