@@ -161,6 +161,7 @@ test "a row stays as it is once its recall is over" with test_tabs {
 type Notes {
   levels_seen: Map<Int, Int> = Map(),
   tippings: List<(LotId, Routine)> = [],
+  notices: List<(RecallId, Post)> = [],
   at_start: List<Routine> = [],
   final_rows: Map<Int, Row> = Map(),
 }
@@ -178,6 +179,7 @@ fn Notes.catch_up(edit self, world: World) {
     @levels_seen[id] = store.levels.size
   }
 
+  for notice in world.notices.all[@notices.size..] { @notices.push((notice.recall, world.post)) }
   for recall in world.recalls[@at_start.size..] {
     @at_start.push(world.bins[world.deliveries.all[recall.delivery].trip.road.to].routine)
   }
@@ -194,11 +196,19 @@ fn Notes.emptied(self, world: World, id: RecallId) -> Text {
     .join(", ")
 }
 
+fn Notes.ways(self, id: RecallId) -> Text {
+  [Post.letter, :courier, :phone]
+    .filter(post => @notices.has((id, post)))
+    .map(post => post.title)
+    .join(", ")
+}
+
 fn Notes.check_rows(edit self, world: World) {
   @catch_up(world)
   for id, recall in world.recalls {
     row = row_of(id, recall)
     expect row.emptied == @emptied(world, id)
+    expect row.post == @ways(id)
     if row.emptied is "every delivery" | "every delivery (not tipped)" {
       expect row.flagged <= world.deliveries.all[recall.delivery].goods.grams
     }
@@ -207,8 +217,8 @@ fn Notes.check_rows(edit self, world: World) {
   }
 }
 
-// Each turn may also set all the bins and begin a recall, so that settings often change under one.
-data Turn { all_bins: Routine?, meddling: Meddling, recall: u8?, ticks: u8 }
+// Each turn may also change the settings and begin a recall, so that they often change under one.
+data Turn { all_bins: Routine?, post: Post?, meddling: Meddling, recall: u8?, ticks: u8 }
 
 test "whatever the trainee does, each row says what really happened, and stays once it's over" (
   routine: Routine,
@@ -225,6 +235,7 @@ test "whatever the trainee does, each row says what really happened, and stays o
       for edit store in world.bins { store.routine = picked }
     }
 
+    if turn.post is some(picked) { world.post = picked }
     meddle(edit world, turn.meddling)
     if turn.recall is some(back) { meddle(edit world, :recall(back)) }
     notes.check_rows(world)
