@@ -5,7 +5,7 @@ import extra/data_table { column }
 import widgets/dialog
 import ../town/bin { Routine }
 import ../town/clock
-import ../town/recalls { Recall, RecallId }
+import ../town/recalls { Post, Recall, RecallId }
 import ./valley
 import ./words
 
@@ -27,7 +27,7 @@ fn row_of(id: RecallId, recall: Recall) -> Row {
     id,
     began: clock.time_of_day(recall.began),
     emptied: bins_emptied(recall),
-    post: recall.post.title,
+    post: Post.all.filter(post => recall.sent_by.has(post)).map(post => post.title).join(", "),
     told: recall.heard.size,
     flagged: recall.tally.total(),
     returned: recall.tally.at(:returned),

@@ -22,8 +22,8 @@ const packing_time = 14
 pub data Hearing { at: Tick, told_by: BusinessId? }
 
 // `mixed_under` has the routine of each tipping that left a flagged lot in a bin, before or since
-// the recall began. `receiver_routine` and `post` are the settings when it began. `roads` and `tally`
-// are brought up to date a few times a second, until it has ended.
+// the recall began. `receiver_routine` is what the recalled delivery's bin had when it began.
+// `roads` and `tally` are brought up to date a few times a second, until it has ended.
 pub data Recall {
   root: LotId,
   delivery: DeliveryId,
@@ -31,7 +31,7 @@ pub data Recall {
   ended: Tick? = none,
   mixed_under: Set<Routine>,
   receiver_routine: Routine,
-  post: Post,
+  sent_by: Set<Post> = Set(),
   heard: Map<BusinessId, Hearing> = Map(),
   roads: Map<Road, Int> = Map(),
   tally: Tally,
@@ -62,7 +62,6 @@ pub fn begin(edit world: World, delivery: DeliveryId) -> RecallId {
     began: world.now,
     mixed_under: Set.of(flagged.map(tipping => tipping.routine)),
     receiver_routine: world.bins[road.to].routine,
-    post: world.post,
     tally: Tally.of(world.ledger, root),
   })
 
@@ -111,6 +110,7 @@ fn hear(edit world: World, id: RecallId, business: BusinessId, told_by: Business
     if road.from != business { continue }
     trip = world.trip(road, world.post.speed, delay: delay)
     world.notices.add(Notice { recall: id, trip }, trip.due)
+    world.recalls[id].sent_by.add(world.post)
   }
 }
 
