@@ -53,7 +53,9 @@ pub view History() {
     <dialog.Dialog class="history" aria-label="Recalls so far" on.close={@is_open = false}>
       <h2>"Recalls so far"</h2>
       <p class="muted">
-        "Each has the settings that were in force when it began. Pick one to see its family tree again."
+        "“Bins emptied” lists each setting that the flagged flour was mixed under, before the recall or during it. "
+        "If none of it has been tipped into a bin, it gives the receiving bin's setting when the recall began. "
+        "“Notices by” lists each way that the recall's notices were sent. Pick a recall to see its family tree again."
       </p>
       <Recalls
         on.pick={
@@ -70,8 +72,8 @@ view Recalls(on.pick: RecallId) {
   live rows = List.filled_by(valley.world.recalls.size, id => row_of(id, valley.world.recalls[id]))
   live columns = [
     column("began", "Began", width: 84),
-    column("emptied", "Bins emptied", width: 160),
-    column("post", "Notices by", width: 110),
+    column("emptied", "Bins emptied", width: 196, cell_class: "wrap"),
+    column("post", "Notices by", width: 110, cell_class: "wrap"),
     column("told", "Told", width: 80, numeric: true),
     column("flagged", "Flagged", width: 104, numeric: true),
     column("returned", "Returned", width: 104, numeric: true),

@@ -133,6 +133,32 @@ test "a row lists each way that its notices went" with test_tabs {
   expect recall_by_letter_then("Phone") == ["Letter, Phone", "5.7 kg"]
 }
 
+test "long lists keep up while the table is open, and can be read whole" with test_tabs {
+  set_time_limit(480s)
+  tab = open_fresh()
+  tab.click("Fast forward")
+  tab.click("Letter")
+  tab.click("Recall that sack")
+  tab.click("Courier")
+  tab.click("Play")
+  for routine in [Routine.topped_up, :every_14, :every_9, :every_4, :every_3, :every_2] {
+    set_bins(tab, "all bins", routine)
+    wait(1250ms)
+  }
+
+  tab.click("Phone")
+  tab.click("Compare recalls")
+  expect tab.texts(css("tbody td"))[2] == "Letter, Courier"
+  wait(8s)
+  cells = tab.texts(css("tbody td"))
+  expect cells[1].split(',').list().size >= 4 and cells[2] == "Letter, Courier, Phone"
+  for width in [1280, 700, 390] {
+    tab.resize(width, 720)
+    wait(500ms)
+    expect not tab.overflows_horizontally(css("tbody td, tbody td *"))
+  }
+}
+
 test "a row stays as it is once its recall is over" with test_tabs {
   set_time_limit(480s)
   tab = looking.open_paused()
