@@ -36,3 +36,29 @@ test "a chain that's drawn on empty land sells bread" {
   wait(6s)
   expect tab.texts(css(".balance dl div"))[1] != "Sold 0 g"
 }
+
+test "with no bins, the setting is what a new bin would get" {
+  set_time_limit(480s)
+  tab = open_paused()
+  tab.click("Start over")
+  tab.click("Empty land")
+  expect tab.texts(css("output")) == ["every 6 deliveries"]
+  tab.type("Deliveries between emptyings", "7")
+  expect tab.texts(css("output")) == ["never"]
+
+  (farm, mill) = (map_pixel(tab, vec2(110, 50)), map_pixel(tab, vec2(135, 50)))
+  for (tool, site) in [("Farm", farm), ("Mill", mill)] {
+    tab.click(tool)
+    tap(tab, "#map", site)
+    expect tab.texts(css("output")) == ["never"]
+  }
+
+  // A removed mill's own setting goes with it.
+  tab.type("Which bins", "Barley Mill")
+  tab.type("Deliveries between emptyings", "0")
+  tab.type("Which bins", "all bins")
+  expect tab.texts(css("output")) == ["every delivery"]
+  tab.click("Remove")
+  tap(tab, "#map", mill)
+  expect tab.texts(css("output")) == ["never"]
+}
