@@ -52,7 +52,8 @@ pub fn find(world: World, delivery: DeliveryId) -> RecallId? {
 pub fn begin(edit world: World, delivery: DeliveryId) -> RecallId {
   if find(world, delivery) is some(earlier) { return earlier }
 
-  (root, road) = (world.deliveries.all[delivery].goods.lot, world.deliveries.all[delivery].trip.road)
+  (root, road) =
+    (world.deliveries.all[delivery].goods.lot, world.deliveries.all[delivery].trip.road)
   world.ledger.recall(root)
   flagged = world.tippings.filter(tipping => world.ledger.lineage.is_flagged_by(tipping.lot, root))
   id = world.recalls.size

@@ -91,6 +91,17 @@ pub fn World.take_from_yard(edit self, business: BusinessId, position: Size) -> 
 
 // The routine that all the bins follow, unless they differ.
 pub fn World.shared_routine(self) -> Routine? {
+  require @bins.size == @network.businesses.size
+  claim (result is none) == any i, one in @network.businesses {
+    any j, other in @network.businesses {
+      one.has_bin() and other.has_bin() and @bins[i].routine != @bins[j].routine
+    }
+  }
+
+  claim every id, business in @network.businesses {
+    if business.has_bin() and result is some(shared) { @bins[id].routine == shared }
+  }
+
   var routines = Set<Routine>()
   for id, business in @network.businesses {
     if business.has_bin() { routines.add(@bins[id].routine) }
