@@ -71,7 +71,7 @@ pub var usual_routine = first_routine
 pub live chosen_routine = if @chosen is some(id) {
   some(@world.bins[id].routine)
 } else {
-  @world.shared_routine()
+  @world.shared_routine(@usual_routine)
 }
 
 pub fn choose(business: BusinessId?) { @chosen = business }

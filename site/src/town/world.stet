@@ -89,8 +89,9 @@ pub fn World.take_from_yard(edit self, business: BusinessId, position: Size) -> 
   @deliveries.all[id].goods
 }
 
-// The routine that all the bins follow, unless they differ.
-pub fn World.shared_routine(self) -> Routine? {
+// The routine that all the open bins follow, unless they differ. While there are none, it's
+// `usual`.
+pub fn World.shared_routine(self, usual: Routine) -> Routine? {
   require @bins.size == @network.businesses.size
   claim (result is none) == any i, one in @network.businesses {
     any j, other in @network.businesses {
@@ -102,12 +103,14 @@ pub fn World.shared_routine(self) -> Routine? {
     if business.has_bin() and result is some(shared) { @bins[id].routine == shared }
   }
 
-  var routines = Set<Routine>()
+  claim if @network.businesses.all(business => not business.has_bin()) { result == usual }
+
+  first = @network.businesses.find_where(business => business.has_bin()) else return usual
   for id, business in @network.businesses {
-    if business.has_bin() { routines.add(@bins[id].routine) }
+    if business.has_bin() and @bins[id].routine != @bins[first].routine { return none }
   }
 
-  Routine.all.first_where(routine => routines.size == 1 and routines.has(routine))
+  @bins[first].routine
 }
 
 pub fn World.sold_since(self, time: Tick) -> Int {
