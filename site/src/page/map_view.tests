@@ -1,7 +1,9 @@
 // The map's smaller things, which are looked at in a large window.
-import test_tabs { BrowserTab, css }
+import shading { Vec2, vec2 }
+import test_tabs { BoundingBox, BrowserTab, css, wait }
 import ../draw/bins
 import ../draw/buildings
+import ../draw/chase
 import ../draw/homes
 import ../looking {
   Hue, draw_frame, map_hue, map_pixel, open_paused, opening_world, point, scene_of,
@@ -68,4 +70,46 @@ test "the buttons zoom the map, and its names follow" {
   expect ((closer[1].y - closer[0].y) - 2.0 * (before[1].y - before[0].y)).abs() < 1.0
   tab.click("Show all")
   expect tab.bounding_boxes(names) == before
+}
+
+// ## What's in sight
+
+// Where a rectangle of the map is on the page.
+fn box_of(tab: BrowserTab, top_left: Vec2, bottom_right: Vec2) -> BoundingBox {
+  (canvas, from) = (tab.bounding_box(css("#map")), map_pixel(tab, top_left))
+  size = map_pixel(tab, bottom_right) - from
+  BoundingBox {
+    x: canvas.x + F64(from.x),
+    y: canvas.y + F64(from.y),
+    width: F64(size.x),
+    height: F64(size.y),
+  }
+}
+
+// The room that the largest heap takes.
+fn heap_box(tab: BrowserTab, door: Vec2) -> BoundingBox {
+  box_of(tab, door + chase.pile_offset - vec2(5, 8.2), door + chase.pile_offset + vec2(5, 0))
+}
+
+fn is_in_sight(tab: BrowserTab, box: BoundingBox) -> Bool {
+  canvas = tab.bounding_box(css("#map"))
+  canvas.x <= box.x
+    and box.x + box.width <= canvas.x + canvas.width
+    and canvas.y <= box.y
+    and box.y + box.height <= canvas.y + canvas.height
+    and not tab.bounding_boxes(css(".hint, .map button")).any(cover => cover.overlaps(box))
+}
+
+test "the names at the bottom of a phone's map are in sight" {
+  set_time_limit(480s)
+  tab = open_paused(390, 800)
+  for name in ["Juniper Bakery", "Otter Stores"] {
+    expect is_in_sight(tab, tab.bounding_box(css(".name", text: name)))
+  }
+}
+
+test "the heap at Crow Farm is in sight" {
+  set_time_limit(480s)
+  tab = open_paused(1280, 720)
+  expect is_in_sight(tab, heap_box(tab, opening_world().network.businesses[2].at))
 }
