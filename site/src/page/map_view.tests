@@ -8,7 +8,10 @@ import ../draw/homes
 import ../looking {
   Hue, draw_frame, map_hue, map_pixel, open_paused, opening_world, point, scene_of,
 }
+import ../town/land
+import ../town/layouts { Layout }
 import ../town/world { World }
+import ./tools { Tool }
 
 with test_tabs
 
@@ -112,4 +115,34 @@ test "the heap at Crow Farm is in sight" {
   set_time_limit(480s)
   tab = open_paused(1280, 720)
   expect is_in_sight(tab, heap_box(tab, opening_world().network.businesses[2].at))
+}
+
+test "every business, name and heap of every network is in sight, whichever hint shows" {
+  set_time_limit(480s)
+  for (width, height) in [(1280, 720), (390, 800)] {
+    tab = open_paused(width, height)
+    for layout in Layout.all {
+      tab.click("Start over")
+      tab.click(layout.title)
+      wait(200ms)
+      for name in tab.bounding_boxes(css(".name")) { expect is_in_sight(tab, name) }
+      for business in layout.network().businesses {
+        // From the yard and the top of a mill's sails, to the notice's sign and the door.
+        expect is_in_sight(tab, box_of(tab, business.at - vec2(13, 15), business.at + vec2(12, 3)))
+        if business.kind != :shop { expect is_in_sight(tab, heap_box(tab, business.at)) }
+      }
+    }
+
+    // No hint moves the map or covers any of it, and that includes a heap as low as one can be.
+    canvas = tab.bounding_box(css("#map"))
+    lowest = vec2(150, land.size.y - 4)
+    expect land.has_room_at(lowest) and not land.has_room_at(lowest + vec2(0, 0.1))
+    for tool in Tool.all {
+      tab.click(tool.title)
+      expect tab.bounding_box(css("#map")) == canvas and is_in_sight(tab, canvas)
+      expect is_in_sight(tab, heap_box(tab, lowest))
+    }
+
+    tab.close()
+  }
 }
