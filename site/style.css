@@ -49,6 +49,7 @@ aside section + section { border-top: 1px solid #22354a; }
 aside h2 { display: flex; align-items: center; gap: 0.45rem; margin: 0; font-size: 13.5px; color: var(--flour); }
 aside p { margin: 0; color: #b4c5d6; }
 
+.map .zoomable-buttons { position: static; }
 dialog.history { width: min(52rem, 94vw); max-width: none; }
 
 .bar .tools { flex-wrap: nowrap; }
@@ -61,7 +62,7 @@ dialog.history { width: min(52rem, 94vw); max-width: none; }
 
 /* On a phone the panel goes under the pictures, and the page scrolls. */
 @media (max-width: 760px) {
-  main { grid-template: auto max(30rem, 66dvh) auto / minmax(0, 1fr); overflow-y: auto; }
+  main { grid-template: auto calc(max(30rem, 66dvh) + 2rem) auto / minmax(0, 1fr); overflow-y: auto; }
   .bar { flex-wrap: wrap; gap: 0.2rem 0.3rem; padding-inline: 0.6rem; }
   .bar h1 { font-size: 1.1rem; }
   .bar .tools, .bar > button { order: 1; }

@@ -4,13 +4,14 @@ import ../town/land
 
 pub const most_zoom: F32 = 6
 
+// The land, and a margin below it for the heap of a business that's at its very edge.
+const whole = land.size + vec2(0, 11)
+
 // `window` is the canvas's size in CSS pixels. At a zoom of 1, the whole map just fits.
-pub data Lens { window: Vec2 = vec2(800, 400), center: Vec2 = land.size / 2, zoom: F32 = 1 }
+pub data Lens { window: Vec2 = vec2(800, 400), center: Vec2 = whole / 2, zoom: F32 = 1 }
 
 // How many CSS pixels there are to each of the map's units.
-pub fn Lens.scale(self) -> F32 {
-  min(@window.x / land.size.x, @window.y / land.size.y) * @zoom
-}
+pub fn Lens.scale(self) -> F32 { min(@window.x / whole.x, @window.y / whole.y) * @zoom }
 
 pub fn Lens.to_window(self, at: Vec2) -> Vec2 { (at - @center) * @scale() + @window / 2 }
 
@@ -22,8 +23,8 @@ pub fn Lens.camera(self) -> Camera2d {
 
 // Slides the map by some pixels. The view can't leave it.
 pub fn Lens.pan(edit self, pixels: Vec2) {
-  margin = (@window / (2 * @scale())).min(land.size / 2)
-  @center = (@center - pixels / @scale()).max(margin).min(land.size - margin)
+  margin = (@window / (2 * @scale())).min(whole / 2)
+  @center = (@center - pixels / @scale()).max(margin).min(whole - margin)
 }
 
 // What's at `pixel` stays there.

@@ -1,4 +1,5 @@
-.map { position: relative; height: 100%; overflow: hidden; user-select: none; }
+.map { display: flex; flex-direction: column; height: 100%; user-select: none; }
+.picture { position: relative; flex: 1; overflow: hidden; }
 .no-gpu { position: absolute; inset: 40% 1rem auto; text-align: center; }
 
 .name {
@@ -14,16 +15,6 @@
 canvas { cursor: grab; }
 canvas.pointing { cursor: pointer; }
 
-.hint {
-  position: absolute;
-  left: 0;
-  bottom: 0;
-  max-width: calc(100% - 9rem);
-  margin: 0;
-  padding: 0.15rem 0.7rem;
-  border-top-right-radius: 6px;
-  background: #0b1622c0;
-  color: #b4c5d6;
-  font-size: 11.5px;
-  pointer-events: none;
-}
+/* The hint and the zoom buttons have their own strip, so that they cover nothing. */
+.strip { display: flex; align-items: center; gap: 0.5rem; padding: 1px 0.4rem 1px 0.7rem; }
+.hint { flex: 1; margin: 0; color: #b4c5d6; font-size: 11.5px; line-height: 1.25; }

@@ -91,35 +91,39 @@ fn follow(motion: gestures.Motion) {
 
 pub view MapView() {
   <div class="map">
-    <canvas
-      id="map"
-      role="img"
-      aria-label="A map of farms, mills, bakeries and shops, with vans on the roads between them"
-      class.pointing={tools.tool != :inspect or valley.preview is not none}
-      on.mount={@surface = element}
-      on.pointerdown={press(event)}
-      on.pointermove={move(event)}
-      on.pointerup={lift(event)}
-      on.pointercancel={cancel(event)}
-      on.pointerleave={leave()}
-      on.wheel.prevent={follow(gestures.wheel(event, always_zooms: true))}
-    ></canvas>
-    <Names/>
-    <p class="hint">{tools.tool.hint}</p>
-    <buttons.Buttons
-      can_zoom_in={@lens.zoom < most_zoom}
-      can_zoom_out={@lens.zoom > 1}
-      on.zoom={@lens.zoom_about(@lens.window / 2, F32(value))}
-    />
-    if @hover is some(at) { <PointedCard at={at} window={@lens.window}/> }
-    if screen.has_gpu == false {
-      <p class="no-gpu">"This page needs a browser that has WebGPU."</p>
-    }
+    <div class="picture">
+      <canvas
+        id="map"
+        role="img"
+        aria-label="A map of farms, mills, bakeries and shops, with vans on the roads between them"
+        class.pointing={tools.tool != :inspect or valley.preview is not none}
+        on.mount={@surface = element}
+        on.pointerdown={press(event)}
+        on.pointermove={move(event)}
+        on.pointerup={lift(event)}
+        on.pointercancel={cancel(event)}
+        on.pointerleave={leave()}
+        on.wheel.prevent={follow(gestures.wheel(event, always_zooms: true))}
+      ></canvas>
+      <Names/>
+      if @hover is some(at) { <PointedCard at={at} window={@lens.window}/> }
+      if screen.has_gpu == false {
+        <p class="no-gpu">"This page needs a browser that has WebGPU."</p>
+      }
+    </div>
+    <div class="strip">
+      <p class="hint">{tools.tool.hint}</p>
+      <buttons.Buttons
+        can_zoom_in={@lens.zoom < most_zoom}
+        can_zoom_out={@lens.zoom > 1}
+        on.zoom={@lens.zoom_about(@lens.window / 2, F32(value))}
+      />
+    </div>
   </div>
 }
 
 view Names() {
-  font_size = clamp(@lens.scale() * 2.6, 7, 14)
+  font_size = clamp(@lens.scale() * 3, 7, 14)
 
   for id, business in valley.network.businesses key id {
     if not business.is_open { continue }

@@ -125,8 +125,9 @@ test "every business, name and heap of every network is in sight, whichever hint
       tab.click("Start over")
       tab.click(layout.title)
       wait(200ms)
-      for name in tab.bounding_boxes(css(".name")) { expect is_in_sight(tab, name) }
       for business in layout.network().businesses {
+        expect is_in_sight(tab, tab.bounding_box(css(".name", text: business.name)))
+
         // From the yard and the top of a mill's sails, to the notice's sign and the door.
         expect is_in_sight(tab, box_of(tab, business.at - vec2(13, 15), business.at + vec2(12, 3)))
         if business.kind != :shop { expect is_in_sight(tab, heap_box(tab, business.at)) }
