@@ -1,7 +1,9 @@
 import shading { vec2 }
 import test_tabs { BrowserTab, css }
 import ../draw/vans
-import ../looking { draw_frame, map_hue, map_pixel, open_paused, opening_world, point, scene_of }
+import ../looking {
+  Hue, draw_frame, map_hue, map_pixel, open_paused, opening_world, point, scene_of,
+}
 import ../town/network { Course, Road }
 
 with test_tabs
@@ -69,4 +71,37 @@ test "inspecting chooses a bin, recalls a van's load, and moves a business" {
   drag_map(tab, mill, mill + vec2(0, 15))
   moved = tab.bounding_box(css(".name", text: "Elm Mill")).y - before.y
   expect (F32(moved) - (map_pixel(tab, mill + vec2(0, 15)) - map_pixel(tab, mill)).y).abs() < 1
+}
+
+// Builds shops among the market towns until 28 businesses are open, and leaves `open_land` free.
+fn open_full() -> BrowserTab {
+  tab = open_paused()
+  tab.click("Shop")
+  for x in [F32(40), 153, 210] {
+    for y in [F32(12), 32, 52, 72, 92] {
+      if tab.count(css(".name")) < 28 { tap_map(tab, vec2(x, y)) }
+    }
+  }
+
+  expect tab.count(css(".name")) == 28
+  tab
+}
+
+const open_land = vec2(153, 110)
+
+fn ring_hue(tab: BrowserTab) -> Hue {
+  point(tab, "#map", map_pixel(tab, open_land))
+  draw_frame(tab)
+  map_hue(tab, open_land - vec2(0, 14.5))
+}
+
+test "the ring refuses open land while the valley is full" {
+  set_time_limit(480s)
+  tab = open_full()
+  expect ring_hue(tab) == :red
+  tab.set_gpu_drawing(false)
+  tab.click("Remove")
+  tap_map(tab, vec2(40, 12))
+  tab.click("Shop")
+  expect ring_hue(tab) == :teal
 }
