@@ -43,7 +43,7 @@ pub fn draw(edit pen: Pen, scene: Scene, mark: Mark) {
   match mark {
     :chosen(id) => circle(edit pen, network.businesses[id].at, clean)
     :plan(kind, at) => {
-      circle(edit pen, at, if network.has_room_at(at) { clean } else { notice })
+      circle(edit pen, at, if network.refusal_to_build(at) is none { clean } else { notice })
       pen.place(at, scale: buildings.scale)
       buildings.draw(edit pen, kind, scene.time)
     }

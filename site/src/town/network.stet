@@ -47,9 +47,13 @@ pub fn Network.open_ids(self) -> List<BusinessId> {
   List.filled_by(@businesses.size, id => BusinessId(id)).filter(id => @businesses[id].is_open)
 }
 
+pub fn Network.refusal_to_build(self, at: Vec2) -> Refusal? {
+  if @open_ids().size >= most_open { return :too_many }
+  if @has_room_at(at) { none } else { :no_room }
+}
+
 pub fn Network.build(edit self, kind: Kind, at: Vec2) -> BusinessId {
-  if @open_ids().size >= most_open { fail Refusal.too_many }
-  if not @has_room_at(at) { fail Refusal.no_room }
+  if @refusal_to_build(at) is some(refusal) { fail refusal }
 
   (round, place) = (@businesses.size / place_names.size, @businesses.size % place_names.size)
   number = if round == 0 { "" } else { " {round + 1}" }
@@ -57,7 +61,7 @@ pub fn Network.build(edit self, kind: Kind, at: Vec2) -> BusinessId {
   @businesses.size - 1
 }
 
-pub fn Network.has_room_at(self, at: Vec2, moving: BusinessId? = none) -> Bool {
+fn Network.has_room_at(self, at: Vec2, moving: BusinessId? = none) -> Bool {
   for id, other in @businesses {
     if other.is_open and id != moving and (other.at - at).length() < least_spacing { return false }
   }
