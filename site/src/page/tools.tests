@@ -105,3 +105,13 @@ test "the ring refuses open land while the valley is full" {
   tab.click("Shop")
   expect ring_hue(tab) == :teal
 }
+
+fn warnings(tab: BrowserTab) -> List<Text> { tab.texts(css(".toasts [data-kind=warning]")) }
+
+test "three taps in a full valley leave one warning" {
+  set_time_limit(480s)
+  tab = open_full()
+  for _ in 0..3 { tap_map(tab, open_land) }
+  expect warnings(tab).size == 1
+  expect tab.is_visible("The valley has as many businesses as it can hold.")
+}
