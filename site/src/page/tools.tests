@@ -1,5 +1,5 @@
 import shading { vec2 }
-import test_tabs { BrowserTab, css }
+import test_tabs { BrowserTab, css, wait }
 import ../draw/vans
 import ../looking {
   Hue, draw_frame, map_hue, map_pixel, open_paused, opening_world, point, scene_of,
@@ -114,4 +114,43 @@ test "three taps in a full valley leave one warning" {
   for _ in 0..3 { tap_map(tab, open_land) }
   expect warnings(tab).size == 1
   expect tab.is_visible("The valley has as many businesses as it can hold.")
+}
+
+fn provoke(tab: BrowserTab, refusal: Refusal) {
+  places = opening_world().network.businesses.map(business => business.at)
+  match refusal {
+    :no_room | :too_many => tap_map(tab, vec2(92, 42))
+    :no_trade => drag_map(tab, places[0], places[1])
+    :already_joined => drag_map(tab, places[0], places[3])
+  }
+}
+
+fn times_shown(tab: BrowserTab, refusal: Refusal) -> Int {
+  warnings(tab).count(text => text.starts_with(explain(refusal)))
+}
+
+test "each warning shows once after its mistake, however the last one was left" {
+  set_time_limit(480s)
+  tab = open_paused()
+  tab.click("Shop")
+  mistakes = [Refusal.no_room, :no_trade, :already_joined]
+  for round in 0..6 {
+    for k, refusal in mistakes {
+      provoke(tab, refusal)
+      expect times_shown(tab, refusal) == 1
+      if round == 0 { expect warnings(tab).size == k + 1 }
+    }
+  }
+
+  // One that has run out, one that was dismissed, and one that the pointer has kept from going.
+  wait(6s)
+  expect warnings(tab).is_empty()
+  provoke(tab, :no_room)
+  tab.click("Dismiss")
+  provoke(tab, :no_room)
+  expect times_shown(tab, :no_room) == 1
+  tab.hover(css(".toasts [data-kind=warning]"))
+  wait(8s)
+  provoke(tab, :no_room)
+  expect times_shown(tab, :no_room) == 1
 }
