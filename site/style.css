@@ -52,6 +52,9 @@ aside p { margin: 0; color: #b4c5d6; }
 .map .zoomable-buttons { position: static; }
 dialog.history { width: min(52rem, 94vw); max-width: none; }
 
+/* A warning's button has no label, and nothing to do. See src/page/tools.stet. */
+.toasts button:empty { display: none; }
+
 .bar .tools { flex-wrap: nowrap; }
 .bar h1, .bar button { white-space: nowrap; }
 .bar > button { padding-inline: 0.4rem; }

@@ -11,7 +11,7 @@ import ./page/map_view { MapView }
 import ./page/reports { Balance, Key, LabReport, RecallReport }
 import ./page/settings { Settings }
 import ./page/start_over { StartOver }
-import ./page/tools { Toolbar }
+import ./page/tools { Toolbar, Warnings }
 import ./page/transport { Transport }
 
 const pictures = [
@@ -35,6 +35,7 @@ view Page() {
       <Settings/>
       <Balance/>
     </aside>
+    <Warnings/>
     <toasts.ToastList/>
     <tooltips.Tooltips/>
   </main>

@@ -34,6 +34,10 @@ table explain(refusal: Refusal) -> Str {
   :already_joined => "There's already a road between those two."
 }
 
+var times_refused = Map<Refusal, Int>()
+
+fn warn(refusal: Refusal) { @times_refused.get_or_insert(refusal, 0) += 1 }
+
 pub var tool = Tool.inspect
 
 // Here and below, places are in the map's units.
@@ -44,7 +48,7 @@ pub fn tap(at: Vec2) {
   } else if business is some(id) {
     valley.choose(if valley.network.businesses[id].has_bin() { id } else { none })
   } else if @tool.builds is some(kind) {
-    valley.build(kind, at) catch refusal { toasts.show(explain(refusal), kind: :warning) }
+    valley.build(kind, at) catch refusal { warn(refusal) }
   } else if @tool == :inspect and targets.van_at(valley.scene_of(valley.world), at) is some(van) {
     valley.recall(van)
   } else {
@@ -79,7 +83,7 @@ pub fn drag_to(drag: Drag, at: Vec2) {
 
 pub fn drop(drag: Drag, at: Vec2) {
   if drag is :joining(from) and targets.business_at(valley.network, at) is some(to) and to != from {
-    valley.join(from, to) catch refusal { toasts.show(explain(refusal), kind: :warning) }
+    valley.join(from, to) catch refusal { warn(refusal) }
   }
 }
 
@@ -108,4 +112,18 @@ pub view Toolbar() {
       </button>
     }
   </div>
+}
+
+pub view Warnings() {
+  for refusal, times in @times_refused { <Warning refusal={refusal} times={times}/> }
+}
+
+// A repeated warning takes the place of the last. Only a toast that has a button goes when its task
+// is stopped, so this has a blank one, which style.css hides.
+view Warning(refusal: Refusal, times: Int) {
+  task show {
+    restart on times
+
+    _ = await toasts.show_with_button(explain(refusal), "", kind: :warning, duration: 5s)
+  }
 }

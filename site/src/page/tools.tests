@@ -138,9 +138,11 @@ test "each warning shows once after its mistake, however the last one was left" 
     for k, refusal in mistakes {
       provoke(tab, refusal)
       expect times_shown(tab, refusal) == 1
-      if round == 0 { expect warnings(tab).size == k + 1 }
+      expect warnings(tab).size == (if round == 0 { k + 1 } else { mistakes.size })
     }
   }
+
+  expect tab.texts(css(".toasts button")) == ["×", "×", "×"]
 
   // One that has run out, one that was dismissed, and one that the pointer has kept from going.
   wait(6s)
