@@ -62,3 +62,25 @@ test "with no bins, the setting is what a new bin would get" {
   tap(tab, "#map", mill)
   expect tab.texts(css("output")) == ["never"]
 }
+
+test "Inspect's hint says how to begin just while no business is open" {
+  set_time_limit(480s)
+  tab = open_paused()
+  (hint, site) = (css(".hint"), map_pixel(tab, vec2(110, 50)))
+  how_to_begin =
+    "To begin, choose Farm, Mill, Bakery or Shop above, and tap open land to build one."
+  tab.click("Start over")
+  tab.click("Empty land")
+  expect tab.texts(hint) == [how_to_begin]
+
+  tab.click("Farm")
+  expect tab.has_text(hint, "Tap open land to build a farm")
+  tap(tab, "#map", site)
+  tab.click("Inspect")
+  expect tab.has_text(hint, "Tap a van")
+
+  tab.click("Remove")
+  tap(tab, "#map", site)
+  tab.click("Inspect")
+  expect tab.texts(hint) == [how_to_begin]
+}
