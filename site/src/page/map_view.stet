@@ -112,7 +112,7 @@ pub view MapView() {
       }
     </div>
     <div class="strip">
-      <p class="hint">{tools.tool.hint}</p>
+      <p class="hint">{tools.hint}</p>
       <buttons.Buttons
         can_zoom_in={@lens.zoom < most_zoom}
         can_zoom_out={@lens.zoom > 1}

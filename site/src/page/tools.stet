@@ -40,6 +40,12 @@ fn warn(refusal: Refusal) { @times_refused.get_or_insert(refusal, 0) += 1 }
 
 pub var tool = Tool.inspect
 
+pub live hint = if @tool == :inspect and valley.network.open_ids().is_empty() {
+  "To begin, choose Farm, Mill, Bakery or Shop above, and tap open land to build one."
+} else {
+  @tool.hint
+}
+
 // Here and below, places are in the map's units.
 pub fn tap(at: Vec2) {
   business = targets.business_at(valley.network, at)
