@@ -152,6 +152,15 @@ test "the key to the colors can be read during a recall" {
   expect tab.texts(css(".key li"))[2] == "Emptying a bin ends the trail."
 }
 
+test "the key has a line for each color that means something, and says what blue is" {
+  tab = open_tab("/")
+  for color in ["suspect", "notice", "clean", "rye", "preview"] {
+    expect tab.count(css(".key li:has(i.{color})")) == 1
+  }
+
+  expect tab.has_text(css(".key li:has(i.preview)"), "Pointing at a delivery turns blue")
+}
+
 test "random presses never break the page" {
   set_time_limit(480s)
   tab = open_tab("/")
