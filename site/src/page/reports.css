@@ -4,7 +4,7 @@
 .lab.urgent p { color: #e6dcf7; }
 .lab button { background: var(--rye); color: #14082b; border: 0; font-weight: 600; }
 
-.recall { min-height: 13.2rem; box-sizing: border-box; }
+.recall { min-height: 14.1rem; box-sizing: border-box; }
 .flagged strong { font-size: 1.6rem; line-height: 1; color: var(--suspect); }
 
 .stack-bar { display: flex; height: 9px; border-radius: 5px; overflow: hidden; background: #22354a; }
@@ -27,3 +27,4 @@ i { display: inline-block; flex: none; width: 8px; height: 8px; margin-right: 7p
 .key .notice { background: var(--notice); }
 .key .clean { background: var(--clean); }
 .key .rye { background: var(--rye); }
+.key .preview { background: var(--preview); }
