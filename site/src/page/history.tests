@@ -46,6 +46,17 @@ test "the inspector's next recall leaves the focus on one that's being looked ba
   expect tab.count(css("tbody tr")) == 2
 }
 
+test "the table has its headings at any width where it has columns" with test_tabs {
+  tab = open_tab("/")
+  tab.click("Recall that sack")
+  tab.click("Compare recalls")
+  for width in [1280, 1270, 900, 770] {
+    tab.resize(width, 720)
+    expect tab.texts(css("thead th"))
+      == ["Began", "Bins emptied", "Notices by", "Told", "Flagged", "Returned", "Sold"]
+  }
+}
+
 // ## What a row credits
 
 // A fresh page, paused at 02:54, with the inspector off.
