@@ -60,7 +60,7 @@ dialog.history { width: min(52rem, 94vw); max-width: none; }
 .bar > button { padding-inline: 0.4rem; }
 
 @media (max-width: 1270px) {
-  .bar button span { display: none; }
+  .bar > button span, .bar .tools span { display: none; }
 }
 
 /* On a phone the panel goes under the pictures, and the page scrolls. */

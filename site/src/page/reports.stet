@@ -53,7 +53,10 @@ pub view Key() {
     </li>
     <li><i class="clean"></i>"Emptying a bin ends the trail."</li>
     <li><i class="rye"></i>"The rye itself fades as it's blended, and no business can see it."</li>
-    <li><i class="preview"></i>"Pointing at a delivery turns blue every lot that recalling it would flag."</li>
+    <li>
+      <i class="preview"></i>
+      "Pointing at a delivery turns blue every lot that recalling it would flag."
+    </li>
   </ul>
 }
 

@@ -22,7 +22,7 @@ const packing_time = 14
 pub data Hearing { at: Tick, told_by: BusinessId? }
 
 // `mixed_under` has the routine of each tipping that left a flagged lot in a bin, before or since
-// the recall began. `receiver_routine` is what the recalled delivery's bin had when it began.
+// the recall began. `receiver_routine` is what the receiver's bin was set to when it began.
 // `roads` and `tally` are brought up to date a few times a second, until it has ended.
 pub data Recall {
   root: LotId,
