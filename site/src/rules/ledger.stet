@@ -25,8 +25,14 @@ pub type Ledger {
   claim @lots.size == @lineage.origins.size
   // Every gram that the farms have sent out is in some lot.
   claim @lots.sum(lot => Int(lot.grams)) == @harvested
+  claim every method except [harvest] { @harvested == old @harvested }
   claim every method { keeps_held_lots(old self, self) }
   claim every method { never_resells(old self, self) }
+  claim every method { keeps_finished_lots(old self, self) }
+  claim every method { moves_lots_by_steps(old self, self) }
+  claim every method {
+    every lot in @lots[old @lots.size..] { lot.place is not :going_back | :returned }
+  }
   claim every method { records_all_movement(old self, self) }
   claim every method { forgets_nothing(old self, self) }
 
@@ -52,6 +58,38 @@ spec fn never_resells(before: Ledger, after: Ledger) -> Bool {
         and after.lots[id].grams == lot.grams
     }
   }
+}
+
+// What has been sold, returned or thrown out stays so, to the gram.
+spec fn keeps_finished_lots(before: Ledger, after: Ledger) -> Bool {
+  every id, lot in before.lots {
+    if lot.place is :sold | :returned | :thrown_out { after.lots[id] == lot }
+  }
+}
+
+// A van's load gets whole to where it was going, and only a lot that's held is sent back.
+spec fn moves_lots_by_steps(before: Ledger, after: Ledger) -> Bool {
+  every id, lot in before.lots {
+    now = after.lots[id]
+    match lot.place {
+      :at(_) => now.place == lot.place
+        or now.place == :thrown_out
+        or (now.place == :going_back and before.is_held(id))
+      :on_road(to) => now == lot or now == Lot { ..lot, place: :at(to) }
+      :going_back => now == lot or now == Lot { ..lot, place: :returned }
+      :sold | :returned | :thrown_out => true
+    }
+  }
+}
+
+// Whether just one lot has moved, and to this place, with no change to any weight or record.
+spec fn moves_only(before: Ledger, after: Ledger, moved: LotId, place: Place) -> Bool {
+  after.lots.size == before.lots.size
+    and identical(after.lineage, before.lineage)
+    and identical(after.notices, before.notices)
+    and every id, lot in before.lots {
+      after.lots[id] == if id == moved { Lot { ..lot, place } } else { lot }
+    }
 }
 
 // No lot ever gains flour, and a lot loses some just when a new lot names it as a source.
@@ -83,6 +121,7 @@ pub fn Ledger.new() -> Ledger {
 
 pub fn Ledger.recall(edit self, root: LotId) {
   require root < @lots.size
+  claim @lots == old @lots and identical(@notices, old @notices)
   claim every other: LotId {
     @lineage.recalled.has(other) == (other == root or old @lineage.recalled.has(other))
   }
@@ -91,6 +130,7 @@ pub fn Ledger.recall(edit self, root: LotId) {
 }
 
 pub fn Ledger.notify(edit self, business: BusinessId, root: LotId) {
+  claim @lots == old @lots and identical(@lineage, old @lineage)
   claim every notice: (BusinessId, LotId) {
     @notices.has(notice) == (notice == (business, root) or old @notices.has(notice))
   }
@@ -104,6 +144,12 @@ pub fn Ledger.has_notice(self, business: BusinessId, root: LotId) -> Bool {
 
 // The recall that a lot is held under, if the business that has it knows that it's suspect.
 pub fn Ledger.held_under(self, id: LotId) -> LotId? {
+  claim if result is some(root) {
+    @lots[id].place is :at(business)
+      and @lineage.flags[id].has(root)
+      and @notices.has((business, root))
+  }
+
   :at(business) = @lots[id].place else return none
   @lineage.flags[id].first_where(root => @notices.has((business, root)))
 }
@@ -118,6 +164,11 @@ pub fn Ledger.is_held(self, id: LotId) -> Bool {
 
 // Whether a business has this lot and may use it.
 pub fn Ledger.is_free(self, id: LotId) -> Bool {
+  claim result
+    == (@lots[id].place is :at(business)
+      and @lots[id].grams > 0
+      and every root in @lineage.flags[id] { not @notices.has((business, root)) })
+
   @lots[id].place is :at(_) and @lots[id].grams > 0 and not @is_held(id)
 }
 
@@ -149,6 +200,8 @@ pub fn Ledger.ship(edit self, source: LotId, grams: Grams, outlet: Outlet) -> Lo
     identical(self, old self)
   }
 
+  claim every id, lot in old @lots { @lots[id].place == lot.place }
+
   if not @is_free(source) or not (0 < grams <= @lots[source].grams) { return none }
   @lineage.add(:split(source))
   @lots[source].grams -= grams
@@ -172,6 +225,8 @@ pub fn Ledger.blend(edit self, first: LotId, second: LotId) -> LotId? {
     identical(self, old self)
   }
 
+  claim every id, lot in old @lots { @lots[id].place == lot.place }
+
   place = @lots[first].place
   if not (@is_free(first) and @is_free(second) and place == @lots[second].place) { return none }
   grams = @lots[first].grams + @lots[second].grams
@@ -187,18 +242,25 @@ pub fn Ledger.blend(edit self, first: LotId, second: LotId) -> LotId? {
 // Ends a lot's journey, in either direction.
 pub fn Ledger.arrive(edit self, id: LotId) {
   require id < @lots.size and @lots[id].place is :on_road(_) | :going_back
+  claim if (old @lots[id].place) is :on_road(to) {
+    moves_only(old self, self, id, :at(to))
+  } else {
+    moves_only(old self, self, id, :returned)
+  }
 
   @lots[id].place = if @lots[id].place is :on_road(business) { :at(business) } else { :returned }
 }
 
 pub fn Ledger.send_back(edit self, id: LotId) {
   require id < @lots.size and @is_held(id)
+  claim moves_only(old self, self, id, :going_back)
 
   @lots[id].place = :going_back
 }
 
 pub fn Ledger.throw_out(edit self, id: LotId) {
   require id < @lots.size and @lots[id].place is :at(_)
+  claim moves_only(old self, self, id, :thrown_out)
 
   @lots[id].place = :thrown_out
 }
