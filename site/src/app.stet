@@ -5,6 +5,7 @@ import extra/panes { Pane, Panes }
 import widgets/menus
 import widgets/toasts
 import widgets/tooltips
+import ./page/book { Book }
 import ./page/chart_view { ChartView }
 import ./page/history { History }
 import ./page/map_view { MapView }
@@ -13,6 +14,8 @@ import ./page/settings { Settings }
 import ./page/start_over { StartOver }
 import ./page/tools { Toolbar, Warnings }
 import ./page/transport { Transport }
+
+with Book = book.FullSize {}
 
 const pictures = [
   Pane { label: "Map", least: 160 },

@@ -11,6 +11,7 @@ import ../town/network { Kind, Road }
 import ../town/preview { Preview }
 import ../town/recalls { Post, RecallId }
 import ../town/world { World }
+import ./book { Book }
 
 const first_routine = Routine.every_6
 
@@ -131,7 +132,7 @@ fn step() {
   known = @world.recalls.size
   @world.step()
   if @world.recalls.size > known and not is_studying() { @focus = known }
-  if @world.needs_new_book() {
+  if @world.needs_new_book(most_lots: Book.most_lots()) {
     switch_to(@world.with_new_book())
     toasts.show("The record book is full, so a new season has begun.")
   }

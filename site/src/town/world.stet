@@ -14,6 +14,9 @@ import ./trade
 // By this time the first flour has reached the shops.
 const first_rye = 36 * second
 
+// How many lots are recorded in a season.
+pub const book_size = 100_000
+
 // There's a bin for each business, though a farm's stays empty. The lists hold all that there
 // has been, oldest first.
 pub data World {
@@ -48,7 +51,7 @@ pub fn World.step(edit self) {
 
 // Records are never dropped, so after some hours the world needs a fresh book. That waits
 // while the lab is testing a sack, or a recall is running.
-pub fn World.needs_new_book(self, most_lots: Size = 100_000) -> Bool {
+pub fn World.needs_new_book(self, most_lots: Size = book_size) -> Bool {
   @ledger.lots.size >= most_lots
     and @case is not :unnoticed(_, _)
     and @recalls.all(it => it.ended is not none)

@@ -1,0 +1,79 @@
+// The change to a new season, on the page itself, with a book that fills up soon.
+import shading { vec2 }
+import test_tabs { BrowserTab, becomes_true, css, role, wait }
+import ../looking { drag, map_pixel, open_paused, point, tap }
+
+// The page opens at 02:54 with 626 lots, and has this many at about 03:50.
+with test_tabs, Book = SmallBook { lots: 1_400 }
+
+type SmallBook { lots: Size }
+
+SmallBook is Book {
+  fn most_lots(self) -> Size { @lots }
+}
+
+const news = "The record book is full, so a new season has begun."
+
+fn play_until(tab: BrowserTab, condition: fn() -> Bool) {
+  tab.click("Play")
+  expect becomes_true(40s, condition)
+  tab.click("Pause")
+}
+
+fn open_quickly() -> BrowserTab {
+  tab = open_paused()
+  tab.set_frame_rate(5)
+  tab.click("Fast forward")
+  tab
+}
+
+test "a new season forgets the recall, the pointed delivery, the chosen bin and the chart's time" {
+  set_time_limit(480s)
+  tab = open_quickly()
+  tab.click("Recall that sack")
+  play_until(tab, () => tab.has_text(css(".recall h2"), "Recall over"))
+  tab.type("Which bins", "Elm Mill")
+  drag(tab, "#chart", vec2(300, 100), vec2(550, 100))
+
+  // The keyboard starts the clock, so that the pointer stays on its thread.
+  point(tab, "#chart", vec2(500, 40))
+  expect tab.is_visible(css(".pointed")) and tab.is_visible("Back to now")
+  expect tab.value("Which bins") == "4" and not tab.is_visible(news)
+  tab.press_in("Play", "enter")
+  expect becomes_true(40s, () => tab.is_visible(news) or not tab.is_visible(css(".pointed")))
+
+  expect tab.is_visible(news) and tab.texts(role(:timer)) == ["02:00"]
+  expect tab.texts(css(".recall h2")) == ["No recall yet"]
+  expect not tab.is_visible(css(".pointed"))
+  expect tab.value("Which bins") == ""
+  expect not tab.is_visible("Back to now")
+}
+
+test "a new season keeps the network and the settings, and has its own recalls" {
+  set_time_limit(480s)
+  tab = open_quickly()
+  tab.click("Shop")
+  tap(tab, "#map", map_pixel(tab, vec2(44, 42)))
+  tab.type("Which bins", "Elm Mill")
+  tab.type("Deliveries between emptyings", "7")
+  tab.click("Phone")
+  tab.click("An inspector acts if you don't")
+  tab.click("Recall that sack")
+  names = tab.texts(css(".name"))
+  play_until(tab, () => tab.is_visible(news))
+
+  expect names.size == 16 and tab.texts(css(".name")) == names
+  expect tab.texts(css("output")) == ["at odd times"]
+  tab.type("Which bins", "Elm Mill")
+  expect tab.texts(css("output")) == ["never"]
+  expect tab.attribute("Phone", "aria-pressed") == "true"
+  expect not tab.is_checked("An inspector acts if you don't")
+  expect tab.texts(css(".balance dd"))[1..4] == ["0 g", "0 g", "0 g"]
+  tab.click("Compare recalls")
+  expect tab.is_visible("Nothing has been recalled yet.")
+  tab.click("Close")
+
+  play_until(tab, () => tab.is_visible("Recall that sack"))
+  tab.click("Recall that sack")
+  expect tab.texts(css(".recall h2")) == ["Recalling: 1 business told"]
+}
