@@ -10,13 +10,12 @@ import ../draw/scenery
 import ../draw/targets { Mark }
 import ./pointed { PointedCard }
 import ./screen
-import ./tools { Drag }
+import ./tools
 import ./valley
 
 var surface: HTMLCanvasElement? = none
 var lens = Lens {}
 var pointers = gestures.Pointers.new()
-var drag: Drag? = none
 
 // Where the pointer is over the canvas, in CSS pixels.
 var hover: Vec2? = none
@@ -41,7 +40,7 @@ task paint {
 fn marks() -> List<Mark> {
   var shown = List<Mark>()
   if valley.chosen is some(id) { shown.push(:chosen(id)) }
-  if @hover is some(at) and tools.mark_at(@lens.to_map(at), @drag) is some(mark) {
+  if @hover is some(at) and tools.mark_at(@lens.to_map(at), valley.drag) is some(mark) {
     shown.push(mark)
   }
 
@@ -52,13 +51,13 @@ fn press(event: PointerEvent) {
   if event.button != 0 { return }
   @pointers.press(event)
   at = @lens.to_map(screen.place_of(event))
-  @drag = if @pointers.count() == 1 { tools.drag_from(at) } else { none }
+  valley.set_drag(if @pointers.count() == 1 { tools.drag_from(at) } else { none })
 }
 
 fn move(event: PointerEvent) {
   @hover = screen.place_of(event)
   motion = @pointers.move(event) else return
-  if @drag is some(held) {
+  if valley.drag is some(held) {
     tools.drag_to(held, @lens.to_map(screen.place_of(event)))
   } else {
     follow(motion)
@@ -66,7 +65,8 @@ fn move(event: PointerEvent) {
 }
 
 fn lift(event: PointerEvent) {
-  (at, held) = (@lens.to_map(screen.place_of(event)), @drag.take())
+  (at, held) = (@lens.to_map(screen.place_of(event)), valley.drag)
+  valley.set_drag(none)
   if @pointers.lift(event) {
     tools.tap(at)
   } else if held is some(dropped) {
@@ -76,7 +76,7 @@ fn lift(event: PointerEvent) {
 
 fn cancel(event: PointerEvent) {
   @pointers.cancel(event)
-  @drag = none
+  valley.set_drag(none)
 }
 
 fn leave() {

@@ -1,6 +1,6 @@
 import shading { vec2 }
-import test_tabs { css, open_tab, wait }
-import ../looking { drag, map_pixel, open_paused, tap }
+import test_tabs { BrowserTab, css, open_tab, wait }
+import ../looking { drag, map_pixel, open_paused, opening_world, point, tap }
 
 with test_tabs
 
@@ -83,4 +83,39 @@ test "Inspect's hint says how to begin just while no business is open" {
   tap(tab, "#map", site)
   tab.click("Inspect")
   expect tab.texts(hint) == [how_to_begin]
+}
+
+// The keyboard works the menu, so that the pointer can be busy on the map.
+fn start_over_on_empty_land_by_keys(tab: BrowserTab) {
+  tab.press_in("Start over", "enter")
+  tab.press_in("Empty land", "enter")
+  wait(200ms)
+  expect tab.count(css(".name")) == 0
+}
+
+test "starting over forgets the pointed delivery and the chart's time" {
+  set_time_limit(480s)
+  tab = open_paused()
+  drag(tab, "#chart", vec2(300, 100), vec2(400, 100))
+  point(tab, "#chart", vec2(600, 40))
+  expect tab.is_visible(css(".pointed")) and tab.is_visible("Back to now")
+  start_over_on_empty_land_by_keys(tab)
+  expect not tab.is_visible(css(".pointed")) and not tab.is_visible("Back to now")
+}
+
+test "starting over lets go of a business that's being dragged" {
+  set_time_limit(480s)
+  tab = open_paused()
+  tab.click(each("Inspect", "Road"))
+  door = opening_world().network.businesses[4].at
+  point(tab, "#map", map_pixel(tab, door))
+  tab.pointer_down()
+  point(tab, "#map", map_pixel(tab, door + vec2(0, 8)))
+  start_over_on_empty_land_by_keys(tab)
+  point(tab, "#map", map_pixel(tab, door + vec2(0, 12)))
+  tab.pointer_up()
+
+  tab.click("Mill")
+  tap(tab, "#map", map_pixel(tab, door))
+  expect tab.texts(css(".name")) == ["Alder Mill"]
 }

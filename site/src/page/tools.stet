@@ -5,7 +5,7 @@ import widgets/toasts
 import ../draw/targets { Mark }
 import ../rules/ledger { BusinessId }
 import ../town/network { Kind, Refusal }
-import ./valley
+import ./valley { Drag }
 
 pub table Tool | title: Str | builds: Kind? | hint: Str {
   inspect      | "Inspect"  | none          | "Tap a van to recall its load, or a business to set its bin. Drag a business to move it."
@@ -69,10 +69,6 @@ fn remove_at(at: Vec2) {
     valley.remove_road(road)
   }
 }
-
-// A drag that starts on a business moves it or draws a road. `grip` is from the pointer to its
-// door.
-pub type Drag = moving(BusinessId, grip: Vec2) | joining(BusinessId)
 
 pub fn drag_from(at: Vec2) -> Drag? {
   id = try targets.business_at(valley.network, at)

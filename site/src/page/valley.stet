@@ -94,6 +94,14 @@ pub fn show_rye(is_shown: Bool) { @shows_rye = is_shown }
 
 // ## Drawing the network
 
+// A drag that starts on a business moves it or draws a road. `grip` is from the pointer to its
+// door.
+pub type Drag = moving(BusinessId, grip: Vec2) | joining(BusinessId)
+
+pub var drag: Drag? = none
+
+pub fn set_drag(held: Drag?) { @drag = held }
+
 pub fn build(kind: Kind, at: Vec2) { _ = @world.build(kind, at, @usual_routine) }
 
 pub fn move(business: BusinessId, to: Vec2) { @world.network.move(business, to) }
@@ -108,6 +116,8 @@ pub fn close(business: BusinessId) {
 }
 
 pub fn start_over(layout: Layout) {
+  // A business that's being dragged goes with its network.
+  @drag = none
   switch_to(World {
     ..opening(layout, @usual_routine),
     post: @world.post,
