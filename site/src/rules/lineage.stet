@@ -30,6 +30,10 @@ pub type Lineage {
   claim @flags.size == @origins.size
   claim every lot, origin in @origins { origin.is_before(lot) }
   claim every root in @recalled { root < @origins.size }
+  // No lot that's older than the recalled one is flagged, so a search can start from there.
+  claim every lot, flags in @flags {
+    every root in flags { root <= lot }
+  }
   // A lot has a recall's flag just when it's the recalled lot, or one of its sources has the flag.
   claim every lot, origin in @origins {
     every root: LotId {
@@ -112,10 +116,15 @@ pub fn Lineage.recall(edit self, root: LotId) {
 
 pub fn Lineage.is_flagged_by(self, lot: LotId, root: LotId) -> Bool { @flags[lot].has(root) }
 
-pub fn Lineage.is_suspect(self, lot: LotId) -> Bool { not @flags[lot].is_empty() }
+pub fn Lineage.is_suspect(self, lot: LotId) -> Bool {
+  claim result == any root in @recalled { @is_flagged_by(lot, root) }
+
+  not @flags[lot].is_empty()
+}
 
 // Whether the records lead from `root` to `lot`, by any number of splits and blends.
-spec fn has_path(origins: [Origin], root: LotId, lot: LotId) -> Bool {
+pub spec fn has_path(origins: [Origin], root: LotId, lot: LotId) -> Bool {
+  claim if result { root <= lot }
   decreases lot
 
   if lot == root { return true }
