@@ -40,6 +40,27 @@ pub type Network {
   pub readonly businesses: List<Business> = [],
   pub readonly roads: List<Road> = [],
 }
+  claim @businesses.count(business => business.is_open) <= 28
+  // Each road joins two open businesses that can trade, and is there only once.
+  claim every road in @roads { can_join(@businesses, road) }
+  claim every later, road in @roads {
+    every earlier in 0..later { @roads[earlier] != road }
+  }
+  // The records name businesses by number, so none is ever dropped or replaced.
+  claim every method {
+    every id, business in old @businesses {
+      @businesses.get(id) is some(now) and now.kind == business.kind and now.name == business.name
+    }
+  }
+
+spec fn can_join(businesses: [Business], road: Road) -> Bool {
+  road.from != road.to
+    and businesses.get(road.from) is some(seller)
+    and businesses.get(road.to) is some(buyer)
+    and seller.is_open
+    and buyer.is_open
+    and can_supply(seller.kind, buyer.kind)
+}
 
 pub fn Network.new() -> Network { Network {} }
 
