@@ -93,6 +93,11 @@ pub fn Lineage.recall(edit self, root: LotId) {
     }
   }
 
+  // An earlier recall flags just what it did before.
+  claim every lot, flags in old @flags {
+    every earlier in old @recalled { @flags[lot].has(earlier) == flags.has(earlier) }
+  }
+
   if @recalled.has(root) { return }
   for lot, origin in @origins {
     // The lots that are done have gained this flag where it's due, and nothing else has changed.

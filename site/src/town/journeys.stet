@@ -5,6 +5,15 @@ data Pending { id: Size, due: Tick }
 
 pub type Journeys<T> { pub all: List<T> = [], pending: List<Pending> = [] }
 
+// Whether the journey at this position in `all` is under way, and will arrive at this time.
+pub spec fn Journeys.is_due_at<T>(self, id: Size, due: Tick) -> Bool {
+  any pending in @pending { pending.id == id and pending.due == due }
+}
+
+pub spec fn Journeys.has_none_due_by<T>(self, time: Tick) -> Bool {
+  every pending in @pending { pending.due > time }
+}
+
 pub fn Journeys.new<T>() -> Journeys<T> { Journeys<T> {} }
 
 pub fn Journeys.add<T>(edit self, take traveler: T, due: Tick) {

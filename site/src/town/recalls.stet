@@ -5,6 +5,10 @@ import ./bin { Routine, Tipping }
 import ./clock { Tick }
 import ./goods { DeliveryId, Goods, Trip }
 import ./network { Road }
+import ./promises {
+  awaits_notices, has_left_by, is_handing_over, only_spreads_word, is_in_order, is_kept, is_sound,
+  sends_nothing,
+}
 import ./tally { Tally }
 import ./world { World }
 
@@ -50,6 +54,8 @@ pub fn find(world: World, delivery: DeliveryId) -> RecallId? {
 
 // A recall starts with the business that sent the delivery. Asking twice gives the same one.
 pub fn begin(edit world: World, delivery: DeliveryId) -> RecallId {
+  claim if is_sound(old world) { is_sound(world) }
+
   if find(world, delivery) is some(earlier) { return earlier }
 
   (root, road) =
@@ -67,6 +73,7 @@ pub fn begin(edit world: World, delivery: DeliveryId) -> RecallId {
   })
 
   world.recalls[id].roads = suspect_roads(world, id)
+  prove is_kept(old world, world)
   hear(edit world, id, road.from, told_by: none)
   id
 }
@@ -82,23 +89,52 @@ pub fn record_tipping(edit world: World, tipping: Tipping) {
 }
 
 pub fn step(edit world: World) {
-  for arrived in world.notices.arrive(world.now) {
-    notice = world.notices.all[arrived]
-    hear(edit world, notice.recall, notice.trip.road.to, told_by: notice.trip.road.from)
-  }
+  claim if awaits_notices(old world) { is_sound(world) }
 
+  hand_over_notices(edit world)
+  spec told = world
   for arrived in world.returns.arrive(world.now) {
+    invariant is_kept(told, world)
+
     leg = world.returns.all[arrived]
     pass_back(edit world, leg.recall, leg.goods, leg.trip.road.from)
   }
 
-  for id in 0..world.bins.size { send_back_one(edit world, id) }
-  for id in 0..world.recalls.size { count_up(edit world, id) }
+  for id in 0..world.bins.size {
+    invariant is_kept(told, world)
+
+    send_back_one(edit world, id)
+  }
+
+  for id in 0..world.recalls.size {
+    invariant is_kept(told, world)
+
+    count_up(edit world, id)
+  }
 }
 
 // ## Notices
 
+fn hand_over_notices(edit world: World) {
+  claim if awaits_notices(old world) { is_sound(world) }
+
+  arrived = world.notices.arrive(world.now)
+  for k, id in arrived {
+    invariant world.now == old world.now
+    invariant if awaits_notices(old world) { is_handing_over(world, arrived[k..]) }
+
+    notice = world.notices.all[id]
+    hear(edit world, notice.recall, notice.trip.road.to, told_by: notice.trip.road.from)
+  }
+}
+
 fn hear(edit world: World, id: RecallId, business: BusinessId, told_by: BusinessId? = none) {
+  claim world.recalls[id].heard.has(business) and only_spreads_word(old world, world)
+  claim if told_by is not none { sends_nothing(old world, world) }
+  claim if is_in_order(old world) and (told_by is none or has_left_by(old world, world.now - 1)) {
+    is_in_order(world)
+  }
+
   if world.recalls[id].heard.has(business) { return }
   world.recalls[id].heard[business] = Hearing { at: world.now, told_by }
   world.ledger.notify(business, world.recalls[id].root)
@@ -107,7 +143,11 @@ fn hear(edit world: World, id: RecallId, business: BusinessId, told_by: Business
   // From now on the ledger lets nothing suspect leave, so these are all that will ever need
   // telling.
   delay = if told_by is none { 0 } else { world.post.paperwork }
+  spec told = world
   for road, _ in suspect_roads(world, id) {
+    invariant only_spreads_word(told, world) and sends_nothing(told, world)
+    invariant if is_in_order(told) { is_in_order(world) }
+
     if road.from != business { continue }
     trip = world.trip(road, world.post.speed, delay: delay)
     world.notices.add(Notice { recall: id, trip }, trip.due)
@@ -132,6 +172,8 @@ fn suspect_roads(world: World, id: RecallId) -> Map<Road, Int> {
 
 // A business packs one held lot at a time: first its bin, and then what's in its yard.
 fn send_back_one(edit world: World, business: BusinessId) {
+  claim is_kept(old world, world) and sends_nothing(old world, world)
+
   if world.now < world.bins[business].next_return { return }
   held = take_held_goods(edit world, business) else return
   root = world.ledger.held_under(held.lot)
@@ -154,6 +196,8 @@ fn take_held_goods(edit world: World, business: BusinessId) -> Goods? {
 
 // Goods go back to whoever sent the notice, and so on until they're where the recall began.
 fn pass_back(edit world: World, id: RecallId, goods: Goods, business: BusinessId) {
+  claim is_kept(old world, world) and sends_nothing(old world, world)
+
   some(supplier) = world.recalls[id].heard[business].told_by else {
     world.ledger.arrive(goods.lot)
     return
@@ -164,6 +208,8 @@ fn pass_back(edit world: World, id: RecallId, goods: Goods, business: BusinessId
 }
 
 fn count_up(edit world: World, id: RecallId) {
+  claim is_kept(old world, world) and sends_nothing(old world, world)
+
   if world.recalls[id].ended is not none or world.now % 4 != 0 { return }
   latest = Tally.of(world.ledger, world.recalls[id].root)
   is_posted = not world.notices.under_way().any(notice => notice.recall == id)

@@ -4,6 +4,7 @@ import ./bin { Tipping, habits }
 import ./goods { Delivery, DeliveryId, Goods, Sale, homes_per_shop }
 import ./lab
 import ./network { Road }
+import ./promises { is_kept, sends_nothing }
 import ./recalls
 import ./world { World }
 
@@ -11,13 +12,21 @@ const van_speed: F32 = 13
 const tipping_time = 8
 
 pub fn step(edit world: World) {
+  claim is_kept(old world, world)
+
   for id in 0..world.bins.size {
+    invariant is_kept(old world, world)
+
     if world.is_open(id) { work(edit world, id) } else { clear_out(edit world, id) }
   }
 }
 
 pub fn unload_vans(edit world: World) {
+  claim is_kept(old world, world) and sends_nothing(old world, world)
+
   for id in world.deliveries.arrive(world.now) {
+    invariant is_kept(old world, world) and sends_nothing(old world, world)
+
     delivery = world.deliveries.all[id]
     world.ledger.arrive(delivery.goods.lot)
     world.bins[delivery.trip.road.to].yard.push(id)
@@ -40,12 +49,16 @@ fn work(edit world: World, id: BusinessId) {
 
 // Whatever a closed business has, or is still sent, is thrown out.
 fn clear_out(edit world: World, id: BusinessId) {
+  claim is_kept(old world, world)
+
   if world.bins[id].contents() is some(contents) {
     world.ledger.throw_out(contents.lot)
     world.bins[id].sweep(world.now)
   }
 
   while not world.bins[id].yard.is_empty() {
+    invariant is_kept(old world, world)
+
     unwanted = world.take_from_yard(id, 0)
     world.ledger.throw_out(unwanted.lot)
   }
@@ -58,6 +71,8 @@ fn vary(edit world: World, usual: Size, percent: Int = 8) -> Size {
 // ## The bin
 
 fn sweep_if_run_down(edit world: World, id: BusinessId) {
+  claim is_kept(old world, world)
+
   heel = world.bins[id].contents() else return
   most = habits(world.network.businesses[id].kind).heel
   if world.bins[id].is_running_down() and heel.grams <= most {
@@ -67,6 +82,8 @@ fn sweep_if_run_down(edit world: World, id: BusinessId) {
 }
 
 fn tip_next_delivery(edit world: World, id: BusinessId) {
+  claim is_kept(old world, world)
+
   if world.now < world.bins[id].next_tip or world.bins[id].is_running_down() { return }
   next = world.bins[id].yard.first() else return
   var tipped = world.deliveries.all[next].goods
@@ -99,6 +116,8 @@ fn take_load(edit world: World, id: BusinessId, outlet: Outlet) -> Goods? {
 // ## Sending out
 
 fn send_sack(edit world: World, farm: BusinessId) {
+  claim is_kept(old world, world)
+
   mill = choose_customer(edit world, farm) else return
   grams = vary(edit world, habits(:farm).load, percent: 2)
   sack = world.ledger.harvest(farm, grams)
@@ -108,12 +127,16 @@ fn send_sack(edit world: World, farm: BusinessId) {
 }
 
 fn send_load(edit world: World, seller: BusinessId) {
+  claim is_kept(old world, world)
+
   buyer = choose_customer(edit world, seller) else return
   load = take_load(edit world, seller, :on_road(buyer)) else return
   dispatch(edit world, load, Road { from: seller, to: buyer })
 }
 
 fn sell(edit world: World, shop: BusinessId) {
+  claim is_kept(old world, world)
+
   basket = take_load(edit world, shop, :sold) else return
   world.sales.push(Sale {
     goods: basket,

@@ -8,6 +8,7 @@ import ./goods { Delivery, Goods, Sale, Trip }
 import ./journeys { Journeys }
 import ./lab { Case }
 import ./network { Kind, Network, Road }
+import ./promises { is_sound }
 import ./recalls { Notice, Post, Recall, Return }
 import ./trade
 
@@ -37,11 +38,15 @@ pub data World {
 }
 
 pub fn World.new(network: Network, routine: Routine, seed: Int) -> World {
+  claim is_sound(result)
+
   bins = network.businesses.map(_ => Bin { routine })
   World { network, ledger: Ledger(), bins, rng: random.new(seed) }
 }
 
 pub fn World.step(edit self) {
+  claim if is_sound(old self) { is_sound(self) }
+
   @now += 1
   trade.unload_vans(edit self)
   recalls.step(edit self)
@@ -59,6 +64,8 @@ pub fn World.needs_new_book(self, most_lots: Size = book_size) -> Bool {
 
 // The same network and settings, with no flour and no history.
 pub fn World.with_new_book(self) -> World {
+  claim is_sound(result)
+
   bins = @bins.map(store => Bin { routine: store.routine })
   World {
     network: @network,
@@ -71,10 +78,18 @@ pub fn World.with_new_book(self) -> World {
 }
 
 pub fn World.run_for(edit self, time: Tick) {
-  for _ in 0..time { @step() }
+  claim if is_sound(old self) { is_sound(self) }
+
+  for _ in 0..time {
+    invariant if is_sound(old self) { is_sound(self) }
+
+    @step()
+  }
 }
 
 pub fn World.build(edit self, kind: Kind, at: Vec2, routine: Routine) -> BusinessId {
+  claim if is_sound(old self) { is_sound(self) }
+
   id = @network.build(kind, at)
   @bins.push(Bin { routine })
   id

@@ -1,0 +1,194 @@
+// What's proved of the whole world, beyond its ledger. A new world is sound, and each tick, recall
+// and new business leaves it so. None of this is ever run.
+import ../rules/ledger { BusinessId, Ledger }
+import ../rules/lineage { LotId }
+import ./bin { Bin }
+import ./clock { Tick }
+import ./recalls { Hearing, Notice }
+import ./world { World }
+
+// Once a notice is due at a business, nothing that its recall flags leaves there, by van or over
+// the counter. That holds however many recalls are running, and whatever becomes of the network.
+pub proof fn nothing_leaves_after_a_notice(world: World) {
+  require is_sound(world)
+  claim every notice in world.notices.all {
+    every van in world.deliveries.all {
+      if van.trip.road.from == notice.trip.road.to
+          and flags(world.ledger, world.recalls[notice.recall].root, van.goods.lot) {
+        van.trip.sent < notice.trip.due
+      }
+    }
+  }
+
+  claim every notice in world.notices.all {
+    every sale in world.sales {
+      if sale.shop == notice.trip.road.to
+          and flags(world.ledger, world.recalls[notice.recall].root, sale.goods.lot) {
+        sale.at < notice.trip.due
+      }
+    }
+  }
+}
+
+// The page also changes the network and the settings, which can't make a world unsound.
+pub proof fn settings_are_free(world: World, changed: World) {
+  require is_sound(world)
+  require identical(changed, World {
+    ..world,
+    network: changed.network,
+    post: changed.post,
+    has_inspector: changed.has_inspector,
+    bins: changed.bins,
+  })
+
+  require changed.bins.size == world.bins.size
+  require every id, bin in changed.bins {
+    identical(bin, Bin { ..world.bins[id], routine: bin.routine })
+  }
+
+  claim is_sound(changed)
+}
+
+// ## What keeps them true
+
+pub spec fn is_sound(world: World) -> Bool {
+  is_in_order(world) and loses_no_notice(world) and world.notices.has_none_due_by(world.now)
+}
+
+// The part that also holds in the middle of a tick, while its notices are being handed over.
+pub spec fn is_in_order(world: World) -> Bool {
+  vans_are_addressed(world)
+    and stock_is_own(world)
+    and ledger_is_told(world)
+    and has_left_by(world, world.now)
+    and stops_on_hearing(world)
+}
+
+// Whether a piece of work has left the clock and the notices alone, and broken nothing.
+pub spec fn is_kept(before: World, after: World) -> Bool {
+  after.now == before.now
+    and identical(after.notices, before.notices)
+    and (if is_in_order(before) { is_in_order(after) })
+    and (if loses_no_notice(before) { loses_no_notice(after) })
+}
+
+pub spec fn sends_nothing(before: World, after: World) -> Bool {
+  if has_left_by(before, before.now - 1) { has_left_by(after, before.now - 1) }
+}
+
+// A tick has begun, and nothing has left any business yet.
+pub spec fn awaits_notices(world: World) -> Bool {
+  is_in_order(world)
+    and has_left_by(world, world.now - 1)
+    and loses_no_notice(world)
+    and world.notices.has_none_due_by(world.now - 1)
+}
+
+// The tick's notices have come, and all but those `in_hand` have been heard.
+pub spec fn is_handing_over(world: World, in_hand: [Size]) -> Bool {
+  is_in_order(world)
+    and has_left_by(world, world.now - 1)
+    and world.notices.has_none_due_by(world.now)
+    and every id, notice in world.notices.all {
+      notice.recall < world.recalls.size
+        and (world.notices.is_due_at(id, notice.trip.due)
+          or is_heeded(world, notice)
+          or (in_hand.has(id) and notice.trip.due == world.now))
+    }
+}
+
+// No hearing or notice has been lost or changed, and each new notice is on its way.
+pub spec fn only_spreads_word(before: World, after: World) -> Bool {
+  after.now == before.now
+    and after.recalls.size == before.recalls.size
+    and after.notices.all.size >= before.notices.all.size
+    and (if before.notices.has_none_due_by(before.now) {
+      after.notices.has_none_due_by(before.now)
+    })
+    and (every id, recall in before.recalls {
+      every business, word in recall.heard { after.recalls[id].heard.get(business) == word }
+    })
+    and every id, notice in after.notices.all {
+      is_coming = after.notices.is_due_at(id, notice.trip.due)
+      if before.notices.all.get(id) is some(earlier) {
+        notice == earlier and (is_coming or not before.notices.is_due_at(id, notice.trip.due))
+      } else {
+        is_coming and notice.recall < after.recalls.size
+      }
+    }
+}
+
+pub spec fn flags(ledger: Ledger, root: LotId, lot: LotId) -> Bool {
+  lot < ledger.lots.size and ledger.lineage.flags[lot].has(root)
+}
+
+// Whether a lot is neither at another business, nor on its way to one.
+pub spec fn is_for(ledger: Ledger, lot: LotId, business: BusinessId) -> Bool {
+  lot < ledger.lots.size and match ledger.lots[lot].place {
+    :at(holder) | :on_road(holder) => holder == business
+    else => true
+  }
+}
+
+pub spec fn vans_are_addressed(world: World) -> Bool {
+  every van in world.deliveries.all { is_for(world.ledger, van.goods.lot, van.trip.road.to) }
+}
+
+// So the notices that the ledger goes by are those of the business that has the flour.
+pub spec fn stock_is_own(world: World) -> Bool {
+  every business, bin in world.bins {
+    (if bin.contents() is some(heap) { is_for(world.ledger, heap.lot, business) })
+      and every id in bin.yard {
+        id < world.deliveries.all.size and world.deliveries.all[id].trip.road.to == business
+      }
+  }
+}
+
+pub spec fn ledger_is_told(world: World) -> Bool {
+  every recall in world.recalls {
+    world.ledger.lineage.recalled.has(recall.root)
+      and every business, _ in recall.heard { world.ledger.has_notice(business, recall.root) }
+  }
+}
+
+pub spec fn has_left_by(world: World, time: Tick) -> Bool {
+  (every van in world.deliveries.all { van.trip.sent <= time })
+    and (every sale in world.sales { sale.at <= time and sale.goods.lot < world.ledger.lots.size })
+    and every recall in world.recalls {
+      every _, word in recall.heard { not is_before(time + 1, word) }
+    }
+}
+
+pub spec fn stops_on_hearing(world: World) -> Bool {
+  every recall in world.recalls {
+    (every van in world.deliveries.all {
+      if flags(world.ledger, recall.root, van.goods.lot) {
+        is_before(van.trip.sent, recall.heard.get(van.trip.road.from))
+      }
+    })
+      and every sale in world.sales {
+        if flags(world.ledger, recall.root, sale.goods.lot) {
+          is_before(sale.at, recall.heard.get(sale.shop))
+        }
+      }
+  }
+}
+
+// A notice comes before its tick's trade, but a recall begins after it.
+spec fn is_before(time: Tick, hearing: Hearing?) -> Bool {
+  if hearing is some(word) { time < word.at or (time == word.at and word.told_by is none) }
+}
+
+// Each notice is still on its way, or else its business had heard by the time that it was due.
+pub spec fn loses_no_notice(world: World) -> Bool {
+  every id, notice in world.notices.all {
+    notice.recall < world.recalls.size
+      and (world.notices.is_due_at(id, notice.trip.due) or is_heeded(world, notice))
+  }
+}
+
+pub spec fn is_heeded(world: World, notice: Notice) -> Bool {
+  notice.recall < world.recalls.size
+    and world.recalls[notice.recall].heard.get(notice.trip.road.to) is some(word)
+    and not is_before(notice.trip.due, word)
+}
