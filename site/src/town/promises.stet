@@ -1,10 +1,11 @@
 // What's proved of the whole world, beyond its ledger. A new world is sound, and each tick, recall
 // and new business leaves it so. None of this is ever run.
-import ../rules/ledger { BusinessId, Ledger }
+import ../rules/ledger { BusinessId, Ledger, Place }
 import ../rules/lineage { LotId }
 import ./bin { Bin }
 import ./clock { Tick }
-import ./recalls { Hearing, Notice }
+import ./network { Road }
+import ./recalls { Hearing, Notice, RecallId }
 import ./world { World }
 
 // Once a notice is due at a business, nothing that its recall flags leaves there, by van or over
@@ -30,6 +31,21 @@ pub proof fn nothing_leaves_after_a_notice(world: World) {
   }
 }
 
+// A road has had one of a recall's notices if it has carried flour that the recall flags and its
+// seller has heard, and otherwise none.
+pub proof fn each_suspect_road_gets_one_notice(world: World, id: RecallId, road: Road) {
+  require is_sound(world) and id < world.recalls.size
+  claim world.notices.all.count(notice => notice.recall == id and notice.trip.road == road) == Int(
+    has_carried(world, road, world.recalls[id].root) and world.recalls[id].heard.has(road.from)
+  )
+}
+
+pub spec fn has_carried(world: World, road: Road, root: LotId) -> Bool {
+  any van in world.deliveries.all {
+    van.trip.road == road and flags(world.ledger, root, van.goods.lot)
+  }
+}
+
 // The page also changes the network and the settings, which can't make a world unsound.
 pub proof fn settings_are_free(world: World, changed: World) {
   require is_sound(world)
@@ -52,12 +68,16 @@ pub proof fn settings_are_free(world: World, changed: World) {
 // ## What keeps them true
 
 pub spec fn is_sound(world: World) -> Bool {
-  is_in_order(world) and loses_no_notice(world) and world.notices.has_none_due_by(world.now)
+  is_in_order(world)
+    and posts_what_is_owed(world)
+    and loses_no_notice(world)
+    and world.notices.has_none_due_by(world.now)
 }
 
 // The part that also holds in the middle of a tick, while its notices are being handed over.
 pub spec fn is_in_order(world: World) -> Bool {
   vans_are_addressed(world)
+    and vans_are_in_order(world)
     and stock_is_own(world)
     and ledger_is_told(world)
     and has_left_by(world, world.now)
@@ -69,6 +89,7 @@ pub spec fn is_kept(before: World, after: World) -> Bool {
   after.now == before.now
     and identical(after.notices, before.notices)
     and (if is_in_order(before) { is_in_order(after) })
+    and (if is_in_order(before) and posts_what_is_owed(before) { posts_what_is_owed(after) })
     and (if loses_no_notice(before) { loses_no_notice(after) })
 }
 
@@ -80,6 +101,7 @@ pub spec fn sends_nothing(before: World, after: World) -> Bool {
 pub spec fn awaits_notices(world: World) -> Bool {
   is_in_order(world)
     and has_left_by(world, world.now - 1)
+    and posts_what_is_owed(world)
     and loses_no_notice(world)
     and world.notices.has_none_due_by(world.now - 1)
 }
@@ -88,6 +110,7 @@ pub spec fn awaits_notices(world: World) -> Bool {
 pub spec fn is_handing_over(world: World, in_hand: [Size]) -> Bool {
   is_in_order(world)
     and has_left_by(world, world.now - 1)
+    and posts_what_is_owed(world)
     and world.notices.has_none_due_by(world.now)
     and every id, notice in world.notices.all {
       notice.recall < world.recalls.size
@@ -130,8 +153,45 @@ pub spec fn is_for(ledger: Ledger, lot: LotId, business: BusinessId) -> Bool {
   }
 }
 
+// A load that has just been split off at a business, and that no recall it has heard of flags.
+pub spec fn may_leave(world: World, lot: LotId, business: BusinessId, outlet: Place) -> Bool {
+  lot < world.ledger.lots.size
+    and world.ledger.lots[lot].place == outlet
+    and (every van in world.deliveries.all { van.goods.lot < lot })
+    and every recall in world.recalls {
+      not (recall.heard.has(business) and flags(world.ledger, recall.root, lot))
+    }
+}
+
 pub spec fn vans_are_addressed(world: World) -> Bool {
   every van in world.deliveries.all { is_for(world.ledger, van.goods.lot, van.trip.road.to) }
+}
+
+// So a recall can't flag a delivery that's older than its own.
+pub spec fn vans_are_in_order(world: World) -> Bool {
+  vans = world.deliveries.all
+  (every later, van in vans {
+    every earlier in 0..later { vans[earlier].goods.lot < van.goods.lot }
+  })
+    and every recall in world.recalls {
+      recall.delivery < vans.size and vans[recall.delivery].goods.lot == recall.root
+    }
+}
+
+pub spec fn posted(world: World, id: RecallId, road: Road) -> Int {
+  world.notices.all.count(notice => notice.recall == id and notice.trip.road == road)
+}
+
+pub spec fn is_owed(world: World, id: RecallId, road: Road) -> Bool {
+  id < world.recalls.size
+    and world.recalls[id].heard.has(road.from)
+    and has_carried(world, road, world.recalls[id].root)
+}
+
+pub spec fn posts_what_is_owed(world: World) -> Bool {
+  every id: RecallId {
+    every road: Road { posted(world, id, road) == Int(is_owed(world, id, road)) }
+  }
 }
 
 // So the notices that the ledger goes by are those of the business that has the flour.

@@ -6,8 +6,8 @@ import ./clock { Tick }
 import ./goods { DeliveryId, Goods, Trip }
 import ./network { Road }
 import ./promises {
-  awaits_notices, has_left_by, is_handing_over, only_spreads_word, is_in_order, is_kept, is_sound,
-  sends_nothing,
+  awaits_notices, has_left_by, is_handing_over, only_spreads_word, posted, posts_what_is_owed,
+  has_carried, vans_are_in_order, flags, is_in_order, is_kept, is_sound, sends_nothing,
 }
 import ./tally { Tally }
 import ./world { World }
@@ -132,7 +132,7 @@ fn hear(edit world: World, id: RecallId, business: BusinessId, told_by: Business
   claim world.recalls[id].heard.has(business) and only_spreads_word(old world, world)
   claim if told_by is not none { sends_nothing(old world, world) }
   claim if is_in_order(old world) and (told_by is none or has_left_by(old world, world.now - 1)) {
-    is_in_order(world)
+    is_in_order(world) and if posts_what_is_owed(old world) { posts_what_is_owed(world) }
   }
 
   if world.recalls[id].heard.has(business) { return }
@@ -143,10 +143,22 @@ fn hear(edit world: World, id: RecallId, business: BusinessId, told_by: Business
   // From now on the ledger lets nothing suspect leave, so these are all that will ever need
   // telling.
   delay = if told_by is none { 0 } else { world.post.paperwork }
+  roads = suspect_roads(world, id)
   spec told = world
-  for road, _ in suspect_roads(world, id) {
+  for road, _ in roads {
     invariant only_spreads_word(told, world) and sends_nothing(told, world)
+    invariant identical(world, World { ..told, notices: world.notices, recalls: world.recalls })
+    invariant every other, recall in world.recalls {
+      identical(recall, Recall { ..told.recalls[other], sent_by: recall.sent_by })
+    }
+
     invariant if is_in_order(told) { is_in_order(world) }
+    invariant every other: RecallId {
+      every way: Road {
+        is_done = other == id and way.from == business and roads.has(way) and not _rest.has(way)
+        posted(world, other, way) == posted(told, other, way) + Int(is_done)
+      }
+    }
 
     if road.from != business { continue }
     trip = world.trip(road, world.post.speed, delay: delay)
@@ -157,9 +169,24 @@ fn hear(edit world: World, id: RecallId, business: BusinessId, told_by: Business
 
 // How many flagged grams have gone down each road, whether or not it's still there.
 fn suspect_roads(world: World, id: RecallId) -> Map<Road, Int> {
+  claim if vans_are_in_order(world) {
+    every road: Road {
+      result.has(road) == has_carried(world, road, world.recalls[id].root)
+    }
+  }
+
   recall = world.recalls[id]
   var roads = Map<Road, Int>()
-  for delivery in world.deliveries.all[recall.delivery..] {
+  for k, delivery in world.deliveries.all[recall.delivery..] {
+    invariant if vans_are_in_order(world) {
+      every road: Road {
+        roads.has(road) == any done in 0..recall.delivery + k {
+          van = world.deliveries.all[done]
+          van.trip.road == road and flags(world.ledger, recall.root, van.goods.lot)
+        }
+      }
+    }
+
     if world.ledger.lineage.is_flagged_by(delivery.goods.lot, recall.root) {
       roads.get_or_insert(delivery.trip.road, 0) += delivery.goods.grams
     }

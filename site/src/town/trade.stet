@@ -4,7 +4,7 @@ import ./bin { Tipping, habits }
 import ./goods { Delivery, DeliveryId, Goods, Sale, homes_per_shop }
 import ./lab
 import ./network { Road }
-import ./promises { is_kept, sends_nothing }
+import ./promises { is_in_order, is_kept, may_leave, sends_nothing }
 import ./recalls
 import ./world { World }
 
@@ -34,6 +34,8 @@ pub fn unload_vans(edit world: World) {
 }
 
 fn work(edit world: World, id: BusinessId) {
+  claim is_kept(old world, world)
+
   sweep_if_run_down(edit world, id)
   tip_next_delivery(edit world, id)
   if world.now < world.bins[id].next_load { return }
@@ -104,6 +106,11 @@ fn tip_next_delivery(edit world: World, id: BusinessId) {
 
 // Returns none if the bin is too low, or if the ledger is holding what's in it.
 fn take_load(edit world: World, id: BusinessId, outlet: Outlet) -> Goods? {
+  claim is_kept(old world, world)
+  claim if is_in_order(old world) and result is some(load) {
+    may_leave(world, load.lot, id, outlet)
+  }
+
   usual = habits(world.network.businesses[id].kind)
   source = try world.bins[id].contents()
   wanted = vary(edit world, usual.load)
@@ -147,6 +154,11 @@ fn sell(edit world: World, shop: BusinessId) {
 }
 
 fn dispatch(edit world: World, load: Goods, road: Road) {
+  claim if may_leave(old world, load.lot, road.from, :on_road(road.to))
+      or not is_in_order(old world) {
+    is_kept(old world, world)
+  }
+
   trip = world.trip(road, van_speed)
   world.deliveries.add(Delivery { goods: load, trip }, trip.due)
 }
