@@ -16,13 +16,24 @@ pub type Place =
 // `grams` is what's left in the lot. It falls as loads are split off, and to 0 at a blend.
 pub data Lot { grams: Grams, place: Place }
 
+// `owners` has the business that each lot was made at or sent to, and is only kept for proofs.
 pub type Ledger {
   pub readonly lineage: Lineage,
   pub readonly lots: List<Lot> = [],
   pub readonly harvested: Int = 0,
   notices: Set<(BusinessId, LotId)> = Set(),
+  pub readonly owners: ProofOnly<List<BusinessId>> = proof_only([]),
 }
-  claim @lots.size == @lineage.origins.size
+  claim @lots.size == @lineage.origins.size and @lots.size == @owners.size
+  claim every id, lot in @lots {
+    if lot.place is :at(business) | :on_road(business) { @owners[id] == business }
+  }
+  // Flour only changes hands as a load, and never in a blend.
+  claim every id, origin in @lineage.origins {
+    if origin is :blend(first, second) {
+      @owners[first] == @owners[id] and @owners[second] == @owners[id]
+    }
+  }
   // Every gram that the farms have sent out is in some lot.
   claim @lots.sum(lot => Int(lot.grams)) == @harvested
   claim every method except [harvest] { @harvested == old @harvested }
@@ -176,10 +187,11 @@ pub fn Ledger.is_free(self, id: LotId) -> Bool {
 
 pub fn Ledger.harvest(edit self, farm: BusinessId, grams: Grams) -> LotId {
   claim result == old @lots.size and @lots == old @lots + [Lot { grams, place: :at(farm) }]
-  claim @lineage.origins[result] == :sack
+  claim @lineage.origins[result] == :sack and @owners == old @owners + [farm]
 
   @lineage.add(:sack)
   @lots.push(Lot { grams, place: :at(farm) })
+  @owners = proof_only(@owners + [farm])
   @harvested += grams
   @lots.size - 1
 }
@@ -206,6 +218,7 @@ pub fn Ledger.ship(edit self, source: LotId, grams: Grams, outlet: Outlet) -> Lo
   @lineage.add(:split(source))
   @lots[source].grams -= grams
   @lots.push(Lot { grams, place: outlet })
+  @owners = proof_only(@owners + [if outlet is :on_road(buyer) { buyer } else { @owners[source] }])
   @lots.size - 1
 }
 
@@ -234,6 +247,7 @@ pub fn Ledger.blend(edit self, first: LotId, second: LotId) -> LotId? {
   @lots[first].grams = 0
   @lots[second].grams = 0
   @lots.push(Lot { grams, place })
+  @owners = proof_only(@owners + [@owners[first]])
   @lots.size - 1
 }
 

@@ -31,6 +31,19 @@ pub proof fn nothing_leaves_after_a_notice(world: World) {
   }
 }
 
+// The business that sent the recalled delivery needs no notice, and stops as the recall begins.
+pub proof fn the_sender_stops_at_once(world: World, id: RecallId) {
+  require is_sound(world) and id < world.recalls.size
+
+  spec recall = world.recalls[id]
+  spec sender = world.deliveries.all[recall.delivery].trip.road.from
+  claim every van in world.deliveries.all {
+    if van.trip.road.from == sender and flags(world.ledger, recall.root, van.goods.lot) {
+      van.trip.sent <= recall.began
+    }
+  }
+}
+
 // A road has had one of a recall's notices if it has carried flour that the recall flags and its
 // seller has heard, and otherwise none.
 pub proof fn each_suspect_road_gets_one_notice(world: World, id: RecallId, road: Road) {
@@ -38,6 +51,34 @@ pub proof fn each_suspect_road_gets_one_notice(world: World, id: RecallId, road:
   claim world.notices.all.count(notice => notice.recall == id and notice.trip.road == road) == Int(
     has_carried(world, road, world.recalls[id].root) and world.recalls[id].heard.has(road.from)
   )
+}
+
+// Once all of a recall's notices have come, the business that has a flagged lot, or is being sent
+// one, has heard.
+pub proof fn every_holder_hears(world: World, id: RecallId, lot: LotId) {
+  require is_sound(world) and id < world.recalls.size
+  require every notice in world.notices.all { notice.recall != id or notice.trip.due <= world.now }
+  require flags(world.ledger, world.recalls[id].root, lot)
+  claim world.recalls[id].heard.has(world.ledger.owners[lot])
+  claim if world.ledger.lots[lot].place is :at(_) { world.ledger.is_held(lot) }
+  decreases lot
+
+  (root, origin) = (world.recalls[id].root, world.ledger.lineage.origins[lot])
+  if lot != root {
+    match origin {
+      :sack => {}
+      :split(source) => every_holder_hears(world, id, source)
+      :blend(first, second) =>
+        every_holder_hears(world, id, if flags(world.ledger, root, first) { first } else { second })
+    }
+  }
+
+  if world.deliveries.all.first_where(van => van.goods.lot == lot) is some(van) {
+    prove world.recalls[id].heard.has(van.trip.road.from)
+    prove has_carried(world, van.trip.road, root)
+    prove posted(world, id, van.trip.road) == 1
+    prove world.recalls[id].heard.has(van.trip.road.to)
+  }
 }
 
 pub spec fn has_carried(world: World, road: Road, root: LotId) -> Bool {
@@ -69,6 +110,7 @@ pub proof fn settings_are_free(world: World, changed: World) {
 
 pub spec fn is_sound(world: World) -> Bool {
   is_in_order(world)
+    and is_written_up(world)
     and posts_what_is_owed(world)
     and loses_no_notice(world)
     and world.notices.has_none_due_by(world.now)
@@ -86,6 +128,12 @@ pub spec fn is_in_order(world: World) -> Bool {
 
 // Whether a piece of work has left the clock and the notices alone, and broken nothing.
 pub spec fn is_kept(before: World, after: World) -> Bool {
+  keeps_order(before, after)
+    and if is_in_order(before) and is_written_up(before) { is_written_up(after) }
+}
+
+// The same, for work that has yet to be written up.
+pub spec fn keeps_order(before: World, after: World) -> Bool {
   after.now == before.now
     and identical(after.notices, before.notices)
     and (if is_in_order(before) { is_in_order(after) })
@@ -101,6 +149,7 @@ pub spec fn sends_nothing(before: World, after: World) -> Bool {
 pub spec fn awaits_notices(world: World) -> Bool {
   is_in_order(world)
     and has_left_by(world, world.now - 1)
+    and is_written_up(world)
     and posts_what_is_owed(world)
     and loses_no_notice(world)
     and world.notices.has_none_due_by(world.now - 1)
@@ -110,6 +159,7 @@ pub spec fn awaits_notices(world: World) -> Bool {
 pub spec fn is_handing_over(world: World, in_hand: [Size]) -> Bool {
   is_in_order(world)
     and has_left_by(world, world.now - 1)
+    and is_written_up(world)
     and posts_what_is_owed(world)
     and world.notices.has_none_due_by(world.now)
     and every id, notice in world.notices.all {
@@ -145,18 +195,35 @@ pub spec fn flags(ledger: Ledger, root: LotId, lot: LotId) -> Bool {
   lot < ledger.lots.size and ledger.lineage.flags[lot].has(root)
 }
 
-// Whether a lot is neither at another business, nor on its way to one.
-pub spec fn is_for(ledger: Ledger, lot: LotId, business: BusinessId) -> Bool {
-  lot < ledger.lots.size and match ledger.lots[lot].place {
-    :at(holder) | :on_road(holder) => holder == business
-    else => true
-  }
+spec fn is_for(ledger: Ledger, lot: LotId, business: BusinessId) -> Bool {
+  ledger.owners.get(lot) == business
+}
+
+spec fn is_from(ledger: Ledger, lot: LotId, business: BusinessId) -> Bool {
+  ledger.lineage.origins.get(lot) is some(:split(source)) and is_for(ledger, source, business)
+}
+
+// Each load that has changed hands is among the deliveries, and each recall's first business knows.
+pub spec fn is_written_up(world: World) -> Bool { is_written_up_but(world, none) }
+
+// `unsent` is a load that its van has yet to take.
+pub spec fn is_written_up_but(world: World, unsent: LotId?) -> Bool {
+  (every lot, origin in world.ledger.lineage.origins {
+    if origin is :split(source) and world.ledger.owners[source] != world.ledger.owners[lot] {
+      lot == unsent or any van in world.deliveries.all { van.goods.lot == lot }
+    }
+  })
+    and every recall in world.recalls {
+      world.deliveries.all.get(recall.delivery) is some(van)
+        and recall.heard.get(van.trip.road.from) == Hearing { at: recall.began, told_by: none }
+    }
 }
 
 // A load that has just been split off at a business, and that no recall it has heard of flags.
 pub spec fn may_leave(world: World, lot: LotId, business: BusinessId, outlet: Place) -> Bool {
   lot < world.ledger.lots.size
     and world.ledger.lots[lot].place == outlet
+    and is_from(world.ledger, lot, business)
     and (every van in world.deliveries.all { van.goods.lot < lot })
     and every recall in world.recalls {
       not (recall.heard.has(business) and flags(world.ledger, recall.root, lot))
@@ -164,7 +231,10 @@ pub spec fn may_leave(world: World, lot: LotId, business: BusinessId, outlet: Pl
 }
 
 pub spec fn vans_are_addressed(world: World) -> Bool {
-  every van in world.deliveries.all { is_for(world.ledger, van.goods.lot, van.trip.road.to) }
+  every van in world.deliveries.all {
+    is_for(world.ledger, van.goods.lot, van.trip.road.to)
+      and is_from(world.ledger, van.goods.lot, van.trip.road.from)
+  }
 }
 
 // So a recall can't flag a delivery that's older than its own.

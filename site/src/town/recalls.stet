@@ -6,8 +6,9 @@ import ./clock { Tick }
 import ./goods { DeliveryId, Goods, Trip }
 import ./network { Road }
 import ./promises {
-  awaits_notices, has_left_by, is_handing_over, only_spreads_word, posted, posts_what_is_owed,
-  has_carried, vans_are_in_order, flags, is_in_order, is_kept, is_sound, sends_nothing,
+  awaits_notices, keeps_order, has_left_by, is_handing_over, only_spreads_word, posted,
+  posts_what_is_owed, has_carried, vans_are_in_order, flags, is_in_order, is_kept, is_sound,
+  sends_nothing,
 }
 import ./tally { Tally }
 import ./world { World }
@@ -73,8 +74,10 @@ pub fn begin(edit world: World, delivery: DeliveryId) -> RecallId {
   })
 
   world.recalls[id].roads = suspect_roads(world, id)
-  prove is_kept(old world, world)
+  prove keeps_order(old world, world)
   hear(edit world, id, road.from, told_by: none)
+  prove world.recalls[id].heard.get(road.from) == Hearing { at: world.now, told_by: none }
+  prove if is_sound(old world) { promises.is_written_up(world) }
   id
 }
 
@@ -130,6 +133,17 @@ fn hand_over_notices(edit world: World) {
 
 fn hear(edit world: World, id: RecallId, business: BusinessId, told_by: BusinessId? = none) {
   claim world.recalls[id].heard.has(business) and only_spreads_word(old world, world)
+  claim identical(world.deliveries, old world.deliveries)
+  claim identical(world.ledger.lineage, old world.ledger.lineage)
+    and world.ledger.owners == old world.ledger.owners
+  claim every other, recall in world.recalls {
+    identical(recall, Recall {
+      ..(old world.recalls)[other],
+      heard: recall.heard,
+      sent_by: recall.sent_by,
+    })
+  }
+
   claim if told_by is not none { sends_nothing(old world, world) }
   claim if is_in_order(old world) and (told_by is none or has_left_by(old world, world.now - 1)) {
     is_in_order(world) and if posts_what_is_owed(old world) { posts_what_is_owed(world) }

@@ -4,7 +4,9 @@ import ./bin { Tipping, habits }
 import ./goods { Delivery, DeliveryId, Goods, Sale, homes_per_shop }
 import ./lab
 import ./network { Road }
-import ./promises { is_in_order, is_kept, may_leave, sends_nothing }
+import ./promises {
+  is_in_order, is_kept, is_written_up, is_written_up_but, keeps_order, may_leave, sends_nothing,
+}
 import ./recalls
 import ./world { World }
 
@@ -106,9 +108,13 @@ fn tip_next_delivery(edit world: World, id: BusinessId) {
 
 // Returns none if the bin is too low, or if the ledger is holding what's in it.
 fn take_load(edit world: World, id: BusinessId, outlet: Outlet) -> Goods? {
-  claim is_kept(old world, world)
+  claim keeps_order(old world, world)
   claim if is_in_order(old world) and result is some(load) {
     may_leave(world, load.lot, id, outlet)
+  }
+
+  claim if is_in_order(old world) and is_written_up(old world) {
+    is_written_up_but(world, if outlet is :sold { none } else { result?.lot })
   }
 
   usual = habits(world.network.businesses[id].kind)
@@ -130,6 +136,9 @@ fn send_sack(edit world: World, farm: BusinessId) {
   sack = world.ledger.harvest(farm, grams)
   lot = world.ledger.ship(sack, grams, :on_road(mill)) else panic("a new sack can't be held")
   rye = if lab.is_rye(edit world, world.deliveries.all.size) { 1.0 } else { 0.0 }
+  prove keeps_order(old world, world)
+  prove if is_in_order(old world) { may_leave(world, lot, farm, :on_road(mill)) }
+  prove if is_in_order(old world) and is_written_up(old world) { is_written_up_but(world, lot) }
   dispatch(edit world, Goods { lot, grams, rye }, Road { from: farm, to: mill })
 }
 
@@ -154,10 +163,9 @@ fn sell(edit world: World, shop: BusinessId) {
 }
 
 fn dispatch(edit world: World, load: Goods, road: Road) {
-  claim if may_leave(old world, load.lot, road.from, :on_road(road.to))
-      or not is_in_order(old world) {
-    is_kept(old world, world)
-  }
+  spec is_fit = may_leave(old world, load.lot, road.from, :on_road(road.to))
+  claim if is_fit or not is_in_order(old world) { keeps_order(old world, world) }
+  claim if is_written_up_but(old world, load.lot) { is_written_up(world) }
 
   trip = world.trip(road, van_speed)
   world.deliveries.add(Delivery { goods: load, trip }, trip.due)
