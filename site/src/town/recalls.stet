@@ -251,6 +251,15 @@ fn pass_back(edit world: World, id: RecallId, goods: Goods, business: BusinessId
 fn count_up(edit world: World, id: RecallId) {
   claim is_kept(old world, world) and sends_nothing(old world, world)
 
+  // A recall isn't called over while any of its flour is out, or on its way back.
+  claim if world.recalls[id].ended != old world.recalls[id].ended {
+    every number, lot in world.ledger.lots {
+      if flags(world.ledger, world.recalls[id].root, number) and lot.grams > 0 {
+        lot.place is :sold | :returned | :thrown_out
+      }
+    }
+  }
+
   if world.recalls[id].ended is not none or world.now % 4 != 0 { return }
   latest = Tally.of(world.ledger, world.recalls[id].root)
   is_posted = not world.notices.under_way().any(notice => notice.recall == id)

@@ -48,8 +48,17 @@ pub fn Tally.of(ledger: Ledger, root: LotId) -> Tally {
       == range_list(root, ledger.lots.size).sum(id => flagged_share(ledger, root, id, fate))
   }
 
+  claim every fate: Fate {
+    every id in 0..ledger.lots.size { flagged_share(ledger, root, id, fate) <= result.at(fate) }
+  }
+
   var tally = Tally()
   for id in root..ledger.lots.size {
+    invariant every fate: Fate {
+      tally.at(fate) >= 0
+        and every done in 0..id { flagged_share(ledger, root, done, fate) <= tally.at(fate) }
+    }
+
     invariant every fate: Fate {
       tally.at(fate) == range_list(root, id).sum(done => flagged_share(ledger, root, done, fate))
     }
