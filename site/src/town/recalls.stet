@@ -5,10 +5,10 @@ import ./bin { Routine, Tipping }
 import ./clock { Tick }
 import ./goods { DeliveryId, Goods, Trip }
 import ./network { Road }
-import ./promises {
-  awaits_notices, keeps_order, has_left_by, is_handing_over, only_spreads_word, posted,
-  posts_what_is_owed, has_carried, vans_are_in_order, flags, is_in_order, is_kept, is_sound,
-  sends_nothing,
+import ./soundness {
+  awaits_notices, flags, has_carried, has_left_by, is_handing_over, is_in_order, is_kept, is_sound,
+  is_written_up, keeps_order, only_spreads_word, posted, posts_what_is_owed, sends_nothing,
+  vans_are_in_order,
 }
 import ./tally { Tally }
 import ./world { World }
@@ -77,7 +77,7 @@ pub fn begin(edit world: World, delivery: DeliveryId) -> RecallId {
   prove keeps_order(old world, world)
   hear(edit world, id, road.from, told_by: none)
   prove world.recalls[id].heard.get(road.from) == Hearing { at: world.now, told_by: none }
-  prove if is_sound(old world) { promises.is_written_up(world) }
+  prove if is_sound(old world) { is_written_up(world) }
   id
 }
 

@@ -4,10 +4,10 @@ import ./bin { Tipping, habits }
 import ./goods { Delivery, DeliveryId, Goods, Sale, homes_per_shop }
 import ./lab
 import ./network { Road }
-import ./promises {
+import ./recalls
+import ./soundness {
   is_in_order, is_kept, is_written_up, is_written_up_but, keeps_order, may_leave, sends_nothing,
 }
-import ./recalls
 import ./world { World }
 
 const van_speed: F32 = 13

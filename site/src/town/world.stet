@@ -8,8 +8,8 @@ import ./goods { Delivery, Goods, Sale, Trip }
 import ./journeys { Journeys }
 import ./lab { Case }
 import ./network { Kind, Network, Road }
-import ./promises { is_sound }
 import ./recalls { Notice, Post, Recall, Return }
+import ./soundness { is_sound }
 import ./trade
 
 // By this time the first flour has reached the shops.
