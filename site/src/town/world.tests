@@ -1,5 +1,6 @@
 // A trainee meddles at random, and the world is audited from its own bins, vans and sales.
 import ../rules/ledger { Lot, Place }
+import ./bin { habits }
 import ./layouts { Layout }
 import ./meddling { Meddling, meddle }
 
@@ -97,4 +98,109 @@ test "the lots that are flagged are just those that really have some of the rye"
   }
 
   expect world.recalls.size == (if layout == :empty { 0 } else { 1 })
+}
+
+test "a full book waits for an earlier recall that outlasts a later one" {
+  var world = World(Layout.market_towns.network(), :topped_up, 1)
+  world.has_inspector = false
+  world.run_for(70 * second)
+  (slow, quick) =
+    (recalls.begin(edit world, 0), recalls.begin(edit world, world.deliveries.all.size - 1))
+  while world.recalls[quick].ended is none { world.step() }
+  expect world.recalls[slow].ended is none and not world.needs_new_book(most_lots: 100)
+  world.run_for(60 * second)
+  expect world.needs_new_book(most_lots: 100) and not world.with_new_book().has_inspector
+}
+
+test "a book is full at 100,000 lots" {
+  var world = World(Layout.market_towns.network(), :every_4, 1)
+  for _ in 0..99_999 { _ = world.ledger.harvest(0, 1) }
+  expect not world.needs_new_book()
+  _ = world.ledger.harvest(0, 1)
+  expect world.needs_new_book()
+}
+
+// ## A tick at a time
+
+fn watch_step(edit world: World) {
+  (vans, sales) = (world.deliveries.all.size, world.sales.size)
+  stock = sightings(world).filter(((_, place)) => place is :at(_) | :on_road(_))
+  world.step()
+
+  // The proofs about departures go by these dates.
+  expect world.deliveries.all[vans..].all(van => van.trip.sent == world.now)
+  expect world.sales[sales..].all(sale => sale.at == world.now)
+  expect world.deliveries.under_way() == world.deliveries.all.filter(it => it.trip.due > world.now)
+  expect world.returns.under_way() == world.returns.all.filter(it => it.trip.due > world.now)
+
+  for id, bin in world.bins {
+    expect world.is_open(id) or (bin.contents() is none and bin.yard.is_empty())
+  }
+
+  // An open business throws out only the heel of a bin, however suspect the rest is.
+  for (it, place) in stock {
+    if world.ledger.lots[it.lot].place == :thrown_out and place is :at(id) | :on_road(id) {
+      expect not world.is_open(id) or it.grams <= habits(world.network.businesses[id].kind).heel
+    }
+  }
+}
+
+// Each leg goes back the way that the notice came, and the next leaves as it ends, until the goods
+// are with the business that sent the recalled delivery.
+fn audit_returns(world: World) {
+  for k, leg in world.returns.all {
+    (recall, road) = (world.recalls[leg.recall], leg.trip.road)
+    expect world.ledger.lineage.is_flagged_by(leg.goods.lot, recall.root)
+    expect recall.heard[road.to].told_by == road.from
+    expect world.ledger.lots[leg.goods.lot] == Lot { grams: leg.goods.grams, place: :returned }
+    if world.returns.all[k + 1..].first_where(it => it.goods.lot == leg.goods.lot) is some(next) {
+      expect (next.recall, next.trip.road.to, next.trip.sent)
+        == (leg.recall, road.from, leg.trip.due)
+    } else {
+      expect road.from == world.deliveries.all[recall.delivery].trip.road.from
+    }
+  }
+}
+
+data Turn { recall: u8?, meddling: Meddling, ticks: u8 }
+
+test "whatever the trainee does, vans keep time, and what's caught goes all the way back" (
+  routine: Routine,
+  turns: List<Turn>,
+) {
+  set_time_limit(240s)
+  var world = World(Layout.market_towns.network(), routine, 1)
+  world.has_inspector = false
+  world.network.join(3, 4)
+  world.network.join(4, 3)
+  world.run_for(40 * second)
+  for turn in turns {
+    if turn.recall is some(back) { meddle(edit world, :recall(back)) }
+    meddle(edit world, turn.meddling)
+    for _ in 0..=turn.ticks / 8 { watch_step(edit world) }
+  }
+
+  for _ in 0..180 * second {
+    if world.recalls.any(recall => recall.ended is none) { watch_step(edit world) }
+  }
+
+  expect world.recalls.all(recall => recall.ended is not none)
+  audit(world)
+  audit_returns(world)
+  audit_rye(edit world)
+}
+
+// Recalling every sack of rye flags just the goods that have some, whatever else was recalled.
+fn audit_rye(edit world: World) {
+  var roots = List<Size>()
+  for id, van in copy world.deliveries.all {
+    if van.goods.rye > 0.0 and world.network.businesses[van.trip.road.from].kind == :farm {
+      _ = recalls.begin(edit world, id)
+      roots.push(van.goods.lot)
+    }
+  }
+
+  for (it, _) in sightings(world) {
+    expect roots.any(root => world.ledger.lineage.is_flagged_by(it.lot, root)) == (it.rye > 0.0)
+  }
 }
