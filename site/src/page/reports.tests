@@ -1,4 +1,4 @@
-import test_tabs { BrowserTab, css, open_tab, wait }
+import test_tabs { BrowserTab, css, open_tab, role, wait }
 import ../looking { opening_world }
 import ../town/recalls
 
@@ -42,4 +42,31 @@ test "the balance that's shown adds up to the gram, before, during and after a r
   }
 
   expect figures(tab, ".balance dd").all(grams => grams > 0)
+}
+
+test "each line of the balance has its own flour" {
+  tab = open_tab("/")
+  tab.set_frame_rate(4)
+  wait(26s)  // The balance is added up on each whole second.
+  tick = (tab.attribute(role(:timer), "data-tick") else "").to_int() else panic("no tick shows")
+  var world = opening_world()
+  world.run_for(tick - world.now)
+
+  var in_stock = 0, going_back = 0, returned = 0, swept = 0
+  for lot in world.ledger.lots {
+    match lot.place {
+      :at(_) | :on_road(_) => in_stock += lot.grams
+      :going_back => going_back += lot.grams
+      :returned => returned += lot.grams
+      :thrown_out => swept += lot.grams
+      :sold => {}
+    }
+  }
+
+  sold = world.sales.sum(sale => Int(sale.goods.grams))
+  sacks = world.deliveries.all.filter(it => it.trip.road.from < 3).sum(it => Int(it.goods.grams))
+  expect going_back > 0 and returned > 0
+  expect tab.texts(css(".balance dt"))
+    == ["In bins and vans", "Sold", "Returned", "Swept out", "Harvested"]
+  expect figures(tab, ".balance dd") == [in_stock + going_back, sold, returned, swept, sacks]
 }

@@ -45,3 +45,13 @@ test "emptying the bins often costs flour and sales" {
   expect grams_sold(careful) < grams_sold(careless) * 9 / 10
   expect grams_swept(careful) > 50_000 and grams_swept(careless) == 0
 }
+
+test "a bin that has had more deliveries than its new routine allows is swept before the next" {
+  var valley = world_after(60, :topped_up)
+  mill = 4
+  (seen, lot) = (valley.bins[mill].levels.size, valley.bins[mill].contents()?.lot)
+  valley.bins[mill].routine = :every_2
+  valley.run_for(40 * second)
+  next = valley.bins[mill].levels[seen..].first_where(level => level.goods?.lot != lot)
+  expect next is some(level) and level.is_swept
+}
