@@ -72,7 +72,10 @@ pub proof fn every_holder_hears(world: World, id: RecallId, lot: LotId) {
   }
 
   if world.deliveries.all.first_where(van => van.goods.lot == lot) is some(van) {
+    // The seller had the load's source, and so has heard.
     prove world.recalls[id].heard.has(van.trip.road.from)
+
+    // So its road was owed a notice, which has come.
     prove has_carried(world, van.trip.road, root)
     prove posted(world, id, van.trip.road) == 1
     prove world.recalls[id].heard.has(van.trip.road.to)

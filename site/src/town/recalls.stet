@@ -95,25 +95,13 @@ pub fn step(edit world: World) {
   claim if awaits_notices(old world) { is_sound(world) }
 
   hand_over_notices(edit world)
-  spec told = world
   for arrived in world.returns.arrive(world.now) {
-    invariant is_kept(told, world)
-
     leg = world.returns.all[arrived]
     pass_back(edit world, leg.recall, leg.goods, leg.trip.road.from)
   }
 
-  for id in 0..world.bins.size {
-    invariant is_kept(told, world)
-
-    send_back_one(edit world, id)
-  }
-
-  for id in 0..world.recalls.size {
-    invariant is_kept(told, world)
-
-    count_up(edit world, id)
-  }
+  for id in 0..world.bins.size { send_back_one(edit world, id) }
+  for id in 0..world.recalls.size { count_up(edit world, id) }
 }
 
 // ## Notices
@@ -132,7 +120,9 @@ fn hand_over_notices(edit world: World) {
 }
 
 fn hear(edit world: World, id: RecallId, business: BusinessId, told_by: BusinessId? = none) {
-  claim world.recalls[id].heard.has(business) and only_spreads_word(old world, world)
+  claim world.recalls[id].heard.get(business)
+    == ((old world.recalls)[id].heard.get(business) else Hearing { at: world.now, told_by })
+  claim only_spreads_word(old world, world)
   claim identical(world.deliveries, old world.deliveries)
   claim identical(world.ledger.lineage, old world.ledger.lineage)
     and world.ledger.owners == old world.ledger.owners

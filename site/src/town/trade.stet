@@ -17,8 +17,6 @@ pub fn step(edit world: World) {
   claim is_kept(old world, world)
 
   for id in 0..world.bins.size {
-    invariant is_kept(old world, world)
-
     if world.is_open(id) { work(edit world, id) } else { clear_out(edit world, id) }
   }
 }
@@ -27,8 +25,6 @@ pub fn unload_vans(edit world: World) {
   claim is_kept(old world, world) and sends_nothing(old world, world)
 
   for id in world.deliveries.arrive(world.now) {
-    invariant is_kept(old world, world) and sends_nothing(old world, world)
-
     delivery = world.deliveries.all[id]
     world.ledger.arrive(delivery.goods.lot)
     world.bins[delivery.trip.road.to].yard.push(id)
@@ -138,7 +134,6 @@ fn send_sack(edit world: World, farm: BusinessId) {
   rye = if lab.is_rye(edit world, world.deliveries.all.size) { 1.0 } else { 0.0 }
   prove keeps_order(old world, world)
   prove if is_in_order(old world) { may_leave(world, lot, farm, :on_road(mill)) }
-  prove if is_in_order(old world) and is_written_up(old world) { is_written_up_but(world, lot) }
   dispatch(edit world, Goods { lot, grams, rye }, Road { from: farm, to: mill })
 }
 

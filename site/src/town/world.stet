@@ -80,11 +80,7 @@ pub fn World.with_new_book(self) -> World {
 pub fn World.run_for(edit self, time: Tick) {
   claim if is_sound(old self) { is_sound(self) }
 
-  for _ in 0..time {
-    invariant if is_sound(old self) { is_sound(self) }
-
-    @step()
-  }
+  for _ in 0..time { @step() }
 }
 
 pub fn World.build(edit self, kind: Kind, at: Vec2, routine: Routine) -> BusinessId {
