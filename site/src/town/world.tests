@@ -1,4 +1,5 @@
 // A trainee meddles at random, and the world is audited from its own bins, vans and sales.
+import shading { vec2 }
 import ../rules/ledger { Lot, Place }
 import ./bin { habits }
 import ./layouts { Layout }
@@ -118,6 +119,50 @@ test "a book is full at 100,000 lots" {
   expect not world.needs_new_book()
   _ = world.ledger.harvest(0, 1)
   expect world.needs_new_book()
+}
+
+// ## The end of a season
+
+// A farm, a mill, a bakery and a shop, each across the valley from the last.
+fn far_flung_chain() -> Network {
+  var chain = Network()
+  for k, kind in Kind.all {
+    _ = chain.build(kind, vec2(if k % 2 == 0 { 15 } else { 200 }, if k < 2 { 20 } else { 90 }))
+    if k > 0 { chain.join(k - 1, k) }
+  }
+
+  chain
+}
+
+// Runs a world until its book is to be replaced, which has to be within five minutes of filling up.
+fn finish_season(edit world: World, most_lots: Size) {
+  while world.ledger.lots.size < most_lots { world.step() }
+  deadline = world.now + 300 * second
+  while not world.needs_new_book(most_lots: most_lots) and world.now < deadline { world.step() }
+  expect world.needs_new_book(most_lots: most_lots)
+}
+
+test "a book that fills while the lab is testing a sack waits for that sack's recall" {
+  var world = World(Layout.market_towns.network(), :every_6, 1)
+  world.run_for(45 * second)
+  expect world.case is :unnoticed(_, _)
+  finish_season(edit world, world.ledger.lots.size)
+  expect world.recalls.size == 1
+}
+
+test "a book that fills during a recall leaves time to read how it ended" {
+  var world = World(Layout.market_towns.network(), :every_6, 1)
+  world.run_for(65 * second)
+  finish_season(edit world, world.ledger.lots.size)
+  expect world.recalls[0].ended is some(end) and world.now - end >= 10 * second
+}
+
+test "a season ends even if each recall outlasts the wait for the next" {
+  var world = World(far_flung_chain(), :topped_up, 1)
+  world.post = :letter
+  world.run_for(270 * second)
+  expect world.recalls.count(recall => recall.ended is none) == 2
+  finish_season(edit world, world.ledger.lots.size)
 }
 
 // ## A tick at a time
