@@ -165,6 +165,38 @@ test "a season ends even if each recall outlasts the wait for the next" {
   finish_season(edit world, world.ledger.lots.size)
 }
 
+test "whenever a book fills, its season ends soon, and all its news has had time to be read" (
+  layout: Layout?,
+  routine: Routine,
+  post: Post,
+  has_inspector: Bool,
+  fills_after: u8,
+  meddlings: List<Meddling>,
+) {
+  set_time_limit(120s)
+  drawn = if layout is some(ready) and ready != :empty {
+    ready.network()
+  } else {
+    far_flung_chain()
+  }
+
+  var world = World(drawn, routine, 1)
+  (world.post, world.has_inspector) = (post, has_inspector)
+  world.run_for((30 + Int(fills_after)) * second)
+  for move in meddlings { meddle(edit world, move) }
+  finish_season(edit world, world.ledger.lots.size)
+
+  long_ago = world.now - 10 * second
+  expect world.recalls.all(recall => recall.ended is some(end) and end <= long_ago)
+  for id, van in world.deliveries.all {
+    is_sack = world.network.businesses[van.trip.road.from].kind == :farm
+    if is_sack and van.goods.rye > 0.0 and recalls.find(world, id) is none {
+      expect not has_inspector
+      expect world.case is :reported(sack, since) and sack == id and since <= long_ago
+    }
+  }
+}
+
 // ## A tick at a time
 
 fn watch_step(edit world: World) {
