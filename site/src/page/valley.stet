@@ -22,7 +22,7 @@ pub fn opening(layout: Layout, routine: Routine = first_routine) -> World {
   opened
 }
 
-pub var world = opening(:market_towns)
+pub var world = World { ..opening(:market_towns), most_lots: Book.most_lots() }
 
 pub live network = @world.network
 
@@ -122,6 +122,7 @@ pub fn start_over(layout: Layout) {
     ..opening(layout, @usual_routine),
     post: @world.post,
     has_inspector: @world.has_inspector,
+    most_lots: @world.most_lots,
   })
 }
 
@@ -142,7 +143,7 @@ fn step() {
   known = @world.recalls.size
   @world.step()
   if @world.recalls.size > known and not is_studying() { @focus = known }
-  if @world.needs_new_book(most_lots: Book.most_lots()) {
+  if @world.needs_new_book() {
     switch_to(@world.with_new_book())
     toasts.show("The record book is full, so a new season has begun.")
   }

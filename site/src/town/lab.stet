@@ -13,10 +13,11 @@ pub type Case =
   | unnoticed(sack: DeliveryId, until: Tick)
   | reported(sack: DeliveryId, since: Tick)
 
-// Farms ask this of each sack that they send.
+// Farms ask this of each sack that they send. None is rye once the book is full, so that the
+// recalls run out and the season can end.
 pub fn is_rye(edit world: World, sack: DeliveryId) -> Bool {
   :quiet(until) = world.case else return false
-  if world.now < until { return false }
+  if world.now < until or world.has_full_book() { return false }
   world.case = :unnoticed(sack, world.now + testing_time)
   true
 }

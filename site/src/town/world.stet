@@ -18,6 +18,9 @@ const first_rye = 36 * second
 // How many lots are recorded in a season.
 pub const book_size = 100_000
 
+// How long a report or a recall's result stays before a new season may wipe it.
+const reading_time = 10 * second
+
 // There's a bin for each business, though a farm's stays empty. The lists hold all that there
 // has been, oldest first.
 pub data World {
@@ -34,6 +37,7 @@ pub data World {
   post: Post = :courier,
   case: Case = :quiet(first_rye),
   has_inspector: Bool = true,
+  most_lots: Size = book_size,
   rng: random.Rng,
 }
 
@@ -54,12 +58,21 @@ pub fn World.step(edit self) {
   lab.step(edit self)
 }
 
-// Records are never dropped, so after some hours the world needs a fresh book. That waits
-// while the lab is testing a sack, or a recall is running.
-pub fn World.needs_new_book(self, most_lots: Size = book_size) -> Bool {
-  @ledger.lots.size >= most_lots
-    and @case is not :unnoticed(_, _)
-    and @recalls.all(it => it.ended is not none)
+pub fn World.has_full_book(self) -> Bool { @ledger.lots.size >= @most_lots }
+
+// Records are never dropped, so after some hours the world needs a fresh book. That waits until the
+// last rye and the last recall have been seen through.
+pub fn World.needs_new_book(self) -> Bool {
+  long_ago = @now - reading_time
+  is_case_over = match @case {
+    :quiet(_) => true
+    :unnoticed(_, _) => false
+    :reported(_, since) => not @has_inspector and since <= long_ago
+  }
+
+  @has_full_book()
+    and is_case_over
+    and @recalls.all(it => it.ended is some(end) and end <= long_ago)
 }
 
 // The same network and settings, with no flour and no history.
@@ -73,6 +86,7 @@ pub fn World.with_new_book(self) -> World {
     bins,
     post: @post,
     has_inspector: @has_inspector,
+    most_lots: @most_lots,
     rng: @rng,
   }
 }

@@ -58,14 +58,17 @@ test "whatever the trainee does, no gram is lost and every recall ends" (
   }
 }
 
+// Whether the book would be replaced now, if it held this many lots.
+fn is_due(world: World, most_lots: Size) -> Bool { World { ..world, most_lots }.needs_new_book() }
+
 test "a full book is only replaced between recalls, and the settings carry over" {
   var world = World(Layout.market_towns.network(), :every_4, 1)
   (world.post, world.bins[4].routine) = (:letter, :every_1)
   world.run_for(30 * second)
-  expect world.needs_new_book(most_lots: 100) and not world.needs_new_book(most_lots: 10_000)
+  expect is_due(world, 100) and not is_due(world, 10_000)
   for _ in 0..2 {
     world.run_for(20 * second)
-    expect not world.needs_new_book(most_lots: 100)
+    expect not is_due(world, 100)
   }
 
   var fresh = world.with_new_book()
@@ -81,7 +84,7 @@ test "a report that nobody acts on doesn't keep a full book open" {
   var world = World(Layout.market_towns.network(), :every_4, 1)
   world.has_inspector = false
   world.run_for(70 * second)
-  expect world.case is :reported(_, _) and world.needs_new_book(most_lots: 100)
+  expect world.case is :reported(_, _) and is_due(world, 100)
 }
 
 // The share of rye travels with the goods and never touches the ledger, so it's a second opinion.
@@ -108,9 +111,9 @@ test "a full book waits for an earlier recall that outlasts a later one" {
   (slow, quick) =
     (recalls.begin(edit world, 0), recalls.begin(edit world, world.deliveries.all.size - 1))
   while world.recalls[quick].ended is none { world.step() }
-  expect world.recalls[slow].ended is none and not world.needs_new_book(most_lots: 100)
+  expect world.recalls[slow].ended is none and not is_due(world, 100)
   world.run_for(60 * second)
-  expect world.needs_new_book(most_lots: 100) and not world.with_new_book().has_inspector
+  expect is_due(world, 100) and not world.with_new_book().has_inspector
 }
 
 test "a book is full at 100,000 lots" {
@@ -134,26 +137,26 @@ fn far_flung_chain() -> Network {
   chain
 }
 
-// Runs a world until its book is to be replaced, which has to be within five minutes of filling up.
-fn finish_season(edit world: World, most_lots: Size) {
-  while world.ledger.lots.size < most_lots { world.step() }
+// Makes the book full, and runs until it's to be replaced, which has to be within five minutes.
+fn finish_season(edit world: World) {
+  world.most_lots = world.ledger.lots.size
   deadline = world.now + 300 * second
-  while not world.needs_new_book(most_lots: most_lots) and world.now < deadline { world.step() }
-  expect world.needs_new_book(most_lots: most_lots)
+  while not world.needs_new_book() and world.now < deadline { world.step() }
+  expect world.needs_new_book()
 }
 
 test "a book that fills while the lab is testing a sack waits for that sack's recall" {
   var world = World(Layout.market_towns.network(), :every_6, 1)
   world.run_for(45 * second)
   expect world.case is :unnoticed(_, _)
-  finish_season(edit world, world.ledger.lots.size)
+  finish_season(edit world)
   expect world.recalls.size == 1
 }
 
 test "a book that fills during a recall leaves time to read how it ended" {
   var world = World(Layout.market_towns.network(), :every_6, 1)
   world.run_for(65 * second)
-  finish_season(edit world, world.ledger.lots.size)
+  finish_season(edit world)
   expect world.recalls[0].ended is some(end) and world.now - end >= 10 * second
 }
 
@@ -162,7 +165,7 @@ test "a season ends even if each recall outlasts the wait for the next" {
   world.post = :letter
   world.run_for(270 * second)
   expect world.recalls.count(recall => recall.ended is none) == 2
-  finish_season(edit world, world.ledger.lots.size)
+  finish_season(edit world)
 }
 
 test "whenever a book fills, its season ends soon, and all its news has had time to be read" (
@@ -184,7 +187,7 @@ test "whenever a book fills, its season ends soon, and all its news has had time
   (world.post, world.has_inspector) = (post, has_inspector)
   world.run_for((30 + Int(fills_after)) * second)
   for move in meddlings { meddle(edit world, move) }
-  finish_season(edit world, world.ledger.lots.size)
+  finish_season(edit world)
 
   long_ago = world.now - 10 * second
   expect world.recalls.all(recall => recall.ended is some(end) and end <= long_ago)
