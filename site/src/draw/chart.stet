@@ -105,8 +105,7 @@ fn draw_band(edit pen: Pen, scene: Scene, page: Sheet, id: BusinessId, y: F32) {
 
 // Sales drip from under their shop's band.
 fn draw_sales(edit pen: Pen, scene: Scene, page: Sheet) {
-  (first, end) = page.candidates(scene.world.sales, sale => sale.at)
-  for sale in scene.world.sales[first..end] {
+  for sale in page.sales(scene.world) {
     y = page.lanes.get(sale.shop) else continue
     color = special_color(scene, sale.goods) else continue
     pen.dot(vec2(page.x(sale.at), y + page.lane_height * 0.48), 1.7, color)
@@ -114,8 +113,7 @@ fn draw_sales(edit pen: Pen, scene: Scene, page: Sheet) {
 }
 
 fn draw_returns(edit pen: Pen, scene: Scene, page: Sheet) {
-  (first, end) = page.candidates(scene.world.returns.all, leg => leg.trip.sent)
-  for leg in scene.world.returns.all[first..end] {
+  for leg in page.returns(scene.world) {
     (trip, color) = (leg.trip, special_color(scene, leg.goods) else suspect)
     thread = page.thread(trip.road.to, trip.sent, trip.road.from, trip.due) else continue
     dots = ((thread.to - thread.from).length() / 5).to_int_clamped(1, 200)
@@ -126,9 +124,8 @@ fn draw_returns(edit pen: Pen, scene: Scene, page: Sheet) {
 }
 
 fn draw_notices(edit pen: Pen, scene: Scene, page: Sheet) {
-  for letter in scene.world.notices.all {
+  for letter in page.notices(scene.world) {
     trip = letter.trip
-    if page.x(trip.due) < left_margin or page.x(trip.sent) > page.window.x { continue }
     thread = page.thread(trip.road.from, trip.sent, trip.road.to, trip.due) else continue
     color = if letter.recall == scene.focus { notice } else { notice * 0.35 }
     pen.thread(thread.from, thread.to, 1.8, color)

@@ -2,8 +2,10 @@
 // places are in CSS pixels.
 import shading { Vec2, smoothstep, vec2 }
 import ../rules/ledger { BusinessId }
+import ../town/bin { Bin }
 import ../town/clock { Tick, second }
-import ../town/goods { Delivery, DeliveryId }
+import ../town/goods { Delivery, DeliveryId, Sale }
+import ../town/recalls { Notice, Return }
 import ../town/world { World }
 import ./geometry
 
@@ -15,9 +17,6 @@ const gap_between_kinds: F32 = 1.1
 // How near a thread a tap has to be.
 const reach: F32 = 12
 
-// Something that set out this long before the sheet's left edge isn't looked for.
-const longest_journey = 60 * second
-
 // `until` is the time in seconds at the right end. `lanes` has the y of each business that shows.
 pub data Sheet {
   window: Vec2 = vec2(800, 300),
@@ -26,14 +25,14 @@ pub data Sheet {
   lane_height: F32 = 10,
 }
 
-// A business that has closed keeps its lane for as long as one of its deliveries shows.
+// A business that has closed has a lane just while one of its records shows.
 pub fn Sheet.of(world: World, window: Vec2, until: F32) -> Sheet {
   var sheet = Sheet { window, until }
-  ends = Set.of(sheet.deliveries(world).flat_map(id => ends_of(world.deliveries.all[id])))
+  (span, ends) = (sheet.span(), sheet.ends_of_threads(world))
   businesses = world.network.businesses
   shown = List
     .filled_by(businesses.size, id => id)
-    .filter(id => businesses[id].is_open or ends.has(id))
+    .filter(id => businesses[id].is_open or ends.has(id) or has_band(world.bins[id], span))
     .sorted_by(id => (Int(businesses[id].kind), businesses[id].at.y.to_int_clamped()))
 
   rows = F32(shown.size) + 3 * gap_between_kinds + 0.4
@@ -46,8 +45,17 @@ pub fn Sheet.of(world: World, window: Vec2, until: F32) -> Sheet {
   sheet
 }
 
-fn ends_of(delivery: Delivery) -> List<BusinessId> {
-  [delivery.trip.road.from, delivery.trip.road.to]
+fn Sheet.ends_of_threads(self, world: World) -> Set<BusinessId> {
+  trips = @deliveries(world).map(id => world.deliveries.all[id].trip)
+    + @notices(world).map(notice => notice.trip)
+    + @returns(world).map(leg => leg.trip)
+  Set.of(trips.flat_map(trip => [trip.road.from, trip.road.to]))
+}
+
+fn has_band(bin: Bin, span: Span) -> Bool {
+  bin.levels.first() is some(first)
+    and bin.levels.last() is some(last)
+    and span.meets(first.since, last.since)
 }
 
 pub fn Sheet.pixels_per_second(self) -> F32 { max((@window.x - left_margin) / 66, 7) }
@@ -70,21 +78,45 @@ pub fn Sheet.marks(self) -> List<Tick> {
   List.filled_by(max(last - first + 1, 0), k => (first + k) * spacing)
 }
 
-// The positions of the items that could show, in a list that's in order of time.
-pub fn Sheet.candidates<T>(self, items: [T], time_of: fn(T) -> Tick) -> (Size, Size) {
-  (from, to) = (@tick_at(left_margin) - longest_journey, @tick_at(@window.x))
-  (
-    items.partition_point(item => time_of(item) < from),
-    items.partition_point(item => time_of(item) <= to),
-  )
+// ## The records that show
+
+// The time from the left margin to the right edge.
+data Span { first: Tick, last: Tick }
+
+fn Sheet.span(self) -> Span {
+  Span { first: @tick_at(left_margin), last: @tick_at(@window.x) }
 }
 
+fn Span.meets(self, from: Tick, to: Tick) -> Bool { from <= @last and @first <= to }
+
+// A delivery can wait in a yard for any time, so even the oldest may still show.
 pub fn Sheet.deliveries(self, world: World) -> List<DeliveryId> {
-  (first, end) = @candidates(world.deliveries.all, delivery => delivery.trip.sent)
-  List
-    .filled_by(end - first, k => DeliveryId(first + k))
-    .filter(id => @x(end_of(world.deliveries.all[id], world.now)) > left_margin)
+  span = @span()
+  var shown = List<DeliveryId>()
+  for id, delivery in world.deliveries.all {
+    if span.meets(delivery.trip.sent, end_of(delivery, world.now)) { shown.push(id) }
+  }
+
+  shown
 }
+
+pub fn Sheet.notices(self, world: World) -> List<Notice> {
+  span = @span()
+  world.notices.all.filter(notice => span.meets(notice.trip.sent, notice.trip.due))
+}
+
+pub fn Sheet.returns(self, world: World) -> List<Return> {
+  span = @span()
+  world.returns.all.filter(leg => span.meets(leg.trip.sent, leg.trip.due))
+}
+
+pub fn Sheet.sales(self, world: World) -> [Sale] {
+  span = @span()
+  first = world.sales.partition_point(sale => sale.at < span.first)
+  world.sales[first..world.sales.partition_point(sale => sale.at <= span.last)]
+}
+
+// ## Threads
 
 // A delivery's thread ends where it's tipped, so it stretches while the delivery waits in a yard.
 fn end_of(delivery: Delivery, now: Tick) -> Tick {

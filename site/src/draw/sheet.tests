@@ -2,7 +2,6 @@
 import ../town/bin { Routine }
 import ../town/layouts { Layout }
 import ../town/meddling { Meddling, meddle }
-import ../town/recalls
 
 const desktop = vec2(990, 270)
 
@@ -16,7 +15,7 @@ test "the chart still has its deliveries and its times after running all night" 
   var world = World { ..valley_of(:three_chains, :every_6), now: 14 * 3600 * second }
   world.run_for(60 * second)
   expect sheet_now(world).deliveries(world).size == world.deliveries.all.size > 100
-  expect sheet_now(world).marks().size == 6
+  expect sheet_now(world).marks().size == 7
 }
 
 test "a sack that has waited for minutes in a yard keeps its thread" {
@@ -51,6 +50,15 @@ fn audit(sheet: Sheet, world: World) {
       expect shown.has(id) and sheet.thread_of(world, id) is not none
     }
   }
+
+  (notices, returns, sales) = (sheet.notices(world), sheet.returns(world), sheet.sales(world))
+  expect world.notices.all.all(
+    it => notices.has(it) or not is_between_margins(sheet, it.trip.sent, it.trip.due)
+  )
+  expect world.returns.all.all(
+    it => returns.has(it) or not is_between_margins(sheet, it.trip.sent, it.trip.due)
+  )
+  expect world.sales.all(it => sales.has(it) or not is_between_margins(sheet, it.at, it.at))
 
   for trip in world.notices.all.map(it => it.trip) + world.returns.all.map(it => it.trip) {
     if is_between_margins(sheet, trip.sent, trip.due) {

@@ -6,7 +6,7 @@ pub const second: Tick = 20
 
 pub fn seconds(time: Tick) -> F32 { F32(time) / F32(second) }
 
-pub fn ticks(time: F32) -> Tick { (time * F32(second)).to_int_clamped(0, 1_000_000) }
+pub fn ticks(time: F32) -> Tick { max((time * F32(second)).to_int_clamped(), 0) }
 
 // The time of day, on which a second of ours is a minute. Work starts before dawn.
 pub fn time_of_day(time: Tick) -> Text {
