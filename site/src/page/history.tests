@@ -46,6 +46,24 @@ test "the inspector's next recall leaves the focus on one that's being looked ba
   expect tab.count(css("tbody tr")) == 2
 }
 
+fn look_back_at_first_recall(tab: BrowserTab) {
+  tab.click("Compare recalls")
+  tab.click("02:54")
+  wait(500ms)
+}
+
+test "on a phone, looking back at a recall starts from its delivery" with test_tabs {
+  set_time_limit(480s)
+  tab = looking.open_paused(390, 800)
+  var world = looking.opening_world()
+  tab.click("Recall that sack")
+  tab.click("Fast forward")
+  looking.play(tab, edit world, 15, speed: 3)
+  look_back_at_first_recall(tab)
+  expect tab.has_text(css(".delivery"), "at 02:36")
+  expect tab.texts(css(".time")).first() == "02:40"
+}
+
 test "the table has its headings at any width where it has columns" with test_tabs {
   tab = open_tab("/")
   tab.click("Recall that sack")
