@@ -1,3 +1,4 @@
+import shading { vec2 }
 import test_tabs { BrowserTab, becomes_true, css, open_blank_tab, open_tab, wait }
 import ../looking
 import ../rules/lineage { LotId }
@@ -62,6 +63,29 @@ test "on a phone, looking back at a recall starts from its delivery" with test_t
   look_back_at_first_recall(tab)
   expect tab.has_text(css(".delivery"), "at 02:36")
   expect tab.texts(css(".time")).first() == "02:40"
+}
+
+// The sack is found from the chart's own labels, and has to answer to the pointer there.
+test "at any width, and however long ago, looking back shows the recalled sack" with test_tabs {
+  set_time_limit(480s)
+  tab = looking.open_paused()
+  var world = looking.opening_world()
+  sack = world.deliveries.all[world.case.reported_sack() else panic("there's no report")].trip
+  tab.click("Recall that sack")
+  tab.click("Fast forward")
+  for seconds in [1, 8, 10] {
+    looking.play(tab, edit world, seconds, speed: 3)
+    for width in [360, 560, 770, 1280, 1900] {
+      tab.resize(width, 720)
+      wait(200ms)
+      look_back_at_first_recall(tab)
+      expect tab.is_visible(css(".time", text: "02:40"))
+      (label, page) = (tab.bounding_box(css(".time", text: "02:40")), looking.sheet_of(tab, world))
+      x = F32(label.x + label.width / 2.0) + page.x(sack.sent) - page.x(40 * second)
+      looking.point(tab, "#chart", vec2(x, page.lanes[sack.road.from]))
+      expect tab.texts(css(".pointed p")) == ["25 kg from Barley Farm to Elm Mill at 02:36"]
+    }
+  }
 }
 
 test "the table has its headings at any width where it has columns" with test_tabs {
