@@ -66,6 +66,11 @@ pub fn Sheet.x(self, tick: Tick) -> F32 {
   @right() + (clock.seconds(tick) - @until) * @pixels_per_second()
 }
 
+// What `until` would have to be for a tick to be at this x.
+pub fn Sheet.until_with(self, tick: Tick, at: F32) -> F32 {
+  clock.seconds(tick) + (@right() - at) / @pixels_per_second()
+}
+
 // The tick at an x, or the very first if that's before the world began.
 pub fn Sheet.tick_at(self, x: F32) -> Tick {
   clock.ticks(@until + (x - @right()) / @pixels_per_second())

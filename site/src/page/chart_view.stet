@@ -3,8 +3,9 @@ import browser
 import shading { Vec2 }
 import extra/gestures
 import ../draw/chart
-import ../draw/sheet { Sheet }
+import ../draw/sheet { Sheet, left_margin }
 import ../town/clock
+import ../town/recalls { RecallId }
 import ./pointed { PointedCard }
 import ./screen
 import ./valley
@@ -18,6 +19,13 @@ fn scroll(pixels: F64) {
   until = max(@page.until + F32(pixels) / @page.pixels_per_second(), 20)
   valley.hold_chart(until)
   @page.until = min(until, valley.time())
+}
+
+// Takes the chart back to an earlier recall, from its delivery on.
+pub fn look_back(id: RecallId) {
+  valley.focus_on(id)
+  sent = valley.world.deliveries.all[valley.world.recalls[id].delivery].trip.sent
+  valley.hold_chart(@page.until_with(sent, at: left_margin + 30))
 }
 
 fn move(event: PointerEvent) {

@@ -6,6 +6,7 @@ import widgets/dialog
 import ../town/bin { Routine }
 import ../town/clock
 import ../town/recalls { Post, Recall, RecallId }
+import ./chart_view
 import ./valley
 import ./words
 
@@ -59,7 +60,7 @@ pub view History() {
       </p>
       <Recalls
         on.pick={
-          valley.look_back(value)
+          chart_view.look_back(value)
           @is_open = false
         }
       />

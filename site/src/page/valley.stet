@@ -37,6 +37,8 @@ pub fn toggle_speed() { @is_fast = not @is_fast }
 // The recall that's being looked into.
 pub var focus: RecallId? = none
 
+pub fn focus_on(id: RecallId) { @focus = id }
+
 var pointed: DeliveryId? = none
 
 pub live preview = @pointed.map(id => Preview.of(@world, id))
@@ -50,13 +52,6 @@ pub var held_at: F32? = none
 
 pub fn hold_chart(until: F32?) {
   @held_at = if until is some(then) and then < time() { then } else { none }
-}
-
-// Takes the chart back to an earlier recall, from its delivery on.
-pub fn look_back(id: RecallId) {
-  @focus = id
-  sent = @world.deliveries.all[@world.recalls[id].delivery].trip.sent
-  hold_chart(clock.seconds(sent) + 58)
 }
 
 // ## Settings
