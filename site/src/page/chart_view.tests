@@ -27,6 +27,15 @@ test "pointing at a past delivery previews its recall, and a tap recalls it" {
   expect chart_hue(tab, thread.to + vec2(20, 0)) == :amber
 }
 
+test "a right click on a thread recalls nothing" {
+  set_time_limit(480s)
+  tab = open_paused()
+  tab.right_click(css("#chart"))
+  expect tab.texts(css(".recall h2")) == ["No recall yet"]
+  tab.click(css("#chart"))
+  expect tab.texts(css(".recall h2")) == ["Recalling: 1 business told"]
+}
+
 test "dragging the chart goes back in time" {
   set_time_limit(480s)
   tab = open_paused()
