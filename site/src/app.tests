@@ -8,6 +8,7 @@ import ./draw/vans
 import ./looking {
   chart_hue, sheet_of, play, scene_of, draw_frame, map_hue, open_paused, opening_world,
 }
+import ./page/tools { Tool }
 import ./town/land
 import ./town/network { Road }
 
@@ -159,6 +160,20 @@ test "the key has a line for each color that means something, and says what blue
   }
 
   expect tab.has_text(css(".key li:has(i.preview)"), "Pointing at a delivery turns blue")
+}
+
+test "a right click on any picture changes nothing, whichever tool is in hand" {
+  set_time_limit(480s)
+  tab = open_paused()
+  expect tab.count(css("canvas")) == 2
+  for tool in Tool.all {
+    tab.click(tool.title)
+    for picture in ["#map", "#chart"] {
+      before = tab.texts(css(".name, aside"))
+      tab.right_click(css(picture))
+      expect tab.texts(css(".name, aside")) == before and tab.count(css(".toast")) == 0
+    }
+  }
 }
 
 test "random presses never break the page" {
