@@ -69,7 +69,7 @@ pub view ChartView() {
       aria-label="A chart of past deliveries, with a lane for each business"
       class.pointing={valley.preview is not none}
       on.mount={@surface = element}
-      on.pointerdown={@pointers.press(event)}
+      on.pointerdown={if event.button == 0 { @pointers.press(event) }}
       on.pointermove={move(event)}
       on.pointerup={lift(event)}
       on.pointercancel={@pointers.cancel(event)}
