@@ -73,6 +73,24 @@ test "inspecting chooses a bin, recalls a van's load, and moves a business" {
   expect (F32(moved) - (map_pixel(tab, mill + vec2(0, 15)) - map_pixel(tab, mill)).y).abs() < 1
 }
 
+// Rests the pointer on a van, and then takes up a tool by the keyboard.
+fn point_at_van_then_take(tool: Tool) -> BrowserTab {
+  (tab, world) = (open_paused(), opening_world())
+  scene = scene_of(world)
+  van = world.deliveries.under_way().first_where(it => 0.4 < scene.progress(it.trip) < 0.6)
+    else panic("no van is halfway")
+  point(tab, "#map", map_pixel(tab, vans.place_of(scene, van) + vans.load_offset))
+  expect tab.has_text(css(".pointed"), "Tap to recall it")
+  tab.press_in(tool.title, "enter")
+  wait(200ms)
+  tab
+}
+
+test "a van's card goes when Remove is taken up" {
+  set_time_limit(480s)
+  expect not point_at_van_then_take(:remove).is_visible(css(".pointed"))
+}
+
 // Builds shops among the market towns until 28 businesses are open, and leaves `open_land` free.
 fn open_full() -> BrowserTab {
   tab = open_paused()
