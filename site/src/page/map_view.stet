@@ -27,9 +27,7 @@ task paint {
   fixed = gpu.Buffer.of(scenery.shapes(valley.network))
   loop {
     @lens.window = screen.fit(canvas)
-    if @hover is some(at) and tools.tool == :inspect {
-      valley.point_at(targets.van_at(valley.scene_of(valley.world), @lens.to_map(at)))
-    }
+    if @hover is some(at) { valley.point_at(tools.van_to_recall(@lens.to_map(at))) }
 
     scene = valley.scene_of(valley.world)
     map.draw(canvas, @lens, fixed, map.figures(scene, marks()), scene.time)

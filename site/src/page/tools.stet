@@ -4,6 +4,7 @@ import shading { Vec2 }
 import widgets/toasts
 import ../draw/targets { Mark }
 import ../rules/ledger { BusinessId }
+import ../town/goods { DeliveryId }
 import ../town/network { Kind, Refusal }
 import ./valley { Drag }
 
@@ -55,11 +56,15 @@ pub fn tap(at: Vec2) {
     valley.choose(if valley.network.businesses[id].has_bin() { id } else { none })
   } else if @tool.builds is some(kind) {
     valley.build(kind, at) catch refusal { warn(refusal) }
-  } else if @tool == :inspect and targets.van_at(valley.scene_of(valley.world), at) is some(van) {
+  } else if van_to_recall(at) is some(van) {
     valley.recall(van)
   } else {
     valley.choose(none)
   }
+}
+
+pub fn van_to_recall(at: Vec2) -> DeliveryId? {
+  if @tool == :inspect { targets.van_at(valley.scene_of(valley.world), at) } else { none }
 }
 
 fn remove_at(at: Vec2) {
