@@ -91,13 +91,16 @@ test "a van's card goes when Remove is taken up" {
   expect not point_at_van_then_take(:remove).is_visible(css(".pointed"))
 }
 
-test "the card offers a recall just when a tap would begin one" (tool: Tool) {
+test "the card offers a recall just when a tap would begin one" {
   set_time_limit(480s)
-  tab = point_at_van_then_take(tool)
-  is_offered = tab.is_visible(css(".pointed"))
-  tab.pointer_down()
-  tab.pointer_up()
-  expect tab.has_text(css(".recall h2"), "Recalling") == is_offered
+  for tool in Tool.all {
+    tab = point_at_van_then_take(tool)
+    is_offered = tab.is_visible(css(".pointed"))
+    tab.pointer_down()
+    tab.pointer_up()
+    expect tab.has_text(css(".recall h2"), "Recalling") == is_offered
+    tab.close()
+  }
 }
 
 // Builds shops among the market towns until 28 businesses are open, and leaves `open_land` free.
