@@ -233,6 +233,42 @@ test "a row stays as it is once its recall is over" with test_tabs {
   expect read_row(tab) == row
 }
 
+// ## Sorting
+
+// Three recalls of different sizes: two in the first hours, and one after midnight.
+fn open_table_after_midnight() -> BrowserTab {
+  tab = open_fresh()
+  tab.click("Play")
+  for (post, routine, pause) in [
+    ("Courier", Routine.topped_up, 20s),
+    ("Letter", Routine.every_1, 410s),
+  ] {
+    tab.click(post)
+    tab.click("Recall that sack")
+    set_bins(tab, "all bins", routine)
+    wait(pause)
+  }
+
+  tab.click("Recall that sack")
+  wait(10s)
+  tab.click("Pause")
+  tab.click("Compare recalls")
+  tab
+}
+
+fn column_of(tab: BrowserTab, position: Int) -> List<Text> {
+  tab.texts(css("tbody td:nth-child({position})"))
+}
+
+test "sorting by Began puts a recall after midnight last" with test_tabs {
+  set_time_limit(480s)
+  tab = open_table_after_midnight()
+  began = column_of(tab, 1)
+  expect began.size == 3 and began[2].starts_with("00:")
+  tab.click("Began")
+  expect column_of(tab, 1) == began
+}
+
 // ## Every row, against an onlooker's notes
 
 // The onlooker sees a tipping as a new lot in a bin. `at_start` has, for each recall, the setting
