@@ -269,6 +269,29 @@ test "sorting by Began puts a recall after midnight last" with test_tabs {
   expect column_of(tab, 1) == began
 }
 
+// Minutes since work began, for a time of day, or the number that a figure starts with.
+fn value_of(cell: Str) -> F64 {
+  (first, rest) = cell.replace(",", "").cut(if cell.has(':') { ':' } else { ' ' })
+  number = first.to_float() else panic("no number")
+  minutes = rest?.to_float() else return number
+  (if number < 2.0 { number + 22.0 } else { number - 2.0 }) * 60.0 + minutes
+}
+
+test "each column of times or figures sorts by its values, in both directions" with test_tabs {
+  set_time_limit(480s)
+  tab = open_table_after_midnight()
+  for k, heading in tab.texts(css("thead th")) {
+    values = column_of(tab, k + 1)
+    if not values.all(cell => cell[0].is_digit()) { continue }
+    rising = values.map(value_of).sorted()
+    expect values.size == 3 and rising[0] < rising[2]
+    for expected in [rising, rising.reversed()] {
+      tab.click(heading)
+      expect column_of(tab, k + 1).map(value_of) == expected
+    }
+  }
+}
+
 // ## Every row, against an onlooker's notes
 
 // The onlooker sees a tipping as a new lot in a bin. `at_start` has, for each recall, the setting
