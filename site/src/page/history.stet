@@ -4,15 +4,16 @@ import icons { Icon }
 import extra/data_table { column }
 import widgets/dialog
 import ../town/bin { Routine }
-import ../town/clock
+import ../town/clock { Tick }
 import ../town/recalls { Post, Recall, RecallId }
 import ./chart_view
 import ./valley
 import ./words
 
+// The table sorts by these fields, so a time or a weight is only put in words when it's drawn.
 data Row {
   id: Int,
-  began: Text,
+  began: Tick,
   emptied: Text,
   post: Text,
   told: Int,
@@ -26,7 +27,7 @@ Row is fields.Fields
 fn row_of(id: RecallId, recall: Recall) -> Row {
   Row {
     id,
-    began: clock.time_of_day(recall.began),
+    began: recall.began,
     emptied: bins_emptied(recall),
     post: Post.all.filter(post => recall.sent_by.has(post)).map(post => post.title).join(", "),
     told: recall.heard.size,
@@ -90,7 +91,9 @@ view Recalls(on.pick: RecallId) {
   >
     view cell(row, field) {
       match field {
-        "began" => <button class="link" on.click={on.pick(row.id)}>{row.began}</button>
+        "began" => <button class="link" on.click={on.pick(row.id)}>
+          {clock.time_of_day(row.began)}
+        </button>
         "flagged" => "{words.kilograms(row.flagged)}"
         "returned" => "{words.kilograms(row.returned)}"
         "sold" => "{words.kilograms(row.sold)}"
