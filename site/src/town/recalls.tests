@@ -86,3 +86,14 @@ test "a sack that arrives just behind its notice isn't tipped, even into an empt
   expect trip.due - packing_time < valley.recalls[id].heard[trip.road.to].at < trip.due
   expect valley.bins[trip.road.to].levels.is_empty() and valley.bins[trip.road.to].yard == [0]
 }
+
+test "a removed mill throws out a recalled sack, and sends no van back" {
+  var valley = World(Layout.three_chains.network(), :every_4, 1)
+  valley.post = :phone
+  valley.step()
+  id = begin(edit valley, 0)
+  valley.network.close(valley.deliveries.all[0].trip.road.to)
+  valley.run_for(10 * second)
+  expect valley.recalls[id].ended is not none and valley.returns.all.is_empty()
+  expect valley.recalls[id].tally.at(:thrown_out) == valley.deliveries.all[0].goods.grams
+}
