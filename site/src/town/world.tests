@@ -217,6 +217,14 @@ fn watch_step(edit world: World) {
     expect world.is_open(id) or (bin.contents() is none and bin.yard.is_empty())
   }
 
+  // Whatever a removed business has, or has just been brought, is thrown out.
+  for (it, place) in stock {
+    now = world.ledger.lots[it.lot].place
+    if place is :at(id) | :on_road(id) and not world.is_open(id) {
+      expect now is :thrown_out | :on_road(_)
+    }
+  }
+
   // An open business throws out only the heel of a bin, however suspect the rest is.
   for (it, place) in stock {
     if world.ledger.lots[it.lot].place == :thrown_out and place is :at(id) | :on_road(id) {
