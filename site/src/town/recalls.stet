@@ -201,11 +201,11 @@ fn suspect_roads(world: World, id: RecallId) -> Map<Road, Int> {
 
 // ## Goods coming back
 
-// A business packs one held lot at a time: first its bin, and then what's in its yard.
+// An open business packs one held lot at a time: first its bin, and then what's in its yard.
 fn send_back_one(edit world: World, business: BusinessId) {
   claim is_kept(old world, world) and sends_nothing(old world, world)
 
-  if world.now < world.bins[business].next_return { return }
+  if not world.is_open(business) or world.now < world.bins[business].next_return { return }
   held = take_held_goods(edit world, business) else return
   root = world.ledger.held_under(held.lot)
   id = world.recalls.find_where(recall => recall.root == root) else panic("a hold has a recall")
