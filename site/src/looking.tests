@@ -7,9 +7,10 @@ import ./draw/scene { Scene }
 import ./draw/sheet { Sheet }
 import ./page/valley
 import ./town/clock
+import ./town/game { Game }
 import ./town/world { World }
 
-pub fn opening_world() -> World { valley.opening(:market_towns) }
+pub fn opening_world() -> World { Game(:market_towns, valley.first_routine).world }
 
 pub fn scene_of(world: World) -> Scene { Scene { world, time: clock.seconds(world.now) } }
 

@@ -24,7 +24,7 @@ fn scroll(pixels: F64) {
 // Takes the chart back to an earlier recall, from its delivery on.
 pub fn look_back(id: RecallId) {
   valley.focus_on(id)
-  sent = valley.world.deliveries.all[valley.world.recalls[id].delivery].trip.sent
+  sent = valley.game.world.deliveries.all[valley.game.world.recalls[id].delivery].trip.sent
   valley.hold_chart(@page.until_with(sent, at: left_margin + 30))
 }
 
@@ -38,7 +38,8 @@ fn move(event: PointerEvent) {
 }
 
 fn lift(event: PointerEvent) {
-  if @pointers.lift(event) and @page.delivery_at(valley.world, screen.place_of(event)) is some(id) {
+  if @pointers.lift(event)
+      and @page.delivery_at(valley.game.world, screen.place_of(event)) is some(id) {
     valley.recall(id)
   }
 }
@@ -52,11 +53,11 @@ task paint {
   run while screen.has_gpu == true and @surface is some(canvas)
 
   loop {
-    @page = Sheet.of(valley.world, screen.fit(canvas), valley.held_at else valley.time())
+    @page = Sheet.of(valley.game.world, screen.fit(canvas), valley.held_at else valley.time())
 
     // The chart moves under a pointer that's still, so this is asked at each frame.
-    if @hover is some(at) { valley.point_at(@page.delivery_at(valley.world, at)) }
-    chart.draw(canvas, @page, chart.figures(valley.scene_of(valley.world), @page))
+    if @hover is some(at) { valley.point_at(@page.delivery_at(valley.game.world, at)) }
+    chart.draw(canvas, @page, chart.figures(valley.scene_of(valley.game.world), @page))
     _ = await Window.next_frame()
   }
 }

@@ -71,7 +71,8 @@ pub view History() {
 }
 
 view Recalls(on.pick: RecallId) {
-  live rows = List.filled_by(valley.world.recalls.size, id => row_of(id, valley.world.recalls[id]))
+  live rows =
+    List.filled_by(valley.game.world.recalls.size, id => row_of(id, valley.game.world.recalls[id]))
   live columns = [
     column("began", "Began", width: 84),
     column("emptied", "Bins emptied", width: 196, cell_class: "wrap"),

@@ -29,7 +29,7 @@ task paint {
     @lens.window = screen.fit(canvas)
     if @hover is some(at) { valley.point_at(tools.van_to_recall(@lens.to_map(at))) }
 
-    scene = valley.scene_of(valley.world)
+    scene = valley.scene_of(valley.game.world)
     map.draw(canvas, @lens, fixed, map.figures(scene, marks()), scene.time)
     _ = await Window.next_frame()
   }

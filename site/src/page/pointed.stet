@@ -18,8 +18,8 @@ pub view PointedCard(at: Vec2, window: Vec2) {
     style.top="{top}px"
     style.width="{card_width}px"
   >
-    <p>{words.describe(valley.world, preview.delivery)}</p>
-    if recalls.find(valley.world, preview.delivery) is none {
+    <p>{words.describe(valley.game.world, preview.delivery)}</p>
+    if recalls.find(valley.game.world, preview.delivery) is none {
       <strong>"Tap to recall it, and flag {words.kilograms(preview.grams)}"</strong>
     } else {
       <strong>"Already recalled"</strong>

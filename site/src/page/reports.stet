@@ -7,12 +7,12 @@ import ./valley
 import ./words { kilograms }
 
 pub view LabReport() {
-  live reported = valley.world.case.reported_sack()
+  live reported = valley.game.world.case.reported_sack()
 
   <section class="lab" class.urgent={@reported is not none} aria-live="polite">
     if @reported is some(sack) {
       <h2><Icon name={icons.flask_conical}/>"Rye, labeled as wheat"</h2>
-      <p>"The lab has traced it to one sack: {words.describe(valley.world, sack)}."</p>
+      <p>"The lab has traced it to one sack: {words.describe(valley.game.world, sack)}."</p>
       <button class="primary" on.click={valley.recall(sack)}>"Recall that sack"</button>
     } else {
       <h2><Icon name={icons.flask_conical}/>"No news from the lab"</h2>
@@ -24,12 +24,12 @@ pub view LabReport() {
 }
 
 pub view RecallReport() {
-  live recall = valley.focus.map(id => valley.world.recalls[id])
+  live recall = valley.focus.map(id => valley.game.world.recalls[id])
 
   <section class="recall">
     if @recall is some(shown) {
       <h2><Icon name={icons.mail_warning}/>{heading(shown)}</h2>
-      <p class="delivery">{words.describe(valley.world, shown.delivery)}</p>
+      <p class="delivery">{words.describe(valley.game.world, shown.delivery)}</p>
       <p class="flagged">
         <strong>{kilograms(shown.tally.total())}</strong>
         " flagged, {times_its_weight(shown)} times its weight"
@@ -66,7 +66,7 @@ fn heading(recall: Recall) -> Text {
 }
 
 fn times_its_weight(recall: Recall) -> Text {
-  weight = valley.world.deliveries.all[recall.delivery].goods.grams
+  weight = valley.game.world.deliveries.all[recall.delivery].goods.grams
   (F64(recall.tally.total()) / F64(weight)).to_fixed(1)
 }
 
@@ -90,13 +90,13 @@ view Breakdown(tally: Tally) {
 // done once a second, and at each harvest.
 pub view Balance() {
   var whole = Tally()
-  live harvested = valley.world.ledger.harvested
-  live seconds = valley.world.now / second
+  live harvested = valley.game.world.ledger.harvested
+  live seconds = valley.game.world.now / second
 
   task add_up {
     restart on @harvested, @seconds
 
-    @whole = Tally.of_everything(valley.world.ledger)
+    @whole = Tally.of_everything(valley.game.world.ledger)
   }
 
   <section class="balance">

@@ -16,7 +16,7 @@ pub view Settings() {
         for post in Post.all {
           <button
             class="small"
-            aria-pressed={valley.world.post == post}
+            aria-pressed={valley.game.world.post == post}
             on.click={valley.set_post(post)}
           >
             {post.title}
@@ -37,7 +37,7 @@ pub view Settings() {
       <input
         type="checkbox"
         role="switch"
-        checked={valley.world.has_inspector}
+        checked={valley.game.world.has_inspector}
         on.change={valley.set_inspector(checked)}
       />
       <span>"An inspector acts if you don't"</span>
@@ -48,7 +48,7 @@ pub view Settings() {
 view Emptying() {
   live routine = valley.chosen_routine
   live title = words.routine(@routine)
-  live lately = words.kilograms(valley.world.sold_since(valley.world.now - 60 * second))
+  live lately = words.kilograms(valley.game.world.sold_since(valley.game.world.now - 60 * second))
 
   <div class="line">
     "Empty"

@@ -64,7 +64,7 @@ pub fn tap(at: Vec2) {
 }
 
 pub fn van_to_recall(at: Vec2) -> DeliveryId? {
-  if @tool == :inspect { targets.van_at(valley.scene_of(valley.world), at) } else { none }
+  if @tool == :inspect { targets.van_at(valley.scene_of(valley.game.world), at) } else { none }
 }
 
 fn remove_at(at: Vec2) {

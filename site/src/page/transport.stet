@@ -4,11 +4,11 @@ import ../town/clock
 import ./valley
 
 pub view Transport() {
-  live time = clock.time_of_day(valley.world.now)
+  live time = clock.time_of_day(valley.game.world.now)
   live label = if valley.is_paused { "Play" } else { "Pause" }
 
   <div class="row transport">
-    <span class="number" role="timer" data-tick={valley.world.now}>{@time}</span>
+    <span class="number" role="timer" data-tick={valley.game.world.now}>{@time}</span>
     <button
       class="icon ghost"
       aria-label={@label}

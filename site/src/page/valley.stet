@@ -5,6 +5,7 @@ import ../draw/scene { Scene }
 import ../rules/ledger { BusinessId }
 import ../town/bin { Routine }
 import ../town/clock { second }
+import ../town/game { Game }
 import ../town/goods { DeliveryId }
 import ../town/layouts { Layout }
 import ../town/network { Kind, Road }
@@ -13,18 +14,11 @@ import ../town/recalls { Post, RecallId }
 import ../town/world { World }
 import ./book { Book }
 
-const first_routine = Routine.every_6
+pub const first_routine = Routine.every_6
 
-// A world opens with some history behind it, so that there are deliveries to recall.
-pub fn opening(layout: Layout, routine: Routine = first_routine) -> World {
-  var opened = World(layout.network(), routine, 7)
-  opened.run_for(54 * second)
-  opened
-}
+pub var game = Game(:market_towns, first_routine, most_lots: Book.most_lots())
 
-pub var world = World { ..opening(:market_towns), most_lots: Book.most_lots() }
-
-pub live network = @world.network
+pub live network = @game.world.network
 
 pub var is_paused = Window.matches_media("(prefers-reduced-motion: reduce)")
 
@@ -41,11 +35,11 @@ pub fn focus_on(id: RecallId) { @focus = id }
 
 var pointed: DeliveryId? = none
 
-pub live preview = @pointed.map(id => Preview.of(@world, id))
+pub live preview = @pointed.map(id => Preview.of(@game.world, id))
 
 pub fn point_at(delivery: DeliveryId?) { @pointed = delivery }
 
-pub fn recall(delivery: DeliveryId) { @focus = recalls.begin(edit @world, delivery) }
+pub fn recall(delivery: DeliveryId) { @focus = @game.recall(delivery) }
 
 // The time at the chart's right end, once it has been taken back. Otherwise it follows the clock.
 pub var held_at: F32? = none
@@ -65,25 +59,25 @@ pub var chosen: BusinessId? = none
 pub var usual_routine = first_routine
 
 pub live chosen_routine = if @chosen is some(id) {
-  some(@world.bins[id].routine)
+  some(@game.world.bins[id].routine)
 } else {
-  @world.shared_routine(@usual_routine)
+  @game.world.shared_routine(@usual_routine)
 }
 
 pub fn choose(business: BusinessId?) { @chosen = business }
 
 pub fn set_routine(routine: Routine) {
   if @chosen is some(id) {
-    @world.bins[id].routine = routine
+    @game.set_routine(id, routine)
   } else {
     @usual_routine = routine
-    for edit store in @world.bins { store.routine = routine }
+    for id in 0..@game.world.bins.size { @game.set_routine(id, routine) }
   }
 }
 
-pub fn set_post(post: Post) { @world.post = post }
+pub fn set_post(post: Post) { @game.set_post(post) }
 
-pub fn set_inspector(is_on_duty: Bool) { @world.has_inspector = is_on_duty }
+pub fn set_inspector(is_on_duty: Bool) { @game.set_inspector(is_on_duty) }
 
 pub fn show_rye(is_shown: Bool) { @shows_rye = is_shown }
 
@@ -97,33 +91,28 @@ pub var drag: Drag? = none
 
 pub fn set_drag(held: Drag?) { @drag = held }
 
-pub fn build(kind: Kind, at: Vec2) { _ = @world.build(kind, at, @usual_routine) }
+pub fn build(kind: Kind, at: Vec2) { @game.build(kind, at, @usual_routine) }
 
-pub fn move(business: BusinessId, to: Vec2) { @world.network.move(business, to) }
+pub fn move(business: BusinessId, to: Vec2) { @game.move(business, to) }
 
-pub fn join(one: BusinessId, other: BusinessId) { @world.network.join(one, other) }
+pub fn join(one: BusinessId, other: BusinessId) { @game.join(one, other) }
 
-pub fn remove_road(road: Road) { @world.network.remove_road(road) }
+pub fn remove_road(road: Road) { @game.remove_road(road) }
 
 pub fn close(business: BusinessId) {
-  @world.network.close(business)
+  @game.close(business)
   if @chosen == business { @chosen = none }
 }
 
 pub fn start_over(layout: Layout) {
   // A business that's being dragged goes with its network.
   @drag = none
-  switch_to(World {
-    ..opening(layout, @usual_routine),
-    post: @world.post,
-    has_inspector: @world.has_inspector,
-    most_lots: @world.most_lots,
-  })
+  switch_to(@game.started_over(layout, @usual_routine))
 }
 
 // Whatever pointed into the old world is forgotten with it.
-fn switch_to(take next: World) {
-  @world = next
+fn switch_to(take next: Game) {
+  @game = next
   (@focus, @pointed, @chosen, @held_at) = (none, none, none, none)
 }
 
@@ -131,15 +120,15 @@ fn switch_to(take next: World) {
 
 // The inspector's recalls don't take the focus from one that's running, or being looked back at.
 fn is_studying() -> Bool {
-  @focus is some(id) and (@world.recalls[id].ended is none or @held_at is not none)
+  @focus is some(id) and (@game.world.recalls[id].ended is none or @held_at is not none)
 }
 
 fn step() {
-  known = @world.recalls.size
-  @world.step()
-  if @world.recalls.size > known and not is_studying() { @focus = known }
-  if @world.needs_new_book() {
-    switch_to(@world.with_new_book())
+  known = @game.world.recalls.size
+  @game.step()
+  if @game.world.recalls.size > known and not is_studying() { @focus = known }
+  if @game.world.needs_new_book() {
+    switch_to(@game.with_new_book())
     toasts.show("The record book is full, so a new season has begun.")
   }
 }
@@ -148,9 +137,11 @@ fn step() {
 var part_tick = 0.0
 
 // The world's time in seconds, which moves smoothly between ticks.
-pub fn time() -> F32 { clock.seconds(@world.now) + F32(@part_tick) / F32(second) }
+pub fn time() -> F32 {
+  clock.seconds(@game.world.now) + F32(@part_tick) / F32(second)
+}
 
-// A scene borrows its world, so the caller passes `valley.world`.
+// A scene borrows its world, so the caller passes `valley.game.world`.
 pub fn scene_of(shown: World) -> Scene {
   Scene { world: shown, time: time(), focus: @focus, preview: @preview, shows_rye: @shows_rye }
 }

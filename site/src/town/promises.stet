@@ -1,6 +1,6 @@
-// What's proved of the chase, in any world that's sound. None of this is ever run.
+// What's proved of the chase, in any world that's sound, as a Game's always is. None of this is
+// ever run.
 import ../rules/lineage { LotId }
-import ./bin { Bin }
 import ./network { Road }
 import ./recalls { RecallId }
 import ./soundness { flags, has_carried, is_sound, posted }
@@ -80,23 +80,4 @@ pub proof fn every_holder_hears(world: World, id: RecallId, lot: LotId) {
     prove posted(world, id, van.trip.road) == 1
     prove world.recalls[id].heard.has(van.trip.road.to)
   }
-}
-
-// The page also changes the network and the settings, which can't make a world unsound.
-pub proof fn settings_are_free(world: World, changed: World) {
-  require is_sound(world)
-  require identical(changed, World {
-    ..world,
-    network: changed.network,
-    post: changed.post,
-    has_inspector: changed.has_inspector,
-    bins: changed.bins,
-  })
-
-  require changed.bins.size == world.bins.size
-  require every id, bin in changed.bins {
-    identical(bin, Bin { ..world.bins[id], routine: bin.routine })
-  }
-
-  claim is_sound(changed)
 }

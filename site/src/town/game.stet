@@ -1,0 +1,63 @@
+// The world that the trainee plays in. Only the methods here can change it, and each has to keep it
+// sound, so all that promises.stet says is true of what the page shows.
+import shading { Vec2 }
+import ../rules/ledger { BusinessId }
+import ./bin { Routine }
+import ./clock { second }
+import ./goods { DeliveryId }
+import ./layouts { Layout }
+import ./network { Kind, Road }
+import ./recalls { Post, RecallId }
+import ./soundness { is_sound }
+import ./world { World, book_size }
+
+pub type Game { pub readonly world: World }
+  claim is_sound(@world)
+
+// A game opens with some history behind it, so that there are deliveries to recall.
+pub fn Game.new(layout: Layout, routine: Routine, most_lots: Size = book_size) -> Game {
+  var opened = World(layout.network(), routine, 7)
+  opened.run_for(54 * second)
+  opened.most_lots = most_lots
+  Game { world: opened }
+}
+
+// Another network, with the same settings.
+pub fn Game.started_over(self, layout: Layout, routine: Routine) -> Game {
+  var next = Game(layout, routine, most_lots: @world.most_lots)
+  next.set_post(@world.post)
+  next.set_inspector(@world.has_inspector)
+  next
+}
+
+pub fn Game.with_new_book(self) -> Game { Game { world: @world.with_new_book() } }
+
+pub fn Game.step(edit self) { @world.step() }
+
+pub fn Game.recall(edit self, delivery: DeliveryId) -> RecallId {
+  recalls.begin(edit @world, delivery)
+}
+
+// ## Settings
+
+pub fn Game.set_routine(edit self, business: BusinessId, routine: Routine) {
+  @world.bins[business].routine = routine
+}
+
+pub fn Game.set_post(edit self, post: Post) { @world.post = post }
+
+pub fn Game.set_inspector(edit self, is_on_duty: Bool) { @world.has_inspector = is_on_duty }
+
+// ## The network
+
+pub fn Game.build(edit self, kind: Kind, at: Vec2, routine: Routine) {
+  _ = @world.build(kind, at, routine)
+}
+
+pub fn Game.move(edit self, business: BusinessId, to: Vec2) { @world.network.move(business, to) }
+
+pub fn Game.join(edit self, one: BusinessId, other: BusinessId) { @world.network.join(one, other) }
+
+pub fn Game.remove_road(edit self, road: Road) { @world.network.remove_road(road) }
+
+pub fn Game.close(edit self, business: BusinessId) { @world.network.close(business) }
