@@ -8,11 +8,12 @@ import ./goods { DeliveryId }
 import ./layouts { Layout }
 import ./network { Kind, Road }
 import ./recalls { Post, RecallId }
-import ./soundness { is_sound }
+import ./soundness { is_sound, only_adds_records }
 import ./world { World, book_size }
 
 pub type Game { pub readonly world: World }
   claim is_sound(@world)
+  claim every method { only_adds_records(old @world, @world) }
 
 // A game opens with some history behind it, so that there are deliveries to recall.
 pub fn Game.new(layout: Layout, routine: Routine, most_lots: Size = book_size) -> Game {

@@ -7,8 +7,8 @@ import ./goods { DeliveryId, Goods, Trip }
 import ./network { Road }
 import ./soundness {
   awaits_notices, flags, has_carried, has_left_by, is_handing_over, is_in_order, is_kept, is_sound,
-  is_written_up, keeps_order, only_spreads_word, posted, posts_what_is_owed, sends_nothing,
-  vans_are_in_order,
+  is_written_up, keeps_order, only_adds_records, only_spreads_word, posted, posts_what_is_owed,
+  sends_nothing, vans_are_in_order,
 }
 import ./tally { Tally }
 import ./world { World }
@@ -56,6 +56,7 @@ pub fn find(world: World, delivery: DeliveryId) -> RecallId? {
 // A recall starts with the business that sent the delivery. Asking twice gives the same one.
 pub fn begin(edit world: World, delivery: DeliveryId) -> RecallId {
   claim if is_sound(old world) { is_sound(world) }
+  claim only_adds_records(old world, world)
 
   if find(world, delivery) is some(earlier) { return earlier }
 
@@ -93,6 +94,7 @@ pub fn record_tipping(edit world: World, tipping: Tipping) {
 
 pub fn step(edit world: World) {
   claim if awaits_notices(old world) { is_sound(world) }
+  claim only_adds_records(old world, world) and world.now == old world.now
 
   hand_over_notices(edit world)
   for arrived in world.returns.arrive(world.now) {
@@ -108,6 +110,7 @@ pub fn step(edit world: World) {
 
 fn hand_over_notices(edit world: World) {
   claim if awaits_notices(old world) { is_sound(world) }
+  claim only_adds_records(old world, world) and world.now == old world.now
 
   arrived = world.notices.arrive(world.now)
   for k, id in arrived {
@@ -122,7 +125,7 @@ fn hand_over_notices(edit world: World) {
 fn hear(edit world: World, id: RecallId, business: BusinessId, told_by: BusinessId? = none) {
   claim world.recalls[id].heard.get(business)
     == ((old world.recalls)[id].heard.get(business) else Hearing { at: world.now, told_by })
-  claim only_spreads_word(old world, world)
+  claim only_spreads_word(old world, world) and only_adds_records(old world, world)
   claim identical(world.deliveries, old world.deliveries)
   claim identical(world.ledger.lineage, old world.ledger.lineage)
     and world.ledger.owners == old world.ledger.owners

@@ -159,6 +159,47 @@ pub spec fn has_carried(world: World, road: Road, root: LotId) -> Bool {
   }
 }
 
+// ## The records
+
+// Nothing that has happened is lost or rewritten, and each new van or sale is dated as it leaves.
+pub spec fn only_adds_records(before: World, after: World) -> Bool {
+  keeps_history(before.ledger, after.ledger)
+    and keeps_recalls(before, after)
+    and after.deliveries.all.size >= before.deliveries.all.size
+    and after.sales.size >= before.sales.size
+    and (every id, van in after.deliveries.all {
+      if before.deliveries.all.get(id) is some(earlier) {
+        van.goods.lot == earlier.goods.lot and van.trip == earlier.trip
+      } else {
+        van.trip.sent == after.now
+      }
+    })
+    and every id, sale in after.sales {
+      if before.sales.get(id) is some(earlier) {
+        (sale.goods.lot, sale.shop, sale.at) == (earlier.goods.lot, earlier.shop, earlier.at)
+      } else {
+        sale.at == after.now
+      }
+    }
+}
+
+// The ledger's own claims bind its methods. This stops it from being replaced with another.
+spec fn keeps_history(before: Ledger, after: Ledger) -> Bool {
+  after.lots.size >= before.lots.size and every id, lot in before.lots {
+    after.lineage.origins[id] == before.lineage.origins[id]
+      and if lot.place is :sold | :returned | :thrown_out { after.lots[id] == lot }
+  }
+}
+
+spec fn keeps_recalls(before: World, after: World) -> Bool {
+  after.recalls.size >= before.recalls.size
+    and (every id, notice in before.notices.all { after.notices.all.get(id) == notice })
+    and every id, recall in before.recalls {
+      after.recalls[id].root == recall.root
+        and every business, word in recall.heard { after.recalls[id].heard.get(business) == word }
+    }
+}
+
 // ## Within a tick
 
 // A tick has begun, and nothing has left any business yet.
@@ -217,6 +258,7 @@ pub spec fn is_kept(before: World, after: World) -> Bool {
 pub spec fn keeps_order(before: World, after: World) -> Bool {
   after.now == before.now
     and identical(after.notices, before.notices)
+    and only_adds_records(before, after)
     and (if is_in_order(before) { is_in_order(after) })
     and (if is_in_order(before) and posts_what_is_owed(before) { posts_what_is_owed(after) })
     and (if loses_no_notice(before) { loses_no_notice(after) })

@@ -9,7 +9,7 @@ import ./journeys { Journeys }
 import ./lab { Case }
 import ./network { Kind, Network, Road }
 import ./recalls { Notice, Post, Recall, Return }
-import ./soundness { is_sound }
+import ./soundness { is_sound, only_adds_records }
 import ./trade
 
 // By this time the first flour has reached the shops.
@@ -50,6 +50,7 @@ pub fn World.new(network: Network, routine: Routine, seed: Int) -> World {
 
 pub fn World.step(edit self) {
   claim if is_sound(old self) { is_sound(self) }
+  claim only_adds_records(old self, self)
 
   @now += 1
   trade.unload_vans(edit self)
