@@ -1,0 +1,1 @@
+// What the trainee is aiming at.

@@ -1,0 +1,106 @@
+// All that a pointer can do on the map and the chart, done by the keyboard alone.
+import shading { Vec2, vec2 }
+import test_tabs { BrowserTab, css, wait }
+import ../draw/lens { Lens }
+import ../draw/vans
+import ../looking { draw_frame, map_hue, open_paused, opening_world, scene_of, size_of }
+import ../town/network { Road }
+
+with test_tabs
+
+// ## The map
+
+fn take_tool(tab: BrowserTab, tool: Str) {
+  tab.press_in(tool, "enter")
+  tab.focus(css("#map"))
+  expect tab.is_focused(css("#map"))
+  tab.press("up")
+}
+
+// Where the cursor is, in the units of a map that's all in view.
+fn cursor_of(tab: BrowserTab) -> Vec2 {
+  (cursor, map) = (tab.bounding_box(css(".cursor")), tab.bounding_box(css("#map")))
+  (x, y) = (cursor.x + cursor.width / 2.0 - map.x, cursor.y + cursor.height / 2.0 - map.y)
+  Lens { window: size_of(tab, "#map") }.to_map(vec2(F32(x), F32(y)))
+}
+
+// An arrow moves the cursor by four of the map's units, and four times as far with Shift.
+fn steer_to(tab: BrowserTab, place: Vec2) {
+  gap = (place - cursor_of(tab)) / 4
+  for (steps, forward, back) in [(gap.x, "right", "left"), (gap.y, "down", "up")] {
+    (key, count) = (if steps > 0 { forward } else { back }, steps.abs().round().to_int_clamped())
+    for _ in 0..count / 4 { tab.press("shift+{key}") }
+    for _ in 0..count % 4 { tab.press(key) }
+  }
+
+  wait(200ms)
+  expect (cursor_of(tab) - place).length() < 3
+}
+
+fn press_at(tab: BrowserTab, place: Vec2, key: Str) {
+  steer_to(tab, place)
+  tab.press(key)
+}
+
+test "the keyboard builds a shop, joins it to a mill, and removes a road and a business" {
+  set_time_limit(480s)
+  (tab, drawn) = (open_paused(), opening_world().network)
+  (mill, site) = (drawn.businesses[3].at, vec2(44, 42))
+  take_tool(tab, "Shop")
+  press_at(tab, site, "enter")
+  expect tab.texts(css(".name")).last() == "Pike Stores"
+
+  for is_second_try in [false, true] {
+    press_at(tab, site, "space")
+    press_at(tab, mill, "space")
+    expect tab.is_visible("There's already a road between those two.") == is_second_try
+  }
+
+  take_tool(tab, "Remove")
+  press_at(tab, site, "enter")
+  expect tab.texts(css(".name")).last() == "Otter Stores"
+  middle = drawn.course(Road { from: 2, to: 5 }).at(0.6)
+  press_at(tab, middle, "enter")
+  draw_frame(tab)
+  expect map_hue(tab, middle) == :green
+}
+
+test "the keyboard chooses a bin, recalls a van's load, and moves a business until it lets go" {
+  set_time_limit(480s)
+  (tab, world) = (open_paused(), opening_world())
+  mill = world.network.businesses[4].at
+  take_tool(tab, "Inspect")
+  press_at(tab, mill, "enter")
+  expect tab.value("Which bins") == "4"
+
+  scene = scene_of(world)
+  van = world.deliveries.under_way().first_where(it => 0.4 < scene.progress(it.trip) < 0.6)
+    else panic("no van is halfway")
+  steer_to(tab, vans.place_of(scene, van) + vans.load_offset)
+  offered = tab.texts(css(".pointed p"))
+  tab.press("enter")
+  expect offered.size == 1 and tab.texts(css(".delivery")) == offered
+
+  name = css(".name", text: "Elm Mill")
+  steer_to(tab, mill - vec2(0, 3))
+  for ending in ["space", "escape", "tab"] {
+    before = tab.bounding_box(name).y
+    for key in ["space", "down", ending] { tab.press(key) }
+    after = tab.bounding_box(name).y
+    expect after > before + 8.0
+    tab.press_in(css("#map"), "down")
+    expect tab.bounding_box(name).y == after
+    steer_to(tab, mill + vec2(0, 1))
+  }
+}
+
+test "the cursor slides a zoomed map when it reaches the edge" {
+  set_time_limit(480s)
+  tab = open_paused()
+  for _ in 0..2 { tab.press_in("Zoom in", "enter") }
+  farm = css(".name", text: "Barley Farm")
+  expect tab.bounding_box(farm).x < 0.0
+  take_tool(tab, "Inspect")
+  for _ in 0..40 { tab.press("shift+left") }
+  expect tab.bounding_box(farm).x > 0.0 and tab.bounding_box(css(".cursor")).x > -20.0
+}
