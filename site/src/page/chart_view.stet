@@ -6,6 +6,7 @@ import ../draw/chart
 import ../draw/sheet { Sheet, left_margin }
 import ../town/clock
 import ../town/recalls { RecallId }
+import ./aim
 import ./pointed { PointedCard }
 import ./screen
 import ./valley
@@ -13,7 +14,8 @@ import ./valley
 var surface: HTMLCanvasElement? = none
 var page = Sheet {}
 var pointers = gestures.Pointers.new()
-var hover: Vec2? = none
+
+live hover = if aim.current is :pointer_on_chart(at) { some(at) } else { none }
 
 fn scroll(pixels: F64) {
   until = max(@page.until + F32(pixels) / @page.pixels_per_second(), 20)
@@ -31,9 +33,9 @@ pub fn look_back(id: RecallId) {
 fn move(event: PointerEvent) {
   if @pointers.move(event) is some(motion) {
     scroll(-motion.dx)
-    leave()
+    aim.set(:nowhere)
   } else if not event.touch {
-    @hover = screen.place_of(event)
+    aim.set(:pointer_on_chart(screen.place_of(event)))
   }
 }
 
@@ -42,11 +44,6 @@ fn lift(event: PointerEvent) {
       and @page.delivery_at(valley.game.world, screen.place_of(event)) is some(id) {
     valley.recall(id)
   }
-}
-
-fn leave() {
-  @hover = none
-  valley.point_at(none)
 }
 
 task paint {
@@ -74,7 +71,7 @@ pub view ChartView() {
       on.pointermove={move(event)}
       on.pointerup={lift(event)}
       on.pointercancel={@pointers.cancel(event)}
-      on.pointerleave={leave()}
+      on.pointerleave={aim.drop_pointer()}
       on.wheel.prevent={scroll(event.dx + event.dy)}
     ></canvas>
     <Lanes/>

@@ -12,6 +12,17 @@
   pointer-events: none;
 }
 
+.cursor {
+  position: absolute;
+  width: 12px;
+  height: 12px;
+  translate: -50% -50%;
+  border: 2px solid var(--flour);
+  border-radius: 50%;
+  box-shadow: 0 0 0 1px var(--ink), inset 0 0 0 1px var(--ink);
+  pointer-events: none;
+}
+
 canvas { cursor: grab; }
 canvas.pointing { cursor: pointer; }
 

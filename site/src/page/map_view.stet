@@ -1,4 +1,4 @@
-// The map, with the businesses' names over it. It passes the pointer to the tools.
+// The map, with the businesses' names over it. It passes the pointer and the keys to the tools.
 import browser
 import gpu
 import shading { Vec2, clamp, vec2 }
@@ -8,6 +8,7 @@ import ../draw/lens { Lens, most_zoom }
 import ../draw/map
 import ../draw/scenery
 import ../draw/targets { Mark }
+import ./aim
 import ./pointed { PointedCard }
 import ./screen
 import ./tools
@@ -17,8 +18,12 @@ var surface: HTMLCanvasElement? = none
 var lens = Lens {}
 var pointers = gestures.Pointers.new()
 
-// Where the pointer is over the canvas, in CSS pixels.
-var hover: Vec2? = none
+// Where the pointer or the cursor is over the canvas, in CSS pixels.
+live hover = if aim.current is :pointer_on_map(at) | :cursor_on_map(at) { some(at) } else { none }
+
+// How far an arrow moves the cursor, in the map's units at a zoom of 1. No road or van is so small
+// that it can be stepped over.
+const cursor_step: F32 = 4
 
 task paint {
   run while screen.has_gpu == true and @surface is some(canvas)
@@ -47,13 +52,14 @@ fn marks() -> List<Mark> {
 
 fn press(event: PointerEvent) {
   if event.button != 0 { return }
+  aim.drop_keys()
   @pointers.press(event)
   at = @lens.to_map(screen.place_of(event))
   valley.set_drag(if @pointers.count() == 1 { tools.drag_from(at) } else { none })
 }
 
 fn move(event: PointerEvent) {
-  @hover = screen.place_of(event)
+  aim.set(:pointer_on_map(screen.place_of(event)))
   motion = @pointers.move(event) else return
   if valley.drag is some(held) {
     tools.drag_to(held, @lens.to_map(screen.place_of(event)))
@@ -77,9 +83,43 @@ fn cancel(event: PointerEvent) {
   valley.set_drag(none)
 }
 
-fn leave() {
-  @hover = none
-  valley.point_at(none)
+fn press_key(event: KeyEvent) {
+  if event.ctrl or event.alt or event.meta or @pointers.count() > 0 { return }
+  at = @hover else @lens.window / 2
+  step = cursor_step * @lens.scale() / @lens.zoom * (if event.shift { 4 } else { 1 })
+  match event.key {
+    "ArrowLeft" => move_cursor(at - vec2(step, 0))
+    "ArrowRight" => move_cursor(at + vec2(step, 0))
+    "ArrowUp" => move_cursor(at - vec2(0, step))
+    "ArrowDown" => move_cursor(at + vec2(0, step))
+
+    // The first press only shows the cursor, so that nothing is done at a place that can't be seen.
+    "Enter" | " " if aim.current is not :cursor_on_map(_) => move_cursor(at)
+    "Enter" | " " => if not event.repeat { act_at(@lens.to_map(at), picks_up: event.key == " ") }
+    "Escape" => valley.set_drag(none)
+    else => return
+  }
+
+  event.prevent_default()
+}
+
+// At the edge of the view, the map slides instead.
+fn move_cursor(to: Vec2) {
+  inside = to.max(Vec2.zero()).min(@lens.window)
+  @lens.pan(inside - to)
+  aim.set(:cursor_on_map(inside))
+  if valley.drag is some(held) { tools.drag_to(held, @lens.to_map(inside)) }
+}
+
+fn act_at(at: Vec2, picks_up: Bool = false) {
+  if valley.drag is some(held) {
+    tools.drop(held, at)
+    valley.set_drag(none)
+  } else if picks_up {
+    valley.set_drag(tools.drag_from(at))
+  } else {
+    tools.tap(at)
+  }
 }
 
 fn follow(motion: gestures.Motion) {
@@ -92,7 +132,8 @@ pub view MapView() {
     <div class="picture">
       <canvas
         id="map"
-        role="img"
+        role="application"
+        tabindex="0"
         aria-label="A map of farms, mills, bakeries and shops, with vans on the roads between them"
         class.pointing={tools.tool != :inspect or valley.preview is not none}
         on.mount={@surface = element}
@@ -100,10 +141,18 @@ pub view MapView() {
         on.pointermove={move(event)}
         on.pointerup={lift(event)}
         on.pointercancel={cancel(event)}
-        on.pointerleave={leave()}
+        on.pointerleave={aim.drop_pointer()}
+        on.keydown={press_key(event)}
+        on.blur={aim.drop_keys()}
         on.wheel.prevent={follow(gestures.wheel(event, always_zooms: true))}
       ></canvas>
+      <p class="keys">
+        "Arrows move the cursor, and further with Shift. Enter taps. Space picks up and puts down."
+      </p>
       <Names/>
+      if aim.current is :cursor_on_map(at) {
+        <i class="cursor" style.left="{at.x}px" style.top="{at.y}px"></i>
+      }
       if @hover is some(at) { <PointedCard at={at} window={@lens.window}/> }
       if screen.has_gpu == false {
         <p class="no-gpu">"This page needs a browser that has WebGPU."</p>
