@@ -104,3 +104,46 @@ test "the cursor slides a zoomed map when it reaches the edge" {
   for _ in 0..40 { tab.press("shift+left") }
   expect tab.bounding_box(farm).x > 0.0 and tab.bounding_box(css(".cursor")).x > -20.0
 }
+
+// ## The chart
+
+fn press_all(tab: BrowserTab, keys: [Str]) {
+  for key in keys { tab.press(key) }
+  wait(300ms)
+}
+
+fn card(tab: BrowserTab) -> Text { tab.texts(css(".pointed p")).join("") }
+
+test "the keyboard previews a past sack in the chart, and recalls it" {
+  set_time_limit(480s)
+  (tab, world) = (open_paused(), opening_world())
+  sack = world.case.reported_sack() else panic("the lab has reported nothing")
+  later = world.deliveries.all[sack + 1..].count(it => it.trip.road.from == 1)
+
+  // A pointer that's left on the chart doesn't take the preview back.
+  looking.point(tab, "#chart", vec2(600, 130))
+  tab.focus(css("#chart"))
+  press_all(tab, List.filled(15, "up") + ["down", "shift+right"] + List.filled(later, "left"))
+  expect card(tab) == "25 kg from Barley Farm to Elm Mill at 02:36"
+  expect tab.texts(css(".pointed strong")) == ["Tap to recall it, and flag 182 kg"]
+  expect tab.is_visible("No recall yet")
+
+  press_all(tab, ["enter"])
+  expect tab.texts(css(".delivery")) == [card(tab)]
+  press_all(tab, ["tab"])
+  expect not tab.is_visible(css(".pointed"))
+}
+
+test "a narrow chart follows the keyboard back to the first sack, and forward to now" {
+  set_time_limit(480s)
+  tab = open_paused(390, 800)
+  tab.focus(css("#chart"))
+  press_all(tab, List.filled(15, "up") + List.filled(3, "shift+left"))
+  expect card(tab).starts_with("25 kg from Alder Farm") and card(tab).ends_with("02:00")
+  expect tab.texts(css(".time")).first() == "02:10" and tab.is_visible("Back to now")
+  press_all(tab, List.filled(3, "shift+right"))
+  expect tab.texts(css(".time")).last() == "02:50"
+
+  press_all(tab, ["shift+left", "shift+left", "escape"])
+  expect not tab.is_visible(css(".pointed")) and not tab.is_visible("Back to now")
+}
