@@ -19,7 +19,7 @@ canvas { position: absolute; inset: 0; width: 100%; height: 100%; touch-action: 
 canvas:focus-visible { outline: 2px solid var(--clean); outline-offset: -2px; }
 
 /* A picture's keys are listed while the keyboard is on it. */
-.keys { display: none; position: absolute; right: 4px; bottom: 4px; margin: 0 0 0 4px; padding: 1px 6px; border-radius: 4px; background: #0b1622dd; font-size: 11.5px; pointer-events: none; }
+.keys { display: none; position: absolute; z-index: 1; right: 4px; bottom: 4px; margin: 0 0 0 4px; padding: 1px 6px; border-radius: 4px; background: #0b1622dd; font-size: 11.5px; pointer-events: none; }
 canvas:focus-visible + .keys { display: block; }
 
 /* The look's gray surfaces are tinted to match the night. */

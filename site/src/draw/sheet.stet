@@ -5,6 +5,7 @@ import ../rules/ledger { BusinessId }
 import ../town/bin { Bin }
 import ../town/clock { Tick, second }
 import ../town/goods { Delivery, DeliveryId, Sale }
+import ../town/network { Network }
 import ../town/recalls { Notice, Return }
 import ../town/world { World }
 import ./geometry
@@ -30,10 +31,8 @@ pub fn Sheet.of(world: World, window: Vec2, until: F32) -> Sheet {
   var sheet = Sheet { window, until }
   (span, ends) = (sheet.span(), sheet.ends_of_threads(world))
   businesses = world.network.businesses
-  shown = List
-    .filled_by(businesses.size, id => id)
+  shown = lane_order(world.network)
     .filter(id => businesses[id].is_open or ends.has(id) or has_band(world.bins[id], span))
-    .sorted_by(id => (Int(businesses[id].kind), businesses[id].at.y.to_int_clamped()))
 
   rows = F32(shown.size) + 3 * gap_between_kinds + 0.4
   sheet.lane_height = min((window.y - top_margin) / rows, 26)
@@ -43,6 +42,14 @@ pub fn Sheet.of(world: World, window: Vec2, until: F32) -> Sheet {
   }
 
   sheet
+}
+
+// Every business that there has been, from the top of the chart down.
+pub fn lane_order(network: Network) -> List<BusinessId> {
+  businesses = network.businesses
+  List
+    .filled_by(businesses.size, id => BusinessId(id))
+    .sorted_by(id => (Int(businesses[id].kind), businesses[id].at.y.to_int_clamped()))
 }
 
 fn Sheet.ends_of_threads(self, world: World) -> Set<BusinessId> {

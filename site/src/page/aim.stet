@@ -4,7 +4,12 @@ import shading { Vec2 }
 import ./valley
 
 // Places are in a canvas's CSS pixels. The cursor is what the arrow keys move.
-pub type Aim = nowhere | pointer_on_map(Vec2) | cursor_on_map(Vec2) | pointer_on_chart(Vec2)
+pub type Aim =
+  | nowhere
+  | pointer_on_map(Vec2)
+  | cursor_on_map(Vec2)
+  | pointer_on_chart(Vec2)
+  | keys_on_chart
 
 pub var current = Aim.nowhere
 
@@ -15,7 +20,7 @@ pub fn set(next: Aim) {
   @current = next
 }
 
-pub live is_by_keys = @current is :cursor_on_map(_)
+pub live is_by_keys = @current is :cursor_on_map(_) | :keys_on_chart
 
 pub fn drop_pointer() {
   if not @is_by_keys { set(:nowhere) }

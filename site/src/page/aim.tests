@@ -125,7 +125,7 @@ test "the keyboard previews a past sack in the chart, and recalls it" {
   tab.focus(css("#chart"))
   press_all(tab, List.filled(15, "up") + ["down", "shift+right"] + List.filled(later, "left"))
   expect card(tab) == "25 kg from Barley Farm to Elm Mill at 02:36"
-  expect tab.texts(css(".pointed strong")) == ["Tap to recall it, and flag 182 kg"]
+  expect tab.texts(css(".pointed strong")) == ["Press Enter to recall it, and flag 182 kg"]
   expect tab.is_visible("No recall yet")
 
   press_all(tab, ["enter"])

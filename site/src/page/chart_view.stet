@@ -4,7 +4,9 @@ import shading { Vec2 }
 import extra/gestures
 import ../draw/chart
 import ../draw/sheet { Sheet, left_margin }
+import ../draw/stepping { Way }
 import ../town/clock
+import ../town/goods { DeliveryId }
 import ../town/recalls { RecallId }
 import ./aim
 import ./pointed { PointedCard }
@@ -17,7 +19,14 @@ var pointers = gestures.Pointers.new()
 
 live hover = if aim.current is :pointer_on_chart(at) { some(at) } else { none }
 
+// The delivery that the arrow keys have come to.
+live picked = if aim.current == :keys_on_chart { valley.pointed } else { none }
+
+// How far in from the chart's ends a delivery is put when it's brought into view.
+const inset: F32 = 30
+
 fn scroll(pixels: F64) {
+  aim.drop_keys()
   until = max(@page.until + F32(pixels) / @page.pixels_per_second(), 20)
   valley.hold_chart(until)
   @page.until = min(until, valley.time())
@@ -27,7 +36,7 @@ fn scroll(pixels: F64) {
 pub fn look_back(id: RecallId) {
   valley.focus_on(id)
   sent = valley.game.world.deliveries.all[valley.game.world.recalls[id].delivery].trip.sent
-  valley.hold_chart(@page.until_with(sent, at: left_margin + 30))
+  valley.hold_chart(@page.until_with(sent, at: left_margin + inset))
 }
 
 fn move(event: PointerEvent) {
@@ -46,6 +55,46 @@ fn lift(event: PointerEvent) {
   }
 }
 
+fn press_key(event: KeyEvent) {
+  if event.ctrl or event.alt or event.meta { return }
+  times = if event.shift { 10 } else { 1 }
+  match event.key {
+    "ArrowLeft" => step(:earlier, times)
+    "ArrowRight" => step(:later, times)
+    "ArrowUp" => step(:above, times)
+    "ArrowDown" => step(:below, times)
+    "Enter" | " " => if @picked is some(id) { valley.recall(id) }
+    "Escape" => {
+      aim.drop_keys()
+      valley.hold_chart(none)
+    }
+    else => return
+  }
+
+  event.prevent_default()
+}
+
+// The first press picks the latest delivery that shows.
+fn step(way: Way, times: Int) {
+  var next =
+    @picked else stepping.start(valley.game.world, @page.tick_at(@page.right())) else return
+  if @picked is not none {
+    for _ in 0..times { next = stepping.step(valley.game.world, next, way) }
+  }
+
+  aim.set(:keys_on_chart)
+  valley.point_at(next)
+}
+
+fn keep_in_view(id: DeliveryId) {
+  sent = valley.game.world.deliveries.all[id].trip.sent
+  if @page.x(sent) < left_margin + inset / 2 {
+    valley.hold_chart(@page.until_with(sent, at: left_margin + inset))
+  } else if @page.x(sent) > @page.right() {
+    valley.hold_chart(@page.until_with(sent, at: @page.right() - inset))
+  }
+}
+
 task paint {
   run while screen.has_gpu == true and @surface is some(canvas)
 
@@ -54,6 +103,7 @@ task paint {
 
     // The chart moves under a pointer that's still, so this is asked at each frame.
     if @hover is some(at) { valley.point_at(@page.delivery_at(valley.game.world, at)) }
+    if @picked is some(id) { keep_in_view(id) }
     chart.draw(canvas, @page, chart.figures(valley.scene_of(valley.game.world), @page))
     _ = await Window.next_frame()
   }
@@ -63,7 +113,8 @@ pub view ChartView() {
   <div class="chart">
     <canvas
       id="chart"
-      role="img"
+      role="application"
+      tabindex="0"
       aria-label="A chart of past deliveries, with a lane for each business"
       class.pointing={valley.preview is not none}
       on.mount={@surface = element}
@@ -73,10 +124,18 @@ pub view ChartView() {
       on.pointercancel={@pointers.cancel(event)}
       on.pointerleave={aim.drop_pointer()}
       on.wheel.prevent={scroll(event.dx + event.dy)}
+      on.keydown={press_key(event)}
+      on.blur={aim.drop_keys()}
     ></canvas>
+    if @picked is none {
+      <p class="keys">"Arrows pick a delivery, and go further with Shift. Escape comes back to now."</p>
+    }
     <Lanes/>
     <Times/>
     if @hover is some(at) { <PointedCard at={at} window={@page.window}/> }
+    if @picked is some(id) and @page.thread_of(valley.game.world, id) is some(thread) {
+      <PointedCard at={thread.from} window={@page.window}/>
+    }
     if valley.held_at is not none {
       <button class="small to-now" on.click={valley.hold_chart(none)}>"Back to now"</button>
     }

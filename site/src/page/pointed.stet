@@ -1,6 +1,7 @@
-// The card that describes the delivery under the pointer.
+// The card that describes the delivery under the pointer, or that the keys have picked.
 import shading { Vec2 }
 import ../town/recalls
+import ./aim
 import ./valley
 import ./words
 
@@ -11,6 +12,7 @@ pub view PointedCard(at: Vec2, window: Vec2) {
   preview = valley.preview else return
   left = if at.x > card_width + 20 { at.x - card_width - 18 } else { at.x + 18 }
   top = max(min(at.y - 30, window.y - 84), 2)
+  verb = if aim.is_by_keys { "Press Enter" } else { "Tap" }
 
   <div
     class="pointed"
@@ -20,7 +22,7 @@ pub view PointedCard(at: Vec2, window: Vec2) {
   >
     <p>{words.describe(valley.game.world, preview.delivery)}</p>
     if recalls.find(valley.game.world, preview.delivery) is none {
-      <strong>"Tap to recall it, and flag {words.kilograms(preview.grams)}"</strong>
+      <strong>"{verb} to recall it, and flag {words.kilograms(preview.grams)}"</strong>
     } else {
       <strong>"Already recalled"</strong>
     }

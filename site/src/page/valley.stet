@@ -33,7 +33,7 @@ pub var focus: RecallId? = none
 
 pub fn focus_on(id: RecallId) { @focus = id }
 
-var pointed: DeliveryId? = none
+pub var pointed: DeliveryId? = none
 
 pub live preview = @pointed.map(id => Preview.of(@game.world, id))
 
