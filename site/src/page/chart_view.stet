@@ -128,7 +128,9 @@ pub view ChartView() {
       on.blur={aim.drop_keys()}
     ></canvas>
     if @picked is none {
-      <p class="keys">"Arrows pick a delivery, and go further with Shift. Escape comes back to now."</p>
+      <p class="keys">
+        "Arrows pick a delivery, and go further with Shift. Escape comes back to now."
+      </p>
     }
     <Lanes/>
     <Times/>

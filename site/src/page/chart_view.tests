@@ -1,5 +1,5 @@
 import shading { vec2 }
-import test_tabs { css }
+import test_tabs { css, wait }
 import ../looking {
   chart_hue, drag, draw_frame, open_paused, opening_world, play, point, sheet_of, tap,
 }
@@ -25,6 +25,24 @@ test "pointing at a past delivery previews its recall, and a tap recalls it" {
   expect tab.texts(css(".pointed strong")) == ["Already recalled"]
   draw_frame(tab)
   expect chart_hue(tab, thread.to + vec2(20, 0)) == :amber
+}
+
+test "a delivery's card is all within the chart, wherever it's pointed at in any window" {
+  set_time_limit(480s)
+  tab = open_paused()
+  for width in [360, 770, 1280] {
+    tab.resize(width, 720)
+    wait(200ms)
+    chart = tab.bounding_box(css("#chart"))
+    for x in [F32(240), 255, F32(chart.width) - 40] {
+      for y in [F32(40), 240] {
+        point(tab, "#chart", vec2(x, y))
+        card = tab.bounding_box(css(".pointed"))
+        expect chart.x <= card.x and card.x + card.width <= chart.x + chart.width
+        expect chart.y <= card.y and card.y + card.height <= chart.y + chart.height
+      }
+    }
+  }
 }
 
 test "a right click on a thread recalls nothing" {
