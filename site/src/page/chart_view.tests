@@ -1,5 +1,6 @@
 import shading { vec2 }
 import test_tabs { css, wait }
+import ../draw/sheet { left_margin }
 import ../looking {
   chart_hue, drag, draw_frame, open_paused, opening_world, play, point, sheet_of, tap,
 }
@@ -29,18 +30,20 @@ test "pointing at a past delivery previews its recall, and a tap recalls it" {
 
 test "a delivery's card is all within the chart, wherever it's pointed at in any window" {
   set_time_limit(480s)
-  tab = open_paused()
+  (tab, world) = (open_paused(), opening_world())
   for width in [360, 770, 1280] {
     tab.resize(width, 720)
     wait(200ms)
-    chart = tab.bounding_box(css("#chart"))
-    for x in [F32(240), 255, F32(chart.width) - 40] {
-      for y in [F32(40), 240] {
-        point(tab, "#chart", vec2(x, y))
-        card = tab.bounding_box(css(".pointed"))
-        expect chart.x <= card.x and card.x + card.width <= chart.x + chart.width
-        expect chart.y <= card.y and card.y + card.height <= chart.y + chart.height
-      }
+    (frame, shown) = (tab.bounding_box(css("#chart")), sheet_of(tab, world))
+    places = shown.deliveries(world)
+      .filter_map(id => shown.thread_of(world, id)?.at(0.5))
+      .filter(at => left_margin < at.x < shown.right())
+    expect places.size > 100
+    for k in 0..places.size by places.size / 12 {
+      point(tab, "#chart", places[k])
+      card = tab.bounding_box(css(".pointed"))
+      expect frame.x <= card.x and card.x + card.width <= frame.x + frame.width
+      expect frame.y <= card.y and card.y + card.height <= frame.y + frame.height
     }
   }
 }
