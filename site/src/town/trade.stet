@@ -130,6 +130,7 @@ fn send_sack(edit world: World, farm: BusinessId) {
   mill = choose_customer(edit world, farm) else return
   grams = vary(edit world, habits(:farm).load, percent: 2)
   sack = world.ledger.harvest(farm, grams)
+  prove keeps_order(old world, world)
   lot = world.ledger.ship(sack, grams, :on_road(mill)) else panic("a new sack can't be held")
   rye = if lab.is_rye(edit world, world.deliveries.all.size) { 1.0 } else { 0.0 }
   prove keeps_order(old world, world)
