@@ -1,4 +1,4 @@
-import test_tabs { BrowserTab, css, open_tab, role, wait }
+import test_tabs { BrowserTab, becomes_true, css, open_tab, role, wait }
 import ../looking { opening_world }
 import ../town/recalls
 
@@ -30,6 +30,31 @@ test "the lab's report can be acted on, and the recall is then followed to its e
     == ["No news from the lab", "Recall over: {ended.heard.size} businesses told"]
   expect tab.texts(css(".recall dd")) == Fate.all.map(fate => kilograms(ended.tally.at(fate)))
   expect ended.tally.at(:returned) > ended.tally.at(:sold) > 0
+}
+
+// The flagged weight and its five parts, as the panel gives them.
+fn panel_weights(tab: BrowserTab) -> List<Text> { tab.texts(css(".flagged strong, .recall dd")) }
+
+fn finish_first_recall(post: Str) -> BrowserTab {
+  tab = open_tab("/")
+  tab.set_frame_rate(4)
+  tab.click(post)
+  tab.click("Recall that sack")
+  expect becomes_true(60s, () => tab.has_text(css(".recall h2"), "Recall over"))
+  tab.click("Compare recalls")
+  tab
+}
+
+test "the first recall's figures add up, in its panel and in its row" {
+  tab = finish_first_recall("Courier")
+  expect panel_weights(tab) == ["306.7 kg", "0.0 kg", "0.0 kg", "280.4 kg", "26.3 kg", "0.0 kg"]
+  expect tab.texts(css("tbody td"))[4..] == ["306.7 kg", "280.4 kg", "26.3 kg", "0.0 kg"]
+}
+
+test "by letter they add up too, with what was swept out" {
+  tab = finish_first_recall("Letter")
+  expect panel_weights(tab) == ["398.6 kg", "0.0 kg", "0.0 kg", "219.2 kg", "178.4 kg", "1.0 kg"]
+  expect tab.texts(css("tbody td"))[4..] == ["398.6 kg", "219.2 kg", "178.4 kg", "1.0 kg"]
 }
 
 test "the balance that's shown adds up to the gram, before, during and after a recall" {
