@@ -1,6 +1,7 @@
 import test_tabs { BrowserTab, becomes_true, css, open_tab, role, wait }
 import ../looking { opening_world }
-import ../town/recalls
+import ../town/bin { Routine }
+import ../town/recalls { Post }
 
 with test_tabs
 
@@ -57,6 +58,42 @@ test "by letter they add up too, with what was swept out" {
   expect tab.texts(css("tbody td"))[4..] == ["398.6 kg", "219.2 kg", "178.4 kg", "1.0 kg"]
 }
 
+// The grams that a weight such as "1,306.7 kg" stands for.
+fn grams_in(weight: Str) -> Int {
+  number = weight.replace(",", "").replace(" kg", "").to_float() else panic("no number")
+  (number * 1000.0).round().to_int() else panic("it's too large")
+}
+
+fn tick_of(tab: BrowserTab) -> Int {
+  (tab.attribute(role(:timer), "data-tick") else "").to_int() else panic("no tick shows")
+}
+
+test "at every moment of a recall, the weights that show add up, and each is close to the truth" {
+  set_time_limit(480s)
+  (tab, post, routine) = (open_tab("/"), each(Post.all), each(Routine.every_2, Routine.topped_up))
+  tab.set_frame_rate(4)
+  tab.click(post.title)
+  tab.type("Deliveries between emptyings", "{Int(routine)}")
+  tab.click("Recall that sack")
+  tab.click("Compare recalls")
+
+  var world = opening_world()
+  world.post = post
+  for edit store in world.bins { store.routine = routine }
+  id = recalls.begin(edit world, world.case.reported_sack() else panic("there's no report"))
+  while world.recalls[id].ended is none {
+    wait(1s)
+    world.run_for(tick_of(tab) - world.now)
+    (truth, shown) = (world.recalls[id].tally, panel_weights(tab).map(grams_in))
+    expect shown[1..].sum() == shown[0] and (shown[0] - truth.total()).abs() <= 50
+    for k, fate in Fate.all { expect (shown[k + 1] - truth.at(fate)).abs() < 100 }
+
+    row = tab.texts(css("tbody tr:first-child td"))[4..].map(grams_in)
+    expect row == [shown[0]] + shown[3..]
+    if world.recalls[id].ended is not none { expect row[1..].sum() == row[0] }
+  }
+}
+
 test "the balance that's shown adds up to the gram, before, during and after a recall" {
   tab = open_tab("/")
   tab.set_frame_rate(4)
@@ -73,9 +110,8 @@ test "each line of the balance has its own flour" {
   tab = open_tab("/")
   tab.set_frame_rate(4)
   wait(26s)  // The balance is added up on each whole second.
-  tick = (tab.attribute(role(:timer), "data-tick") else "").to_int() else panic("no tick shows")
   var world = opening_world()
-  world.run_for(tick - world.now)
+  world.run_for(tick_of(tab) - world.now)
 
   var in_stock = 0, going_back = 0, returned = 0, swept = 0
   for lot in world.ledger.lots {
