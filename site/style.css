@@ -55,7 +55,7 @@ aside h2 { display: flex; align-items: center; gap: 0.45rem; margin: 0; font-siz
 aside p { margin: 0; color: #b4c5d6; }
 
 .map .zoomable-buttons { position: static; }
-dialog.history { width: min(52rem, 94vw); max-width: none; }
+dialog.history { width: min(59rem, 94vw); max-width: none; }
 
 /* A warning's button has no label, and nothing to do. See src/page/tools.stet. */
 .toasts button:empty { display: none; }

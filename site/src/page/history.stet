@@ -5,6 +5,7 @@ import extra/data_table { column }
 import widgets/dialog
 import ../town/bin { Routine }
 import ../town/clock { Tick }
+import ../town/figures { Figures, Tenths }
 import ../town/recalls { Post, Recall, RecallId }
 import ./chart_view
 import ./valley
@@ -17,23 +18,26 @@ data Row {
   emptied: Text,
   post: Text,
   told: Int,
-  flagged: Int,
-  returned: Int,
-  sold: Int,
+  flagged: Tenths,
+  returned: Tenths,
+  sold: Tenths,
+  swept_out: Tenths,
 }
 
 Row is fields.Fields
 
 fn row_of(id: RecallId, recall: Recall) -> Row {
+  rounded = Figures.of(recall.tally)
   Row {
     id,
     began: recall.began,
     emptied: bins_emptied(recall),
     post: Post.all.filter(post => recall.sent_by.has(post)).map(post => post.title).join(", "),
     told: recall.heard.size,
-    flagged: recall.tally.total(),
-    returned: recall.tally.at(:returned),
-    sold: recall.tally.at(:sold),
+    flagged: rounded.flagged,
+    returned: rounded.at(:returned),
+    sold: rounded.at(:sold),
+    swept_out: rounded.at(:thrown_out),
   }
 }
 
@@ -81,6 +85,7 @@ view Recalls(on.pick: RecallId) {
     column("flagged", "Flagged", width: 104, numeric: true),
     column("returned", "Returned", width: 104, numeric: true),
     column("sold", "Sold", width: 104, numeric: true),
+    column("swept_out", "Swept out", width: 112, numeric: true),
   ]
   live table = data_table.table(@rows, row => "{row.id}", @columns, is_paged: false)
 
@@ -95,9 +100,10 @@ view Recalls(on.pick: RecallId) {
         "began" => <button class="link" on.click={on.pick(row.id)}>
           {clock.time_of_day(row.began)}
         </button>
-        "flagged" => "{words.kilograms(row.flagged)}"
-        "returned" => "{words.kilograms(row.returned)}"
-        "sold" => "{words.kilograms(row.sold)}"
+        "flagged" => "{words.figure(row.flagged)}"
+        "returned" => "{words.figure(row.returned)}"
+        "sold" => "{words.figure(row.sold)}"
+        "swept_out" => "{words.figure(row.swept_out)}"
         else => "{@table.cell_text(row, field)}"
       }
     }

@@ -7,6 +7,7 @@ import ../town/clock { second }
 import ../town/layouts { Layout }
 import ../town/meddling { Meddling, meddle }
 import ../town/recalls { Post }
+import ../town/tally { Tally }
 import ../town/world { World }
 
 test "each recall is listed with its settings, and can be brought back into focus" with test_tabs {
@@ -26,9 +27,10 @@ test "each recall is listed with its settings, and can be brought back into focu
 
   tab.click("Compare recalls")
   cells = tab.texts(css("tbody td"))
-  expect cells.size == 14
-  expect cells[..7] == ["03:00", "every 6 deliveries", "Courier", "9", flagged, fates[2], fates[3]]
-  expect cells[8..10] == ["never", "Phone"]
+  expect cells.size == 16
+  expect cells[..5] == ["03:00", "every 6 deliveries", "Courier", "9", flagged]
+  expect cells[5..8] == fates[2..]
+  expect cells[9..11] == ["never", "Phone"]
   tab.click("03:00")
   expect tab.is_visible("Back to now") and tab.texts(css(".flagged strong")) == [flagged]
 }
@@ -95,7 +97,7 @@ test "the table has its headings at any width where it has columns" with test_ta
   for width in [1280, 1270, 900, 770] {
     tab.resize(width, 720)
     expect tab.texts(css("thead th"))
-      == ["Began", "Bins emptied", "Notices by", "Told", "Flagged", "Returned", "Sold"]
+      == ["Began", "Bins emptied", "Notices by", "Told", "Flagged", "Returned", "Sold", "Swept out"]
   }
 }
 
@@ -145,14 +147,15 @@ fn recall_after_setting(which: Str, routine: Routine) -> List<Text> {
 test "a new setting for all bins is only listed once flagged flour has been mixed under it"
     with test_tabs {
   set_time_limit(480s)
-  expect recall_after_setting("all bins", :every_1) == ["every 6 deliveries", "182 kg"]
-  expect recall_after_setting("all bins", :topped_up) == ["every 6 deliveries, never", "393 kg"]
+  expect recall_after_setting("all bins", :every_1) == ["every 6 deliveries", "182.1 kg"]
+  expect recall_after_setting("all bins", :topped_up) == ["every 6 deliveries, never", "393.2 kg"]
 }
 
 test "one bin's setting is only listed if flagged flour went through that bin" with test_tabs {
   set_time_limit(480s)
-  expect recall_after_setting("Fen Mill", :topped_up) == ["every 6 deliveries", "307 kg"]
-  expect recall_after_setting("Gorse Bakery", :topped_up) == ["every 6 deliveries, never", "335 kg"]
+  expect recall_after_setting("Fen Mill", :topped_up) == ["every 6 deliveries", "306.7 kg"]
+  expect recall_after_setting("Gorse Bakery", :topped_up)
+    == ["every 6 deliveries, never", "335.2 kg"]
 }
 
 test "a sack that's still in the yard is listed as not tipped" with test_tabs {
@@ -164,7 +167,7 @@ test "a sack that's still in the yard is listed as not tipped" with test_tabs {
   tab.click("Recall that sack")
   play_until_over(tab)
   row = read_row(tab)
-  expect row[1] == "every delivery (not tipped)" and row[4] == "25 kg"
+  expect row[1] == "every delivery (not tipped)" and row[4] == "25.3 kg"
 }
 
 // Recalls the sack by letter, chooses again before playing, and returns Notices by and Sold.
@@ -182,7 +185,7 @@ fn recall_by_letter_then(choice: Str) -> List<Text> {
 
 test "a row lists each way that its notices went" with test_tabs {
   set_time_limit(480s)
-  expect recall_by_letter_then("Letter") == ["Letter", "178 kg"]
+  expect recall_by_letter_then("Letter") == ["Letter", "178.4 kg"]
   expect recall_by_letter_then("Phone") == ["Letter, Phone", "5.7 kg"]
 }
 
@@ -221,7 +224,8 @@ test "a row stays as it is once its recall is over" with test_tabs {
   tab.click("Recall that sack")
   play_until_over(tab)
   row = read_row(tab)
-  expect row == ["02:54", "every 6 deliveries", "Courier", "9", "307 kg", "280 kg", "26 kg"]
+  expect row
+    == ["02:54", "every 6 deliveries", "Courier", "9", "306.7 kg", "280.4 kg", "26.3 kg", "0.0 kg"]
 
   set_bins(tab, "all bins", :topped_up)
   tab.click("Phone")
@@ -301,7 +305,7 @@ type Notes {
   tippings: List<(LotId, Routine)> = [],
   notices: List<(RecallId, Post)> = [],
   at_start: List<Routine> = [],
-  final_rows: Map<Int, Row> = Map(),
+  final_rows: Map<Int, (Row, Tally)> = Map(),
 }
 
 // This has to be called before any setting changes.
@@ -348,10 +352,12 @@ fn Notes.check_rows(edit self, world: World) {
     expect row.emptied == @emptied(world, id)
     expect row.post == @ways(id)
     if row.emptied is "every delivery" | "every delivery (not tipped)" {
-      expect row.flagged <= world.deliveries.all[recall.delivery].goods.grams
+      expect recall.tally.total() <= world.deliveries.all[recall.delivery].goods.grams
     }
 
-    if recall.ended is not none { expect @final_rows.get_or_insert(id, row) == row }
+    if recall.ended is not none {
+      expect @final_rows.get_or_insert(id, (row, recall.tally)) == (row, recall.tally)
+    }
   }
 }
 

@@ -5,7 +5,7 @@
 .lab button { background: var(--rye); color: #14082b; border: 0; font-weight: 600; }
 
 .recall { min-height: 14.1rem; box-sizing: border-box; }
-.flagged strong { font-size: 1.6rem; line-height: 1; color: var(--suspect); }
+.flagged strong { font-size: 1.3rem; line-height: 1; color: var(--suspect); }
 
 .stack-bar { display: flex; height: 9px; border-radius: 5px; overflow: hidden; background: #22354a; }
 .fate-at_large { background: #ffdd9e; }

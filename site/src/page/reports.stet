@@ -1,10 +1,11 @@
 // What the side panel reports: the lab's news, how a recall is going, and where all the flour is.
 import icons { Icon }
 import ../town/clock { second }
+import ../town/figures { Figures }
 import ../town/recalls { Recall }
 import ../town/tally { Fate, Tally }
 import ./valley
-import ./words { kilograms }
+import ./words
 
 pub view LabReport() {
   live reported = valley.game.world.case.reported_sack()
@@ -28,13 +29,14 @@ pub view RecallReport() {
 
   <section class="recall">
     if @recall is some(shown) {
+      rounded = Figures.of(shown.tally)
       <h2><Icon name={icons.mail_warning}/>{heading(shown)}</h2>
       <p class="delivery">{words.describe(valley.game.world, shown.delivery)}</p>
       <p class="flagged">
-        <strong>{kilograms(shown.tally.total())}</strong>
+        <strong>{words.figure(rounded.flagged)}</strong>
         " flagged, {times_its_weight(shown)} times its weight"
       </p>
-      <Breakdown tally={shown.tally}/>
+      <Breakdown rounded={rounded}/>
     } else {
       <h2><Icon name={icons.mail_warning}/>"No recall yet"</h2>
       <Key/>
@@ -70,17 +72,17 @@ fn times_its_weight(recall: Recall) -> Text {
   (F64(recall.tally.total()) / F64(weight)).to_fixed(1)
 }
 
-view Breakdown(tally: Tally) {
+view Breakdown(rounded: Figures) {
   <div class="stack-bar" aria-hidden="true">
     for fate in Fate.all {
-      <span class="fate-{fate.name}" style.flex-grow={tally.at(fate)}></span>
+      <span class="fate-{fate.name}" style.flex-grow={rounded.at(fate)}></span>
     }
   </div>
   <dl>
     for fate in Fate.all {
       <div>
         <dt><i class="fate-{fate.name}"></i>{fate.title}</dt>
-        <dd>{kilograms(tally.at(fate))}</dd>
+        <dd>{words.figure(rounded.at(fate))}</dd>
       </div>
     }
   </dl>

@@ -18,9 +18,9 @@ test "the lab's report can be acted on, and the recall is then followed to its e
 
   tab.click("Recall that sack")
   expect tab.texts(css(".recall h2")) == ["Recalling: 1 business told"]
-  expect tab.texts(css(".flagged")) == ["182 kg flagged, 7.3 times its weight"]
+  expect tab.texts(css(".flagged")) == ["182.1 kg flagged, 7.3 times its weight"]
   expect tab.texts(css(".recall dl div"))[..3]
-    == ["Still out 182 kg", "On its way back 0 kg", "Returned 0 kg"]
+    == ["Still out 182.1 kg", "On its way back 0.0 kg", "Returned 0.0 kg"]
 
   var world = opening_world()
   id = recalls.begin(edit world, world.case.reported_sack() else panic("there's no report"))
@@ -29,8 +29,8 @@ test "the lab's report can be acted on, and the recall is then followed to its e
   wait(40s)
   expect tab.texts(css("aside h2"))[..2]
     == ["No news from the lab", "Recall over: {ended.heard.size} businesses told"]
-  expect tab.texts(css(".recall dd")) == Fate.all.map(fate => kilograms(ended.tally.at(fate)))
-  expect ended.tally.at(:returned) > ended.tally.at(:sold) > 0
+  expect tab.texts(css(".recall dd")) == ["0.0 kg", "0.0 kg", "280.4 kg", "26.3 kg", "0.0 kg"]
+  expect Fate.all.map(fate => ended.tally.at(fate)) == [0, 0, 280_375, 26_289, 0]
 }
 
 // The flagged weight and its five parts, as the panel gives them.
@@ -88,7 +88,7 @@ test "at every moment of a recall, the weights that show add up, and each is clo
     expect shown[1..].sum() == shown[0] and (shown[0] - truth.total()).abs() <= 50
     for k, fate in Fate.all { expect (shown[k + 1] - truth.at(fate)).abs() < 100 }
 
-    row = tab.texts(css("tbody tr:first-child td"))[4..].map(grams_in)
+    row = tab.texts(css("tbody td"))[4..8].map(grams_in)
     expect row == [shown[0]] + shown[3..]
     if world.recalls[id].ended is not none { expect row[1..].sum() == row[0] }
   }

@@ -8,8 +8,8 @@ fn open_quickly() -> BrowserTab {
   tab
 }
 
-fn number_in(tab: BrowserTab, selector: Str) -> Int {
-  tab.texts(css(selector))[0].words().list().filter_map(word => word.replace(",", "").to_int())[0]
+fn number_in(tab: BrowserTab, selector: Str) -> F64 {
+  tab.texts(css(selector))[0].words().list().filter_map(word => word.replace(",", "").to_float())[0]
 }
 
 test "one bin can have a routine of its own" {
@@ -32,8 +32,8 @@ test "emptying every bin each time shrinks the next recall to one sack, and cost
   (flagged, sold) = (number_in(tab, ".flagged"), number_in(tab, ".cost"))
   tab.type("Deliveries between emptyings", "0")
   wait(100s)
-  expect flagged > 300 and number_in(tab, ".flagged") == 25
-  expect number_in(tab, ".cost") < sold * 85 / 100
+  expect flagged > 300.0 and number_in(tab, ".flagged") == 25.5
+  expect number_in(tab, ".cost") < sold * 0.85
 }
 
 test "notices by phone reach everyone at once, and with no inspector nothing is recalled unasked" {
@@ -44,5 +44,5 @@ test "notices by phone reach everyone at once, and with no inspector nothing is 
   expect tab.is_visible("No recall yet")
   tab.click("Recall that sack")
   wait(4s)
-  expect number_in(tab, ".recall h2") == 9
+  expect number_in(tab, ".recall h2") == 9.0
 }

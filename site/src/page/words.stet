@@ -1,6 +1,7 @@
 // How the page writes weights and deliveries.
 import ../town/bin { Routine }
 import ../town/clock
+import ../town/figures { Tenths }
 import ../town/goods { DeliveryId }
 import ../town/world { World }
 
@@ -10,6 +11,11 @@ pub fn kilograms(grams: Int) -> Text {
 }
 
 expect [0, 1_540, 24_499, 1_249_500].map(kilograms) == ["0 kg", "1.5 kg", "24 kg", "1,250 kg"]
+
+// One of a recall's figures, which has been rounded with the others.
+pub fn figure(weight: Tenths) -> Text { "{(weight / 10).with_commas()}.{weight % 10} kg" }
+
+expect [0, 7, 3_067, 12_500].map(figure) == ["0.0 kg", "0.7 kg", "306.7 kg", "1,250.0 kg"]
 
 // A routine of none means that the bins differ.
 pub fn routine(shared: Routine?) -> Text { shared?.title else "at odd times" }
