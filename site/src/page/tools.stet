@@ -29,7 +29,9 @@ table icon_of(tool: Tool) -> icons.Drawing {
 }
 
 table explain(refusal: Refusal) -> Str {
-  :no_room        => "There's no room to build there."
+  :by_river       => "That's too near the river."
+  :outside_valley => "That's outside the valley."
+  :by_neighbor    => "That's too near another business."
   :too_many       => "The valley has as many businesses as it can hold."
   :no_trade       => "Farms supply mills, mills supply anyone but farms, and bakeries supply shops."
   :already_joined => "There's already a road between those two."

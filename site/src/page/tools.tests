@@ -21,7 +21,7 @@ test "a trainee can build a shop, draw a road to it, and remove them" {
   halfway = Course { start: mill, end: site }.at(0.5)
   tab.click("Shop")
   tap_map(tab, vec2(92, 42))
-  expect tab.is_visible("There's no room to build there.")
+  expect tab.is_visible("That's too near the river.")
   tap_map(tab, site)
   expect tab.texts(css(".name")).last() == "Pike Stores"
 
@@ -149,7 +149,9 @@ test "three taps in a full valley leave one warning" {
 fn provoke(tab: BrowserTab, refusal: Refusal) {
   places = opening_world().network.businesses.map(business => business.at)
   match refusal {
-    :no_room | :too_many => tap_map(tab, vec2(92, 42))
+    :by_river | :too_many => tap_map(tab, vec2(92, 42))
+    :outside_valley => tap_map(tab, vec2(-20, 42))
+    :by_neighbor => tap_map(tab, places[0] + vec2(0, 12))
     :no_trade => drag_map(tab, places[0], places[1])
     :already_joined => drag_map(tab, places[0], places[3])
   }
@@ -159,11 +161,22 @@ fn times_shown(tab: BrowserTab, refusal: Refusal) -> Int {
   warnings(tab).count(text => text.starts_with(explain(refusal)))
 }
 
+test "a refusal to build says which reason it was" {
+  set_time_limit(480s)
+  tab = open_paused()
+  tab.click("Shop")
+  for refusal in [Refusal.outside_valley, :by_river, :by_neighbor] { provoke(tab, refusal) }
+  expect tab.count(css(".name")) == 15 and warnings(tab).size == 3
+  expect tab.is_visible("That's outside the valley.")
+    and tab.is_visible("That's too near the river.")
+  expect tab.is_visible("That's too near another business.")
+}
+
 test "each warning shows once after its mistake, however the last one was left" {
   set_time_limit(480s)
   tab = open_paused()
   tab.click("Shop")
-  mistakes = [Refusal.no_room, :no_trade, :already_joined]
+  mistakes = [Refusal.by_river, :no_trade, :already_joined]
   for round in 0..6 {
     for k, refusal in mistakes {
       provoke(tab, refusal)
@@ -177,12 +190,12 @@ test "each warning shows once after its mistake, however the last one was left" 
   // One that has run out, one that was dismissed, and one that the pointer has kept from going.
   wait(6s)
   expect warnings(tab).is_empty()
-  provoke(tab, :no_room)
+  provoke(tab, :by_river)
   tab.click("Dismiss")
-  provoke(tab, :no_room)
-  expect times_shown(tab, :no_room) == 1
+  provoke(tab, :by_river)
+  expect times_shown(tab, :by_river) == 1
   tab.hover(css(".toasts [data-kind=warning]"))
   wait(8s)
-  provoke(tab, :no_room)
-  expect times_shown(tab, :no_room) == 1
+  provoke(tab, :by_river)
+  expect times_shown(tab, :by_river) == 1
 }

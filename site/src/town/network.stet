@@ -25,7 +25,7 @@ pub fn Business.has_bin(self) -> Bool { @is_open and @kind != :farm }
 
 pub data Road { from: BusinessId, to: BusinessId }
 
-pub type Refusal = no_room | too_many | no_trade | already_joined
+pub type Refusal = by_river | outside_valley | by_neighbor | too_many | no_trade | already_joined
 
 pub const most_open = 28
 const least_spacing: F32 = 15
@@ -70,7 +70,7 @@ pub fn Network.open_ids(self) -> List<BusinessId> {
 
 pub fn Network.refusal_to_build(self, at: Vec2) -> Refusal? {
   if @open_ids().size >= most_open { return :too_many }
-  if @has_room_at(at) { none } else { :no_room }
+  @refusal_to_stand(at)
 }
 
 pub fn Network.build(edit self, kind: Kind, at: Vec2) -> BusinessId {
@@ -82,17 +82,21 @@ pub fn Network.build(edit self, kind: Kind, at: Vec2) -> BusinessId {
   @businesses.size - 1
 }
 
-fn Network.has_room_at(self, at: Vec2, moving: BusinessId? = none) -> Bool {
+fn Network.refusal_to_stand(self, at: Vec2, moving: BusinessId? = none) -> Refusal? {
+  if land.is_by_river(at) { return :by_river }
+  if not land.is_in_valley(at) { return :outside_valley }
   for id, other in @businesses {
-    if other.is_open and id != moving and (other.at - at).length() < least_spacing { return false }
+    if other.is_open and id != moving and (other.at - at).length() < least_spacing {
+      return :by_neighbor
+    }
   }
 
-  land.has_room_at(at)
+  none
 }
 
 // A business stays where it was if there's no room at the new place.
 pub fn Network.move(edit self, id: BusinessId, to: Vec2) {
-  if @has_room_at(to, moving: id) { @businesses[id].at = to }
+  if @refusal_to_stand(to, moving: id) is none { @businesses[id].at = to }
 }
 
 pub fn Network.close(edit self, id: BusinessId) {

@@ -16,14 +16,35 @@ test "a road runs from seller to buyer, whichever end it's drawn from" {
 
 test "nothing can be built or moved onto a neighbor, into the river or off the map" {
   var network = one_of_each()
-  for at in [vec2(145, 55), vec2(land.river_x(30), 30), vec2(-5, 30)] {
-    expect network.build(:mill, at) fails Refusal.no_room
+  for (at, reason) in [
+    (vec2(145, 55), Refusal.by_neighbor),
+    (vec2(land.river_x(30), 30), Refusal.by_river),
+    (vec2(land.river_x(2), 2), Refusal.by_river),
+    (vec2(-5, 30), Refusal.outside_valley),
+  ] {
+    expect network.refusal_to_build(at) == reason
+    expect network.build(:mill, at) fails _
     network.move(0, at)
     expect network.businesses[0].at == vec2(110, 50)
   }
 
   network.move(0, vec2(112, 51))
   expect network.businesses[0].at == vec2(112, 51)
+}
+
+test "the usable land ends at the valley's four edges, and 8 from the water on either bank" {
+  (network, water) = (Network(), vec2(land.river_x(60), 60))
+  for (edge, outward, reason) in [
+    (vec2(10, 60), vec2(-1, 0), Refusal.outside_valley),
+    (vec2(214, 60), vec2(1, 0), Refusal.outside_valley),
+    (vec2(150, 10), vec2(0, -1), Refusal.outside_valley),
+    (vec2(150, 112), vec2(0, 1), Refusal.outside_valley),
+    (water - vec2(10.31, 0), vec2(1, 0), Refusal.by_river),
+    (water + vec2(10.31, 0), vec2(-1, 0), Refusal.by_river),
+  ] {
+    expect network.refusal_to_build(edge) is none
+    expect network.refusal_to_build(edge + outward * 0.02) == reason
+  }
 }
 
 test "a closed business loses its roads, and frees its land" {
