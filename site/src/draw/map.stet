@@ -9,6 +9,7 @@ import ./colors
 import ./ground
 import ./homes
 import ./lens { Lens }
+import ./limits
 import ./pen { Pen }
 import ./scene { Scene }
 import ./shapes { Shape }
@@ -50,6 +51,7 @@ pub fn draw(
   scenery: gpu.Buffer<Shape>,
   moving: [Shape],
   time: F32,
+  shows_limits: Bool = false,
 ) {
   frame = g.Frame.new(canvas)
   camera = lens.camera()
@@ -58,6 +60,7 @@ pub fn draw(
     pass.camera = camera
     pass.fill(pixel => ground.color_at(pixel.position_2d(), time, pixel_size))
     shapes.draw(edit pass, scenery, pixel_size)
+    if shows_limits { limits.draw(edit pass, camera, pixel_size) }
     shapes.draw(edit pass, gpu.Buffer.of(moving), pixel_size)
   })
 }

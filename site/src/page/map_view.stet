@@ -18,6 +18,12 @@ var surface: HTMLCanvasElement? = none
 var lens = Lens {}
 var pointers = gestures.Pointers.new()
 
+// Whether the last press has turned out to be a drag, and not a tap.
+var has_dragged = false
+
+live is_moving_business = valley.drag is some(:moving(_, _)) and (@has_dragged or aim.is_by_keys)
+live is_placing = tools.tool.builds is not none or @is_moving_business
+
 // Where the pointer or the cursor is over the canvas, in CSS pixels.
 live hover = if aim.current is :pointer_on_map(at) | :cursor_on_map(at) { some(at) } else { none }
 
@@ -35,7 +41,14 @@ task paint {
     if @hover is some(at) { valley.point_at(tools.van_to_recall(@lens.to_map(at))) }
 
     scene = valley.scene_of(valley.game.world)
-    map.draw(canvas, @lens, fixed, map.figures(scene, marks()), scene.time)
+    map.draw(
+      canvas,
+      @lens,
+      fixed,
+      map.figures(scene, marks()),
+      scene.time,
+      shows_limits: @is_placing,
+    )
     _ = await Window.next_frame()
   }
 }
@@ -54,6 +67,7 @@ fn press(event: PointerEvent) {
   if event.button != 0 { return }
   aim.drop_keys()
   @pointers.press(event)
+  @has_dragged = false
   at = @lens.to_map(screen.place_of(event))
   valley.set_drag(if @pointers.count() == 1 { tools.drag_from(at) } else { none })
 }
@@ -61,6 +75,7 @@ fn press(event: PointerEvent) {
 fn move(event: PointerEvent) {
   aim.set(:pointer_on_map(screen.place_of(event)))
   motion = @pointers.move(event) else return
+  @has_dragged = true
   if valley.drag is some(held) {
     tools.drag_to(held, @lens.to_map(screen.place_of(event)))
   } else {
