@@ -41,6 +41,10 @@ pub type Network {
   pub readonly roads: List<Road> = [],
 }
   claim @businesses.count(business => business.is_open) <= 28
+  // No two businesses share a name.
+  claim every later, business in @businesses {
+    every earlier in 0..later { @businesses[earlier].name != business.name }
+  }
   // Each road joins two open businesses that can trade, and is there only once.
   claim every road in @roads { can_join(@businesses, road) }
   claim every later, road in @roads {
@@ -64,6 +68,32 @@ spec fn can_join(businesses: [Business], road: Road) -> Bool {
 
 pub fn Network.new() -> Network { Network {} }
 
+// Just these businesses and roads, or none unless they could have been drawn.
+pub fn Network.restored(businesses: [Business], roads: [Road]) -> Network? {
+  claim if result is some(network) {
+    identical(network.businesses, businesses) and network.roads == roads
+  }
+
+  var network = Network()
+  for business in businesses {
+    if network.refusal_to_build(business.at) is not none { return none }
+    if network.has_name(business.name) or not is_name_for(business.kind, business.name) {
+      return none
+    }
+
+    network.businesses.push(business)
+  }
+
+  for road in roads {
+    if max(road.from, road.to) >= businesses.size { return none }
+    allowed = network.road_between(road.from, road.to) catch _ { return none }
+    if allowed != road { return none }
+    network.roads.push(road)
+  }
+
+  network
+}
+
 pub fn Network.open_ids(self) -> List<BusinessId> {
   List.filled_by(@businesses.size, id => BusinessId(id)).filter(id => @businesses[id].is_open)
 }
@@ -76,10 +106,30 @@ pub fn Network.refusal_to_build(self, at: Vec2) -> Refusal? {
 pub fn Network.build(edit self, kind: Kind, at: Vec2) -> BusinessId {
   if @refusal_to_build(at) is some(refusal) { fail refusal }
 
-  (round, place) = (@businesses.size / place_names.size, @businesses.size % place_names.size)
-  number = if round == 0 { "" } else { " {round + 1}" }
-  @businesses.push(Business { kind, name: "{place_names[place]} {kind.ending}{number}", at })
+  @businesses.push(Business { kind, name: @next_name(kind), at })
   @businesses.size - 1
+}
+
+// Names are given in turn. A restored network has lost its closed businesses, and so its count of
+// the turns, and has to pass over the names that are still in use.
+fn Network.next_name(self, kind: Kind) -> Text {
+  var turn = @businesses.size
+  loop {
+    name = name_of(place_names[turn % place_names.size], kind, round: turn / place_names.size + 1)
+    if not @has_name(name) { return name }
+    turn += 1
+  }
+}
+
+fn Network.has_name(self, name: Str) -> Bool { @businesses.any(business => business.name == name) }
+
+fn name_of(place: Str, kind: Kind, round: Int = 1) -> Text {
+  if round > 1 { "{place} {kind.ending} {round}" } else { "{place} {kind.ending}" }
+}
+
+fn is_name_for(kind: Kind, name: Str) -> Bool {
+  round = name.cut_last(' ').1?.to_int() else 1
+  place_names.any(place => name == name_of(place, kind, round: round))
 }
 
 fn Network.refusal_to_stand(self, at: Vec2, moving: BusinessId? = none) -> Refusal? {

@@ -71,3 +71,43 @@ test "only so many businesses can be open, and no two ever share a name" {
 
   expect Set.of(network.businesses.map(business => business.name)).size == most_open + 10
 }
+
+// ## Restoring
+
+test "a restored network passes over the names that are in use" {
+  var network = Network.restored(one_of_each().businesses[1..], []) else panic("it was refused")
+  _ = network.build(:shop, vec2(20, 20))
+  _ = network.build(:shop, vec2(20, 40))
+  expect network.businesses.map(business => business.name)
+    == ["Barley Mill", "Crow Bakery", "Dove Stores", "Elm Stores", "Fen Stores"]
+}
+
+fn can_restore(name: Str, at: Vec2) -> Bool {
+  Network.restored(one_of_each().businesses + [Business { kind: :mill, name, at }], []) is not none
+}
+
+test "a business is restored only with a name and a place that it could have had" {
+  for name in ["Alder Mill", "Finch Mill 2", "Barley Mill 310"] {
+    expect can_restore(name, vec2(20, 20))
+  }
+
+  for name in ["Barley Mill", "", "Elm", "Elm Farm", "Oak Mill", "Elm Mill 1", "Elm Mill 02"] {
+    expect not can_restore(name, vec2(20, 20))
+  }
+
+  for at in [vec2(145, 55), vec2(land.river_x(30), 30), vec2(-5, 30), vec2(3e38, -3e38)] {
+    expect not can_restore("Alder Mill", at)
+  }
+}
+
+fn can_restore_roads(ends: [(Size, Size)]) -> Bool {
+  roads = ends.map(((from, to)) => Road { from, to })
+  Network.restored(one_of_each().businesses, roads) is not none
+}
+
+test "a road is restored only once, from a seller to its buyer" {
+  expect can_restore_roads([(0, 1), (1, 2), (1, 3), (2, 3)])
+  for ends in [(0, 3), (1, 0), (1, 1), (1, 4), (4, 1), (0, 1)] {
+    expect not can_restore_roads([(0, 1), ends])
+  }
+}
