@@ -8,6 +8,7 @@ import ./goods { DeliveryId }
 import ./layouts { Layout }
 import ./network { Kind, Road }
 import ./recalls { Post, RecallId }
+import ./setup { Setup }
 import ./soundness { is_sound, only_adds_records }
 import ./world { World, book_size }
 
@@ -15,12 +16,26 @@ pub type Game { pub readonly world: World }
   claim is_sound(@world)
   claim every method { only_adds_records(old @world, @world) }
 
-// A game opens with some history behind it, so that there are deliveries to recall.
+const seed = 7
+
 pub fn Game.new(layout: Layout, routine: Routine, most_lots: Size = book_size) -> Game {
-  var opened = World(layout.network(), routine, 7)
-  opened.run_for(54 * second)
-  opened.most_lots = most_lots
-  Game { world: opened }
+  Game.opened(World(layout.network(), routine, seed), most_lots)
+}
+
+pub fn Game.of(kept: Setup, most_lots: Size = book_size) -> Game {
+  var fresh = World(kept.network() else panic("it couldn't have been drawn"), kept.usual_routine, seed)
+  for id, site in kept.sites { fresh.bins[id].routine = site.routine }
+  (fresh.post, fresh.has_inspector) = (kept.post, kept.has_inspector)
+  Game.opened(fresh, most_lots)
+}
+
+// A game opens with some history behind it, so that there are deliveries to recall.
+fn Game.opened(take fresh: World, most_lots: Size) -> Game {
+  proved require is_sound(fresh)
+
+  fresh.run_for(54 * second)
+  fresh.most_lots = most_lots
+  Game { world: fresh }
 }
 
 // Another network, with the same settings.

@@ -1,0 +1,65 @@
+// What the trainee has set up, which is all that's kept from one visit to the next.
+import json { Json }
+import shading { Vec2 }
+import ./bin { Routine }
+import ./network { Business, Kind, Network, Road }
+import ./recalls { Post }
+import ./world { World }
+
+// An open business, and its bin's setting.
+pub data Site { kind: Kind, name: Text, at: Vec2, routine: Routine }
+
+// Roads join positions in `sites`. `usual_routine` is the setting for new bins.
+pub data Setup {
+  sites: List<Site>,
+  roads: List<Road>,
+  usual_routine: Routine,
+  post: Post,
+  has_inspector: Bool,
+  shows_rye: Bool,
+}
+
+pub Setup is Json { is_saved = true }
+
+// Closed businesses are left out, so the rest are numbered afresh.
+pub fn Setup.of(world: World, usual_routine: Routine, shows_rye: Bool = true) -> Setup {
+  open = world.network.open_ids()
+  sites = open.map(id => {
+    business = world.network.businesses[id]
+    Site {
+      kind: business.kind,
+      name: business.name,
+      at: business.at,
+      routine: world.bins[id].routine,
+    }
+  })
+
+  roads = world.network.roads.map(road => Road {
+    from: open.find(road.from) else panic("a road's seller is open"),
+    to: open.find(road.to) else panic("a road's buyer is open"),
+  })
+
+  Setup {
+    sites,
+    roads,
+    usual_routine,
+    post: world.post,
+    has_inspector: world.has_inspector,
+    shows_rye,
+  }
+}
+
+// It's none unless it could have been drawn.
+pub fn Setup.network(self) -> Network? {
+  Network.restored(@sites.map(it => Business { kind: it.kind, name: it.name, at: it.at }), @roads)
+}
+
+pub fn Setup.written(self) -> Text { json.encode(self) }
+
+// The text may have been damaged, or written by hand.
+pub fn Setup.read(text: Str) -> Setup? {
+  claim if result is some(found) { found.network() is not none }
+
+  found = try json.try_decode<Setup>(text)
+  if found.network() is none { none } else { found }
+}
