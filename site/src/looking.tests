@@ -5,17 +5,19 @@ import test_tabs { BrowserTab, TestColor, css, open_blank_tab, role, wait }
 import ./draw/lens { Lens }
 import ./draw/scene { Scene }
 import ./draw/sheet { Sheet }
-import ./page/valley
+import ./page/keeping
 import ./town/clock
 import ./town/game { Game }
 import ./town/world { World }
 
-pub fn opening_world() -> World { Game(:market_towns, valley.first_routine).world }
+pub fn opening_world() -> World { Game(:market_towns, keeping.first_routine).world }
 
 pub fn scene_of(world: World) -> Scene { Scene { world, time: clock.seconds(world.now) } }
 
-pub fn open_paused(width: Int = 1280, height: Int = 720) -> BrowserTab {
+// A test's tabs share their storage, so each is made a first visit unless it `comes_back`.
+pub fn open_paused(width: Int = 1280, height: Int = 720, comes_back: Bool = false) -> BrowserTab {
   tab = open_blank_tab()
+  if not comes_back { tab.store(:local, keeping.storage_key, none) }
   tab.add_gpu()
   tab.set_reduced_motion(true)
   tab.resize(width, height)
@@ -24,6 +26,12 @@ pub fn open_paused(width: Int = 1280, height: Int = 720) -> BrowserTab {
   tab.visit("/")
   wait(200ms)
   tab
+}
+
+pub fn reload(tab: BrowserTab) {
+  tab.set_gpu_drawing(false)
+  tab.reload()
+  wait(200ms)
 }
 
 // Drawing is slow in a test, so it's only on for the frame that's looked at.

@@ -9,6 +9,7 @@ import ../town/meddling { Meddling, meddle }
 import ../town/recalls { Post }
 import ../town/tally { Tally }
 import ../town/world { World }
+import ./keeping
 
 test "each recall is listed with its settings, and can be brought back into focus" with test_tabs {
   set_time_limit(480s)
@@ -106,6 +107,7 @@ test "the table has its headings at any width where it has columns" with test_ta
 // A fresh page, paused at 02:54, with the inspector off.
 fn open_fresh() -> BrowserTab {
   tab = open_blank_tab()
+  tab.store(:local, keeping.storage_key, none)
   tab.set_reduced_motion(true)
   tab.set_frame_rate(4)
   tab.visit("/")

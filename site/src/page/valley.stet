@@ -11,12 +11,12 @@ import ../town/layouts { Layout }
 import ../town/network { Kind, Road }
 import ../town/preview { Preview }
 import ../town/recalls { Post, RecallId }
+import ../town/setup { Setup }
 import ../town/world { World }
 import ./book { Book }
+import ./keeping
 
-pub const first_routine = Routine.every_6
-
-pub var game = Game(:market_towns, first_routine, most_lots: Book.most_lots())
+pub var game = Game.of(keeping.opening, most_lots: Book.most_lots())
 
 pub live network = @game.world.network
 
@@ -48,15 +48,21 @@ pub fn hold_chart(until: F32?) {
   @held_at = if until is some(then) and then < time() { then } else { none }
 }
 
+// Each change to the settings or the network ends with this. What changes nothing doesn't, or it
+// would take the place of another tab's work.
+fn keep() {
+  keeping.keep(Setup.of(@game.world, @usual_routine, shows_rye: @shows_rye))
+}
+
 // ## Settings
 
-pub var shows_rye = true
+pub var shows_rye = keeping.opening.shows_rye
 
 // The business whose bin is being set, or none for all of them.
 pub var chosen: BusinessId? = none
 
 // What was last set for all bins, which is what a new one starts with.
-pub var usual_routine = first_routine
+pub var usual_routine = keeping.opening.usual_routine
 
 pub live chosen_routine = if @chosen is some(id) {
   some(@game.world.bins[id].routine)
@@ -73,13 +79,25 @@ pub fn set_routine(routine: Routine) {
     @usual_routine = routine
     for id in 0..@game.world.bins.size { @game.set_routine(id, routine) }
   }
+
+  keep()
 }
 
-pub fn set_post(post: Post) { @game.set_post(post) }
+pub fn set_post(post: Post) {
+  if post == @game.world.post { return }
+  @game.set_post(post)
+  keep()
+}
 
-pub fn set_inspector(is_on_duty: Bool) { @game.set_inspector(is_on_duty) }
+pub fn set_inspector(is_on_duty: Bool) {
+  @game.set_inspector(is_on_duty)
+  keep()
+}
 
-pub fn show_rye(is_shown: Bool) { @shows_rye = is_shown }
+pub fn show_rye(is_shown: Bool) {
+  @shows_rye = is_shown
+  keep()
+}
 
 // ## Drawing the network
 
@@ -91,23 +109,38 @@ pub var drag: Drag? = none
 
 pub fn set_drag(held: Drag?) { @drag = held }
 
-pub fn build(kind: Kind, at: Vec2) { @game.build(kind, at, @usual_routine) }
+pub fn build(kind: Kind, at: Vec2) {
+  @game.build(kind, at, @usual_routine)
+  keep()
+}
 
-pub fn move(business: BusinessId, to: Vec2) { @game.move(business, to) }
+pub fn move(business: BusinessId, to: Vec2) {
+  from = @network.businesses[business].at
+  @game.move(business, to)
+  if @network.businesses[business].at != from { keep() }
+}
 
-pub fn join(one: BusinessId, other: BusinessId) { @game.join(one, other) }
+pub fn join(one: BusinessId, other: BusinessId) {
+  @game.join(one, other)
+  keep()
+}
 
-pub fn remove_road(road: Road) { @game.remove_road(road) }
+pub fn remove_road(road: Road) {
+  @game.remove_road(road)
+  keep()
+}
 
 pub fn close(business: BusinessId) {
   @game.close(business)
   if @chosen == business { @chosen = none }
+  keep()
 }
 
 pub fn start_over(layout: Layout) {
   // A business that's being dragged goes with its network.
   @drag = none
   switch_to(@game.started_over(layout, @usual_routine))
+  keep()
 }
 
 // Whatever pointed into the old world is forgotten with it.

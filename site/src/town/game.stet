@@ -23,7 +23,8 @@ pub fn Game.new(layout: Layout, routine: Routine, most_lots: Size = book_size) -
 }
 
 pub fn Game.of(kept: Setup, most_lots: Size = book_size) -> Game {
-  var fresh = World(kept.network() else panic("it couldn't have been drawn"), kept.usual_routine, seed)
+  var fresh =
+    World(kept.network() else panic("it couldn't have been drawn"), kept.usual_routine, seed)
   for id, site in kept.sites { fresh.bins[id].routine = site.routine }
   (fresh.post, fresh.has_inspector) = (kept.post, kept.has_inspector)
   Game.opened(fresh, most_lots)

@@ -54,6 +54,11 @@ pub fn Setup.network(self) -> Network? {
   Network.restored(@sites.map(it => Business { kind: it.kind, name: it.name, at: it.at }), @roads)
 }
 
+// A road that's removed and drawn again comes last in the list, which the trainee can't see.
+pub fn Setup.looks_like(self, other: Setup) -> Bool {
+  Set.of(@roads) == Set.of(other.roads) and Setup { ..self, roads: other.roads } == other
+}
+
 pub fn Setup.written(self) -> Text { json.encode(self) }
 
 // The text may have been damaged, or written by hand.
