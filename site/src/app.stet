@@ -2,6 +2,7 @@
 // state and controls in page/.
 import icons { Icon }
 import extra/panes { Pane, Panes }
+import widgets/dialog
 import widgets/menus
 import widgets/toasts
 import widgets/tooltips
@@ -39,6 +40,7 @@ view Page() {
       <Balance/>
     </aside>
     <Warnings/>
+    <dialog.ConfirmDialog/>
     <toasts.ToastList/>
     <tooltips.Tooltips/>
   </main>

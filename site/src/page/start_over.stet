@@ -1,14 +1,33 @@
 // The menu of networks to start again from.
 import icons { Icon }
+import widgets/dialog
 import widgets/menus
 import ../town/layouts { Layout }
 import ./valley
+
+action choose(layout: Layout) {
+  skip if running
+
+  if valley.is_drawn {
+    is_agreed = await dialog.confirm(
+      "Start over with {layout.title}?",
+      detail: "The drawn network and the table of recalls will be lost.",
+      accept: "Replace it",
+      decline: "Keep it",
+      is_destructive: true,
+    )
+
+    if not is_agreed { return }
+  }
+
+  valley.start_over(layout)
+}
 
 pub view StartOver() {
   <menus.Menu class="small ghost" aria-label="Start over">
     view label() { <Icon name={icons.map}/><span>"Start over"</span> }
     for layout in Layout.all {
-      <menus.MenuItem on.click={valley.start_over(layout)}>{layout.title}</menus.MenuItem>
+      <menus.MenuItem on.click={choose(layout)}>{layout.title}</menus.MenuItem>
     }
   </menus.Menu>
 }

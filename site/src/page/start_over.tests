@@ -1,6 +1,7 @@
 import shading { vec2 }
 import test_tabs { BrowserTab, css, open_tab, wait }
-import ../looking { drag, map_pixel, open_paused, opening_world, point, tap }
+import ../looking { drag, map_pixel, open_paused, opening_world, point, reload, tap }
+import ../town/network { Road }
 
 with test_tabs
 
@@ -86,9 +87,10 @@ test "Inspect's hint says how to begin just while no business is open" {
 }
 
 // The keyboard works the menu, so that the pointer can be busy on the map.
-fn start_over_on_empty_land_by_keys(tab: BrowserTab) {
+fn start_over_on_empty_land_by_keys(tab: BrowserTab, is_asked: Bool = false) {
   tab.press_in("Start over", "enter")
   tab.press_in("Empty land", "enter")
+  if is_asked { tab.press_in("Replace it", "enter") }
   wait(200ms)
   expect tab.count(css(".name")) == 0
 }
@@ -106,16 +108,106 @@ test "starting over forgets the pointed delivery and the chart's time" {
 test "starting over lets go of a business that's being dragged" {
   set_time_limit(480s)
   tab = open_paused()
-  tab.click(each("Inspect", "Road"))
+  tool = each("Inspect", "Road")
+  tab.click(tool)
   door = opening_world().network.businesses[4].at
   point(tab, "#map", map_pixel(tab, door))
   tab.pointer_down()
   point(tab, "#map", map_pixel(tab, door + vec2(0, 8)))
-  start_over_on_empty_land_by_keys(tab)
+  start_over_on_empty_land_by_keys(tab, is_asked: tool == "Inspect")
   point(tab, "#map", map_pixel(tab, door + vec2(0, 12)))
   tab.pointer_up()
 
   tab.click("Mill")
   tap(tab, "#map", map_pixel(tab, door))
   expect tab.texts(css(".name")) == ["Alder Mill"]
+}
+
+// ## Asking first
+
+const question = "The drawn network and the table of recalls will be lost."
+
+// Chooses a network, and returns whether the page asks.
+fn asks_before(tab: BrowserTab, layout: Str) -> Bool {
+  tab.click("Start over")
+  tab.click(layout)
+  tab.is_visible(question)
+}
+
+test "a moved mill is asked about after a reload, and is lost only by agreeing" {
+  set_time_limit(480s)
+  tab = open_paused()
+  market_towns = tab.bounding_boxes(css(".name"))
+  expect not asks_before(tab, "One blending mill")
+  ready_made = tab.bounding_boxes(css(".name"))
+  drag(tab, "#map", map_pixel(tab, vec2(58, 40)), map_pixel(tab, vec2(50, 20)))
+  moved = tab.bounding_boxes(css(".name"))
+  expect moved.size == 12 and moved != ready_made
+
+  for way_out in ["escape", "Keep it"] {
+    reload(tab)
+    tab.click("Recall that sack")
+    expect asks_before(tab, "Market towns")
+    if way_out == "escape" { tab.press(way_out) } else { tab.click(way_out) }
+    expect not tab.is_visible(question) and tab.is_focused("Start over")
+    expect tab.bounding_boxes(css(".name")) == moved
+      and tab.has_text(css(".recall h2"), "Recalling")
+  }
+
+  reload(tab)
+  expect tab.bounding_boxes(css(".name")) == moved and asks_before(tab, "Market towns")
+  tab.click("Replace it")
+  expect tab.bounding_boxes(css(".name")) == market_towns
+  reload(tab)
+  expect tab.bounding_boxes(css(".name")) == market_towns and tab.count(css(".toast")) == 0
+  expect not asks_before(tab, "Empty land") and tab.count(css(".name")) == 0
+}
+
+test "it asks after each kind of drawing, and not after a refusal, a tap or a setting" {
+  set_time_limit(480s)
+  (tab, drawn) = (open_paused(), opening_world().network)
+  (farm, mill, bakery) = (drawn.businesses[0].at, drawn.businesses[5].at, drawn.businesses[6].at)
+  (field, river, road) = (vec2(44, 42), vec2(92, 42), drawn.course(Road { from: 2, to: 5 }).at(0.6))
+  for (tool, from, to, is_change) in [
+    ("Shop", field, field, true),
+    ("Shop", river, river, false),
+    ("Inspect", mill, field, true),
+    ("Inspect", mill, river, false),
+    ("Inspect", mill, mill, false),
+    ("Road", farm, mill, true),
+    ("Road", farm, bakery, false),
+    ("Remove", road, road, true),
+    ("Remove", mill, mill, true),
+    ("Remove", field, field, false),
+  ] {
+    tab.click(tool)
+    drag(tab, "#map", map_pixel(tab, from), map_pixel(tab, to))
+    expect asks_before(tab, "Market towns") == is_change
+    if is_change { tab.click("Replace it") }
+  }
+
+  tab.click("Phone")
+  tab.type("Deliveries between emptyings", "0")
+  tab.click("Recall that sack")
+  reload(tab)
+  expect not asks_before(tab, "Market towns")
+}
+
+test "a shop that was built and removed leaves no message, but is still asked about" {
+  set_time_limit(480s)
+  tab = open_paused()
+  for tool in ["Shop", "Remove"] {
+    tab.click(tool)
+    tap(tab, "#map", map_pixel(tab, vec2(44, 42)))
+  }
+
+  reload(tab)
+  expect tab.count(css(".toast")) == 0 and asks_before(tab, "Empty land")
+}
+
+test "what Start over starts is kept, even in a tab that already had it" {
+  (first, second) = (open_tab("/"), open_tab("/"))
+  expect not asks_before(second, "Three separate chains")
+  expect not asks_before(first, "Market towns")
+  expect second.count(css(".name")) == 12 and open_tab("/").count(css(".name")) == 15
 }

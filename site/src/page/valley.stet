@@ -51,7 +51,7 @@ pub fn hold_chart(until: F32?) {
 // Each change to the settings or the network ends with this. What changes nothing doesn't, or it
 // would take the place of another tab's work.
 fn keep() {
-  keeping.keep(Setup.of(@game.world, @usual_routine, shows_rye: @shows_rye))
+  keeping.keep(Setup.of(@game.world, @usual_routine, shows_rye: @shows_rye, is_drawn: @is_drawn))
 }
 
 // ## Settings
@@ -109,37 +109,46 @@ pub var drag: Drag? = none
 
 pub fn set_drag(held: Drag?) { @drag = held }
 
+// Whether anything has been built, moved, joined or removed since a ready-made network was chosen.
+pub var is_drawn = keeping.opening.is_drawn
+
+fn keep_drawing() {
+  @is_drawn = true
+  keep()
+}
+
 pub fn build(kind: Kind, at: Vec2) {
   @game.build(kind, at, @usual_routine)
-  keep()
+  keep_drawing()
 }
 
 pub fn move(business: BusinessId, to: Vec2) {
   from = @network.businesses[business].at
   @game.move(business, to)
-  if @network.businesses[business].at != from { keep() }
+  if @network.businesses[business].at != from { keep_drawing() }
 }
 
 pub fn join(one: BusinessId, other: BusinessId) {
   @game.join(one, other)
-  keep()
+  keep_drawing()
 }
 
 pub fn remove_road(road: Road) {
   @game.remove_road(road)
-  keep()
+  keep_drawing()
 }
 
 pub fn close(business: BusinessId) {
   @game.close(business)
   if @chosen == business { @chosen = none }
-  keep()
+  keep_drawing()
 }
 
 pub fn start_over(layout: Layout) {
   // A business that's being dragged goes with its network.
   @drag = none
   switch_to(@game.started_over(layout, @usual_routine))
+  @is_drawn = false
   keep()
 }
 

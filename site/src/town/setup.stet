@@ -9,7 +9,8 @@ import ./world { World }
 // An open business, and its bin's setting.
 pub data Site { kind: Kind, name: Text, at: Vec2, routine: Routine }
 
-// Roads join positions in `sites`. `usual_routine` is the setting for new bins.
+// Roads join positions in `sites`. `usual_routine` is the setting for new bins. `is_drawn` says
+// that something has been built, moved, joined or removed since a ready-made network was chosen.
 pub data Setup {
   sites: List<Site>,
   roads: List<Road>,
@@ -17,12 +18,18 @@ pub data Setup {
   post: Post,
   has_inspector: Bool,
   shows_rye: Bool,
+  is_drawn: Bool,
 }
 
 pub Setup is Json { is_saved = true }
 
 // Closed businesses are left out, so the rest are numbered afresh.
-pub fn Setup.of(world: World, usual_routine: Routine, shows_rye: Bool = true) -> Setup {
+pub fn Setup.of(
+  world: World,
+  usual_routine: Routine,
+  shows_rye: Bool = true,
+  is_drawn: Bool = false,
+) -> Setup {
   open = world.network.open_ids()
   sites = open.map(id => {
     business = world.network.businesses[id]
@@ -46,6 +53,7 @@ pub fn Setup.of(world: World, usual_routine: Routine, shows_rye: Bool = true) ->
     post: world.post,
     has_inspector: world.has_inspector,
     shows_rye,
+    is_drawn,
   }
 }
 
@@ -54,9 +62,10 @@ pub fn Setup.network(self) -> Network? {
   Network.restored(@sites.map(it => Business { kind: it.kind, name: it.name, at: it.at }), @roads)
 }
 
-// A road that's removed and drawn again comes last in the list, which the trainee can't see.
+// The trainee can't see how a network came to be, or in what order its roads were drawn.
 pub fn Setup.looks_like(self, other: Setup) -> Bool {
-  Set.of(@roads) == Set.of(other.roads) and Setup { ..self, roads: other.roads } == other
+  Set.of(@roads) == Set.of(other.roads)
+    and Setup { ..self, roads: other.roads, is_drawn: other.is_drawn } == other
 }
 
 pub fn Setup.written(self) -> Text { json.encode(self) }

@@ -72,7 +72,7 @@ test "the trade behind a kept network was done under each bin's own setting" {
 
 // ## What the browser may hand back
 
-const sample = `{"sites":[{"kind":"farm","name":"Alder Farm","at":{"x":110,"y":50},"routine":"every_6"},{"kind":"mill","name":"Barley Mill 2","at":{"x":135.5,"y":50},"routine":"topped_up"}],"roads":[{"from":0,"to":1}],"usual_routine":"every_6","post":"phone","has_inspector":false,"shows_rye":true}`
+const sample = `{"sites":[{"kind":"farm","name":"Alder Farm","at":{"x":110,"y":50},"routine":"every_6"},{"kind":"mill","name":"Barley Mill 2","at":{"x":135.5,"y":50},"routine":"topped_up"}],"roads":[{"from":0,"to":1}],"usual_routine":"every_6","post":"phone","has_inspector":false,"shows_rye":true,"is_drawn":true}`
 
 test "a text that's cut off anywhere is refused" {
   expect Setup.read(sample) is not none
