@@ -23,6 +23,19 @@ pub fn Game.new(layout: Layout, routine: Routine, most_lots: Size = book_size) -
 }
 
 pub fn Game.of(kept: Setup, most_lots: Size = book_size) -> Game {
+  claim result.world.network.roads == kept.roads
+  claim result.world.network.businesses.size == kept.sites.size
+  claim every id, site in kept.sites {
+    business = result.world.network.businesses[id]
+    business.is_open
+      and business.kind == site.kind
+      and business.name == site.name
+      and identical(business.at, site.at)
+  }
+
+  claim every id, site in kept.sites { result.world.bins[id].routine == site.routine }
+  claim result.world.post == kept.post and result.world.has_inspector == kept.has_inspector
+
   var fresh =
     World(kept.network() else panic("it couldn't have been drawn"), kept.usual_routine, seed)
   for id, site in kept.sites { fresh.bins[id].routine = site.routine }

@@ -30,6 +30,29 @@ pub fn Setup.of(
   shows_rye: Bool = true,
   is_drawn: Bool = false,
 ) -> Setup {
+  spec businesses = world.network.businesses
+  claim result.sites.size == businesses.count(it => it.is_open)
+  claim every id, it in businesses {
+    if it.is_open {
+      any site in result.sites {
+        identical(site, Site {
+          kind: it.kind,
+          name: it.name,
+          at: it.at,
+          routine: world.bins[id].routine,
+        })
+      }
+    }
+  }
+
+  claim result.roads.size == world.network.roads.size
+  claim every k, road in world.network.roads {
+    result.sites[result.roads[k].from].name == businesses[road.from].name
+      and result.sites[result.roads[k].to].name == businesses[road.to].name
+  }
+
+  claim result.post == world.post and result.has_inspector == world.has_inspector
+
   open = world.network.open_ids()
   sites = open.map(id => {
     business = world.network.businesses[id]
