@@ -23,24 +23,40 @@ pub fn Game.new(layout: Layout, routine: Routine, most_lots: Size = book_size) -
 }
 
 pub fn Game.of(kept: Setup, most_lots: Size = book_size) -> Game {
-  claim result.world.network.roads == kept.roads
-  claim result.world.network.businesses.size == kept.sites.size
-  claim every id, site in kept.sites {
-    business = result.world.network.businesses[id]
-    business.is_open
-      and business.kind == site.kind
-      and business.name == site.name
-      and identical(business.at, site.at)
-  }
+  claim is_set_up_as(result.world, kept) and result.world.has_inspector == kept.has_inspector
 
-  claim every id, site in kept.sites { result.world.bins[id].routine == site.routine }
-  claim result.world.post == kept.post and result.world.has_inspector == kept.has_inspector
+  Game.opened(first_world(kept), most_lots)
+}
 
+// The same trade from its very start, with no rye, lab or inspector.
+pub fn Game.for_drill(kept: Setup) -> Game {
+  claim is_set_up_as(result.world, kept) and result.world.case == :no_lab
+  claim result.world.now == 0 and result.world.recalls.is_empty()
+
+  Game { world: World { ..first_world(kept), case: :no_lab, has_inspector: false } }
+}
+
+// Whether a world has just this network, these bins' settings and this way for notices to go.
+pub spec fn is_set_up_as(world: World, kept: Setup) -> Bool {
+  world.network.roads == kept.roads
+    and world.network.businesses.size == kept.sites.size
+    and (every id, site in kept.sites {
+      business = world.network.businesses[id]
+      business.is_open
+        and business.kind == site.kind
+        and business.name == site.name
+        and identical(business.at, site.at)
+    })
+    and (every id, site in kept.sites { world.bins[id].routine == site.routine })
+    and world.post == kept.post
+}
+
+fn first_world(kept: Setup) -> World {
   var fresh =
     World(kept.network() else panic("it couldn't have been drawn"), kept.usual_routine, seed)
   for id, site in kept.sites { fresh.bins[id].routine = site.routine }
   (fresh.post, fresh.has_inspector) = (kept.post, kept.has_inspector)
-  Game.opened(fresh, most_lots)
+  fresh
 }
 
 // A game opens with some history behind it, so that there are deliveries to recall.

@@ -8,7 +8,9 @@ const testing_time = 17 * second
 const inspector_patience = 7 * second
 const quiet_time = 36 * second
 
+// A drill's world has no lab, and so no rye and nothing for an inspector to act on.
 pub type Case =
+  | no_lab
   | quiet(until: Tick)
   | unnoticed(sack: DeliveryId, until: Tick)
   | reported(sack: DeliveryId, since: Tick)
@@ -24,7 +26,7 @@ pub fn is_rye(edit world: World, sack: DeliveryId) -> Bool {
 
 pub fn step(edit world: World) {
   match copy world.case {
-    :quiet(_) => {}
+    :no_lab | :quiet(_) => {}
     :unnoticed(sack, _) | :reported(sack, _) if recalls.find(world, sack) is not none =>
       world.case = :quiet(world.now + quiet_time)
     :unnoticed(sack, until) => if world.now >= until { world.case = :reported(sack, world.now) }

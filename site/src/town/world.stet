@@ -66,6 +66,7 @@ pub fn World.has_full_book(self) -> Bool { @ledger.lots.size >= @most_lots }
 pub fn World.needs_new_book(self) -> Bool {
   long_ago = @now - reading_time
   is_case_over = match @case {
+    :no_lab => false  // A drill has no seasons.
     :quiet(_) => true
     :unnoticed(_, _) => false
     :reported(_, since) => not @has_inspector and since <= long_ago

@@ -1,0 +1,75 @@
+import ./bin { Routine }
+import ./figures { Figures }
+import ./layouts { Layout }
+import ./recalls { Post }
+import ./tally { Fate }
+
+fn setup_of(layout: Layout, routine: Routine, post: Post = :courier) -> Setup {
+  Setup { ..Setup.of(World(layout.network(), routine, 0), routine), post }
+}
+
+// The flagged weight and its five parts, in tenths of a kilogram.
+fn weights(tried: Trial) -> List<Int> {
+  rounded = Figures.of(tried.tally)
+  [rounded.flagged] + Fate.all.map(fate => rounded.at(fate))
+}
+
+test "the first trial in the market towns is the recall that a first visit offers" {
+  kept = setup_of(:market_towns, :every_6)
+  tried = Trial.of(kept, Trade.of(kept).sacks[0], :short)
+  expect weights(tried) == [3_067, 0, 0, 2_804, 263, 0]
+
+  var real = Game.of(kept)
+  expect real.world.case.reported_sack() == tried.sack.id
+  id = real.recall(tried.sack.id)
+  for _ in 0..40 * second { real.step() }
+  expect real.world.recalls[id].tally == tried.tally
+  expect real.world.recalls[id].heard.size == tried.told
+}
+
+test "the seventh begins as the clock turns to 03:00, and is over at 03:25" {
+  kept = setup_of(:market_towns, :every_6)
+  sack = Trade.of(kept).sacks[6]
+  expect clock.time_of_day(sack.delivery.trip.sent) == "02:42"
+  expect opening(kept, sack, :long).world.now == 102 * second
+
+  var played = opening(kept, sack, :short)
+  expect played.world.now == 60 * second
+  while not is_over(played) { played.step() }
+  expect clock.time_of_day(played.world.now) == "03:25"
+
+  tried = Trial.of(kept, sack, :short)
+  expect tried.told == 9 and weights(tried) == [4_050, 0, 0, 3_019, 1_021, 10]
+}
+
+// The real game has rye in it, but none of its trade depends on that.
+test "sacks and sales are those of a reload in which nothing is recalled" (
+  layout: Layout,
+  routine: Routine,
+) {
+  set_time_limit(120s)
+  kept = setup_of(layout, routine)
+  var real = Game.of(Setup { ..kept, has_inspector: false })
+  while clock.time_of_day(real.world.now) != "05:10" { real.step() }
+
+  vans = real.world.deliveries.all
+  sent = List.filled_by(vans.size, id => id).filter(id => {
+    time = clock.time_of_day(vans[id].trip.sent)
+    kept.sites[vans[id].trip.road.from].kind == :farm and "02:36" <= time <= "04:35"
+  })
+
+  sold = real.world.sales.filter(sale => "03:00" <= clock.time_of_day(sale.at) <= "04:59")
+  trade = Trade.of(kept)
+  expect trade.sacks.map(sack => Int(sack.id)) == sent[..min(sent.size, 30)]
+  expect trade.sacks.all(sack => sack.delivery.trip == vans[sack.id].trip)
+  expect trade.sold == sold.sum(sale => Int(sale.goods.grams))
+}
+
+test "a trial has no rye, no other recall and no new season, however long it goes on" {
+  kept = setup_of(:market_towns, :topped_up, post: :letter)
+  var played = opening(kept, Trade.of(kept).sacks[29], :long)
+  for _ in 0..200 * second { played.step() }
+  expect is_over(played) and played.world.recalls.size == 1
+  expect played.world.deliveries.all.all(van => van.goods.rye == 0.0)
+  expect not World { ..played.world, most_lots: 1 }.needs_new_book()
+}
