@@ -4,6 +4,17 @@ import ./tally { Fate, Tally }
 
 pub type Tenths = Int
 
+// An even share of some grams, to the nearest tenth, with a half going up.
+pub fn nearest_tenth(grams: Int, among: Int = 1) -> Tenths {
+  require among > 0
+  claim -50 * among < result * 100 * among - grams <= 50 * among
+
+  (grams + 50 * among).floor_div(100 * among)
+}
+
+expect [149, 150, 0].map(grams => nearest_tenth(grams)) == [1, 2, 0]
+expect [449, 450].map(grams => nearest_tenth(grams, among: 3)) == [1, 2]
+
 pub type Figures { pub readonly flagged: Tenths, parts: List<Tenths> }
   claim @parts.size == Fate.all.size and @parts.sum() == @flagged
 

@@ -85,6 +85,10 @@ pub fn Setup.network(self) -> Network? {
   Network.restored(@sites.map(it => Business { kind: it.kind, name: it.name, at: it.at }), @roads)
 }
 
+pub fn Setup.with_all_bins(self, routine: Routine) -> Setup {
+  Setup { ..self, sites: @sites.map(site => Site { ..site, routine }), usual_routine: routine }
+}
+
 // The trainee can't see how a network came to be, or in what order its roads were drawn.
 pub fn Setup.looks_like(self, other: Setup) -> Bool {
   Set.of(@roads) == Set.of(other.roads)
