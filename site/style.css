@@ -39,12 +39,12 @@ main { display: grid; grid-template: auto minmax(0, 1fr) / minmax(0, 1fr) 290px;
   grid-column: 1 / -1;
   display: flex;
   align-items: center;
-  gap: 0.4rem 0.8rem;
+  gap: 0.4rem;
   padding: 0.35rem 0.9rem;
   border-bottom: 1px solid #22354a;
 }
 
-.bar h1 { margin: 0; font: italic 600 1.3rem Georgia, "Liberation Serif", serif; color: var(--flour); }
+.bar h1 { margin: 0 0.4rem 0 0; font: italic 600 1.3rem Georgia, "Liberation Serif", serif; color: var(--flour); }
 .transport { --gap: 0.2rem; margin-left: auto; flex-wrap: nowrap; }
 .transport span { margin-right: 0.4rem; }
 
@@ -55,7 +55,7 @@ aside h2 { display: flex; align-items: center; gap: 0.45rem; margin: 0; font-siz
 aside p { margin: 0; color: #b4c5d6; }
 
 .map .zoomable-buttons { position: static; }
-dialog.history { width: min(59rem, 94vw); max-width: none; }
+dialog.history, dialog.drills { width: min(59rem, 94vw); max-width: none; }
 
 /* A warning's button has no label, and nothing to do. See src/page/tools.stet. */
 .toasts button:empty { display: none; }

@@ -8,6 +8,7 @@ import widgets/toasts
 import widgets/tooltips
 import ./page/book { Book }
 import ./page/chart_view { ChartView }
+import ./page/drills { Drills }
 import ./page/history { History }
 import ./page/map_view { MapView }
 import ./page/reports { Balance, Key, LabReport, RecallReport }
@@ -26,7 +27,7 @@ const pictures = [
 view Page() {
   <main class="dark">
     <header class="bar">
-      <h1>"Chasing the Wrong Label"</h1><Toolbar/><StartOver/><History/><Help/><Transport/>
+      <h1>"Chasing the Wrong Label"</h1><Toolbar/><StartOver/><History/><Drills/><Help/><Transport/>
     </header>
     <Panes class="pictures" panes={pictures} is_stacked={true}>
       view pane(index) {

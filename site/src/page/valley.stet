@@ -48,11 +48,14 @@ pub fn hold_chart(until: F32?) {
   @held_at = if until is some(then) and then < time() { then } else { none }
 }
 
+// All that a reload would keep.
+pub fn setup_now() -> Setup {
+  Setup.of(@game.world, @usual_routine, shows_rye: @shows_rye, is_drawn: @is_drawn)
+}
+
 // Each change to the settings or the network ends with this. What changes nothing doesn't, or it
 // would take the place of another tab's work.
-fn keep() {
-  keeping.keep(Setup.of(@game.world, @usual_routine, shows_rye: @shows_rye, is_drawn: @is_drawn))
-}
+fn keep() { keeping.keep(setup_now()) }
 
 // ## Settings
 

@@ -1,6 +1,7 @@
-// How the page writes weights and deliveries.
+// How the page writes weights, deliveries and drills.
 import ../town/bin { Routine }
 import ../town/clock
+import ../town/drill { Drill }
 import ../town/figures { Tenths }
 import ../town/goods { DeliveryId }
 import ../town/world { World }
@@ -25,4 +26,10 @@ pub fn describe(world: World, id: DeliveryId) -> Text {
   (delivery, businesses) = (world.deliveries.all[id], world.network.businesses)
   (from, to) = (businesses[delivery.trip.road.from].name, businesses[delivery.trip.road.to].name)
   "{kilograms(delivery.goods.grams)} from {from} to {to} at {clock.time_of_day(delivery.trip.sent)}"
+}
+
+// Such as "15 businesses, notices by Courier, a wait of 18 minutes".
+pub fn conditions(ran: Drill) -> Text {
+  businesses = ran.kept.sites.size.with_noun("business", "businesses")
+  "{businesses}, notices by {ran.kept.post.title}, a wait of {ran.wait.title}"
 }

@@ -1,0 +1,9 @@
+#drill { position: relative; }
+#drill progress { position: absolute; inset: auto 0 0; width: 100%; height: 3px; }
+
+header { display: flex; align-items: center; justify-content: space-between; }
+h2 { margin: 0; }
+p { margin: 0 0 0.7rem; }
+.progress { flex: 1 1 16rem; flex-wrap: nowrap; }
+.progress progress { flex: 1; min-width: 0; }
+.progress span { width: 2.6rem; text-align: right; }
