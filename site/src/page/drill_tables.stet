@@ -1,10 +1,25 @@
-// One finished drill, as a table of its rows.
+// One finished drill, as a table of its rows and a table of the open row's trials.
 import fields
+import icons { Icon }
 import extra/data_table { column }
+import ../town/drill { Row, Setting }
+import ../town/figures { Figures }
 import ../town/shelf { Finished }
 import ./words
 
-// The table only needs each row's place in its list, since the cells are all drawn here.
+// The drill's number and the setting of the row that's open. It outlasts the drills' window.
+var opened: (Int, Setting)? = none
+
+fn toggle(number: Int, setting: Setting) {
+  if @opened == (number, setting) {
+    @opened = none
+  } else {
+    @opened = (number, setting)
+    Window.focus("trials")
+  }
+}
+
+// A table only needs each row's place in its list, since the cells are all drawn here.
 data Line { position: Int }
 
 Line is fields.Fields
@@ -32,10 +47,7 @@ pub view DrillReport(shown: Finished) {
       view cell(line, field) {
         row = shown.drill.rows[line.position]
         match (field, row.summary()) {
-          ("setting", _) => {
-            {row.setting.title()}
-            if row.setting == shown.drill.marked { " " <span class="badge primary">"your setting"</span> }
-          }
+          ("setting", _) => <RowTitle shown={shown} row={row}/>
           ("trials", _) => "{row.trials.size}"
           ("sales", _) => "{words.figure(row.sales_an_hour())}"
           ("average_flagged", none) => "No sacks were sent"
@@ -46,5 +58,56 @@ pub view DrillReport(shown: Finished) {
         }
       }
     </data_table.Table>
+    for row in shown.drill.rows key row.setting.title() {
+      if @opened == (shown.number, row.setting) { <Trials shown={shown} row={row}/> }
+    }
   </section>
+}
+
+view RowTitle(shown: Finished, row: Row) {
+  live is_open = @opened == (shown.number, row.setting)
+
+  if row.trials.is_empty() {
+    {row.setting.title()}
+  } else {
+    <button class="link" aria-expanded={@is_open} on.click={toggle(shown.number, row.setting)}>
+      <Icon name={if @is_open { icons.chevron_down } else { icons.chevron_right }}/>
+      {row.setting.title()}
+    </button>
+  }
+  if row.setting == shown.drill.marked { " " <span class="badge primary">"your setting"</span> }
+}
+
+view Trials(shown: Finished, row: Row) {
+  live title = "Trials of drill {shown.number}, {row.setting.title()}"
+  live columns = [
+    column("sack", "Sack", cell_class: "wrap", has_data: false),
+    figure_column("told", "Told"),
+    figure_column("flagged", "Flagged"),
+    figure_column("returned", "Returned"),
+    figure_column("sold", "Sold"),
+    figure_column("swept_out", "Swept out"),
+  ]
+  live table = data_table.table(
+    lines(row.trials.size),
+    it => "{it.position}",
+    @columns,
+    query: data_table.Query { page_size: row.trials.size },
+  )
+
+  <h4 id="trials" tabindex="-1">{@title}</h4>
+  <data_table.Table table={@table} label={@title} class="trials" style.max-height="55vh">
+    view cell(line, field) {
+      tried = row.trials[line.position]
+      rounded = Figures.of(tried.tally)
+      match field {
+        "sack" => "{words.describe_sack(shown.drill, tried.sack)}"
+        "told" => "{tried.told}"
+        "flagged" => "{words.figure(rounded.flagged)}"
+        "returned" => "{words.figure(rounded.at(:returned))}"
+        "sold" => "{words.figure(rounded.at(:sold))}"
+        else => "{words.figure(rounded.at(:thrown_out))}"
+      }
+    }
+  </data_table.Table>
 }

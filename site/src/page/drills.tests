@@ -99,7 +99,7 @@ test "on empty land, each row says that no sacks were sent" {
   tab.click("Start over")
   tab.click("Empty land")
   run_drill(tab)
-  expect rows_of(tab, 1).size == 8
+  expect rows_of(tab, 1).size == 8 and tab.count(css(".drill button")) == 0
   expect rows_of(tab, 1).all(row => row.ends_with(" 0 No sacks were sent 0.0 kg"))
 }
 

@@ -3,7 +3,8 @@ import ../town/bin { Routine }
 import ../town/clock
 import ../town/drill { Drill }
 import ../town/figures { Tenths }
-import ../town/goods { DeliveryId }
+import ../town/goods { Delivery, DeliveryId }
+import ../town/trial { Sack }
 import ../town/world { World }
 
 pub fn kilograms(grams: Int) -> Text {
@@ -22,10 +23,18 @@ expect [0, 7, 3_067, 12_500].map(figure) == ["0.0 kg", "0.7 kg", "306.7 kg", "1,
 pub fn routine(shared: Routine?) -> Text { shared?.title else "at odd times" }
 
 // Such as "25 kg from Alder Farm to Dove Mill at 02:37".
+fn sent(delivery: Delivery, from: Str, to: Str) -> Text {
+  "{kilograms(delivery.goods.grams)} from {from} to {to} at {clock.time_of_day(delivery.trip.sent)}"
+}
+
 pub fn describe(world: World, id: DeliveryId) -> Text {
   (delivery, businesses) = (world.deliveries.all[id], world.network.businesses)
-  (from, to) = (businesses[delivery.trip.road.from].name, businesses[delivery.trip.road.to].name)
-  "{kilograms(delivery.goods.grams)} from {from} to {to} at {clock.time_of_day(delivery.trip.sent)}"
+  sent(delivery, businesses[delivery.trip.road.from].name, businesses[delivery.trip.road.to].name)
+}
+
+pub fn describe_sack(ran: Drill, sack: Sack) -> Text {
+  road = sack.delivery.trip.road
+  sent(sack.delivery, ran.kept.sites[road.from].name, ran.kept.sites[road.to].name)
 }
 
 // Such as "15 businesses, notices by Courier, a wait of 18 minutes".

@@ -1,0 +1,32 @@
+import test_tabs { BrowserTab, css }
+import ./drills { open_plain, run_drill }
+
+with test_tabs
+
+pub fn toggle_row(tab: BrowserTab, number: Int, title: Str) {
+  tab.click(css("[data-drill='{number}'] .rows button", text: title))
+}
+
+pub fn trials(tab: BrowserTab) -> List<Text> { tab.texts(css(".trials tbody tr")) }
+
+test "opening a row lists its trials by time, with the figures that the panel would end with" {
+  set_time_limit(480s)
+  tab = open_plain()
+  run_drill(tab)
+  expect trials(tab).is_empty()
+  toggle_row(tab, 1, "every 6 deliveries")
+  listed = trials(tab)
+  expect listed.size == 30 and tab.is_focused(css("#trials"))
+  expect listed[0]
+    == "25 kg from Barley Farm to Elm Mill at 02:36 9 306.7 kg 280.4 kg 26.3 kg 0.0 kg"
+  expect listed[6]
+    == "25 kg from Barley Farm to Elm Mill at 02:42 9 405.0 kg 301.9 kg 102.1 kg 1.0 kg"
+  times = listed.map(line => Text(line.split(' ').list()[9]))
+  expect times == times.sorted()
+
+  toggle_row(tab, 1, "never")
+  expect tab.texts(css("#trials")) == ["Trials of drill 1, never"]
+  expect trials(tab).size == 30 and trials(tab).any(line => line.contains(" 547.5 kg "))
+  toggle_row(tab, 1, "never")
+  expect trials(tab).is_empty()
+}
