@@ -34,6 +34,7 @@ main {
 }
 
 main { display: grid; grid-template: auto minmax(0, 1fr) / minmax(0, 1fr) 290px; }
+main:has(> .banner) { grid-template-rows: auto auto minmax(0, 1fr); }
 
 .bar {
   grid-column: 1 / -1;
@@ -71,6 +72,7 @@ dialog.history, dialog.drills { width: min(59rem, 94vw); max-width: none; }
 /* On a phone the panel goes under the pictures, and the page scrolls. */
 @media (max-width: 760px) {
   main { grid-template: auto calc(max(30rem, 66dvh) + 2rem) auto / minmax(0, 1fr); overflow-y: auto; }
+  main:has(> .banner) { grid-template-rows: auto auto calc(max(30rem, 66dvh) + 2rem) auto; }
   .bar { flex-wrap: wrap; gap: 0.2rem 0.3rem; padding-inline: 0.6rem; }
   .bar h1 { font-size: 1.1rem; }
   .bar .tools, .bar > button { order: 1; }

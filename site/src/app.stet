@@ -16,6 +16,8 @@ import ./page/settings { Settings }
 import ./page/start_over { StartOver }
 import ./page/tools { Toolbar, Warnings }
 import ./page/transport { Transport }
+import ./page/valley
+import ./page/watching { Banner }
 
 with Book = book.FullSize {}
 
@@ -29,13 +31,14 @@ view Page() {
     <header class="bar">
       <h1>"Chasing the Wrong Label"</h1><Toolbar/><StartOver/><History/><Drills/><Help/><Transport/>
     </header>
+    <Banner/>
     <Panes class="pictures" panes={pictures} is_stacked={true}>
       view pane(index) {
         if index == 0 { <MapView/> } else { <ChartView/> }
       }
     </Panes>
     <aside>
-      <LabReport/>
+      if not valley.is_watching { <LabReport/> }
       <RecallReport/>
       <Settings/>
       <Balance/>

@@ -5,6 +5,7 @@ import extra/data_table { column }
 import ../town/drill { Row, Setting }
 import ../town/figures { Figures }
 import ../town/shelf { Finished }
+import ./watching { Watched }
 import ./words
 
 // The drill's number and the setting of the row that's open. It outlasts the drills' window.
@@ -30,7 +31,7 @@ fn figure_column(field: Str, label: Str) -> data_table.Column {
   column(field, label, numeric: true, has_data: false)
 }
 
-pub view DrillReport(shown: Finished) {
+pub view DrillReport(shown: Finished, on.watch) {
   live columns = [
     column("setting", "Bins emptied", has_data: false),
     figure_column("trials", "Trials"),
@@ -59,7 +60,9 @@ pub view DrillReport(shown: Finished) {
       }
     </data_table.Table>
     for row in shown.drill.rows key row.setting.title() {
-      if @opened == (shown.number, row.setting) { <Trials shown={shown} row={row}/> }
+      if @opened == (shown.number, row.setting) {
+        <Trials shown={shown} row={row} on.watch={on.watch()}/>
+      }
     }
   </section>
 }
@@ -78,7 +81,7 @@ view RowTitle(shown: Finished, row: Row) {
   if row.setting == shown.drill.marked { " " <span class="badge primary">"your setting"</span> }
 }
 
-view Trials(shown: Finished, row: Row) {
+view Trials(shown: Finished, row: Row, on.watch) {
   live title = "Trials of drill {shown.number}, {row.setting.title()}"
   live columns = [
     column("sack", "Sack", cell_class: "wrap", has_data: false),
@@ -87,6 +90,7 @@ view Trials(shown: Finished, row: Row) {
     figure_column("returned", "Returned"),
     figure_column("sold", "Sold"),
     figure_column("swept_out", "Swept out"),
+    data_table.actions_column("Watch", width: 96),
   ]
   live table = data_table.table(
     lines(row.trials.size),
@@ -106,8 +110,31 @@ view Trials(shown: Finished, row: Row) {
         "flagged" => "{words.figure(rounded.flagged)}"
         "returned" => "{words.figure(rounded.at(:returned))}"
         "sold" => "{words.figure(rounded.at(:sold))}"
-        else => "{words.figure(rounded.at(:thrown_out))}"
+        "swept_out" => "{words.figure(rounded.at(:thrown_out))}"
+        else => <WatchButton
+          watched={Watched.of(shown, row.setting, tried.sack)}
+          on.click={
+            watching.watch(shown, row.setting, tried.sack)
+            on.watch()
+          }
+        />
       }
     }
   </data_table.Table>
+}
+
+// The window opens at the trial that's being watched, so that the next is close by.
+view WatchButton(watched: Watched, on.click) {
+  live is_current = watching.current == watched
+
+  <button
+    class="small"
+    class.primary={@is_current}
+    aria-label="Watch {watched.described}"
+    aria-current={@is_current}
+    autofocus={@is_current}
+    on.click={on.click()}
+  >
+    "Watch"
+  </button>
 }

@@ -17,6 +17,7 @@ pub live progress = if start.running { some(@percent_done) } else { none }
 pub action start(wait: Wait) {
   skip if running
 
+  if valley.is_watching { return }
   @percent_done = 0
   kept = valley.setup_now()
   var rehearsal = await worker.keep(() => Rehearsal(kept, wait)) else {

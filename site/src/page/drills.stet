@@ -4,6 +4,7 @@ import widgets/dialog
 import ../town/trial { Wait }
 import ./drill_tables { DrillReport }
 import ./drilling
+import ./valley
 
 var is_open = false
 var wait = Wait.short
@@ -24,7 +25,7 @@ pub view Drills() {
       </p>
       <Controls/>
       if drilling.finished.drills.is_empty() { <p class="empty">"No drill has finished yet."</p> }
-      for shown in drilling.finished.drills.reversed() { <DrillReport shown={shown}/> }
+      for shown in drilling.finished.drills.reversed() { <DrillReport shown={shown} on.watch={@is_open = false}/> }
     </dialog.Dialog>
   }
 }
@@ -50,8 +51,8 @@ view Controls() {
     <button
       id="start-drill"
       class="small primary"
-      aria-disabled={@is_running}
-      autofocus
+      aria-disabled={@is_running or valley.is_watching}
+      autofocus={not valley.is_watching}
       on.click={drilling.start(@wait)}
     >
       "Start a drill"
@@ -70,6 +71,8 @@ view Controls() {
           "Stop the drill"
         </button>
       </div>
+    } else if valley.is_watching {
+      <small class="muted">"Go back to your valley to start one."</small>
     }
   </div>
 }

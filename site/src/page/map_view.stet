@@ -53,6 +53,18 @@ task paint {
   }
 }
 
+// The trainee's view of their own valley, while a trial is watched on the whole map.
+var own_lens: Lens? = none
+
+pub fn set_view_aside() {
+  if @own_lens is none { @own_lens = @lens }
+  @lens = Lens { window: @lens.window }
+}
+
+pub fn restore_view() {
+  if @own_lens.take() is some(own) { @lens = own }
+}
+
 fn marks() -> List<Mark> {
   var shown = List<Mark>()
   if valley.chosen is some(id) { shown.push(:chosen(id)) }

@@ -35,10 +35,12 @@ pub view PointedCard(at: Vec2, window: Vec2) {
     style.width="{card_size.x}px"
   >
     <p>{words.describe(valley.game.world, preview.delivery)}</p>
-    if recalls.find(valley.game.world, preview.delivery) is none {
-      <strong>"{verb} to recall it, and flag {words.kilograms(preview.grams)}"</strong>
-    } else {
+    if recalls.find(valley.game.world, preview.delivery) is not none {
       <strong>"Already recalled"</strong>
+    } else if valley.is_watching {
+      <strong>"Recalling it would flag {words.kilograms(preview.grams)}"</strong>
+    } else {
+      <strong>"{verb} to recall it, and flag {words.kilograms(preview.grams)}"</strong>
     }
   </div>
 }

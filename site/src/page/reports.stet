@@ -5,6 +5,7 @@ import ../town/figures { Figures }
 import ../town/recalls { Recall }
 import ../town/tally { Fate, Tally }
 import ./valley
+import ./watching
 import ./words
 
 pub view LabReport() {
@@ -89,14 +90,16 @@ view Breakdown(rounded: Figures) {
 }
 
 // The ledger's own total, beside the sum of its lots. Adding up every lot is slow, so it's only
-// done once a second, and at each harvest.
+// done once a second, at each harvest, and at a pause, so that a paused valley shows the same
+// figures when it's come back to.
 pub view Balance() {
   var whole = Tally()
   live harvested = valley.game.world.ledger.harvested
   live seconds = valley.game.world.now / second
+  live paused_at = if valley.is_paused { some(valley.game.world.now) } else { none }
 
   task add_up {
-    restart on @harvested, @seconds
+    restart on @harvested, @seconds, @paused_at, watching.current
 
     @whole = Tally.of_everything(valley.game.world.ledger)
   }

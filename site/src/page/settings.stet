@@ -17,6 +17,7 @@ pub view Settings() {
           <button
             class="small"
             aria-pressed={valley.game.world.post == post}
+            disabled={valley.is_watching}
             on.click={valley.set_post(post)}
           >
             {post.title}
@@ -29,6 +30,7 @@ pub view Settings() {
         type="checkbox"
         role="switch"
         checked={valley.shows_rye}
+        disabled={valley.is_watching}
         on.change={valley.show_rye(checked)}
       />
       <span>"Show where the " <b>"rye"</b> " really is"</span>
@@ -38,6 +40,7 @@ pub view Settings() {
         type="checkbox"
         role="switch"
         checked={valley.game.world.has_inspector}
+        disabled={valley.is_watching}
         on.change={valley.set_inspector(checked)}
       />
       <span>"An inspector acts if you don't"</span>
@@ -52,7 +55,12 @@ view Emptying() {
 
   <div class="line">
     "Empty"
-    <select aria-label="Which bins" value={valley.chosen} on.change={valley.choose(value)}>
+    <select
+      aria-label="Which bins"
+      value={valley.chosen}
+      disabled={valley.is_watching}
+      on.change={valley.choose(value)}
+    >
       <option value="">"all bins"</option>
       for id, business in valley.network.businesses key id {
         if business.has_bin() { <option value={id}>{business.name}</option> }
@@ -67,6 +75,7 @@ view Emptying() {
     min="0"
     max={Routine.all.size - 1}
     value={Int(@routine else valley.usual_routine)}
+    disabled={valley.is_watching}
     on.input={if Routine.all.get(value) is some(picked) { valley.set_routine(picked) }}
   />
   <p class="cost">

@@ -24,7 +24,7 @@ action choose(layout: Layout) {
 }
 
 pub view StartOver() {
-  <menus.Menu class="small ghost" aria-label="Start over">
+  <menus.Menu class="small ghost" aria-label="Start over" disabled={valley.is_watching}>
     view label() { <Icon name={icons.map}/><span>"Start over"</span> }
     for layout in Layout.all {
       <menus.MenuItem on.click={choose(layout)}>{layout.title}</menus.MenuItem>

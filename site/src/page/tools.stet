@@ -41,9 +41,13 @@ var times_refused = Map<Refusal, Int>()
 
 fn warn(refusal: Refusal) { @times_refused.get_or_insert(refusal, 0) += 1 }
 
-pub var tool = Tool.inspect
+var taken_up = Tool.inspect
 
-pub live hint = if @tool == :inspect and valley.network.open_ids().is_empty() {
+pub live tool = if valley.is_watching { Tool.inspect } else { @taken_up }
+
+pub live hint = if valley.is_watching {
+  "Nothing can be changed in a trial. Open Drill to pick another."
+} else if @tool == :inspect and valley.network.open_ids().is_empty() {
   "To begin, choose Farm, Mill, Bakery or Shop above, and tap open land to build one."
 } else {
   @tool.hint
@@ -51,6 +55,7 @@ pub live hint = if @tool == :inspect and valley.network.open_ids().is_empty() {
 
 // Here and below, places are in the map's units.
 pub fn tap(at: Vec2) {
+  if valley.is_watching { return }
   business = targets.business_at(valley.network, at)
   if @tool == :remove {
     remove_at(at)
@@ -78,6 +83,7 @@ fn remove_at(at: Vec2) {
 }
 
 pub fn drag_from(at: Vec2) -> Drag? {
+  if valley.is_watching { return none }
   id = try targets.business_at(valley.network, at)
   match @tool {
     :inspect => Drag.moving(id, valley.network.businesses[id].at - at)
@@ -114,7 +120,8 @@ pub view Toolbar() {
         class="small"
         aria-label={offered.title}
         aria-pressed={@tool == offered}
-        on.click={@tool = offered}
+        disabled={valley.is_watching}
+        on.click={@taken_up = offered}
       >
         <Icon name={icon_of(offered)}/>
         <span>{offered.title}</span>

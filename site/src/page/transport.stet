@@ -13,6 +13,7 @@ pub view Transport() {
       class="icon ghost"
       aria-label={@label}
       data-tip={@label}
+      aria-disabled={valley.is_trial_over}
       on.click={valley.toggle_pause()}
     >
       <Icon name={if valley.is_paused { icons.play } else { icons.pause }}/>

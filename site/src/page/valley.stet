@@ -1,4 +1,5 @@
-// The one world that the page shows, and everything that changes it.
+// The one world that the page shows, and everything that changes it. That's the trainee's own
+// valley, unless a drill's trial is being watched.
 import shading { Vec2 }
 import widgets/toasts
 import ../draw/scene { Scene }
@@ -12,6 +13,7 @@ import ../town/network { Kind, Road }
 import ../town/preview { Preview }
 import ../town/recalls { Post, RecallId }
 import ../town/setup { Setup }
+import ../town/trial
 import ../town/world { World }
 import ./book { Book }
 import ./keeping
@@ -20,11 +22,15 @@ pub var game = Game.of(keeping.opening, most_lots: Book.most_lots())
 
 pub live network = @game.world.network
 
-pub var is_paused = Window.matches_media("(prefers-reduced-motion: reduce)")
+fn starts_paused() -> Bool { Window.matches_media("(prefers-reduced-motion: reduce)") }
+
+pub var is_paused = starts_paused()
 
 pub var is_fast = false
 
-pub fn toggle_pause() { @is_paused = not @is_paused }
+pub fn toggle_pause() {
+  if not @is_trial_over { @is_paused = not @is_paused }
+}
 
 pub fn toggle_speed() { @is_fast = not @is_fast }
 
@@ -39,7 +45,10 @@ pub live preview = @pointed.map(id => Preview.of(@game.world, id))
 
 pub fn point_at(delivery: DeliveryId?) { @pointed = delivery }
 
-pub fn recall(delivery: DeliveryId) { @focus = @game.recall(delivery) }
+pub fn recall(delivery: DeliveryId) {
+  if not may_change() { return }
+  @focus = @game.recall(delivery)
+}
 
 // The time at the chart's right end, once it has been taken back. Otherwise it follows the clock.
 pub var held_at: F32? = none
@@ -76,6 +85,7 @@ pub live chosen_routine = if @chosen is some(id) {
 pub fn choose(business: BusinessId?) { @chosen = business }
 
 pub fn set_routine(routine: Routine) {
+  if not may_change() { return }
   if @chosen is some(id) {
     @game.set_routine(id, routine)
   } else {
@@ -87,17 +97,19 @@ pub fn set_routine(routine: Routine) {
 }
 
 pub fn set_post(post: Post) {
-  if post == @game.world.post { return }
+  if not may_change() or post == @game.world.post { return }
   @game.set_post(post)
   keep()
 }
 
 pub fn set_inspector(is_on_duty: Bool) {
+  if not may_change() { return }
   @game.set_inspector(is_on_duty)
   keep()
 }
 
 pub fn show_rye(is_shown: Bool) {
+  if not may_change() { return }
   @shows_rye = is_shown
   keep()
 }
@@ -121,33 +133,40 @@ fn keep_drawing() {
 }
 
 pub fn build(kind: Kind, at: Vec2) {
+  if not may_change() { return }
   @game.build(kind, at, @usual_routine)
   keep_drawing()
 }
 
 pub fn move(business: BusinessId, to: Vec2) {
+  if not may_change() { return }
   from = @network.businesses[business].at
   @game.move(business, to)
   if @network.businesses[business].at != from { keep_drawing() }
 }
 
 pub fn join(one: BusinessId, other: BusinessId) {
+  if not may_change() { return }
   @game.join(one, other)
   keep_drawing()
 }
 
 pub fn remove_road(road: Road) {
+  if not may_change() { return }
   @game.remove_road(road)
   keep_drawing()
 }
 
 pub fn close(business: BusinessId) {
+  if not may_change() { return }
   @game.close(business)
   if @chosen == business { @chosen = none }
   keep_drawing()
 }
 
 pub fn start_over(layout: Layout) {
+  if not may_change() { return }
+
   // A business that's being dragged goes with its network.
   @drag = none
   switch_to(@game.started_over(layout, @usual_routine))
@@ -159,6 +178,52 @@ pub fn start_over(layout: Layout) {
 fn switch_to(take next: Game) {
   @game = next
   (@focus, @pointed, @chosen, @held_at) = (none, none, none, none)
+}
+
+// ## Watching a trial
+
+// The trainee's valley, as it was when a trial took its place.
+data Waiting {
+  game: Game,
+  focus: RecallId?,
+  chosen: BusinessId?,
+  held_at: F32?,
+  is_paused: Bool,
+  is_fast: Bool,
+  part_tick: F64,
+}
+
+var waiting: Waiting? = none
+
+pub live is_watching = @waiting is not none
+
+pub live is_trial_over = @is_watching and trial.is_over(@game)
+
+// Each change and each recall asks this first, so a trial runs its course and is never kept.
+fn may_change() -> Bool { not @is_watching }
+
+pub fn watch(take opening: Game) {
+  if not @is_watching {
+    @waiting = Waiting {
+      game: @game,
+      focus: @focus,
+      chosen: @chosen,
+      held_at: @held_at,
+      is_paused: @is_paused,
+      is_fast: @is_fast,
+      part_tick: @part_tick,
+    }
+  }
+
+  switch_to(opening)
+  (@focus, @drag, @is_paused, @part_tick) = (trial.only_recall, none, starts_paused(), 0.0)
+}
+
+pub fn stop_watching() {
+  own = @waiting.take() else return
+  switch_to(own.game)
+  (@focus, @chosen, @held_at) = (own.focus, own.chosen, own.held_at)
+  (@is_paused, @is_fast, @part_tick) = (own.is_paused, own.is_fast, own.part_tick)
 }
 
 // ## Time
@@ -205,6 +270,7 @@ task pass_time {
     while @part_tick >= 1.0 {
       step()
       @part_tick -= 1.0
+      if @is_trial_over { (@is_paused, @part_tick) = (true, 0.0) }
     }
   }
 }

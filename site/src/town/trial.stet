@@ -2,6 +2,7 @@
 import ./clock { Tick, second }
 import ./game { Game }
 import ./goods { Delivery, DeliveryId }
+import ./recalls { RecallId }
 import ./setup { Setup }
 import ./tally { Tally }
 import ./world { World }
@@ -47,8 +48,9 @@ fn sales_of(world: World) -> Int {
   world.sales.filter(sale => sales_from <= sale.at < sales_until).sum(sale => Int(sale.goods.grams))
 }
 
-// A trial as its recall begins, which is the game's only one. It's worked out and watched from
-// here alike.
+pub const only_recall: RecallId = 0
+
+// A trial as its recall begins. It's played on from here both to work it out and to watch it.
 pub fn opening(kept: Setup, sack: Sack, wait: Wait) -> Game {
   start = sack.delivery.trip.sent / second * second + wait.time
   var played = Game.for_drill(kept)
@@ -57,7 +59,7 @@ pub fn opening(kept: Setup, sack: Sack, wait: Wait) -> Game {
   played
 }
 
-pub fn is_over(played: Game) -> Bool { played.world.recalls[0].ended is not none }
+pub fn is_over(played: Game) -> Bool { played.world.recalls[only_recall].ended is not none }
 
 // How a sack's recall ended. `told` is how many businesses heard of it.
 pub data Trial { sack: Sack, told: Int, tally: Tally }
@@ -65,6 +67,6 @@ pub data Trial { sack: Sack, told: Int, tally: Tally }
 pub fn Trial.of(kept: Setup, sack: Sack, wait: Wait) -> Trial {
   var played = opening(kept, sack, wait)
   while not is_over(played) { played.step() }
-  recall = played.world.recalls[0]
+  recall = played.world.recalls[only_recall]
   Trial { sack, told: recall.heard.size, tally: recall.tally }
 }
