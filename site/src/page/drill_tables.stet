@@ -5,6 +5,7 @@ import extra/data_table { column }
 import ../town/drill { Row, Setting }
 import ../town/figures { Figures }
 import ../town/shelf { Finished }
+import ./drill_picture { Swatch }
 import ./watching { Watched }
 import ./words
 
@@ -43,7 +44,11 @@ pub view DrillReport(shown: Finished, on.watch) {
   live table = data_table.table(lines(shown.drill.rows.size), it => "{it.position}", @columns)
 
   <section class="drill" data-drill={shown.number}>
-    <h3>"Drill {shown.number} " <small class="muted">{words.conditions(shown.drill)}</small></h3>
+    <h3>
+      <Swatch number={shown.number}/>
+      " Drill {shown.number}: "
+      <small class="muted">{words.conditions(shown.drill)}</small>
+    </h3>
     <data_table.Table table={@table} label="Drill {shown.number}" class="rows">
       view cell(line, field) {
         row = shown.drill.rows[line.position]

@@ -2,6 +2,7 @@
 import icons { Icon }
 import widgets/dialog
 import ../town/trial { Wait }
+import ./drill_picture { DrillPicture }
 import ./drill_tables { DrillReport }
 import ./drilling
 import ./valley
@@ -24,8 +25,14 @@ pub view Drills() {
         "One recall is one sack's luck. A drill rehearses up to 30 on your network, for each way of emptying the bins."
       </p>
       <Controls/>
-      if drilling.finished.drills.is_empty() { <p class="empty">"No drill has finished yet."</p> }
-      for shown in drilling.finished.drills.reversed() { <DrillReport shown={shown} on.watch={@is_open = false}/> }
+      if drilling.finished.drills.is_empty() {
+        <p class="empty">"No drill has finished yet."</p>
+      } else {
+        <DrillPicture drills={drilling.finished.drills}/>
+      }
+      for shown in drilling.finished.drills.reversed() {
+        <DrillReport shown={shown} on.watch={@is_open = false}/>
+      }
     </dialog.Dialog>
   }
 }

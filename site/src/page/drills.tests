@@ -31,7 +31,7 @@ pub fn rows_of(tab: BrowserTab, number: Int) -> List<Text> {
   tab.texts(css("[data-drill='{number}'] .rows tbody tr"))
 }
 
-fn headings(tab: BrowserTab) -> List<Text> { tab.texts(css(".drill h3")) }
+pub fn headings(tab: BrowserTab) -> List<Text> { tab.texts(css(".drill h3")) }
 
 fn percent_done(tab: BrowserTab) -> Int {
   tab.texts(css(".progress span"))[0].replace("%", "").to_int() else panic("no progress shows")
@@ -88,7 +88,7 @@ test "bins that differ get a first row, as they were when the drill was started"
   tab.click("Drill")
   finish_drill(tab)
   expect not tab.is_visible(css("#drill progress"))
-  expect headings(tab) == ["Drill 1 15 businesses, notices by Courier, a wait of 18 minutes"]
+  expect headings(tab) == ["Drill 1: 15 businesses, notices by Courier, a wait of 18 minutes"]
   expect rows_of(tab, 1)
     == ["as set your setting 30 99.0 kg 229.7 kg 8.6 kg 1,006.9 kg"]
       + market_rows.map(row => row.replace(" your setting", ""))
@@ -101,6 +101,8 @@ test "on empty land, each row says that no sacks were sent" {
   run_drill(tab)
   expect rows_of(tab, 1).size == 8 and tab.count(css(".drill button")) == 0
   expect rows_of(tab, 1).all(row => row.ends_with(" 0 No sacks were sent 0.0 kg"))
+  expect tab.is_visible("No sacks were sent, so there's nothing to plot or watch.")
+  expect not tab.is_visible(css(".plot"))
 }
 
 test "only one drill runs at a time, and one that's stopped takes no number" {
@@ -119,7 +121,7 @@ test "only one drill runs at a time, and one that's stopped takes no number" {
   expect tab.is_disabled("Start a drill") and percent_done(tab) == 0
   tab.press("enter")
   wait(1s)
-  expect headings(tab) == ["Drill 1 0 businesses, notices by Courier, a wait of 18 minutes"]
+  expect headings(tab) == ["Drill 1: 0 businesses, notices by Courier, a wait of 18 minutes"]
 }
 
 test "in the most crowded valley, the clock goes on, the progress rises, and a stop is at once" {

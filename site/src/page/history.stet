@@ -52,7 +52,12 @@ fn bins_emptied(recall: Recall) -> Text {
 pub view History() {
   var is_open = false
 
-  <button class="small ghost" aria-label="Compare recalls" disabled={valley.is_watching} on.click={@is_open = true}>
+  <button
+    class="small ghost"
+    aria-label="Compare recalls"
+    disabled={valley.is_watching}
+    on.click={@is_open = true}
+  >
     <Icon name={icons.table_2}/><span>"Compare recalls"</span>
   </button>
   if @is_open {

@@ -1,6 +1,5 @@
 import shading { vec2 }
 import test_tabs { BrowserTab, becomes_true, css, role, wait }
-import ../draw/sheet { Sheet }
 import ../draw/vans
 import ../looking {
   Hue, chart_hue, drag, draw_frame, map_hue, map_pixel, open_paused, point, scene_of, sheet_of, tap,
