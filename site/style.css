@@ -57,6 +57,7 @@ aside p { margin: 0; color: #b4c5d6; }
 
 .map .zoomable-buttons { position: static; }
 dialog.history, dialog.drills { width: min(59rem, 94vw); max-width: none; }
+dialog.drills { padding-top: 0; scroll-padding-top: 3.5rem; }
 
 /* A warning's button has no label, and nothing to do. See src/page/tools.stet. */
 .toasts button:empty { display: none; }

@@ -18,6 +18,7 @@ fn toggle(number: Int, setting: Setting) {
   } else {
     @opened = (number, setting)
     Window.focus("trials")
+    Window.scroll_to("trials")
   }
 }
 
@@ -87,7 +88,8 @@ view RowTitle(shown: Finished, row: Row) {
 }
 
 view Trials(shown: Finished, row: Row, on.watch) {
-  live title = "Trials of drill {shown.number}, {row.setting.title()}"
+  live count = row.trials.size.with_noun("trial", "trials")
+  live title = "{@count} of drill {shown.number}, {row.setting.title()}"
   live columns = [
     column("sack", "Sack", cell_class: "wrap", has_data: false),
     figure_column("told", "Told"),

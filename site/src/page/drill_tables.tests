@@ -27,7 +27,7 @@ test "opening a row lists its trials by time, with the figures that the panel wo
   expect times == times.sorted()
 
   toggle_row(tab, 1, "never")
-  expect tab.texts(css("#trials")) == ["Trials of drill 1, never"]
+  expect tab.texts(css("#trials")) == ["30 trials of drill 1, never"]
   expect trials(tab).size == 30 and trials(tab).any(line => line.contains(" 547.5 kg "))
   toggle_row(tab, 1, "never")
   expect trials(tab).is_empty()

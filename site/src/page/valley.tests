@@ -2,6 +2,7 @@
 import shading { vec2 }
 import test_tabs { BrowserTab, becomes_true, css, role, wait }
 import ../looking { drag, map_pixel, open_paused, point, tap }
+import ./drills
 
 // The page opens at 02:54 with 626 lots, and has this many at about 03:50.
 with test_tabs, Book = SmallBook { lots: 1_400 }
@@ -76,4 +77,15 @@ test "a new season keeps the network and the settings, and has its own recalls" 
   play_until(tab, () => tab.is_visible("Recall that sack"))
   tab.click("Recall that sack")
   expect tab.texts(css(".recall h2")) == ["Recalling: 1 business told"]
+}
+
+test "a drill outlasts a new season" {
+  set_time_limit(480s)
+  tab = open_quickly()
+  drills.run_drill(tab)
+  rows = drills.rows_of(tab, 1)
+  tab.click("Close")
+  play_until(tab, () => tab.is_visible(news))
+  tab.click("Drill")
+  expect drills.rows_of(tab, 1) == rows and rows[4].contains("30 219.7 kg 405.0 kg")
 }

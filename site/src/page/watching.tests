@@ -8,8 +8,9 @@ import ../town/drill
 import ../town/layouts { Layout }
 import ../town/trial { Trade }
 import ../town/world { World }
-import ./drill_tables { toggle_row }
-import ./drills { open_plain, run_drill }
+import ./drill_tables { toggle_row, trials }
+import ./drills { empty_the_mills_often, finish_drill, headings, open_plain, rows_of, run_drill }
+import ./keeping
 import ./tools { Tool }
 
 with test_tabs
@@ -161,4 +162,156 @@ test "nothing can be changed in a trial, and the valley comes back just as it wa
   expect tab.texts(css("tbody tr"))
     == ["02:54 every 6 deliveries Courier 9 306.7 kg 280.4 kg 26.3 kg 0.0 kg"]
   expect tab.stored_keys(:local).is_empty()
+}
+
+test "the last three drills stay as they were, each on its own network, until a reload" {
+  set_time_limit(480s)
+  tab = open_paused()
+  run_drill(tab, after: "an hour")
+  tab.click("Close")
+  tab.click("Phone")
+  run_drill(tab, after: "18 minutes")
+  (first, second) = (rows_of(tab, 1), rows_of(tab, 2))
+  expect first[4] == "every 6 deliveries your setting 30 487.5 kg 630.8 kg 440.8 kg 1,001.6 kg"
+  expect second[4] == "every 6 deliveries your setting 30 172.2 kg 306.7 kg 2.6 kg 1,001.6 kg"
+
+  tab.click("Close")
+  tab.click("Courier")
+  tab.click("Remove")
+  tap(tab, "#map", map_pixel(tab, looking.opening_world().network.businesses[4].at))
+  run_drill(tab)
+  expect rows_of(tab, 3)[4]
+    == "every 6 deliveries your setting 30 206.0 kg 237.7 kg 73.3 kg 1,005.0 kg"
+  expect rows_of(tab, 1) == first and rows_of(tab, 2) == second
+  three = headings(tab)
+  expect three == [
+    "Drill 3: 14 businesses, notices by Courier, a wait of 18 minutes",
+    "Drill 2: 15 businesses, notices by Phone, a wait of 18 minutes",
+    "Drill 1: 15 businesses, notices by Courier, a wait of an hour",
+  ]
+
+  for style in 0..3 { expect tab.count(css(".plot .point.style-{style}")) == 8 }
+
+  tab.click("Close")
+  tab.click("Start over")
+  tab.click("One blending mill")
+  tab.click("Replace it")
+  own = tab.texts(css(".name"))
+  tab.click("Drill")
+  tab.click("Start a drill")
+  wait(200ms)
+  tab.click("Stop the drill")
+  expect headings(tab) == three
+
+  tab.click("Start a drill")
+  finish_drill(tab)
+  expect headings(tab)
+    == ["Drill 4: 12 businesses, notices by Courier, a wait of 18 minutes", three[0], three[1]]
+  expect rows_of(tab, 4)[0] == "every delivery 23 25.0 kg 25.5 kg 0.0 kg 213.3 kg"
+
+  toggle_row(tab, 2, "never")
+  watch_trial(tab, 1)
+  expect tab.texts(css(".name")) == Layout.market_towns.network().businesses.map(it => it.name)
+  expect tab.attribute("Phone", "aria-pressed") == "true" and tab.texts(css("output")) == ["never"]
+
+  looking.reload(tab)
+  expect tab.texts(css(".name")) == own and not tab.is_visible(css(".banner"))
+  expect tab.attribute("Courier", "aria-pressed") == "true"
+  tab.click("Drill")
+  expect tab.is_visible("No drill has finished yet.")
+}
+
+// The watched trial's ending, in the form of its line in the list.
+fn as_listed(tab: BrowserTab) -> Text {
+  (shown, sack) = (panel(tab), tab.texts(css(".recall .delivery"))[0])
+  told = shown[0].split(' ').list()[2]
+  "{sack} {told} {shown[1]} {shown[4]} {shown[5]} {shown[6]}"
+}
+
+test "a trial plays by itself, another can be picked, and the valley then runs on from where it was" {
+  set_time_limit(480s)
+  tab = open_plain()
+  tab.set_reduced_motion(false)
+  empty_the_mills_often(tab)
+  kept = tab.stored(:local, keeping.storage_key)
+  run_drill(tab)
+  tab.click("Close")
+  tab.click("Play")
+  tab.click("Drill")
+  toggle_row(tab, 1, "as set")
+  listed = trials(tab)
+  for place in [30, 2] {
+    watch_trial(tab, place)
+    expect becomes_true(120s, () => tab.has_text(css(".banner"), "This trial is over."))
+    expect as_listed(tab) == listed[place - 1] and tab.texts(css("output")) == ["at odd times"]
+    tab.click("Drill")
+    expect tab.is_focused(css(".trials tbody tr:nth-child({place}) button"))
+  }
+
+  tab.click("Close")
+  tab.click("Back to my valley")
+  expect tab.texts(role(:timer)) == ["02:54"] and tab.is_visible("Recall that sack")
+  wait(2500ms)
+  expect tab.texts(role(:timer)) == ["02:56"]
+  expect tab.stored(:local, keeping.storage_key) == kept
+}
+
+test "a drill that finishes during a trial may push the trial's drill off, and the trial goes on" {
+  set_time_limit(480s)
+  tab = open_plain()
+  run_drill(tab)
+  tab.click("Close")
+  tab.click("Start over")
+  tab.click("Empty land")
+  for _ in 0..2 {
+    run_drill(tab)
+    tab.click("Close")
+  }
+
+  tab.click("Drill")
+  toggle_row(tab, 1, "every 6 deliveries")
+  tab.click("Start a drill")
+  watch_trial(tab, 7)
+  play_to_the_end(tab)
+  expect tab.has_text(css(".banner"), "Watching drill 1,") and panel(tab) == seventh_ending
+  tab.click("Drill")
+  expect headings(tab).size == 3 and headings(tab)[0].starts_with("Drill 4: 0 businesses")
+  expect not tab.is_visible(css(".trials"))
+}
+
+// Presses Tab until the target has the focus, and then Enter.
+fn tab_to(tab: BrowserTab, target: Str) {
+  for _ in 0..40 {
+    if not tab.is_focused(target) { tab.press("tab") }
+  }
+
+  box = tab.bounding_box(target)
+  expect tab.is_focused(target)
+  expect box.x >= 0.0
+    and box.x + box.width <= 390.0
+    and box.y >= 0.0
+    and box.y + box.height <= 800.0
+  tab.press("enter")
+}
+
+test "on a phone, the keyboard alone runs a drill, watches a trial and comes back" {
+  set_time_limit(480s)
+  tab = open_plain()
+  tab.resize(390, 800)
+  for target in ["Drill", "Start a drill", "Stop the drill", "Start a drill"] {
+    tab_to(tab, target)
+  }
+
+  finish_drill(tab)
+  tab_to(tab, css(".rows button", text: "every 6 deliveries"))
+  expect not tab.overflows_horizontally(css("dialog, .rows, .trials"))
+  tab_to(tab, css(".trials tbody tr:nth-child(7) button"))
+  expect not tab.overflows_horizontally(css("main, .bar, .banner"))
+  expect tab.bounding_box(css("#map")).height > 200.0
+
+  tab_to(tab, role(:button, "Play"))
+  wait(30s)
+  expect panel(tab) == seventh_ending
+  tab_to(tab, "Back to my valley")
+  expect tab.texts(role(:timer)) == ["02:54"] and tab.is_focused("Drill")
 }

@@ -1,6 +1,7 @@
 import ./bin { Routine }
 import ./figures { Figures }
 import ./layouts { Layout }
+import ./meddling { Meddling, meddle }
 import ./recalls { Post }
 import ./tally { Fate }
 
@@ -72,4 +73,26 @@ test "a trial has no rye, no other recall and no new season, however long it goe
   expect is_over(played) and played.world.recalls.size == 1
   expect played.world.deliveries.all.all(van => van.goods.rye == 0.0)
   expect not World { ..played.world, most_lots: 1 }.needs_new_book()
+}
+
+test "on any network, a trial ends just as that recall does after a reload" (
+  routine: Routine,
+  meddlings: [Meddling; 8],
+  wait: Wait,
+  pick: u8,
+) {
+  set_time_limit(240s)
+  var drawn = Game(:market_towns, routine).world
+  for meddling in meddlings { meddle(edit drawn, meddling) }
+  kept = Setup { ..Setup.of(drawn, routine), has_inspector: false }
+  sack = Trade.of(kept).sacks.get(Int(pick) % 30) else return
+  minutes = if wait == :short { 18 } else { 60 }
+  start = clock.time_of_day(sack.delivery.trip.sent + minutes * second)
+
+  var real = Game.of(kept)
+  while clock.time_of_day(real.world.now) != start { real.step() }
+  id = real.recall(sack.id)
+  while real.world.recalls[id].ended is none { real.step() }
+  ended = real.world.recalls[id]
+  expect Trial.of(kept, sack, wait) == Trial { sack, told: ended.heard.size, tally: ended.tally }
 }
