@@ -10,6 +10,7 @@ import ./page/book { Book }
 import ./page/chart_view { ChartView }
 import ./page/drills { Drills }
 import ./page/history { History }
+import ./page/keeping
 import ./page/map_view { MapView }
 import ./page/reports { Balance, Key, LabReport, RecallReport }
 import ./page/settings { Settings }
@@ -20,6 +21,11 @@ import ./page/valley
 import ./page/watching { Banner }
 
 with Book = book.FullSize {}
+
+// Nothing is written to the browser, except by a handler that has found that no trial is being
+// watched.
+claim before keeping.keep(_) { valley.may_change returned true }
+claim never uses Storage.set except [keeping.keep]
 
 const pictures = [
   Pane { label: "Map", least: 160 },

@@ -3,7 +3,7 @@
 import ./bin { Routine }
 import ./figures { Tenths, nearest_tenth }
 import ./game { Game }
-import ./setup { Setup }
+import ./setup { Setup, Site }
 import ./trial { Sack, Trade, Trial, Wait }
 
 pub type Setting = as_set | all_bins(Routine)
@@ -15,11 +15,32 @@ pub fn Setting.title(self) -> Str {
 // `sold` is in grams, over two hours with no recall.
 pub data Row { setting: Setting, sold: Int, trials: List<Trial> = [] }
 
-pub fn Row.sales_an_hour(self) -> Tenths { nearest_tenth(@sold, among: 2) }
+pub fn Row.sales_an_hour(self) -> Tenths {
+  claim -100 < result * 200 - @sold <= 100
+
+  nearest_tenth(@sold, among: 2)
+}
 
 pub data Summary { average_flagged: Tenths, most_flagged: Tenths, average_sold: Tenths }
 
 pub fn Row.summary(self) -> Summary? {
+  spec count = @trials.size
+  claim (result is none) == (count == 0)
+  claim if result is some(it) {
+    off = it.average_flagged * 100 * count - @trials.sum(tried => tried.tally.total())
+    -50 * count < off <= 50 * count
+  }
+
+  claim if result is some(it) {
+    off = it.average_sold * 100 * count - @trials.sum(tried => tried.tally.at(:sold))
+    -50 * count < off <= 50 * count
+  }
+
+  claim if result is some(it) {
+    (every tried in @trials { tried.tally.total() - it.most_flagged * 100 < 50 })
+      and any tried in @trials { it.most_flagged * 100 - tried.tally.total() <= 50 }
+  }
+
   flagged = @trials.map(tried => tried.tally.total())
   most = try flagged.max()
   Summary {
@@ -33,6 +54,13 @@ pub fn Row.summary(self) -> Summary? {
 pub data Drill { kept: Setup, wait: Wait, marked: Setting, rows: List<Row> = [] }
 
 pub fn Drill.setup_for(self, setting: Setting) -> Setup {
+  claim result.roads == @kept.roads and result.post == @kept.post
+  claim result.sites.size == @kept.sites.size
+  claim every id, site in @kept.sites {
+    routine = if setting is :all_bins(one) { one } else { site.routine }
+    identical(result.sites[id], Site { ..site, routine })
+  }
+
   if setting is :all_bins(routine) { @kept.with_all_bins(routine) } else { @kept }
 }
 
@@ -45,6 +73,17 @@ fn Drill.settings(self) -> List<Setting> {
 pub type Rehearsal { pub readonly drill: Drill, sacks: List<Sack> = [] }
 
 pub fn Rehearsal.new(kept: Setup, wait: Wait) -> Rehearsal {
+  claim identical(result.drill.kept, kept) and result.drill.wait == wait
+  claim (result.drill.marked == :as_set) == any one in kept.sites {
+    any other in kept.sites {
+      one.kind != :farm and other.kind != :farm and one.routine != other.routine
+    }
+  }
+
+  claim every site in kept.sites {
+    if site.kind != :farm and result.drill.marked is :all_bins(routine) { site.routine == routine }
+  }
+
   shared = Game.for_drill(kept).world.shared_routine(kept.usual_routine)
   marked: Setting = if shared is some(routine) { :all_bins(routine) } else { :as_set }
   Rehearsal { drill: Drill { kept, wait, marked } }

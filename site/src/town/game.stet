@@ -40,6 +40,7 @@ pub fn Game.for_drill(kept: Setup) -> Game {
 pub spec fn is_set_up_as(world: World, kept: Setup) -> Bool {
   world.network.roads == kept.roads
     and world.network.businesses.size == kept.sites.size
+    and world.bins.size == kept.sites.size
     and (every id, site in kept.sites {
       business = world.network.businesses[id]
       business.is_open

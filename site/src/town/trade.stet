@@ -15,6 +15,7 @@ const tipping_time = 8
 
 pub fn step(edit world: World) {
   claim is_kept(old world, world)
+  claim if old world.case == :no_lab { world.case == :no_lab }
 
   for id in 0..world.bins.size {
     if world.is_open(id) { work(edit world, id) } else { clear_out(edit world, id) }
@@ -33,6 +34,7 @@ pub fn unload_vans(edit world: World) {
 
 fn work(edit world: World, id: BusinessId) {
   claim is_kept(old world, world)
+  claim if old world.case == :no_lab { world.case == :no_lab }
 
   sweep_if_run_down(edit world, id)
   tip_next_delivery(edit world, id)
@@ -126,6 +128,7 @@ fn take_load(edit world: World, id: BusinessId, outlet: Outlet) -> Goods? {
 
 fn send_sack(edit world: World, farm: BusinessId) {
   claim is_kept(old world, world)
+  claim if old world.case == :no_lab { world.case == :no_lab }
 
   mill = choose_customer(edit world, farm) else return
   grams = vary(edit world, habits(:farm).load, percent: 2)

@@ -1,6 +1,6 @@
 // A rehearsal of one sack's recall. It's played in a Game, so it keeps every rule of a real one.
 import ./clock { Tick, second }
-import ./game { Game }
+import ./game { Game, is_set_up_as }
 import ./goods { Delivery, DeliveryId }
 import ./recalls { RecallId }
 import ./setup { Setup }
@@ -32,7 +32,23 @@ pub fn Trade.of(kept: Setup) -> Trade {
   Trade { sacks: sacks_of(played.world), sold: sales_of(played.world) }
 }
 
+// Whether it left a farm from 02:36 to 04:35. The clock starts at 02:00.
+spec fn may_be_tried(world: World, van: Delivery) -> Bool {
+  world.network.businesses.get(van.trip.road.from) is some(sender)
+    and sender.kind == :farm
+    and 2 * 60 + 36 <= 2 * 60 + van.trip.sent / second <= 4 * 60 + 35
+}
+
 fn sacks_of(world: World) -> List<Sack> {
+  spec vans = world.deliveries.all
+  claim result.size == min(vans.count(van => may_be_tried(world, van)), 30)
+  claim every k, sack in result {
+    sack.id < vans.size
+      and identical(sack.delivery, vans[sack.id])
+      and may_be_tried(world, sack.delivery)
+      and vans[..sack.id].count(van => may_be_tried(world, van)) == k
+  }
+
   var sacks = List<Sack>()
   for id, delivery in world.deliveries.all {
     is_sack = world.network.businesses[delivery.trip.road.from].kind == :farm
@@ -45,6 +61,10 @@ fn sacks_of(world: World) -> List<Sack> {
 }
 
 fn sales_of(world: World) -> Int {
+  claim result == world.sales.sum(sale => {
+    if 3 * 60 <= 2 * 60 + sale.at / second <= 4 * 60 + 59 { Int(sale.goods.grams) } else { 0 }
+  })
+
   world.sales.filter(sale => sales_from <= sale.at < sales_until).sum(sale => Int(sale.goods.grams))
 }
 
@@ -52,9 +72,22 @@ pub const only_recall: RecallId = 0
 
 // A trial as its recall begins. It's played on from here both to work it out and to watch it.
 pub fn opening(kept: Setup, sack: Sack, wait: Wait) -> Game {
+  spec minutes = sack.delivery.trip.sent / second + (if wait == :short { 18 } else { 60 })
+  claim is_set_up_as(result.world, kept)
+  claim if sack.delivery.trip.sent >= 0 { result.world.now == minutes * second }
+  claim result.world.recalls.size == 1
+    and result.world.recalls[only_recall].delivery == sack.id
+    and result.world.recalls[only_recall].began == result.world.now
+
   start = sack.delivery.trip.sent / second * second + wait.time
   var played = Game.for_drill(kept)
-  while played.world.now < start { played.step() }
+  while played.world.now < start {
+    invariant is_set_up_as(played.world, kept) and played.world.now <= max(start, 0)
+    invariant played.world.case == :no_lab and played.world.recalls.is_empty()
+
+    played.step()
+  }
+
   _ = played.recall(sack.id)
   played
 }

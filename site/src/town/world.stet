@@ -51,6 +51,8 @@ pub fn World.new(network: Network, routine: Routine, seed: Int) -> World {
 pub fn World.step(edit self) {
   claim if is_sound(old self) { is_sound(self) }
   claim only_adds_records(old self, self)
+  claim @now == old @now + 1
+  claim if old @case == :no_lab { @case == :no_lab and @recalls.size == old @recalls.size }
 
   @now += 1
   trade.unload_vans(edit self)
