@@ -31,8 +31,9 @@ pub fn Sheet.of(world: World, window: Vec2, until: F32) -> Sheet {
   var sheet = Sheet { window, until }
   (span, ends) = (sheet.span(), sheet.ends_of_threads(world))
   businesses = world.network.businesses
-  shown = lane_order(world.network)
-    .filter(id => businesses[id].is_open or ends.has(id) or has_band(world.bins[id], span))
+  shown = lane_order(world.network).filter(
+    id => businesses[id].is_open or ends.has(id) or has_band(world.bins[id], span, world.now)
+  )
 
   rows = F32(shown.size) + 3 * gap_between_kinds + 0.4
   sheet.lane_height = min((window.y - top_margin) / rows, 26)
@@ -59,10 +60,10 @@ fn Sheet.ends_of_threads(self, world: World) -> Set<BusinessId> {
   Set.of(trips.flat_map(trip => [trip.road.from, trip.road.to]))
 }
 
-fn has_band(bin: Bin, span: Span) -> Bool {
+fn has_band(bin: Bin, span: Span, now: Tick) -> Bool {
   bin.levels.first() is some(first)
     and bin.levels.last() is some(last)
-    and span.meets(first.since, last.since)
+    and span.meets(first.since, if last.goods is none { last.since } else { now })
 }
 
 pub fn Sheet.pixels_per_second(self) -> F32 { max((@window.x - left_margin) / 66, 7) }

@@ -21,7 +21,7 @@ test "the chart still has its deliveries and its times after running all night" 
 test "a sack that has waited for minutes in a yard keeps its thread" {
   var world = valley_of(:three_chains, :every_1)
   (mill, bakery) = (3, 6)
-  world.network.close(bakery)
+  world.remove(:business(bakery))
   world.run_for(180 * second)
   expect sheet_now(world).deliveries(world).has(world.bins[mill].yard[0])
 }
@@ -30,12 +30,22 @@ test "a mill that was removed long ago gets its lane back while it passes a noti
   var world = valley_of(:three_chains, :every_6)
   mill = 3
   world.run_for(30 * second)
-  world.network.close(mill)
+  world.remove(:business(mill))
   world.run_for(90 * second)
   expect not sheet_now(world).lanes.has(mill)
   _ = recalls.begin(edit world, 0)
   world.run_for(10 * second)
   expect world.recalls[0].heard.has(mill) and sheet_now(world).lanes.has(mill)
+}
+
+test "a removed mill keeps its lane while its flour is spared, however long that had lain there" {
+  var world = valley_of(:three_chains, :topped_up)
+  (mill, bakery) = (3, 6)
+  world.remove(:business(bakery))
+  world.run_for(180 * second)
+  world.remove(:business(mill))
+  world.run_for(10 * second)
+  expect world.bins[mill].contents() is not none and sheet_now(world).lanes.has(mill)
 }
 
 // Whether some of the stretch between two times is between the chart's margins.

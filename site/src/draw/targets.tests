@@ -15,7 +15,7 @@ test "the ring has the building color just where a tap would build" (
     _ = world.build(:shop, vec2(110 + F32(k % 6) * 16, 12 + F32(k / 6) * 16), :every_6)
   }
 
-  if closed is some(id) { world.network.close(Int(id) % world.bins.size) }
+  if closed is some(id) { world.remove(:business(Int(id) % world.bins.size)) }
   at = vec2(F32(x), F32(y) / 2)
   var pen = Pen()
   draw(edit pen, scene_of(world), :plan(kind, at))

@@ -76,9 +76,9 @@ pub fn van_to_recall(at: Vec2) -> DeliveryId? {
 
 fn remove_at(at: Vec2) {
   if targets.business_at(valley.network, at) is some(id) {
-    valley.close(id)
+    valley.remove(:business(id))
   } else if targets.road_at(valley.network, at) is some(road) {
-    valley.remove_road(road)
+    valley.remove(:road(road))
   }
 }
 

@@ -9,7 +9,7 @@ import ../town/clock { second }
 import ../town/game { Game }
 import ../town/goods { DeliveryId }
 import ../town/layouts { Layout }
-import ../town/network { Kind, Road }
+import ../town/network { Kind, Part }
 import ../town/preview { Preview }
 import ../town/recalls { Post, RecallId }
 import ../town/setup { Setup }
@@ -151,16 +151,10 @@ pub fn join(one: BusinessId, other: BusinessId) {
   keep_drawing()
 }
 
-pub fn remove_road(road: Road) {
+pub fn remove(part: Part) {
   if not may_change() { return }
-  @game.remove_road(road)
-  keep_drawing()
-}
-
-pub fn close(business: BusinessId) {
-  if not may_change() { return }
-  @game.close(business)
-  if @chosen == business { @chosen = none }
+  @game.remove(part)
+  if part is :business(id) and @chosen == id { @chosen = none }
   keep_drawing()
 }
 

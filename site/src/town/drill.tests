@@ -88,7 +88,7 @@ test "the wait, the way that notices go and the network each change a row" {
   expect figures_of(row_of(Setup { ..kept, post: :phone }, :every_6))
     == (30, 1_722, 3_067, 26, 10_016)
 
-  towns.close(4)
+  towns.remove(:business(4))
   expect figures_of(row_of(setup_of(towns), :every_6)) == (30, 2_060, 2_377, 733, 10_050)
   expect figures_of(row_of(setup_of(Layout.one_big_mill.network()), :every_1))
     == (23, 250, 255, 0, 2_133)

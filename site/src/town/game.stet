@@ -6,7 +6,7 @@ import ./bin { Routine }
 import ./clock { second }
 import ./goods { DeliveryId }
 import ./layouts { Layout }
-import ./network { Kind, Road }
+import ./network { Kind, Part }
 import ./recalls { Post, RecallId }
 import ./setup { Setup }
 import ./soundness { is_sound, only_adds_records }
@@ -105,6 +105,6 @@ pub fn Game.move(edit self, business: BusinessId, to: Vec2) { @world.network.mov
 
 pub fn Game.join(edit self, one: BusinessId, other: BusinessId) { @world.network.join(one, other) }
 
-pub fn Game.remove_road(edit self, road: Road) { @world.network.remove_road(road) }
+pub fn Game.remove(edit self, part: Part) { @world.remove(part) }
 
-pub fn Game.close(edit self, business: BusinessId) { @world.network.close(business) }
+pub fn Game.undo(edit self) { @world.undo() }

@@ -13,6 +13,7 @@ pub type Meddling =
   | cut(u8)
   | move(u8, u8, u8)
   | close(u8)
+  | undo
   | set_routine(u8, Routine)
   | set_post(Post)
 
@@ -23,11 +24,10 @@ pub fn meddle(edit world: World, meddling: Meddling) {
     :recall(back) => _ = recalls.begin(edit world, max(world.deliveries.all.size - 1 - back, 0))
     :build(kind, x, y) => _ = world.build(kind, vec2(F32(x), F32(y) / 2), :every_2) catch _ { 0 }
     :join(from, to) => world.network.join(Int(from) % count, Int(to) % count) catch _ {}
-    :cut(k) => if world.network.roads.get(Int(k) % 16) is some(road) {
-      world.network.remove_road(road)
-    }
+    :cut(k) => if world.network.roads.get(Int(k) % 16) is some(road) { world.remove(:road(road)) }
     :move(id, x, y) => world.network.move(Int(id) % count, vec2(F32(x), F32(y) / 2))
-    :close(id) => world.network.close(Int(id) % count)
+    :close(id) => world.remove(:business(Int(id) % count))
+    :undo => world.undo() catch _ {}
     :set_routine(id, routine) => world.bins[Int(id) % count].routine = routine
     :set_post(post) => world.post = post
   }

@@ -25,6 +25,17 @@ pub fn Business.has_bin(self) -> Bool { @is_open and @kind != :farm }
 
 pub data Road { from: BusinessId, to: BusinessId }
 
+// What can be removed.
+pub type Part = business(BusinessId) | road(Road)
+
+// Whether a road goes when this part does.
+pub fn Part.takes(self, road: Road) -> Bool {
+  match self {
+    :business(id) => road.from == id or road.to == id
+    :road(removed) => road == removed
+  }
+}
+
 pub type Refusal = by_river | outside_valley | by_neighbor | too_many | no_trade | already_joined
 
 pub const most_open = 28
@@ -149,9 +160,28 @@ pub fn Network.move(edit self, id: BusinessId, to: Vec2) {
   if @refusal_to_stand(to, moving: id) is none { @businesses[id].at = to }
 }
 
-pub fn Network.close(edit self, id: BusinessId) {
-  @businesses[id].is_open = false
-  @roads.retain(road => road.from != id and road.to != id)
+pub fn Network.has(self, part: Part) -> Bool {
+  match part {
+    :business(id) => @businesses[id].is_open
+    :road(road) => @roads.has(road)
+  }
+}
+
+pub fn Network.remove(edit self, part: Part) {
+  if part is :business(id) { @businesses[id].is_open = false }
+  @roads.retain(road => not part.takes(road))
+}
+
+// Takes back the latest removal, given the network that it was made from. A business needs room,
+// as a new one does. The roads go back in their old order, which a seller's choice of customer
+// depends on, and any that have been drawn since come after them.
+pub fn Network.put_back(edit self, part: Part, before: Network) {
+  if part is :business(id) {
+    if @refusal_to_build(@businesses[id].at) is some(refusal) { fail refusal }
+    @businesses[id].is_open = true
+  }
+
+  @roads = before.roads + @roads.filter(road => not before.roads.has(road))
 }
 
 // The road that would join two businesses. It runs whichever way they can trade.
@@ -173,8 +203,6 @@ pub fn Network.road_between(self, first: BusinessId, second: BusinessId) -> Road
 pub fn Network.join(edit self, first: BusinessId, second: BusinessId) {
   @roads.push(@road_between(first, second))
 }
-
-pub fn Network.remove_road(edit self, road: Road) { @roads.retain(other => other != road) }
 
 pub fn Network.customers(self, seller: BusinessId) -> List<BusinessId> {
   @roads.filter(road => road.from == seller).map(road => road.to)

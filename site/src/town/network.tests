@@ -51,7 +51,7 @@ test "a closed business loses its roads, and frees its land" {
   var network = one_of_each()
   network.join(0, 1)
   network.join(2, 3)
-  network.close(1)
+  network.remove(:business(1))
   expect network.roads == [Road { from: 2, to: 3 }]
   expect network.join(0, 1) fails Refusal.no_trade
   expect network.build(:shop, vec2(140, 50)) == 4
@@ -65,7 +65,7 @@ test "only so many businesses can be open, and no two ever share a name" {
 
   expect network.build(:farm, vec2(20, 20)) fails Refusal.too_many
   for k in 0..10 {
-    network.close(k)
+    network.remove(:business(k))
     _ = network.build(:mill, network.businesses[k].at)
   }
 

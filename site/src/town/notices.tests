@@ -150,7 +150,7 @@ test "in a loop of mills, the road back to a mill that has heard gets its notice
 
 test "a mill that has been removed still passes its notice on, down roads that have gone" {
   var world = looped_valley(:topped_up, :courier)
-  world.network.close(elm_mill)
+  world.remove(:business(elm_mill))
   id = recall_first_on(edit world, Road { from: barley_farm, to: elm_mill })
   finish_recalls(edit world)
   expect world.recalls[id].heard[dove_mill].told_by == elm_mill

@@ -92,8 +92,10 @@ test "a removed mill throws out a recalled sack, and sends no van back" {
   valley.post = :phone
   valley.step()
   id = begin(edit valley, 0)
-  valley.network.close(valley.deliveries.all[0].trip.road.to)
-  valley.run_for(10 * second)
+  valley.remove(:business(valley.deliveries.all[0].trip.road.to))
+  valley.run_for(19 * second)
+  expect valley.recalls[id].ended is none
+  valley.run_for(2 * second)
   expect valley.recalls[id].ended is not none and valley.returns.all.is_empty()
   expect valley.recalls[id].tally.at(:thrown_out) == valley.deliveries.all[0].goods.grams
 }

@@ -18,7 +18,11 @@ pub fn step(edit world: World) {
   claim if old world.case == :no_lab { world.case == :no_lab }
 
   for id in 0..world.bins.size {
-    if world.is_open(id) { work(edit world, id) } else { clear_out(edit world, id) }
+    if world.is_open(id) {
+      work(edit world, id)
+    } else if not world.removals.spares(id) {
+      clear_out(edit world, id)
+    }
   }
 }
 

@@ -7,8 +7,9 @@ import ./clock { Tick, second }
 import ./goods { Delivery, Goods, Sale, Trip }
 import ./journeys { Journeys }
 import ./lab { Case }
-import ./network { Kind, Network, Road }
+import ./network { Kind, Network, Part, Road }
 import ./recalls { Notice, Post, Recall, Return }
+import ./removals { Removal, Removals }
 import ./soundness { is_sound, only_adds_records }
 import ./trade
 
@@ -34,6 +35,7 @@ pub data World {
   recalls: List<Recall> = [],
   notices: Journeys<Notice> = Journeys(),
   returns: Journeys<Return> = Journeys(),
+  removals: Removals = Removals(),
   post: Post = :courier,
   case: Case = :quiet(first_rye),
   has_inspector: Bool = true,
@@ -55,6 +57,7 @@ pub fn World.step(edit self) {
   claim if old @case == :no_lab { @case == :no_lab and @recalls.size == old @recalls.size }
 
   @now += 1
+  @removals.lapse(@now)
   trade.unload_vans(edit self)
   recalls.step(edit self)
   trade.step(edit self)
@@ -107,6 +110,18 @@ pub fn World.build(edit self, kind: Kind, at: Vec2, routine: Routine) -> Busines
   id = @network.build(kind, at)
   @bins.push(Bin { routine })
   id
+}
+
+pub fn World.remove(edit self, part: Part) {
+  if not @network.has(part) { return }
+  @removals.add(Removal { part, before: @network, at: @now })
+  @network.remove(part)
+}
+
+pub fn World.undo(edit self) {
+  offer = @removals.offer() else return
+  @network.put_back(offer.part, offer.before)
+  @removals.drop_offer()
 }
 
 // `speed` is in the map's units for each second.

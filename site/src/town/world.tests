@@ -202,7 +202,8 @@ test "whenever a book fills, its season ends soon, and all its news has had time
 
 // ## A tick at a time
 
-fn watch_step(edit world: World) {
+// `removed` has an onlooker's note of when each closed business went.
+fn watch_step(edit world: World, removed: Map<BusinessId, Tick>) {
   (vans, sales) = (world.deliveries.all.size, world.sales.size)
   stock = sightings(world).filter(((_, place)) => place is :at(_) | :on_road(_))
   world.step()
@@ -214,14 +215,18 @@ fn watch_step(edit world: World) {
   expect world.returns.under_way() == world.returns.all.filter(it => it.trip.due > world.now)
 
   for id, bin in world.bins {
-    expect world.is_open(id) or (bin.contents() is none and bin.yard.is_empty())
+    if not world.is_open(id) and world.now - removed[id] >= 20 * second {
+      expect bin.contents() is none and bin.yard.is_empty()
+    }
   }
 
-  // Whatever a removed business has, or has just been brought, is thrown out.
+  // Whatever a removed business has, or has just been brought, is left whole for 20 minutes, and
+  // from then on is thrown out.
   for (it, place) in stock {
-    now = world.ledger.lots[it.lot].place
+    now = world.ledger.lots[it.lot]
     if place is :at(id) | :on_road(id) and not world.is_open(id) {
-      expect now is :thrown_out | :on_road(_)
+      fate = if world.now - removed[id] < 20 * second { Place.at(id) } else { Place.thrown_out }
+      expect now.grams == it.grams and (now.place == fate or now.place is :on_road(_))
     }
   }
 
@@ -262,14 +267,23 @@ test "whatever the trainee does, vans keep time, and what's caught goes all the 
   world.network.join(3, 4)
   world.network.join(4, 3)
   world.run_for(40 * second)
+  var removed = Map<BusinessId, Tick>()
   for turn in turns {
     if turn.recall is some(back) { meddle(edit world, :recall(back)) }
+    were_open = world.network.open_ids()
     meddle(edit world, turn.meddling)
-    for _ in 0..=turn.ticks / 8 { watch_step(edit world) }
+    for id in were_open {
+      if not world.is_open(id) { removed[id] = world.now }
+    }
+
+    for _ in 0..=turn.ticks / 8 { watch_step(edit world, removed) }
   }
 
   for _ in 0..180 * second {
-    if world.recalls.any(recall => recall.ended is none) { watch_step(edit world) }
+    if world.recalls.any(recall => recall.ended is none)
+        or removed.any((_, at) => world.now - at <= 20 * second) {
+      watch_step(edit world, removed)
+    }
   }
 
   expect world.recalls.all(recall => recall.ended is not none)
