@@ -17,6 +17,7 @@ import ./page/settings { Settings }
 import ./page/start_over { StartOver }
 import ./page/tools { Toolbar, Warnings }
 import ./page/transport { Transport }
+import ./page/undo
 import ./page/valley
 import ./page/watching { Banner }
 
@@ -33,7 +34,7 @@ const pictures = [
 ]
 
 view Page() {
-  <main class="dark">
+  <main class="dark" on.keydown={undo.press_key(event)}>
     <header class="bar">
       <h1>"Chasing the Wrong Label"</h1><Toolbar/><StartOver/><History/><Drills/><Help/><Transport/>
     </header>

@@ -26,6 +26,10 @@
 canvas { cursor: grab; }
 canvas.pointing { cursor: pointer; }
 
-/* The hint and the zoom buttons have their own strip, so that they cover nothing. */
+/* The hint, Undo and the zoom buttons have their own strip, so that they cover nothing. */
 .strip { display: flex; align-items: center; gap: 0.5rem; padding: 1px 0.4rem 1px 0.7rem; }
 .hint { flex: 1; margin: 0; color: #b4c5d6; font-size: 11.5px; line-height: 1.25; }
+
+/* A third line would move the map under the pointer, so a narrow strip has Undo in the hint's place. */
+.strip { container-type: inline-size; }
+@container (max-width: 52rem) { .hint.yields { display: none; } }

@@ -12,6 +12,7 @@ import ./aim
 import ./pointed { PointedCard }
 import ./screen
 import ./tools
+import ./undo { Offer }
 import ./valley
 
 var surface: HTMLCanvasElement? = none
@@ -186,7 +187,8 @@ pub view MapView() {
       }
     </div>
     <div class="strip">
-      <p class="hint">{tools.hint}</p>
+      <p class="hint" class.yields={valley.undoable is not none}>{tools.hint}</p>
+      <Offer/>
       <buttons.Buttons
         can_zoom_in={@lens.zoom < most_zoom}
         can_zoom_out={@lens.zoom > 1}

@@ -35,11 +35,12 @@ table explain(refusal: Refusal) -> Str {
   :too_many       => "The valley has as many businesses as it can hold."
   :no_trade       => "Farms supply mills, mills supply anyone but farms, and bakeries supply shops."
   :already_joined => "There's already a road between those two."
+  :place_taken    => "Another business is too near its place. Move that one away, and then undo."
 }
 
 var times_refused = Map<Refusal, Int>()
 
-fn warn(refusal: Refusal) { @times_refused.get_or_insert(refusal, 0) += 1 }
+pub fn warn(refusal: Refusal) { @times_refused.get_or_insert(refusal, 0) += 1 }
 
 var taken_up = Tool.inspect
 

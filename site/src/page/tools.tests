@@ -154,6 +154,7 @@ fn provoke(tab: BrowserTab, refusal: Refusal) {
     :by_neighbor => tap_map(tab, places[0] + vec2(0, 12))
     :no_trade => drag_map(tab, places[0], places[1])
     :already_joined => drag_map(tab, places[0], places[3])
+    :place_taken => panic("only Undo is refused for that")
   }
 }
 

@@ -127,8 +127,11 @@ pub fn set_drag(held: Drag?) { @drag = held }
 // Whether anything has been built, moved, joined or removed since a ready-made network was chosen.
 pub var is_drawn = keeping.opening.is_drawn
 
+// What that would be without the latest removal.
+var is_otherwise_drawn = false
+
 fn keep_drawing() {
-  @is_drawn = true
+  (@is_drawn, @is_otherwise_drawn) = (true, true)
   keep()
 }
 
@@ -155,7 +158,18 @@ pub fn remove(part: Part) {
   if not may_change() { return }
   @game.remove(part)
   if part is :business(id) and @chosen == id { @chosen = none }
-  keep_drawing()
+  (@is_drawn, @is_otherwise_drawn) = (true, @is_drawn)
+  keep()
+}
+
+// What Undo would put back. The offer is the world's own, so it goes or waits when that does.
+pub live undoable = @game.world.removals.offer()?.part
+
+pub fn undo() {
+  if not may_change() or @undoable is none { return }
+  @game.undo()
+  @is_drawn = @is_otherwise_drawn
+  keep()
 }
 
 pub fn start_over(layout: Layout) {

@@ -4,6 +4,7 @@ import ../town/clock
 import ../town/drill { Drill }
 import ../town/figures { Tenths }
 import ../town/goods { Delivery, DeliveryId }
+import ../town/network { Network, Part }
 import ../town/trial { Sack }
 import ../town/world { World }
 
@@ -21,6 +22,15 @@ expect [0, 7, 3_067, 12_500].map(figure) == ["0.0 kg", "0.7 kg", "306.7 kg", "1,
 
 // A routine of none means that the bins differ.
 pub fn routine(shared: Routine?) -> Text { shared?.title else "at odd times" }
+
+// Such as "Elm Mill" or "the road from Barley Farm to Elm Mill".
+pub fn part(network: Network, named: Part) -> Text {
+  businesses = network.businesses
+  match named {
+    :business(id) => businesses[id].name
+    :road(road) => "the road from {businesses[road.from].name} to {businesses[road.to].name}"
+  }
+}
 
 // Such as "25 kg from Alder Farm to Dove Mill at 02:37".
 fn sent(delivery: Delivery, from: Str, to: Str) -> Text {

@@ -36,7 +36,14 @@ pub fn Part.takes(self, road: Road) -> Bool {
   }
 }
 
-pub type Refusal = by_river | outside_valley | by_neighbor | too_many | no_trade | already_joined
+pub type Refusal =
+  | by_river
+  | outside_valley
+  | by_neighbor
+  | too_many
+  | no_trade
+  | already_joined
+  | place_taken
 
 pub const most_open = 28
 const least_spacing: F32 = 15
@@ -177,7 +184,8 @@ pub fn Network.remove(edit self, part: Part) {
 // depends on, and any that have been drawn since come after them.
 pub fn Network.put_back(edit self, part: Part, before: Network) {
   if part is :business(id) {
-    if @refusal_to_build(@businesses[id].at) is some(refusal) { fail refusal }
+    if @open_ids().size >= most_open { fail Refusal.too_many }
+    if @refusal_to_stand(@businesses[id].at) is not none { fail Refusal.place_taken }
     @businesses[id].is_open = true
   }
 

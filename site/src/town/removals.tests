@@ -133,7 +133,7 @@ test "a business doesn't come back onto another, but can once that has been move
   world.remove(:business(elm_mill))
   newcomer = world.build(:shop, world.network.businesses[elm_mill].at + vec2(0, 14), :every_6)
   before = copy world
-  expect world.undo() fails Refusal.by_neighbor
+  expect world.undo() fails Refusal.place_taken
   expect world.network == before.network and world.removals == before.removals
 
   world.network.move(newcomer, vec2(44, 42))

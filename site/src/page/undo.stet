@@ -1,0 +1,43 @@
+// The offer to undo the latest removal, and its keys.
+import icons { Icon }
+import widgets/shortcuts
+import ./tools
+import ./valley
+import ./words
+
+live commands: List<shortcuts.Command<Text>> = if valley.undoable is none {
+  []
+} else {
+  [shortcuts.Command { id: "undo", label: "Undo", keys: "mod+z" }]
+}
+
+var listener = shortcuts.Listener()
+
+pub fn press_key(event: KeyEvent) {
+  if @listener.press(event, @commands) is not none { undo() }
+}
+
+fn undo() {
+  valley.undo() catch refusal { tools.warn(refusal) }
+}
+
+// The status is there even while it's empty, so that a screen reader hears it fill.
+pub view Offer() {
+  <div class="offer">
+    <p role="status">
+      if valley.undoable is some(part) { "Removed {words.part(valley.network, part)}" }
+    </p>
+    if valley.undoable is not none {
+      <button
+        class="small primary"
+        aria-keyshortcuts="Control+Z Meta+Z"
+        on.click={
+          undo()
+          if valley.undoable is none { Window.focus("map") }
+        }
+      >
+        <Icon name={icons.undo_2}/>"Undo"
+      </button>
+    }
+  </div>
+}
