@@ -10,7 +10,7 @@ with test_tabs
 
 // ## The map
 
-fn take_tool(tab: BrowserTab, tool: Str) {
+pub fn take_tool(tab: BrowserTab, tool: Str) {
   tab.press_in(tool, "enter")
   tab.focus(css("#map"))
   expect tab.is_focused(css("#map"))
@@ -37,7 +37,7 @@ fn steer_to(tab: BrowserTab, place: Vec2) {
   expect (cursor_of(tab) - place).length() < 3
 }
 
-fn press_at(tab: BrowserTab, place: Vec2, key: Str) {
+pub fn press_at(tab: BrowserTab, place: Vec2, key: Str) {
   steer_to(tab, place)
   tab.press(key)
 }

@@ -94,13 +94,13 @@ fn heap_box(tab: BrowserTab, door: Vec2) -> BoundingBox {
   box_of(tab, door + chase.pile_offset - vec2(5, 8.2), door + chase.pile_offset + vec2(5, 0))
 }
 
-fn is_in_sight(tab: BrowserTab, box: BoundingBox) -> Bool {
+pub fn is_in_sight(tab: BrowserTab, box: BoundingBox) -> Bool {
   canvas = tab.bounding_box(css("#map"))
   canvas.x <= box.x
     and box.x + box.width <= canvas.x + canvas.width
     and canvas.y <= box.y
     and box.y + box.height <= canvas.y + canvas.height
-    and not tab.bounding_boxes(css(".hint, .map button")).any(cover => cover.overlaps(box))
+    and not tab.bounding_boxes(css(".hint, .offer, .map button")).any(cover => cover.overlaps(box))
 }
 
 test "the names at the bottom of a phone's map are in sight" {

@@ -104,7 +104,7 @@ test "the card offers a recall just when a tap would begin one" {
 }
 
 // Builds shops among the market towns until 28 businesses are open, and leaves `open_land` free.
-fn open_full() -> BrowserTab {
+pub fn open_full() -> BrowserTab {
   tab = open_paused()
   tab.click("Shop")
   for x in [F32(40), 153, 210] {
@@ -136,7 +136,7 @@ test "the ring refuses open land while the valley is full" {
   expect ring_hue(tab) == :teal
 }
 
-fn warnings(tab: BrowserTab) -> List<Text> { tab.texts(css(".toasts [data-kind=warning]")) }
+pub fn warnings(tab: BrowserTab) -> List<Text> { tab.texts(css(".toasts [data-kind=warning]")) }
 
 test "three taps in a full valley leave one warning" {
   set_time_limit(480s)

@@ -1,5 +1,4 @@
 // The offer to undo the latest removal, and its keys.
-import icons { Icon }
 import widgets/shortcuts
 import ./tools
 import ./valley
@@ -36,7 +35,7 @@ pub view Offer() {
           if valley.undoable is none { Window.focus("map") }
         }
       >
-        <Icon name={icons.undo_2}/>"Undo"
+        "Undo"
       </button>
     }
   </div>

@@ -3,8 +3,13 @@ import test_tabs { BrowserTab, becomes_true, css, role, wait }
 import ../looking { map_pixel, open_paused, opening_world, reload }
 import ../town/network { Road }
 import ../town/setup { Setup }
+import ./aim { press_at, take_tool }
+import ./drill_tables { toggle_row }
 import ./drills { empty_the_mills_often, rows_of, run_drill }
 import ./keeping
+import ./map_view { is_in_sight }
+import ./tools { open_full, warnings }
+import ./watching { watch_trial }
 
 with test_tabs
 
@@ -171,4 +176,140 @@ test "a reload ends the offer, and so does starting over" {
   tab.press("ctrl+z")
   expect offered(tab) is none and ready_made.size == 12
   expect names(tab) == ready_made and stored(tab) == kept
+}
+
+// ## The keyboard, and what's in sight
+
+test "on a phone, the keyboard alone removes a bakery and undoes that, with everything in sight" {
+  set_time_limit(480s)
+  tab = open_paused(390, 800)
+  take_tool(tab, "Remove")
+  press_at(tab, door_of("Ivy Bakery"), "enter")
+  expect offered(tab) == "Removed Ivy Bakery"
+  tab.press("tab")
+  expect tab.is_focused("Undo")
+
+  labels = tab.bounding_boxes(css(".name"))
+  expect labels.size == 14 and labels.all(box => is_in_sight(tab, box))
+  for box in tab.bounding_boxes(css("#map, .offer")) {
+    expect box.x >= 0.0 and box.x + box.width <= 390.0
+    expect box.y >= 0.0 and box.y + box.height <= 800.0
+  }
+
+  tab.press("enter")
+  expect names(tab).size == 15 and offered(tab) is none and tab.is_focused(css("#map"))
+}
+
+test "the offer neither moves the map nor covers it, at any width and beside any hint" {
+  set_time_limit(480s)
+  tab = open_paused()
+  long_named = opening_world().network.course(Road { from: 9, to: 13 }).at(0.6)
+  for width in [390, 770, 1130, 1160, 1280] {
+    tab.resize(width, 800)
+    wait(200ms)
+    canvas = tab.bounding_box(css("#map"))
+    use_tool(tab, "Remove", long_named)
+    expect offered(tab) == "Removed the road from Juniper Bakery to Nettle Stores"
+    expect tab.is_visible(css(".hint")) == (width > 1130)
+    for tool in ["Inspect", "Remove"] {
+      tab.click(tool)
+      expect tab.bounding_box(css("#map")) == canvas and is_in_sight(tab, canvas)
+      expect not tab.overflows_horizontally(css("main, .strip, .offer"))
+    }
+
+    tab.click("Undo")
+    expect tab.is_visible(css(".hint"))
+  }
+}
+
+test "Ctrl+Z and Cmd+Z work wherever the focus is, and no other Z does" {
+  set_time_limit(480s)
+  tab = open_paused()
+  for k, place in [css("#map"), css("#chart"), "Which bins", "Deliveries between emptyings"] {
+    remove(tab, "Elm Mill")
+    for key in ["z", "ctrl+shift+z", "alt+z"] { tab.press_in(place, key) }
+    expect names(tab).size == 14
+    tab.press_in(place, if k % 2 == 0 { "ctrl+z" } else { "meta+z" })
+    expect names(tab).size == 15
+  }
+}
+
+// ## With what else is done
+
+test "Undo says when the place has been taken, and works once it's clear" {
+  set_time_limit(480s)
+  tab = open_paused()
+  remove(tab, "Elm Mill")
+  use_tool(tab, "Mill", door_of("Elm Mill"))
+  kept = stored(tab)
+  tab.click("Undo")
+  tab.press("ctrl+z")
+  expect warnings(tab).size == 1
+  expect tab.is_visible(
+    "Another business is too near its place. Move that one away, and then undo."
+  )
+  expect offered(tab) == "Removed Elm Mill" and stored(tab) == kept
+
+  use_tool(tab, "Inspect", door_of("Elm Mill"), to: vec2(44, 42))
+  tab.click("Undo")
+  reload(tab)
+  expect names(tab).has("Elm Mill") and names(tab).has("Pike Mill")
+}
+
+test "Undo says when the valley has been filled again" {
+  set_time_limit(480s)
+  tab = open_full()
+  remove(tab, "Elm Mill")
+  use_tool(tab, "Shop", vec2(153, 110))
+  tab.click("Undo")
+  expect tab.is_visible("The valley has as many businesses as it can hold.")
+  expect names(tab).size == 28 and offered(tab) == "Removed Elm Mill"
+}
+
+test "a setting that was made for all bins meanwhile holds for the one that comes back" {
+  set_time_limit(480s)
+  tab = open_paused()
+  remove(tab, "Elm Mill")
+  tab.type("Deliveries between emptyings", "7")
+  tab.click("Undo")
+  expect names(tab).size == 15 and tab.texts(css("output")) == ["never"]
+}
+
+test "Start over doesn't ask about a removal that was undone, but does about what came before" {
+  set_time_limit(480s)
+  tab = open_paused()
+  for is_built_on in [true, false] {
+    if is_built_on { use_tool(tab, "Shop", vec2(44, 42)) }
+    remove(tab, "Elm Mill")
+    tab.click("Undo")
+    for choice in ["Start over", "Market towns"] { tab.click(choice) }
+    expect tab.is_visible("Replace it") == is_built_on
+    if is_built_on { tab.click("Replace it") }
+  }
+}
+
+test "the offer waits with the valley while a trial is watched" {
+  set_time_limit(480s)
+  tab = open_paused()
+  remove(tab, "Elm Mill")
+  kept = stored(tab)
+  run_drill(tab)
+  tab.press("ctrl+z")
+  toggle_row(tab, 1, "never")
+  watch_trial(tab, 30)
+  tab.press("ctrl+z")
+  expect offered(tab) is none and stored(tab) == kept
+
+  tab.click("Back to my valley")
+  expect offered(tab) == "Removed Elm Mill"
+  tab.press("ctrl+z")
+  expect names(tab).size == 15 and stored(tab).roads.size == 21
+}
+
+test "with nothing on offer, the keys don't take the place of another tab's work" {
+  set_time_limit(480s)
+  (first, second) = (open_paused(), open_paused())
+  remove(second, "Elm Mill")
+  first.press("ctrl+z")
+  expect stored(first).sites.size == 14 and offered(first) is none
 }

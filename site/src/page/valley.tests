@@ -3,6 +3,7 @@ import shading { vec2 }
 import test_tabs { BrowserTab, becomes_true, css, role, wait }
 import ../looking { drag, map_pixel, open_paused, point, tap }
 import ./drills
+import ./undo
 
 // The page opens at 02:54 with 626 lots, and has this many at about 03:50.
 with test_tabs, Book = SmallBook { lots: 1_400 }
@@ -88,4 +89,16 @@ test "a drill outlasts a new season" {
   play_until(tab, () => tab.is_visible(news))
   tab.click("Drill")
   expect drills.rows_of(tab, 1) == rows and rows[4].contains("30 219.7 kg 405.0 kg")
+}
+
+test "a new season ends the offer to undo before its time is up" {
+  set_time_limit(480s)
+  tab = open_quickly()
+  tab.click("An inspector acts if you don't")
+  play_until(tab, () => tab.texts(role(:timer))[0] >= "03:42")
+  undo.remove(tab, "Otter Stores")
+  expect undo.offered(tab) == "Removed Otter Stores"
+  play_until(tab, () => tab.is_visible(news) or not tab.is_visible("Undo"))
+  tab.press("ctrl+z")
+  expect tab.is_visible(news) and undo.offered(tab) is none and tab.count(css(".name")) == 14
 }
