@@ -14,6 +14,7 @@ import ./world { World, book_size }
 
 pub type Game { pub readonly world: World }
   claim is_sound(@world)
+  claim @world.has_fitting_offer()
   claim every method { only_adds_records(old @world, @world) }
 
 const seed = 7
@@ -62,7 +63,7 @@ fn first_world(kept: Setup) -> World {
 
 // A game opens with some history behind it, so that there are deliveries to recall.
 fn Game.opened(take fresh: World, most_lots: Size) -> Game {
-  proved require is_sound(fresh)
+  proved require is_sound(fresh) and fresh.removals.offer() is none
 
   fresh.run_for(54 * second)
   fresh.most_lots = most_lots

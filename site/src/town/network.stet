@@ -183,6 +183,31 @@ pub fn Network.remove(edit self, part: Part) {
 // as a new one does. The roads go back in their old order, which a seller's choice of customer
 // depends on, and any that have been drawn since come after them.
 pub fn Network.put_back(edit self, part: Part, before: Network) {
+  proved require @has_lost_only(part, before)
+  claim fails
+    == (part is :business(id)
+      and old (@businesses.count(it => it.is_open) == 28
+        or not land.has_room_at(@businesses[id].at)
+        or any other in @businesses {
+          other.is_open and (other.at - @businesses[id].at).length() < 15
+        }))
+
+  claim if fails { identical(self, old self) }
+  claim @businesses.size == old @businesses.size
+  claim if succeeds {
+    every id, it in old @businesses {
+      identical(@businesses[id], Business { ..it, is_open: it.is_open or part == :business(id) })
+    }
+  }
+
+  claim if succeeds {
+    every road: Road {
+      @roads.has(road) == (old @roads.has(road) or (before.roads.has(road) and part.takes(road)))
+    }
+  }
+
+  claim if succeeds { @roads[..before.roads.size] == before.roads }
+
   if part is :business(id) {
     if @open_ids().size >= most_open { fail Refusal.too_many }
     if @refusal_to_stand(@businesses[id].at) is not none { fail Refusal.place_taken }
@@ -190,6 +215,18 @@ pub fn Network.put_back(edit self, part: Part, before: Network) {
   }
 
   @roads = before.roads + @roads.filter(road => not before.roads.has(road))
+}
+
+// Whether all that an earlier network had is still here, apart from one part and its roads.
+pub spec fn Network.has_lost_only(self, part: Part, before: Network) -> Bool {
+  (if part is :business(id) { id < before.businesses.size })
+    and before.has(part)
+    and (every road in before.roads { @roads.has(road) or part.takes(road) })
+    and every id, it in before.businesses {
+      @businesses.get(id) is some(now)
+        and now.kind == it.kind
+        and if it.is_open and part != :business(id) { now.is_open }
+    }
 }
 
 // The road that would join two businesses. It runs whichever way they can trade.

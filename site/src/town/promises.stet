@@ -1,7 +1,7 @@
-// What's proved of the chase, in any world that's sound, as a Game's always is. None of this is
-// ever run.
+// What's proved of the chase, in any world that's sound, as a Game's always is, and of Undo. None
+// of this is ever run.
 import ../rules/lineage { LotId }
-import ./network { Road }
+import ./network { Part, Road }
 import ./recalls { RecallId }
 import ./soundness { flags, has_carried, is_sound, posted }
 import ./world { World }
@@ -80,4 +80,17 @@ pub proof fn every_holder_hears(world: World, id: RecallId, lot: LotId) {
     prove posted(world, id, van.trip.road) == 1
     prove world.recalls[id].heard.has(van.trip.road.to)
   }
+}
+
+// A removal that's undone before the clock moves leaves the very same world, down to the order of
+// its roads and its next random number. Only an earlier offer is lost.
+pub fn remove_and_undo(edit world: World, part: Part) {
+  proved require world.network.has(part)
+  claim if succeeds {
+    identical(world, World { ..old world, removals: world.removals })
+      and identical(world.removals.recent, old world.removals.recent)
+  }
+
+  world.remove(part)
+  world.undo()
 }

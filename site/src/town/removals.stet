@@ -27,7 +27,13 @@ pub fn Removals.drop_offer(edit self) {
   @is_latest_on_offer = false
 }
 
-pub fn Removals.lapse(edit self, now: Tick) { @recent.retain(it => now < it.at + undo_time) }
+pub fn Removals.lapse(edit self, now: Tick) {
+  claim (@offer() is not none) == (old @offer() is some(offer) and now - offer.at < 20 * second)
+  claim if @offer() is not none { identical(@offer(), old @offer()) }
+
+  @is_latest_on_offer = @offer() is some(offer) and now < offer.at + undo_time
+  @recent.retain(it => now < it.at + undo_time)
+}
 
 // What's thrown out can't be had back, so a removed business's flour is left alone for the whole 20
 // minutes. If the next removal cut that short, undoing that one would leave a trace.

@@ -113,12 +113,32 @@ pub fn World.build(edit self, kind: Kind, at: Vec2, routine: Routine) -> Busines
 }
 
 pub fn World.remove(edit self, part: Part) {
+  claim if old @network.has(part) {
+    identical(@removals.offer(), some(Removal { part, before: old @network, at: @now }))
+  }
+
   if not @network.has(part) { return }
   @removals.add(Removal { part, before: @network, at: @now })
   @network.remove(part)
 }
 
+// Whether the removal that's on offer is all that the network has lost since.
+pub spec fn World.has_fitting_offer(self) -> Bool {
+  if @removals.offer() is some(offer) { @network.has_lost_only(offer.part, offer.before) }
+}
+
 pub fn World.undo(edit self) {
+  proved require @has_fitting_offer()
+
+  // The clock, the flour, the records and the settings are left alone.
+  claim identical(self, World { ..old self, network: @network, removals: @removals })
+  claim if fails or old @removals.offer() is none {
+    identical(@network, old @network) and identical(@removals.offer(), old @removals.offer())
+  }
+
+  claim if succeeds { @removals.offer() is none }
+  claim if succeeds and old @removals.offer() is some(offer) { @network.has(offer.part) }
+
   offer = @removals.offer() else return
   @network.put_back(offer.part, offer.before)
   @removals.drop_offer()
