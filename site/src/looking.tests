@@ -1,13 +1,15 @@
 // Helpers for the tests that look at the page. They open it paused, so that it shows the very
 // world that `opening_world` gives, and a test can work out from that where things should be.
 import shading { Vec2, vec2 }
-import test_tabs { BrowserTab, TestColor, css, open_blank_tab, role, wait }
+import test_tabs { BrowserTab, TestColor, becomes_true, css, open_blank_tab, role, wait }
 import ./draw/lens { Lens }
 import ./draw/scene { Scene }
-import ./draw/sheet { Sheet }
+import ./draw/sheet { Sheet, Thread }
 import ./page/keeping
+import ./page/words
 import ./town/clock
 import ./town/game { Game }
+import ./town/goods { DeliveryId }
 import ./town/world { World }
 
 pub fn opening_world() -> World { Game(:market_towns, keeping.first_routine).world }
@@ -46,10 +48,35 @@ pub fn play(tab: BrowserTab, edit world: World, seconds: Int, speed: Int = 1) {
   tab.click("Play")
   wait(1s * seconds)
   tab.click("Pause")
-  tick = (tab.attribute(role(:timer), "data-tick") else "").to_int() else panic("no tick shows")
+  tick = tick_of(tab)
   expect (tick - world.now - seconds * speed * clock.second).abs() <= 4 * speed
   world.run_for(tick - world.now)
   expect tab.texts(role(:timer)) == [clock.time_of_day(world.now)]
+}
+
+pub fn play_to(tab: BrowserTab, edit world: World, time: Str) {
+  tab.set_gpu_drawing(false)
+  tab.click("Play")
+  expect becomes_true(60s, () => tab.texts(role(:timer)) == [time])
+  tab.click("Pause")
+  world.run_for(tick_of(tab) - world.now)
+}
+
+pub fn tick_of(tab: BrowserTab) -> Int {
+  (tab.attribute(role(:timer), "data-tick") else "").to_int() else panic("no tick shows")
+}
+
+// The first delivery whose description ends with this, such as "to Elm Mill at 02:43".
+pub fn delivery_named(world: World, ending: Str) -> DeliveryId {
+  for id in 0..world.deliveries.all.size {
+    if words.describe(world, id).ends_with(ending) { return id }
+  }
+
+  panic("there's no such delivery")
+}
+
+pub fn thread_named(tab: BrowserTab, world: World, ending: Str) -> Thread {
+  sheet_of(tab, world).thread_of(world, delivery_named(world, ending)) else panic("it doesn't show")
 }
 
 pub fn size_of(tab: BrowserTab, canvas: Str) -> Vec2 {

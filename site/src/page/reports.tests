@@ -1,5 +1,5 @@
-import test_tabs { BrowserTab, becomes_true, css, open_tab, role, wait }
-import ../looking { opening_world }
+import test_tabs { BrowserTab, becomes_true, css, open_tab, wait }
+import ../looking { opening_world, tick_of }
 import ../town/bin { Routine }
 import ../town/recalls { Post }
 
@@ -62,10 +62,6 @@ test "by letter they add up too, with what was swept out" {
 fn grams_in(weight: Str) -> Int {
   number = weight.replace(",", "").replace(" kg", "").to_float() else panic("no number")
   (number * 1000.0).round().to_int() else panic("it's too large")
-}
-
-fn tick_of(tab: BrowserTab) -> Int {
-  (tab.attribute(role(:timer), "data-tick") else "").to_int() else panic("no tick shows")
 }
 
 test "at every moment of a recall, the weights that show add up, and each is close to the truth" {

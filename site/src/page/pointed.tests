@@ -1,0 +1,81 @@
+// What the card says of the delivery that's pointed at, and what turns blue with it.
+import test_tabs { BrowserTab, css, wait }
+import ../draw/bins
+import ../draw/buildings
+import ../looking {
+  Hue, chart_hue, delivery_named, draw_frame, map_hue, open_paused, opening_world, play_to, point,
+  sheet_of, tap, thread_named,
+}
+import ../town/world { World }
+
+with test_tabs
+
+const alder_sack = "25 kg from Alder Farm to Elm Mill at 02:43"
+const elm_mill = 4
+const gorse_bakery = 6
+
+fn card(tab: BrowserTab) -> List<Text> { tab.texts(css(".pointed p, .pointed strong")) }
+
+fn recall_the_rye(tab: BrowserTab) -> World {
+  tab.click("Recall that sack")
+  var world = opening_world()
+  _ = recalls.begin(edit world, world.case.reported_sack() else panic("there's no report"))
+  world
+}
+
+fn bin_hue(tab: BrowserTab, world: World, business: Int) -> Hue {
+  map_hue(tab, world.network.businesses[business].at + bins.base * buildings.scale - vec2(0, 1))
+}
+
+test "a preview is blue over a running recall's amber, by pointer or by keys" {
+  set_time_limit(480s)
+  tab = open_paused()
+  world = recall_the_rye(tab)
+  (thread, by_keys) = (thread_named(tab, world, alder_sack), each(false, true))
+  if by_keys {
+    sack = delivery_named(world, alder_sack)
+    later = world.deliveries.all[sack + 1..].count(it => it.trip.road.from == 0)
+    tab.focus(css("#chart"))
+    for key in List.filled(15, "up") + ["shift+right"] + List.filled(later, "left") {
+      tab.press(key)
+    }
+
+    wait(200ms)
+  } else {
+    point(tab, "#chart", thread.from)
+  }
+
+  verb = if by_keys { "Press Enter" } else { "Tap" }
+  expect card(tab) == [alder_sack, "{verb} to recall it, and flag 135 kg"]
+  draw_frame(tab)
+  expect bin_hue(tab, world, elm_mill) == :blue and bin_hue(tab, world, gorse_bakery) == :amber
+  expect chart_hue(tab, thread.to - vec2(6, 0)) == :amber
+  expect chart_hue(tab, thread.to + vec2(6, 0)) == :blue
+  expect chart_hue(tab, vec2(sheet_of(tab, world).right() - 4, thread.to.y)) == :blue
+
+  tab.set_gpu_drawing(false)
+  point(tab, "#chart", vec2(20, 20))
+  draw_frame(tab)
+  expect bin_hue(tab, world, elm_mill) == :amber
+}
+
+test "a preview is blue over a finished recall's amber, until its own delivery is recalled" {
+  set_time_limit(480s)
+  tab = open_paused()
+  var world = recall_the_rye(tab)
+  play_to(tab, edit world, "03:22")
+  expect tab.has_text(css(".recall h2"), "Recall over")
+  thread = thread_named(tab, world, alder_sack)
+  sent_back = sheet_of(tab, world).x(world.returns.all[0].trip.sent)
+  stretch = [thread.to + vec2(6, 0), vec2(sent_back - 3, thread.to.y)]
+
+  point(tab, "#chart", thread.from)
+  expect card(tab) == [alder_sack, "Tap to recall it, and flag 234 kg"]
+  draw_frame(tab)
+  expect stretch.map(at => chart_hue(tab, at)) == [:blue, :blue]
+
+  tap(tab, "#chart", thread.from)
+  expect card(tab) == [alder_sack, "Already recalled"]
+  draw_frame(tab)
+  expect stretch.map(at => chart_hue(tab, at)) == [:amber, :amber]
+}
