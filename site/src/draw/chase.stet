@@ -2,7 +2,7 @@
 import shading { Vec2, exp, random, saturate, sin, smoothstep, sqrt, vec2 }
 import ../town/network { Course }
 import ../town/recalls { Notice, Recall }
-import ./colors { flour, ink, notice, suspect }
+import ./colors { flour, ink, notice, preview, suspect }
 import ./pen { Pen }
 import ./scene { Scene }
 import ./scenery { road_pieces }
@@ -42,20 +42,27 @@ pub fn draw_signs(edit pen: Pen, scene: Scene, recall: Recall) {
 pub const sign_offset = vec2(9.6, -6.4)
 pub const pile_offset = vec2(0, 14.5)
 const grams_per_sack = 25_000
+const most_sacks = 5 + 4 + 3 + 2 + 1
 
-// What has come back is heaped up, a sack at a time, where the recalled delivery set out.
+// What has come back is heaped up, a sack at a time, where the recalled delivery set out. Its
+// lowest sacks are blue, for the share of it that's in the preview.
 pub fn draw_pile(edit pen: Pen, scene: Scene, recall: Recall) {
   sender = scene.world.deliveries.all[recall.delivery].trip.road.from
   pen.place(scene.world.network.businesses[sender].at + pile_offset, scale: 0.75)
-  var sacks = recall.tally.at(:returned).ceil_div(grams_per_sack)
-  if sacks > 0 { pen.glow(vec2(0, -2), 11, suspect, 0.25) }
+  returned = recall.tally.at(:returned).ceil_div(grams_per_sack)
+  if returned == 0 { return }
+  var sacks = min(returned, most_sacks)
+  var blue = (scene.previewed_returns(recall) * sacks).ceil_div(returned * grams_per_sack)
+  pen.glow(vec2(0, -2), 11, if blue < sacks { suspect } else { preview }, 0.25)
   for row in 0..5 {
     for k in 0..min(5 - row, sacks) {
       base = vec2((F32(k) + F32(row) / 2) * 2.5 - 5, F32(row) * -1.9)
-      vans.draw_goods(edit pen, base, suspect * (0.7 + random(row * 5 + k) * 0.3), :farm)
+      color = if k < blue { preview } else { suspect }
+      vans.draw_goods(edit pen, base, color * (0.7 + random(row * 5 + k) * 0.3), :farm)
     }
 
     sacks -= 5 - row
+    blue -= 5 - row
   }
 }
 

@@ -1,15 +1,15 @@
 // The homes around each shop, and the people who carry bread to them.
-import shading { Vec2, abs, random, sin, smoothstep, srgb, vec2 }
+import shading { Rgb, Vec2, abs, random, sin, smoothstep, srgb, vec2 }
 import ../rules/ledger { BusinessId }
 import ../town/clock { second }
 import ../town/goods { Sale, homes_per_shop }
-import ./colors { ink, lamp, plaster, slate, suspect, timber }
+import ./colors { ink, lamp, plaster, slate, timber }
 import ./pen { Pen }
 import ./scene { Scene }
 
 const walking_seconds: F32 = 2.6
 
-// A home shows that it had suspect bread for this long after buying it.
+// A home shows that it had suspect or previewed bread for this long after buying it.
 const keeping_time = 45 * second
 
 const plots = [vec2(15, -5), vec2(22.5, -6), vec2(25.5, 1.5), vec2(21, 8), vec2(14, 6.5)]
@@ -26,17 +26,20 @@ pub fn place_of(scene: Scene, shop: BusinessId, home: Size) -> Vec2 {
 pub fn draw(edit pen: Pen, scene: Scene) {
   sales = scene.world.sales
   recent = sales[sales.partition_point(sale => sale.at < scene.world.now - keeping_time)..]
-  worried = Set.of(
-    recent
-      .filter(sale => scene.is_suspect(sale.goods) and walk_of(scene, sale) >= 1)
-      .map(sale => (sale.shop, sale.home))
-  )
+  var windows = Map<(BusinessId, Size), Rgb>()
+  for sale in recent {
+    if walk_of(scene, sale) < 1 { continue }
+    home = (sale.shop, sale.home)
+    if scene.is_previewed(sale.goods) or (scene.is_suspect(sale.goods) and not windows.has(home)) {
+      windows[home] = scene.color_of(sale.goods)
+    }
+  }
 
   for shop, business in scene.world.network.businesses {
     if business.kind != :shop or not business.is_open { continue }
     for home in 0..homes_per_shop {
       pen.place(place_of(scene, shop, home))
-      draw_home(edit pen, random(shop * 31 + home), worried.has((shop, home)))
+      draw_home(edit pen, random(shop * 31 + home), windows.get((shop, home)))
     }
   }
 
@@ -49,14 +52,14 @@ pub fn draw(edit pen: Pen, scene: Scene) {
 
 fn walk_of(scene: Scene, sale: Sale) -> F32 { scene.seconds_since(sale.at) / walking_seconds }
 
-fn draw_home(edit pen: Pen, variety: F32, has_suspect_bread: Bool) {
+fn draw_home(edit pen: Pen, variety: F32, window: Rgb?) {
   pen.oval(0.6, 0, 6, 1.3, ink, alpha: 0.4)
   pen.box(1.2, -4.2, 0.7, 1.4, timber)
   pen.box(0, -1.3, 4.2, 2.6, plaster * (0.25 + variety * 0.2), shade: 0.35)
   pen.roof(0, -3.5, 5.2, 1.9, slate * (0.8 + variety * 0.7), top: variety * 0.5)
   pen.box(1.2, -0.85, 0.9, 1.7, timber)
-  pen.box(-0.7, -1.4, 1.7, 1.3, if has_suspect_bread { suspect } else { lamp * 0.45 }, round: 0.15)
-  if has_suspect_bread { pen.glow(vec2(-0.7, -1.4), 5, suspect, 0.45) }
+  pen.box(-0.7, -1.4, 1.7, 1.3, window else (lamp * 0.45), round: 0.15)
+  if window is some(color) { pen.glow(vec2(-0.7, -1.4), 5, color, 0.45) }
 }
 
 pub fn customer_at(scene: Scene, sale: Sale) -> Vec2 {
@@ -71,6 +74,7 @@ fn draw_customer(edit pen: Pen, scene: Scene, sale: Sale) {
   pen.place(customer_at(scene, sale), scale: smoothstep(0, 0.08, min(walk, 1 - walk)))
   pen.box(0, -0.8, 0.95, 1.6, coats[sale.goods.lot % coats.size], round: 0.4)
   pen.dot(vec2(0, -2), 0.42, plaster)
-  pen.oval(0.75, -1, 1.3, 0.85, scene.color_of(sale.goods))
-  if scene.is_suspect(sale.goods) { pen.glow(vec2(0.75, -1), 3, suspect, 0.5) }
+  color = scene.color_of(sale.goods)
+  pen.oval(0.75, -1, 1.3, 0.85, color)
+  if scene.is_suspect(sale.goods) { pen.glow(vec2(0.75, -1), 3, color, 0.5) }
 }

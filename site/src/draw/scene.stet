@@ -39,13 +39,35 @@ pub fn Scene.is_in_focus(self, goods: Goods) -> Bool {
   @focus is some(id) and @world.ledger.lineage.is_flagged_by(goods.lot, @world.recalls[id].root)
 }
 
-pub fn Scene.is_previewed(self, goods: Goods) -> Bool {
-  @preview is some(shown) and shown.lots.has(goods.lot)
+// A delivery that has been recalled has nothing left to preview, so its flour stays amber.
+fn Scene.shown_preview(self) -> read Preview? {
+  some(shown) = @preview else return none
+  root = @world.deliveries.all[shown.delivery].goods.lot
+  if @world.ledger.lineage.recalled.has(root) { none } else { shown }
 }
 
-// Flagged goods are amber. Until then, rye shows as violet, which fades as it's blended.
+pub fn Scene.is_previewed(self, goods: Goods) -> Bool {
+  @shown_preview() is some(shown) and shown.lots.has(goods.lot)
+}
+
+// How many grams of what this recall has had back are in the preview.
+pub fn Scene.previewed_returns(self, recall: Recall) -> Int {
+  shown = @shown_preview() else return 0
+  var grams = 0
+  for id in shown.lots {
+    lot = @world.ledger.lots[id]
+    if lot.place == :returned and @world.ledger.lineage.is_flagged_by(id, recall.root) {
+      grams += lot.grams
+    }
+  }
+
+  grams
+}
+
+// Goods in the preview are blue, and other flagged goods are amber. In the rest, rye shows as
+// violet, which fades as it's blended.
 pub fn Scene.color_of(self, goods: Goods) -> Rgb {
-  if @is_suspect(goods) { return colors.suspect }
   if @is_previewed(goods) { return colors.preview }
+  if @is_suspect(goods) { return colors.suspect }
   if @shows_rye { colors.flour.mix(colors.rye, F32(goods.rye).pow(0.2)) } else { colors.flour }
 }

@@ -2,7 +2,7 @@
 import shading { Rgb, Vec2, sin, smoothstep, srgb, vec2 }
 import ../town/goods { Delivery, Goods }
 import ../town/network { Course, Kind }
-import ./colors { ink, lamp, notice, suspect }
+import ./colors { ink, lamp, notice }
 import ./pen { Pen }
 import ./scene { Scene }
 
@@ -24,24 +24,26 @@ pub fn draw_deliveries(edit pen: Pen, scene: Scene) {
   }
 }
 
-// A van that's going back is amber all over, and leaves a trail of chevrons that point its way.
+// A van that's going back has its load's color all over, and leaves a trail of chevrons that point
+// its way.
 pub fn draw_returns(edit pen: Pen, scene: Scene) {
   for leg in scene.world.returns.under_way() {
     (course, progress) = (scene.world.network.course(leg.trip.road), 1 - scene.progress(leg.trip))
+    color = scene.color_of(leg.goods)
     for k in 1..=4 {
       behind = progress + (2.5 + F32(k) * 1.8) / course.length()
       if behind >= 1 { break }
       set_on_road(edit pen, course, behind, -1)
       for side in [F32(-1), 1] {
-        pen.line(vec2(0.4, 0), vec2(-0.5, side), 0.4, suspect, alpha: 1 - F32(k) * 0.2)
+        pen.line(vec2(0.4, 0), vec2(-0.5, side), 0.4, color, alpha: 1 - F32(k) * 0.2)
       }
     }
 
     set_on_road(edit pen, course, progress, -1)
-    draw_van(edit pen, suspect * 0.55)
-    pen.glow(load_offset, 7, suspect, 0.5)
+    draw_van(edit pen, color * 0.55)
+    pen.glow(load_offset, 7, color, 0.5)
     height = 1.5 + min(F32(leg.goods.grams) / 40_000, 2.5)
-    pen.box(-0.3, -0.7 - height / 2, 3.3, height, suspect, round: 0.3, shade: 0.25)
+    pen.box(-0.3, -0.7 - height / 2, 3.3, height, color, round: 0.3, shade: 0.25)
     pen.box(-1.2, -0.7 - height / 2, 0.4, height, notice)
   }
 }
