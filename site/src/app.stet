@@ -12,6 +12,7 @@ import ./page/drills { Drills }
 import ./page/history { History }
 import ./page/keeping
 import ./page/map_view { MapView }
+import ./page/presses
 import ./page/reports { Balance, Key, LabReport, RecallReport }
 import ./page/settings { Settings }
 import ./page/start_over { StartOver }
@@ -34,7 +35,7 @@ const pictures = [
 ]
 
 view Page() {
-  <main class="dark" on.keydown={undo.press_key(event)}>
+  <main class="dark" on.mount={presses.watch()} on.keydown={undo.press_key(event)}>
     <header class="bar">
       <h1>"Chasing the Wrong Label"</h1><Toolbar/><StartOver/><History/><Drills/><Help/><Transport/>
     </header>

@@ -10,6 +10,7 @@ import ../town/goods { DeliveryId }
 import ../town/recalls { RecallId }
 import ./aim
 import ./pointed { PointedCard }
+import ./presses
 import ./screen
 import ./valley
 
@@ -118,7 +119,7 @@ pub view ChartView() {
       aria-label="A chart of past deliveries, with a lane for each business"
       class.pointing={valley.preview is not none}
       on.mount={@surface = element}
-      on.pointerdown={if event.button == 0 { @pointers.press(event) }}
+      on.pointerdown={if event.button == 0 and not presses.is_stray { @pointers.press(event) }}
       on.pointermove={move(event)}
       on.pointerup={lift(event)}
       on.pointercancel={@pointers.cancel(event)}

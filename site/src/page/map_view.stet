@@ -10,6 +10,7 @@ import ../draw/scenery
 import ../draw/targets { Mark }
 import ./aim
 import ./pointed { PointedCard }
+import ./presses
 import ./screen
 import ./tools
 import ./undo { Offer }
@@ -77,7 +78,7 @@ fn marks() -> List<Mark> {
 }
 
 fn press(event: PointerEvent) {
-  if event.button != 0 { return }
+  if event.button != 0 or presses.is_stray { return }
   aim.drop_keys()
   @pointers.press(event)
   @has_dragged = false

@@ -55,7 +55,7 @@ test "a double click on Back to now recalls nothing, and a later click there doe
   }
 
   expect not tab.is_visible("Back to now") and tab.is_visible("No recall yet")
-  wait(500ms)
+  wait(600ms)
   tap(tab, "#chart", under)
   expect tab.texts(css(".delivery")) == ["25 kg from Alder Farm to Dove Mill at 02:51"]
 }
@@ -99,7 +99,7 @@ test "whatever is open, the press that closes it does nothing to the valley, and
   (map, chart) = (tab.bounding_box(css("#map")), tab.bounding_box(css("#chart")))
   for at in [
     middle_of(tab, "Recall that sack"),
-    vec2(F32(chart.width) - 40, F32(chart.y + chart.height) - 40),
+    vec2(F32(chart.width) - 60, F32(chart.y + chart.height) - 8),
     vec2(10, F32(map.y) + 60),
   ] {
     before = outcome(tab)
@@ -137,7 +137,7 @@ fn press_repeatedly(tab: BrowserTab, hand: Hand, at: Vec2) {
     expect outcome(tab) == before
   }
 
-  wait(500ms)
+  wait(600ms)
   press(tab, hand, at)
   expect outcome(tab) != before
   if tab.is_visible("Dismiss") { tab.click("Dismiss") }

@@ -4,6 +4,7 @@ import ../town/clock { second }
 import ../town/figures { Figures }
 import ../town/recalls { Recall }
 import ../town/tally { Fate, Tally }
+import ./presses
 import ./valley
 import ./watching
 import ./words
@@ -15,7 +16,12 @@ pub view LabReport() {
     if @reported is some(sack) {
       <h2><Icon name={icons.flask_conical}/>"Rye, labeled as wheat"</h2>
       <p>"The lab has traced it to one sack: {words.describe(valley.game.world, sack)}."</p>
-      <button class="primary" on.click={valley.recall(sack)}>"Recall that sack"</button>
+      <button
+        class="primary"
+        on.click={if not presses.is_stray_click(event) { valley.recall(sack) }}
+      >
+        "Recall that sack"
+      </button>
     } else {
       <h2><Icon name={icons.flask_conical}/>"No news from the lab"</h2>
       <p>
