@@ -204,9 +204,25 @@ fn suspect_roads(world: World, id: RecallId) -> Map<Road, Int> {
 
 // ## Goods coming back
 
+// Of the recalls that flag a lot, this one's notice came first to the business. A tie goes to the
+// one that began first.
+spec fn came_first(world: World, id: RecallId, lot: LotId, business: BusinessId) -> Bool {
+  id < world.recalls.size
+    and flags(world.ledger, world.recalls[id].root, lot)
+    and world.recalls[id].heard.get(business) is some(first)
+    and every other, recall in world.recalls {
+      if flags(world.ledger, recall.root, lot) and recall.heard.get(business) is some(word) {
+        first.at < word.at or (first.at == word.at and id <= other)
+      }
+    }
+}
+
 // An open business packs one held lot at a time: first its bin, and then what's in its yard.
 fn send_back_one(edit world: World, business: BusinessId) {
   claim is_kept(old world, world) and sends_nothing(old world, world)
+  claim every leg in world.returns.all[old world.returns.all.size..] {
+    came_first(world, leg.recall, leg.goods.lot, business) and leg.trip.road.to == business
+  }
 
   if not world.is_open(business) or world.now < world.bins[business].next_return { return }
   held = take_held_goods(edit world, business) else return
@@ -231,6 +247,15 @@ fn take_held_goods(edit world: World, business: BusinessId) -> Goods? {
 // Goods go back to whoever sent the notice, and so on until they're where the recall began.
 fn pass_back(edit world: World, id: RecallId, goods: Goods, business: BusinessId) {
   claim is_kept(old world, world) and sends_nothing(old world, world)
+  claim if world.recalls[id].heard[business].told_by is some(supplier) {
+    world.returns.all.size == old world.returns.all.size + 1
+      and world.returns.all.last() is some(leg)
+      and (leg.recall, leg.goods.lot) == (id, goods.lot)
+      and leg.trip.road == Road { from: supplier, to: business }
+      and identical(world.ledger, old world.ledger)
+  } else {
+    identical(world.returns, old world.returns)
+  }
 
   some(supplier) = world.recalls[id].heard[business].told_by else {
     world.ledger.arrive(goods.lot)

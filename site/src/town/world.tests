@@ -230,12 +230,60 @@ fn watch_step(edit world: World, removed: Map<BusinessId, Tick>) {
     }
   }
 
+  for (it, place) in stock {
+    if world.ledger.lots[it.lot].place is :going_back | :returned
+        and place is :at(holder) | :on_road(holder) {
+      audit_collection(world, it.lot, holder)
+    }
+  }
+
   // An open business throws out only the heel of a bin, however suspect the rest is.
   for (it, place) in stock {
     if world.ledger.lots[it.lot].place == :thrown_out and place is :at(id) | :on_road(id) {
       expect not world.is_open(id) or it.grams <= habits(world.network.businesses[id].kind).heel
     }
   }
+}
+
+// A lot has just been sent back. Going by the notices themselves, the first to come collects it,
+// and it needs no van if that recall began here.
+fn audit_collection(world: World, lot: Size, holder: BusinessId) {
+  var calls = List<(Tick, Size, Bool)>()
+  for id, recall in world.recalls {
+    if not world.ledger.lineage.is_flagged_by(lot, recall.root) { continue }
+    if world.deliveries.all[recall.delivery].trip.road.from == holder {
+      calls.push((recall.began, id, false))
+    }
+
+    for notice in world.notices.all.filter(it => it.recall == id and it.trip.road.to == holder) {
+      calls.push((notice.trip.due, id, true))
+    }
+  }
+
+  (at, first, needs_van) = calls.min() else panic("no recall flags it")
+  van = world.returns.all.first_where(leg => leg.goods.lot == lot)
+  expect at <= world.now and van?.recall == (if needs_van { some(first) } else { none })
+}
+
+// Recent deliveries share much of their flour, and a mill in a loop can be sent its own back.
+test "however recalls overlap, the one whose notice came first collects each lot" (
+  routine: Routine,
+  begun: List<(u8, Post, u8)>,
+) {
+  set_time_limit(240s)
+  var world = World(Layout.market_towns.network(), routine, 1)
+  world.has_inspector = false
+  world.network.join(3, 4)
+  world.network.join(4, 3)
+  world.run_for(40 * second)
+  for (back, post, ticks) in begun {
+    world.post = post
+    meddle(edit world, :recall(back))
+    for _ in 0..ticks / 16 { watch_step(edit world, Map()) }
+  }
+
+  while world.recalls.any(recall => recall.ended is none) { watch_step(edit world, Map()) }
+  audit_returns(world)
 }
 
 // Each leg goes back the way that the notice came, and the next leaves as it ends, until the goods
