@@ -153,24 +153,14 @@ pub fn Ledger.has_notice(self, business: BusinessId, root: LotId) -> Bool {
   @notices.has((business, root))
 }
 
-// The recall that a lot is held under, if the business that has it knows that it's suspect.
-pub fn Ledger.held_under(self, id: LotId) -> LotId? {
-  claim if result is some(root) {
-    @lots[id].place is :at(business)
-      and @lineage.flags[id].has(root)
-      and @notices.has((business, root))
-  }
-
-  :at(business) = @lots[id].place else return none
-  @lineage.flags[id].first_where(root => @notices.has((business, root)))
-}
-
+// Whether the business that has a lot knows that it's suspect.
 pub fn Ledger.is_held(self, id: LotId) -> Bool {
   claim result
     == (@lots[id].place is :at(business)
       and any root in @lineage.flags[id] { @notices.has((business, root)) })
 
-  @held_under(id) is not none
+  :at(business) = @lots[id].place else return false
+  @lineage.flags[id].any(root => @notices.has((business, root)))
 }
 
 // Whether a business has this lot and may use it.

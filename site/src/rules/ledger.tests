@@ -38,7 +38,7 @@ test "a notice for one recall doesn't hold the lots of another" {
   ledger.recall(first)
   ledger.recall(second)
   ledger.notify(mill, first)
-  expect ledger.held_under(first) == first and ledger.held_under(second) is none
+  expect ledger.is_held(first) and not ledger.is_held(second)
 }
 
 test "a load that its notice has overtaken is held as it arrives" {

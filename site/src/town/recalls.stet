@@ -226,11 +226,37 @@ fn send_back_one(edit world: World, business: BusinessId) {
 
   if not world.is_open(business) or world.now < world.bins[business].next_return { return }
   held = take_held_goods(edit world, business) else return
-  root = world.ledger.held_under(held.lot)
-  id = world.recalls.find_where(recall => recall.root == root) else panic("a hold has a recall")
+  id = collector(world, held.lot, business) else panic("a hold has a recall")
   world.ledger.send_back(held.lot)
   world.bins[business].next_return = world.now + packing_time
   pass_back(edit world, id, held, business)
+}
+
+fn collector(world: World, lot: LotId, business: BusinessId) -> RecallId? {
+  claim if result is some(id) { came_first(world, id, lot, business) }
+
+  var first: (RecallId, Tick)? = none
+  for id, recall in world.recalls {
+    invariant if first is some((best, at)) {
+      best < id
+        and flags(world.ledger, world.recalls[best].root, lot)
+        and world.recalls[best].heard.get(business)?.at == at
+    }
+
+    invariant every done in 0..id {
+      earlier = world.recalls[done]
+      if flags(world.ledger, earlier.root, lot) and earlier.heard.get(business) is some(word) {
+        first is some((best, at)) and (at < word.at or (at == word.at and best <= done))
+      }
+    }
+
+    if not world.ledger.lineage.is_flagged_by(lot, recall.root) { continue }
+    word = recall.heard.get(business) else continue
+    if first is some((_, at)) and at <= word.at { continue }
+    first = (id, word.at)
+  }
+
+  first?.0
 }
 
 fn take_held_goods(edit world: World, business: BusinessId) -> Goods? {
