@@ -2,6 +2,7 @@ import test_tabs { BrowserTab, becomes_true, css, open_tab, wait }
 import ../looking { opening_world, tick_of }
 import ../town/bin { Routine }
 import ../town/recalls { Post }
+import ./drills { open_plain }
 
 with test_tabs
 
@@ -126,4 +127,30 @@ test "each line of the balance has its own flour" {
   expect tab.texts(css(".balance dt"))
     == ["In bins and vans", "Sold", "Returned", "Swept out", "Harvested"]
   expect figures(tab, ".balance dd") == [in_stock + going_back, sold, returned, swept, sacks]
+}
+
+test "after Start over the balance is the new valley's, though its harvest is the same" {
+  set_time_limit(480s)
+  tab = open_plain()
+  tab.type("Deliveries between emptyings", "{Int(Routine.topped_up)}")
+  tab.type("Which bins", "Nettle Stores")
+  tab.type("Deliveries between emptyings", "{Int(Routine.every_14)}")
+  tab.reload()
+  expect figures(tab, ".balance dd") == [877_147, 621_737, 0, 300, 1_499_184]
+  tab.click("Start over")
+  tab.click("Market towns")
+  expect figures(tab, ".balance dd") == [874_066, 625_118, 0, 0, 1_499_184]
+}
+
+// The first van gets back at tick 1,205, and a running recall is counted at every fourth.
+test "paused just as a van gets back, the panel and the balance both have it returned" {
+  set_time_limit(480s)
+  tab = open_plain()
+  tab.set_frame_rate(20)
+  tab.click("Recall that sack")
+  tab.click("Play")
+  while tick_of(tab) < 1_205 { wait(50ms) }
+  tab.click("Pause")
+  expect tick_of(tab) < 1_208 and figures(tab, ".balance dd")[2] / 100 == 742
+  expect tab.texts(css(".recall dd"))[2] == "74.2 kg"
 }
