@@ -1,7 +1,11 @@
 import test_tabs { BrowserTab, becomes_true, css, open_tab, wait }
 import ../looking { opening_world, tick_of }
 import ../town/bin { Routine }
+import ../town/game { Game }
+import ../town/layouts { Layout }
 import ../town/recalls { Post }
+import ../town/setup { Setup }
+import ../town/world { World }
 import ./drills { open_plain }
 
 with test_tabs
@@ -153,4 +157,73 @@ test "paused just as a van gets back, the panel and the balance both have it ret
   tab.click("Pause")
   expect tick_of(tab) < 1_208 and figures(tab, ".balance dd")[2] / 100 == 742
   expect tab.texts(css(".recall dd"))[2] == "74.2 kg"
+}
+
+// ## Fresh counts
+
+fn balance_of(world: World) -> List<Int> {
+  whole = Tally.of_everything(world.ledger)
+  gone = [Fate.sold, :returned, :thrown_out].map(fate => whole.at(fate))
+  [whole.total() - gone.sum()] + gone + [whole.total()]
+}
+
+// Valleys that differ from a ready-made one in one shop's bin. They open at the same time and with
+// the same harvest as it does, but their flour has gone elsewhere.
+fn lookalikes(layout: Layout, usual: Routine) -> List<Setup> {
+  ready_made = balance_of(Game(layout, usual).world)
+  var found = List<Setup>()
+  for id, business in layout.network().businesses {
+    if business.kind != :shop { continue }
+    for own in Routine.all {
+      var world = World(layout.network(), usual, 0)
+      world.bins[id].routine = own
+      kept = Setup.of(world, usual)
+      balance = balance_of(Game.of(kept).world)
+      if balance.last() == ready_made.last() and balance != ready_made { found.push(kept) }
+    }
+  }
+
+  found
+}
+
+test "paused or playing, Start over shows the new valley's balance, however alike the two are" {
+  set_time_limit(480s)
+  layout = each(Layout.market_towns, :one_big_mill, :three_chains)
+  alike = lookalikes(layout, :topped_up)
+  expect not alike.is_empty()
+  for kept in alike {
+    for is_paused in [true, false] {
+      tab = open_plain(kept)
+      if not is_paused { tab.click("Play") }
+      expect figures(tab, ".balance dd") == balance_of(Game.of(kept).world)
+      tab.click("Start over")
+      tab.click(layout.title)
+      expect figures(tab, ".balance dd") == balance_of(Game(layout, :topped_up).world)
+      tab.close()
+    }
+  }
+}
+
+test "wherever a recall is paused, the panel, its row and the balance are counted from the ledger" {
+  set_time_limit(480s)
+  tab = open_plain()
+  tab.click("Recall that sack")
+  var world = opening_world()
+  id = recalls.begin(edit world, world.case.reported_sack() else panic("there's no report"))
+  var were_between_counts = 0
+  while world.recalls[id].ended is none {
+    tab.click("Play")
+    wait(1750ms)
+    tab.click("Pause")
+    world.run_for(tick_of(tab) - world.now)
+    truth = Figures.of(Tally.of(world.ledger, world.recalls[id].root))
+    if truth != Figures.of(world.recalls[id].tally) { were_between_counts += 1 }
+    weights = ([truth.flagged] + Fate.all.map(fate => truth.at(fate))).map(words.figure)
+    expect panel_weights(tab) == weights and figures(tab, ".balance dd") == balance_of(world)
+    tab.click("Compare recalls")
+    expect tab.texts(css("tbody td"))[4..] == [weights[0]] + weights[3..]
+    tab.click("Close")
+  }
+
+  expect were_between_counts > 0
 }
