@@ -6,7 +6,6 @@ import ../town/recalls { Recall }
 import ../town/tally { Fate, Tally }
 import ./presses
 import ./valley
-import ./watching
 import ./words
 
 pub view LabReport() {
@@ -96,8 +95,7 @@ view Breakdown(rounded: Figures) {
 }
 
 // The ledger's own total, beside the sum of its lots. Adding up every lot is slow, so it's only
-// done once a second, at each harvest, and at a pause, so that a paused valley shows the same
-// figures when it's come back to.
+// done once a second, at each harvest, at a pause, and when another valley takes this one's place.
 pub view Balance() {
   var whole = Tally()
   live harvested = valley.game.world.ledger.harvested
@@ -105,7 +103,7 @@ pub view Balance() {
   live paused_at = if valley.is_paused { some(valley.game.world.now) } else { none }
 
   task add_up {
-    restart on @harvested, @seconds, @paused_at, watching.current
+    restart on @harvested, @seconds, @paused_at, valley.switches
 
     @whole = Tally.of_everything(valley.game.world.ledger)
   }

@@ -29,7 +29,9 @@ pub var is_paused = starts_paused()
 pub var is_fast = false
 
 pub fn toggle_pause() {
-  if not @is_trial_over { @is_paused = not @is_paused }
+  if @is_trial_over { return }
+  @is_paused = not @is_paused
+  if @is_paused { @game.recount() }
 }
 
 pub fn toggle_speed() { @is_fast = not @is_fast }
@@ -182,9 +184,14 @@ pub fn start_over(layout: Layout) {
   keep()
 }
 
+// How many times one world has taken another's place. Two can have the same clock and harvest, so
+// whatever keeps a figure from a world has to follow this.
+pub var switches = 0
+
 // Whatever pointed into the old world is forgotten with it.
 fn switch_to(take next: Game) {
   @game = next
+  @switches += 1
   (@focus, @pointed, @chosen, @held_at) = (none, none, none, none)
 }
 

@@ -86,6 +86,8 @@ pub fn Game.recall(edit self, delivery: DeliveryId) -> RecallId {
   recalls.begin(edit @world, delivery)
 }
 
+pub fn Game.recount(edit self) { recalls.recount(edit @world) }
+
 // ## Settings
 
 pub fn Game.set_routine(edit self, business: BusinessId, routine: Routine) {

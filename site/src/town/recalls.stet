@@ -28,7 +28,8 @@ pub data Hearing { at: Tick, told_by: BusinessId? }
 
 // `mixed_under` has the routine of each tipping that left a flagged lot in a bin, before or since
 // the recall began. `receiver_routine` is what the receiver's bin was set to when it began.
-// `roads` and `tally` are brought up to date a few times a second, until it has ended.
+// `roads` and `tally` are brought up to date a few times a second until it has ended, and `tally`
+// at a pause too.
 pub data Recall {
   root: LotId,
   delivery: DeliveryId,
@@ -310,4 +311,11 @@ fn count_up(edit world: World, id: RecallId) {
   if latest.is_settled() and is_posted { world.recalls[id].ended = world.now }
   world.recalls[id].tally = latest
   world.recalls[id].roads = suspect_roads(world, id)
+}
+
+// A world that stops between two counts would go on showing the earlier one.
+pub fn recount(edit world: World) {
+  for edit recall in world.recalls {
+    if recall.ended is none { recall.tally = Tally.of(world.ledger, recall.root) }
+  }
 }
