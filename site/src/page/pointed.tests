@@ -2,9 +2,10 @@
 import test_tabs { BrowserTab, css, wait }
 import ../draw/bins
 import ../draw/buildings
+import ../draw/vans
 import ../looking {
-  Hue, chart_hue, delivery_named, draw_frame, map_hue, open_paused, opening_world, play_to, point,
-  sheet_of, tap, thread_named,
+  Hue, chart_hue, delivery_named, draw_frame, map_hue, map_pixel, open_paused, opening_world,
+  play_to, point, scene_of, sheet_of, tap, thread_named,
 }
 import ../town/world { World }
 
@@ -78,4 +79,25 @@ test "a preview is blue over a finished recall's amber, until its own delivery i
   expect card(tab) == [alder_sack, "Already recalled"]
   draw_frame(tab)
   expect stretch.map(at => chart_hue(tab, at)) == [:amber, :amber]
+}
+
+test "a load of 8,450 g is 8.5 kg on its card and in the panel" {
+  set_time_limit(480s)
+  tab = open_paused()
+  var world = opening_world()
+  tab.set_frame_rate(4)
+  play_to(tab, edit world, "03:31")
+  load = "from Gorse Bakery to Lark Stores at 03:29"
+  van = world.deliveries.all[delivery_named(world, load)]
+  expect van.goods.grams == 8_450
+  at = map_pixel(tab, vans.place_of(scene_of(world), van) + vans.load_offset)
+  tab.set_frame_rate(10)
+  point(tab, "#map", at)
+  expect card(tab) == ["8.5 kg {load}", "Tap to recall it, and flag 8.5 kg"]
+  tap(tab, "#map", at)
+  expect tab.texts(css(".delivery, .flagged strong")) == ["8.5 kg {load}", "8.5 kg"]
+
+  earlier = delivery_named(world, "from Gorse Bakery to Kiln Stores at 02:40")
+  expect world.deliveries.all[earlier].goods.grams == 9_450
+  expect words.describe(world, earlier).starts_with("9.5 kg ")
 }
