@@ -75,7 +75,7 @@ fn heading(recall: Recall) -> Text {
 
 fn times_its_weight(recall: Recall) -> Text {
   weight = valley.game.world.deliveries.all[recall.delivery].goods.grams
-  (F64(recall.tally.total()) / F64(weight)).to_fixed(1)
+  words.times(recall.tally.total(), weight)
 }
 
 view Breakdown(rounded: Figures) {

@@ -20,6 +20,9 @@ pub fn figure(weight: Tenths) -> Text { "{(weight / 10).with_commas()}.{weight %
 
 expect [0, 7, 3_067, 12_500].map(figure) == ["0.0 kg", "0.7 kg", "306.7 kg", "1,250.0 kg"]
 
+// How many times one weight goes into another.
+pub fn times(grams: Int, unit: Int) -> Text { (F64(grams) / F64(unit)).to_fixed(1) }
+
 // A routine of none means that the bins differ.
 pub fn routine(shared: Routine?) -> Text { shared?.title else "at odd times" }
 
