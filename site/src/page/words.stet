@@ -2,26 +2,29 @@
 import ../town/bin { Routine }
 import ../town/clock
 import ../town/drill { Drill }
-import ../town/figures { Tenths }
+import ../town/figures { Tenths, nearest_tenth }
 import ../town/goods { Delivery, DeliveryId }
 import ../town/network { Network, Part }
 import ../town/trial { Sack }
 import ../town/world { World }
 
 pub fn kilograms(grams: Int) -> Text {
-  if 0 < grams < 9_950 { return "{(F64(grams) / 1000.0).to_fixed(1)} kg" }
+  if 0 < grams < 9_950 { return figure(nearest_tenth(grams)) }
   "{((grams + 500) / 1000).with_commas()} kg"
 }
 
 expect [0, 1_540, 24_499, 1_249_500].map(kilograms) == ["0 kg", "1.5 kg", "24 kg", "1,250 kg"]
 
-// One of a recall's figures, which has been rounded with the others.
+// A weight that has already been rounded, as a recall's figures are, together.
 pub fn figure(weight: Tenths) -> Text { "{(weight / 10).with_commas()}.{weight % 10} kg" }
 
 expect [0, 7, 3_067, 12_500].map(figure) == ["0.0 kg", "0.7 kg", "306.7 kg", "1,250.0 kg"]
 
-// How many times one weight goes into another.
-pub fn times(grams: Int, unit: Int) -> Text { (F64(grams) / F64(unit)).to_fixed(1) }
+// How many times one weight goes into another, to the nearest tenth, with a half going up.
+pub fn times(grams: Int, unit: Int) -> Text {
+  tenths = nearest_tenth(grams * 1_000, among: unit)
+  "{tenths / 10}.{tenths % 10}"
+}
 
 // A routine of none means that the bins differ.
 pub fn routine(shared: Routine?) -> Text { shared?.title else "at odd times" }
