@@ -1,6 +1,5 @@
 // The chart of records, with its names and times.
 import browser
-import shading { Vec2 }
 import extra/gestures
 import ../draw/chart
 import ../draw/sheet { Sheet, left_margin }
