@@ -1,5 +1,7 @@
 # Reviews
 
+These say what was found at the time. All four bugs have since been mended, and so have the stray clicks on Colors and "Back to now". README.md says what holds today.
+
 ## 2027-01-09, after Undo
 
 Two small bugs. Neither breaks one of SPEC.md's three rules, or loses anything that's kept.
