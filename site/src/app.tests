@@ -5,10 +5,9 @@ import ./draw/buildings
 import ./draw/chase
 import ./draw/homes
 import ./draw/vans
-import ./looking {
-  chart_hue, sheet_of, play, scene_of, draw_frame, map_hue, open_paused, opening_world,
-}
+import ./looking { chart_hue, draw_frame, map_hue, open_paused, play, scene_of, sheet_of }
 import ./page/tools { Tool }
+import ./testing/worlds { opening_world, reported_sack }
 import ./town/land
 import ./town/network { Road }
 
@@ -116,7 +115,7 @@ test "the chart shows a sack's family tree, its notices and the emptying of bins
   tab = open_paused()
   var world = opening_world()
   draw_frame(tab)
-  sack = world.case.reported_sack() else panic("the lab has reported nothing")
+  sack = reported_sack(world)
   before = sheet_of(tab, world).thread_of(world, sack) else panic("the sack doesn't show")
   expect chart_hue(tab, before.from) == :violet
   expect tab.texts(css(".time")) == ["02:10", "02:20", "02:30", "02:40", "02:50"]

@@ -8,11 +8,8 @@ import ./draw/sheet { Sheet, Thread }
 import ./page/keeping
 import ./page/words
 import ./town/clock
-import ./town/game { Game }
 import ./town/goods { DeliveryId }
 import ./town/world { World }
-
-pub fn opening_world() -> World { Game(:market_towns, keeping.first_routine).world }
 
 pub fn scene_of(world: World) -> Scene { Scene { world, time: clock.seconds(world.now) } }
 

@@ -1,6 +1,7 @@
 import test_tabs { BrowserTab, css }
-import ../looking { draw_frame, map_pixel, open_paused, opening_world, point, size_of, tap }
+import ../looking { draw_frame, map_pixel, open_paused, point, size_of, tap }
 import ../page/tools { Tool }
+import ../testing/worlds { opening_world }
 import ../town/network { Network }
 
 with test_tabs

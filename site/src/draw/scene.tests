@@ -1,9 +1,9 @@
 // Which flour is blue and which is amber, going by the shapes that make up the two pictures.
 import shading { Vec2, vec2 }
+import ../testing/worlds { market_towns, world_after }
 import ../town/bin { Routine }
 import ../town/clock { second }
 import ../town/goods { DeliveryId }
-import ../town/layouts { Layout }
 import ../town/recalls
 import ./bins
 import ./buildings
@@ -15,12 +15,6 @@ import ./pen { Pen }
 import ./shapes { Shape }
 import ./sheet { Sheet }
 import ./vans
-
-fn market_towns(routine: Routine) -> World {
-  var world = World { ..World(Layout.market_towns.network(), routine, 1), has_inspector: false }
-  world.run_for(40 * second)
-  world
-}
 
 fn pointing_at(world: World, delivery: DeliveryId) -> Scene {
   Scene { world, time: clock.seconds(world.now), focus: 0, preview: Preview.of(world, delivery) }
@@ -129,7 +123,7 @@ test "all that a recall would flag is blue, and other flagged flour is amber" (
   time: u8,
 ) {
   set_time_limit(120s)
-  var world = market_towns(routine)
+  var world = world_after(40, market_towns(), routine)
   count = world.deliveries.all.size
   for pick in [recalled.0, recalled.1, recalled.2] {
     _ = recalls.begin(edit world, (40 + Int(pick)) % count)
@@ -147,7 +141,7 @@ test "a preview that takes in all of a recall's flour leaves only its roads and 
   time: u8,
 ) {
   set_time_limit(120s)
-  var world = market_towns(routine)
+  var world = world_after(40, market_towns(), routine)
   sack = Int(pick) % 20
   lots = Preview.of(world, sack).lots
   load = world.deliveries.all.find_last_where(van => lots.has(van.goods.lot)) else panic("no sack")
@@ -163,7 +157,7 @@ test "a preview that takes in all of a recall's flour leaves only its roads and 
 }
 
 test "a heap is blue for as much of it as the preview has" {
-  var world = market_towns(:every_6)
+  var world = world_after(40, market_towns(), :every_6)
   sack = 101
   _ = recalls.begin(edit world, sack)
   world.run_for(60 * second)

@@ -1,51 +1,48 @@
 // The chart has to show every record that falls within its time.
+import ../testing/meddling { Meddling, meddle }
+import ../testing/worlds { dove_mill, gorse_bakery, world_after }
 import ../town/bin { Routine }
 import ../town/layouts { Layout }
-import ../town/meddling { Meddling, meddle }
 
 const desktop = vec2(990, 270)
-
-fn valley_of(layout: Layout, routine: Routine) -> World {
-  World { ..World(layout.network(), routine, 1), has_inspector: false }
-}
 
 fn sheet_now(world: World) -> Sheet { Sheet.of(world, desktop, clock.seconds(world.now)) }
 
 test "the chart still has its deliveries and its times after running all night" {
-  var world = World { ..valley_of(:three_chains, :every_6), now: 14 * 3600 * second }
+  var world = World {
+    ..world_after(0, Layout.three_chains.network(), :every_6),
+    now: 14 * 3600 * second,
+  }
+
   world.run_for(60 * second)
   expect sheet_now(world).deliveries(world).size == world.deliveries.all.size > 100
   expect sheet_now(world).marks().size == 7
 }
 
 test "a sack that has waited for minutes in a yard keeps its thread" {
-  var world = valley_of(:three_chains, :every_1)
-  (mill, bakery) = (3, 6)
-  world.remove(:business(bakery))
+  var world = world_after(0, Layout.three_chains.network(), :every_1)
+  world.remove(:business(gorse_bakery))
   world.run_for(180 * second)
-  expect sheet_now(world).deliveries(world).has(world.bins[mill].yard[0])
+  expect sheet_now(world).deliveries(world).has(world.bins[dove_mill].yard[0])
 }
 
 test "a mill that was removed long ago gets its lane back while it passes a notice on" {
-  var world = valley_of(:three_chains, :every_6)
-  mill = 3
-  world.run_for(30 * second)
-  world.remove(:business(mill))
+  var world = world_after(30, Layout.three_chains.network(), :every_6)
+  world.remove(:business(dove_mill))
   world.run_for(90 * second)
-  expect not sheet_now(world).lanes.has(mill)
+  expect not sheet_now(world).lanes.has(dove_mill)
   _ = recalls.begin(edit world, 0)
   world.run_for(10 * second)
-  expect world.recalls[0].heard.has(mill) and sheet_now(world).lanes.has(mill)
+  expect world.recalls[0].heard.has(dove_mill) and sheet_now(world).lanes.has(dove_mill)
 }
 
 test "a removed mill keeps its lane while its flour is spared, however long that had lain there" {
-  var world = valley_of(:three_chains, :topped_up)
-  (mill, bakery) = (3, 6)
-  world.remove(:business(bakery))
+  var world = world_after(0, Layout.three_chains.network(), :topped_up)
+  world.remove(:business(gorse_bakery))
   world.run_for(180 * second)
-  world.remove(:business(mill))
+  world.remove(:business(dove_mill))
   world.run_for(10 * second)
-  expect world.bins[mill].contents() is not none and sheet_now(world).lanes.has(mill)
+  expect world.bins[dove_mill].contents() is not none and sheet_now(world).lanes.has(dove_mill)
 }
 
 // Whether some of the stretch between two times is between the chart's margins.
@@ -99,7 +96,7 @@ test "whatever the trainee does, the chart has every record in its time, however
 ) {
   set_time_limit(120s)
   start = Int(idle_hours) % 48 * 3600 * second
-  var world = World { ..valley_of(:three_chains, routine), now: start }
+  var world = World { ..world_after(0, Layout.three_chains.network(), routine), now: start }
   world.run_for(30 * second)
   for turn in turns[..min(turns.size, 6)] {
     meddle(edit world, turn.meddling)

@@ -1,10 +1,11 @@
+import ../testing/meddling { Meddling, meddle }
+import ../testing/worlds { world_after }
 import ../town/clock { second }
 import ../town/layouts { Layout }
-import ../town/meddling { Meddling, meddle }
 
 test "whatever the trainee does, the arrows reach every delivery" (meddlings: List<Meddling>) {
   set_time_limit(120s)
-  var world = World(Layout.three_chains.network(), :every_4, 1)
+  var world = world_after(0, Layout.three_chains.network(), :every_4, has_inspector: true)
   expect start(world, world.now) is none
   world.run_for(20 * second)
   for move in meddlings[..min(meddlings.size, 12)] { meddle(edit world, move) }

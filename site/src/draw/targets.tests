@@ -1,6 +1,6 @@
 import ../looking { scene_of }
+import ../testing/worlds { world_after }
 import ../town/network { most_open }
-import ../town/world { World }
 
 // The shops stand in rows east of the river. Most of the valleys drawn are full or nearly so.
 test "the ring has the building color just where a tap would build" (
@@ -10,7 +10,7 @@ test "the ring has the building color just where a tap would build" (
   x: u8,
   y: u8,
 ) {
-  var world = World(Network(), :every_6, 1)
+  var world = world_after(0, Network(), :every_6)
   for k in 0..most_open - Int(spare) % 3 {
     _ = world.build(:shop, vec2(110 + F32(k % 6) * 16, 12 + F32(k / 6) * 16), :every_6)
   }

@@ -3,7 +3,8 @@ import shading { Vec2, vec2 }
 import test_tabs { BrowserTab, css, wait }
 import ../draw/lens { Lens }
 import ../draw/vans
-import ../looking { draw_frame, map_hue, open_paused, opening_world, scene_of, size_of }
+import ../looking { draw_frame, map_hue, open_paused, scene_of, size_of }
+import ../testing/worlds { opening_world, reported_sack }
 import ../town/network { Road }
 
 with test_tabs
@@ -117,7 +118,7 @@ fn card(tab: BrowserTab) -> Text { tab.texts(css(".pointed p")).join("") }
 test "the keyboard previews a past sack in the chart, and recalls it" {
   set_time_limit(480s)
   (tab, world) = (open_paused(), opening_world())
-  sack = world.case.reported_sack() else panic("the lab has reported nothing")
+  sack = reported_sack(world)
   later = world.deliveries.all[sack + 1..].count(it => it.trip.road.from == 1)
 
   // A pointer that's left on the chart doesn't take the preview back.

@@ -1,9 +1,8 @@
 import shading { vec2 }
 import test_tabs { css, wait }
 import ../draw/sheet { left_margin }
-import ../looking {
-  chart_hue, drag, draw_frame, open_paused, opening_world, play, point, sheet_of, tap,
-}
+import ../looking { chart_hue, drag, draw_frame, open_paused, play, point, sheet_of, tap }
+import ../testing/worlds { opening_world, reported_sack }
 import ../town/recalls
 
 with test_tabs
@@ -11,7 +10,7 @@ with test_tabs
 test "pointing at a past delivery previews its recall, and a tap recalls it" {
   set_time_limit(480s)
   (tab, world) = (open_paused(), opening_world())
-  sack = world.case.reported_sack() else panic("the lab has reported nothing")
+  sack = reported_sack(world)
   thread = sheet_of(tab, world).thread_of(world, sack) else panic("the sack doesn't show")
   point(tab, "#chart", thread.from + vec2(3, -3))
   expect tab.texts(css(".pointed p")) == ["25 kg from Barley Farm to Elm Mill at 02:36"]

@@ -1,5 +1,5 @@
-import test_tabs { BrowserTab, becomes_true, css, open_blank_tab, role, wait }
-import ../town/drill
+import test_tabs { BrowserTab, becomes_true, css, open_blank_tab, wait }
+import ../testing/worlds { crowded_valley, setup_of }
 import ../town/setup { Setup }
 import ./keeping
 
@@ -126,7 +126,7 @@ test "only one drill runs at a time, and one that's stopped takes no number" {
 
 test "in the most crowded valley, the clock goes on, the progress rises, and a stop is at once" {
   set_time_limit(480s)
-  tab = open_plain(kept: drill.crowded_valley())
+  tab = open_plain(kept: setup_of(crowded_valley(), post: :letter))
   tab.click("Play")
   tab.click("Drill")
   tab.click("an hour")

@@ -2,10 +2,10 @@ import shading { vec2 }
 import test_tabs { BrowserTab, becomes_true, css, open_blank_tab, open_tab, wait }
 import ../looking
 import ../rules/lineage { LotId }
+import ../testing/meddling { Meddling, meddle }
+import ../testing/worlds { looped_towns, opening_world, reported_sack, world_after }
 import ../town/bin { Routine }
 import ../town/clock { second }
-import ../town/layouts { Layout }
-import ../town/meddling { Meddling, meddle }
 import ../town/recalls { Post }
 import ../town/tally { Tally }
 import ../town/world { World }
@@ -59,7 +59,7 @@ fn look_back_at_first_recall(tab: BrowserTab) {
 test "on a phone, looking back at a recall starts from its delivery" with test_tabs {
   set_time_limit(480s)
   tab = looking.open_paused(390, 800)
-  var world = looking.opening_world()
+  var world = opening_world()
   tab.click("Recall that sack")
   tab.click("Fast forward")
   looking.play(tab, edit world, 15, speed: 3)
@@ -72,8 +72,8 @@ test "on a phone, looking back at a recall starts from its delivery" with test_t
 test "at any width, and however long ago, looking back shows the recalled sack" with test_tabs {
   set_time_limit(480s)
   tab = looking.open_paused()
-  var world = looking.opening_world()
-  sack = world.deliveries.all[world.case.reported_sack() else panic("there's no report")].trip
+  var world = opening_world()
+  sack = world.deliveries.all[reported_sack(world)].trip
   tab.click("Recall that sack")
   tab.click("Fast forward")
   for seconds in [1, 8, 10] {
@@ -232,7 +232,7 @@ test "a row stays as it is once its recall is over" with test_tabs {
   set_bins(tab, "all bins", :topped_up)
   tab.click("Phone")
   tab.click("Remove")
-  looking.tap(tab, "#map", looking.map_pixel(tab, looking.opening_world().network.businesses[4].at))
+  looking.tap(tab, "#map", looking.map_pixel(tab, opening_world().network.businesses[4].at))
   expect not tab.texts(css(".name")).has("Elm Mill")
   tab.click("Play")
   wait(20s)
@@ -371,10 +371,7 @@ test "whatever the trainee does, each row says what really happened, and stays o
   turns: List<Turn>,
 ) {
   set_time_limit(120s)
-  var world = World(Layout.market_towns.network(), routine, 1), notes = Notes {}
-  world.network.join(3, 4)
-  world.network.join(4, 3)
-  world.run_for(25 * second)
+  var world = world_after(25, looped_towns(), routine, has_inspector: true), notes = Notes {}
   notes.check_rows(world)
   for turn in turns {
     if turn.all_bins is some(picked) {

@@ -1,8 +1,7 @@
 import shading { Vec2, vec2 }
 import test_tabs { BrowserTab, css, open_blank_tab, open_tab, role, wait }
-import ../looking {
-  chart_hue, draw_frame, map_hue, map_pixel, open_paused, opening_world, reload, sheet_of,
-}
+import ../looking { chart_hue, draw_frame, map_hue, map_pixel, open_paused, reload, sheet_of }
+import ../testing/worlds { opening_world }
 import ../town/game { Game }
 import ../town/land
 import ../town/network { Course, Road }

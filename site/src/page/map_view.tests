@@ -5,9 +5,8 @@ import ../draw/bins
 import ../draw/buildings
 import ../draw/chase
 import ../draw/homes
-import ../looking {
-  Hue, draw_frame, map_hue, map_pixel, open_paused, opening_world, point, scene_of,
-}
+import ../looking { Hue, draw_frame, map_hue, map_pixel, open_paused, point, scene_of }
+import ../testing/worlds { opening_world }
 import ../town/land
 import ../town/layouts { Layout }
 import ../town/world { World }

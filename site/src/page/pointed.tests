@@ -4,23 +4,22 @@ import ../draw/bins
 import ../draw/buildings
 import ../draw/vans
 import ../looking {
-  Hue, chart_hue, delivery_named, draw_frame, map_hue, map_pixel, open_paused, opening_world,
-  play_to, point, scene_of, sheet_of, tap, thread_named,
+  Hue, chart_hue, delivery_named, draw_frame, map_hue, map_pixel, open_paused, play_to, point,
+  scene_of, sheet_of, tap, thread_named,
 }
+import ../testing/worlds { elm_mill, gorse_bakery, opening_world, reported_sack }
 import ../town/world { World }
 
 with test_tabs
 
 const alder_sack = "25 kg from Alder Farm to Elm Mill at 02:43"
-const elm_mill = 4
-const gorse_bakery = 6
 
 fn card(tab: BrowserTab) -> List<Text> { tab.texts(css(".pointed p, .pointed strong")) }
 
 fn recall_the_rye(tab: BrowserTab) -> World {
   tab.click("Recall that sack")
   var world = opening_world()
-  _ = recalls.begin(edit world, world.case.reported_sack() else panic("there's no report"))
+  _ = recalls.begin(edit world, reported_sack(world))
   world
 }
 

@@ -1,7 +1,8 @@
 // A press that's meant for a button, or to close something, leaves what's under it alone.
 import shading { Vec2, vec2 }
 import test_tabs { BrowserTab, css, wait }
-import ../looking { drag, map_pixel, open_paused, opening_world, tap, thread_named }
+import ../looking { drag, map_pixel, open_paused, tap, thread_named }
+import ../testing/worlds { elm_mill, opening_world }
 import ./drill_tables { toggle_row }
 import ./drills { run_drill }
 import ./watching { watch_trial }
@@ -29,8 +30,8 @@ test "the click that closes Colors recalls nothing, and the next one does" {
 test "the click that closes Colors removes and builds nothing, and the next one does" {
   set_time_limit(480s)
   tab = open_paused()
-  elm_mill = opening_world().network.businesses[4].at
-  for (tool, place, left) in [("Remove", elm_mill, 14), ("Shop", vec2(44, 42), 15)] {
+  mill = opening_world().network.businesses[elm_mill].at
+  for (tool, place, left) in [("Remove", mill, 14), ("Shop", vec2(44, 42), 15)] {
     before = tab.texts(css(".name, .offer"))
     tab.click(tool)
     open_colors(tab)

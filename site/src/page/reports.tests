@@ -1,5 +1,6 @@
 import test_tabs { BrowserTab, becomes_true, css, open_tab, wait }
-import ../looking { opening_world, tick_of }
+import ../looking { tick_of }
+import ../testing/worlds { opening_world, reported_sack }
 import ../town/bin { Routine }
 import ../town/game { Game }
 import ../town/layouts { Layout }
@@ -28,7 +29,7 @@ test "the lab's report can be acted on, and the recall is then followed to its e
     == ["Still out 182.1 kg", "On its way back 0.0 kg", "Returned 0.0 kg"]
 
   var world = opening_world()
-  id = recalls.begin(edit world, world.case.reported_sack() else panic("there's no report"))
+  id = recalls.begin(edit world, reported_sack(world))
   world.run_for(40 * second)
   ended = world.recalls[id]
   wait(40s)
@@ -81,7 +82,7 @@ test "at every moment of a recall, the weights that show add up, and each is clo
   var world = opening_world()
   world.post = post
   for edit store in world.bins { store.routine = routine }
-  id = recalls.begin(edit world, world.case.reported_sack() else panic("there's no report"))
+  id = recalls.begin(edit world, reported_sack(world))
   while world.recalls[id].ended is none {
     wait(1s)
     world.run_for(tick_of(tab) - world.now)
@@ -209,7 +210,7 @@ test "wherever a recall is paused, the panel, its row and the balance are counte
   tab = open_plain()
   tab.click("Recall that sack")
   var world = opening_world()
-  id = recalls.begin(edit world, world.case.reported_sack() else panic("there's no report"))
+  id = recalls.begin(edit world, reported_sack(world))
   var were_between_counts = 0
   while world.recalls[id].ended is none {
     tab.click("Play")

@@ -1,6 +1,7 @@
 import shading { vec2 }
 import test_tabs { BrowserTab, css, open_tab, wait }
-import ../looking { drag, map_pixel, open_paused, opening_world, point, reload, tap }
+import ../looking { drag, map_pixel, open_paused, point, reload, tap }
+import ../testing/worlds { opening_world }
 import ../town/network { Road }
 
 with test_tabs

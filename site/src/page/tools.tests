@@ -1,9 +1,8 @@
 import shading { vec2 }
 import test_tabs { BrowserTab, css, wait }
 import ../draw/vans
-import ../looking {
-  Hue, draw_frame, map_hue, map_pixel, open_paused, opening_world, point, scene_of,
-}
+import ../looking { Hue, draw_frame, map_hue, map_pixel, open_paused, point, scene_of }
+import ../testing/worlds { opening_world }
 import ../town/network { Course, Road }
 
 with test_tabs

@@ -1,6 +1,7 @@
 import shading { Vec2, vec2 }
 import test_tabs { BrowserTab, becomes_true, css, role, wait }
-import ../looking { map_pixel, open_paused, opening_world, reload }
+import ../looking { map_pixel, open_paused, reload }
+import ../testing/worlds { opening_world }
 import ../town/network { Road }
 import ../town/setup { Setup }
 import ./aim { press_at, take_tool }

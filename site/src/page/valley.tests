@@ -1,6 +1,6 @@
 // The change to a new season, on the page itself, with a book that fills up soon.
 import shading { vec2 }
-import test_tabs { BrowserTab, becomes_true, css, role, wait }
+import test_tabs { BrowserTab, becomes_true, css, role }
 import ../looking { drag, map_pixel, open_paused, point, tap }
 import ./drills
 import ./undo

@@ -4,8 +4,7 @@ import ../draw/vans
 import ../looking {
   Hue, chart_hue, drag, draw_frame, map_hue, map_pixel, open_paused, point, scene_of, sheet_of, tap,
 }
-import ../town/drill
-import ../town/layouts { Layout }
+import ../testing/worlds { market_towns, opening_world, reported_sack, setup_of }
 import ../town/trial { Trade }
 import ../town/world { World }
 import ./drill_tables { toggle_row, trials }
@@ -25,7 +24,7 @@ fn watch_the_seventh(tab: BrowserTab) -> World {
   run_drill(tab)
   toggle_row(tab, 1, "every 6 deliveries")
   watch_trial(tab, 7)
-  kept = drill.setup_of(Layout.market_towns.network())
+  kept = setup_of(market_towns())
   trial.opening(kept, Trade.of(kept).sacks[6], :short).world
 }
 
@@ -68,7 +67,7 @@ test "a trial starts with its recall and no violet, and stops on the figures tha
   // In the trainee's valley, the sack of 02:36 is rye, and its bead is violet.
   draw_frame(tab)
   page = sheet_of(tab, world)
-  rye = looking.opening_world().case.reported_sack() else panic("the lab has reported nothing")
+  rye = reported_sack(opening_world())
   for (id, hue) in [(rye, Hue.flour), (world.recalls[0].delivery, Hue.amber)] {
     expect chart_hue(tab, page.thread_of(world, id)?.from else panic("it doesn't show")) == hue
   }
@@ -178,7 +177,7 @@ test "the last three drills stay as they were, each on its own network, until a 
   tab.click("Close")
   tab.click("Courier")
   tab.click("Remove")
-  tap(tab, "#map", map_pixel(tab, looking.opening_world().network.businesses[4].at))
+  tap(tab, "#map", map_pixel(tab, opening_world().network.businesses[4].at))
   run_drill(tab)
   expect rows_of(tab, 3)[4]
     == "every 6 deliveries your setting 30 206.0 kg 237.7 kg 73.3 kg 1,005.0 kg"
@@ -211,7 +210,7 @@ test "the last three drills stay as they were, each on its own network, until a 
 
   toggle_row(tab, 2, "never")
   watch_trial(tab, 1)
-  expect tab.texts(css(".name")) == Layout.market_towns.network().businesses.map(it => it.name)
+  expect tab.texts(css(".name")) == market_towns().businesses.map(it => it.name)
   expect tab.attribute("Phone", "aria-pressed") == "true" and tab.texts(css("output")) == ["never"]
 
   looking.reload(tab)

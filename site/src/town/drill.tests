@@ -1,33 +1,11 @@
 import shading { vec2 }
-import ./layouts { Layout }
-import ./network { Kind, Network }
-import ./world { World }
-
-pub fn setup_of(drawn: Network) -> Setup { Setup.of(World(drawn, :every_6, 0), :every_6) }
-
-// 6 farms, 12 mills, 4 bakeries and 6 shops, with every road that can be drawn.
-pub fn crowded_valley() -> Setup {
-  var drawn = Network()
-  for (kind, count, x) in [
-    (Kind.farm, 6, 14),
-    (:mill, 6, 40),
-    (:mill, 6, 64),
-    (:bakery, 4, 140),
-    (:shop, 6, 205),
-  ] {
-    for k in 0..count { _ = drawn.build(kind, vec2(F32(x), F32(12 + k * 19))) }
-  }
-
-  for from in 0..28 {
-    for to in 0..28 {
-      drawn.join(from, to) catch _ {}
-    }
-  }
-
-  Setup { ..setup_of(drawn), post: :letter }
+import ../testing/worlds {
+  alder_farm, crowded_valley, dove_mill, elm_mill, fen_mill, market_towns, setup_of,
 }
+import ./layouts { Layout }
+import ./network { Network }
 
-pub fn drill_of(kept: Setup, wait: Wait = :short) -> Drill {
+fn drill_of(kept: Setup, wait: Wait = :short) -> Drill {
   var rehearsal = Rehearsal(kept, wait), before = 0
   while rehearsal.advance() {
     expect before <= rehearsal.progress() <= 100
@@ -57,7 +35,7 @@ const market_rows: List<(Int, Int, Int, Int, Int)> = [
 
 test "the market towns have eight rows of 30 trials, and their own setting is marked" {
   set_time_limit(480s)
-  drill = drill_of(setup_of(Layout.market_towns.network()))
+  drill = drill_of(setup_of(market_towns()))
   expect drill.rows.map(figures_of) == market_rows
   expect drill.rows.map(row => row.setting) == Routine.all.map(it => Setting.all_bins(it))
   expect drill.marked == :all_bins(:every_6)
@@ -65,8 +43,8 @@ test "the market towns have eight rows of 30 trials, and their own setting is ma
 
 test "emptying just the mills more often halves a recall, and loses no sales" {
   set_time_limit(480s)
-  var kept = setup_of(Layout.market_towns.network())
-  for mill in 3..6 { kept.sites[mill].routine = :every_2 }
+  var kept = setup_of(market_towns())
+  for mill in [dove_mill, elm_mill, fen_mill] { kept.sites[mill].routine = :every_2 }
   drill = drill_of(kept)
   expect drill.marked == :as_set and drill.rows[0].setting == :as_set
   expect drill.rows.map(figures_of) == [(30, 990, 2_297, 86, 10_069)] + market_rows
@@ -82,13 +60,13 @@ fn row_of(kept: Setup, routine: Routine, wait: Wait = :short) -> Row {
 
 test "the wait, the way that notices go and the network each change a row" {
   set_time_limit(480s)
-  var towns = Layout.market_towns.network()
+  var towns = market_towns()
   kept = setup_of(towns)
   expect figures_of(row_of(kept, :every_6, wait: :long)) == (30, 4_875, 6_308, 4_408, 10_016)
   expect figures_of(row_of(Setup { ..kept, post: :phone }, :every_6))
     == (30, 1_722, 3_067, 26, 10_016)
 
-  towns.remove(:business(4))
+  towns.remove(:business(elm_mill))
   expect figures_of(row_of(setup_of(towns), :every_6)) == (30, 2_060, 2_377, 733, 10_050)
   expect figures_of(row_of(setup_of(Layout.one_big_mill.network()), :every_1))
     == (23, 250, 255, 0, 2_133)
@@ -105,8 +83,8 @@ test "empty land sends no sacks, and nor does a farm whose mill is full by 02:36
 }
 
 test "a farm's setting doesn't count as a bin's, and with no bins the one for new bins is marked" {
-  var towns = setup_of(Layout.market_towns.network())
-  towns.sites[0].routine = :every_1
+  var towns = setup_of(market_towns())
+  towns.sites[alder_farm].routine = :every_1
   expect Rehearsal(towns, :short).drill.marked == :all_bins(:every_6)
   expect Rehearsal(Setup { ..setup_of(Network()), usual_routine: :every_3 }, :short).drill.marked
     == :all_bins(:every_3)
@@ -114,7 +92,7 @@ test "a farm's setting doesn't count as a bin's, and with no bins the one for ne
 
 test "in the most crowded valley, every trial ends with nothing still out" {
   set_time_limit(480s)
-  kept = crowded_valley()
+  kept = setup_of(crowded_valley(), post: :letter)
   expect kept.roads.size == 348
   trials = drill_of(kept, wait: :long).rows.flat_map(row => row.trials)
   expect trials.size == 240 and trials.all(tried => tried.tally.is_settled())

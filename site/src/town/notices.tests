@@ -1,29 +1,18 @@
 // The notices are audited from the records alone: when each was due, and what left each business.
 import ../rules/ledger { BusinessId }
+import ../testing/meddling { Meddling, meddle }
+import ../testing/worlds {
+  alder_farm, barley_farm, crow_farm, dove_mill, elm_mill, fen_mill, finish_recalls, looped_towns,
+  world_after,
+}
 import ./bin { Routine }
-import ./clock { second }
-import ./layouts { Layout }
-import ./meddling { Meddling, meddle }
 import ./network { Road }
 import ./recalls { Hearing, Post, RecallId }
 import ./world { World }
 
-const barley_farm = 1
-const dove_mill = 3
-const elm_mill = 4
-const fen_mill = 5
-
 // Market towns, half a minute in, with Elm Mill and each of the other two supplying one another.
 fn looped_valley(routine: Routine, post: Post) -> World {
-  var world = World(Layout.market_towns.network(), routine, 1)
-  (world.has_inspector, world.post) = (false, post)
-  for mill in [dove_mill, fen_mill] {
-    world.network.join(mill, elm_mill)
-    world.network.join(elm_mill, mill)
-  }
-
-  world.run_for(30 * second)
-  world
+  world_after(30, looped_towns(mills: [dove_mill, fen_mill]), routine, post: post)
 }
 
 fn recall_first_on(edit world: World, road: Road) -> RecallId {
@@ -114,17 +103,9 @@ fn audit(world: World) {
   }
 }
 
-fn finish_recalls(edit world: World) {
-  for _ in 0..180 {
-    if world.recalls.any(recall => recall.ended is none) { world.run_for(second) }
-  }
-
-  expect world.recalls.all(recall => recall.ended is not none)
-}
-
 test "with three recalls running at once, each notice is heeded on the tick that it's due" {
   var world = looped_valley(:topped_up, each(Post.letter, :courier, :phone))
-  for (from, to) in [(0, dove_mill), (barley_farm, elm_mill), (2, fen_mill)] {
+  for (from, to) in [(alder_farm, dove_mill), (barley_farm, elm_mill), (crow_farm, fen_mill)] {
     _ = recall_first_on(edit world, Road { from, to })
   }
 
@@ -133,7 +114,7 @@ test "with three recalls running at once, each notice is heeded on the tick that
     for id in 0..3 { audit_hearings(world, id) }
   }
 
-  finish_recalls(edit world)
+  finish_recalls(edit world, within: 180)
   audit(world)
   expect world.recalls.all(recall => recall.heard.size >= 10)
 }
@@ -142,7 +123,7 @@ test "in a loop of mills, the road back to a mill that has heard gets its notice
   (first, next) = each((dove_mill, elm_mill), (elm_mill, dove_mill))
   var world = looped_valley(:topped_up, :courier)
   id = recall_first_on(edit world, Road { from: barley_farm, to: first })
-  finish_recalls(edit world)
+  finish_recalls(edit world, within: 180)
   expect world.recalls[id].heard[next].told_by == first
   expect world.notices.all.count(it => it.trip.road == Road { from: next, to: first }) == 1
   audit(world)
@@ -152,7 +133,7 @@ test "a mill that has been removed still passes its notice on, down roads that h
   var world = looped_valley(:topped_up, :courier)
   world.remove(:business(elm_mill))
   id = recall_first_on(edit world, Road { from: barley_farm, to: elm_mill })
-  finish_recalls(edit world)
+  finish_recalls(edit world, within: 180)
   expect world.recalls[id].heard[dove_mill].told_by == elm_mill
   audit(world)
 }
@@ -174,6 +155,6 @@ test "whatever the trainee does, the right roads get notices, and nothing flagge
     audit(world)
   }
 
-  finish_recalls(edit world)
+  finish_recalls(edit world, within: 180)
   audit(world)
 }

@@ -1,11 +1,9 @@
+import ../testing/worlds { market_towns, world_after }
 import ./bin { Routine }
-import ./clock { second }
-import ./layouts { Layout }
 import ./recalls
 
 test "a preview shows just what the recall then flags" (routine: Routine, pick: u8) {
-  var valley = World(Layout.market_towns.network(), routine, 1)
-  valley.run_for(40 * second)
+  var valley = world_after(40, market_towns(), routine, has_inspector: true)
   delivery = Int(pick) % valley.deliveries.all.size
   preview = Preview.of(valley, delivery)
   id = recalls.begin(edit valley, delivery)

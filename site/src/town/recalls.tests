@@ -1,23 +1,22 @@
+import ../testing/worlds {
+  alder_farm, barley_farm, elm_mill, heron_bakery, market_towns, opening_world, reported_sack,
+  world_after,
+}
 import ./bin { Routine }
 import ./clock { second }
 import ./figures { Figures, nearest_tenth }
-import ./game { Game }
 import ./layouts { Layout }
 
-// A world that has been running for a minute, and a sack that left a farm 20 seconds ago.
-fn world_and_sack(routine: Routine, layout: Layout = :market_towns) -> (World, DeliveryId) {
-  var valley = World(layout.network(), routine, 1)
-  valley.has_inspector = false
-  valley.run_for(60 * second)
-  sack =
-    valley.deliveries.all.find_where(it => it.trip.sent > 40 * second and it.trip.road.from == 1)
-  (valley, sack else panic("the farm has been sending sacks"))
+// The first sack to leave Barley Farm after 40 seconds, which is 20 before these tests recall it.
+fn barley_sack(valley: World) -> DeliveryId {
+  valley.deliveries.all.find_where(
+    it => it.trip.sent > 40 * second and it.trip.road.from == barley_farm
+  ) else panic("the farm has been sending sacks")
 }
 
 fn finished_recall(routine: Routine, post: Post, layout: Layout = :market_towns) -> Recall {
-  var (valley, sack) = world_and_sack(routine, layout)
-  valley.post = post
-  id = begin(edit valley, sack)
+  var valley = world_after(60, layout.network(), routine, post: post)
+  id = begin(edit valley, barley_sack(valley))
   valley.run_for(60 * second)
   expect valley.recalls[id].ended is not none
   valley.recalls[id]
@@ -37,12 +36,18 @@ test "the slower the notices, the more suspect bread is sold" {
 
 test "a recall stays in its own chain" {
   heard = finished_recall(:topped_up, :courier, :three_chains).heard
-  expect heard.map((business, hearing) => (business, hearing.told_by))
-    == [(1, none), (4, 1), (7, 4), (10, 7)]
+  its_shop = 10
+  expect heard.map((business, hearing) => (business, hearing.told_by)) == [
+    (barley_farm, none),
+    (elm_mill, barley_farm),
+    (heron_bakery, elm_mill),
+    (its_shop, heron_bakery),
+  ]
 }
 
 test "goods keep moving ahead of the notices, but never leave after one has come" {
-  var (valley, sack) = world_and_sack(:topped_up)
+  var valley = world_after(60, market_towns(), :topped_up)
+  sack = barley_sack(valley)
   (began, root) = (valley.now, valley.deliveries.all[sack].goods.lot)
   _ = begin(edit valley, sack)
   valley.run_for(60 * second)
@@ -59,9 +64,8 @@ test "goods keep moving ahead of the notices, but never leave after one has come
 }
 
 test "a business that has had its notice tips nothing suspect into its bin" (routine: Routine) {
-  var (valley, sack) = world_and_sack(routine)
-  valley.post = :phone
-  id = begin(edit valley, sack)
+  var valley = world_after(60, market_towns(), routine, post: :phone)
+  id = begin(edit valley, barley_sack(valley))
   valley.run_for(30 * second)
   for business, hearing in valley.recalls[id].heard {
     for level in valley.bins[business].levels.filter(level => level.since >= hearing.at) {
@@ -71,15 +75,15 @@ test "a business that has had its notice tips nothing suspect into its bin" (rou
 }
 
 test "recalling a delivery twice is one recall" {
-  var (valley, sack) = world_and_sack(:every_4)
+  var valley = world_after(60, market_towns(), :every_4)
+  sack = barley_sack(valley)
   expect begin(edit valley, sack) == 0 and begin(edit valley, sack) == 0
   expect valley.recalls.size == 1 and valley.notices.all.size == 1
 }
 
 // Nothing is blended in an empty bin, so the ledger wouldn't be asked.
 test "a sack that arrives just behind its notice isn't tipped, even into an empty bin" {
-  var valley = World(Layout.three_chains.network(), :every_4, 1)
-  valley.post = :phone
+  var valley = world_after(0, Layout.three_chains.network(), :every_4, post: :phone)
   valley.step()
   trip = valley.deliveries.all[0].trip
   valley.run_for(trip.due - valley.now - 18)
@@ -90,8 +94,7 @@ test "a sack that arrives just behind its notice isn't tipped, even into an empt
 }
 
 test "a removed mill throws out a recalled sack, and sends no van back" {
-  var valley = World(Layout.three_chains.network(), :every_4, 1)
-  valley.post = :phone
+  var valley = world_after(0, Layout.three_chains.network(), :every_4, post: :phone)
   valley.step()
   id = begin(edit valley, 0)
   valley.remove(:business(valley.deliveries.all[0].trip.road.to))
@@ -104,25 +107,14 @@ test "a removed mill throws out a recalled sack, and sends no van back" {
 
 // ## Two recalls of the same flour
 
-const alder_farm = 0
-const barley_farm = 1
-const elm_mill = 4
-
-// A first visit, the sack that the lab has reported, and Alder Farm's sack of 02:48.
-fn first_visit() -> (World, DeliveryId, DeliveryId) {
-  valley = Game(:market_towns, :every_6).world
-  rye = valley.case.reported_sack() else panic("there's no report")
+// The sack that the lab has reported on a first visit, and Alder Farm's sack of 02:48.
+fn rye_and_wheat(valley: World) -> (DeliveryId, DeliveryId) {
   wheat = valley.deliveries.all.find_where(it => {
     it.trip.road == Road { from: alder_farm, to: elm_mill }
       and clock.time_of_day(it.trip.sent) == "02:48"
   })
 
-  (valley, rye, wheat else panic("there's no such sack"))
-}
-
-fn finish_recalls(edit valley: World) {
-  valley.run_for(40 * second)
-  expect valley.recalls.size == 2 and valley.recalls.all(recall => recall.ended is not none)
+  (reported_sack(valley), wheat else panic("there's no such sack"))
 }
 
 fn grams_driven_to(valley: World, farm: BusinessId) -> List<Int> {
@@ -136,9 +128,11 @@ fn outcome(recall: Recall) -> List<Int> {
 }
 
 test "flour goes back to the farm whose notice came first, whichever was recalled first" {
-  var (valley, rye, wheat) = first_visit()
+  var valley = opening_world()
+  (rye, wheat) = rye_and_wheat(valley)
   for sack in each([wheat, rye], [rye, wheat]) { _ = begin(edit valley, sack) }
-  finish_recalls(edit valley)
+  valley.run_for(40 * second)
+  expect valley.recalls.size == 2 and valley.recalls.all(recall => recall.ended is not none)
 
   first = valley.returns.all[0]
   expect first.trip.road == Road { from: barley_farm, to: elm_mill }
@@ -150,13 +144,15 @@ test "flour goes back to the farm whose notice came first, whichever was recalle
 }
 
 test "a later recall collects the flour that its quicker notices reach first" {
-  var (valley, rye, wheat) = first_visit()
+  var valley = opening_world()
+  (rye, wheat) = rye_and_wheat(valley)
   for (post, sack) in [(Post.letter, rye), (Post.phone, wheat)] {
     valley.post = post
     _ = begin(edit valley, sack)
   }
 
-  finish_recalls(edit valley)
+  valley.run_for(40 * second)
+  expect valley.recalls.size == 2 and valley.recalls.all(recall => recall.ended is not none)
   expect grams_driven_to(valley, alder_farm).map(grams => nearest_tenth(grams)) == [888, 161]
   expect nearest_tenth(grams_driven_to(valley, barley_farm).sum()) == 1_962
 }

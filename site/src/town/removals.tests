@@ -1,16 +1,12 @@
 import shading { vec2 }
+import ../testing/meddling { Meddling, meddle }
+import ../testing/worlds {
+  barley_farm, crow_farm, elm_mill, fen_mill, opening_world, reported_sack,
+}
 import ./bin { Routine }
-import ./game { Game }
-import ./meddling { Meddling, meddle }
 import ./network { Refusal, Road, most_open }
-import ./world { World }
 import ./recalls
-
-const crow_farm = 2
-const elm_mill = 4
-const fen_mill = 5
-
-fn opening(routine: Routine = :every_6) -> World { Game(:market_towns, routine).world }
+import ./world { World }
 
 // Any open business or road.
 fn part_of(drawn: Network, pick: u8) -> Part? {
@@ -31,7 +27,7 @@ test "a removal that's undone at once leaves no trace, whatever came before it" 
   pick: u8,
 ) {
   set_time_limit(120s)
-  var untouched = opening(routine)
+  var untouched = opening_world(routine)
   for move in meddlings { meddle(edit untouched, move) }
   part = part_of(untouched.network, pick) else return
   var undone = copy untouched
@@ -47,7 +43,7 @@ test "a removal that's undone at once leaves no trace, whatever came before it" 
 }
 
 test "undoing a second removal doesn't hurry the end of the first" {
-  var once = opening()
+  var once = opening_world()
   once.remove(:business(elm_mill))
   once.run_for(5 * second)
   var twice = copy once
@@ -69,7 +65,7 @@ test "an undo changes only what was removed, whatever has been done since" (
   meddlings: List<Meddling>,
 ) {
   set_time_limit(120s)
-  var world = opening()
+  var world = opening_world()
   (first, part) = (copy world.network, part_of(world.network, pick) else panic("there are parts"))
   world.remove(part)
   lost = first.roads.filter(road => not world.network.roads.has(road))
@@ -92,7 +88,7 @@ test "an undo changes only what was removed, whatever has been done since" (
 }
 
 test "the offer lasts for 20 minutes to the tick, and the flour is thrown out as it lapses" {
-  var world = opening()
+  var world = opening_world()
   heap = world.bins[fen_mill].contents() else panic("its bin is empty")
   world.remove(:business(fen_mill))
   world.run_for(20 * second - 1)
@@ -105,9 +101,9 @@ test "the offer lasts for 20 minutes to the tick, and the flour is thrown out as
 }
 
 test "a mill that heard of a recall while it was gone sends the flour back, and ships none of it" {
-  var world = opening()
+  var world = opening_world()
   world.remove(:business(elm_mill))
-  id = recalls.begin(edit world, world.case.reported_sack() else panic("there's no report"))
+  id = recalls.begin(edit world, reported_sack(world))
   world.run_for(19 * second)
   heap = world.bins[elm_mill].contents() else panic("its bin is empty")
   expect world.recalls[id].heard.has(elm_mill) and world.ledger.is_held(heap.lot)
@@ -121,15 +117,15 @@ test "a mill that heard of a recall while it was gone sends the flour back, and 
 }
 
 test "a road that was drawn again by hand is there once, in its old turn" {
-  var world = opening()
-  world.remove(:road(Road { from: 1, to: elm_mill }))
-  world.network.join(1, elm_mill)
+  var world = opening_world()
+  world.remove(:road(Road { from: barley_farm, to: elm_mill }))
+  world.network.join(barley_farm, elm_mill)
   world.undo()
-  expect world.network == opening().network and world.removals.offer() is none
+  expect world.network == opening_world().network and world.removals.offer() is none
 }
 
 test "a business doesn't come back onto another, but can once that has been moved away" {
-  var world = opening()
+  var world = opening_world()
   world.remove(:business(elm_mill))
   newcomer = world.build(:shop, world.network.businesses[elm_mill].at + vec2(0, 14), :every_6)
   before = copy world
@@ -142,7 +138,7 @@ test "a business doesn't come back onto another, but can once that has been move
 }
 
 test "a business can come back as the 28th, and not as the 29th" {
-  var world = opening()
+  var world = opening_world()
   world.remove(:business(crow_farm))
   open = each(most_open - 1, most_open)
   for k in 0..open - 14 {
@@ -154,7 +150,7 @@ test "a business can come back as the 28th, and not as the 29th" {
 }
 
 test "a new season ends the offer" {
-  var world = opening()
+  var world = opening_world()
   world.remove(:business(elm_mill))
   expect world.with_new_book().removals.offer() is none
 }

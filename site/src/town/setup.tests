@@ -1,8 +1,9 @@
 import shading { vec2 }
+import ../testing/meddling { Meddling, meddle }
+import ../testing/worlds { elm_mill, opening_world, world_after }
 import ./clock
 import ./game { Game }
 import ./layouts { Layout }
-import ./meddling { Meddling, meddle }
 
 fn reloaded(world: World) -> World {
   Game.of(Setup.read(Setup.of(world, :every_3).written()) else panic("it can't be read")).world
@@ -26,7 +27,7 @@ test "whatever is drawn and set between reloads, each gives it back, and no name
   visits: [List<Meddling>; 3],
 ) {
   set_time_limit(240s)
-  var world = Game(:market_towns, :every_6).world
+  var world = opening_world()
   world.has_inspector = has_inspector
   for visit in visits {
     for meddling in visit {
@@ -47,7 +48,7 @@ test "whatever is drawn and set between reloads, each gives it back, and no name
 }
 
 test "a place comes back to the last bit, even at the very edge of the usable land" {
-  var world = World(Network(), :every_6, 1)
+  var world = world_after(0, Network(), :every_6, has_inspector: true)
   for at in [vec2(10, 10), vec2(214, 112), vec2(100.0 / 3.0, 10.000001), vec2(213.99998, 50.1)] {
     _ = world.build(:shop, at, :every_6)
   }
@@ -63,10 +64,10 @@ test "a ready-made network that's kept opens with the same trade as when it's ch
 }
 
 test "the trade behind a kept network was done under each bin's own setting" {
-  var world = Game(:market_towns, :topped_up).world
-  world.bins[4].routine = :every_1
+  var world = opening_world(routine: :topped_up)
+  world.bins[elm_mill].routine = :every_1
   for id, store in reloaded(world).bins {
-    expect store.levels.any(level => level.is_swept) == (id == 4)
+    expect store.levels.any(level => level.is_swept) == (id == elm_mill)
   }
 }
 

@@ -1,4 +1,5 @@
-import ./drill { Rehearsal, setup_of }
+import ../testing/worlds { setup_of }
+import ./drill { Rehearsal }
 import ./network { Network }
 import ./trial { Wait }
 

@@ -1,13 +1,9 @@
+import ../testing/meddling { Meddling, meddle }
+import ../testing/worlds { market_towns, opening_world, setup_of }
 import ./bin { Routine }
 import ./figures { Figures }
 import ./layouts { Layout }
-import ./meddling { Meddling, meddle }
-import ./recalls { Post }
 import ./tally { Fate }
-
-fn setup_of(layout: Layout, routine: Routine, post: Post = :courier) -> Setup {
-  Setup { ..Setup.of(World(layout.network(), routine, 0), routine), post }
-}
 
 // The flagged weight and its five parts, in tenths of a kilogram.
 fn weights(tried: Trial) -> List<Int> {
@@ -16,7 +12,7 @@ fn weights(tried: Trial) -> List<Int> {
 }
 
 test "the first trial in the market towns is the recall that a first visit offers" {
-  kept = setup_of(:market_towns, :every_6)
+  kept = setup_of(market_towns())
   tried = Trial.of(kept, Trade.of(kept).sacks[0], :short)
   expect weights(tried) == [3_067, 0, 0, 2_804, 263, 0]
 
@@ -29,7 +25,7 @@ test "the first trial in the market towns is the recall that a first visit offer
 }
 
 test "the seventh begins as the clock turns to 03:00, and is over at 03:25" {
-  kept = setup_of(:market_towns, :every_6)
+  kept = setup_of(market_towns())
   sack = Trade.of(kept).sacks[6]
   expect clock.time_of_day(sack.delivery.trip.sent) == "02:42"
   expect opening(kept, sack, :long).world.now == 102 * second
@@ -49,7 +45,7 @@ test "sacks and sales are those of a reload in which nothing is recalled" (
   routine: Routine,
 ) {
   set_time_limit(120s)
-  kept = setup_of(layout, routine)
+  kept = setup_of(layout.network(), routine: routine)
   var real = Game.of(Setup { ..kept, has_inspector: false })
   while clock.time_of_day(real.world.now) != "05:10" { real.step() }
 
@@ -67,7 +63,7 @@ test "sacks and sales are those of a reload in which nothing is recalled" (
 }
 
 test "a trial has no rye, no other recall and no new season, however long it goes on" {
-  kept = setup_of(:market_towns, :topped_up, post: :letter)
+  kept = setup_of(market_towns(), routine: :topped_up, post: :letter)
   var played = opening(kept, Trade.of(kept).sacks[29], :long)
   for _ in 0..200 * second { played.step() }
   expect is_over(played) and played.world.recalls.size == 1
@@ -82,7 +78,7 @@ test "on any network, a trial ends just as that recall does after a reload" (
   pick: u8,
 ) {
   set_time_limit(240s)
-  var drawn = Game(:market_towns, routine).world
+  var drawn = opening_world(routine: routine)
   for meddling in meddlings { meddle(edit drawn, meddling) }
   kept = Setup { ..Setup.of(drawn, routine), has_inspector: false }
   sack = Trade.of(kept).sacks.get(Int(pick) % 30) else return

@@ -1,9 +1,12 @@
 // A trainee meddles at random, and the world is audited from its own bins, vans and sales.
 import shading { vec2 }
 import ../rules/ledger { Lot, Place }
+import ../testing/meddling { Meddling, meddle }
+import ../testing/worlds {
+  alder_farm, elm_mill, finish_recalls, looped_towns, market_towns, world_after,
+}
 import ./bin { habits }
 import ./layouts { Layout }
-import ./meddling { Meddling, meddle }
 
 // All the flour that can be seen in the valley or has been sold, and where each lot seems to be.
 fn sightings(world: World) -> List<(Goods, Place)> {
@@ -36,22 +39,14 @@ test "whatever the trainee does, no gram is lost and every recall ends" (
   meddlings: List<Meddling>,
 ) {
   set_time_limit(120s)
-  var world = World(Layout.market_towns.network(), routine, 1)
-  world.has_inspector = false
-  world.network.join(3, 4)
-  world.network.join(4, 3)
-  world.run_for(15 * second)
+  var world = world_after(15, looped_towns(), routine)
   for move in meddlings {
     meddle(edit world, move)
     world.step()
   }
 
   audit(world)
-  for _ in 0..120 {
-    if world.recalls.any(recall => recall.ended is none) { world.run_for(second) }
-  }
-
-  expect world.recalls.all(recall => recall.ended is not none)
+  finish_recalls(edit world, within: 120)
   audit(world)
   for (it, place) in sightings(world) {
     expect place == :sold or not world.ledger.lineage.is_suspect(it.lot)
@@ -62,8 +57,8 @@ test "whatever the trainee does, no gram is lost and every recall ends" (
 fn is_due(world: World, most_lots: Size) -> Bool { World { ..world, most_lots }.needs_new_book() }
 
 test "a full book is only replaced between recalls, and the settings carry over" {
-  var world = World(Layout.market_towns.network(), :every_4, 1)
-  (world.post, world.bins[4].routine) = (:letter, :every_1)
+  var world = world_after(0, market_towns(), :every_4, post: :letter, has_inspector: true)
+  world.bins[elm_mill].routine = :every_1
   world.run_for(30 * second)
   expect is_due(world, 100) and not is_due(world, 10_000)
   for _ in 0..2 {
@@ -75,15 +70,13 @@ test "a full book is only replaced between recalls, and the settings carry over"
   expect fresh.ledger.lots.is_empty()
     and fresh.recalls.is_empty()
     and fresh.network == world.network
-  expect fresh.post == :letter and fresh.bins[4].routine == :every_1
+  expect fresh.post == :letter and fresh.bins[elm_mill].routine == :every_1
   fresh.run_for(30 * second)
   audit(fresh)
 }
 
 test "a report that nobody acts on doesn't keep a full book open" {
-  var world = World(Layout.market_towns.network(), :every_4, 1)
-  world.has_inspector = false
-  world.run_for(70 * second)
+  world = world_after(70, market_towns(), :every_4)
   expect world.case is :reported(_, _) and is_due(world, 100)
 }
 
@@ -105,9 +98,7 @@ test "the lots that are flagged are just those that really have some of the rye"
 }
 
 test "a full book waits for an earlier recall that outlasts a later one" {
-  var world = World(Layout.market_towns.network(), :topped_up, 1)
-  world.has_inspector = false
-  world.run_for(70 * second)
+  var world = world_after(70, market_towns(), :topped_up)
   (slow, quick) =
     (recalls.begin(edit world, 0), recalls.begin(edit world, world.deliveries.all.size - 1))
   while world.recalls[quick].ended is none { world.step() }
@@ -117,10 +108,10 @@ test "a full book waits for an earlier recall that outlasts a later one" {
 }
 
 test "a book is full at 100,000 lots" {
-  var world = World(Layout.market_towns.network(), :every_4, 1)
-  for _ in 0..99_999 { _ = world.ledger.harvest(0, 1) }
+  var world = world_after(0, market_towns(), :every_4, has_inspector: true)
+  for _ in 0..99_999 { _ = world.ledger.harvest(alder_farm, 1) }
   expect not world.needs_new_book()
-  _ = world.ledger.harvest(0, 1)
+  _ = world.ledger.harvest(alder_farm, 1)
   expect world.needs_new_book()
 }
 
@@ -146,24 +137,20 @@ fn finish_season(edit world: World) {
 }
 
 test "a book that fills while the lab is testing a sack waits for that sack's recall" {
-  var world = World(Layout.market_towns.network(), :every_6, 1)
-  world.run_for(45 * second)
+  var world = world_after(45, market_towns(), :every_6, has_inspector: true)
   expect world.case is :unnoticed(_, _)
   finish_season(edit world)
   expect world.recalls.size == 1
 }
 
 test "a book that fills during a recall leaves time to read how it ended" {
-  var world = World(Layout.market_towns.network(), :every_6, 1)
-  world.run_for(65 * second)
+  var world = world_after(65, market_towns(), :every_6, has_inspector: true)
   finish_season(edit world)
   expect world.recalls[0].ended is some(end) and world.now - end >= 10 * second
 }
 
 test "a season ends even if each recall outlasts the wait for the next" {
-  var world = World(far_flung_chain(), :topped_up, 1)
-  world.post = :letter
-  world.run_for(270 * second)
+  var world = world_after(270, far_flung_chain(), :topped_up, post: :letter, has_inspector: true)
   expect world.recalls.count(recall => recall.ended is none) == 2
   finish_season(edit world)
 }
@@ -183,9 +170,8 @@ test "whenever a book fills, its season ends soon, and all its news has had time
     far_flung_chain()
   }
 
-  var world = World(drawn, routine, 1)
-  (world.post, world.has_inspector) = (post, has_inspector)
-  world.run_for((30 + Int(fills_after)) * second)
+  var world =
+    world_after(30 + Int(fills_after), drawn, routine, post: post, has_inspector: has_inspector)
   for move in meddlings { meddle(edit world, move) }
   finish_season(edit world)
 
@@ -271,11 +257,7 @@ test "however recalls overlap, the one whose notice came first collects each lot
   begun: List<(u8, Post, u8)>,
 ) {
   set_time_limit(240s)
-  var world = World(Layout.market_towns.network(), routine, 1)
-  world.has_inspector = false
-  world.network.join(3, 4)
-  world.network.join(4, 3)
-  world.run_for(40 * second)
+  var world = world_after(40, looped_towns(), routine)
   for (back, post, ticks) in begun {
     world.post = post
     meddle(edit world, :recall(back))
@@ -310,11 +292,7 @@ test "whatever the trainee does, vans keep time, and what's caught goes all the 
   turns: List<Turn>,
 ) {
   set_time_limit(240s)
-  var world = World(Layout.market_towns.network(), routine, 1)
-  world.has_inspector = false
-  world.network.join(3, 4)
-  world.network.join(4, 3)
-  world.run_for(40 * second)
+  var world = world_after(40, looped_towns(), routine)
   var removed = Map<BusinessId, Tick>()
   for turn in turns {
     if turn.recall is some(back) { meddle(edit world, :recall(back)) }

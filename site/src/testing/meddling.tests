@@ -1,9 +1,9 @@
 // What a trainee can do to a world, for tests that do it at random.
 import shading { vec2 }
-import ./bin { Routine }
-import ./network { Kind }
-import ./recalls { Post }
-import ./world { World }
+import ../town/bin { Routine }
+import ../town/network { Kind }
+import ../town/recalls { Post }
+import ../town/world { World }
 
 pub type Meddling =
   | wait(u8)
