@@ -1,8 +1,29 @@
-import ./figures { Figures }
+import ../rules/ledger { Ledger }
+
+// Counts a ledger that has this many grams in each of the five places, in the panel's order.
+fn tally_of(grams: [Size]) -> Tally {
+  var book = Ledger()
+  for k, fate in Fate.all {
+    lot = book.harvest(0, grams[k])
+    match fate {
+      :at_large => {}
+      :sold => _ = book.ship(lot, grams[k], :sold)
+      :thrown_out => book.throw_out(lot)
+      :going_back | :returned => {
+        book.recall(lot)
+        book.notify(0, lot)
+        book.send_back(lot)
+        if fate == :returned { book.arrive(lot) }
+      }
+    }
+  }
+
+  Tally.of_everything(book)
+}
 
 // The flagged weight and then its five parts, in tenths of a kilogram.
-fn rounded(grams: List<Int>) -> List<Int> {
-  shown = Figures.of(Tally { grams })
+fn rounded(grams: [Size]) -> List<Int> {
+  shown = Figures.of(tally_of(grams))
   [shown.flagged] + Fate.all.map(fate => shown.at(fate))
 }
 
