@@ -1,12 +1,13 @@
 import shading { vec2 }
-import test_tabs { css, open_tab, role, wait }
+import test_tabs { css, wait }
 import ./draw/bins
 import ./draw/buildings
 import ./draw/chase
 import ./draw/homes
 import ./draw/vans
-import ./looking { chart_hue, draw_frame, map_hue, open_paused, play, scene_of, sheet_of }
 import ./page/tools { Tool }
+import ./testing/pictures { chart_hue, draw_frame, map_hue, scene_of, sheet_of }
+import ./testing/visits { open_page, open_with_pictures, play_for, time_of }
 import ./testing/worlds { opening_world, reported_sack }
 import ./town/land
 import ./town/network { Road }
@@ -15,7 +16,7 @@ with test_tabs
 
 test "the map shows fields, the river, roads and named buildings" {
   set_time_limit(480s)
-  (tab, drawn) = (open_paused(), opening_world().network)
+  (tab, drawn) = (open_with_pictures(), opening_world().network)
   draw_frame(tab)
   expect map_hue(tab, vec2(40, 108)) == :green
   expect map_hue(tab, vec2(land.river_x(6), 6)) == :blue
@@ -29,7 +30,7 @@ test "the map shows fields, the river, roads and named buildings" {
 
 test "the page draws again after losing its GPU" {
   set_time_limit(480s)
-  tab = open_paused()
+  tab = open_with_pictures()
   tab.lose_gpu(missing_for: 3s)
   wait(2500ms)
   expect tab.is_visible("This page needs a browser that has WebGPU.")
@@ -39,12 +40,12 @@ test "the page draws again after losing its GPU" {
 }
 
 test "a browser with no GPU is told what it needs" {
-  expect open_tab("/").is_visible("This page needs a browser that has WebGPU.")
+  expect open_page().is_visible("This page needs a browser that has WebGPU.")
 }
 
 test "vans and bins show white flour, and violet where there's plenty of rye" {
   set_time_limit(480s)
-  (tab, world) = (open_paused(), opening_world())
+  (tab, world) = (open_with_pictures(), opening_world())
   draw_frame(tab)
   scene = scene_of(world)
   mid_road = world.deliveries.under_way().filter(it => 0.3 < scene.progress(it.trip) < 0.7)
@@ -64,9 +65,9 @@ test "vans and bins show white flour, and violet where there's plenty of rye" {
 
 test "notices fly down the stained roads, and amber vans bring the goods back" {
   set_time_limit(480s)
-  tab = open_paused()
+  tab = open_with_pictures()
   var world = opening_world()
-  play(tab, edit world, 13)
+  play_for(tab, edit world, 13)
   draw_frame(tab)
   (farm, mill, bakery, clean_mill) = (1, 4, 7, 5)
   expect world.notices.under_way().size == 3
@@ -82,7 +83,7 @@ test "notices fly down the stained roads, and amber vans bring the goods back" {
   expect map_hue(tab, world.network.course(Road { from: farm, to: mill }).at(0.5)) == :amber
   expect map_hue(tab, world.network.course(Road { from: 2, to: clean_mill }).at(0.5)) == :gray
 
-  play(tab, edit world, 7)
+  play_for(tab, edit world, 7)
   draw_frame(tab)
   scene = scene_of(world)
   going_back = world.returns.under_way().filter(leg => 0.25 < scene.progress(leg.trip) < 0.75)
@@ -98,21 +99,21 @@ test "notices fly down the stained roads, and amber vans bring the goods back" {
 }
 
 test "the clock stands still while paused, and runs three times as fast on fast forward" {
-  tab = open_tab("/")
+  tab = open_page(is_playing: true)
   tab.set_frame_rate(10)
   wait(2500ms)
   tab.click("Pause")
   wait(10s)
-  expect tab.texts(role(:timer)) == ["02:56"]
+  expect time_of(tab) == "02:56"
   tab.click("Fast forward")
   tab.click("Play")
   wait(3100ms)
-  expect tab.texts(role(:timer)) == ["03:05"]
+  expect time_of(tab) == "03:05"
 }
 
 test "the chart shows a sack's family tree, its notices and the emptying of bins" {
   set_time_limit(480s)
-  tab = open_paused()
+  tab = open_with_pictures()
   var world = opening_world()
   draw_frame(tab)
   sack = reported_sack(world)
@@ -121,7 +122,7 @@ test "the chart shows a sack's family tree, its notices and the emptying of bins
   expect tab.texts(css(".time")) == ["02:10", "02:20", "02:30", "02:40", "02:50"]
   expect tab.texts(css(".lane"))[2..5] == ["Crow Farm", "Dove Mill", "Elm Mill"]
 
-  play(tab, edit world, 13)
+  play_for(tab, edit world, 13)
   draw_frame(tab)
   page = sheet_of(tab, world)
   thread = page.thread_of(world, sack) else panic("the sack doesn't show")
@@ -136,7 +137,7 @@ test "the chart shows a sack's family tree, its notices and the emptying of bins
 }
 
 test "the controls fit a phone, a tablet and a desktop" {
-  tab = open_tab("/")
+  tab = open_page(is_playing: true)
   for width in [360, 770, 1275] {
     tab.resize(width, 760)
     expect not tab.overflows_horizontally(css("main, .bar, aside"))
@@ -145,7 +146,7 @@ test "the controls fit a phone, a tablet and a desktop" {
 }
 
 test "the key to the colors can be read during a recall" {
-  tab = open_tab("/")
+  tab = open_page(is_playing: true)
   tab.click("Recall that sack")
   expect not tab.is_visible(css(".key"))
   tab.click("Colors")
@@ -153,7 +154,7 @@ test "the key to the colors can be read during a recall" {
 }
 
 test "the key has a line for each color that means something, and says what blue is" {
-  tab = open_tab("/")
+  tab = open_page(is_playing: true)
   for color in ["suspect", "notice", "clean", "rye", "preview"] {
     expect tab.count(css(".key li:has(i.{color})")) == 1
   }
@@ -163,7 +164,7 @@ test "the key has a line for each color that means something, and says what blue
 
 test "a right click on any picture changes nothing, whichever tool is in hand" {
   set_time_limit(480s)
-  tab = open_paused()
+  tab = open_with_pictures()
   expect tab.count(css("canvas")) == 2
   for tool in Tool.all {
     tab.click(tool.title)
@@ -177,7 +178,6 @@ test "a right click on any picture changes nothing, whichever tool is in hand" {
 
 test "random presses never break the page" {
   set_time_limit(480s)
-  tab = open_tab("/")
-  tab.set_frame_rate(4)
+  tab = open_page(is_playing: true)
   tab.run_random_steps(40)
 }

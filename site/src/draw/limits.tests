@@ -1,6 +1,7 @@
 import test_tabs { BrowserTab, css }
-import ../looking { draw_frame, map_pixel, open_paused, point, size_of, tap }
 import ../page/tools { Tool }
+import ../testing/pictures { draw_frame, map_pixel, point, size_of, tap }
+import ../testing/visits { open_with_pictures }
 import ../testing/worlds { opening_world }
 import ../town/network { Network }
 
@@ -10,14 +11,13 @@ with test_tabs
 fn light_at(tab: BrowserTab, pixels: [Vec2]) -> List<Int> {
   draw_frame(tab)
   colors = pixels.map(pixel => tab.color_at(css("#map"), F64(pixel.x), F64(pixel.y)))
-  tab.set_gpu_drawing(false)
   colors.map(color => color.r + color.g + color.b)
 }
 
 fn is_shaded(now: Int, plain: Int) -> Bool { now * 4 < plain * 3 }
 
 fn open_empty_land() -> BrowserTab {
-  tab = open_paused(1280, 720)
+  tab = open_with_pictures()
   tab.click("Start over")
   tab.click("Empty land")
   tab
@@ -68,7 +68,7 @@ test "the shade begins just where building is refused, at each edge and on each 
 
 test "the shade shows while a business is being moved, and not for a tap on one" {
   set_time_limit(480s)
-  tab = open_paused(1280, 720)
+  tab = open_with_pictures()
   (field, mill) = ([vec2(90, 180)], map_pixel(tab, opening_world().network.businesses[4].at))
   plain = light_at(tab, field)
   point(tab, "#map", mill)

@@ -1,4 +1,4 @@
-import ../looking { scene_of }
+import ../testing/pictures { scene_of }
 import ../testing/worlds { world_after }
 import ../town/network { most_open }
 

@@ -3,7 +3,8 @@ import shading { Vec2, vec2 }
 import test_tabs { BrowserTab, css, wait }
 import ../draw/lens { Lens }
 import ../draw/vans
-import ../looking { draw_frame, map_hue, open_paused, scene_of, size_of }
+import ../testing/pictures { draw_frame, map_hue, point, scene_of, size_of }
+import ../testing/visits { open_with_pictures }
 import ../testing/worlds { opening_world, reported_sack }
 import ../town/network { Road }
 
@@ -45,7 +46,7 @@ pub fn press_at(tab: BrowserTab, place: Vec2, key: Str) {
 
 test "the keyboard builds a shop, joins it to a mill, and removes a road and a business" {
   set_time_limit(480s)
-  (tab, drawn) = (open_paused(), opening_world().network)
+  (tab, drawn) = (open_with_pictures(), opening_world().network)
   (mill, site) = (drawn.businesses[3].at, vec2(44, 42))
   take_tool(tab, "Shop")
   press_at(tab, site, "enter")
@@ -68,7 +69,7 @@ test "the keyboard builds a shop, joins it to a mill, and removes a road and a b
 
 test "the keyboard chooses a bin, recalls a van's load, and moves a business until it lets go" {
   set_time_limit(480s)
-  (tab, world) = (open_paused(), opening_world())
+  (tab, world) = (open_with_pictures(), opening_world())
   mill = world.network.businesses[4].at
   take_tool(tab, "Inspect")
   press_at(tab, mill, "enter")
@@ -97,7 +98,7 @@ test "the keyboard chooses a bin, recalls a van's load, and moves a business unt
 
 test "the cursor slides a zoomed map when it reaches the edge" {
   set_time_limit(480s)
-  tab = open_paused()
+  tab = open_with_pictures()
   for _ in 0..2 { tab.press_in("Zoom in", "enter") }
   farm = css(".name", text: "Barley Farm")
   expect tab.bounding_box(farm).x < 0.0
@@ -117,12 +118,12 @@ fn card(tab: BrowserTab) -> Text { tab.texts(css(".pointed p")).join("") }
 
 test "the keyboard previews a past sack in the chart, and recalls it" {
   set_time_limit(480s)
-  (tab, world) = (open_paused(), opening_world())
+  (tab, world) = (open_with_pictures(), opening_world())
   sack = reported_sack(world)
   later = world.deliveries.all[sack + 1..].count(it => it.trip.road.from == 1)
 
   // A pointer that's left on the chart doesn't take the preview back.
-  looking.point(tab, "#chart", vec2(600, 130))
+  point(tab, "#chart", vec2(600, 130))
   tab.focus(css("#chart"))
   press_all(tab, List.filled(15, "up") + ["down", "shift+right"] + List.filled(later, "left"))
   expect card(tab) == "25 kg from Barley Farm to Elm Mill at 02:36"
@@ -137,7 +138,7 @@ test "the keyboard previews a past sack in the chart, and recalls it" {
 
 test "a narrow chart follows the keyboard back to the first sack, and forward to now" {
   set_time_limit(480s)
-  tab = open_paused(390, 800)
+  tab = open_with_pictures(width: 390, height: 800)
   tab.focus(css("#chart"))
   press_all(tab, List.filled(15, "up") + List.filled(3, "shift+left"))
   expect card(tab).starts_with("25 kg from Alder Farm") and card(tab).ends_with("02:00")

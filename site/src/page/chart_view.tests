@@ -1,7 +1,8 @@
 import shading { vec2 }
 import test_tabs { css, wait }
 import ../draw/sheet { left_margin }
-import ../looking { chart_hue, drag, draw_frame, open_paused, play, point, sheet_of, tap }
+import ../testing/pictures { chart_hue, drag, draw_frame, point, sheet_of, tap }
+import ../testing/visits { open_with_pictures, play_for }
 import ../testing/worlds { opening_world, reported_sack }
 import ../town/recalls
 
@@ -9,7 +10,7 @@ with test_tabs
 
 test "pointing at a past delivery previews its recall, and a tap recalls it" {
   set_time_limit(480s)
-  (tab, world) = (open_paused(), opening_world())
+  (tab, world) = (open_with_pictures(), opening_world())
   sack = reported_sack(world)
   thread = sheet_of(tab, world).thread_of(world, sack) else panic("the sack doesn't show")
   point(tab, "#chart", thread.from + vec2(3, -3))
@@ -29,7 +30,7 @@ test "pointing at a past delivery previews its recall, and a tap recalls it" {
 
 test "a delivery's card is all within the chart, wherever it's pointed at in any window" {
   set_time_limit(480s)
-  (tab, world) = (open_paused(), opening_world())
+  (tab, world) = (open_with_pictures(), opening_world())
   for width in [360, 770, 1280] {
     tab.resize(width, 720)
     wait(200ms)
@@ -49,7 +50,7 @@ test "a delivery's card is all within the chart, wherever it's pointed at in any
 
 test "a right click on a thread recalls nothing" {
   set_time_limit(480s)
-  tab = open_paused()
+  tab = open_with_pictures()
   tab.right_click(css("#chart"))
   expect tab.texts(css(".recall h2")) == ["No recall yet"]
   tab.click(css("#chart"))
@@ -58,7 +59,7 @@ test "a right click on a thread recalls nothing" {
 
 test "dragging the chart goes back in time" {
   set_time_limit(480s)
-  tab = open_paused()
+  tab = open_with_pictures()
   expect tab.texts(css(".time")).last() == "02:50" and not tab.is_visible("Back to now")
   drag(tab, "#chart", vec2(300, 100), vec2(550, 100))
   expect tab.texts(css(".time")).last() == "02:30"
@@ -69,10 +70,10 @@ test "dragging the chart goes back in time" {
 
 test "the chart shows suspect sales, and goods on their way back" {
   set_time_limit(480s)
-  tab = open_paused()
+  tab = open_with_pictures()
   var world = opening_world()
   tab.click("Fast forward")
-  play(tab, edit world, 7, speed: 3)
+  play_for(tab, edit world, 7, speed: 3)
   draw_frame(tab)
   shown = sheet_of(tab, world)
   sale = world.sales.first_where(it => world.ledger.lineage.is_suspect(it.goods.lot))

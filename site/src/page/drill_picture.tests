@@ -1,5 +1,6 @@
 import test_tabs { BoundingBox, BrowserTab, css, wait }
-import ./drills { empty_the_mills_often, open_plain, run_drill }
+import ../testing/visits { open_page }
+import ./drills { empty_the_mills_often, run_drill }
 
 with test_tabs
 
@@ -16,7 +17,7 @@ fn read_off(tab: BrowserTab, point: Int) -> (F64, F64) {
 
 test "the picture has each row where its figures say, by its own label, on a desktop or a phone" {
   set_time_limit(480s)
-  tab = open_plain()
+  tab = open_page()
   empty_the_mills_often(tab)
   run_drill(tab)
   expect tab.texts(css(".axes .title")) == ["Sales an hour, kg", "Average flagged, kg"]

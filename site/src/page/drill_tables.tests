@@ -1,5 +1,6 @@
 import test_tabs { BrowserTab, css }
-import ./drills { open_plain, run_drill }
+import ../testing/visits { open_page }
+import ./drills { run_drill }
 
 with test_tabs
 
@@ -13,7 +14,7 @@ pub fn trials(tab: BrowserTab) -> List<Text> {
 
 test "opening a row lists its trials by time, with the figures that the panel would end with" {
   set_time_limit(480s)
-  tab = open_plain()
+  tab = open_page()
   run_drill(tab)
   expect trials(tab).is_empty()
   toggle_row(tab, 1, "every 6 deliveries")

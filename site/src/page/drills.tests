@@ -1,19 +1,8 @@
-import test_tabs { BrowserTab, becomes_true, css, open_blank_tab, wait }
+import test_tabs { BrowserTab, becomes_true, css, wait }
+import ../testing/visits { open_page }
 import ../testing/worlds { crowded_valley, setup_of }
-import ../town/setup { Setup }
-import ./keeping
 
 with test_tabs
-
-// A first visit, paused at 02:54, or else a visit to what was `kept`. It draws no pictures.
-pub fn open_plain(kept: Setup? = none) -> BrowserTab {
-  tab = open_blank_tab()
-  tab.store(:local, keeping.storage_key, kept?.written())
-  tab.set_reduced_motion(true)
-  tab.set_frame_rate(4)
-  tab.visit("/")
-  tab
-}
 
 pub fn finish_drill(tab: BrowserTab) {
   expect becomes_true(10s, () => not tab.is_visible("Stop the drill"))
@@ -50,7 +39,7 @@ const market_rows: List<Text> = [
 
 test "a drill gives the same eight rows, whatever has been played and recalled since" {
   set_time_limit(480s)
-  tab = open_plain()
+  tab = open_page()
   run_drill(tab)
   expect rows_of(tab, 1) == market_rows
   tab.click("Close")
@@ -75,7 +64,7 @@ pub fn empty_the_mills_often(tab: BrowserTab) {
 
 test "bins that differ get a first row, as they were when the drill was started" {
   set_time_limit(480s)
-  tab = open_plain()
+  tab = open_page()
   empty_the_mills_often(tab)
   tab.click("Drill")
   tab.click("Start a drill")
@@ -95,7 +84,7 @@ test "bins that differ get a first row, as they were when the drill was started"
 }
 
 test "on empty land, each row says that no sacks were sent" {
-  tab = open_plain()
+  tab = open_page()
   tab.click("Start over")
   tab.click("Empty land")
   run_drill(tab)
@@ -106,7 +95,7 @@ test "on empty land, each row says that no sacks were sent" {
 }
 
 test "only one drill runs at a time, and one that's stopped takes no number" {
-  tab = open_plain()
+  tab = open_page()
   tab.click("Start over")
   tab.click("Empty land")
   tab.click("Drill")
@@ -126,7 +115,7 @@ test "only one drill runs at a time, and one that's stopped takes no number" {
 
 test "in the most crowded valley, the clock goes on, the progress rises, and a stop is at once" {
   set_time_limit(480s)
-  tab = open_plain(kept: setup_of(crowded_valley(), post: :letter))
+  tab = open_page(kept: :setup(setup_of(crowded_valley(), post: :letter)))
   tab.click("Play")
   tab.click("Drill")
   tab.click("an hour")

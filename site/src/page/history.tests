@@ -1,20 +1,19 @@
 import shading { vec2 }
-import test_tabs { BrowserTab, becomes_true, css, open_blank_tab, open_tab, wait }
-import ../looking
+import test_tabs { BrowserTab, css, wait }
 import ../rules/lineage { LotId }
 import ../testing/meddling { Meddling, meddle }
+import ../testing/pictures { map_pixel, point, sheet_of, tap }
+import ../testing/visits { is_recall_over, open_page, open_with_pictures, play_for, play_until }
 import ../testing/worlds { looped_towns, opening_world, reported_sack, world_after }
 import ../town/bin { Routine }
 import ../town/clock { second }
 import ../town/recalls { Post }
 import ../town/tally { Tally }
 import ../town/world { World }
-import ./keeping
 
 test "each recall is listed with its settings, and can be brought back into focus" with test_tabs {
   set_time_limit(480s)
-  tab = open_tab("/")
-  tab.set_frame_rate(4)
+  tab = open_page(is_playing: true)
   tab.click("Compare recalls")
   expect tab.is_visible("Nothing has been recalled yet.")
   tab.click("Close")
@@ -39,8 +38,7 @@ test "each recall is listed with its settings, and can be brought back into focu
 test "the inspector's next recall leaves the focus on one that's being looked back at"
     with test_tabs {
   set_time_limit(480s)
-  tab = open_tab("/")
-  tab.set_frame_rate(4)
+  tab = open_page(is_playing: true)
   wait(45s)
   tab.click("Compare recalls")
   tab.click("03:00")
@@ -58,11 +56,11 @@ fn look_back_at_first_recall(tab: BrowserTab) {
 
 test "on a phone, looking back at a recall starts from its delivery" with test_tabs {
   set_time_limit(480s)
-  tab = looking.open_paused(390, 800)
+  tab = open_with_pictures(width: 390, height: 800)
   var world = opening_world()
   tab.click("Recall that sack")
   tab.click("Fast forward")
-  looking.play(tab, edit world, 15, speed: 3)
+  play_for(tab, edit world, 15, speed: 3)
   look_back_at_first_recall(tab)
   expect tab.has_text(css(".delivery"), "at 02:36")
   expect tab.texts(css(".time")).first() == "02:40"
@@ -71,28 +69,28 @@ test "on a phone, looking back at a recall starts from its delivery" with test_t
 // The sack is found from the chart's own labels, and has to answer to the pointer there.
 test "at any width, and however long ago, looking back shows the recalled sack" with test_tabs {
   set_time_limit(480s)
-  tab = looking.open_paused()
+  tab = open_with_pictures()
   var world = opening_world()
   sack = world.deliveries.all[reported_sack(world)].trip
   tab.click("Recall that sack")
   tab.click("Fast forward")
   for seconds in [1, 8, 10] {
-    looking.play(tab, edit world, seconds, speed: 3)
+    play_for(tab, edit world, seconds, speed: 3)
     for width in [360, 560, 770, 1280, 1900] {
       tab.resize(width, 720)
       wait(200ms)
       look_back_at_first_recall(tab)
       expect tab.is_visible(css(".time", text: "02:40"))
-      (label, page) = (tab.bounding_box(css(".time", text: "02:40")), looking.sheet_of(tab, world))
+      (label, page) = (tab.bounding_box(css(".time", text: "02:40")), sheet_of(tab, world))
       x = F32(label.x + label.width / 2.0) + page.x(sack.sent) - page.x(40 * second)
-      looking.point(tab, "#chart", vec2(x, page.lanes[sack.road.from]))
+      point(tab, "#chart", vec2(x, page.lanes[sack.road.from]))
       expect tab.texts(css(".pointed p")) == ["25 kg from Barley Farm to Elm Mill at 02:36"]
     }
   }
 }
 
 test "the table has its headings at any width where it has columns" with test_tabs {
-  tab = open_tab("/")
+  tab = open_page(is_playing: true)
   tab.click("Recall that sack")
   tab.click("Compare recalls")
   for width in [1280, 1270, 900, 770] {
@@ -104,27 +102,9 @@ test "the table has its headings at any width where it has columns" with test_ta
 
 // ## What a row credits
 
-// A fresh page, paused at 02:54, with the inspector off.
-fn open_fresh() -> BrowserTab {
-  tab = open_blank_tab()
-  tab.store(:local, keeping.storage_key, none)
-  tab.set_reduced_motion(true)
-  tab.set_frame_rate(4)
-  tab.visit("/")
-  tab.click("An inspector acts if you don't")
-  tab.click("Fast forward")
-  tab
-}
-
 fn set_bins(tab: BrowserTab, which: Str, routine: Routine) {
   tab.type("Which bins", which)
   tab.type("Deliveries between emptyings", "{Int(routine)}")
-}
-
-fn play_until_over(tab: BrowserTab) {
-  tab.click("Play")
-  expect becomes_true(30s, () => tab.has_text(css(".recall h2"), "Recall over"))
-  tab.click("Pause")
 }
 
 fn read_row(tab: BrowserTab) -> List<Text> {
@@ -136,11 +116,13 @@ fn read_row(tab: BrowserTab) -> List<Text> {
 
 // Sets some bins, recalls the sack, and returns what ends up under Bins emptied and Flagged.
 fn recall_after_setting(which: Str, routine: Routine) -> List<Text> {
-  tab = open_fresh()
+  tab = open_page()
+  tab.click("An inspector acts if you don't")
+  tab.click("Fast forward")
   set_bins(tab, which, routine)
   tab.click("Recall that sack")
   expect read_row(tab)[1] == "every 6 deliveries"
-  play_until_over(tab)
+  play_until(tab, () => is_recall_over(tab))
   row = read_row(tab)
   tab.close()
   [row[1], row[4]]
@@ -162,24 +144,28 @@ test "one bin's setting is only listed if flagged flour went through that bin" w
 
 test "a sack that's still in the yard is listed as not tipped" with test_tabs {
   set_time_limit(480s)
-  tab = open_fresh()
+  tab = open_page()
+  tab.click("An inspector acts if you don't")
+  tab.click("Fast forward")
   set_bins(tab, "all bins", :every_1)
   tab.click("Start over")
   tab.click("Market towns")
   tab.click("Recall that sack")
-  play_until_over(tab)
+  play_until(tab, () => is_recall_over(tab))
   row = read_row(tab)
   expect row[1] == "every delivery (not tipped)" and row[4] == "25.3 kg"
 }
 
 // Recalls the sack by letter, chooses again before playing, and returns Notices by and Sold.
 fn recall_by_letter_then(choice: Str) -> List<Text> {
-  tab = open_fresh()
+  tab = open_page()
+  tab.click("An inspector acts if you don't")
+  tab.click("Fast forward")
   tab.click("Letter")
   tab.click("Recall that sack")
   tab.click(choice)
   expect read_row(tab)[2] == "Letter"
-  play_until_over(tab)
+  play_until(tab, () => is_recall_over(tab))
   row = read_row(tab)
   tab.close()
   [row[2], row[6]]
@@ -193,8 +179,8 @@ test "a row lists each way that its notices went" with test_tabs {
 
 test "long lists keep up while the table is open, and can be read whole" with test_tabs {
   set_time_limit(480s)
-  tab = open_fresh()
-  tab.click("Fast forward")
+  tab = open_page()
+  tab.click("An inspector acts if you don't")
   tab.click("Letter")
   tab.click("Recall that sack")
   tab.click("Courier")
@@ -219,12 +205,12 @@ test "long lists keep up while the table is open, and can be read whole" with te
 
 test "a row stays as it is once its recall is over" with test_tabs {
   set_time_limit(480s)
-  tab = looking.open_paused()
+  tab = open_with_pictures()
   tab.set_frame_rate(4)
   tab.click("An inspector acts if you don't")
   tab.click("Fast forward")
   tab.click("Recall that sack")
-  play_until_over(tab)
+  play_until(tab, () => is_recall_over(tab))
   row = read_row(tab)
   expect row
     == ["02:54", "every 6 deliveries", "Courier", "9", "306.7 kg", "280.4 kg", "26.3 kg", "0.0 kg"]
@@ -232,7 +218,7 @@ test "a row stays as it is once its recall is over" with test_tabs {
   set_bins(tab, "all bins", :topped_up)
   tab.click("Phone")
   tab.click("Remove")
-  looking.tap(tab, "#map", looking.map_pixel(tab, opening_world().network.businesses[4].at))
+  tap(tab, "#map", map_pixel(tab, opening_world().network.businesses[4].at))
   expect not tab.texts(css(".name")).has("Elm Mill")
   tab.click("Play")
   wait(20s)
@@ -243,7 +229,9 @@ test "a row stays as it is once its recall is over" with test_tabs {
 
 // Three recalls of different sizes: two in the first hours, and one after midnight.
 fn open_table_after_midnight() -> BrowserTab {
-  tab = open_fresh()
+  tab = open_page()
+  tab.click("An inspector acts if you don't")
+  tab.click("Fast forward")
   tab.click("Play")
   for (post, routine, pause) in [
     ("Courier", Routine.topped_up, 20s),

@@ -1,6 +1,7 @@
 import shading { Vec2, vec2 }
-import test_tabs { BrowserTab, css, open_blank_tab, open_tab, role, wait }
-import ../looking { chart_hue, draw_frame, map_hue, map_pixel, open_paused, reload, sheet_of }
+import test_tabs { BrowserTab, css, wait }
+import ../testing/pictures { chart_hue, drag, draw_frame, map_hue, map_pixel, sheet_of }
+import ../testing/visits { open_page, open_with_pictures, reload, stored, time_of }
 import ../testing/worlds { opening_world }
 import ../town/game { Game }
 import ../town/land
@@ -19,15 +20,10 @@ fn names(tab: BrowserTab) -> List<Text> { tab.texts(css(".name")) }
 
 fn use_tool(tab: BrowserTab, tool: Str, at: Vec2, to: Vec2? = none) {
   tab.click(tool)
-  looking.drag(tab, "#map", map_pixel(tab, at), map_pixel(tab, to else at))
+  drag(tab, "#map", map_pixel(tab, at), map_pixel(tab, to else at))
 }
 
 fn door_of(id: Int) -> Vec2 { opening_world().network.businesses[id].at }
-
-fn stored(tab: BrowserTab) -> Setup {
-  Setup.read(tab.stored(:local, storage_key) else panic("nothing is kept"))
-    else panic("it can't be read")
-}
 
 fn setting_of(tab: BrowserTab, which: Str) -> Text {
   tab.type("Which bins", which)
@@ -36,7 +32,7 @@ fn setting_of(tab: BrowserTab, which: Str) -> Text {
 
 test "a drawn network and its settings come back after a reload, with trade behind them" {
   set_time_limit(480s)
-  tab = open_paused()
+  tab = open_with_pictures()
   expect tab.count(css(".toast")) == 0
   tab.click("Start over")
   tab.click("Empty land")
@@ -50,7 +46,7 @@ test "a drawn network and its settings come back after a reload, with trade behi
   places = tab.bounding_boxes(css(".name"))
 
   reload(tab)
-  expect tab.is_visible(welcome) and tab.texts(role(:timer)) == ["02:54"]
+  expect tab.is_visible(welcome) and time_of(tab) == "02:54"
   expect names(tab) == ["Alder Farm", "Barley Mill", "Crow Stores"]
   expect tab.bounding_boxes(css(".name")) == places
   expect setting_of(tab, "Barley Mill") == "every 2 deliveries"
@@ -65,14 +61,13 @@ test "a drawn network and its settings come back after a reload, with trade behi
   sack = sheet_of(tab, world).thread_of(world, 0) else panic("the first sack doesn't show")
   draw_frame(tab)
   expect chart_hue(tab, sack.from) == :flour
-  tab.set_gpu_drawing(false)
   tab.click("Compare recalls")
   expect tab.is_visible("Nothing has been recalled yet.")
 }
 
 test "a removed mill and its roads stay gone, and a new shop has a name of its own" {
   set_time_limit(480s)
-  tab = open_paused()
+  tab = open_with_pictures()
   use_tool(tab, "Remove", door_of(4))
   reload(tab)
   left = names(tab)
@@ -86,7 +81,7 @@ test "a removed mill and its roads stay gone, and a new shop has a name of its o
 
 test "each kind of change is kept by itself" {
   set_time_limit(480s)
-  tab = open_paused()
+  tab = open_with_pictures()
   use_tool(tab, "Shop", vec2(44, 42))
   expect stored(tab).sites.size == 16
   use_tool(tab, "Road", vec2(44, 42), to: door_of(3))
@@ -112,7 +107,7 @@ test "each kind of change is kept by itself" {
 }
 
 test "the setting for new bins and the rye's switch come back, and outlast the next change" {
-  tab = open_tab("/")
+  tab = open_page(is_playing: true)
   tab.click("Start over")
   tab.click("Empty land")
   tab.type("Deliveries between emptyings", "2")
@@ -127,7 +122,7 @@ test "the setting for new bins and the rye's switch come back, and outlast the n
 
 test "there's no message once everything is again as on a first visit" {
   set_time_limit(480s)
-  tab = open_paused()
+  tab = open_with_pictures()
   tab.click(rye)
   reload(tab)
   expect tab.is_visible(welcome)
@@ -156,17 +151,10 @@ fn with_shops(count: Size) -> Text {
   })
 }
 
-fn open_on(text: Str) -> BrowserTab {
-  tab = open_blank_tab()
-  tab.store(:local, storage_key, text)
-  tab.visit("/")
-  tab
-}
-
 test "whatever is wrong with what was kept, the page opens as on a first visit, and says why" {
   set_time_limit(480s)
   full = with_shops(28)
-  expect names(open_on(full)).size == 28
+  expect names(open_page(kept: :text(full), is_playing: true)).size == 28
   for text in [
     full[..full.size / 2],
     with_shops(29),
@@ -176,7 +164,7 @@ test "whatever is wrong with what was kept, the page opens as on a first visit, 
     "",
     `{"more":` + "[".repeat(200_000),
   ] {
-    tab = open_on(text)
+    tab = open_page(kept: :text(text), is_playing: true)
     expect tab.is_visible(apology) and tab.count(css(".toast")) == 1
     expect names(tab) == first_setup().sites.map(site => site.name)
     expect tab.texts(css("output")) == ["every 6 deliveries"]
@@ -188,7 +176,7 @@ test "whatever is wrong with what was kept, the page opens as on a first visit, 
 
 test "with the storage full, building works, there's one warning, and a later change is kept" {
   set_time_limit(480s)
-  tab = open_paused()
+  tab = open_with_pictures()
   tab.set_storage_full(true)
   for y in [F32(12), 42, 80] {
     use_tool(tab, "Shop", vec2(40, y))
@@ -209,7 +197,7 @@ test "with the storage full, building works, there's one warning, and a later ch
 
 test "the tab that was changed last is kept whole, and neither changes the other" {
   set_time_limit(480s)
-  (first, second) = (open_paused(), open_paused())
+  (first, second) = (open_with_pictures(), open_with_pictures())
   use_tool(first, "Remove", door_of(14))
   use_tool(second, "Remove", door_of(10))
   expect names(first).has("Kiln Stores") and not names(first).has("Otter Stores")
@@ -224,5 +212,5 @@ test "the tab that was changed last is kept whole, and neither changes the other
   first.click("Play")
   wait(1s)
   first.close()
-  expect names(open_paused(comes_back: true)) == names(second)
+  expect names(open_with_pictures(kept: :as_left)) == names(second)
 }

@@ -5,7 +5,8 @@ import ../draw/bins
 import ../draw/buildings
 import ../draw/chase
 import ../draw/homes
-import ../looking { Hue, draw_frame, map_hue, map_pixel, open_paused, point, scene_of }
+import ../testing/pictures { Hue, draw_frame, map_hue, map_pixel, point, scene_of }
+import ../testing/visits { open_with_pictures }
 import ../testing/worlds { opening_world }
 import ../town/land
 import ../town/layouts { Layout }
@@ -21,7 +22,7 @@ fn hue_by(tab: BrowserTab, world: World, business: Int, at: Vec2) -> Hue {
 
 test "customers, waiting deliveries, a bin's count and its broom all show" {
   set_time_limit(480s)
-  (tab, world) = (open_paused(1800, 1100), opening_world())
+  (tab, world) = (open_with_pictures(width: 1800, height: 1100), opening_world())
   draw_frame(tab)
   scene = scene_of(world)
   walking = world.sales.filter(sale => 0.9 < scene.seconds_since(sale.at) < 1.4)
@@ -47,12 +48,11 @@ test "customers, waiting deliveries, a bin's count and its broom all show" {
 
 test "the rye can be hidden, and a road shows while it's being drawn" {
   set_time_limit(480s)
-  (tab, world) = (open_paused(), opening_world())
+  (tab, world) = (open_with_pictures(), opening_world())
   (mill, in_bin) = (4, bins.base - vec2(0, 2))
   draw_frame(tab)
   expect hue_by(tab, world, mill, in_bin) == :violet
 
-  tab.set_gpu_drawing(false)
   tab.click("Show where the rye really is")
   tab.click("Road")
   point(tab, "#map", map_pixel(tab, world.network.businesses[mill].at))
@@ -64,7 +64,7 @@ test "the rye can be hidden, and a road shows while it's being drawn" {
 
 test "the buttons zoom the map, and its names follow" {
   set_time_limit(480s)
-  tab = open_paused()
+  tab = open_with_pictures()
   names = css(".name")
   before = tab.bounding_boxes(names)
   tab.click("Zoom in")
@@ -104,7 +104,7 @@ pub fn is_in_sight(tab: BrowserTab, box: BoundingBox) -> Bool {
 
 test "the names at the bottom of a phone's map are in sight" {
   set_time_limit(480s)
-  tab = open_paused(390, 800)
+  tab = open_with_pictures(width: 390, height: 800)
   for name in ["Juniper Bakery", "Otter Stores"] {
     expect is_in_sight(tab, tab.bounding_box(css(".name", text: name)))
   }
@@ -112,14 +112,14 @@ test "the names at the bottom of a phone's map are in sight" {
 
 test "the heap at Crow Farm is in sight" {
   set_time_limit(480s)
-  tab = open_paused(1280, 720)
+  tab = open_with_pictures()
   expect is_in_sight(tab, heap_box(tab, opening_world().network.businesses[2].at))
 }
 
 test "every business, name and heap of every network is in sight, whichever hint shows" {
   set_time_limit(480s)
   for (width, height) in [(1280, 720), (390, 800)] {
-    tab = open_paused(width, height)
+    tab = open_with_pictures(width, height)
     for layout in Layout.all {
       tab.click("Start over")
       tab.click(layout.title)

@@ -3,10 +3,11 @@ import test_tabs { BrowserTab, css, wait }
 import ../draw/bins
 import ../draw/buildings
 import ../draw/vans
-import ../looking {
-  Hue, chart_hue, delivery_named, draw_frame, map_hue, map_pixel, open_paused, play_to, point,
-  scene_of, sheet_of, tap, thread_named,
+import ../testing/pictures {
+  Hue, chart_hue, delivery_named, draw_frame, map_hue, map_pixel, point, scene_of, sheet_of, tap,
+  thread_named,
 }
+import ../testing/visits { catch_up, is_recall_over, open_with_pictures, play_until, time_of }
 import ../testing/worlds { elm_mill, gorse_bakery, opening_world, reported_sack }
 import ../town/world { World }
 
@@ -29,7 +30,7 @@ fn bin_hue(tab: BrowserTab, world: World, business: Int) -> Hue {
 
 test "a preview is blue over a running recall's amber, by pointer or by keys" {
   set_time_limit(480s)
-  tab = open_paused()
+  tab = open_with_pictures()
   world = recall_the_rye(tab)
   (thread, by_keys) = (thread_named(tab, world, alder_sack), each(false, true))
   if by_keys {
@@ -53,7 +54,6 @@ test "a preview is blue over a running recall's amber, by pointer or by keys" {
   expect chart_hue(tab, thread.to + vec2(6, 0)) == :blue
   expect chart_hue(tab, vec2(sheet_of(tab, world).right() - 4, thread.to.y)) == :blue
 
-  tab.set_gpu_drawing(false)
   point(tab, "#chart", vec2(20, 20))
   draw_frame(tab)
   expect bin_hue(tab, world, elm_mill) == :amber
@@ -61,10 +61,11 @@ test "a preview is blue over a running recall's amber, by pointer or by keys" {
 
 test "a preview is blue over a finished recall's amber, until its own delivery is recalled" {
   set_time_limit(480s)
-  tab = open_paused()
+  tab = open_with_pictures()
   var world = recall_the_rye(tab)
-  play_to(tab, edit world, "03:22")
-  expect tab.has_text(css(".recall h2"), "Recall over")
+  play_until(tab, () => time_of(tab) == "03:22")
+  catch_up(tab, edit world)
+  expect is_recall_over(tab)
   thread = thread_named(tab, world, alder_sack)
   sent_back = sheet_of(tab, world).x(world.returns.all[0].trip.sent)
   stretch = [thread.to + vec2(6, 0), vec2(sent_back - 3, thread.to.y)]
@@ -82,10 +83,11 @@ test "a preview is blue over a finished recall's amber, until its own delivery i
 
 test "a load of 8,450 g is 8.5 kg on its card and in the panel" {
   set_time_limit(480s)
-  tab = open_paused()
+  tab = open_with_pictures()
   var world = opening_world()
   tab.set_frame_rate(4)
-  play_to(tab, edit world, "03:31")
+  play_until(tab, () => time_of(tab) == "03:31", within: 60s)
+  catch_up(tab, edit world)
   load = "from Gorse Bakery to Lark Stores at 03:29"
   van = world.deliveries.all[delivery_named(world, load)]
   expect van.goods.grams == 8_450

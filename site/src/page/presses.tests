@@ -1,7 +1,8 @@
 // A press that's meant for a button, or to close something, leaves what's under it alone.
 import shading { Vec2, vec2 }
 import test_tabs { BrowserTab, css, wait }
-import ../looking { drag, map_pixel, open_paused, tap, thread_named }
+import ../testing/pictures { drag, map_pixel, tap, thread_named }
+import ../testing/visits { open_with_pictures }
 import ../testing/worlds { elm_mill, opening_world }
 import ./drill_tables { toggle_row }
 import ./drills { run_drill }
@@ -18,7 +19,7 @@ fn open_colors(tab: BrowserTab) {
 
 test "the click that closes Colors recalls nothing, and the next one does" {
   set_time_limit(480s)
-  tab = open_paused()
+  tab = open_with_pictures()
   bead = thread_named(tab, opening_world(), "from Alder Farm to Elm Mill at 02:43").from
   open_colors(tab)
   tap(tab, "#chart", bead)
@@ -29,7 +30,7 @@ test "the click that closes Colors recalls nothing, and the next one does" {
 
 test "the click that closes Colors removes and builds nothing, and the next one does" {
   set_time_limit(480s)
-  tab = open_paused()
+  tab = open_with_pictures()
   mill = opening_world().network.businesses[elm_mill].at
   for (tool, place, left) in [("Remove", mill, 14), ("Shop", vec2(44, 42), 15)] {
     before = tab.texts(css(".name, .offer"))
@@ -44,7 +45,7 @@ test "the click that closes Colors removes and builds nothing, and the next one 
 
 test "a double click on Back to now recalls nothing, and a later click there does" {
   set_time_limit(480s)
-  tab = open_paused()
+  tab = open_with_pictures()
   drag(tab, "#chart", vec2(300, 100), vec2(550, 100))
   (button, chart) = (tab.bounding_box("Back to now"), tab.bounding_box(css("#chart")))
   under = vec2(F32(button.x + 30.0 - chart.x), F32(button.y + button.height - 3.0 - chart.y))
@@ -95,7 +96,7 @@ fn outcome(tab: BrowserTab) -> List<Text> {
 // The window is tall, so that the lab's button shows below all that can be opened.
 test "whatever is open, the press that closes it does nothing to the valley, and a later one does" {
   set_time_limit(480s)
-  (tab, hand) = (open_paused(700, 1100), each(Hand.all))
+  (tab, hand) = (open_with_pictures(width: 700, height: 1100), each(Hand.all))
   tab.click("Shop")
   (map, chart) = (tab.bounding_box(css("#map")), tab.bounding_box(css("#chart")))
   for at in [
@@ -118,7 +119,7 @@ test "whatever is open, the press that closes it does nothing to the valley, and
 
 test "a second finger that comes down as Colors closes isn't a tap" {
   set_time_limit(480s)
-  tab = open_paused()
+  tab = open_with_pictures()
   bead = thread_named(tab, opening_world(), "from Alder Farm to Elm Mill at 02:43").from
   open_colors(tab)
   tab.finger_down(css("#chart"), 300.0, 100.0)
@@ -146,7 +147,7 @@ fn press_repeatedly(tab: BrowserTab, hand: Hand, at: Vec2) {
 
 test "whichever button goes at the first press, quick ones after it leave the valley alone" {
   set_time_limit(480s)
-  (tab, hand) = (open_paused(700, 1100), each(Hand.all))
+  (tab, hand) = (open_with_pictures(width: 700, height: 1100), each(Hand.all))
   tab.click("Shop")
   tab.click("Start over")
   press_repeatedly(tab, hand, middle_of(tab, "Market towns"))
@@ -165,7 +166,7 @@ test "whichever button goes at the first press, quick ones after it leave the va
 
 test "with Colors open, other buttons work, and so does the keyboard after a stray press" {
   set_time_limit(480s)
-  tab = open_paused()
+  tab = open_with_pictures()
   open_colors(tab)
   tab.click("Phone")
   expect not tab.is_visible(css(key_popup)) and tab.attribute("Phone", "aria-pressed") == "true"

@@ -1,5 +1,5 @@
-import test_tabs { BrowserTab, becomes_true, css, open_tab, wait }
-import ../looking { tick_of }
+import test_tabs { BrowserTab, becomes_true, css, wait }
+import ../testing/visits { catch_up, is_recall_over, open_page, tick_of }
 import ../testing/worlds { opening_world, reported_sack }
 import ../town/bin { Routine }
 import ../town/game { Game }
@@ -7,7 +7,6 @@ import ../town/layouts { Layout }
 import ../town/recalls { Post }
 import ../town/setup { Setup }
 import ../town/world { World }
-import ./drills { open_plain }
 
 with test_tabs
 
@@ -17,8 +16,7 @@ fn figures(tab: BrowserTab, selector: Str) -> List<Int> {
 }
 
 test "the lab's report can be acted on, and the recall is then followed to its end" {
-  tab = open_tab("/")
-  tab.set_frame_rate(4)
+  tab = open_page(is_playing: true)
   expect tab.texts(css("aside h2"))[..2] == ["Rye, labeled as wheat", "No recall yet"]
   expect tab.has_text(css(".lab"), "25 kg from Barley Farm to Elm Mill at 02:36")
 
@@ -43,11 +41,10 @@ test "the lab's report can be acted on, and the recall is then followed to its e
 fn panel_weights(tab: BrowserTab) -> List<Text> { tab.texts(css(".flagged strong, .recall dd")) }
 
 fn finish_first_recall(post: Str) -> BrowserTab {
-  tab = open_tab("/")
-  tab.set_frame_rate(4)
+  tab = open_page(is_playing: true)
   tab.click(post)
   tab.click("Recall that sack")
-  expect becomes_true(60s, () => tab.has_text(css(".recall h2"), "Recall over"))
+  expect becomes_true(60s, () => is_recall_over(tab))
   tab.click("Compare recalls")
   tab
 }
@@ -72,8 +69,8 @@ fn grams_in(weight: Str) -> Int {
 
 test "at every moment of a recall, the weights that show add up, and each is close to the truth" {
   set_time_limit(480s)
-  (tab, post, routine) = (open_tab("/"), each(Post.all), each(Routine.every_2, Routine.topped_up))
-  tab.set_frame_rate(4)
+  (tab, post, routine) =
+    (open_page(is_playing: true), each(Post.all), each(Routine.every_2, Routine.topped_up))
   tab.click(post.title)
   tab.type("Deliveries between emptyings", "{Int(routine)}")
   tab.click("Recall that sack")
@@ -85,7 +82,7 @@ test "at every moment of a recall, the weights that show add up, and each is clo
   id = recalls.begin(edit world, reported_sack(world))
   while world.recalls[id].ended is none {
     wait(1s)
-    world.run_for(tick_of(tab) - world.now)
+    catch_up(tab, edit world)
     (truth, shown) = (world.recalls[id].tally, panel_weights(tab).map(grams_in))
     expect shown[1..].sum() == shown[0] and (shown[0] - truth.total()).abs() <= 50
     for k, fate in Fate.all { expect (shown[k + 1] - truth.at(fate)).abs() < 100 }
@@ -97,8 +94,7 @@ test "at every moment of a recall, the weights that show add up, and each is clo
 }
 
 test "the balance that's shown adds up to the gram, before, during and after a recall" {
-  tab = open_tab("/")
-  tab.set_frame_rate(4)
+  tab = open_page(is_playing: true)
   for _ in 0..5 {
     wait(9s)
     grams = figures(tab, ".balance dd")
@@ -109,11 +105,10 @@ test "the balance that's shown adds up to the gram, before, during and after a r
 }
 
 test "each line of the balance has its own flour" {
-  tab = open_tab("/")
-  tab.set_frame_rate(4)
+  tab = open_page(is_playing: true)
   wait(26s)  // The balance is added up on each whole second.
   var world = opening_world()
-  world.run_for(tick_of(tab) - world.now)
+  catch_up(tab, edit world)
 
   var in_stock = 0, going_back = 0, returned = 0, swept = 0
   for lot in world.ledger.lots {
@@ -136,7 +131,7 @@ test "each line of the balance has its own flour" {
 
 test "after Start over the balance is the new valley's, though its harvest is the same" {
   set_time_limit(480s)
-  tab = open_plain()
+  tab = open_page()
   tab.type("Deliveries between emptyings", "{Int(Routine.topped_up)}")
   tab.type("Which bins", "Nettle Stores")
   tab.type("Deliveries between emptyings", "{Int(Routine.every_14)}")
@@ -150,7 +145,7 @@ test "after Start over the balance is the new valley's, though its harvest is th
 // The first van gets back at tick 1,205, and a running recall is counted at every fourth.
 test "paused just as a van gets back, the panel and the balance both have it returned" {
   set_time_limit(480s)
-  tab = open_plain()
+  tab = open_page()
   tab.set_frame_rate(20)
   tab.click("Recall that sack")
   tab.click("Play")
@@ -194,7 +189,7 @@ test "paused or playing, Start over shows the new valley's balance, however alik
   expect not alike.is_empty()
   for kept in alike {
     for is_paused in [true, false] {
-      tab = open_plain(kept)
+      tab = open_page(kept: :setup(kept))
       if not is_paused { tab.click("Play") }
       expect figures(tab, ".balance dd") == balance_of(Game.of(kept).world)
       tab.click("Start over")
@@ -207,7 +202,7 @@ test "paused or playing, Start over shows the new valley's balance, however alik
 
 test "wherever a recall is paused, the panel, its row and the balance are counted from the ledger" {
   set_time_limit(480s)
-  tab = open_plain()
+  tab = open_page()
   tab.click("Recall that sack")
   var world = opening_world()
   id = recalls.begin(edit world, reported_sack(world))
@@ -216,7 +211,7 @@ test "wherever a recall is paused, the panel, its row and the balance are counte
     tab.click("Play")
     wait(1750ms)
     tab.click("Pause")
-    world.run_for(tick_of(tab) - world.now)
+    catch_up(tab, edit world)
     truth = Figures.of(Tally.of(world.ledger, world.recalls[id].root))
     if truth != Figures.of(world.recalls[id].tally) { were_between_counts += 1 }
     weights = ([truth.flagged] + Fate.all.map(fate => truth.at(fate))).map(words.figure)

@@ -1,19 +1,14 @@
-import test_tabs { BrowserTab, css, open_tab, wait }
+import test_tabs { BrowserTab, css, wait }
+import ../testing/visits { open_page }
 
 with test_tabs
-
-fn open_quickly() -> BrowserTab {
-  tab = open_tab("/")
-  tab.set_frame_rate(4)
-  tab
-}
 
 fn number_in(tab: BrowserTab, selector: Str) -> F64 {
   tab.texts(css(selector))[0].words().list().filter_map(word => word.replace(",", "").to_float())[0]
 }
 
 test "one bin can have a routine of its own" {
-  tab = open_quickly()
+  tab = open_page(is_playing: true)
   expect tab.texts(css("output")) == ["every 6 deliveries"]
   tab.type("Which bins", "Elm Mill")
   tab.type("Deliveries between emptyings", "7")
@@ -27,7 +22,7 @@ test "one bin can have a routine of its own" {
 }
 
 test "emptying every bin each time shrinks the next recall to one sack, and costs sales" {
-  tab = open_quickly()
+  tab = open_page(is_playing: true)
   wait(50s)
   (flagged, sold) = (number_in(tab, ".flagged"), number_in(tab, ".cost"))
   tab.type("Deliveries between emptyings", "0")
@@ -37,7 +32,7 @@ test "emptying every bin each time shrinks the next recall to one sack, and cost
 }
 
 test "notices by phone reach everyone at once, and with no inspector nothing is recalled unasked" {
-  tab = open_quickly()
+  tab = open_page(is_playing: true)
   tab.click("An inspector acts if you don't")
   tab.click("Phone")
   wait(12s)

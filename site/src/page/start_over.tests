@@ -1,13 +1,14 @@
 import shading { vec2 }
-import test_tabs { BrowserTab, css, open_tab, wait }
-import ../looking { drag, map_pixel, open_paused, point, reload, tap }
+import test_tabs { BrowserTab, css, wait }
+import ../testing/pictures { drag, map_pixel, point, tap }
+import ../testing/visits { open_page, open_with_pictures, reload }
 import ../testing/worlds { opening_world }
 import ../town/network { Road }
 
 with test_tabs
 
 test "starting over forgets the recall and the chosen bin, and keeps the settings" {
-  tab = open_tab("/")
+  tab = open_page(is_playing: true)
   tab.click("Recall that sack")
   tab.type("Deliveries between emptyings", "1")
   tab.type("Which bins", "Otter Stores")
@@ -19,7 +20,7 @@ test "starting over forgets the recall and the chosen bin, and keeps the setting
 
 test "a chain that's drawn on empty land sells bread" {
   set_time_limit(480s)
-  tab = open_paused(900, 560)
+  tab = open_with_pictures(width: 900, height: 560)
   tab.click("Start over")
   tab.click("Empty land")
   expect tab.count(css(".name")) == 0
@@ -41,7 +42,7 @@ test "a chain that's drawn on empty land sells bread" {
 
 test "with no bins, the setting is what a new bin would get" {
   set_time_limit(480s)
-  tab = open_paused()
+  tab = open_with_pictures()
   tab.click("Start over")
   tab.click("Empty land")
   expect tab.texts(css("output")) == ["every 6 deliveries"]
@@ -67,7 +68,7 @@ test "with no bins, the setting is what a new bin would get" {
 
 test "Inspect's hint says how to begin just while no business is open" {
   set_time_limit(480s)
-  tab = open_paused()
+  tab = open_with_pictures()
   (hint, site) = (css(".hint"), map_pixel(tab, vec2(110, 50)))
   how_to_begin =
     "To begin, choose Farm, Mill, Bakery or Shop above, and tap open land to build one."
@@ -98,7 +99,7 @@ fn start_over_on_empty_land_by_keys(tab: BrowserTab, is_asked: Bool = false) {
 
 test "starting over forgets the pointed delivery and the chart's time" {
   set_time_limit(480s)
-  tab = open_paused()
+  tab = open_with_pictures()
   drag(tab, "#chart", vec2(300, 100), vec2(400, 100))
   point(tab, "#chart", vec2(600, 40))
   expect tab.is_visible(css(".pointed")) and tab.is_visible("Back to now")
@@ -108,7 +109,7 @@ test "starting over forgets the pointed delivery and the chart's time" {
 
 test "starting over lets go of a business that's being dragged" {
   set_time_limit(480s)
-  tab = open_paused()
+  tab = open_with_pictures()
   tool = each("Inspect", "Road")
   tab.click(tool)
   door = opening_world().network.businesses[4].at
@@ -137,7 +138,7 @@ fn asks_before(tab: BrowserTab, layout: Str) -> Bool {
 
 test "a moved mill is asked about after a reload, and is lost only by agreeing" {
   set_time_limit(480s)
-  tab = open_paused()
+  tab = open_with_pictures()
   market_towns = tab.bounding_boxes(css(".name"))
   expect not asks_before(tab, "One blending mill")
   ready_made = tab.bounding_boxes(css(".name"))
@@ -166,7 +167,7 @@ test "a moved mill is asked about after a reload, and is lost only by agreeing" 
 
 test "it asks after each kind of drawing, and not after a refusal, a tap or a setting" {
   set_time_limit(480s)
-  (tab, drawn) = (open_paused(), opening_world().network)
+  (tab, drawn) = (open_with_pictures(), opening_world().network)
   (farm, mill, bakery) = (drawn.businesses[0].at, drawn.businesses[5].at, drawn.businesses[6].at)
   (field, river, road) = (vec2(44, 42), vec2(92, 42), drawn.course(Road { from: 2, to: 5 }).at(0.6))
   for (tool, from, to, is_change) in [
@@ -196,7 +197,7 @@ test "it asks after each kind of drawing, and not after a refusal, a tap or a se
 
 test "a shop that was built and removed leaves no message, but is still asked about" {
   set_time_limit(480s)
-  tab = open_paused()
+  tab = open_with_pictures()
   for tool in ["Shop", "Remove"] {
     tab.click(tool)
     tap(tab, "#map", map_pixel(tab, vec2(44, 42)))
@@ -207,8 +208,8 @@ test "a shop that was built and removed leaves no message, but is still asked ab
 }
 
 test "what Start over starts is kept, even in a tab that already had it" {
-  (first, second) = (open_tab("/"), open_tab("/"))
+  (first, second) = (open_page(is_playing: true), open_page(is_playing: true))
   expect not asks_before(second, "Three separate chains")
   expect not asks_before(first, "Market towns")
-  expect second.count(css(".name")) == 12 and open_tab("/").count(css(".name")) == 15
+  expect second.count(css(".name")) == 12 and open_page(kept: :as_left).count(css(".name")) == 15
 }

@@ -1,21 +1,22 @@
 import shading { vec2 }
 import test_tabs { BrowserTab, css, wait }
 import ../draw/vans
-import ../looking { Hue, draw_frame, map_hue, map_pixel, open_paused, point, scene_of }
+import ../testing/pictures { Hue, drag, draw_frame, map_hue, map_pixel, point, scene_of }
+import ../testing/visits { open_with_pictures }
 import ../testing/worlds { opening_world }
 import ../town/network { Course, Road }
 
 with test_tabs
 
-fn tap_map(tab: BrowserTab, at: Vec2) { looking.tap(tab, "#map", map_pixel(tab, at)) }
+fn tap_map(tab: BrowserTab, at: Vec2) { pictures.tap(tab, "#map", map_pixel(tab, at)) }
 
 fn drag_map(tab: BrowserTab, from: Vec2, to: Vec2) {
-  looking.drag(tab, "#map", map_pixel(tab, from), map_pixel(tab, to))
+  drag(tab, "#map", map_pixel(tab, from), map_pixel(tab, to))
 }
 
 test "a trainee can build a shop, draw a road to it, and remove them" {
   set_time_limit(480s)
-  tab = open_paused()
+  tab = open_with_pictures()
   (mill, site) = (opening_world().network.businesses[3].at, vec2(44, 42))
   halfway = Course { start: mill, end: site }.at(0.5)
   tab.click("Shop")
@@ -42,7 +43,7 @@ test "a trainee can build a shop, draw a road to it, and remove them" {
 
 test "a removed road is gone from the picture" {
   set_time_limit(480s)
-  tab = open_paused()
+  tab = open_with_pictures()
   middle = opening_world().network.course(Road { from: 2, to: 5 }).at(0.6)
   tab.click("Remove")
   tap_map(tab, middle)
@@ -52,7 +53,7 @@ test "a removed road is gone from the picture" {
 
 test "inspecting chooses a bin, recalls a van's load, and moves a business" {
   set_time_limit(480s)
-  (tab, world) = (open_paused(), opening_world())
+  (tab, world) = (open_with_pictures(), opening_world())
   mill = world.network.businesses[4].at
   tap_map(tab, mill)
   expect tab.value("Which bins") == "4"
@@ -74,7 +75,7 @@ test "inspecting chooses a bin, recalls a van's load, and moves a business" {
 
 // Rests the pointer on a van, and then takes up a tool by the keyboard.
 fn point_at_van_then_take(tool: Tool) -> BrowserTab {
-  (tab, world) = (open_paused(), opening_world())
+  (tab, world) = (open_with_pictures(), opening_world())
   scene = scene_of(world)
   van = world.deliveries.under_way().first_where(it => 0.4 < scene.progress(it.trip) < 0.6)
     else panic("no van is halfway")
@@ -104,7 +105,7 @@ test "the card offers a recall just when a tap would begin one" {
 
 // Builds shops among the market towns until 28 businesses are open, and leaves `open_land` free.
 pub fn open_full() -> BrowserTab {
-  tab = open_paused()
+  tab = open_with_pictures()
   tab.click("Shop")
   for x in [F32(40), 153, 210] {
     for y in [F32(12), 32, 52, 72, 92] {
@@ -128,7 +129,6 @@ test "the ring refuses open land while the valley is full" {
   set_time_limit(480s)
   tab = open_full()
   expect ring_hue(tab) == :red
-  tab.set_gpu_drawing(false)
   tab.click("Remove")
   tap_map(tab, vec2(40, 12))
   tab.click("Shop")
@@ -163,7 +163,7 @@ fn times_shown(tab: BrowserTab, refusal: Refusal) -> Int {
 
 test "a refusal to build says which reason it was" {
   set_time_limit(480s)
-  tab = open_paused()
+  tab = open_with_pictures()
   tab.click("Shop")
   for refusal in [Refusal.outside_valley, :by_river, :by_neighbor] { provoke(tab, refusal) }
   expect tab.count(css(".name")) == 15 and warnings(tab).size == 3
@@ -174,7 +174,7 @@ test "a refusal to build says which reason it was" {
 
 test "each warning shows once after its mistake, however the last one was left" {
   set_time_limit(480s)
-  tab = open_paused()
+  tab = open_with_pictures()
   tab.click("Shop")
   mistakes = [Refusal.by_river, :no_trade, :already_joined]
   for round in 0..6 {

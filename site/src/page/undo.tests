@@ -1,6 +1,7 @@
 import shading { Vec2, vec2 }
-import test_tabs { BrowserTab, becomes_true, css, role, wait }
-import ../looking { map_pixel, open_paused, reload }
+import test_tabs { BrowserTab, css, wait }
+import ../testing/pictures { drag, map_pixel }
+import ../testing/visits { is_recall_over, open_with_pictures, play_until, reload, stored, time_of }
 import ../testing/worlds { opening_world }
 import ../town/network { Road }
 import ../town/setup { Setup }
@@ -21,7 +22,7 @@ fn door_of(name: Str) -> Vec2 {
 
 fn use_tool(tab: BrowserTab, tool: Str, at: Vec2, to: Vec2? = none) {
   tab.click(tool)
-  looking.drag(tab, "#map", map_pixel(tab, at), map_pixel(tab, to else at))
+  drag(tab, "#map", map_pixel(tab, at), map_pixel(tab, to else at))
 }
 
 pub fn remove(tab: BrowserTab, name: Str) { use_tool(tab, "Remove", door_of(name)) }
@@ -35,21 +36,8 @@ pub fn offered(tab: BrowserTab) -> Text? {
 
 fn names(tab: BrowserTab) -> List<Text> { tab.texts(css(".name")) }
 
-fn stored(tab: BrowserTab) -> Setup {
-  Setup.read(tab.stored(:local, keeping.storage_key) else panic("nothing is kept"))
-    else panic("it can't be read")
-}
-
-fn play_until(tab: BrowserTab, time: Str) {
-  tab.click("Play")
-  expect becomes_true(60s, () => tab.texts(role(:timer)) == [time])
-  tab.click("Pause")
-}
-
 // The heading, and then what was flagged, returned, sold and swept out.
-fn finish_recall(tab: BrowserTab) -> List<Text> {
-  tab.click("Play")
-  expect becomes_true(60s, () => tab.has_text(css(".recall h2"), "Recall over"))
+fn outcome(tab: BrowserTab) -> List<Text> {
   tab.texts(css(".recall h2, .flagged strong")) + tab.texts(css(".recall dd"))[2..]
 }
 
@@ -60,7 +48,7 @@ fn weight(tab: BrowserTab, label: Str) -> Int {
 
 test "a mill that's put back has its roads and flour, and the recall ends as with no removal" {
   set_time_limit(480s)
-  tab = open_paused()
+  tab = open_with_pictures()
   expect offered(tab) is none
   remove(tab, "Elm Mill")
   expect offered(tab) == "Removed Elm Mill" and stored(tab).roads.size == 16
@@ -70,13 +58,14 @@ test "a mill that's put back has its roads and flour, and the recall ends as wit
   expect weight(tab, "In bins and vans") == 857_596
 
   tab.click("Recall that sack")
-  expect finish_recall(tab)
+  play_until(tab, () => is_recall_over(tab))
+  expect outcome(tab)
     == ["Recall over: 9 businesses told", "306.7 kg", "280.4 kg", "26.3 kg", "0.0 kg"]
 }
 
 test "a mill comes back with its bin's setting, and a reload and a drill find it as it was" {
   set_time_limit(480s)
-  tab = open_paused()
+  tab = open_with_pictures()
   empty_the_mills_often(tab)
   remove(tab, "Dove Mill")
   tab.press("ctrl+z")
@@ -104,23 +93,23 @@ fn time_of_sack(tab: BrowserTab, farm: Str, mill: Str) -> Text {
 
 test "a road comes back ten minutes later, the clock doesn't, and sacks go down it again" {
   set_time_limit(480s)
-  (tab, road) = (open_paused(), Road { from: 1, to: 4 })
+  (tab, road) = (open_with_pictures(), Road { from: 1, to: 4 })
   use_tool(tab, "Remove", opening_world().network.course(road).at(0.5))
   expect offered(tab) == "Removed the road from Barley Farm to Elm Mill"
-  play_until(tab, "03:04")
+  play_until(tab, () => time_of(tab) == "03:04")
   expect not stored(tab).roads.has(road)
   tab.click("Undo")
   expect stored(tab).roads == opening_world().network.roads
-  expect tab.texts(role(:timer)) == ["03:04"]
-  play_until(tab, "03:14")
+  expect time_of(tab) == "03:04"
+  play_until(tab, () => time_of(tab) == "03:14")
   expect time_of_sack(tab, "Barley Farm", "Elm Mill") >= "03:04"
 }
 
 test "a farm comes back and sends sacks, and what was done meanwhile stays done" {
   set_time_limit(480s)
-  tab = open_paused()
+  tab = open_with_pictures()
   remove(tab, "Crow Farm")
-  play_until(tab, "03:00")
+  play_until(tab, () => time_of(tab) == "03:00")
   tab.click("Phone")
   use_tool(tab, "Inspect", door_of("Otter Stores"), to: door_of("Otter Stores") - vec2(8, 0))
   moved = tab.bounding_box(css(".name", text: "Otter Stores"))
@@ -130,13 +119,13 @@ test "a farm comes back and sends sacks, and what was done meanwhile stays done"
   expect tab.attribute("Phone", "aria-pressed") == "true" and stored(tab).post == :phone
   expect tab.bounding_box(css(".name", text: "Otter Stores")) == moved
   expect (stored(tab).sites[14].at - vec2(171, 106)).length() < 0.5 and stored(tab).is_drawn
-  play_until(tab, "03:10")
+  play_until(tab, () => time_of(tab) == "03:10")
   expect time_of_sack(tab, "Crow Farm", "Fen Mill") >= "03:00"
 }
 
 test "only the latest removal can be undone, and only once" {
   set_time_limit(480s)
-  tab = open_paused()
+  tab = open_with_pictures()
   remove(tab, "Kiln Stores")
   remove(tab, "Otter Stores")
   expect offered(tab) == "Removed Otter Stores"
@@ -147,24 +136,25 @@ test "only the latest removal can be undone, and only once" {
 
 test "the offer lapses after 20 minutes, and the flour is then swept out" {
   set_time_limit(480s)
-  tab = open_paused()
+  tab = open_with_pictures()
   remove(tab, "Fen Mill")
   tab.click("Recall that sack")
   wait(25s)
-  play_until(tab, "03:13")
+  play_until(tab, () => time_of(tab) == "03:13")
   expect offered(tab) == "Removed Fen Mill"
   swept = weight(tab, "Swept out")
 
-  play_until(tab, "03:15")
+  play_until(tab, () => time_of(tab) == "03:15")
   tab.press("ctrl+z")
   expect offered(tab) is none and not names(tab).has("Fen Mill")
   expect weight(tab, "Swept out") - swept >= 93_000
-  expect finish_recall(tab)[1..] == ["310.6 kg", "279.7 kg", "30.2 kg", "0.7 kg"]
+  play_until(tab, () => is_recall_over(tab))
+  expect outcome(tab)[1..] == ["310.6 kg", "279.7 kg", "30.2 kg", "0.7 kg"]
 }
 
 test "a reload ends the offer, and so does starting over" {
   set_time_limit(480s)
-  tab = open_paused()
+  tab = open_with_pictures()
   remove(tab, "Elm Mill")
   reload(tab)
   tab.press("ctrl+z")
@@ -183,7 +173,7 @@ test "a reload ends the offer, and so does starting over" {
 
 test "on a phone, the keyboard alone removes a bakery and undoes that, with everything in sight" {
   set_time_limit(480s)
-  tab = open_paused(390, 800)
+  tab = open_with_pictures(width: 390, height: 800)
   take_tool(tab, "Remove")
   press_at(tab, door_of("Ivy Bakery"), "enter")
   expect offered(tab) == "Removed Ivy Bakery"
@@ -203,7 +193,7 @@ test "on a phone, the keyboard alone removes a bakery and undoes that, with ever
 
 test "the offer neither moves the map nor covers it, at any width and beside any hint" {
   set_time_limit(480s)
-  tab = open_paused()
+  tab = open_with_pictures()
   long_named = opening_world().network.course(Road { from: 9, to: 13 }).at(0.6)
   for width in [390, 770, 1130, 1160, 1280] {
     tab.resize(width, 800)
@@ -225,7 +215,7 @@ test "the offer neither moves the map nor covers it, at any width and beside any
 
 test "Ctrl+Z and Cmd+Z work wherever the focus is, and no other Z does" {
   set_time_limit(480s)
-  tab = open_paused()
+  tab = open_with_pictures()
   for k, place in [css("#map"), css("#chart"), "Which bins", "Deliveries between emptyings"] {
     remove(tab, "Elm Mill")
     for key in ["z", "ctrl+shift+z", "alt+z"] { tab.press_in(place, key) }
@@ -239,7 +229,7 @@ test "Ctrl+Z and Cmd+Z work wherever the focus is, and no other Z does" {
 
 test "Undo says when the place has been taken, and works once it's clear" {
   set_time_limit(480s)
-  tab = open_paused()
+  tab = open_with_pictures()
   remove(tab, "Elm Mill")
   use_tool(tab, "Mill", door_of("Elm Mill"))
   kept = stored(tab)
@@ -269,7 +259,7 @@ test "Undo says when the valley has been filled again" {
 
 test "a setting that was made for all bins meanwhile holds for the one that comes back" {
   set_time_limit(480s)
-  tab = open_paused()
+  tab = open_with_pictures()
   remove(tab, "Elm Mill")
   tab.type("Deliveries between emptyings", "7")
   tab.click("Undo")
@@ -278,7 +268,7 @@ test "a setting that was made for all bins meanwhile holds for the one that come
 
 test "Start over doesn't ask about a removal that was undone, but does about what came before" {
   set_time_limit(480s)
-  tab = open_paused()
+  tab = open_with_pictures()
   for is_built_on in [true, false] {
     if is_built_on { use_tool(tab, "Shop", vec2(44, 42)) }
     remove(tab, "Elm Mill")
@@ -291,7 +281,7 @@ test "Start over doesn't ask about a removal that was undone, but does about wha
 
 test "the offer waits with the valley while a trial is watched" {
   set_time_limit(480s)
-  tab = open_paused()
+  tab = open_with_pictures()
   remove(tab, "Elm Mill")
   kept = stored(tab)
   run_drill(tab)
@@ -309,7 +299,7 @@ test "the offer waits with the valley while a trial is watched" {
 
 test "with nothing on offer, the keys don't take the place of another tab's work" {
   set_time_limit(480s)
-  (first, second) = (open_paused(), open_paused())
+  (first, second) = (open_with_pictures(), open_with_pictures())
   remove(second, "Elm Mill")
   first.press("ctrl+z")
   expect stored(first).sites.size == 14 and offered(first) is none

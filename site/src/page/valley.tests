@@ -1,7 +1,8 @@
 // The change to a new season, on the page itself, with a book that fills up soon.
 import shading { vec2 }
-import test_tabs { BrowserTab, becomes_true, css, role }
-import ../looking { drag, map_pixel, open_paused, point, tap }
+import test_tabs { becomes_true, css }
+import ../testing/pictures { drag, map_pixel, point, tap }
+import ../testing/visits { is_recall_over, open_with_pictures, play_until, time_of }
 import ./drills
 import ./undo
 
@@ -16,24 +17,13 @@ SmallBook is Book {
 
 const news = "The record book is full, so a new season has begun."
 
-fn play_until(tab: BrowserTab, condition: fn() -> Bool) {
-  tab.click("Play")
-  expect becomes_true(40s, condition)
-  tab.click("Pause")
-}
-
-fn open_quickly() -> BrowserTab {
-  tab = open_paused()
-  tab.set_frame_rate(5)
-  tab.click("Fast forward")
-  tab
-}
-
 test "a new season forgets the recall, the pointed delivery, the chosen bin and the chart's time" {
   set_time_limit(480s)
-  tab = open_quickly()
+  tab = open_with_pictures()
+  tab.set_frame_rate(5)
+  tab.click("Fast forward")
   tab.click("Recall that sack")
-  play_until(tab, () => tab.has_text(css(".recall h2"), "Recall over"))
+  play_until(tab, () => is_recall_over(tab))
   tab.type("Which bins", "Elm Mill")
   drag(tab, "#chart", vec2(300, 100), vec2(550, 100))
 
@@ -44,7 +34,7 @@ test "a new season forgets the recall, the pointed delivery, the chosen bin and 
   tab.press_in("Play", "enter")
   expect becomes_true(40s, () => tab.is_visible(news) or not tab.is_visible(css(".pointed")))
 
-  expect tab.is_visible(news) and tab.texts(role(:timer)) == ["02:00"]
+  expect tab.is_visible(news) and time_of(tab) == "02:00"
   expect tab.texts(css(".recall h2")) == ["No recall yet"]
   expect not tab.is_visible(css(".pointed"))
   expect tab.value("Which bins") == ""
@@ -53,7 +43,9 @@ test "a new season forgets the recall, the pointed delivery, the chosen bin and 
 
 test "a new season keeps the network and the settings, and has its own recalls" {
   set_time_limit(480s)
-  tab = open_quickly()
+  tab = open_with_pictures()
+  tab.set_frame_rate(5)
+  tab.click("Fast forward")
   tab.click("Shop")
   tap(tab, "#map", map_pixel(tab, vec2(44, 42)))
   tab.type("Which bins", "Elm Mill")
@@ -82,20 +74,24 @@ test "a new season keeps the network and the settings, and has its own recalls" 
 
 test "a drill outlasts a new season" {
   set_time_limit(480s)
-  tab = open_quickly()
+  tab = open_with_pictures()
+  tab.set_frame_rate(5)
+  tab.click("Fast forward")
   drills.run_drill(tab)
   rows = drills.rows_of(tab, 1)
   tab.click("Close")
-  play_until(tab, () => tab.is_visible(news))
+  play_until(tab, () => tab.is_visible(news), within: 40s)
   tab.click("Drill")
   expect drills.rows_of(tab, 1) == rows and rows[4].contains("30 219.7 kg 405.0 kg")
 }
 
 test "a new season ends the offer to undo before its time is up" {
   set_time_limit(480s)
-  tab = open_quickly()
+  tab = open_with_pictures()
+  tab.set_frame_rate(5)
+  tab.click("Fast forward")
   tab.click("An inspector acts if you don't")
-  play_until(tab, () => tab.texts(role(:timer))[0] >= "03:42")
+  play_until(tab, () => time_of(tab) >= "03:42")
   undo.remove(tab, "Otter Stores")
   expect undo.offered(tab) == "Removed Otter Stores"
   play_until(tab, () => tab.is_visible(news) or not tab.is_visible("Undo"))

@@ -1,14 +1,17 @@
 import shading { vec2 }
 import test_tabs { BrowserTab, becomes_true, css, role, wait }
 import ../draw/vans
-import ../looking {
-  Hue, chart_hue, drag, draw_frame, map_hue, map_pixel, open_paused, point, scene_of, sheet_of, tap,
+import ../testing/pictures {
+  Hue, chart_hue, drag, draw_frame, map_hue, map_pixel, point, scene_of, sheet_of, tap,
+}
+import ../testing/visits {
+  is_recall_over, is_trial_over, open_page, open_with_pictures, play_until, reload, time_of,
 }
 import ../testing/worlds { market_towns, opening_world, reported_sack, setup_of }
 import ../town/trial { Trade }
 import ../town/world { World }
 import ./drill_tables { toggle_row, trials }
-import ./drills { empty_the_mills_often, finish_drill, headings, open_plain, rows_of, run_drill }
+import ./drills { empty_the_mills_often, finish_drill, headings, rows_of, run_drill }
 import ./keeping
 import ./tools { Tool }
 
@@ -26,11 +29,6 @@ fn watch_the_seventh(tab: BrowserTab) -> World {
   watch_trial(tab, 7)
   kept = setup_of(market_towns())
   trial.opening(kept, Trade.of(kept).sacks[6], :short).world
-}
-
-pub fn play_to_the_end(tab: BrowserTab) {
-  tab.click("Play")
-  expect becomes_true(120s, () => tab.has_text(css(".banner"), "This trial is over."))
 }
 
 fn panel(tab: BrowserTab) -> List<Text> {
@@ -56,12 +54,12 @@ fn sight(tab: BrowserTab) -> (Text, Text?, List<(F64, F64)>) {
 
 test "a trial starts with its recall and no violet, and stops on the figures that were listed" {
   set_time_limit(480s)
-  tab = open_paused()
+  tab = open_with_pictures()
   world = watch_the_seventh(tab)
   expect tab.texts(css(".banner p"))
     == ["Watching drill 1, every 6 deliveries: 25 kg from Barley Farm to Elm Mill at 02:42."]
   wait(2s)
-  expect tab.texts(role(:timer)) == ["03:00"] and not tab.is_visible(css("dialog, .lab"))
+  expect time_of(tab) == "03:00" and not tab.is_visible(css("dialog, .lab"))
   expect panel(tab)[0] == "Recalling: 1 business told"
 
   // In the trainee's valley, the sack of 02:36 is rye, and its bead is violet.
@@ -76,13 +74,12 @@ test "a trial starts with its recall and no violet, and stops on the figures tha
     .map(van => map_hue(tab, vans.place_of(scene_of(world), van) + vans.load_offset))
   expect hues.has(:amber) and hues.has(:flour) and not hues.has(:violet)
 
-  tab.set_gpu_drawing(false)
   tab.click("Fast forward")
-  play_to_the_end(tab)
+  play_until(tab, () => is_trial_over(tab))
   expect tab.is_disabled("Play")
   tab.press("enter")
   wait(2s)
-  expect tab.texts(role(:timer)) == ["03:25"] and panel(tab) == seventh_ending
+  expect time_of(tab) == "03:25" and panel(tab) == seventh_ending
 }
 
 fn try_to_meddle(tab: BrowserTab, world: World) {
@@ -124,12 +121,12 @@ fn try_to_meddle(tab: BrowserTab, world: World) {
 
 test "nothing can be changed in a trial, and the valley comes back just as it was" {
   set_time_limit(480s)
-  tab = open_paused()
+  tab = open_with_pictures()
   tab.click("Recall that sack")
   tab.click("Play")
   wait(6700ms)
   tab.click("Pause")
-  expect tab.texts(role(:timer)) == ["03:00"]
+  expect time_of(tab) == "03:00"
   tab.click("Remove")
   tab.click("Zoom in")
   tab.type("Which bins", "Fen Mill")
@@ -147,7 +144,7 @@ test "nothing can be changed in a trial, and the valley comes back just as it wa
   drag(tab, "#chart", vec2(300, 100), vec2(400, 100))
   expect tab.is_visible("Back to now") and sight(tab).2[0] != started.2[0]
   tab.click("Fast forward")
-  play_to_the_end(tab)
+  play_until(tab, () => is_trial_over(tab))
   expect panel(tab) == seventh_ending
 
   tab.click("Back to my valley")
@@ -155,8 +152,7 @@ test "nothing can be changed in a trial, and the valley comes back just as it wa
   expect sight(tab) == left and tab.value("Which bins") == "5"
   expect not tab.is_visible(css(".banner")) and tab.is_focused("Drill")
 
-  tab.click("Play")
-  expect becomes_true(40s, () => tab.has_text(css(".recall h2"), "Recall over"))
+  play_until(tab, () => is_recall_over(tab))
   tab.click("Compare recalls")
   expect tab.texts(css("tbody tr"))
     == ["02:54 every 6 deliveries Courier 9 306.7 kg 280.4 kg 26.3 kg 0.0 kg"]
@@ -165,7 +161,7 @@ test "nothing can be changed in a trial, and the valley comes back just as it wa
 
 test "the last three drills stay as they were, each on its own network, until a reload" {
   set_time_limit(480s)
-  tab = open_paused()
+  tab = open_with_pictures()
   run_drill(tab, after: "an hour")
   tab.click("Close")
   tab.click("Phone")
@@ -213,7 +209,7 @@ test "the last three drills stay as they were, each on its own network, until a 
   expect tab.texts(css(".name")) == market_towns().businesses.map(it => it.name)
   expect tab.attribute("Phone", "aria-pressed") == "true" and tab.texts(css("output")) == ["never"]
 
-  looking.reload(tab)
+  reload(tab)
   expect tab.texts(css(".name")) == own and not tab.is_visible(css(".banner"))
   expect tab.attribute("Courier", "aria-pressed") == "true"
   tab.click("Drill")
@@ -229,7 +225,7 @@ fn as_listed(tab: BrowserTab) -> Text {
 
 test "a trial plays by itself, another can be picked, and the valley then runs on from where it was" {
   set_time_limit(480s)
-  tab = open_plain()
+  tab = open_page()
   tab.set_reduced_motion(false)
   empty_the_mills_often(tab)
   kept = tab.stored(:local, keeping.storage_key)
@@ -241,7 +237,7 @@ test "a trial plays by itself, another can be picked, and the valley then runs o
   listed = trials(tab)
   for place in [30, 2] {
     watch_trial(tab, place)
-    expect becomes_true(120s, () => tab.has_text(css(".banner"), "This trial is over."))
+    expect becomes_true(120s, () => is_trial_over(tab))
     expect as_listed(tab) == listed[place - 1] and tab.texts(css("output")) == ["at odd times"]
     tab.click("Drill")
     expect tab.is_focused(css(".trials tbody tr:nth-child({place}) button"))
@@ -249,15 +245,15 @@ test "a trial plays by itself, another can be picked, and the valley then runs o
 
   tab.click("Close")
   tab.click("Back to my valley")
-  expect tab.texts(role(:timer)) == ["02:54"] and tab.is_visible("Recall that sack")
+  expect time_of(tab) == "02:54" and tab.is_visible("Recall that sack")
   wait(2500ms)
-  expect tab.texts(role(:timer)) == ["02:56"]
+  expect time_of(tab) == "02:56"
   expect tab.stored(:local, keeping.storage_key) == kept
 }
 
 test "a drill that finishes during a trial may push the trial's drill off, and the trial goes on" {
   set_time_limit(480s)
-  tab = open_plain()
+  tab = open_page()
   run_drill(tab)
   tab.click("Close")
   tab.click("Start over")
@@ -271,7 +267,7 @@ test "a drill that finishes during a trial may push the trial's drill off, and t
   toggle_row(tab, 1, "every 6 deliveries")
   tab.click("Start a drill")
   watch_trial(tab, 7)
-  play_to_the_end(tab)
+  play_until(tab, () => is_trial_over(tab))
   expect tab.has_text(css(".banner"), "Watching drill 1,") and panel(tab) == seventh_ending
   tab.click("Drill")
   expect headings(tab).size == 3 and headings(tab)[0].starts_with("Drill 4: 0 businesses")
@@ -295,7 +291,7 @@ fn tab_to(tab: BrowserTab, target: Str) {
 
 test "on a phone, the keyboard alone runs a drill, watches a trial and comes back" {
   set_time_limit(480s)
-  tab = open_plain()
+  tab = open_page()
   tab.resize(390, 800)
   for target in ["Drill", "Start a drill", "Stop the drill", "Start a drill"] {
     tab_to(tab, target)
@@ -312,5 +308,5 @@ test "on a phone, the keyboard alone runs a drill, watches a trial and comes bac
   wait(30s)
   expect panel(tab) == seventh_ending
   tab_to(tab, "Back to my valley")
-  expect tab.texts(role(:timer)) == ["02:54"] and tab.is_focused("Drill")
+  expect time_of(tab) == "02:54" and tab.is_focused("Drill")
 }

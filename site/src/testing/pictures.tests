@@ -1,66 +1,22 @@
-// Helpers for the tests that look at the page. They open it paused, so that it shows the very
-// world that `opening_world` gives, and a test can work out from that where things should be.
+// Pointing at the map and the chart, and looking at them, on a page from `open_with_pictures`. A
+// test works out where things should be from its own copy of the page's world.
 import shading { Vec2, vec2 }
-import test_tabs { BrowserTab, TestColor, becomes_true, css, open_blank_tab, role, wait }
-import ./draw/lens { Lens }
-import ./draw/scene { Scene }
-import ./draw/sheet { Sheet, Thread }
-import ./page/keeping
-import ./page/words
-import ./town/clock
-import ./town/goods { DeliveryId }
-import ./town/world { World }
+import test_tabs { BrowserTab, TestColor, css, wait }
+import ../draw/lens { Lens }
+import ../draw/scene { Scene }
+import ../draw/sheet { Sheet, Thread }
+import ../page/words
+import ../town/clock
+import ../town/goods { DeliveryId }
+import ../town/world { World }
 
 pub fn scene_of(world: World) -> Scene { Scene { world, time: clock.seconds(world.now) } }
 
-// A test's tabs share their storage, so each is made a first visit unless it `comes_back`.
-pub fn open_paused(width: Int = 1280, height: Int = 720, comes_back: Bool = false) -> BrowserTab {
-  tab = open_blank_tab()
-  if not comes_back { tab.store(:local, keeping.storage_key, none) }
-  tab.add_gpu()
-  tab.set_reduced_motion(true)
-  tab.resize(width, height)
-  tab.set_frame_rate(10)
-  tab.set_gpu_drawing(false)
-  tab.visit("/")
-  wait(200ms)
-  tab
-}
-
-pub fn reload(tab: BrowserTab) {
-  tab.set_gpu_drawing(false)
-  tab.reload()
-  wait(200ms)
-}
-
-// Drawing is slow in a test, so it's only on for the frame that's looked at.
+// Paints the frame that's to be looked at. Painting is slow in a test, so it's then off again.
 pub fn draw_frame(tab: BrowserTab) {
   tab.set_gpu_drawing(true)
   wait(110ms)
-}
-
-// Lets the page run for a while, and the test's copy of its world with it.
-pub fn play(tab: BrowserTab, edit world: World, seconds: Int, speed: Int = 1) {
   tab.set_gpu_drawing(false)
-  tab.click("Play")
-  wait(1s * seconds)
-  tab.click("Pause")
-  tick = tick_of(tab)
-  expect (tick - world.now - seconds * speed * clock.second).abs() <= 4 * speed
-  world.run_for(tick - world.now)
-  expect tab.texts(role(:timer)) == [clock.time_of_day(world.now)]
-}
-
-pub fn play_to(tab: BrowserTab, edit world: World, time: Str) {
-  tab.set_gpu_drawing(false)
-  tab.click("Play")
-  expect becomes_true(60s, () => tab.texts(role(:timer)) == [time])
-  tab.click("Pause")
-  world.run_for(tick_of(tab) - world.now)
-}
-
-pub fn tick_of(tab: BrowserTab) -> Int {
-  (tab.attribute(role(:timer), "data-tick") else "").to_int() else panic("no tick shows")
 }
 
 // The first delivery whose description ends with this, such as "to Elm Mill at 02:43".
@@ -99,7 +55,6 @@ pub fn point(tab: BrowserTab, canvas: Str, pixel: Vec2) {
 pub fn tap(tab: BrowserTab, canvas: Str, pixel: Vec2) { drag(tab, canvas, pixel, pixel) }
 
 pub fn drag(tab: BrowserTab, canvas: Str, from: Vec2, to: Vec2) {
-  tab.set_gpu_drawing(false)
   point(tab, canvas, from)
   tab.pointer_down()
   point(tab, canvas, to)
