@@ -6,9 +6,13 @@ import ./draw/chase
 import ./draw/homes
 import ./draw/vans
 import ./page/tools { Tool }
-import ./testing/pictures { chart_hue, draw_frame, map_hue, scene_of, sheet_of }
+import ./testing/pictures { chart_hue, draw_frame, load_of, map_hue, scene_of, sheet_of }
+import ./testing/readings { names }
 import ./testing/visits { open_page, open_with_pictures, play_for, time_of }
-import ./testing/worlds { opening_world, reported_sack }
+import ./testing/worlds {
+  along_road, barley_farm, crow_farm, door_of, dove_mill, elm_mill, fen_mill, heron_bakery,
+  kiln_stores, moss_stores, opening_world, otter_stores, reported_sack,
+}
 import ./town/land
 import ./town/network { Road }
 
@@ -16,16 +20,16 @@ with test_tabs
 
 test "the map shows fields, the river, roads and named buildings" {
   set_time_limit(480s)
-  (tab, drawn) = (open_with_pictures(), opening_world().network)
+  tab = open_with_pictures()
   draw_frame(tab)
   expect map_hue(tab, vec2(40, 108)) == :green
   expect map_hue(tab, vec2(land.river_x(6), 6)) == :blue
-  expect map_hue(tab, drawn.course(Road { from: 2, to: 5 }).at(0.6)) == :gray
+  expect map_hue(tab, along_road(crow_farm, fen_mill)) == :gray
 
-  (mill, shop) = (drawn.businesses[4].at, drawn.businesses[12].at)
+  (mill, shop) = (door_of(elm_mill), door_of(moss_stores))
   expect map_hue(tab, mill + vec2(0.4, -1.8)) == :flour
   expect map_hue(tab, shop + vec2(0.7, -2.1)) == :flour
-  expect tab.texts(css(".name"))[3..6] == ["Dove Mill", "Elm Mill", "Fen Mill"]
+  expect names(tab)[3..6] == ["Dove Mill", "Elm Mill", "Fen Mill"]
 }
 
 test "the page draws again after losing its GPU" {
@@ -40,7 +44,7 @@ test "the page draws again after losing its GPU" {
 }
 
 test "a browser with no GPU is told what it needs" {
-  expect open_page().is_visible("This page needs a browser that has WebGPU.")
+  expect open_page(is_playing: true).is_visible("This page needs a browser that has WebGPU.")
 }
 
 test "vans and bins show white flour, and violet where there's plenty of rye" {
@@ -51,13 +55,13 @@ test "vans and bins show white flour, and violet where there's plenty of rye" {
   mid_road = world.deliveries.under_way().filter(it => 0.3 < scene.progress(it.trip) < 0.7)
   wheat = mid_road.first_where(it => it.goods.rye == 0.0) else panic("no van has wheat")
   blend = mid_road.max_by(it => it.goods.rye) else panic("no van is out")
-  expect map_hue(tab, vans.place_of(scene, wheat) + vans.load_offset) == :flour
-  expect map_hue(tab, vans.place_of(scene, blend) + vans.load_offset) == :violet
+  expect map_hue(tab, load_of(world, wheat)) == :flour
+  expect map_hue(tab, load_of(world, blend)) == :violet
 
-  mill = world.bins[3..6].find_where(
+  mill = world.bins[dove_mill..=fen_mill].find_where(
     it => it.contents() is some(heap) and heap.rye == 0.0 and heap.grams > 40_000
   )
-  floor = world.network.businesses[3 + (mill else panic("no mill has wheat"))].at
+  floor = world.network.businesses[dove_mill + (mill else panic("no mill has wheat"))].at
     + bins.base * buildings.scale
   expect map_hue(tab, floor - vec2(0, 2.4)) == :flour
   expect map_hue(tab, floor - vec2(-0.5, 7.2)) == :dark
@@ -69,7 +73,7 @@ test "notices fly down the stained roads, and amber vans bring the goods back" {
   var world = opening_world()
   play_for(tab, edit world, 13)
   draw_frame(tab)
-  (farm, mill, bakery, clean_mill) = (1, 4, 7, 5)
+  (farm, mill, bakery, clean_mill) = (barley_farm, elm_mill, heron_bakery, fen_mill)
   expect world.notices.under_way().size == 3
   for letter in world.notices.under_way() {
     expect map_hue(tab, chase.place_of(scene_of(world), letter) + vec2(0, 0.7)) == :red
@@ -81,7 +85,8 @@ test "notices fly down the stained roads, and amber vans bring the goods back" {
   expect map_hue(tab, places[bakery] + bins.base * buildings.scale - vec2(0, 3)) == :amber
   expect map_hue(tab, places[clean_mill] + bins.base * buildings.scale - vec2(0, 1)) == :flour
   expect map_hue(tab, world.network.course(Road { from: farm, to: mill }).at(0.5)) == :amber
-  expect map_hue(tab, world.network.course(Road { from: 2, to: clean_mill }).at(0.5)) == :gray
+  expect map_hue(tab, world.network.course(Road { from: crow_farm, to: clean_mill }).at(0.5))
+    == :gray
 
   play_for(tab, edit world, 7)
   draw_frame(tab)
@@ -94,8 +99,8 @@ test "notices fly down the stained roads, and amber vans bring the goods back" {
   }
 
   expect map_hue(tab, places[farm] + chase.pile_offset + vec2(-3.75, -1)) == :amber
-  expect map_hue(tab, homes.place_of(scene, 10, 0) + vec2(-0.7, -1.4)) == :amber
-  expect map_hue(tab, homes.place_of(scene, 14, 0) + vec2(-0.7, -1.4)) != :amber
+  expect map_hue(tab, homes.place_of(scene, kiln_stores, 0) + vec2(-0.7, -1.4)) == :amber
+  expect map_hue(tab, homes.place_of(scene, otter_stores, 0) + vec2(-0.7, -1.4)) != :amber
 }
 
 test "the clock stands still while paused, and runs three times as fast on fast forward" {
@@ -131,9 +136,10 @@ test "the chart shows a sack's family tree, its notices and the emptying of bins
   // The mill's band is amber from when the sack is tipped until the notice has come.
   expect chart_hue(tab, thread.to + vec2(20, 0)) == :amber
   expect chart_hue(tab, thread.to - vec2(100, 0)) == :gray
-  expect chart_hue(tab, vec2(page.x(world.recalls[0].heard[4].at), thread.to.y)) == :red
-  swept = world.bins[5].levels.last_where(level => level.is_swept) else panic("it wasn't swept")
-  expect chart_hue(tab, vec2(page.x(swept.since) + 1.5, page.lanes[5])) == :teal
+  expect chart_hue(tab, vec2(page.x(world.recalls[0].heard[elm_mill].at), thread.to.y)) == :red
+  swept =
+    world.bins[fen_mill].levels.last_where(level => level.is_swept) else panic("it wasn't swept")
+  expect chart_hue(tab, vec2(page.x(swept.since) + 1.5, page.lanes[fen_mill])) == :teal
 }
 
 test "the controls fit a phone, a tablet and a desktop" {

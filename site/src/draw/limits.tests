@@ -1,8 +1,9 @@
 import test_tabs { BrowserTab, css }
 import ../page/tools { Tool }
+import ../testing/controls { start_over_with, tap_map }
 import ../testing/pictures { draw_frame, map_pixel, point, size_of, tap }
 import ../testing/visits { open_with_pictures }
-import ../testing/worlds { opening_world }
+import ../testing/worlds { door_of, elm_mill }
 import ../town/network { Network }
 
 with test_tabs
@@ -16,16 +17,10 @@ fn light_at(tab: BrowserTab, pixels: [Vec2]) -> List<Int> {
 
 fn is_shaded(now: Int, plain: Int) -> Bool { now * 4 < plain * 3 }
 
-fn open_empty_land() -> BrowserTab {
-  tab = open_with_pictures()
-  tab.click("Start over")
-  tab.click("Empty land")
-  tab
-}
-
 test "a building tool shades the far left and not the middle, and a tap there says why" {
   set_time_limit(480s)
-  tab = open_empty_land()
+  tab = open_with_pictures()
+  start_over_with(tab, :empty)
   middle = size_of(tab, "#map") / 2
   fields = [vec2(90, middle.y), middle]
   plain = light_at(tab, fields)
@@ -41,13 +36,14 @@ test "a building tool shades the far left and not the middle, and a tap there sa
 
   tap(tab, "#map", fields[0])
   expect tab.is_visible("That's outside the valley.")
-  tap(tab, "#map", map_pixel(tab, vec2(land.river_x(60), 60)))
+  tap_map(tab, vec2(land.river_x(60), 60))
   expect tab.is_visible("That's too near the river.") and tab.count(css(".name")) == 0
 }
 
 test "the shade begins just where building is refused, at each edge and on each bank" {
   set_time_limit(480s)
-  tab = open_empty_land()
+  tab = open_with_pictures()
+  start_over_with(tab, :empty)
   var places = List<Vec2>()
   for side in [F32(-1), 1] {
     places.extend([vec2(10 + side, 60), vec2(214 + side, 60)])
@@ -69,7 +65,7 @@ test "the shade begins just where building is refused, at each edge and on each 
 test "the shade shows while a business is being moved, and not for a tap on one" {
   set_time_limit(480s)
   tab = open_with_pictures()
-  (field, mill) = ([vec2(90, 180)], map_pixel(tab, opening_world().network.businesses[4].at))
+  (field, mill) = ([vec2(90, 180)], map_pixel(tab, door_of(elm_mill)))
   plain = light_at(tab, field)
   point(tab, "#map", mill)
   tab.pointer_down()

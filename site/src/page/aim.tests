@@ -1,56 +1,26 @@
 // All that a pointer can do on the map and the chart, done by the keyboard alone.
-import shading { Vec2, vec2 }
+import shading { vec2 }
 import test_tabs { BrowserTab, css, wait }
-import ../draw/lens { Lens }
-import ../draw/vans
-import ../testing/pictures { draw_frame, map_hue, point, scene_of, size_of }
+import ../testing/controls { bin_menu, press_at, steer_to, take_tool }
+import ../testing/pictures { draw_frame, halfway_van, load_of, map_hue, point }
+import ../testing/readings { card, names }
 import ../testing/visits { open_with_pictures }
-import ../testing/worlds { opening_world, reported_sack }
-import ../town/network { Road }
+import ../testing/worlds {
+  along_road, barley_farm, crow_farm, door_of, dove_mill, elm_mill, fen_mill, opening_world,
+  reported_sack,
+}
 
 with test_tabs
 
 // ## The map
 
-pub fn take_tool(tab: BrowserTab, tool: Str) {
-  tab.press_in(tool, "enter")
-  tab.focus(css("#map"))
-  expect tab.is_focused(css("#map"))
-  tab.press("up")
-}
-
-// Where the cursor is, in the units of a map that's all in view.
-fn cursor_of(tab: BrowserTab) -> Vec2 {
-  (cursor, map) = (tab.bounding_box(css(".cursor")), tab.bounding_box(css("#map")))
-  (x, y) = (cursor.x + cursor.width / 2.0 - map.x, cursor.y + cursor.height / 2.0 - map.y)
-  Lens { window: size_of(tab, "#map") }.to_map(vec2(F32(x), F32(y)))
-}
-
-// An arrow moves the cursor by four of the map's units, and four times as far with Shift.
-fn steer_to(tab: BrowserTab, place: Vec2) {
-  gap = (place - cursor_of(tab)) / 4
-  for (steps, forward, back) in [(gap.x, "right", "left"), (gap.y, "down", "up")] {
-    (key, count) = (if steps > 0 { forward } else { back }, steps.abs().round().to_int_clamped())
-    for _ in 0..count / 4 { tab.press("shift+{key}") }
-    for _ in 0..count % 4 { tab.press(key) }
-  }
-
-  wait(200ms)
-  expect (cursor_of(tab) - place).length() < 3
-}
-
-pub fn press_at(tab: BrowserTab, place: Vec2, key: Str) {
-  steer_to(tab, place)
-  tab.press(key)
-}
-
 test "the keyboard builds a shop, joins it to a mill, and removes a road and a business" {
   set_time_limit(480s)
-  (tab, drawn) = (open_with_pictures(), opening_world().network)
-  (mill, site) = (drawn.businesses[3].at, vec2(44, 42))
+  tab = open_with_pictures()
+  (mill, site) = (door_of(dove_mill), vec2(44, 42))
   take_tool(tab, "Shop")
   press_at(tab, site, "enter")
-  expect tab.texts(css(".name")).last() == "Pike Stores"
+  expect names(tab).last() == "Pike Stores"
 
   for is_second_try in [false, true] {
     press_at(tab, site, "space")
@@ -60,8 +30,8 @@ test "the keyboard builds a shop, joins it to a mill, and removes a road and a b
 
   take_tool(tab, "Remove")
   press_at(tab, site, "enter")
-  expect tab.texts(css(".name")).last() == "Otter Stores"
-  middle = drawn.course(Road { from: 2, to: 5 }).at(0.6)
+  expect names(tab).last() == "Otter Stores"
+  middle = along_road(crow_farm, fen_mill)
   press_at(tab, middle, "enter")
   draw_frame(tab)
   expect map_hue(tab, middle) == :green
@@ -70,15 +40,13 @@ test "the keyboard builds a shop, joins it to a mill, and removes a road and a b
 test "the keyboard chooses a bin, recalls a van's load, and moves a business until it lets go" {
   set_time_limit(480s)
   (tab, world) = (open_with_pictures(), opening_world())
-  mill = world.network.businesses[4].at
+  mill = door_of(elm_mill)
   take_tool(tab, "Inspect")
   press_at(tab, mill, "enter")
-  expect tab.value("Which bins") == "4"
+  expect tab.value(bin_menu) == "{elm_mill}"
 
-  scene = scene_of(world)
-  van = world.deliveries.under_way().first_where(it => 0.4 < scene.progress(it.trip) < 0.6)
-    else panic("no van is halfway")
-  steer_to(tab, vans.place_of(scene, van) + vans.load_offset)
+  van = halfway_van(world)
+  steer_to(tab, load_of(world, van))
   offered = tab.texts(css(".pointed p"))
   tab.press("enter")
   expect offered.size == 1 and tab.texts(css(".delivery")) == offered
@@ -114,24 +82,22 @@ fn press_all(tab: BrowserTab, keys: [Str]) {
   wait(300ms)
 }
 
-fn card(tab: BrowserTab) -> Text { tab.texts(css(".pointed p")).join("") }
-
 test "the keyboard previews a past sack in the chart, and recalls it" {
   set_time_limit(480s)
   (tab, world) = (open_with_pictures(), opening_world())
   sack = reported_sack(world)
-  later = world.deliveries.all[sack + 1..].count(it => it.trip.road.from == 1)
+  later = world.deliveries.all[sack + 1..].count(it => it.trip.road.from == barley_farm)
 
   // A pointer that's left on the chart doesn't take the preview back.
   point(tab, "#chart", vec2(600, 130))
   tab.focus(css("#chart"))
   press_all(tab, List.filled(15, "up") + ["down", "shift+right"] + List.filled(later, "left"))
-  expect card(tab) == "25 kg from Barley Farm to Elm Mill at 02:36"
+  expect card(tab)[0] == "25 kg from Barley Farm to Elm Mill at 02:36"
   expect tab.texts(css(".pointed strong")) == ["Press Enter to recall it, and flag 182 kg"]
   expect tab.is_visible("No recall yet")
 
   press_all(tab, ["enter"])
-  expect tab.texts(css(".delivery")) == [card(tab)]
+  expect tab.texts(css(".delivery")) == [card(tab)[0]]
   press_all(tab, ["tab"])
   expect not tab.is_visible(css(".pointed"))
 }
@@ -141,7 +107,7 @@ test "a narrow chart follows the keyboard back to the first sack, and forward to
   tab = open_with_pictures(width: 390, height: 800)
   tab.focus(css("#chart"))
   press_all(tab, List.filled(15, "up") + List.filled(3, "shift+left"))
-  expect card(tab).starts_with("25 kg from Alder Farm") and card(tab).ends_with("02:00")
+  expect card(tab)[0].starts_with("25 kg from Alder Farm") and card(tab)[0].ends_with("02:00")
   expect tab.texts(css(".time")).first() == "02:10" and tab.is_visible("Back to now")
   press_all(tab, List.filled(3, "shift+right"))
   expect tab.texts(css(".time")).last() == "02:50"

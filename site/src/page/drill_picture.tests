@@ -1,6 +1,7 @@
 import test_tabs { BoundingBox, BrowserTab, css, wait }
+import ../testing/controls { empty_the_mills_often }
+import ../testing/drills { run_drill }
 import ../testing/visits { open_page }
-import ./drills { empty_the_mills_often, run_drill }
 
 with test_tabs
 

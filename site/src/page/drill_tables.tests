@@ -1,16 +1,8 @@
-import test_tabs { BrowserTab, css }
+import test_tabs { css }
+import ../testing/drills { run_drill, toggle_row, trials }
 import ../testing/visits { open_page }
-import ./drills { run_drill }
 
 with test_tabs
-
-pub fn toggle_row(tab: BrowserTab, number: Int, title: Str) {
-  tab.click(css("[data-drill='{number}'] .rows button", text: title))
-}
-
-pub fn trials(tab: BrowserTab) -> List<Text> {
-  tab.texts(css(".trials tbody tr")).map(line => line.replace(" Watch", ""))
-}
 
 test "opening a row lists its trials by time, with the figures that the panel would end with" {
   set_time_limit(480s)

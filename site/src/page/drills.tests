@@ -1,26 +1,10 @@
-import test_tabs { BrowserTab, becomes_true, css, wait }
+import test_tabs { BrowserTab, css, wait }
+import ../testing/controls { empty_the_mills_often, start_over_with }
+import ../testing/drills { finish_drill, headings, rows_of, run_drill }
 import ../testing/visits { open_page }
 import ../testing/worlds { crowded_valley, setup_of }
 
 with test_tabs
-
-pub fn finish_drill(tab: BrowserTab) {
-  expect becomes_true(10s, () => not tab.is_visible("Stop the drill"))
-}
-
-// Leaves the drills' window open.
-pub fn run_drill(tab: BrowserTab, after: Str? = none) {
-  tab.click("Drill")
-  if after is some(choice) { tab.click(choice) }
-  tab.click("Start a drill")
-  finish_drill(tab)
-}
-
-pub fn rows_of(tab: BrowserTab, number: Int) -> List<Text> {
-  tab.texts(css("[data-drill='{number}'] .rows tbody tr"))
-}
-
-pub fn headings(tab: BrowserTab) -> List<Text> { tab.texts(css(".drill h3")) }
 
 fn percent_done(tab: BrowserTab) -> Int {
   tab.texts(css(".progress span"))[0].replace("%", "").to_int() else panic("no progress shows")
@@ -55,13 +39,6 @@ test "a drill gives the same eight rows, whatever has been played and recalled s
   expect tab.count(css("tbody tr")) == 2
 }
 
-pub fn empty_the_mills_often(tab: BrowserTab) {
-  for mill in ["Dove Mill", "Elm Mill", "Fen Mill"] {
-    tab.type("Which bins", mill)
-    tab.type("Deliveries between emptyings", "1")
-  }
-}
-
 test "bins that differ get a first row, as they were when the drill was started" {
   set_time_limit(480s)
   tab = open_page()
@@ -70,8 +47,7 @@ test "bins that differ get a first row, as they were when the drill was started"
   tab.click("Start a drill")
   tab.click("Close")
   tab.click("Letter")
-  tab.click("Start over")
-  tab.click("Empty land")
+  start_over_with(tab, :empty)
   expect tab.is_visible(css("#drill progress"))
 
   tab.click("Drill")
@@ -85,8 +61,7 @@ test "bins that differ get a first row, as they were when the drill was started"
 
 test "on empty land, each row says that no sacks were sent" {
   tab = open_page()
-  tab.click("Start over")
-  tab.click("Empty land")
+  start_over_with(tab, :empty)
   run_drill(tab)
   expect rows_of(tab, 1).size == 8 and tab.count(css(".drill button")) == 0
   expect rows_of(tab, 1).all(row => row.ends_with(" 0 No sacks were sent 0.0 kg"))
@@ -96,8 +71,7 @@ test "on empty land, each row says that no sacks were sent" {
 
 test "only one drill runs at a time, and one that's stopped takes no number" {
   tab = open_page()
-  tab.click("Start over")
-  tab.click("Empty land")
+  start_over_with(tab, :empty)
   tab.click("Drill")
   tab.click("Start a drill")
   wait(35ms)

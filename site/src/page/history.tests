@@ -1,10 +1,14 @@
 import shading { vec2 }
 import test_tabs { BrowserTab, css, wait }
 import ../rules/lineage { LotId }
+import ../testing/controls { inspector_switch, set_bins, slide_to, start_over_with, use_tool }
 import ../testing/meddling { Meddling, meddle }
-import ../testing/pictures { map_pixel, point, sheet_of, tap }
+import ../testing/pictures { point, sheet_of }
+import ../testing/readings { names, recall_cells }
 import ../testing/visits { is_recall_over, open_page, open_with_pictures, play_for, play_until }
-import ../testing/worlds { looped_towns, opening_world, reported_sack, world_after }
+import ../testing/worlds {
+  door_of, elm_mill, looped_towns, opening_world, reported_sack, world_after,
+}
 import ../town/bin { Routine }
 import ../town/clock { second }
 import ../town/recalls { Post }
@@ -21,7 +25,7 @@ test "each recall is listed with its settings, and can be brought back into focu
   wait(40s)
   (flagged, fates) = (tab.texts(css(".flagged strong"))[0], tab.texts(css(".recall dd")))
   tab.click("Phone")
-  tab.type("Deliveries between emptyings", "7")
+  slide_to(tab, :topped_up)
   wait(60s)
   expect not tab.is_visible("Back to now") and tab.texts(css(".flagged strong")) != [flagged]
 
@@ -102,28 +106,16 @@ test "the table has its headings at any width where it has columns" with test_ta
 
 // ## What a row credits
 
-fn set_bins(tab: BrowserTab, which: Str, routine: Routine) {
-  tab.type("Which bins", which)
-  tab.type("Deliveries between emptyings", "{Int(routine)}")
-}
-
-fn read_row(tab: BrowserTab) -> List<Text> {
-  tab.click("Compare recalls")
-  cells = tab.texts(css("tbody td"))
-  tab.click("Close")
-  cells
-}
-
 // Sets some bins, recalls the sack, and returns what ends up under Bins emptied and Flagged.
 fn recall_after_setting(which: Str, routine: Routine) -> List<Text> {
   tab = open_page()
-  tab.click("An inspector acts if you don't")
+  tab.click(inspector_switch)
   tab.click("Fast forward")
   set_bins(tab, which, routine)
   tab.click("Recall that sack")
-  expect read_row(tab)[1] == "every 6 deliveries"
+  expect recall_cells(tab)[1] == "every 6 deliveries"
   play_until(tab, () => is_recall_over(tab))
-  row = read_row(tab)
+  row = recall_cells(tab)
   tab.close()
   [row[1], row[4]]
 }
@@ -145,28 +137,27 @@ test "one bin's setting is only listed if flagged flour went through that bin" w
 test "a sack that's still in the yard is listed as not tipped" with test_tabs {
   set_time_limit(480s)
   tab = open_page()
-  tab.click("An inspector acts if you don't")
+  tab.click(inspector_switch)
   tab.click("Fast forward")
   set_bins(tab, "all bins", :every_1)
-  tab.click("Start over")
-  tab.click("Market towns")
+  start_over_with(tab, :market_towns)
   tab.click("Recall that sack")
   play_until(tab, () => is_recall_over(tab))
-  row = read_row(tab)
+  row = recall_cells(tab)
   expect row[1] == "every delivery (not tipped)" and row[4] == "25.3 kg"
 }
 
 // Recalls the sack by letter, chooses again before playing, and returns Notices by and Sold.
 fn recall_by_letter_then(choice: Str) -> List<Text> {
   tab = open_page()
-  tab.click("An inspector acts if you don't")
+  tab.click(inspector_switch)
   tab.click("Fast forward")
   tab.click("Letter")
   tab.click("Recall that sack")
   tab.click(choice)
-  expect read_row(tab)[2] == "Letter"
+  expect recall_cells(tab)[2] == "Letter"
   play_until(tab, () => is_recall_over(tab))
-  row = read_row(tab)
+  row = recall_cells(tab)
   tab.close()
   [row[2], row[6]]
 }
@@ -180,7 +171,7 @@ test "a row lists each way that its notices went" with test_tabs {
 test "long lists keep up while the table is open, and can be read whole" with test_tabs {
   set_time_limit(480s)
   tab = open_page()
-  tab.click("An inspector acts if you don't")
+  tab.click(inspector_switch)
   tab.click("Letter")
   tab.click("Recall that sack")
   tab.click("Courier")
@@ -207,22 +198,21 @@ test "a row stays as it is once its recall is over" with test_tabs {
   set_time_limit(480s)
   tab = open_with_pictures()
   tab.set_frame_rate(4)
-  tab.click("An inspector acts if you don't")
+  tab.click(inspector_switch)
   tab.click("Fast forward")
   tab.click("Recall that sack")
   play_until(tab, () => is_recall_over(tab))
-  row = read_row(tab)
+  row = recall_cells(tab)
   expect row
     == ["02:54", "every 6 deliveries", "Courier", "9", "306.7 kg", "280.4 kg", "26.3 kg", "0.0 kg"]
 
   set_bins(tab, "all bins", :topped_up)
   tab.click("Phone")
-  tab.click("Remove")
-  tap(tab, "#map", map_pixel(tab, opening_world().network.businesses[4].at))
-  expect not tab.texts(css(".name")).has("Elm Mill")
+  use_tool(tab, "Remove", door_of(elm_mill))
+  expect not names(tab).has("Elm Mill")
   tab.click("Play")
   wait(20s)
-  expect read_row(tab) == row
+  expect recall_cells(tab) == row
 }
 
 // ## Sorting
@@ -230,7 +220,7 @@ test "a row stays as it is once its recall is over" with test_tabs {
 // Three recalls of different sizes: two in the first hours, and one after midnight.
 fn open_table_after_midnight() -> BrowserTab {
   tab = open_page()
-  tab.click("An inspector acts if you don't")
+  tab.click(inspector_switch)
   tab.click("Fast forward")
   tab.click("Play")
   for (post, routine, pause) in [

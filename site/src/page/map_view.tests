@@ -5,9 +5,12 @@ import ../draw/bins
 import ../draw/buildings
 import ../draw/chase
 import ../draw/homes
-import ../testing/pictures { Hue, draw_frame, map_hue, map_pixel, point, scene_of }
+import ../testing/controls { rye_switch, start_over_with }
+import ../testing/pictures { Hue, draw_frame, is_in_sight, map_hue, map_pixel, point, scene_of }
 import ../testing/visits { open_with_pictures }
-import ../testing/worlds { opening_world }
+import ../testing/worlds {
+  crow_farm, door_of, elm_mill, fen_mill, heron_bakery, juniper_bakery, opening_world,
+}
 import ../town/land
 import ../town/layouts { Layout }
 import ../town/world { World }
@@ -31,7 +34,7 @@ test "customers, waiting deliveries, a bin's count and its broom all show" {
     expect map_hue(tab, homes.customer_at(scene, sale) + vec2(0.75, -1)) == :flour
   }
 
-  (filling, waiting, swept) = (7, 5, 9)
+  (filling, waiting, swept) = (heron_bakery, fen_mill, juniper_bakery)
   expect world.bins[waiting].yard.size > 0 and world.bins[filling].yard.is_empty()
   expect hue_by(tab, world, waiting, vec2(-9.6, -1.9)) == :flour
   expect hue_by(tab, world, filling, vec2(-9.6, -1.9)) != :flour
@@ -49,11 +52,11 @@ test "customers, waiting deliveries, a bin's count and its broom all show" {
 test "the rye can be hidden, and a road shows while it's being drawn" {
   set_time_limit(480s)
   (tab, world) = (open_with_pictures(), opening_world())
-  (mill, in_bin) = (4, bins.base - vec2(0, 2))
+  (mill, in_bin) = (elm_mill, bins.base - vec2(0, 2))
   draw_frame(tab)
   expect hue_by(tab, world, mill, in_bin) == :violet
 
-  tab.click("Show where the rye really is")
+  tab.click(rye_switch)
   tab.click("Road")
   point(tab, "#map", map_pixel(tab, world.network.businesses[mill].at))
   tab.pointer_down()
@@ -93,15 +96,6 @@ fn heap_box(tab: BrowserTab, door: Vec2) -> BoundingBox {
   box_of(tab, door + chase.pile_offset - vec2(5, 8.2), door + chase.pile_offset + vec2(5, 0))
 }
 
-pub fn is_in_sight(tab: BrowserTab, box: BoundingBox) -> Bool {
-  canvas = tab.bounding_box(css("#map"))
-  canvas.x <= box.x
-    and box.x + box.width <= canvas.x + canvas.width
-    and canvas.y <= box.y
-    and box.y + box.height <= canvas.y + canvas.height
-    and not tab.bounding_boxes(css(".hint, .offer, .map button")).any(cover => cover.overlaps(box))
-}
-
 test "the names at the bottom of a phone's map are in sight" {
   set_time_limit(480s)
   tab = open_with_pictures(width: 390, height: 800)
@@ -113,7 +107,7 @@ test "the names at the bottom of a phone's map are in sight" {
 test "the heap at Crow Farm is in sight" {
   set_time_limit(480s)
   tab = open_with_pictures()
-  expect is_in_sight(tab, heap_box(tab, opening_world().network.businesses[2].at))
+  expect is_in_sight(tab, heap_box(tab, door_of(crow_farm)))
 }
 
 test "every business, name and heap of every network is in sight, whichever hint shows" {
@@ -121,8 +115,7 @@ test "every business, name and heap of every network is in sight, whichever hint
   for (width, height) in [(1280, 720), (390, 800)] {
     tab = open_with_pictures(width, height)
     for layout in Layout.all {
-      tab.click("Start over")
-      tab.click(layout.title)
+      start_over_with(tab, layout)
       wait(200ms)
       for business in layout.network().businesses {
         expect is_in_sight(tab, tab.bounding_box(css(".name", text: business.name)))

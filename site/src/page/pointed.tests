@@ -1,31 +1,23 @@
 // What the card says of the delivery that's pointed at, and what turns blue with it.
 import test_tabs { BrowserTab, css, wait }
-import ../draw/bins
-import ../draw/buildings
-import ../draw/vans
 import ../testing/pictures {
-  Hue, chart_hue, delivery_named, draw_frame, map_hue, map_pixel, point, scene_of, sheet_of, tap,
+  bin_hue, chart_hue, delivery_named, draw_frame, load_of, map_pixel, point, sheet_of, tap,
   thread_named,
 }
+import ../testing/readings { card }
 import ../testing/visits { catch_up, is_recall_over, open_with_pictures, play_until, time_of }
-import ../testing/worlds { elm_mill, gorse_bakery, opening_world, reported_sack }
+import ../testing/worlds { alder_farm, elm_mill, gorse_bakery, opening_world, reported_sack }
 import ../town/world { World }
 
 with test_tabs
 
 const alder_sack = "25 kg from Alder Farm to Elm Mill at 02:43"
 
-fn card(tab: BrowserTab) -> List<Text> { tab.texts(css(".pointed p, .pointed strong")) }
-
 fn recall_the_rye(tab: BrowserTab) -> World {
   tab.click("Recall that sack")
   var world = opening_world()
   _ = recalls.begin(edit world, reported_sack(world))
   world
-}
-
-fn bin_hue(tab: BrowserTab, world: World, business: Int) -> Hue {
-  map_hue(tab, world.network.businesses[business].at + bins.base * buildings.scale - vec2(0, 1))
 }
 
 test "a preview is blue over a running recall's amber, by pointer or by keys" {
@@ -35,7 +27,7 @@ test "a preview is blue over a running recall's amber, by pointer or by keys" {
   (thread, by_keys) = (thread_named(tab, world, alder_sack), each(false, true))
   if by_keys {
     sack = delivery_named(world, alder_sack)
-    later = world.deliveries.all[sack + 1..].count(it => it.trip.road.from == 0)
+    later = world.deliveries.all[sack + 1..].count(it => it.trip.road.from == alder_farm)
     tab.focus(css("#chart"))
     for key in List.filled(15, "up") + ["shift+right"] + List.filled(later, "left") {
       tab.press(key)
@@ -49,14 +41,14 @@ test "a preview is blue over a running recall's amber, by pointer or by keys" {
   verb = if by_keys { "Press Enter" } else { "Tap" }
   expect card(tab) == [alder_sack, "{verb} to recall it, and flag 135 kg"]
   draw_frame(tab)
-  expect bin_hue(tab, world, elm_mill) == :blue and bin_hue(tab, world, gorse_bakery) == :amber
+  expect bin_hue(tab, elm_mill) == :blue and bin_hue(tab, gorse_bakery) == :amber
   expect chart_hue(tab, thread.to - vec2(6, 0)) == :amber
   expect chart_hue(tab, thread.to + vec2(6, 0)) == :blue
   expect chart_hue(tab, vec2(sheet_of(tab, world).right() - 4, thread.to.y)) == :blue
 
   point(tab, "#chart", vec2(20, 20))
   draw_frame(tab)
-  expect bin_hue(tab, world, elm_mill) == :amber
+  expect bin_hue(tab, elm_mill) == :amber
 }
 
 test "a preview is blue over a finished recall's amber, until its own delivery is recalled" {
@@ -91,7 +83,7 @@ test "a load of 8,450 g is 8.5 kg on its card and in the panel" {
   load = "from Gorse Bakery to Lark Stores at 03:29"
   van = world.deliveries.all[delivery_named(world, load)]
   expect van.goods.grams == 8_450
-  at = map_pixel(tab, vans.place_of(scene_of(world), van) + vans.load_offset)
+  at = map_pixel(tab, load_of(world, van))
   tab.set_frame_rate(10)
   point(tab, "#map", at)
   expect card(tab) == ["8.5 kg {load}", "Tap to recall it, and flag 8.5 kg"]

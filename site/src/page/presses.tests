@@ -1,12 +1,11 @@
 // A press that's meant for a button, or to close something, leaves what's under it alone.
 import shading { Vec2, vec2 }
 import test_tabs { BrowserTab, css, wait }
-import ../testing/pictures { drag, map_pixel, tap, thread_named }
+import ../testing/controls { bin_menu, tap_map }
+import ../testing/drills { run_drill, toggle_row, watch_trial }
+import ../testing/pictures { drag, tap, thread_named }
 import ../testing/visits { open_with_pictures }
-import ../testing/worlds { elm_mill, opening_world }
-import ./drill_tables { toggle_row }
-import ./drills { run_drill }
-import ./watching { watch_trial }
+import ../testing/worlds { door_of, elm_mill, opening_world }
 
 with test_tabs
 
@@ -31,14 +30,13 @@ test "the click that closes Colors recalls nothing, and the next one does" {
 test "the click that closes Colors removes and builds nothing, and the next one does" {
   set_time_limit(480s)
   tab = open_with_pictures()
-  mill = opening_world().network.businesses[elm_mill].at
-  for (tool, place, left) in [("Remove", mill, 14), ("Shop", vec2(44, 42), 15)] {
+  for (tool, place, left) in [("Remove", door_of(elm_mill), 14), ("Shop", vec2(44, 42), 15)] {
     before = tab.texts(css(".name, .offer"))
     tab.click(tool)
     open_colors(tab)
-    tap(tab, "#map", map_pixel(tab, place))
+    tap_map(tab, place)
     expect not tab.is_visible(css(key_popup)) and tab.texts(css(".name, .offer")) == before
-    tap(tab, "#map", map_pixel(tab, place))
+    tap_map(tab, place)
     expect tab.count(css(".name")) == left and tab.is_visible("Undo")
   }
 }
@@ -90,7 +88,7 @@ fn middle_of(tab: BrowserTab, target: Str) -> Vec2 {
 
 // With a building tool taken up, a tap on the map builds, gives a warning or chooses a bin.
 fn outcome(tab: BrowserTab) -> List<Text> {
-  tab.texts(css(".name, .offer, .recall h2, .delivery, .toast")) + [tab.value("Which bins")]
+  tab.texts(css(".name, .offer, .recall h2, .delivery, .toast")) + [tab.value(bin_menu)]
 }
 
 // The window is tall, so that the lab's button shows below all that can be opened.

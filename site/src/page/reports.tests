@@ -1,6 +1,8 @@
 import test_tabs { BrowserTab, becomes_true, css, wait }
+import ../testing/controls { set_bins, slide_to, start_over_with }
+import ../testing/readings { balance, grams_in, panel, recall_cells }
 import ../testing/visits { catch_up, is_recall_over, open_page, tick_of }
-import ../testing/worlds { opening_world, reported_sack }
+import ../testing/worlds { crow_farm, opening_world, reported_sack }
 import ../town/bin { Routine }
 import ../town/game { Game }
 import ../town/layouts { Layout }
@@ -9,11 +11,6 @@ import ../town/setup { Setup }
 import ../town/world { World }
 
 with test_tabs
-
-fn figures(tab: BrowserTab, selector: Str) -> List<Int> {
-  tab.texts(css(selector))
-    .map(text => text.cut(' ').0.replace(",", "").to_int() else panic("no number"))
-}
 
 test "the lab's report can be acted on, and the recall is then followed to its end" {
   tab = open_page(is_playing: true)
@@ -37,9 +34,6 @@ test "the lab's report can be acted on, and the recall is then followed to its e
   expect Fate.all.map(fate => ended.tally.at(fate)) == [0, 0, 280_375, 26_289, 0]
 }
 
-// The flagged weight and its five parts, as the panel gives them.
-fn panel_weights(tab: BrowserTab) -> List<Text> { tab.texts(css(".flagged strong, .recall dd")) }
-
 fn finish_first_recall(post: Str) -> BrowserTab {
   tab = open_page(is_playing: true)
   tab.click(post)
@@ -51,20 +45,14 @@ fn finish_first_recall(post: Str) -> BrowserTab {
 
 test "the first recall's figures add up, in its panel and in its row" {
   tab = finish_first_recall("Courier")
-  expect panel_weights(tab) == ["306.7 kg", "0.0 kg", "0.0 kg", "280.4 kg", "26.3 kg", "0.0 kg"]
+  expect panel(tab)[1..] == ["306.7 kg", "0.0 kg", "0.0 kg", "280.4 kg", "26.3 kg", "0.0 kg"]
   expect tab.texts(css("tbody td"))[4..] == ["306.7 kg", "280.4 kg", "26.3 kg", "0.0 kg"]
 }
 
 test "by letter they add up too, with what was swept out" {
   tab = finish_first_recall("Letter")
-  expect panel_weights(tab) == ["398.6 kg", "0.0 kg", "0.0 kg", "219.2 kg", "178.4 kg", "1.0 kg"]
+  expect panel(tab)[1..] == ["398.6 kg", "0.0 kg", "0.0 kg", "219.2 kg", "178.4 kg", "1.0 kg"]
   expect tab.texts(css("tbody td"))[4..] == ["398.6 kg", "219.2 kg", "178.4 kg", "1.0 kg"]
-}
-
-// The grams that a weight such as "1,306.7 kg" stands for.
-fn grams_in(weight: Str) -> Int {
-  number = weight.replace(",", "").replace(" kg", "").to_float() else panic("no number")
-  (number * 1000.0).round().to_int() else panic("it's too large")
 }
 
 test "at every moment of a recall, the weights that show add up, and each is close to the truth" {
@@ -72,7 +60,7 @@ test "at every moment of a recall, the weights that show add up, and each is clo
   (tab, post, routine) =
     (open_page(is_playing: true), each(Post.all), each(Routine.every_2, Routine.topped_up))
   tab.click(post.title)
-  tab.type("Deliveries between emptyings", "{Int(routine)}")
+  slide_to(tab, routine)
   tab.click("Recall that sack")
   tab.click("Compare recalls")
 
@@ -83,7 +71,7 @@ test "at every moment of a recall, the weights that show add up, and each is clo
   while world.recalls[id].ended is none {
     wait(1s)
     catch_up(tab, edit world)
-    (truth, shown) = (world.recalls[id].tally, panel_weights(tab).map(grams_in))
+    (truth, shown) = (world.recalls[id].tally, panel(tab)[1..].map(grams_in))
     expect shown[1..].sum() == shown[0] and (shown[0] - truth.total()).abs() <= 50
     for k, fate in Fate.all { expect (shown[k + 1] - truth.at(fate)).abs() < 100 }
 
@@ -97,11 +85,11 @@ test "the balance that's shown adds up to the gram, before, during and after a r
   tab = open_page(is_playing: true)
   for _ in 0..5 {
     wait(9s)
-    grams = figures(tab, ".balance dd")
+    grams = balance(tab)
     expect grams.size == 5 and grams[..4].sum() == grams[4] and grams[4] > 1_000_000
   }
 
-  expect figures(tab, ".balance dd").all(grams => grams > 0)
+  expect balance(tab).all(grams => grams > 0)
 }
 
 test "each line of the balance has its own flour" {
@@ -122,24 +110,23 @@ test "each line of the balance has its own flour" {
   }
 
   sold = world.sales.sum(sale => Int(sale.goods.grams))
-  sacks = world.deliveries.all.filter(it => it.trip.road.from < 3).sum(it => Int(it.goods.grams))
+  sacks =
+    world.deliveries.all.filter(it => it.trip.road.from <= crow_farm).sum(it => Int(it.goods.grams))
   expect going_back > 0 and returned > 0
   expect tab.texts(css(".balance dt"))
     == ["In bins and vans", "Sold", "Returned", "Swept out", "Harvested"]
-  expect figures(tab, ".balance dd") == [in_stock + going_back, sold, returned, swept, sacks]
+  expect balance(tab) == [in_stock + going_back, sold, returned, swept, sacks]
 }
 
 test "after Start over the balance is the new valley's, though its harvest is the same" {
   set_time_limit(480s)
   tab = open_page()
-  tab.type("Deliveries between emptyings", "{Int(Routine.topped_up)}")
-  tab.type("Which bins", "Nettle Stores")
-  tab.type("Deliveries between emptyings", "{Int(Routine.every_14)}")
+  slide_to(tab, :topped_up)
+  set_bins(tab, "Nettle Stores", :every_14)
   tab.reload()
-  expect figures(tab, ".balance dd") == [877_147, 621_737, 0, 300, 1_499_184]
-  tab.click("Start over")
-  tab.click("Market towns")
-  expect figures(tab, ".balance dd") == [874_066, 625_118, 0, 0, 1_499_184]
+  expect balance(tab) == [877_147, 621_737, 0, 300, 1_499_184]
+  start_over_with(tab, :market_towns)
+  expect balance(tab) == [874_066, 625_118, 0, 0, 1_499_184]
 }
 
 // The first van gets back at tick 1,205, and a running recall is counted at every fourth.
@@ -151,7 +138,7 @@ test "paused just as a van gets back, the panel and the balance both have it ret
   tab.click("Play")
   while tick_of(tab) < 1_205 { wait(50ms) }
   tab.click("Pause")
-  expect tick_of(tab) < 1_208 and figures(tab, ".balance dd")[2] / 100 == 742
+  expect tick_of(tab) < 1_208 and balance(tab)[2] / 100 == 742
   expect tab.texts(css(".recall dd"))[2] == "74.2 kg"
 }
 
@@ -191,10 +178,9 @@ test "paused or playing, Start over shows the new valley's balance, however alik
     for is_paused in [true, false] {
       tab = open_page(kept: :setup(kept))
       if not is_paused { tab.click("Play") }
-      expect figures(tab, ".balance dd") == balance_of(Game.of(kept).world)
-      tab.click("Start over")
-      tab.click(layout.title)
-      expect figures(tab, ".balance dd") == balance_of(Game(layout, :topped_up).world)
+      expect balance(tab) == balance_of(Game.of(kept).world)
+      start_over_with(tab, layout)
+      expect balance(tab) == balance_of(Game(layout, :topped_up).world)
       tab.close()
     }
   }
@@ -215,10 +201,8 @@ test "wherever a recall is paused, the panel, its row and the balance are counte
     truth = Figures.of(Tally.of(world.ledger, world.recalls[id].root))
     if truth != Figures.of(world.recalls[id].tally) { were_between_counts += 1 }
     weights = ([truth.flagged] + Fate.all.map(fate => truth.at(fate))).map(words.figure)
-    expect panel_weights(tab) == weights and figures(tab, ".balance dd") == balance_of(world)
-    tab.click("Compare recalls")
-    expect tab.texts(css("tbody td"))[4..] == [weights[0]] + weights[3..]
-    tab.click("Close")
+    expect panel(tab)[1..] == weights and balance(tab) == balance_of(world)
+    expect recall_cells(tab)[4..] == [weights[0]] + weights[3..]
   }
 
   expect were_between_counts > 0

@@ -1,28 +1,29 @@
 import shading { vec2 }
 import test_tabs { BrowserTab, css, wait }
+import ../testing/controls { bin_menu, drag_map, set_bins, slide_to, start_over_with, use_tool }
 import ../testing/pictures { drag, map_pixel, point, tap }
+import ../testing/readings { names, shown_setting }
 import ../testing/visits { open_page, open_with_pictures, reload }
-import ../testing/worlds { opening_world }
-import ../town/network { Road }
+import ../testing/worlds {
+  alder_farm, along_road, crow_farm, door_of, elm_mill, fen_mill, gorse_bakery,
+}
 
 with test_tabs
 
 test "starting over forgets the recall and the chosen bin, and keeps the settings" {
   tab = open_page(is_playing: true)
   tab.click("Recall that sack")
-  tab.type("Deliveries between emptyings", "1")
-  tab.type("Which bins", "Otter Stores")
-  tab.click("Start over")
-  tab.click("One blending mill")
+  slide_to(tab, :every_2)
+  tab.type(bin_menu, "Otter Stores")
+  start_over_with(tab, :one_big_mill)
   expect tab.count(css(".name")) == 12 and tab.is_visible("No recall yet")
-  expect tab.value("Which bins") == "" and tab.texts(css("output")) == ["every 2 deliveries"]
+  expect tab.value(bin_menu) == "" and shown_setting(tab) == "every 2 deliveries"
 }
 
 test "a chain that's drawn on empty land sells bread" {
   set_time_limit(480s)
   tab = open_with_pictures(width: 900, height: 560)
-  tab.click("Start over")
-  tab.click("Empty land")
+  start_over_with(tab, :empty)
   expect tab.count(css(".name")) == 0
   sites = [vec2(110, 50), vec2(135, 50), vec2(160, 50), vec2(185, 50)].map(at => map_pixel(tab, at))
   for k, tool in ["Farm", "Mill", "Bakery", "Shop"] {
@@ -31,7 +32,7 @@ test "a chain that's drawn on empty land sells bread" {
     if k > 0 { drag(tab, "#map", sites[k], sites[k - 1]) }
   }
 
-  expect tab.texts(css(".name")) == ["Alder Farm", "Barley Mill", "Crow Bakery", "Dove Stores"]
+  expect names(tab) == ["Alder Farm", "Barley Mill", "Crow Bakery", "Dove Stores"]
   expect tab.texts(css(".balance dl div"))[1] == "Sold 0 g"
   tab.set_frame_rate(4)
   tab.click("Fast forward")
@@ -43,27 +44,25 @@ test "a chain that's drawn on empty land sells bread" {
 test "with no bins, the setting is what a new bin would get" {
   set_time_limit(480s)
   tab = open_with_pictures()
-  tab.click("Start over")
-  tab.click("Empty land")
-  expect tab.texts(css("output")) == ["every 6 deliveries"]
-  tab.type("Deliveries between emptyings", "7")
-  expect tab.texts(css("output")) == ["never"]
+  start_over_with(tab, :empty)
+  expect shown_setting(tab) == "every 6 deliveries"
+  slide_to(tab, :topped_up)
+  expect shown_setting(tab) == "never"
 
   (farm, mill) = (map_pixel(tab, vec2(110, 50)), map_pixel(tab, vec2(135, 50)))
   for (tool, site) in [("Farm", farm), ("Mill", mill)] {
     tab.click(tool)
     tap(tab, "#map", site)
-    expect tab.texts(css("output")) == ["never"]
+    expect shown_setting(tab) == "never"
   }
 
   // A removed mill's own setting goes with it.
-  tab.type("Which bins", "Barley Mill")
-  tab.type("Deliveries between emptyings", "0")
-  tab.type("Which bins", "all bins")
-  expect tab.texts(css("output")) == ["every delivery"]
+  set_bins(tab, "Barley Mill", :every_1)
+  tab.type(bin_menu, "all bins")
+  expect shown_setting(tab) == "every delivery"
   tab.click("Remove")
   tap(tab, "#map", mill)
-  expect tab.texts(css("output")) == ["never"]
+  expect shown_setting(tab) == "never"
 }
 
 test "Inspect's hint says how to begin just while no business is open" {
@@ -72,8 +71,7 @@ test "Inspect's hint says how to begin just while no business is open" {
   (hint, site) = (css(".hint"), map_pixel(tab, vec2(110, 50)))
   how_to_begin =
     "To begin, choose Farm, Mill, Bakery or Shop above, and tap open land to build one."
-  tab.click("Start over")
-  tab.click("Empty land")
+  start_over_with(tab, :empty)
   expect tab.texts(hint) == [how_to_begin]
 
   tab.click("Farm")
@@ -112,7 +110,7 @@ test "starting over lets go of a business that's being dragged" {
   tab = open_with_pictures()
   tool = each("Inspect", "Road")
   tab.click(tool)
-  door = opening_world().network.businesses[4].at
+  door = door_of(elm_mill)
   point(tab, "#map", map_pixel(tab, door))
   tab.pointer_down()
   point(tab, "#map", map_pixel(tab, door + vec2(0, 8)))
@@ -120,9 +118,8 @@ test "starting over lets go of a business that's being dragged" {
   point(tab, "#map", map_pixel(tab, door + vec2(0, 12)))
   tab.pointer_up()
 
-  tab.click("Mill")
-  tap(tab, "#map", map_pixel(tab, door))
-  expect tab.texts(css(".name")) == ["Alder Mill"]
+  use_tool(tab, "Mill", door)
+  expect names(tab) == ["Alder Mill"]
 }
 
 // ## Asking first
@@ -130,9 +127,8 @@ test "starting over lets go of a business that's being dragged" {
 const question = "The drawn network and the table of recalls will be lost."
 
 // Chooses a network, and returns whether the page asks.
-fn asks_before(tab: BrowserTab, layout: Str) -> Bool {
-  tab.click("Start over")
-  tab.click(layout)
+fn asks_before(tab: BrowserTab, layout: Layout) -> Bool {
+  start_over_with(tab, layout)
   tab.is_visible(question)
 }
 
@@ -140,16 +136,16 @@ test "a moved mill is asked about after a reload, and is lost only by agreeing" 
   set_time_limit(480s)
   tab = open_with_pictures()
   market_towns = tab.bounding_boxes(css(".name"))
-  expect not asks_before(tab, "One blending mill")
+  expect not asks_before(tab, :one_big_mill)
   ready_made = tab.bounding_boxes(css(".name"))
-  drag(tab, "#map", map_pixel(tab, vec2(58, 40)), map_pixel(tab, vec2(50, 20)))
+  drag_map(tab, vec2(58, 40), vec2(50, 20))
   moved = tab.bounding_boxes(css(".name"))
   expect moved.size == 12 and moved != ready_made
 
   for way_out in ["escape", "Keep it"] {
     reload(tab)
     tab.click("Recall that sack")
-    expect asks_before(tab, "Market towns")
+    expect asks_before(tab, :market_towns)
     if way_out == "escape" { tab.press(way_out) } else { tab.click(way_out) }
     expect not tab.is_visible(question) and tab.is_focused("Start over")
     expect tab.bounding_boxes(css(".name")) == moved
@@ -157,19 +153,19 @@ test "a moved mill is asked about after a reload, and is lost only by agreeing" 
   }
 
   reload(tab)
-  expect tab.bounding_boxes(css(".name")) == moved and asks_before(tab, "Market towns")
+  expect tab.bounding_boxes(css(".name")) == moved and asks_before(tab, :market_towns)
   tab.click("Replace it")
   expect tab.bounding_boxes(css(".name")) == market_towns
   reload(tab)
   expect tab.bounding_boxes(css(".name")) == market_towns and tab.count(css(".toast")) == 0
-  expect not asks_before(tab, "Empty land") and tab.count(css(".name")) == 0
+  expect not asks_before(tab, :empty) and tab.count(css(".name")) == 0
 }
 
 test "it asks after each kind of drawing, and not after a refusal, a tap or a setting" {
   set_time_limit(480s)
-  (tab, drawn) = (open_with_pictures(), opening_world().network)
-  (farm, mill, bakery) = (drawn.businesses[0].at, drawn.businesses[5].at, drawn.businesses[6].at)
-  (field, river, road) = (vec2(44, 42), vec2(92, 42), drawn.course(Road { from: 2, to: 5 }).at(0.6))
+  tab = open_with_pictures()
+  (farm, mill, bakery) = (door_of(alder_farm), door_of(fen_mill), door_of(gorse_bakery))
+  (field, river, road) = (vec2(44, 42), vec2(92, 42), along_road(crow_farm, fen_mill))
   for (tool, from, to, is_change) in [
     ("Shop", field, field, true),
     ("Shop", river, river, false),
@@ -183,33 +179,30 @@ test "it asks after each kind of drawing, and not after a refusal, a tap or a se
     ("Remove", field, field, false),
   ] {
     tab.click(tool)
-    drag(tab, "#map", map_pixel(tab, from), map_pixel(tab, to))
-    expect asks_before(tab, "Market towns") == is_change
+    drag_map(tab, from, to)
+    expect asks_before(tab, :market_towns) == is_change
     if is_change { tab.click("Replace it") }
   }
 
   tab.click("Phone")
-  tab.type("Deliveries between emptyings", "0")
+  slide_to(tab, :every_1)
   tab.click("Recall that sack")
   reload(tab)
-  expect not asks_before(tab, "Market towns")
+  expect not asks_before(tab, :market_towns)
 }
 
 test "a shop that was built and removed leaves no message, but is still asked about" {
   set_time_limit(480s)
   tab = open_with_pictures()
-  for tool in ["Shop", "Remove"] {
-    tab.click(tool)
-    tap(tab, "#map", map_pixel(tab, vec2(44, 42)))
-  }
+  for tool in ["Shop", "Remove"] { use_tool(tab, tool, vec2(44, 42)) }
 
   reload(tab)
-  expect tab.count(css(".toast")) == 0 and asks_before(tab, "Empty land")
+  expect tab.count(css(".toast")) == 0 and asks_before(tab, :empty)
 }
 
 test "what Start over starts is kept, even in a tab that already had it" {
   (first, second) = (open_page(is_playing: true), open_page(is_playing: true))
-  expect not asks_before(second, "Three separate chains")
-  expect not asks_before(first, "Market towns")
+  expect not asks_before(second, :three_chains)
+  expect not asks_before(first, :market_towns)
   expect second.count(css(".name")) == 12 and open_page(kept: :as_left).count(css(".name")) == 15
 }

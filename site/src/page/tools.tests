@@ -1,29 +1,27 @@
 import shading { vec2 }
 import test_tabs { BrowserTab, css, wait }
-import ../draw/vans
-import ../testing/pictures { Hue, drag, draw_frame, map_hue, map_pixel, point, scene_of }
+import ../testing/controls { bin_menu, drag_map, fill_the_valley, open_land, tap_map }
+import ../testing/pictures { Hue, draw_frame, halfway_van, load_of, map_hue, map_pixel, point }
+import ../testing/readings { names, warnings }
 import ../testing/visits { open_with_pictures }
-import ../testing/worlds { opening_world }
-import ../town/network { Course, Road }
+import ../testing/worlds {
+  alder_farm, along_road, barley_farm, crow_farm, door_of, dove_mill, elm_mill, fen_mill,
+  opening_world,
+}
+import ../town/network { Course }
 
 with test_tabs
-
-fn tap_map(tab: BrowserTab, at: Vec2) { pictures.tap(tab, "#map", map_pixel(tab, at)) }
-
-fn drag_map(tab: BrowserTab, from: Vec2, to: Vec2) {
-  drag(tab, "#map", map_pixel(tab, from), map_pixel(tab, to))
-}
 
 test "a trainee can build a shop, draw a road to it, and remove them" {
   set_time_limit(480s)
   tab = open_with_pictures()
-  (mill, site) = (opening_world().network.businesses[3].at, vec2(44, 42))
+  (mill, site) = (door_of(dove_mill), vec2(44, 42))
   halfway = Course { start: mill, end: site }.at(0.5)
   tab.click("Shop")
   tap_map(tab, vec2(92, 42))
   expect tab.is_visible("That's too near the river.")
   tap_map(tab, site)
-  expect tab.texts(css(".name")).last() == "Pike Stores"
+  expect names(tab).last() == "Pike Stores"
 
   drag_map(tab, site, vec2(14, 60))
   expect tab.has_text(css(".toasts"), "Farms supply mills")
@@ -36,7 +34,7 @@ test "a trainee can build a shop, draw a road to it, and remove them" {
   draw_frame(tab)
   expect map_hue(tab, halfway) == :red and map_hue(tab, site + vec2(0.7, -2.1)) == :flour
   tap_map(tab, site)
-  expect tab.texts(css(".name")).last() == "Otter Stores"
+  expect names(tab).last() == "Otter Stores"
   draw_frame(tab)
   expect map_hue(tab, site + vec2(0.7, -2.1)) != :flour
 }
@@ -44,7 +42,7 @@ test "a trainee can build a shop, draw a road to it, and remove them" {
 test "a removed road is gone from the picture" {
   set_time_limit(480s)
   tab = open_with_pictures()
-  middle = opening_world().network.course(Road { from: 2, to: 5 }).at(0.6)
+  middle = along_road(crow_farm, fen_mill)
   tab.click("Remove")
   tap_map(tab, middle)
   draw_frame(tab)
@@ -54,14 +52,12 @@ test "a removed road is gone from the picture" {
 test "inspecting chooses a bin, recalls a van's load, and moves a business" {
   set_time_limit(480s)
   (tab, world) = (open_with_pictures(), opening_world())
-  mill = world.network.businesses[4].at
+  mill = door_of(elm_mill)
   tap_map(tab, mill)
-  expect tab.value("Which bins") == "4"
+  expect tab.value(bin_menu) == "{elm_mill}"
 
-  scene = scene_of(world)
-  van = world.deliveries.under_way().first_where(it => 0.4 < scene.progress(it.trip) < 0.6)
-    else panic("no van is halfway")
-  load = vans.place_of(scene, van) + vans.load_offset
+  van = halfway_van(world)
+  load = load_of(world, van)
   tap_map(tab, load)
   expect tab.has_text(css(".delivery"), "from {world.network.businesses[van.trip.road.from].name}")
   draw_frame(tab)
@@ -76,10 +72,7 @@ test "inspecting chooses a bin, recalls a van's load, and moves a business" {
 // Rests the pointer on a van, and then takes up a tool by the keyboard.
 fn point_at_van_then_take(tool: Tool) -> BrowserTab {
   (tab, world) = (open_with_pictures(), opening_world())
-  scene = scene_of(world)
-  van = world.deliveries.under_way().first_where(it => 0.4 < scene.progress(it.trip) < 0.6)
-    else panic("no van is halfway")
-  point(tab, "#map", map_pixel(tab, vans.place_of(scene, van) + vans.load_offset))
+  point(tab, "#map", map_pixel(tab, load_of(world, halfway_van(world))))
   expect tab.has_text(css(".pointed"), "Tap to recall it")
   tab.press_in(tool.title, "enter")
   wait(200ms)
@@ -103,22 +96,6 @@ test "the card offers a recall just when a tap would begin one" {
   }
 }
 
-// Builds shops among the market towns until 28 businesses are open, and leaves `open_land` free.
-pub fn open_full() -> BrowserTab {
-  tab = open_with_pictures()
-  tab.click("Shop")
-  for x in [F32(40), 153, 210] {
-    for y in [F32(12), 32, 52, 72, 92] {
-      if tab.count(css(".name")) < 28 { tap_map(tab, vec2(x, y)) }
-    }
-  }
-
-  expect tab.count(css(".name")) == 28
-  tab
-}
-
-const open_land = vec2(153, 110)
-
 fn ring_hue(tab: BrowserTab) -> Hue {
   point(tab, "#map", map_pixel(tab, open_land))
   draw_frame(tab)
@@ -127,7 +104,8 @@ fn ring_hue(tab: BrowserTab) -> Hue {
 
 test "the ring refuses open land while the valley is full" {
   set_time_limit(480s)
-  tab = open_full()
+  tab = open_with_pictures()
+  fill_the_valley(tab)
   expect ring_hue(tab) == :red
   tab.click("Remove")
   tap_map(tab, vec2(40, 12))
@@ -135,24 +113,22 @@ test "the ring refuses open land while the valley is full" {
   expect ring_hue(tab) == :teal
 }
 
-pub fn warnings(tab: BrowserTab) -> List<Text> { tab.texts(css(".toasts [data-kind=warning]")) }
-
 test "three taps in a full valley leave one warning" {
   set_time_limit(480s)
-  tab = open_full()
+  tab = open_with_pictures()
+  fill_the_valley(tab)
   for _ in 0..3 { tap_map(tab, open_land) }
   expect warnings(tab).size == 1
   expect tab.is_visible("The valley has as many businesses as it can hold.")
 }
 
 fn provoke(tab: BrowserTab, refusal: Refusal) {
-  places = opening_world().network.businesses.map(business => business.at)
   match refusal {
     :by_river | :too_many => tap_map(tab, vec2(92, 42))
     :outside_valley => tap_map(tab, vec2(-20, 42))
-    :by_neighbor => tap_map(tab, places[0] + vec2(0, 12))
-    :no_trade => drag_map(tab, places[0], places[1])
-    :already_joined => drag_map(tab, places[0], places[3])
+    :by_neighbor => tap_map(tab, door_of(alder_farm) + vec2(0, 12))
+    :no_trade => drag_map(tab, door_of(alder_farm), door_of(barley_farm))
+    :already_joined => drag_map(tab, door_of(alder_farm), door_of(dove_mill))
     :place_taken => panic("only Undo is refused for that")
   }
 }

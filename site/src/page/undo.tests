@@ -1,76 +1,55 @@
-import shading { Vec2, vec2 }
+import shading { vec2 }
 import test_tabs { BrowserTab, css, wait }
-import ../testing/pictures { drag, map_pixel }
+import ../testing/controls {
+  bin_menu, bin_slider, empty_the_mills_often, fill_the_valley, open_land, press_at, slide_to,
+  start_over_with, take_tool, use_tool,
+}
+import ../testing/drills { rows_of, run_drill, toggle_row, watch_trial }
+import ../testing/pictures { is_in_sight }
+import ../testing/readings { balance_line, names, offered, panel, shown_setting, warnings }
 import ../testing/visits { is_recall_over, open_with_pictures, play_until, reload, stored, time_of }
-import ../testing/worlds { opening_world }
+import ../testing/worlds {
+  along_road, barley_farm, crow_farm, door_of, dove_mill, elm_mill, fen_mill, ivy_bakery,
+  juniper_bakery, kiln_stores, nettle_stores, opening_world, otter_stores,
+}
 import ../town/network { Road }
 import ../town/setup { Setup }
-import ./aim { press_at, take_tool }
-import ./drill_tables { toggle_row }
-import ./drills { empty_the_mills_often, rows_of, run_drill }
 import ./keeping
-import ./map_view { is_in_sight }
-import ./tools { open_full, warnings }
-import ./watching { watch_trial }
 
 with test_tabs
-
-fn door_of(name: Str) -> Vec2 {
-  opening_world().network.businesses.first_where(it => it.name == name)?.at
-    else panic("there's no such business")
-}
-
-fn use_tool(tab: BrowserTab, tool: Str, at: Vec2, to: Vec2? = none) {
-  tab.click(tool)
-  drag(tab, "#map", map_pixel(tab, at), map_pixel(tab, to else at))
-}
-
-pub fn remove(tab: BrowserTab, name: Str) { use_tool(tab, "Remove", door_of(name)) }
-
-// What the page says was removed, if Undo is on offer.
-pub fn offered(tab: BrowserTab) -> Text? {
-  said = tab.texts(css(".offer p")).join("")
-  expect tab.is_visible("Undo") == not said.is_empty()
-  if said.is_empty() { none } else { said }
-}
-
-fn names(tab: BrowserTab) -> List<Text> { tab.texts(css(".name")) }
-
-// The heading, and then what was flagged, returned, sold and swept out.
-fn outcome(tab: BrowserTab) -> List<Text> {
-  tab.texts(css(".recall h2, .flagged strong")) + tab.texts(css(".recall dd"))[2..]
-}
-
-fn weight(tab: BrowserTab, label: Str) -> Int {
-  line = tab.texts(css(".balance dl div")).filter(it => it.starts_with(label))[0]
-  line.replace("{label} ", "").replace(",", "").replace(" g", "").to_int() else panic("it's blank")
-}
 
 test "a mill that's put back has its roads and flour, and the recall ends as with no removal" {
   set_time_limit(480s)
   tab = open_with_pictures()
   expect offered(tab) is none
-  remove(tab, "Elm Mill")
+  use_tool(tab, "Remove", door_of(elm_mill))
   expect offered(tab) == "Removed Elm Mill" and stored(tab).roads.size == 16
   tab.click("Undo")
-  expect offered(tab) is none and names(tab)[4] == "Elm Mill"
+  expect offered(tab) is none and names(tab)[elm_mill] == "Elm Mill"
   expect stored(tab) == Setup.of(opening_world(), keeping.first_routine)
-  expect weight(tab, "In bins and vans") == 857_596
+  expect balance_line(tab, "In bins and vans") == 857_596
 
   tab.click("Recall that sack")
   play_until(tab, () => is_recall_over(tab))
-  expect outcome(tab)
-    == ["Recall over: 9 businesses told", "306.7 kg", "280.4 kg", "26.3 kg", "0.0 kg"]
+  expect panel(tab) == [
+    "Recall over: 9 businesses told",
+    "306.7 kg",
+    "0.0 kg",
+    "0.0 kg",
+    "280.4 kg",
+    "26.3 kg",
+    "0.0 kg",
+  ]
 }
 
 test "a mill comes back with its bin's setting, and a reload and a drill find it as it was" {
   set_time_limit(480s)
   tab = open_with_pictures()
   empty_the_mills_often(tab)
-  remove(tab, "Dove Mill")
+  use_tool(tab, "Remove", door_of(dove_mill))
   tab.press("ctrl+z")
-  tab.type("Which bins", "Dove Mill")
-  expect tab.texts(css("output")) == ["every 2 deliveries"]
+  tab.type(bin_menu, "Dove Mill")
+  expect shown_setting(tab) == "every 2 deliveries"
 
   reload(tab)
   expect names(tab).size == 15 and stored(tab).roads.size == 21
@@ -93,8 +72,8 @@ fn time_of_sack(tab: BrowserTab, farm: Str, mill: Str) -> Text {
 
 test "a road comes back ten minutes later, the clock doesn't, and sacks go down it again" {
   set_time_limit(480s)
-  (tab, road) = (open_with_pictures(), Road { from: 1, to: 4 })
-  use_tool(tab, "Remove", opening_world().network.course(road).at(0.5))
+  (tab, road) = (open_with_pictures(), Road { from: barley_farm, to: elm_mill })
+  use_tool(tab, "Remove", along_road(barley_farm, elm_mill, progress: 0.5))
   expect offered(tab) == "Removed the road from Barley Farm to Elm Mill"
   play_until(tab, () => time_of(tab) == "03:04")
   expect not stored(tab).roads.has(road)
@@ -108,17 +87,19 @@ test "a road comes back ten minutes later, the clock doesn't, and sacks go down 
 test "a farm comes back and sends sacks, and what was done meanwhile stays done" {
   set_time_limit(480s)
   tab = open_with_pictures()
-  remove(tab, "Crow Farm")
+  use_tool(tab, "Remove", door_of(crow_farm))
   play_until(tab, () => time_of(tab) == "03:00")
   tab.click("Phone")
-  use_tool(tab, "Inspect", door_of("Otter Stores"), to: door_of("Otter Stores") - vec2(8, 0))
+  use_tool(tab, "Inspect", door_of(otter_stores), to: door_of(otter_stores) - vec2(8, 0))
   moved = tab.bounding_box(css(".name", text: "Otter Stores"))
   tab.click("Undo")
 
-  expect names(tab)[2] == "Crow Farm" and stored(tab).roads.has(Road { from: 2, to: 5 })
+  expect names(tab)[crow_farm] == "Crow Farm"
+    and stored(tab).roads.has(Road { from: crow_farm, to: fen_mill })
   expect tab.attribute("Phone", "aria-pressed") == "true" and stored(tab).post == :phone
   expect tab.bounding_box(css(".name", text: "Otter Stores")) == moved
-  expect (stored(tab).sites[14].at - vec2(171, 106)).length() < 0.5 and stored(tab).is_drawn
+  expect (stored(tab).sites[otter_stores].at - vec2(171, 106)).length() < 0.5
+    and stored(tab).is_drawn
   play_until(tab, () => time_of(tab) == "03:10")
   expect time_of_sack(tab, "Crow Farm", "Fen Mill") >= "03:00"
 }
@@ -126,8 +107,8 @@ test "a farm comes back and sends sacks, and what was done meanwhile stays done"
 test "only the latest removal can be undone, and only once" {
   set_time_limit(480s)
   tab = open_with_pictures()
-  remove(tab, "Kiln Stores")
-  remove(tab, "Otter Stores")
+  use_tool(tab, "Remove", door_of(kiln_stores))
+  use_tool(tab, "Remove", door_of(otter_stores))
   expect offered(tab) == "Removed Otter Stores"
   for _ in 0..2 { tab.press("ctrl+z") }
   expect names(tab).has("Otter Stores") and not names(tab).has("Kiln Stores")
@@ -137,32 +118,33 @@ test "only the latest removal can be undone, and only once" {
 test "the offer lapses after 20 minutes, and the flour is then swept out" {
   set_time_limit(480s)
   tab = open_with_pictures()
-  remove(tab, "Fen Mill")
+  use_tool(tab, "Remove", door_of(fen_mill))
   tab.click("Recall that sack")
   wait(25s)
   play_until(tab, () => time_of(tab) == "03:13")
   expect offered(tab) == "Removed Fen Mill"
-  swept = weight(tab, "Swept out")
+  swept = balance_line(tab, "Swept out")
 
   play_until(tab, () => time_of(tab) == "03:15")
   tab.press("ctrl+z")
   expect offered(tab) is none and not names(tab).has("Fen Mill")
-  expect weight(tab, "Swept out") - swept >= 93_000
+  expect balance_line(tab, "Swept out") - swept >= 93_000
   play_until(tab, () => is_recall_over(tab))
-  expect outcome(tab)[1..] == ["310.6 kg", "279.7 kg", "30.2 kg", "0.7 kg"]
+  expect panel(tab)[1..] == ["310.6 kg", "0.0 kg", "0.0 kg", "279.7 kg", "30.2 kg", "0.7 kg"]
 }
 
 test "a reload ends the offer, and so does starting over" {
   set_time_limit(480s)
   tab = open_with_pictures()
-  remove(tab, "Elm Mill")
+  use_tool(tab, "Remove", door_of(elm_mill))
   reload(tab)
   tab.press("ctrl+z")
   expect names(tab).size == 14 and offered(tab) is none
 
-  remove(tab, "Dove Mill")
+  use_tool(tab, "Remove", door_of(dove_mill))
   expect offered(tab) == "Removed Dove Mill"
-  for choice in ["Start over", "One blending mill", "Replace it"] { tab.click(choice) }
+  start_over_with(tab, :one_big_mill)
+  tab.click("Replace it")
   (ready_made, kept) = (names(tab), stored(tab))
   tab.press("ctrl+z")
   expect offered(tab) is none and ready_made.size == 12
@@ -175,7 +157,7 @@ test "on a phone, the keyboard alone removes a bakery and undoes that, with ever
   set_time_limit(480s)
   tab = open_with_pictures(width: 390, height: 800)
   take_tool(tab, "Remove")
-  press_at(tab, door_of("Ivy Bakery"), "enter")
+  press_at(tab, door_of(ivy_bakery), "enter")
   expect offered(tab) == "Removed Ivy Bakery"
   tab.press("tab")
   expect tab.is_focused("Undo")
@@ -194,7 +176,7 @@ test "on a phone, the keyboard alone removes a bakery and undoes that, with ever
 test "the offer neither moves the map nor covers it, at any width and beside any hint" {
   set_time_limit(480s)
   tab = open_with_pictures()
-  long_named = opening_world().network.course(Road { from: 9, to: 13 }).at(0.6)
+  long_named = along_road(juniper_bakery, nettle_stores)
   for width in [390, 770, 1130, 1160, 1280] {
     tab.resize(width, 800)
     wait(200ms)
@@ -216,8 +198,8 @@ test "the offer neither moves the map nor covers it, at any width and beside any
 test "Ctrl+Z and Cmd+Z work wherever the focus is, and no other Z does" {
   set_time_limit(480s)
   tab = open_with_pictures()
-  for k, place in [css("#map"), css("#chart"), "Which bins", "Deliveries between emptyings"] {
-    remove(tab, "Elm Mill")
+  for k, place in [css("#map"), css("#chart"), bin_menu, bin_slider] {
+    use_tool(tab, "Remove", door_of(elm_mill))
     for key in ["z", "ctrl+shift+z", "alt+z"] { tab.press_in(place, key) }
     expect names(tab).size == 14
     tab.press_in(place, if k % 2 == 0 { "ctrl+z" } else { "meta+z" })
@@ -230,8 +212,8 @@ test "Ctrl+Z and Cmd+Z work wherever the focus is, and no other Z does" {
 test "Undo says when the place has been taken, and works once it's clear" {
   set_time_limit(480s)
   tab = open_with_pictures()
-  remove(tab, "Elm Mill")
-  use_tool(tab, "Mill", door_of("Elm Mill"))
+  use_tool(tab, "Remove", door_of(elm_mill))
+  use_tool(tab, "Mill", door_of(elm_mill))
   kept = stored(tab)
   tab.click("Undo")
   tab.press("ctrl+z")
@@ -241,7 +223,7 @@ test "Undo says when the place has been taken, and works once it's clear" {
   )
   expect offered(tab) == "Removed Elm Mill" and stored(tab) == kept
 
-  use_tool(tab, "Inspect", door_of("Elm Mill"), to: vec2(44, 42))
+  use_tool(tab, "Inspect", door_of(elm_mill), to: vec2(44, 42))
   tab.click("Undo")
   reload(tab)
   expect names(tab).has("Elm Mill") and names(tab).has("Pike Mill")
@@ -249,9 +231,10 @@ test "Undo says when the place has been taken, and works once it's clear" {
 
 test "Undo says when the valley has been filled again" {
   set_time_limit(480s)
-  tab = open_full()
-  remove(tab, "Elm Mill")
-  use_tool(tab, "Shop", vec2(153, 110))
+  tab = open_with_pictures()
+  fill_the_valley(tab)
+  use_tool(tab, "Remove", door_of(elm_mill))
+  use_tool(tab, "Shop", open_land)
   tab.click("Undo")
   expect tab.is_visible("The valley has as many businesses as it can hold.")
   expect names(tab).size == 28 and offered(tab) == "Removed Elm Mill"
@@ -260,10 +243,10 @@ test "Undo says when the valley has been filled again" {
 test "a setting that was made for all bins meanwhile holds for the one that comes back" {
   set_time_limit(480s)
   tab = open_with_pictures()
-  remove(tab, "Elm Mill")
-  tab.type("Deliveries between emptyings", "7")
+  use_tool(tab, "Remove", door_of(elm_mill))
+  slide_to(tab, :topped_up)
   tab.click("Undo")
-  expect names(tab).size == 15 and tab.texts(css("output")) == ["never"]
+  expect names(tab).size == 15 and shown_setting(tab) == "never"
 }
 
 test "Start over doesn't ask about a removal that was undone, but does about what came before" {
@@ -271,9 +254,9 @@ test "Start over doesn't ask about a removal that was undone, but does about wha
   tab = open_with_pictures()
   for is_built_on in [true, false] {
     if is_built_on { use_tool(tab, "Shop", vec2(44, 42)) }
-    remove(tab, "Elm Mill")
+    use_tool(tab, "Remove", door_of(elm_mill))
     tab.click("Undo")
-    for choice in ["Start over", "Market towns"] { tab.click(choice) }
+    start_over_with(tab, :market_towns)
     expect tab.is_visible("Replace it") == is_built_on
     if is_built_on { tab.click("Replace it") }
   }
@@ -282,7 +265,7 @@ test "Start over doesn't ask about a removal that was undone, but does about wha
 test "the offer waits with the valley while a trial is watched" {
   set_time_limit(480s)
   tab = open_with_pictures()
-  remove(tab, "Elm Mill")
+  use_tool(tab, "Remove", door_of(elm_mill))
   kept = stored(tab)
   run_drill(tab)
   tab.press("ctrl+z")
@@ -300,7 +283,7 @@ test "the offer waits with the valley while a trial is watched" {
 test "with nothing on offer, the keys don't take the place of another tab's work" {
   set_time_limit(480s)
   (first, second) = (open_with_pictures(), open_with_pictures())
-  remove(second, "Elm Mill")
+  use_tool(second, "Remove", door_of(elm_mill))
   first.press("ctrl+z")
   expect stored(first).sites.size == 14 and offered(first) is none
 }

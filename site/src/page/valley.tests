@@ -1,10 +1,12 @@
 // The change to a new season, on the page itself, with a book that fills up soon.
 import shading { vec2 }
 import test_tabs { becomes_true, css }
-import ../testing/pictures { drag, map_pixel, point, tap }
+import ../testing/controls { bin_menu, inspector_switch, set_bins, use_tool }
+import ../testing/drills { rows_of, run_drill }
+import ../testing/pictures { drag, point }
+import ../testing/readings { names, offered, shown_setting }
 import ../testing/visits { is_recall_over, open_with_pictures, play_until, time_of }
-import ./drills
-import ./undo
+import ../testing/worlds { door_of, elm_mill, otter_stores }
 
 // The page opens at 02:54 with 626 lots, and has this many at about 03:50.
 with test_tabs, Book = SmallBook { lots: 1_400 }
@@ -24,20 +26,20 @@ test "a new season forgets the recall, the pointed delivery, the chosen bin and 
   tab.click("Fast forward")
   tab.click("Recall that sack")
   play_until(tab, () => is_recall_over(tab))
-  tab.type("Which bins", "Elm Mill")
+  tab.type(bin_menu, "Elm Mill")
   drag(tab, "#chart", vec2(300, 100), vec2(550, 100))
 
   // The keyboard starts the clock, so that the pointer stays on its thread.
   point(tab, "#chart", vec2(500, 40))
   expect tab.is_visible(css(".pointed")) and tab.is_visible("Back to now")
-  expect tab.value("Which bins") == "4" and not tab.is_visible(news)
+  expect tab.value(bin_menu) == "{elm_mill}" and not tab.is_visible(news)
   tab.press_in("Play", "enter")
   expect becomes_true(40s, () => tab.is_visible(news) or not tab.is_visible(css(".pointed")))
 
   expect tab.is_visible(news) and time_of(tab) == "02:00"
   expect tab.texts(css(".recall h2")) == ["No recall yet"]
   expect not tab.is_visible(css(".pointed"))
-  expect tab.value("Which bins") == ""
+  expect tab.value(bin_menu) == ""
   expect not tab.is_visible("Back to now")
 }
 
@@ -46,22 +48,20 @@ test "a new season keeps the network and the settings, and has its own recalls" 
   tab = open_with_pictures()
   tab.set_frame_rate(5)
   tab.click("Fast forward")
-  tab.click("Shop")
-  tap(tab, "#map", map_pixel(tab, vec2(44, 42)))
-  tab.type("Which bins", "Elm Mill")
-  tab.type("Deliveries between emptyings", "7")
+  use_tool(tab, "Shop", vec2(44, 42))
+  set_bins(tab, "Elm Mill", :topped_up)
   tab.click("Phone")
-  tab.click("An inspector acts if you don't")
+  tab.click(inspector_switch)
   tab.click("Recall that sack")
-  names = tab.texts(css(".name"))
+  before = names(tab)
   play_until(tab, () => tab.is_visible(news))
 
-  expect names.size == 16 and tab.texts(css(".name")) == names
-  expect tab.texts(css("output")) == ["at odd times"]
-  tab.type("Which bins", "Elm Mill")
-  expect tab.texts(css("output")) == ["never"]
+  expect before.size == 16 and names(tab) == before
+  expect shown_setting(tab) == "at odd times"
+  tab.type(bin_menu, "Elm Mill")
+  expect shown_setting(tab) == "never"
   expect tab.attribute("Phone", "aria-pressed") == "true"
-  expect not tab.is_checked("An inspector acts if you don't")
+  expect not tab.is_checked(inspector_switch)
   expect tab.texts(css(".balance dd"))[1..4] == ["0 g", "0 g", "0 g"]
   tab.click("Compare recalls")
   expect tab.is_visible("Nothing has been recalled yet.")
@@ -77,12 +77,12 @@ test "a drill outlasts a new season" {
   tab = open_with_pictures()
   tab.set_frame_rate(5)
   tab.click("Fast forward")
-  drills.run_drill(tab)
-  rows = drills.rows_of(tab, 1)
+  run_drill(tab)
+  rows = rows_of(tab, 1)
   tab.click("Close")
   play_until(tab, () => tab.is_visible(news), within: 40s)
   tab.click("Drill")
-  expect drills.rows_of(tab, 1) == rows and rows[4].contains("30 219.7 kg 405.0 kg")
+  expect rows_of(tab, 1) == rows and rows[4].contains("30 219.7 kg 405.0 kg")
 }
 
 test "a new season ends the offer to undo before its time is up" {
@@ -90,11 +90,11 @@ test "a new season ends the offer to undo before its time is up" {
   tab = open_with_pictures()
   tab.set_frame_rate(5)
   tab.click("Fast forward")
-  tab.click("An inspector acts if you don't")
+  tab.click(inspector_switch)
   play_until(tab, () => time_of(tab) >= "03:42")
-  undo.remove(tab, "Otter Stores")
-  expect undo.offered(tab) == "Removed Otter Stores"
+  use_tool(tab, "Remove", door_of(otter_stores))
+  expect offered(tab) == "Removed Otter Stores"
   play_until(tab, () => tab.is_visible(news) or not tab.is_visible("Undo"))
   tab.press("ctrl+z")
-  expect tab.is_visible(news) and undo.offered(tab) is none and tab.count(css(".name")) == 14
+  expect tab.is_visible(news) and offered(tab) is none and tab.count(css(".name")) == 14
 }

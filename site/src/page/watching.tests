@@ -1,39 +1,25 @@
 import shading { vec2 }
 import test_tabs { BrowserTab, becomes_true, css, role, wait }
-import ../draw/vans
-import ../testing/pictures {
-  Hue, chart_hue, drag, draw_frame, map_hue, map_pixel, point, scene_of, sheet_of, tap,
+import ../testing/controls {
+  bin_menu, bin_slider, empty_the_mills_often, inspector_switch, rye_switch, start_over_with,
+  use_tool,
 }
+import ../testing/drills {
+  finish_drill, headings, rows_of, run_drill, toggle_row, trials, watch_the_seventh, watch_trial,
+}
+import ../testing/pictures {
+  Hue, chart_hue, drag, draw_frame, halfway_van, load_of, map_hue, map_pixel, point, sheet_of, tap,
+}
+import ../testing/readings { names, panel, shown_setting }
 import ../testing/visits {
   is_recall_over, is_trial_over, open_page, open_with_pictures, play_until, reload, time_of,
 }
-import ../testing/worlds { market_towns, opening_world, reported_sack, setup_of }
-import ../town/trial { Trade }
+import ../testing/worlds { door_of, elm_mill, fen_mill, market_towns, opening_world, reported_sack }
 import ../town/world { World }
-import ./drill_tables { toggle_row, trials }
-import ./drills { empty_the_mills_often, finish_drill, headings, rows_of, run_drill }
 import ./keeping
 import ./tools { Tool }
 
 with test_tabs
-
-pub fn watch_trial(tab: BrowserTab, place: Int) {
-  tab.click(css(".trials tbody tr:nth-child({place}) button"))
-  wait(300ms)
-}
-
-// The seventh trial of the market towns at every 6 deliveries, which is watched from 03:00.
-fn watch_the_seventh(tab: BrowserTab) -> World {
-  run_drill(tab)
-  toggle_row(tab, 1, "every 6 deliveries")
-  watch_trial(tab, 7)
-  kept = setup_of(market_towns())
-  trial.opening(kept, Trade.of(kept).sacks[6], :short).world
-}
-
-fn panel(tab: BrowserTab) -> List<Text> {
-  tab.texts(css(".recall h2, .flagged strong, .recall dd"))
-}
 
 const seventh_ending: List<Text> = [
   "Recall over: 9 businesses told",
@@ -70,8 +56,7 @@ test "a trial starts with its recall and no violet, and stops on the figures tha
     expect chart_hue(tab, page.thread_of(world, id)?.from else panic("it doesn't show")) == hue
   }
 
-  hues = world.deliveries.under_way()
-    .map(van => map_hue(tab, vans.place_of(scene_of(world), van) + vans.load_offset))
+  hues = world.deliveries.under_way().map(van => map_hue(tab, load_of(world, van)))
   expect hues.has(:amber) and hues.has(:flour) and not hues.has(:violet)
 
   tab.click("Fast forward")
@@ -83,9 +68,7 @@ test "a trial starts with its recall and no violet, and stops on the figures tha
 }
 
 fn try_to_meddle(tab: BrowserTab, world: World) {
-  scene = scene_of(world)
-  van = world.deliveries.under_way().first_where(it => 0.4 < scene.progress(it.trip) < 0.6)
-  at = map_pixel(tab, vans.place_of(scene, van else panic("no van is out")) + vans.load_offset)
+  at = map_pixel(tab, load_of(world, halfway_van(world)))
   point(tab, "#map", at)
   expect tab.has_text(css(".pointed"), "Recalling it would flag")
   tap(tab, "#map", at)
@@ -95,7 +78,7 @@ fn try_to_meddle(tab: BrowserTab, world: World) {
   expect tab.has_text(css(".pointed"), "Recalling it would flag")
 
   // The cursor appears where the pointer was, which is on the mill.
-  mill = map_pixel(tab, world.network.businesses[4].at)
+  mill = map_pixel(tab, door_of(elm_mill))
   drag(tab, "#map", mill + vec2(0, 30), mill)
   drag(tab, "#map", mill, mill + vec2(0, 30))
   tap(tab, "#map", mill)
@@ -105,8 +88,8 @@ fn try_to_meddle(tab: BrowserTab, world: World) {
 
   for key in ["left", "left", "enter", "escape"] { tab.press_in(css("#chart"), key) }
   for control in Tool.all.map(tool => Text(tool.title)) + [
-    "Start over", "Compare recalls", "Which bins", "Deliveries between emptyings", "Phone",
-    "Show where the rye really is", "An inspector acts if you don't",
+    "Start over", "Compare recalls", bin_menu, bin_slider, "Phone",
+    rye_switch, inspector_switch,
   ] {
     expect tab.is_disabled(control)
   }
@@ -129,7 +112,7 @@ test "nothing can be changed in a trial, and the valley comes back just as it wa
   expect time_of(tab) == "03:00"
   tab.click("Remove")
   tab.click("Zoom in")
-  tab.type("Which bins", "Fen Mill")
+  tab.type(bin_menu, "Fen Mill")
   drag(tab, "#chart", vec2(300, 100), vec2(550, 100))
   tab.hover("Drill")
   wait(200ms)
@@ -149,7 +132,7 @@ test "nothing can be changed in a trial, and the valley comes back just as it wa
 
   tab.click("Back to my valley")
   wait(1s)
-  expect sight(tab) == left and tab.value("Which bins") == "5"
+  expect sight(tab) == left and tab.value(bin_menu) == "{fen_mill}"
   expect not tab.is_visible(css(".banner")) and tab.is_focused("Drill")
 
   play_until(tab, () => is_recall_over(tab))
@@ -172,8 +155,7 @@ test "the last three drills stay as they were, each on its own network, until a 
 
   tab.click("Close")
   tab.click("Courier")
-  tab.click("Remove")
-  tap(tab, "#map", map_pixel(tab, opening_world().network.businesses[4].at))
+  use_tool(tab, "Remove", door_of(elm_mill))
   run_drill(tab)
   expect rows_of(tab, 3)[4]
     == "every 6 deliveries your setting 30 206.0 kg 237.7 kg 73.3 kg 1,005.0 kg"
@@ -188,10 +170,9 @@ test "the last three drills stay as they were, each on its own network, until a 
   for style in 0..3 { expect tab.count(css(".plot .point.style-{style}")) == 8 }
 
   tab.click("Close")
-  tab.click("Start over")
-  tab.click("One blending mill")
+  start_over_with(tab, :one_big_mill)
   tab.click("Replace it")
-  own = tab.texts(css(".name"))
+  own = names(tab)
   tab.click("Drill")
   tab.click("Start a drill")
   wait(200ms)
@@ -206,11 +187,11 @@ test "the last three drills stay as they were, each on its own network, until a 
 
   toggle_row(tab, 2, "never")
   watch_trial(tab, 1)
-  expect tab.texts(css(".name")) == market_towns().businesses.map(it => it.name)
-  expect tab.attribute("Phone", "aria-pressed") == "true" and tab.texts(css("output")) == ["never"]
+  expect names(tab) == market_towns().businesses.map(it => it.name)
+  expect tab.attribute("Phone", "aria-pressed") == "true" and shown_setting(tab) == "never"
 
   reload(tab)
-  expect tab.texts(css(".name")) == own and not tab.is_visible(css(".banner"))
+  expect names(tab) == own and not tab.is_visible(css(".banner"))
   expect tab.attribute("Courier", "aria-pressed") == "true"
   tab.click("Drill")
   expect tab.is_visible("No drill has finished yet.")
@@ -238,7 +219,7 @@ test "a trial plays by itself, another can be picked, and the valley then runs o
   for place in [30, 2] {
     watch_trial(tab, place)
     expect becomes_true(120s, () => is_trial_over(tab))
-    expect as_listed(tab) == listed[place - 1] and tab.texts(css("output")) == ["at odd times"]
+    expect as_listed(tab) == listed[place - 1] and shown_setting(tab) == "at odd times"
     tab.click("Drill")
     expect tab.is_focused(css(".trials tbody tr:nth-child({place}) button"))
   }
@@ -256,8 +237,7 @@ test "a drill that finishes during a trial may push the trial's drill off, and t
   tab = open_page()
   run_drill(tab)
   tab.click("Close")
-  tab.click("Start over")
-  tab.click("Empty land")
+  start_over_with(tab, :empty)
   for _ in 0..2 {
     run_drill(tab)
     tab.click("Close")

@@ -1,14 +1,18 @@
 // Pointing at the map and the chart, and looking at them, on a page from `open_with_pictures`. A
 // test works out where things should be from its own copy of the page's world.
 import shading { Vec2, vec2 }
-import test_tabs { BrowserTab, TestColor, css, wait }
+import test_tabs { BoundingBox, BrowserTab, TestColor, css, wait }
+import ../draw/bins
+import ../draw/buildings
 import ../draw/lens { Lens }
 import ../draw/scene { Scene }
 import ../draw/sheet { Sheet, Thread }
+import ../draw/vans
 import ../page/words
 import ../town/clock
-import ../town/goods { DeliveryId }
+import ../town/goods { Delivery, DeliveryId }
 import ../town/world { World }
+import ./worlds { door_of }
 
 pub fn scene_of(world: World) -> Scene { Scene { world, time: clock.seconds(world.now) } }
 
@@ -30,6 +34,16 @@ pub fn delivery_named(world: World, ending: Str) -> DeliveryId {
 
 pub fn thread_named(tab: BrowserTab, world: World, ending: Str) -> Thread {
   sheet_of(tab, world).thread_of(world, delivery_named(world, ending)) else panic("it doesn't show")
+}
+
+pub fn halfway_van(world: World) -> Delivery {
+  world.deliveries.under_way().first_where(it => 0.4 < scene_of(world).progress(it.trip) < 0.6)
+    else panic("no van is halfway")
+}
+
+// Where a van's load is on the map.
+pub fn load_of(world: World, van: Delivery) -> Vec2 {
+  vans.place_of(scene_of(world), van) + vans.load_offset
 }
 
 pub fn size_of(tab: BrowserTab, canvas: Str) -> Vec2 {
@@ -70,6 +84,11 @@ pub fn hue_at(tab: BrowserTab, canvas: Str, pixel: Vec2) -> Hue {
 
 pub fn map_hue(tab: BrowserTab, at: Vec2) -> Hue { hue_at(tab, "#map", map_pixel(tab, at)) }
 
+// The color of what's at the bottom of a business's bin.
+pub fn bin_hue(tab: BrowserTab, business: Size) -> Hue {
+  map_hue(tab, door_of(business) + bins.base * buildings.scale - vec2(0, 1))
+}
+
 fn hue_of(color: TestColor) -> Hue {
   (r, g, b) = (color.r, color.g, color.b)
   if r > 170 and r > b + 70 {
@@ -82,4 +101,14 @@ fn hue_of(color: TestColor) -> Hue {
   if max(r, max(g, b)) < 50 { return :dark }
   if b > r + 55 and b > g + 20 { return :blue }
   if g > r + 25 and g > b - 10 { :green } else { :gray }
+}
+
+// Whether a box is all on the map, with nothing over it.
+pub fn is_in_sight(tab: BrowserTab, box: BoundingBox) -> Bool {
+  canvas = tab.bounding_box(css("#map"))
+  canvas.x <= box.x
+    and box.x + box.width <= canvas.x + canvas.width
+    and canvas.y <= box.y
+    and box.y + box.height <= canvas.y + canvas.height
+    and not tab.bounding_boxes(css(".hint, .offer, .map button")).any(cover => cover.overlaps(box))
 }

@@ -1,11 +1,11 @@
 // The networks and worlds that tests start from, and the names of what's in them.
-import shading { vec2 }
+import shading { Vec2, vec2 }
 import ../town/bin { Routine }
 import ../town/clock { second }
 import ../town/game { Game }
 import ../town/goods { DeliveryId }
 import ../town/layouts { Layout }
-import ../town/network { Kind, Network }
+import ../town/network { Kind, Network, Road }
 import ../town/recalls { Post }
 import ../town/setup { Setup }
 import ../town/world { World }
@@ -29,6 +29,14 @@ pub const nettle_stores = 13
 pub const otter_stores = 14
 
 pub fn market_towns() -> Network { Layout.market_towns.network() }
+
+// Where one of the market towns' businesses stands.
+pub fn door_of(business: Size) -> Vec2 { market_towns().businesses[business].at }
+
+// A place on one of their roads, which is clear of its ends.
+pub fn along_road(from: Size, to: Size, progress: F32 = 0.6) -> Vec2 {
+  market_towns().course(Road { from, to }).at(progress)
+}
 
 // The market towns, where Elm Mill and each of these mills supply one another.
 pub fn looped_towns(mills: [Size] = [dove_mill]) -> Network {
