@@ -1,9 +1,17 @@
 import shading { vec2 }
 import test_tabs { css, wait }
+import ../draw/chase
 import ../draw/sheet { left_margin }
-import ../testing/pictures { chart_hue, drag, draw_frame, point, sheet_of, tap }
-import ../testing/visits { open_with_pictures, play_for }
-import ../testing/worlds { opening_world, reported_sack }
+import ../testing/controls { inspector_switch }
+import ../testing/pictures {
+  bin_hue, chart_hue, drag, draw_frame, map_hue, point, sheet_of, tap, thread_named,
+}
+import ../testing/readings { card, panel }
+import ../testing/visits {
+  catch_up, is_recall_over, open_with_pictures, play_for, play_until, time_of,
+}
+import ../testing/worlds { alder_farm, crow_farm, door_of, elm_mill, opening_world, reported_sack }
+import ../town/clock { second }
 import ../town/recalls
 
 with test_tabs
@@ -90,4 +98,71 @@ test "the chart shows suspect sales, and goods on their way back" {
       .filled_by(30, k => back.at(0.35 + F32(k) / 100))
       .count(at => chart_hue(tab, at) == :amber)
     < 27
+}
+
+test "the wheel takes the chart back and forward, zooms the map, and recalls nothing" {
+  set_time_limit(480s)
+  tab = open_with_pictures()
+  for (pixels, last_time, is_held) in [(-250.0, "02:30", true), (300.0, "02:50", false)] {
+    tab.scroll_by(css("#chart"), 0.0, pixels)
+    wait(200ms)
+    expect tab.texts(css(".time")).last() == last_time and tab.is_visible("Back to now") == is_held
+  }
+
+  before = tab.bounding_boxes(css(".name"))
+  tab.scroll_by(css("#map"), 0.0, -250.0)
+  after = tab.bounding_boxes(css(".name"))
+  expect after[crow_farm].y - after[alder_farm].y
+    > before[crow_farm].y - before[alder_farm].y + 20.0
+  expect tab.is_visible("No recall yet")
+}
+
+// ## Recalls of the trainee's own choosing
+
+test "a mill's load is recalled to the mill, and leaves the mill's own flour alone" {
+  set_time_limit(480s)
+  tab = open_with_pictures()
+  var world = opening_world()
+  tab.click(inspector_switch)
+  load = "15 kg from Elm Mill to Gorse Bakery at 02:47"
+  on_thread = thread_named(tab, world, load).at(0.5)
+  point(tab, "#chart", on_thread)
+  expect card(tab) == [load, "Tap to recall it, and flag 47 kg"]
+
+  tap(tab, "#chart", on_thread)
+  play_until(tab, () => is_recall_over(tab))
+  expect time_of(tab) == "03:14" and tab.is_visible("Recall that sack")
+  expect panel(tab)[0] == "Recall over: 4 businesses told"
+  expect panel(tab)[1..] == ["72.9 kg", "0.0 kg", "0.0 kg", "58.1 kg", "14.8 kg", "0.0 kg"]
+
+  draw_frame(tab)
+  heap = door_of(elm_mill) + chase.pile_offset
+  for k in 0..5 {
+    expect (map_hue(tab, heap + vec2(F32(k) * 1.875 - 3.75, -1)) == :amber) == (k < 3)
+  }
+
+  // The ring round the recalled load is amber, and lies on the band.
+  catch_up(tab, edit world)
+  (shown, ring) = (sheet_of(tab, world), thread_named(tab, world, load).from)
+  for minute in 10..74 {
+    on_band = vec2(shown.x(minute * second), shown.lanes[elm_mill])
+    if (on_band - ring).length() > 10 { expect chart_hue(tab, on_band) != :amber }
+  }
+
+  expect bin_hue(tab, elm_mill) != :amber
+}
+
+test "the very first sack has nearly all been sold, and none of it comes back" {
+  set_time_limit(480s)
+  tab = open_with_pictures()
+  tab.click(inspector_switch)
+  sack = "25 kg from Alder Farm to Dove Mill at 02:00"
+  tap(tab, "#chart", thread_named(tab, opening_world(), sack).from)
+  expect tab.texts(css(".delivery")) == [sack]
+  expect panel(tab)[1..] == ["359.3 kg", "55.5 kg", "0.0 kg", "0.0 kg", "298.7 kg", "5.1 kg"]
+
+  play_until(tab, () => is_recall_over(tab))
+  expect time_of(tab) == "03:06" and panel(tab)[0] == "Recall over: 7 businesses told"
+  expect tab.texts(css(".flagged")) == ["378.0 kg flagged, 14.9 times its weight"]
+  expect panel(tab)[2..] == ["0.0 kg", "0.0 kg", "0.0 kg", "372.3 kg", "5.7 kg"]
 }

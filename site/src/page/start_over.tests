@@ -1,9 +1,11 @@
 import shading { vec2 }
 import test_tabs { BrowserTab, css, wait }
-import ../testing/controls { bin_menu, drag_map, set_bins, slide_to, start_over_with, use_tool }
+import ../testing/controls {
+  bin_menu, drag_map, inspector_switch, rye_switch, set_bins, slide_to, start_over_with, use_tool,
+}
 import ../testing/pictures { drag, map_pixel, point, tap }
-import ../testing/readings { names, shown_setting }
-import ../testing/visits { open_page, open_with_pictures, reload }
+import ../testing/readings { names, recall_cells, shown_setting }
+import ../testing/visits { is_recall_over, open_page, open_with_pictures, play_until, reload }
 import ../testing/worlds {
   alder_farm, along_road, crow_farm, door_of, elm_mill, fen_mill, gorse_bakery,
 }
@@ -18,6 +20,22 @@ test "starting over forgets the recall and the chosen bin, and keeps the setting
   start_over_with(tab, :one_big_mill)
   expect tab.count(css(".name")) == 12 and tab.is_visible("No recall yet")
   expect tab.value(bin_menu) == "" and shown_setting(tab) == "every 2 deliveries"
+}
+
+test "starting over keeps the notices' way and both switches, but not one bin's own setting" {
+  set_time_limit(480s)
+  tab = open_page()
+  for control in ["Phone", inspector_switch, rye_switch] { tab.click(control) }
+  set_bins(tab, "Elm Mill", :topped_up)
+  expect not asks_before(tab, :three_chains) and names(tab).size == 12
+  expect tab.attribute("Phone", "aria-pressed") == "true"
+  expect not tab.is_checked(inspector_switch) and not tab.is_checked(rye_switch)
+  expect tab.value(bin_menu) == "" and shown_setting(tab) == "every 6 deliveries"
+
+  tab.click("Recall that sack")
+  play_until(tab, () => is_recall_over(tab))
+  expect recall_cells(tab)[1..6]
+    == ["every 6 deliveries (not tipped)", "Phone", "2", "24.8 kg", "24.8 kg"]
 }
 
 test "a chain that's drawn on empty land sells bread" {

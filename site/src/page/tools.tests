@@ -1,8 +1,10 @@
-import shading { vec2 }
+import shading { direction, vec2 }
 import test_tabs { BrowserTab, css, wait }
-import ../testing/controls { bin_menu, drag_map, fill_the_valley, open_land, tap_map }
+import ../draw/bins
+import ../draw/buildings
+import ../testing/controls { bin_menu, drag_map, fill_the_valley, open_land, tap_map, use_tool }
 import ../testing/pictures { Hue, draw_frame, halfway_van, load_of, map_hue, map_pixel, point }
-import ../testing/readings { names, warnings }
+import ../testing/readings { names, offered, warnings }
 import ../testing/visits { open_with_pictures }
 import ../testing/worlds {
   alder_farm, along_road, barley_farm, crow_farm, door_of, dove_mill, elm_mill, fen_mill,
@@ -67,6 +69,42 @@ test "inspecting chooses a bin, recalls a van's load, and moves a business" {
   drag_map(tab, mill, mill + vec2(0, 15))
   moved = tab.bounding_box(css(".name", text: "Elm Mill")).y - before.y
   expect (F32(moved) - (map_pixel(tab, mill + vec2(0, 15)) - map_pixel(tab, mill)).y).abs() < 1
+}
+
+test "a chosen bin stays chosen until a farm is tapped or it's removed, and Undo doesn't choose it" {
+  set_time_limit(480s)
+  tab = open_with_pictures()
+  for (tool, business, chosen) in [
+    ("Inspect", elm_mill, "{elm_mill}"),
+    ("Inspect", alder_farm, ""),
+    ("Inspect", elm_mill, "{elm_mill}"),
+    ("Remove", dove_mill, "{elm_mill}"),
+    ("Remove", elm_mill, ""),
+  ] {
+    use_tool(tab, tool, door_of(business))
+    expect tab.value(bin_menu) == chosen
+  }
+
+  expect names(tab).size == 13
+  tab.click("Undo")
+  expect names(tab).has("Elm Mill") and tab.value(bin_menu) == ""
+}
+
+test "where a road passes under a bin, Remove marks the business and takes it" {
+  set_time_limit(480s)
+  tab = open_with_pictures()
+  under_bin = along_road(barley_farm, elm_mill, progress: 0.9)
+  expect (under_bin.x - (door_of(elm_mill) + bins.base * buildings.scale).x).abs() < 1
+  tab.click("Remove")
+  point(tab, "#map", map_pixel(tab, under_bin))
+  draw_frame(tab)
+
+  // The ring is a pixel wide, so only some of its pixels have its full color.
+  on_ring = List.filled_by(12, k => door_of(elm_mill) - vec2(0, 3.5) + direction(F32(k) / 2) * 11)
+  expect on_ring.count(at => map_hue(tab, at) == :red) >= 4
+  expect map_hue(tab, along_road(barley_farm, elm_mill, progress: 0.3)) == :gray
+  tap_map(tab, under_bin)
+  expect offered(tab) == "Removed Elm Mill"
 }
 
 // Rests the pointer on a van, and then takes up a tool by the keyboard.

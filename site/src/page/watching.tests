@@ -8,13 +8,16 @@ import ../testing/drills {
   finish_drill, headings, rows_of, run_drill, toggle_row, trials, watch_the_seventh, watch_trial,
 }
 import ../testing/pictures {
-  Hue, chart_hue, drag, draw_frame, halfway_van, load_of, map_hue, map_pixel, point, sheet_of, tap,
+  Hue, bin_hue, chart_hue, drag, draw_frame, halfway_van, load_of, map_hue, map_pixel, point,
+  sheet_of, tap, thread_named,
 }
-import ../testing/readings { names, panel, shown_setting }
+import ../testing/readings { balance, card, names, panel, shown_setting }
 import ../testing/visits {
   is_recall_over, is_trial_over, open_page, open_with_pictures, play_until, reload, time_of,
 }
-import ../testing/worlds { door_of, elm_mill, fen_mill, market_towns, opening_world, reported_sack }
+import ../testing/worlds {
+  door_of, elm_mill, fen_mill, gorse_bakery, market_towns, opening_world, reported_sack,
+}
 import ../town/world { World }
 import ./keeping
 import ./tools { Tool }
@@ -65,6 +68,21 @@ test "a trial starts with its recall and no violet, and stops on the figures tha
   tab.press("enter")
   wait(2s)
   expect time_of(tab) == "03:25" and panel(tab) == seventh_ending
+}
+
+test "a trial has its own balance and previews, and the valley's balance comes back" {
+  set_time_limit(480s)
+  tab = open_with_pictures()
+  world = watch_the_seventh(tab)
+  expect time_of(tab) == "03:00" and balance(tab) == [857_492, 672_894, 0, 19_100, 1_549_486]
+  point(tab, "#chart", thread_named(tab, world, "from Alder Farm to Elm Mill at 02:43").from)
+  expect card(tab)
+    == ["25 kg from Alder Farm to Elm Mill at 02:43", "Recalling it would flag 234 kg"]
+  draw_frame(tab)
+  expect bin_hue(tab, elm_mill) == :blue and bin_hue(tab, gorse_bakery) == :amber
+
+  tab.click("Back to my valley")
+  expect balance(tab) == [857_596, 574_853, 0, 17_000, 1_449_449]
 }
 
 fn try_to_meddle(tab: BrowserTab, world: World) {
