@@ -1,7 +1,8 @@
 // A recall on the map: the roads that it has stained, its notices, and the pile that comes back.
 import shading { Vec2, exp, random, saturate, sin, smoothstep, sqrt, vec2 }
 import ../town/network { Course }
-import ../town/recalls { Notice, Recall }
+import ../town/notices { Notice }
+import ../town/recalls { Recall }
 import ./colors { flour, ink, notice, preview, suspect }
 import ./pen { Pen }
 import ./scene { Scene }

@@ -6,7 +6,8 @@ import ../town/bin { Bin }
 import ../town/clock { Tick, second }
 import ../town/goods { Delivery, DeliveryId, Sale }
 import ../town/network { Network }
-import ../town/recalls { Notice, Return }
+import ../town/notices { Notice }
+import ../town/returns { Return }
 import ../town/world { World }
 import ./geometry
 

@@ -3,6 +3,7 @@ import ../testing/meddling { Meddling, meddle }
 import ../testing/worlds { dove_mill, gorse_bakery, world_after }
 import ../town/bin { Routine }
 import ../town/layouts { Layout }
+import ../town/recalls
 
 const desktop = vec2(990, 270)
 

@@ -6,7 +6,8 @@ import widgets/dialog
 import ../town/bin { Routine }
 import ../town/clock { Tick }
 import ../town/figures { Figures, Tenths }
-import ../town/recalls { Post, Recall, RecallId }
+import ../town/notices { Post }
+import ../town/recalls { Recall, RecallId }
 import ./chart_view
 import ./valley
 import ./words

@@ -11,7 +11,7 @@ import ../testing/worlds {
 }
 import ../town/bin { Routine }
 import ../town/clock { second }
-import ../town/recalls { Post }
+import ../town/notices { Post }
 import ../town/tally { Tally }
 import ../town/world { World }
 

@@ -6,7 +6,8 @@ import ../testing/worlds { crow_farm, opening_world, reported_sack }
 import ../town/bin { Routine }
 import ../town/game { Game }
 import ../town/layouts { Layout }
-import ../town/recalls { Post }
+import ../town/notices { Post }
+import ../town/recalls
 import ../town/setup { Setup }
 import ../town/world { World }
 

@@ -2,7 +2,7 @@
 import icons { Icon }
 import ../town/bin { Routine }
 import ../town/clock { second }
-import ../town/recalls { Post }
+import ../town/notices { Post }
 import ./valley
 import ./words
 

@@ -10,8 +10,9 @@ import ../town/game { Game }
 import ../town/goods { DeliveryId }
 import ../town/layouts { Layout }
 import ../town/network { Kind, Part }
+import ../town/notices { Post }
 import ../town/preview { Preview }
-import ../town/recalls { Post, RecallId }
+import ../town/recalls { RecallId }
 import ../town/setup { Setup }
 import ../town/trial
 import ../town/world { World }

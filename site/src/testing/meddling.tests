@@ -2,7 +2,8 @@
 import shading { vec2 }
 import ../town/bin { Routine }
 import ../town/network { Kind }
-import ../town/recalls { Post }
+import ../town/notices { Post }
+import ../town/recalls
 import ../town/world { World }
 
 pub type Meddling =

@@ -6,7 +6,7 @@ import ../town/game { Game }
 import ../town/goods { DeliveryId }
 import ../town/layouts { Layout }
 import ../town/network { Kind, Network, Road }
-import ../town/recalls { Post }
+import ../town/notices { Post }
 import ../town/setup { Setup }
 import ../town/world { World }
 

@@ -4,10 +4,12 @@ import shading { Vec2 }
 import ../rules/ledger { BusinessId }
 import ./bin { Routine }
 import ./clock { second }
+import ./counting
 import ./goods { DeliveryId }
 import ./layouts { Layout }
 import ./network { Kind, Part }
-import ./recalls { Post, RecallId }
+import ./notices { Post }
+import ./recalls { RecallId }
 import ./setup { Setup }
 import ./soundness { is_sound, only_adds_records }
 import ./world { World, book_size }
@@ -86,7 +88,7 @@ pub fn Game.recall(edit self, delivery: DeliveryId) -> RecallId {
   recalls.begin(edit @world, delivery)
 }
 
-pub fn Game.recount(edit self) { recalls.recount(edit @world) }
+pub fn Game.recount(edit self) { counting.recount(edit @world) }
 
 // ## Settings
 

@@ -7,7 +7,7 @@ import ../testing/worlds {
 }
 import ./bin { Routine }
 import ./network { Road }
-import ./recalls { Hearing, Post, RecallId }
+import ./recalls { RecallId }
 import ./world { World }
 
 // Market towns, half a minute in, with Elm Mill and each of the other two supplying one another.

@@ -85,7 +85,7 @@ test "a sack that arrives just behind its notice isn't tipped, even into an empt
   valley.run_for(trip.due - valley.now - 18)
   id = begin(edit valley, 0)
   valley.run_for(second)
-  expect trip.due - packing_time < valley.recalls[id].heard[trip.road.to].at < trip.due
+  expect trip.due - returns.packing_time < valley.recalls[id].heard[trip.road.to].at < trip.due
   expect valley.bins[trip.road.to].levels.is_empty() and valley.bins[trip.road.to].yard == [0]
 }
 

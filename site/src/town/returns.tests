@@ -10,7 +10,8 @@ import ./clock { second }
 import ./figures { Figures, nearest_tenth }
 import ./goods { DeliveryId }
 import ./network { Road }
-import ./recalls { Post, Recall }
+import ./notices { Post }
+import ./recalls { Recall }
 import ./world { World }
 
 // The sack that the lab has reported on a first visit, and Alder Farm's sack of 02:48.

@@ -7,7 +7,8 @@ import ./bin { Routine }
 import ./clock { second }
 import ./layouts { Layout }
 import ./network { Kind, Network }
-import ./recalls { Post }
+import ./notices { Post }
+import ./recalls
 import ./world { World }
 
 // Whether the book would be replaced now, if it held this many lots.

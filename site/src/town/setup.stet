@@ -3,7 +3,7 @@ import json { Json }
 import shading { Vec2 }
 import ./bin { Routine }
 import ./network { Business, Kind, Network, Road }
-import ./recalls { Post }
+import ./notices { Post }
 import ./world { World }
 
 // An open business, and its bin's setting.

@@ -4,7 +4,8 @@ import ../rules/ledger { BusinessId, Ledger, Place }
 import ../rules/lineage { LotId }
 import ./clock { Tick }
 import ./network { Road }
-import ./recalls { Hearing, Notice, RecallId }
+import ./notices { Hearing, Notice }
+import ./recalls { RecallId }
 import ./world { World }
 
 pub spec fn is_sound(world: World) -> Bool {

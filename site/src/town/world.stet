@@ -8,8 +8,10 @@ import ./goods { Delivery, Goods, Sale, Trip }
 import ./journeys { Journeys }
 import ./lab { Case }
 import ./network { Kind, Network, Part, Road }
-import ./recalls { Notice, Post, Recall, Return }
+import ./notices { Notice, Post }
+import ./recalls { Recall }
 import ./removals { Removal, Removals }
+import ./returns { Return }
 import ./soundness { is_sound, only_adds_records }
 import ./trade
 
