@@ -38,7 +38,7 @@ pub fn Figures.of(tally: Tally) -> Figures {
     }
   }
 
-  flagged = (tally.total() + 50).floor_div(100)
+  flagged = nearest_tenth(tally.total())
   left_over = flagged - Fate.all.sum(fate => tally.at(fate).floor_div(100))
   parts = Fate.all.map(fate => {
     tally.at(fate).floor_div(100) + Int(place_in_line(tally, fate) < left_over)

@@ -10,7 +10,7 @@ import ./network { Road }
 import ./notices { Hearing, Post }
 import ./returns
 import ./soundness {
-  awaits_notices, flags, is_kept, is_sound, is_written_up, keeps_order, only_adds_records,
+  awaits_notices, breaks_nothing, flags, is_sound, is_written_up, keeps_order, only_adds_records,
   sends_nothing,
 }
 import ./tally { Tally }
@@ -88,7 +88,7 @@ pub fn step(edit world: World) {
 
 // Each count of a running recall may find that it's over.
 fn follow_up(edit world: World, id: RecallId) {
-  claim is_kept(old world, world) and sends_nothing(old world, world)
+  claim breaks_nothing(old world, world) and sends_nothing(old world, world)
 
   // A recall isn't called over while any of its flour is out, or on its way back.
   claim if world.recalls[id].ended != old world.recalls[id].ended {

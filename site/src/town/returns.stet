@@ -5,7 +5,7 @@ import ./clock { Tick }
 import ./goods { Goods, Trip }
 import ./network { Road }
 import ./recalls { RecallId }
-import ./soundness { flags, is_kept, sends_nothing }
+import ./soundness { breaks_nothing, flags, sends_nothing }
 import ./world { World }
 
 const return_speed: F32 = 15
@@ -15,7 +15,7 @@ pub const packing_time = 14
 pub data Return { recall: RecallId, goods: Goods, trip: Trip }
 
 pub fn step(edit world: World) {
-  claim is_kept(old world, world) and sends_nothing(old world, world)
+  claim breaks_nothing(old world, world) and sends_nothing(old world, world)
 
   for arrived in world.returns.arrive(world.now) {
     leg = world.returns.all[arrived]
@@ -40,7 +40,7 @@ spec fn came_first(world: World, id: RecallId, lot: LotId, business: BusinessId)
 
 // An open business packs one held lot at a time: first its bin, and then what's in its yard.
 fn send_back_one(edit world: World, business: BusinessId) {
-  claim is_kept(old world, world) and sends_nothing(old world, world)
+  claim breaks_nothing(old world, world) and sends_nothing(old world, world)
   claim every leg in world.returns.all[old world.returns.all.size..] {
     came_first(world, leg.recall, leg.goods.lot, business) and leg.trip.road.to == business
   }
@@ -93,7 +93,7 @@ fn take_held_goods(edit world: World, business: BusinessId) -> Goods? {
 
 // Goods go back to whoever sent the notice, and so on until they're where the recall began.
 fn pass_back(edit world: World, id: RecallId, goods: Goods, business: BusinessId) {
-  claim is_kept(old world, world) and sends_nothing(old world, world)
+  claim breaks_nothing(old world, world) and sends_nothing(old world, world)
   claim if world.recalls[id].heard[business].told_by is some(supplier) {
     world.returns.all.size == old world.returns.all.size + 1
       and world.returns.all.last() is some(leg)

@@ -249,8 +249,9 @@ pub spec fn only_spreads_word(before: World, after: World) -> Bool {
     }
 }
 
-// Whether a piece of work has left the clock and the notices alone, and broken nothing.
-pub spec fn is_kept(before: World, after: World) -> Bool {
+// Whether a piece of work has left the clock and the notices alone, and the world as sound as it
+// was.
+pub spec fn breaks_nothing(before: World, after: World) -> Bool {
   keeps_order(before, after)
     and if is_in_order(before) and is_written_up(before) { is_written_up(after) }
 }

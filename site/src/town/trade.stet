@@ -6,7 +6,8 @@ import ./lab
 import ./network { Road }
 import ./recalls
 import ./soundness {
-  is_in_order, is_kept, is_written_up, is_written_up_but, keeps_order, may_leave, sends_nothing,
+  breaks_nothing, is_in_order, is_written_up, is_written_up_but, keeps_order, may_leave,
+  sends_nothing,
 }
 import ./world { World }
 
@@ -14,7 +15,7 @@ const van_speed: F32 = 13
 const tipping_time = 8
 
 pub fn step(edit world: World) {
-  claim is_kept(old world, world)
+  claim breaks_nothing(old world, world)
   claim if old world.case == :no_lab { world.case == :no_lab }
 
   for id in 0..world.bins.size {
@@ -27,7 +28,7 @@ pub fn step(edit world: World) {
 }
 
 pub fn unload_vans(edit world: World) {
-  claim is_kept(old world, world) and sends_nothing(old world, world)
+  claim breaks_nothing(old world, world) and sends_nothing(old world, world)
 
   for id in world.deliveries.arrive(world.now) {
     delivery = world.deliveries.all[id]
@@ -37,7 +38,7 @@ pub fn unload_vans(edit world: World) {
 }
 
 fn work(edit world: World, id: BusinessId) {
-  claim is_kept(old world, world)
+  claim breaks_nothing(old world, world)
   claim if old world.case == :no_lab { world.case == :no_lab }
 
   sweep_if_run_down(edit world, id)
@@ -55,7 +56,7 @@ fn work(edit world: World, id: BusinessId) {
 
 // Whatever a closed business has, or is still sent, is thrown out.
 fn clear_out(edit world: World, id: BusinessId) {
-  claim is_kept(old world, world)
+  claim breaks_nothing(old world, world)
 
   if world.bins[id].contents() is some(contents) {
     world.ledger.throw_out(contents.lot)
@@ -63,7 +64,7 @@ fn clear_out(edit world: World, id: BusinessId) {
   }
 
   while not world.bins[id].yard.is_empty() {
-    invariant is_kept(old world, world)
+    invariant breaks_nothing(old world, world)
 
     unwanted = world.take_from_yard(id, 0)
     world.ledger.throw_out(unwanted.lot)
@@ -77,7 +78,7 @@ fn vary(edit world: World, usual: Size, percent: Int = 8) -> Size {
 // ## The bin
 
 fn sweep_if_run_down(edit world: World, id: BusinessId) {
-  claim is_kept(old world, world)
+  claim breaks_nothing(old world, world)
 
   heel = world.bins[id].contents() else return
   most = habits(world.network.businesses[id].kind).heel
@@ -88,7 +89,7 @@ fn sweep_if_run_down(edit world: World, id: BusinessId) {
 }
 
 fn tip_next_delivery(edit world: World, id: BusinessId) {
-  claim is_kept(old world, world)
+  claim breaks_nothing(old world, world)
 
   if world.now < world.bins[id].next_tip or world.bins[id].is_running_down() { return }
   next = world.bins[id].yard.first() else return
@@ -131,7 +132,7 @@ fn take_load(edit world: World, id: BusinessId, outlet: Outlet) -> Goods? {
 // ## Sending out
 
 fn send_sack(edit world: World, farm: BusinessId) {
-  claim is_kept(old world, world)
+  claim breaks_nothing(old world, world)
   claim if old world.case == :no_lab { world.case == :no_lab }
 
   mill = choose_customer(edit world, farm) else return
@@ -146,7 +147,7 @@ fn send_sack(edit world: World, farm: BusinessId) {
 }
 
 fn send_load(edit world: World, seller: BusinessId) {
-  claim is_kept(old world, world)
+  claim breaks_nothing(old world, world)
 
   buyer = choose_customer(edit world, seller) else return
   load = take_load(edit world, seller, :on_road(buyer)) else return
@@ -154,7 +155,7 @@ fn send_load(edit world: World, seller: BusinessId) {
 }
 
 fn sell(edit world: World, shop: BusinessId) {
-  claim is_kept(old world, world)
+  claim breaks_nothing(old world, world)
 
   basket = take_load(edit world, shop, :sold) else return
   world.sales.push(Sale {
