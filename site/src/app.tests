@@ -98,7 +98,7 @@ test "notices fly down the stained roads, and amber vans bring the goods back" {
     expect map_hue(tab, at + vans.load_offset + vec2(0, 0.3)) == :amber
   }
 
-  expect map_hue(tab, places[farm] + chase.pile_offset + vec2(-3.75, -1)) == :amber
+  expect map_hue(tab, places[farm] + chase.heap_offset + vec2(-3.75, -1)) == :amber
   expect map_hue(tab, homes.place_of(scene, kiln_stores, 0) + vec2(-0.7, -1.4)) == :amber
   expect map_hue(tab, homes.place_of(scene, otter_stores, 0) + vec2(-0.7, -1.4)) != :amber
 }

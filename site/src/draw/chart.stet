@@ -42,9 +42,9 @@ pub fn figures(scene: Scene, page: Sheet) -> List<Shape> {
 
 // Ordinary flour is dull here, so that whatever is special about some goods stands out.
 fn special_color(scene: Scene, goods: Goods) -> Rgb? {
-  if scene.is_previewed(goods) { return colors.preview }
-  if scene.is_suspect(goods) {
-    return if scene.is_in_focus(goods) { suspect } else { suspect * 0.3 }
+  if scene.highlight_of(goods.lot) is some(highlight) {
+    is_dimmed = highlight == :flagged and not scene.is_in_focus(goods)
+    return if is_dimmed { highlight.color * 0.3 } else { highlight.color }
   }
 
   if scene.shows_rye and goods.rye > 0.0 { return plain_band.mix(rye, F32(goods.rye).pow(0.25)) }

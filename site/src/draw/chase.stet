@@ -1,9 +1,9 @@
-// A recall on the map: the roads that it has stained, its notices, and the pile that comes back.
+// A recall on the map: the roads that it has stained, its notices, and the heap that comes back.
 import shading { Vec2, exp, random, saturate, sin, smoothstep, sqrt, vec2 }
 import ../town/network { Course }
 import ../town/notices { Notice }
 import ../town/recalls { Recall }
-import ./colors { flour, ink, notice, preview, suspect }
+import ./colors { flour, ink, notice, suspect }
 import ./pen { Pen }
 import ./scene { Scene }
 import ./scenery { road_pieces }
@@ -41,29 +41,23 @@ pub fn draw_signs(edit pen: Pen, scene: Scene, recall: Recall) {
 }
 
 pub const sign_offset = vec2(9.6, -6.4)
-pub const pile_offset = vec2(0, 14.5)
-const grams_per_sack = 25_000
-const most_sacks = 5 + 4 + 3 + 2 + 1
+pub const heap_offset = vec2(0, 14.5)
 
-// What has come back is heaped up, a sack at a time, where the recalled delivery set out. Its
-// lowest sacks are blue, for the share of it that's in the preview.
-pub fn draw_pile(edit pen: Pen, scene: Scene, recall: Recall) {
+// Each sack's row and its place in that row, in the order that a heap grows.
+const heap_places: List<(Int, Int)> =
+  [0, 1, 2, 3, 4].flat_map(row => List.filled_by(5 - row, k => (row, Int(k))))
+
+// What has come back is heaped up, a sack at a time, where the recalled delivery set out.
+pub fn draw_heap(edit pen: Pen, scene: Scene, recall: Recall) {
   sender = scene.world.deliveries.all[recall.delivery].trip.road.from
-  pen.place(scene.world.network.businesses[sender].at + pile_offset, scale: 0.75)
-  returned = recall.tally.at(:returned).ceil_div(grams_per_sack)
-  if returned == 0 { return }
-  var sacks = min(returned, most_sacks)
-  var blue = (scene.previewed_returns(recall) * sacks).ceil_div(returned * grams_per_sack)
-  pen.glow(vec2(0, -2), 11, if blue < sacks { suspect } else { preview }, 0.25)
-  for row in 0..5 {
-    for k in 0..min(5 - row, sacks) {
-      base = vec2((F32(k) + F32(row) / 2) * 2.5 - 5, F32(row) * -1.9)
-      color = if k < blue { preview } else { suspect }
-      vans.draw_goods(edit pen, base, color * (0.7 + random(row * 5 + k) * 0.3), :farm)
-    }
-
-    sacks -= 5 - row
-    blue -= 5 - row
+  pen.place(scene.world.network.businesses[sender].at + heap_offset, scale: 0.75)
+  sacks = scene.heap_of(recall, heap_places.size)
+  top = sacks.last() else return
+  pen.glow(vec2(0, -2), 11, top.color, 0.25)
+  for number, sack in sacks {
+    (row, k) = heap_places[number]
+    base = vec2((F32(k) + F32(row) / 2) * 2.5 - 5, F32(row) * -1.9)
+    vans.draw_goods(edit pen, base, sack.color * (0.7 + random(row * 5 + k) * 0.3), :farm)
   }
 }
 

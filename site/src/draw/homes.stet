@@ -5,7 +5,7 @@ import ../town/clock { second }
 import ../town/goods { Sale, homes_per_shop }
 import ./colors { ink, lamp, plaster, slate, timber }
 import ./pen { Pen }
-import ./scene { Scene }
+import ./scene { Highlight, Scene }
 
 const walking_seconds: F32 = 2.6
 
@@ -26,12 +26,12 @@ pub fn place_of(scene: Scene, shop: BusinessId, home: Size) -> Vec2 {
 pub fn draw(edit pen: Pen, scene: Scene) {
   sales = scene.world.sales
   recent = sales[sales.partition_point(sale => sale.at < scene.world.now - keeping_time)..]
-  var windows = Map<(BusinessId, Size), Rgb>()
+  var windows = Map<(BusinessId, Size), Highlight>()
   for sale in recent {
     if walk_of(scene, sale) < 1 { continue }
     home = (sale.shop, sale.home)
-    if scene.is_previewed(sale.goods) or (scene.is_suspect(sale.goods) and not windows.has(home)) {
-      windows[home] = scene.color_of(sale.goods)
+    if scene.highlight_of(sale.goods.lot, so_far: windows.get(home)) is some(highlight) {
+      windows[home] = highlight
     }
   }
 
@@ -39,7 +39,7 @@ pub fn draw(edit pen: Pen, scene: Scene) {
     if business.kind != :shop or not business.is_open { continue }
     for home in 0..homes_per_shop {
       pen.place(place_of(scene, shop, home))
-      draw_home(edit pen, random(shop * 31 + home), windows.get((shop, home)))
+      draw_home(edit pen, random(shop * 31 + home), windows.get((shop, home))?.color)
     }
   }
 

@@ -24,7 +24,7 @@ pub fn figures(scene: Scene, marks: [Mark]) -> List<Shape> {
   draw_businesses(edit pen, scene)
   for recall in recalls {
     chase.draw_signs(edit pen, scene, recall)
-    chase.draw_pile(edit pen, scene, recall)
+    chase.draw_heap(edit pen, scene, recall)
   }
 
   vans.draw_deliveries(edit pen, scene)

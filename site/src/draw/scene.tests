@@ -170,7 +170,7 @@ test "a heap is blue for as much of it as the preview has" {
     }
 
     var pen = Pen()
-    chase.draw_pile(edit pen, pointing_at(world, pointed), world.recalls[0])
+    chase.draw_heap(edit pen, pointing_at(world, pointed), world.recalls[0])
     sacks = pen.shapes.filter(shape => shape.form == :box)
     blue = sacks.count(shape => has_color(shape, colors.preview))
     expect sacks.size == returned.ceil_div(25_000)

@@ -136,7 +136,7 @@ test "a mill's load is recalled to the mill, and leaves the mill's own flour alo
   expect panel(tab)[1..] == ["72.9 kg", "0.0 kg", "0.0 kg", "58.1 kg", "14.8 kg", "0.0 kg"]
 
   draw_frame(tab)
-  heap = door_of(elm_mill) + chase.pile_offset
+  heap = door_of(elm_mill) + chase.heap_offset
   for k in 0..5 {
     expect (map_hue(tab, heap + vec2(F32(k) * 1.875 - 3.75, -1)) == :amber) == (k < 3)
   }

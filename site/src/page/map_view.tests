@@ -93,7 +93,7 @@ fn box_of(tab: BrowserTab, top_left: Vec2, bottom_right: Vec2) -> BoundingBox {
 
 // The room that the largest heap takes.
 fn heap_box(tab: BrowserTab, door: Vec2) -> BoundingBox {
-  box_of(tab, door + chase.pile_offset - vec2(5, 8.2), door + chase.pile_offset + vec2(5, 0))
+  box_of(tab, door + chase.heap_offset - vec2(5, 8.2), door + chase.heap_offset + vec2(5, 0))
 }
 
 test "the names at the bottom of a phone's map are in sight" {

@@ -1,6 +1,5 @@
 // The card that describes the delivery under the pointer, or that the keys have picked.
 import shading { Vec2, vec2 }
-import ../town/recalls
 import ./aim
 import ./valley
 import ./words
@@ -35,7 +34,7 @@ pub view PointedCard(at: Vec2, window: Vec2) {
     style.width="{card_size.x}px"
   >
     <p>{words.describe(valley.game.world, preview.delivery)}</p>
-    if recalls.find(valley.game.world, preview.delivery) is not none {
+    if preview.is_recalled {
       <strong>"Already recalled"</strong>
     } else if valley.is_watching {
       <strong>"Recalling it would flag {words.kilograms(preview.grams)}"</strong>

@@ -8,6 +8,7 @@ import ../testing/readings { card }
 import ../testing/visits { catch_up, is_recall_over, open_with_pictures, play_until, time_of }
 import ../testing/worlds { alder_farm, elm_mill, gorse_bakery, opening_world, reported_sack }
 import ../town/world { World }
+import ../town/recalls
 
 with test_tabs
 

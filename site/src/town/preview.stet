@@ -2,9 +2,10 @@
 import ../rules/ledger { Ledger }
 import ../rules/lineage { LotId, has_path }
 import ./goods { DeliveryId }
+import ./recalls
 import ./world { World }
 
-pub data Preview { delivery: DeliveryId, lots: Set<LotId>, grams: Int }
+pub data Preview { delivery: DeliveryId, is_recalled: Bool, lots: Set<LotId>, grams: Int }
 
 // What's left in a lot, if the records lead to it from `root`.
 spec fn grams_from(ledger: Ledger, root: LotId, lot: Int) -> Int {
@@ -43,5 +44,5 @@ pub fn Preview.of(world: World, delivery: DeliveryId) -> Preview {
     }
   }
 
-  Preview { delivery, lots, grams }
+  Preview { delivery, is_recalled: recalls.find(world, delivery) is not none, lots, grams }
 }
