@@ -73,9 +73,7 @@ fn draw_deliveries(edit pen: Pen, scene: Scene, page: Sheet, stand_out: Bool = f
       pen.thread(thread.from, thread.to, width, plain_thread, alpha: 0.6)
     }
 
-    if scene.world.network.businesses[delivery.trip.road.from].kind == :farm {
-      pen.dot(thread.from, 3.6, special else colors.flour * 0.7)
-    }
+    if scene.world.is_sack(delivery) { pen.dot(thread.from, 3.6, special else colors.flour * 0.7) }
   }
 }
 

@@ -154,7 +154,7 @@ pub fn Sheet.delivery_at(self, world: World, at: Vec2) -> DeliveryId? {
   if at.x < left_margin { return none }
   geometry.nearest(@deliveries(world), reach, id => {
     thread = @thread_of(world, id) else return reach
-    is_sack = world.network.businesses[world.deliveries.all[id].trip.road.from].kind == :farm
+    is_sack = world.is_sack(world.deliveries.all[id])
     to_thread = geometry.distance_to_path(at, List.filled_by(11, k => thread.at(F32(k) / 10)))
     if is_sack { min(to_thread, (at - thread.from).length() - 9) } else { to_thread }
   })

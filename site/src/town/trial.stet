@@ -51,8 +51,8 @@ fn sacks_of(world: World) -> List<Sack> {
 
   var sacks = List<Sack>()
   for id, delivery in world.deliveries.all {
-    is_sack = world.network.businesses[delivery.trip.road.from].kind == :farm
-    if is_sack and sacks_from <= delivery.trip.sent < sacks_until and sacks.size < most_sacks {
+    is_in_time = sacks_from <= delivery.trip.sent < sacks_until
+    if world.is_sack(delivery) and is_in_time and sacks.size < most_sacks {
       sacks.push(Sack { id, delivery })
     }
   }

@@ -187,3 +187,8 @@ pub fn World.sold_since(self, time: Tick) -> Int {
 }
 
 pub fn World.is_open(self, id: BusinessId) -> Bool { @network.businesses[id].is_open }
+
+// Whatever a farm sends is a sack.
+pub fn World.is_sack(self, delivery: Delivery) -> Bool {
+  @network.businesses[delivery.trip.road.from].kind == :farm
+}
