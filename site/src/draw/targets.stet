@@ -2,7 +2,7 @@
 import shading { Rgb, Vec2, vec2 }
 import ../rules/ledger { BusinessId }
 import ../town/goods { DeliveryId }
-import ../town/network { Course, Kind, Network, Road }
+import ../town/network { Course, Kind, Network, Part, Road }
 import ./buildings
 import ./colors { clean, flour, notice }
 import ./geometry { distance_to_path, nearest }
@@ -18,7 +18,13 @@ pub fn business_at(network: Network, at: Vec2) -> BusinessId? {
   nearest(network.open_ids(), 9.5, id => (network.businesses[id].at + body - at).length())
 }
 
-pub fn road_at(network: Network, at: Vec2) -> Road? {
+// What Remove would take. A business comes before any road that runs under it.
+pub fn part_at(network: Network, at: Vec2) -> Part? {
+  if business_at(network, at) is some(id) { return Part.business(id) }
+  Part.road(try road_at(network, at))
+}
+
+fn road_at(network: Network, at: Vec2) -> Road? {
   nearest(network.roads, 3, road => distance_to_path(at, network.course(road).points(road_pieces)))
 }
 
@@ -34,8 +40,7 @@ pub type Mark =
   | chosen(BusinessId)
   | plan(Kind, at: Vec2)
   | draft(from: BusinessId, to: Vec2)
-  | doomed_business(BusinessId)
-  | doomed_road(Road)
+  | doomed(Part)
 
 pub fn draw(edit pen: Pen, scene: Scene, mark: Mark) {
   network = scene.world.network
@@ -48,8 +53,8 @@ pub fn draw(edit pen: Pen, scene: Scene, mark: Mark) {
       buildings.draw(edit pen, kind, scene.time)
     }
     :draft(from, to) => draw_draft(edit pen, network, from, to)
-    :doomed_business(id) => circle(edit pen, network.businesses[id].at, notice)
-    :doomed_road(road) => pen.path(network.course(road).points(road_pieces), 1.2, notice)
+    :doomed(:business(id)) => circle(edit pen, network.businesses[id].at, notice)
+    :doomed(:road(road)) => pen.path(network.course(road).points(road_pieces), 1.2, notice)
   }
 }
 

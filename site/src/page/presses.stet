@@ -2,7 +2,7 @@
 // removes at a press asks here first, since a recall can't be taken back.
 import browser
 
-// Whether the latest press closed a popover, or repeated one on a button that has since gone, as
+// Whether the latest press closed Colors, or repeated one on a button that has since gone, as
 // the second half of a double click does.
 pub var is_stray = false
 
@@ -18,7 +18,7 @@ data Press { control: Element, event: browser.PointerEvent }
 
 var recent: Press? = none
 
-// A popover closes as a press begins, and lets it go on to the page. So this has to listen first.
+// Colors closes as a press begins, and lets it go on to the page. So this has to listen first.
 pub fn watch() { window.on_pointerdown(event => judge(event), capture: true) }
 
 fn judge(event: browser.PointerEvent) {
@@ -28,10 +28,16 @@ fn judge(event: browser.PointerEvent) {
     @is_stray = true
     remember(Press { control: last.control, event })
   } else {
-    @is_stray = document.query_selector(".floating-panel [role=dialog]") is not none
+    @is_stray = is_colors_open()
     pressed = event.target?.as<Element>()?.closest("button, dialog")
     remember(pressed.map(control => Press { control, event }))
   }
+}
+
+// Colors is the page's only popover, and this is the markup of one that's open. A menu needn't be
+// looked for, since it blocks the page, and so the press that closes it reaches nothing else.
+fn is_colors_open() -> Bool {
+  document.query_selector(".floating-panel [role=dialog]") is not none
 }
 
 fn are_near(one: browser.PointerEvent, other: browser.PointerEvent) -> Bool {

@@ -57,10 +57,9 @@ pub live hint = if valley.is_watching {
 // Here and below, places are in the map's units.
 pub fn tap(at: Vec2) {
   if valley.is_watching { return }
-  business = targets.business_at(valley.network, at)
   if @tool == :remove {
-    remove_at(at)
-  } else if business is some(id) {
+    if targets.part_at(valley.network, at) is some(part) { valley.remove(part) }
+  } else if targets.business_at(valley.network, at) is some(id) {
     valley.choose(if valley.network.businesses[id].has_bin() { id } else { none })
   } else if @tool.builds is some(kind) {
     valley.build(kind, at) catch refusal { warn(refusal) }
@@ -73,14 +72,6 @@ pub fn tap(at: Vec2) {
 
 pub fn van_to_recall(at: Vec2) -> DeliveryId? {
   if @tool == :inspect { targets.van_at(valley.scene_of(valley.game.world), at) } else { none }
-}
-
-fn remove_at(at: Vec2) {
-  if targets.business_at(valley.network, at) is some(id) {
-    valley.remove(:business(id))
-  } else if targets.road_at(valley.network, at) is some(road) {
-    valley.remove(:road(road))
-  }
 }
 
 pub fn drag_from(at: Vec2) -> Drag? {
@@ -105,13 +96,9 @@ pub fn drop(drag: Drag, at: Vec2) {
 
 pub fn mark_at(at: Vec2, drag: Drag?) -> Mark? {
   if drag is some(:joining(from)) { return Mark.draft(from, at) }
-  business = targets.business_at(valley.network, at)
-  if @tool == :remove {
-    if business is some(id) { return Mark.doomed_business(id) }
-    return Mark.doomed_road(try targets.road_at(valley.network, at))
-  }
-
-  if business is none { Mark.plan(try @tool.builds, at) } else { none }
+  if @tool == :remove { return Mark.doomed(try targets.part_at(valley.network, at)) }
+  kind = try @tool.builds
+  if targets.business_at(valley.network, at) is none { Mark.plan(kind, at) } else { none }
 }
 
 pub view Toolbar() {
