@@ -46,7 +46,7 @@ view Page() {
       }
     </Panes>
     <aside>
-      if not valley.is_watching { <LabReport/> }
+      if not watching.is_on { <LabReport/> }
       <RecallReport/>
       <Settings/>
       <Balance/>

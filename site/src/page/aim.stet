@@ -1,6 +1,7 @@
 // What the trainee is aiming with. There's one aim for both pictures, and the pointer or the key
 // that was used last has it, so that two of them never fight over the delivery that's pointed at.
 import shading { Vec2 }
+import ./focus
 import ./valley
 
 // Places are in a canvas's CSS pixels. The cursor is what the arrow keys move.
@@ -16,7 +17,7 @@ pub var current = Aim.nowhere
 pub fn set(next: Aim) {
   // What the cursor picked up is let go with it.
   if @current is :cursor_on_map(_) and next is not :cursor_on_map(_) { valley.set_drag(none) }
-  if next == :nowhere { valley.point_at(none) }
+  if next == :nowhere { focus.point_at(none) }
   @current = next
 }
 

@@ -8,6 +8,8 @@ import ../town/clock
 import ../town/goods { DeliveryId }
 import ../town/recalls { RecallId }
 import ./aim
+import ./focus
+import ./pace
 import ./pointed { PointedCard }
 import ./presses
 import ./screen
@@ -20,7 +22,7 @@ var pointers = gestures.Pointers.new()
 live hover = if aim.current is :pointer_on_chart(at) { some(at) } else { none }
 
 // The delivery that the arrow keys have come to.
-live picked = if aim.current == :keys_on_chart { valley.pointed } else { none }
+live picked = if aim.current == :keys_on_chart { focus.pointed } else { none }
 
 // How far in from the chart's ends a delivery is put when it's brought into view.
 const inset: F32 = 30
@@ -28,15 +30,15 @@ const inset: F32 = 30
 fn scroll(pixels: F64) {
   aim.drop_keys()
   until = max(@page.until + F32(pixels) / @page.pixels_per_second(), 20)
-  valley.hold_chart(until)
-  @page.until = min(until, valley.time())
+  focus.hold_chart(until)
+  @page.until = min(until, pace.time())
 }
 
 // Takes the chart back to an earlier recall, from its delivery on.
 pub fn look_back(id: RecallId) {
-  valley.focus_on(id)
+  focus.look_into(id)
   sent = valley.game.world.deliveries.all[valley.game.world.recalls[id].delivery].trip.sent
-  valley.hold_chart(@page.until_with(sent, at: left_margin + inset))
+  focus.hold_chart(@page.until_with(sent, at: left_margin + inset))
 }
 
 fn move(event: PointerEvent) {
@@ -66,7 +68,7 @@ fn press_key(event: KeyEvent) {
     "Enter" | " " => if @picked is some(id) { valley.recall(id) }
     "Escape" => {
       aim.drop_keys()
-      valley.hold_chart(none)
+      focus.hold_chart(none)
     }
     else => return
   }
@@ -83,15 +85,15 @@ fn step(way: Way, times: Int) {
   }
 
   aim.set(:keys_on_chart)
-  valley.point_at(next)
+  focus.point_at(next)
 }
 
 fn keep_in_view(id: DeliveryId) {
   sent = valley.game.world.deliveries.all[id].trip.sent
   if @page.x(sent) < left_margin + inset / 2 {
-    valley.hold_chart(@page.until_with(sent, at: left_margin + inset))
+    focus.hold_chart(@page.until_with(sent, at: left_margin + inset))
   } else if @page.x(sent) > @page.right() {
-    valley.hold_chart(@page.until_with(sent, at: @page.right() - inset))
+    focus.hold_chart(@page.until_with(sent, at: @page.right() - inset))
   }
 }
 
@@ -99,10 +101,10 @@ task paint {
   run while screen.has_gpu == true and @surface is some(canvas)
 
   loop {
-    @page = Sheet.of(valley.game.world, screen.fit(canvas), valley.held_at else valley.time())
+    @page = Sheet.of(valley.game.world, screen.fit(canvas), focus.held_at else pace.time())
 
     // The chart moves under a pointer that's still, so this is asked at each frame.
-    if @hover is some(at) { valley.point_at(@page.delivery_at(valley.game.world, at)) }
+    if @hover is some(at) { focus.point_at(@page.delivery_at(valley.game.world, at)) }
     if @picked is some(id) { keep_in_view(id) }
     chart.draw(canvas, @page, chart.figures(valley.scene_of(valley.game.world), @page))
     _ = await Window.next_frame()
@@ -116,7 +118,7 @@ pub view ChartView() {
       role="application"
       tabindex="0"
       aria-label="A chart of past deliveries, with a lane for each business"
-      class.pointing={valley.preview is not none}
+      class.pointing={focus.preview is not none}
       on.mount={@surface = element}
       on.pointerdown={if event.button == 0 and not presses.is_stray { @pointers.press(event) }}
       on.pointermove={move(event)}
@@ -138,8 +140,8 @@ pub view ChartView() {
     if @picked is some(id) and @page.thread_of(valley.game.world, id) is some(thread) {
       <PointedCard at={thread.from} window={@page.window}/>
     }
-    if valley.held_at is not none {
-      <button class="small to-now" on.click={valley.hold_chart(none)}>"Back to now"</button>
+    if focus.held_at is not none {
+      <button class="small to-now" on.click={focus.hold_chart(none)}>"Back to now"</button>
     }
   </div>
 }

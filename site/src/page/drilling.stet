@@ -6,6 +6,7 @@ import ../town/drill { Rehearsal }
 import ../town/shelf { Shelf }
 import ../town/trial { Wait }
 import ./valley
+import ./watching
 
 pub var finished = Shelf()
 
@@ -17,7 +18,7 @@ pub live progress = if start.running { some(@percent_done) } else { none }
 pub action start(wait: Wait) {
   skip if running
 
-  if valley.is_watching { return }
+  if watching.is_on { return }
   @percent_done = 0
   kept = valley.setup_now()
   var rehearsal = await worker.keep(() => Rehearsal(kept, wait)) else {

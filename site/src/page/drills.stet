@@ -5,7 +5,7 @@ import ../town/trial { Wait }
 import ./drill_picture { DrillPicture }
 import ./drill_tables { DrillReport }
 import ./drilling
-import ./valley
+import ./watching
 
 var is_open = false
 var wait = Wait.short
@@ -58,8 +58,8 @@ view Controls() {
     <button
       id="start-drill"
       class="small primary"
-      aria-disabled={@is_running or valley.is_watching}
-      autofocus={not valley.is_watching}
+      aria-disabled={@is_running or watching.is_on}
+      autofocus={not watching.is_on}
       on.click={drilling.start(@wait)}
     >
       "Start a drill"
@@ -78,7 +78,7 @@ view Controls() {
           "Stop the drill"
         </button>
       </div>
-    } else if valley.is_watching {
+    } else if watching.is_on {
       <small class="muted">"Go back to your valley to start one."</small>
     }
   </div>

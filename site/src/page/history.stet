@@ -10,6 +10,7 @@ import ../town/notices { Post }
 import ../town/recalls { Recall, RecallId }
 import ./chart_view
 import ./valley
+import ./watching
 import ./words
 
 // The table sorts by these fields, so a time or a weight is only put in words when it's drawn.
@@ -56,7 +57,7 @@ pub view History() {
   <button
     class="small ghost"
     aria-label="Compare recalls"
-    disabled={valley.is_watching}
+    disabled={watching.is_on}
     on.click={@is_open = true}
   >
     <Icon name={icons.table_2}/><span>"Compare recalls"</span>

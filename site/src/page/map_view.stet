@@ -9,6 +9,7 @@ import ../draw/map
 import ../draw/scenery
 import ../draw/targets { Mark }
 import ./aim
+import ./focus
 import ./pointed { PointedCard }
 import ./presses
 import ./screen
@@ -16,8 +17,11 @@ import ./tools
 import ./undo { Offer }
 import ./valley
 
+pub var lens = Lens {}
+
+pub fn set_lens(next: Lens) { @lens = next }
+
 var surface: HTMLCanvasElement? = none
-var lens = Lens {}
 var pointers = gestures.Pointers.new()
 
 // Whether the last press has turned out to be a drag, and not a tap.
@@ -40,7 +44,7 @@ task paint {
   fixed = gpu.Buffer.of(scenery.shapes(valley.network))
   loop {
     @lens.window = screen.fit(canvas)
-    if @hover is some(at) { valley.point_at(tools.van_to_recall(@lens.to_map(at))) }
+    if @hover is some(at) { focus.point_at(tools.van_to_recall(@lens.to_map(at))) }
 
     scene = valley.scene_of(valley.game.world)
     map.draw(
@@ -55,21 +59,9 @@ task paint {
   }
 }
 
-// The trainee's view of their own valley, while a trial is watched on the whole map.
-var own_lens: Lens? = none
-
-pub fn set_view_aside() {
-  if @own_lens is none { @own_lens = @lens }
-  @lens = Lens { window: @lens.window }
-}
-
-pub fn restore_view() {
-  if @own_lens.take() is some(own) { @lens = own }
-}
-
 fn marks() -> List<Mark> {
   var shown = List<Mark>()
-  if valley.chosen is some(id) { shown.push(:chosen(id)) }
+  if focus.chosen is some(id) { shown.push(:chosen(id)) }
   if @hover is some(at) and tools.mark_at(@lens.to_map(at), valley.drag) is some(mark) {
     shown.push(mark)
   }
@@ -164,7 +156,7 @@ pub view MapView() {
         role="application"
         tabindex="0"
         aria-label="A map of farms, mills, bakeries and shops, with vans on the roads between them"
-        class.pointing={tools.tool != :inspect or valley.preview is not none}
+        class.pointing={tools.tool != :inspect or focus.preview is not none}
         on.mount={@surface = element}
         on.pointerdown={press(event)}
         on.pointermove={move(event)}

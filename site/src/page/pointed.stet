@@ -1,7 +1,9 @@
 // The card that describes the delivery under the pointer, or that the keys have picked.
 import shading { Vec2, vec2 }
 import ./aim
+import ./focus
 import ./valley
+import ./watching
 import ./words
 
 const card_size = vec2(230, 82)
@@ -23,7 +25,7 @@ fn corner_for(at: Vec2, window: Vec2) -> Vec2 {
 }
 
 pub view PointedCard(at: Vec2, window: Vec2) {
-  preview = valley.preview else return
+  preview = focus.preview else return
   corner = corner_for(at, window)
   verb = if aim.is_by_keys { "Press Enter" } else { "Tap" }
 
@@ -36,7 +38,7 @@ pub view PointedCard(at: Vec2, window: Vec2) {
     <p>{words.describe(valley.game.world, preview.delivery)}</p>
     if preview.is_recalled {
       <strong>"Already recalled"</strong>
-    } else if valley.is_watching {
+    } else if watching.is_on {
       <strong>"Recalling it would flag {words.kilograms(preview.grams)}"</strong>
     } else {
       <strong>"{verb} to recall it, and flag {words.kilograms(preview.grams)}"</strong>

@@ -4,6 +4,8 @@ import ../town/clock { second }
 import ../town/figures { Figures }
 import ../town/recalls { Recall }
 import ../town/tally { Fate, Tally }
+import ./focus
+import ./pace
 import ./presses
 import ./valley
 import ./words
@@ -31,7 +33,7 @@ pub view LabReport() {
 }
 
 pub view RecallReport() {
-  live recall = valley.focus.map(id => valley.game.world.recalls[id])
+  live recall = focus.recall.map(id => valley.game.world.recalls[id])
 
   <section class="recall">
     if @recall is some(shown) {
@@ -100,7 +102,7 @@ pub view Balance() {
   var whole = Tally()
   live harvested = valley.game.world.ledger.harvested
   live seconds = valley.game.world.now / second
-  live paused_at = if valley.is_paused { some(valley.game.world.now) } else { none }
+  live paused_at = if pace.is_paused { some(valley.game.world.now) } else { none }
 
   task add_up {
     restart on @harvested, @seconds, @paused_at, valley.switches

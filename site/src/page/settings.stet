@@ -3,7 +3,9 @@ import icons { Icon }
 import ../town/bin { Routine }
 import ../town/clock { second }
 import ../town/notices { Post }
+import ./focus
 import ./valley
+import ./watching
 import ./words
 
 pub view Settings() {
@@ -17,7 +19,7 @@ pub view Settings() {
           <button
             class="small"
             aria-pressed={valley.game.world.post == post}
-            disabled={valley.is_watching}
+            disabled={watching.is_on}
             on.click={valley.set_post(post)}
           >
             {post.title}
@@ -30,7 +32,7 @@ pub view Settings() {
         type="checkbox"
         role="switch"
         checked={valley.shows_rye}
-        disabled={valley.is_watching}
+        disabled={watching.is_on}
         on.change={valley.show_rye(checked)}
       />
       <span>"Show where the " <b>"rye"</b> " really is"</span>
@@ -40,7 +42,7 @@ pub view Settings() {
         type="checkbox"
         role="switch"
         checked={valley.game.world.has_inspector}
-        disabled={valley.is_watching}
+        disabled={watching.is_on}
         on.change={valley.set_inspector(checked)}
       />
       <span>"An inspector acts if you don't"</span>
@@ -57,9 +59,9 @@ view Emptying() {
     "Empty"
     <select
       aria-label="Which bins"
-      value={valley.chosen}
-      disabled={valley.is_watching}
-      on.change={valley.choose(value)}
+      value={focus.chosen}
+      disabled={watching.is_on}
+      on.change={focus.choose(value)}
     >
       <option value="">"all bins"</option>
       for id, business in valley.network.businesses key id {
@@ -75,7 +77,7 @@ view Emptying() {
     min="0"
     max={Routine.all.size - 1}
     value={Int(@routine else valley.usual_routine)}
-    disabled={valley.is_watching}
+    disabled={watching.is_on}
     on.input={if Routine.all.get(value) is some(picked) { valley.set_routine(picked) }}
   />
   <p class="cost">

@@ -4,6 +4,7 @@ import widgets/dialog
 import widgets/menus
 import ../town/layouts { Layout }
 import ./valley
+import ./watching
 
 action choose(layout: Layout) {
   skip if running
@@ -24,7 +25,7 @@ action choose(layout: Layout) {
 }
 
 pub view StartOver() {
-  <menus.Menu class="small ghost" aria-label="Start over" disabled={valley.is_watching}>
+  <menus.Menu class="small ghost" aria-label="Start over" disabled={watching.is_on}>
     view label() { <Icon name={icons.map}/><span>"Start over"</span> }
     for layout in Layout.all {
       <menus.MenuItem on.click={choose(layout)}>{layout.title}</menus.MenuItem>

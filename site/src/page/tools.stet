@@ -3,10 +3,11 @@ import icons { Icon }
 import shading { Vec2 }
 import widgets/toasts
 import ../draw/targets { Mark }
-import ../rules/ledger { BusinessId }
 import ../town/goods { DeliveryId }
 import ../town/network { Kind, Refusal }
+import ./focus
 import ./valley { Drag }
+import ./watching
 
 pub table Tool | title: Str | builds: Kind? | hint: Str {
   inspect      | "Inspect"  | none          | "Tap a van to recall its load, or a business to set its bin. Drag a business to move it."
@@ -44,9 +45,9 @@ pub fn warn(refusal: Refusal) { @times_refused.get_or_insert(refusal, 0) += 1 }
 
 var taken_up = Tool.inspect
 
-pub live tool = if valley.is_watching { Tool.inspect } else { @taken_up }
+pub live tool = if watching.is_on { Tool.inspect } else { @taken_up }
 
-pub live hint = if valley.is_watching {
+pub live hint = if watching.is_on {
   "Nothing can be changed in a trial. Open Drill to pick another."
 } else if @tool == :inspect and valley.network.open_ids().is_empty() {
   "To begin, choose Farm, Mill, Bakery or Shop above, and tap open land to build one."
@@ -56,17 +57,17 @@ pub live hint = if valley.is_watching {
 
 // Here and below, places are in the map's units.
 pub fn tap(at: Vec2) {
-  if valley.is_watching { return }
+  if watching.is_on { return }
   if @tool == :remove {
     if targets.part_at(valley.network, at) is some(part) { valley.remove(part) }
   } else if targets.business_at(valley.network, at) is some(id) {
-    valley.choose(if valley.network.businesses[id].has_bin() { id } else { none })
+    focus.choose(if valley.network.businesses[id].has_bin() { id } else { none })
   } else if @tool.builds is some(kind) {
     valley.build(kind, at) catch refusal { warn(refusal) }
   } else if van_to_recall(at) is some(van) {
     valley.recall(van)
   } else {
-    valley.choose(none)
+    focus.choose(none)
   }
 }
 
@@ -75,7 +76,7 @@ pub fn van_to_recall(at: Vec2) -> DeliveryId? {
 }
 
 pub fn drag_from(at: Vec2) -> Drag? {
-  if valley.is_watching { return none }
+  if watching.is_on { return none }
   id = try targets.business_at(valley.network, at)
   match @tool {
     :inspect => Drag.moving(id, valley.network.businesses[id].at - at)
@@ -108,7 +109,7 @@ pub view Toolbar() {
         class="small"
         aria-label={offered.title}
         aria-pressed={@tool == offered}
-        disabled={valley.is_watching}
+        disabled={watching.is_on}
         on.click={@taken_up = offered}
       >
         <Icon name={icon_of(offered)}/>
