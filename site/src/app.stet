@@ -29,6 +29,9 @@ with Book = book.FullSize {}
 claim before keeping.keep(_) { valley.may_change returned true }
 claim never uses Storage.set except [keeping.keep]
 
+// Nor is the game handed over for a change without that check.
+claim before valley.change(_) { valley.may_change returned true }
+
 const pictures = [
   Pane { label: "Map", least: 160 },
   Pane { label: "Records", size: 270, least: 140 },

@@ -9,6 +9,7 @@ import ../draw/map
 import ../draw/scenery
 import ../draw/targets { Mark }
 import ./aim
+import ./drawing
 import ./focus
 import ./pointed { PointedCard }
 import ./presses
@@ -27,7 +28,7 @@ var pointers = gestures.Pointers.new()
 // Whether the last press has turned out to be a drag, and not a tap.
 var has_dragged = false
 
-live is_moving_business = valley.drag is some(:moving(_, _)) and (@has_dragged or aim.is_by_keys)
+live is_moving_business = drawing.drag is some(:moving(_, _)) and (@has_dragged or aim.is_by_keys)
 live is_placing = tools.tool.builds is not none or @is_moving_business
 
 // Where the pointer or the cursor is over the canvas, in CSS pixels.
@@ -62,7 +63,7 @@ task paint {
 fn marks() -> List<Mark> {
   var shown = List<Mark>()
   if focus.chosen is some(id) { shown.push(:chosen(id)) }
-  if @hover is some(at) and tools.mark_at(@lens.to_map(at), valley.drag) is some(mark) {
+  if @hover is some(at) and tools.mark_at(@lens.to_map(at), drawing.drag) is some(mark) {
     shown.push(mark)
   }
 
@@ -75,14 +76,14 @@ fn press(event: PointerEvent) {
   @pointers.press(event)
   @has_dragged = false
   at = @lens.to_map(screen.place_of(event))
-  valley.set_drag(if @pointers.count() == 1 { tools.drag_from(at) } else { none })
+  drawing.set_drag(if @pointers.count() == 1 { tools.drag_from(at) } else { none })
 }
 
 fn move(event: PointerEvent) {
   aim.set(:pointer_on_map(screen.place_of(event)))
   motion = @pointers.move(event) else return
   @has_dragged = true
-  if valley.drag is some(held) {
+  if drawing.drag is some(held) {
     tools.drag_to(held, @lens.to_map(screen.place_of(event)))
   } else {
     follow(motion)
@@ -90,8 +91,8 @@ fn move(event: PointerEvent) {
 }
 
 fn lift(event: PointerEvent) {
-  (at, held) = (@lens.to_map(screen.place_of(event)), valley.drag)
-  valley.set_drag(none)
+  (at, held) = (@lens.to_map(screen.place_of(event)), drawing.drag)
+  drawing.set_drag(none)
   if @pointers.lift(event) {
     tools.tap(at)
   } else if held is some(dropped) {
@@ -101,7 +102,7 @@ fn lift(event: PointerEvent) {
 
 fn cancel(event: PointerEvent) {
   @pointers.cancel(event)
-  valley.set_drag(none)
+  drawing.set_drag(none)
 }
 
 fn press_key(event: KeyEvent) {
@@ -117,7 +118,7 @@ fn press_key(event: KeyEvent) {
     // The first press only shows the cursor, so that nothing is done at a place that can't be seen.
     "Enter" | " " if aim.current is not :cursor_on_map(_) => move_cursor(at)
     "Enter" | " " => if not event.repeat { act_at(@lens.to_map(at), picks_up: event.key == " ") }
-    "Escape" => valley.set_drag(none)
+    "Escape" => drawing.set_drag(none)
     else => return
   }
 
@@ -129,15 +130,15 @@ fn move_cursor(to: Vec2) {
   inside = to.max(Vec2.zero()).min(@lens.window)
   @lens.pan(inside - to)
   aim.set(:cursor_on_map(inside))
-  if valley.drag is some(held) { tools.drag_to(held, @lens.to_map(inside)) }
+  if drawing.drag is some(held) { tools.drag_to(held, @lens.to_map(inside)) }
 }
 
 fn act_at(at: Vec2, picks_up: Bool = false) {
-  if valley.drag is some(held) {
+  if drawing.drag is some(held) {
     tools.drop(held, at)
-    valley.set_drag(none)
+    drawing.set_drag(none)
   } else if picks_up {
-    valley.set_drag(tools.drag_from(at))
+    drawing.set_drag(tools.drag_from(at))
   } else {
     tools.tap(at)
   }
@@ -180,7 +181,7 @@ pub view MapView() {
       }
     </div>
     <div class="strip">
-      <p class="hint" class.yields={valley.undoable is not none}>{tools.hint}</p>
+      <p class="hint" class.yields={drawing.undoable is not none}>{tools.hint}</p>
       <Offer/>
       <buttons.Buttons
         can_zoom_in={@lens.zoom < most_zoom}

@@ -1,12 +1,50 @@
-// How the businesses work: how often bins are emptied, and how notices are sent.
+// Housekeeping: how often bins are emptied, how notices are sent, and the two switches.
 import icons { Icon }
 import ../town/bin { Routine }
 import ../town/clock { second }
 import ../town/notices { Post }
 import ./focus
+import ./keeping
 import ./valley
 import ./watching
 import ./words
+
+// What was last set for all bins, which is what a new one starts with.
+pub var usual_routine = keeping.opening.usual_routine
+
+pub var shows_rye = keeping.opening.shows_rye
+
+fn set_routine(routine: Routine) {
+  if not valley.may_change() { return }
+  if focus.chosen is some(id) {
+    valley.change((edit game) => game.set_routine(id, routine))
+  } else {
+    @usual_routine = routine
+    valley.change((edit game) => {
+      for id in 0..game.world.bins.size { game.set_routine(id, routine) }
+    })
+  }
+
+  valley.keep()
+}
+
+fn set_post(post: Post) {
+  if not valley.may_change() or post == valley.game.world.post { return }
+  valley.change((edit game) => game.set_post(post))
+  valley.keep()
+}
+
+fn set_inspector(is_on_duty: Bool) {
+  if not valley.may_change() { return }
+  valley.change((edit game) => game.set_inspector(is_on_duty))
+  valley.keep()
+}
+
+fn show_rye(is_shown: Bool) {
+  if not valley.may_change() { return }
+  @shows_rye = is_shown
+  valley.keep()
+}
 
 pub view Settings() {
   <section class="settings">
@@ -20,7 +58,7 @@ pub view Settings() {
             class="small"
             aria-pressed={valley.game.world.post == post}
             disabled={watching.is_on}
-            on.click={valley.set_post(post)}
+            on.click={set_post(post)}
           >
             {post.title}
           </button>
@@ -31,9 +69,9 @@ pub view Settings() {
       <input
         type="checkbox"
         role="switch"
-        checked={valley.shows_rye}
+        checked={@shows_rye}
         disabled={watching.is_on}
-        on.change={valley.show_rye(checked)}
+        on.change={show_rye(checked)}
       />
       <span>"Show where the " <b>"rye"</b> " really is"</span>
     </label>
@@ -43,7 +81,7 @@ pub view Settings() {
         role="switch"
         checked={valley.game.world.has_inspector}
         disabled={watching.is_on}
-        on.change={valley.set_inspector(checked)}
+        on.change={set_inspector(checked)}
       />
       <span>"An inspector acts if you don't"</span>
     </label>
@@ -51,7 +89,12 @@ pub view Settings() {
 }
 
 view Emptying() {
-  live routine = valley.chosen_routine
+  live routine = if focus.chosen is some(id) {
+    some(valley.game.world.bins[id].routine)
+  } else {
+    valley.game.world.shared_routine(@usual_routine)
+  }
+
   live title = words.routine(@routine)
   live lately = words.kilograms(valley.game.world.sold_since(valley.game.world.now - 60 * second))
 
@@ -76,9 +119,9 @@ view Emptying() {
     aria-valuetext={@title}
     min="0"
     max={Routine.all.size - 1}
-    value={Int(@routine else valley.usual_routine)}
+    value={Int(@routine else @usual_routine)}
     disabled={watching.is_on}
-    on.input={if Routine.all.get(value) is some(picked) { valley.set_routine(picked) }}
+    on.input={if Routine.all.get(value) is some(picked) { set_routine(picked) }}
   />
   <p class="cost">
     "Emptying breaks the trail, but it costs time. The shops sold {@lately} in the last hour."

@@ -3,13 +3,13 @@ import icons { Icon }
 import widgets/dialog
 import widgets/menus
 import ../town/layouts { Layout }
-import ./valley
+import ./drawing
 import ./watching
 
 action choose(layout: Layout) {
   skip if running
 
-  if valley.is_drawn {
+  if drawing.is_drawn {
     is_agreed = await dialog.confirm(
       "Start over with {layout.title}?",
       detail: "The drawn network and the table of recalls will be lost.",
@@ -21,7 +21,7 @@ action choose(layout: Layout) {
     if not is_agreed { return }
   }
 
-  valley.start_over(layout)
+  drawing.start_over(layout)
 }
 
 pub view StartOver() {

@@ -5,8 +5,9 @@ import widgets/toasts
 import ../draw/targets { Mark }
 import ../town/goods { DeliveryId }
 import ../town/network { Kind, Refusal }
+import ./drawing { Drag }
 import ./focus
-import ./valley { Drag }
+import ./valley
 import ./watching
 
 pub table Tool | title: Str | builds: Kind? | hint: Str {
@@ -59,11 +60,11 @@ pub live hint = if watching.is_on {
 pub fn tap(at: Vec2) {
   if watching.is_on { return }
   if @tool == :remove {
-    if targets.part_at(valley.network, at) is some(part) { valley.remove(part) }
+    if targets.part_at(valley.network, at) is some(part) { drawing.remove(part) }
   } else if targets.business_at(valley.network, at) is some(id) {
     focus.choose(if valley.network.businesses[id].has_bin() { id } else { none })
   } else if @tool.builds is some(kind) {
-    valley.build(kind, at) catch refusal { warn(refusal) }
+    drawing.build(kind, at) catch refusal { warn(refusal) }
   } else if van_to_recall(at) is some(van) {
     valley.recall(van)
   } else {
@@ -86,12 +87,12 @@ pub fn drag_from(at: Vec2) -> Drag? {
 }
 
 pub fn drag_to(drag: Drag, at: Vec2) {
-  if drag is :moving(id, grip) { valley.move(id, at + grip) }
+  if drag is :moving(id, grip) { drawing.move(id, at + grip) }
 }
 
 pub fn drop(drag: Drag, at: Vec2) {
   if drag is :joining(from) and targets.business_at(valley.network, at) is some(to) and to != from {
-    valley.join(from, to) catch refusal { warn(refusal) }
+    drawing.join(from, to) catch refusal { warn(refusal) }
   }
 }
 

@@ -1,10 +1,11 @@
 // The offer to undo the latest removal, and its keys.
 import widgets/shortcuts
+import ./drawing
 import ./tools
 import ./valley
 import ./words
 
-live commands: List<shortcuts.Command<Text>> = if valley.undoable is none {
+live commands: List<shortcuts.Command<Text>> = if drawing.undoable is none {
   []
 } else {
   [shortcuts.Command { id: "undo", label: "Undo", keys: "mod+z" }]
@@ -17,22 +18,22 @@ pub fn press_key(event: KeyEvent) {
 }
 
 fn undo() {
-  valley.undo() catch refusal { tools.warn(refusal) }
+  drawing.undo() catch refusal { tools.warn(refusal) }
 }
 
 // The status is there even while it's empty, so that a screen reader hears it fill.
 pub view Offer() {
   <div class="offer">
     <p role="status">
-      if valley.undoable is some(part) { "Removed {words.part(valley.network, part)}" }
+      if drawing.undoable is some(part) { "Removed {words.part(valley.network, part)}" }
     </p>
-    if valley.undoable is not none {
+    if drawing.undoable is not none {
       <button
         class="small primary"
         aria-keyshortcuts="Control+Z Meta+Z"
         on.click={
           undo()
-          if valley.undoable is none { Window.focus("map") }
+          if drawing.undoable is none { Window.focus("map") }
         }
       >
         "Undo"

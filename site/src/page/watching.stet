@@ -7,6 +7,7 @@ import ../town/goods { DeliveryId }
 import ../town/shelf { Finished }
 import ../town/trial { Sack }
 import ./aim
+import ./drawing
 import ./focus { Focus }
 import ./map_view
 import ./pace { Pace }
@@ -39,7 +40,7 @@ pub live is_over = @is_on and trial.is_over(valley.game)
 // Puts a valley on the screen, and returns the one that was there. Nothing stays in hand.
 fn swap_in(take next: Valley) -> Valley {
   aim.set(:nowhere)
-  valley.set_drag(none)
+  drawing.set_drag(none)
   replaced = Valley {
     game: valley.game,
     focus: focus.current,
