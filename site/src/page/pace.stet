@@ -17,7 +17,7 @@ pub live is_paused = @current.is_paused
 pub fn toggle_pause() {
   if watching.is_over { return }
   @current.is_paused = not @is_paused
-  if @is_paused { valley.recount() }
+  valley.refresh_weights()
 }
 
 pub live is_fast = @current.is_fast
@@ -45,5 +45,7 @@ task pass_time {
       @current.part_tick -= 1.0
       if watching.is_over { @current = Pace { is_paused: true, is_fast: @is_fast } }
     }
+
+    valley.refresh_weights()
   }
 }

@@ -1,11 +1,9 @@
 // What the side panel reports: the lab's news, how a recall is going, and where all the flour is.
 import icons { Icon }
-import ../town/clock { second }
 import ../town/figures { Figures }
 import ../town/recalls { Recall }
-import ../town/tally { Fate, Tally }
+import ../town/tally { Fate }
 import ./focus
-import ./pace
 import ./presses
 import ./valley
 import ./words
@@ -96,26 +94,19 @@ view Breakdown(rounded: Figures) {
   </dl>
 }
 
-// The ledger's own total, beside the sum of its lots. Adding up every lot is slow, so it's only
-// done once a second, at each harvest, at a pause, and when another valley takes this one's place.
+// The ledger's own total, beside the sum of its lots.
 pub view Balance() {
-  var whole = Tally()
   live harvested = valley.game.world.ledger.harvested
-  live seconds = valley.game.world.now / second
-  live paused_at = if pace.is_paused { some(valley.game.world.now) } else { none }
-
-  task add_up {
-    restart on @harvested, @seconds, @paused_at, valley.switches
-
-    @whole = Tally.of_everything(valley.game.world.ledger)
-  }
 
   <section class="balance">
     <h2><Icon name={icons.scale}/>"Every gram accounted for"</h2>
     <dl>
-      <Weight label="In bins and vans" grams={@whole.at(:at_large) + @whole.at(:going_back)}/>
+      <Weight
+        label="In bins and vans"
+        grams={valley.balance.at(:at_large) + valley.balance.at(:going_back)}
+      />
       for fate in [Fate.sold, :returned, :thrown_out] {
-        <Weight label={fate.title} grams={@whole.at(fate)}/>
+        <Weight label={fate.title} grams={valley.balance.at(fate)}/>
       }
       <Weight label="Harvested" grams={@harvested}/>
     </dl>

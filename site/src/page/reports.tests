@@ -4,11 +4,13 @@ import ../testing/readings { balance, grams_in, panel, recall_cells }
 import ../testing/visits { catch_up, is_recall_over, open_page, tick_of }
 import ../testing/worlds { crow_farm, opening_world, reported_sack }
 import ../town/bin { Routine }
+import ../town/clock { second }
 import ../town/game { Game }
 import ../town/layouts { Layout }
 import ../town/notices { Post }
 import ../town/recalls
 import ../town/setup { Setup }
+import ../town/tally { Tally }
 import ../town/world { World }
 
 with test_tabs

@@ -2,9 +2,11 @@
 // being watched.
 import widgets/toasts
 import ../draw/scene { Scene }
+import ../town/clock { second }
 import ../town/game { Game }
 import ../town/goods { DeliveryId }
 import ../town/setup { Setup }
+import ../town/tally { Tally }
 import ../town/world { World }
 import ./book { Book }
 import ./drawing
@@ -43,17 +45,11 @@ pub fn recall(delivery: DeliveryId) {
   focus.look_into(@game.recall(delivery))
 }
 
-pub fn recount() { @game.recount() }
-
-// How many times one world has taken another's place. Two can have the same clock and harvest, so
-// whatever keeps a figure from a world has to follow this.
-pub var switches = 0
-
 // Whatever pointed into the old world is forgotten with it.
 pub fn switch_to(take next: Game, attended: Focus = Focus {}) {
   @game = next
-  @switches += 1
   focus.set(attended)
+  recount()
 }
 
 pub fn step() {
@@ -75,4 +71,26 @@ pub fn scene_of(shown: World) -> Scene {
     preview: focus.preview,
     shows_rye: settings.shows_rye,
   }
+}
+
+// ## The weights that show
+
+// Where all the flour was when it was last counted, since that's too slow to do at every tick.
+pub var balance = Tally.of_everything(@game.world.ledger)
+
+var counted_at = @game.world.now
+
+// A running world counts its own recalls, but a paused one may have stopped between two counts.
+fn recount() {
+  @balance = Tally.of_everything(@game.world.ledger)
+  @counted_at = @game.world.now
+  if pace.is_paused { @game.recount() }
+}
+
+// This is called whenever the clock has moved or stopped. The weights are exact at a pause.
+// Otherwise the balance is of the minute that shows, and adds up to the harvest.
+pub fn refresh_weights() {
+  is_stale = @counted_at / second != @game.world.now / second
+    or @balance.total() != @game.world.ledger.harvested
+  if pace.is_paused or is_stale { recount() }
 }
