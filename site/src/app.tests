@@ -6,9 +6,12 @@ import ./draw/chase
 import ./draw/homes
 import ./draw/vans
 import ./page/tools { Tool }
+import ./testing/controls { slide_to, start_over_with }
 import ./testing/pictures { chart_hue, draw_frame, load_of, map_hue, scene_of, sheet_of }
-import ./testing/readings { names }
-import ./testing/visits { open_page, open_with_pictures, play_for, time_of }
+import ./testing/readings { names, panel }
+import ./testing/visits {
+  is_recall_over, open_page, open_with_pictures, play_for, play_until, time_of,
+}
 import ./testing/worlds {
   along_road, barley_farm, crow_farm, door_of, dove_mill, elm_mill, fen_mill, heron_bakery,
   kiln_stores, moss_stores, opening_world, otter_stores, reported_sack,
@@ -17,6 +20,28 @@ import ./town/land
 import ./town/network { Road }
 
 with test_tabs
+
+test "README.md's first recall comes out as shown" {
+  set_time_limit(480s)
+  tab = open_page(is_playing: true)
+  wait(10s)
+  tab.click("Pause")
+  start_over_with(tab, :market_towns)
+  expect time_of(tab) == "02:54"
+  expect tab.has_text(css(".lab"), "25 kg from Barley Farm to Elm Mill at 02:36")
+  tab.click("Recall that sack")
+  expect tab.texts(css(".flagged")) == ["182.1 kg flagged, 7.3 times its weight"]
+
+  play_until(tab, () => is_recall_over(tab))
+  expect time_of(tab) == "03:20" and panel(tab)[0] == "Recall over: 9 businesses told"
+  expect panel(tab)[1..] == ["306.7 kg", "0.0 kg", "0.0 kg", "280.4 kg", "26.3 kg", "0.0 kg"]
+
+  slide_to(tab, :every_1)
+  start_over_with(tab, :market_towns)
+  tab.click("Recall that sack")
+  play_until(tab, () => is_recall_over(tab))
+  expect panel(tab)[1] == "25.3 kg"
+}
 
 test "the map shows fields, the river, roads and named buildings" {
   set_time_limit(480s)
